@@ -1,0 +1,46 @@
+import test_tabs { css, open_tab }
+import server/scenarios { TestClient, anonymous, kill, start }
+import ../share/sizes { Sizing }
+import ./account { join_by_form, joined, signed_in }
+import ./main { play }
+import ./gallery
+
+// Every gown in the scenes starts with these sizes.
+pub const usual_sizing = Sizing { length: 155, min_waist: 64, max_waist: 76, cleaning_days: 7 }
+
+pub fn listing(name: Str) -> Listing { Listing { name, description: "", sizing: usual_sizing } }
+
+pub fn add_gown(fitter: TestClient, name: Str) -> Text {
+  fitter.send(Server.gowns.add(listing(name)))
+}
+
+test "a bride joins and sees the gowns, and a sign-out clears every tab" with scenarios, test_tabs {
+  play(() => {
+    fitter = signed_in("admin")
+    for name in ["Odette", "Willow"] { _ = add_gown(fitter, name) }
+    tab = open_tab("/")
+    join_by_form(tab, "Ann")
+    expect tab.texts(css(".gown-card h2")) == ["Odette", "Willow"]
+    open_tab("/").click("Sign out")
+    expect tab.is_visible("Sign in") and not tab.is_visible("Odette")
+  })
+}
+
+test "a bride can't list a gown, and a visitor can't see one" with scenarios {
+  play(() => {
+    expect add_gown(joined("Ann"), "Odette") fails e and e.kind is :forbidden
+    expect anonymous().send(Server.gallery.list()) fails e and e.kind is :signed_out
+  })
+}
+
+test "a gown is listed once, even if it's sent again after the server is killed" with scenarios {
+  play(() => {
+    fitter = signed_in("admin")
+    same_call = fitter.with_header("idempotency-key", "k1")
+    _ = add_gown(same_call, "Odette")
+    kill()
+    start([])
+    _ = add_gown(same_call, "Odette")
+    expect fitter.send(Server.gallery.list()).size == 1
+  })
+}
