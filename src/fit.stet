@@ -1,0 +1,40 @@
+// Which brides a gown fits, and which of them can wear it after one another.
+import time
+import ../share/sizes { Length, Sizing, Waist }
+
+// What a bride needs of a gown, and when.
+pub data Fitting { wedding: time.Date, hem: Length, waist: Waist }
+
+pub data Bride { id: Text, fitting: Fitting }
+
+pub fn Fitting.day(self) -> time.DayNumber { @wedding.day_number() }
+
+// A wedding isn't over until its day is.
+pub fn Fitting.is_over(self, today: time.Date) -> Bool { @day() < today.day_number() }
+
+pub type Misfit = too_short | too_tight | too_loose
+
+// Says why a gown of these sizes can't be altered to fit, or none if it can.
+pub fn misfit(sizing: Sizing, fitting: Fitting) -> Misfit? {
+  claim (result is none)
+    == (fitting.hem <= sizing.length and sizing.min_waist <= fitting.waist <= sizing.max_waist)
+
+  if fitting.waist > sizing.max_waist { return :too_tight }
+  if fitting.waist < sizing.min_waist { return :too_loose }
+  if fitting.hem > sizing.length { return :too_short }
+  none
+}
+
+// Whether a gown can be cleaned and hemmed for `next` once `first` has worn it.
+pub fn can_hand_on(first: Fitting, next: Fitting, cleaning_days: Int) -> Bool {
+  claim result
+    == (next.hem <= first.hem
+      and first.wedding.day_number() + cleaning_days <= next.wedding.day_number())
+
+  next.day() - first.day() >= cleaning_days and first.hem >= next.hem
+}
+
+// Whether two brides can wear one gown, in whichever order they marry.
+pub fn can_share(a: Fitting, b: Fitting, cleaning_days: Int) -> Bool {
+  can_hand_on(a, b, cleaning_days) or can_hand_on(b, a, cleaning_days)
+}

@@ -1,0 +1,114 @@
+// A gown's line: the brides who have worn it, and those who have a place to wear it next.
+//
+// The rules are claims on Line, so no code can make one that breaks them. Invitations are held
+// to them too, which is why an invitation that still stands can always be accepted.
+must only panic explicitly
+
+import calls
+import time
+import ../share/sizes { Length, Sizing }
+import ./fit { Bride, Fitting, can_hand_on, can_share, misfit }
+
+// A place that isn't accepted is an invitation.
+pub data Place { fitting: Fitting, is_accepted: Bool = false }
+
+pub type Line {
+  pub readonly sizing: Sizing,          // as the gown is listed
+  pub readonly cut_to: Length? = none,  // the last cut that the fitter has recorded
+  pub readonly worn: List<Bride> = [],
+  pub readonly places: Map<Text, Place> = Map(),  // by the bride's id
+}
+  claim every _, place in @places { can_alter(@sizing, @cut_to, @worn, place.fitting) }
+  claim every id, place in @places {
+    every other_id, other in @places {
+      id == other_id or can_share(place.fitting, other.fitting, @sizing.cleaning_days)
+    }
+  }
+
+// Whether the gown, after all that's been done to it, can be made ready for this bride.
+fn can_alter(sizing: Sizing, cut_to: Length?, worn: [Bride], fitting: Fitting) -> Bool {
+  misfit(sizing, fitting) is none
+    and fitting.hem <= (cut_to else sizing.length)
+    and worn.all(earlier => can_hand_on(earlier.fitting, fitting, sizing.cleaning_days))
+}
+
+// This is the harm that a bride fears, in plain numbers: that someone before her leaves the gown
+// too short, or still at the cleaner's, or that it never fitted at all.
+pub proof fn gown_is_ready_for_her(line: Line, id: Text, hers: Place) {
+  require line.places.get(id) == hers
+
+  spec her_day = hers.fitting.wedding.day_number()
+  claim line.sizing.min_waist <= hers.fitting.waist <= line.sizing.max_waist
+  claim hers.fitting.hem <= line.sizing.length
+  claim if line.cut_to is some(length) { hers.fitting.hem <= length }
+  claim every earlier in line.worn {
+    earlier.fitting.hem >= hers.fitting.hem
+      and earlier.fitting.wedding.day_number() + line.sizing.cleaning_days <= her_day
+  }
+
+  claim every other_id, other in line.places {
+    if other_id != id and other.fitting.wedding.day_number() <= her_day {
+      other.fitting.hem >= hers.fitting.hem
+        and other.fitting.wedding.day_number() + line.sizing.cleaning_days <= her_day
+    }
+  }
+}
+
+pub fn Line.new(sizing: Sizing) -> Line { Line { sizing } }
+
+pub fn Line.is_accepted_by(self, id: Str) -> Bool { @places.get(id)?.is_accepted == true }
+pub fn Line.is_invited(self, id: Str) -> Bool { @places.get(id)?.is_accepted == false }
+
+// Whether a bride could join without disturbing anyone who has a place.
+pub fn Line.has_room_for(self, fitting: Fitting) -> Bool {
+  can_alter(@sizing, @cut_to, @worn, fitting)
+    and @places.all((_, place) => can_share(place.fitting, fitting, @sizing.cleaning_days))
+}
+
+pub fn Line.invite(edit self, bride: Bride) {
+  claim succeeds == (old @has_room_for(bride.fitting) and not (old @places).has(bride.id))
+  claim if succeeds { @places.get(bride.id) == Place { fitting: bride.fitting } }
+  claim every id, place in old @places { @places.get(id) == place }
+
+  if @places.has(bride.id) or not @has_room_for(bride.fitting) {
+    fail calls.invalid("There's no room for her in this gown's line.")
+  }
+
+  @places[bride.id] = Place { fitting: bride.fitting }
+}
+
+pub fn Line.accept(edit self, id: Str) {
+  claim succeeds == (old @places).has(id)
+  claim if succeeds { @is_accepted_by(id) }
+
+  place = @places.get(id) else fail calls.invalid("That invitation is no longer open.")
+  @places[id] = Place { fitting: place.fitting, is_accepted: true }
+}
+
+pub fn Line.remove(edit self, id: Str) {
+  claim not @places.has(id)
+
+  _ = @places.swap_remove(id)
+}
+
+// Brings the line up to date. A bride whose wedding is over has worn the gown if she had accepted,
+// and otherwise her invitation has lapsed.
+pub fn Line.as_of(self, today: time.Date) -> Line {
+  claim every id, place in @places {
+    result.places.get(id) == if place.fitting.is_over(today) { none } else { some(place) }
+  }
+
+  var worn = copy @worn, places = copy @places
+  for id, place in @places {
+    invariant every _, later in @places {
+      later.fitting.is_over(today) or can_alter(@sizing, @cut_to, worn, later.fitting)
+    }
+
+    if place.is_accepted and place.fitting.is_over(today) {
+      worn.push(Bride { id, fitting: place.fitting })
+    }
+  }
+
+  places.retain((_, place) => not place.fitting.is_over(today))
+  Line { sizing: @sizing, cut_to: @cut_to, worn, places }
+}

@@ -1,0 +1,46 @@
+import ./fit { day, fitting }
+import ./gowns { usual_sizing }
+
+pub fn bride(id: Str, wedding_day: Int, hem: Length) -> Bride {
+  Bride { id, fitting: fitting(wedding_day, hem) }
+}
+
+// Ann has accepted, and Bo is invited to wear the gown after her.
+pub fn sample_line() -> Line {
+  var line = Line(usual_sizing)
+  line.invite(bride("ann", 30, 150))
+  line.invite(bride("bo", 60, 145))
+  line.accept("ann")
+  line
+}
+
+test "a newcomer may go before, between or after the others" {
+  expect sample_line()
+    .has_room_for(each(fitting(23, 155), fitting(37, 150), fitting(53, 145), fitting(67, 140)))
+}
+
+test "a newcomer is refused if she's too close to a wedding, or out of the hems' order" {
+  var line = sample_line()
+  newcomer =
+    each(bride("cy", 24, 155), bride("cy", 30, 150), bride("cy", 10, 149), bride("cy", 90, 146))
+  expect line.invite(newcomer) fails _
+  expect line == sample_line()
+}
+
+test "nobody is invited twice, or accepts uninvited" {
+  var line = sample_line()
+  expect line.invite(bride("ann", 90, 140)) fails _
+  expect line.accept("cy") fails _
+}
+
+test "after her wedding day a bride has worn the gown, or her invitation has lapsed" {
+  expect sample_line().as_of(day(30)) == sample_line()
+  later = sample_line().as_of(day(61))
+  expect later.worn == [bride("ann", 30, 150)] and later.places.is_empty()
+}
+
+test "a gown that has been worn stays short, and still has to be cleaned" {
+  line = sample_line().as_of(day(31))
+  expect line.has_room_for(fitting(37, 150))
+  expect not line.has_room_for(each(fitting(36, 150), fitting(37, 151)))
+}
