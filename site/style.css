@@ -1,8 +1,40 @@
 @import "stet/look";
 
-/* The build works out the page's colors from this one. `stet doc PAGE-PARTS.look` has the other settings, and the classes. */
 @palette { color: #8c3a58; gray: warm }
 
+:root {
+  --font-heading: "Iowan Old Style", "Palatino Linotype", Palatino, Georgia, serif;
+  --font-size: 15px;
+  --radius: 10px;
+  --spacing: 4.25px;
+  --background: light-dark(#fffcf9, #171413);
+}
+
+h1 { font-size: clamp(1.8rem, 4vw, 2.4rem); font-weight: 400 }
+h2 { font-size: 1.35rem; font-weight: 400 }
+.brand { font-family: var(--font-heading); font-size: 1.25rem; font-weight: 400; color: var(--primary-text) }
+.account-link { display: flex; align-items: center; gap: .5rem; color: inherit; text-decoration: none }
+
+/* Forms */
+.fields { display: grid; grid-template-columns: 1fr 1fr; gap: 1rem; align-items: start }
+.hint { display: block; margin-top: .35rem; color: var(--muted-foreground) }
+
+/* Gowns */
+.picture { overflow: hidden; border-radius: var(--radius) }
+.beside-picture { display: grid; grid-template-columns: minmax(0, 22rem) minmax(0, 36rem); gap: 1.5rem 3rem; align-items: start }
+.gallery { display: grid; grid-template-columns: repeat(auto-fill, minmax(15rem, 1fr)); gap: 2.5rem 1.5rem; padding: 0; list-style: none }
+.gown-card { position: relative; display: grid; gap: .7rem; align-content: start; margin: 0; overflow-wrap: anywhere }
+.facts { display: flex; flex-wrap: wrap; gap: .5rem 1.5rem; margin: 0 }
+.facts > div { display: block }
+.facts dt { font-size: .8rem; color: var(--muted-foreground) }
+.facts dd { margin: 0; font-variant-numeric: tabular-nums }
+
+@media (max-width: 44rem) {
+  .beside-picture { grid-template-columns: minmax(0, 1fr) }
+  .beside-picture > :first-child { width: min(100%, 16rem); justify-self: center }
+}
+
+/* Signing in */
 .sign-in { width: 100%; max-width: 24rem; margin-inline: auto }
 .signed-out { visibility: hidden }
 .sign-in-again { width: 26rem; border: 0; background: none; box-shadow: none }
@@ -10,6 +42,3 @@
 .sign-in-again > .row { order: -1 }
 .sign-in-again::backdrop { background: var(--background) }
 fieldset[name=code] { display: contents }
-
-.account-link { display: flex; align-items: center; gap: .5rem; color: inherit; text-decoration: none }
-.hint { display: block; margin-top: .35rem; color: var(--muted-foreground) }

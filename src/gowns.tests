@@ -44,3 +44,25 @@ test "a gown is listed once, even if it's sent again after the server is killed"
     expect fitter.send(Server.gallery.list()).size == 1
   })
 }
+
+test "a fitter lists a gown, and is told of her mistakes" with scenarios, test_tabs {
+  play(() => {
+    tab = signed_in("admin").open_tab("/")
+    tab.click("List a gown")
+    tab.type("Name", "Odette")
+    tab.type("Silhouette", "Mermaid")
+    tab.type("Length (cm)", "61")
+    tab.type("Cleaning time (days)", "10")
+    tab.type("Smallest waist (cm)", "80")
+    tab.type("Largest waist (cm)", "72")
+    tab.click("Add to the list")
+    expect tab.is_visible("Enter whole centimeters, from 80 to 200.")
+    tab.type("Length (cm)", "154")
+    tab.click("Add to the list")
+    expect tab.is_visible("The smallest waist can't be more than the largest.")
+    tab.type("Smallest waist (cm)", "62")
+    tab.click("Add to the list")
+    expect tab.is_visible("Mermaid · Ivory")
+    expect tab.texts(css(".facts dd")) == ["154 cm", "62–72 cm", "10 days"]
+  })
+}

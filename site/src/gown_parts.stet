@@ -1,0 +1,13 @@
+// How a gown is described, wherever it's shown.
+import ../../share/sizes { Sizing }
+import ../../src/gowns { Listing }
+
+pub fn style_text(listing: Listing) -> Text { "{listing.silhouette.label} · {listing.shade.label}" }
+
+pub view Sizes(sizing: Sizing) {
+  <dl class="facts">
+    <div><dt>"Length"</dt><dd>"{sizing.length} cm"</dd></div>
+    <div><dt>"Waist"</dt><dd>"{sizing.min_waist}–{sizing.max_waist} cm"</dd></div>
+    <div><dt>"Cleaning"</dt><dd>{sizing.cleaning_days.with_noun("day", "days")}</dd></div>
+  </dl>
+}
