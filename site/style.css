@@ -17,13 +17,25 @@ h2 { font-size: 1.35rem; font-weight: 400 }
 
 /* Forms */
 .fields { display: grid; grid-template-columns: 1fr 1fr; gap: 1rem; align-items: start }
+.note { display: flex; gap: .5rem; color: var(--muted-foreground) }
+.note svg { flex: none; margin-top: .2em }
 .hint { display: block; margin-top: .35rem; color: var(--muted-foreground) }
 
 /* Gowns */
-.picture { overflow: hidden; border-radius: var(--radius) }
+.picture { position: relative; overflow: hidden; border-radius: var(--radius) }
 .beside-picture { display: grid; grid-template-columns: minmax(0, 22rem) minmax(0, 36rem); gap: 1.5rem 3rem; align-items: start }
 .gallery { display: grid; grid-template-columns: repeat(auto-fill, minmax(15rem, 1fr)); gap: 2.5rem 1.5rem; padding: 0; list-style: none }
 .gown-card { position: relative; display: grid; gap: .7rem; align-content: start; margin: 0; overflow-wrap: anywhere }
+.gown-card h2 a { color: inherit; text-decoration: none }
+.gown-card h2 a::after { content: ""; position: absolute; inset: 0 }
+.gown-card:hover h2 { color: var(--primary-text) }
+.badges { display: flex; flex-wrap: wrap; gap: .35rem }
+.badges:not(:has(*)) { display: none }
+.gown-card .badges { position: absolute; inset: .75rem 3.75rem auto .75rem; pointer-events: none }
+.heart { position: absolute; top: .6rem; right: .6rem; width: 2.75rem; height: 2.75rem; border: 0; border-radius: 50%; background: var(--card); color: var(--primary-text) }
+.heart svg { width: 1.3rem; height: 1.3rem }
+.heart[aria-pressed=true] svg { fill: currentColor }
+.description { white-space: pre-line; overflow-wrap: anywhere }
 .facts { display: flex; flex-wrap: wrap; gap: .5rem 1.5rem; margin: 0 }
 .facts > div { display: block }
 .facts dt { font-size: .8rem; color: var(--muted-foreground) }

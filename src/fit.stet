@@ -1,9 +1,13 @@
 // Which brides a gown fits, and which of them can wear it after one another.
+import json { Json }
 import time
 import ../share/sizes { Length, Sizing, Waist }
 
 // What a bride needs of a gown, and when.
 pub data Fitting { wedding: time.Date, hem: Length, waist: Waist }
+
+// She sets all of it herself, and it's only sent to her and the fitters.
+pub Fitting is Json
 
 pub data Bride { id: Text, fitting: Fitting }
 

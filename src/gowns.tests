@@ -2,8 +2,8 @@ import test_tabs { css, open_tab }
 import server/scenarios { TestClient, anonymous, kill, start }
 import ../share/sizes { Sizing }
 import ./account { join_by_form, joined, signed_in }
-import ./main { play }
 import ./gallery
+import ./main { play }
 
 // Every gown in the scenes starts with these sizes.
 pub const usual_sizing = Sizing { length: 155, min_waist: 64, max_waist: 76, cleaning_days: 7 }

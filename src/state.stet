@@ -1,10 +1,12 @@
 // What the server saves, and the rules that it follows. Rows are held in memory, and each change is
 // synced to a log on disk before the reply is sent.
 import server/members
+import server/private_rows { Private }
 import server/saved_state
 import server/store
 import ../share/sizes { Sizing }
 import ../share/style { Shade, Silhouette }
+import ./fit { Fitting }
 import ./roles { Role }
 
 // A form shows the message that follows each `where`.
@@ -28,8 +30,12 @@ pub data Listing {
 pub data Gown { listing: Listing }
 
 pub type State {
-  pub names: store.Table<Text, UserName> = store.Table(),  // by user id
-  pub gowns: store.Table<Text, Gown> = store.Table(),      // by id
+  pub names: store.Table<Text, UserName> = store.Table(),             // by user id
+  pub gowns: store.Table<Text, Gown> = store.Table(),                 // by id
+  pub fittings: store.Table<Text, Private<Fitting>> = store.Table(),  // by user id
+
+  // When each bride ticked a gown, by the gown's id and hers.
+  pub ticks: store.Table<(Text, Text), Moment> = store.Table(),
 }
 
 pub State is store.Tables
@@ -54,7 +60,7 @@ pub State is saved_state.Stored {
   // This runs after every change, whichever mutation, job or sign-up made it. If a rule is broken,
   // nothing is saved.
   fn rules(before: State, after: State, edit tx: saved_state.Tx) {
-    State { names, gowns } = after
+    State { names, gowns, fittings, ticks } = after
     is_fitter = tx.role >= Role.fitter.rank()
 
     only_own_name = names.all_changes(before.names, (member_id, _, _) => member_id == tx.user_id)
@@ -63,5 +69,14 @@ pub State is saved_state.Stored {
     same_gowns = gowns.all_changes(before.gowns, (_, _, _) => false)
     kept_gowns = tx.keeps_rule("only a fitter changes a gown", is_fitter or same_gowns)
     proved require kept_gowns
+
+    own_fitting =
+      fittings.all_changes(before.fittings, (id, _, row) => id == tx.user_id and row?.owner == id)
+    kept_fittings = tx.keeps_rule("only a bride changes her measurements", own_fitting)
+    proved require kept_fittings
+
+    own_ticks = ticks.all_changes(before.ticks, (key, _, _) => key.1 == tx.user_id)
+    kept_ticks = tx.keeps_rule("only a bride changes her ticks", own_ticks)
+    proved require kept_ticks
   }
 }

@@ -1,5 +1,6 @@
 // These tests break each rule in `State.rules` on purpose. The mutations never do, so nothing else
 // would notice if a rule were weakened or removed.
+import ./fit { fitting }
 import ./gowns { listing }
 
 fn sample_state() -> State {
@@ -27,4 +28,16 @@ test "only a fitter changes a gown" {
   renamed = Gown { listing: listing("Odile") }
   expect is_allowed("fay", db => db.gowns.put("odette", renamed))
   expect not is_allowed("ann", db => db.gowns.put("odette", renamed))
+}
+
+test "only a bride changes her measurements" {
+  anns = Private("ann", fitting(30, 150))
+  expect is_allowed("ann", db => db.fittings.put("ann", anns))
+  expect not is_allowed(each("bo", "fay"), db => db.fittings.put("ann", anns))
+  expect not is_allowed("bo", db => db.fittings.put("bo", anns))
+}
+
+test "only a bride changes her ticks" {
+  expect is_allowed("ann", db => db.ticks.put(("odette", "ann"), Moment.epoch()))
+  expect not is_allowed(each("bo", "fay"), db => db.ticks.put(("odette", "ann"), Moment.epoch()))
 }

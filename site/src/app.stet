@@ -2,13 +2,14 @@
 // import that file here.
 import calls { CallError }
 import site
-import ./layout { Layout }
 import ./account_screen
 import ./gallery_screen
 import ./gown_forms
+import ./layout { Layout }
 import ./people_screen
 import ./reset_screens
 import ./sign_in { SignInForm }
+import ./wedding_screen
 
 // The page's settings, which an ordinary app leaves as they are.
 const config = site.Config {}

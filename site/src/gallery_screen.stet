@@ -1,36 +1,135 @@
-// The gowns on the sharing list.
+// The gowns on the sharing list, where a bride ticks the ones that she loves.
+import icons { Icon }
 import ../../src/account
+import ../../src/fit { Misfit }
 import ../../src/gallery { GownCard }
+import ../../src/wedding
 import ./gown_parts { Sizes, style_text }
 import ./gown_sketch { GownSketch }
 import ./layout { Shell }
 
-view Gallery() at "/" in Shell {
+table Showing | label: Str {
+  everything  | "All gowns"
+  my_size     | "My size"
+  loved       | "Loved"
+}
+
+fn Showing.includes(self, gown: GownCard) -> Bool {
+  match self {
+    :everything => true
+    :my_size => gown.misfit is none
+    :loved => gown.is_loved
+  }
+}
+
+view Gallery(edit show: Showing = :everything) at "/" in Shell {
   live gowns = await Server.gallery.list()
+  live details = await Server.wedding.details()
   live is_fitter = await Server.account.is_fitter()
+  live shown = @gowns.filter(gown => @show.includes(gown))
 
   <main class="flow">
     <header>
       <hgroup>
         <h1>"Find the gown you love"</h1>
-        <p>"Tick as many as you like. The fitter will invite you when there's a place for you in one."</p>
+        <p>
+          "Tick as many as you like. The fitter will invite you when there's a place for you in one."
+        </p>
       </hgroup>
-      if @is_fitter { <a class="button primary" href="/gowns/new">"List a gown"</a> }
+      if @is_fitter {
+        <a class="button primary" href="/gowns/new">"List a gown"</a>
+      }
+      <div class="segmented">
+        for choice in Showing.all if choice is not :my_size or @details is not none {
+          <button aria-pressed={choice == @show} on.click={@show = choice}>{choice.label}</button>
+        }
+      </div>
     </header>
-    if @gowns.is_empty() { <p class="empty">"The fitter hasn't listed any gowns yet."</p> }
+    if @details is none {
+      <p class="alert primary next-step">
+        "To be matched with a gown, tell us your wedding date and two measurements."
+        <a class="button primary" href="/wedding">"Add my details"</a>
+      </p>
+    }
+    if @gowns.is_empty() {
+      <p class="empty">"The fitter hasn't listed any gowns yet."</p>
+    } else if @shown.is_empty() {
+      <p class="empty">
+        if @show is :loved {
+          "Press the heart on a gown, and it will be kept here."
+        } else {
+          "There's no gown in your size just now."
+        }
+      </p>
+    }
     <ul class="gallery">
-      for gown in @gowns { <Card gown={gown}/> }
+      for gown in @shown { <Card gown={gown}/> }
     </ul>
   </main>
 }
 
 view Card(gown: GownCard) {
   <li class="gown-card">
-    <div class="picture"><GownSketch silhouette={gown.listing.silhouette} shade={gown.listing.shade}/></div>
+    <div class="picture">
+      <GownSketch silhouette={gown.listing.silhouette} shade={gown.listing.shade}/>
+    </div>
     <hgroup>
-      <h2>{gown.listing.name}</h2>
+      <h2><a href="/gowns/{gown.id}">{gown.listing.name}</a></h2>
       <p>{style_text(gown.listing)}</p>
     </hgroup>
+    <Heart gown={gown}/>
+    <Badges gown={gown}/>
     <Sizes sizing={gown.listing.sizing}/>
   </li>
+}
+
+view GownScreen(id: Text) at "/gowns/{id}" in Shell {
+  live gown = await Server.gallery.one(id)
+  live listing = @gown.listing
+
+  <title>{@listing.name}</title>
+  <main class="flow">
+    <div class="beside-picture">
+      <div class="picture">
+        <GownSketch silhouette={@listing.silhouette} shade={@listing.shade}/>
+        <Heart gown={@gown}/>
+      </div>
+      <div class="stack">
+        <a href="/">"← All gowns"</a>
+        <hgroup><h1>{@listing.name}</h1><p>{style_text(@listing)}</p></hgroup>
+        <Badges gown={@gown}/>
+        <p class="description">{@listing.description}</p>
+        <Sizes sizing={@listing.sizing}/>
+        <h2>"How sharing works"</h2>
+        <p class="muted">
+          "Between weddings the gown is cleaned, and then hemmed for the next bride. Cut cloth can't be put back, so the longest hem goes first. Once you accept a place, nobody can take it from you."
+        </p>
+      </div>
+    </div>
+  </main>
+}
+
+// It fills at once, and empties again if the tick can't be saved.
+view Heart(gown: GownCard) {
+  live is_loved = Server.gallery.set_loved.pending_for(gown.id)?.is_loved else gown.is_loved
+
+  <button
+    class="heart icon"
+    aria-label="Love {gown.listing.name}"
+    aria-pressed={@is_loved}
+    on.click={Server.gallery.set_loved(gown.id, not @is_loved)}
+  >
+    <Icon name={icons.heart}/>
+  </button>
+}
+
+view Badges(gown: GownCard) {
+  <div class="badges">
+    if gown.misfit is some(misfit) { <span class="badge warning">{misfit_text(misfit)}</span> }
+  </div>
+}
+
+table misfit_text(misfit: Misfit) -> Str {
+  :too_short               => "Shorter than you need"
+  :too_tight or :too_loose => "Not in your waist size"
 }

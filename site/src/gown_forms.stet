@@ -41,7 +41,10 @@ view NewGown() at "/gowns/new" in Shell {
 
 view Preview(draft: Draft<Listing>) {
   <div class="picture">
-    <GownSketch silhouette={draft.silhouette.value() else :a_line} shade={draft.shade.value() else :ivory}/>
+    <GownSketch
+      silhouette={draft.silhouette.value() else :a_line}
+      shade={draft.shade.value() else :ivory}
+    />
   </div>
 }
 
@@ -63,9 +66,31 @@ view ListingFields(edit listing: Draft<Listing>) {
   </div>
   <div><label>"Description" <textarea value={edit @listing.description}></textarea></label></div>
   <div class="fields">
-    <Field label="Length (cm)" hint="From the hollow of the neck, before any cut." inputmode="numeric" value={edit @listing.sizing.length} required/>
-    <Field label="Cleaning time (days)" hint="The least time from one wedding to the next." inputmode="numeric" value={edit @listing.sizing.cleaning_days} required/>
-    <Field label="Smallest waist (cm)" inputmode="numeric" value={edit @listing.sizing.min_waist} required/>
-    <Field label="Largest waist (cm)" inputmode="numeric" value={edit @listing.sizing.max_waist} required/>
+    <Field
+      label="Length (cm)"
+      hint="From the hollow of the neck, before any cut."
+      inputmode="numeric"
+      value={edit @listing.sizing.length}
+      required
+    />
+    <Field
+      label="Cleaning time (days)"
+      hint="The least time from one wedding to the next."
+      inputmode="numeric"
+      value={edit @listing.sizing.cleaning_days}
+      required
+    />
+    <Field
+      label="Smallest waist (cm)"
+      inputmode="numeric"
+      value={edit @listing.sizing.min_waist}
+      required
+    />
+    <Field
+      label="Largest waist (cm)"
+      inputmode="numeric"
+      value={edit @listing.sizing.max_waist}
+      required
+    />
   </div>
 }

@@ -38,6 +38,10 @@ pub view Shell(children: view()) in Layout {
           <a href="/people" aria-current={if @section == "people" { "page" }}>
             <Icon name={icons.users}/>"People"
           </a>
+        } else {
+          <a href="/wedding" aria-current={if @section == "wedding" { "page" }}>
+            <Icon name={icons.calendar_heart}/>"My wedding"
+          </a>
         }
       </nav>
       <div class="row">

@@ -1,0 +1,43 @@
+import test_tabs { css }
+import server/scenarios { wait }
+import ./account { joined, signed_in }
+import ./fit { fitting }
+import ./gowns { add_gown }
+import ./main { play }
+import ./wedding { save_details }
+
+test "a bride ticks and unticks gowns, and her ticks are her own" with scenarios, test_tabs {
+  play(() => {
+    fitter = signed_in("admin")
+    for name in ["Odette", "Willow"] { _ = add_gown(fitter, name) }
+    tab = joined("Ann").open_tab("/")
+    tab.click("Love Willow")
+    tab.click("Loved")
+    expect tab.texts(css(".gown-card h2")) == ["Willow"]
+    expect not joined("Bo").send(Server.gallery.list()).any(gown => gown.is_loved)
+    wait(1s)
+    tab.click("Love Willow")
+    expect tab.is_visible("Press the heart on a gown, and it will be kept here.")
+  })
+}
+
+test "a bride is told when a gown isn't her size" with scenarios, test_tabs {
+  play(() => {
+    (ann, odette) = (joined("Ann"), add_gown(signed_in("admin"), "Odette"))
+    save_details(ann, fitting(30, 156))
+    tab = ann.open_tab("/")
+    expect tab.texts(css(".badge")) == ["Shorter than you need"]
+    tab.click("My size")
+    expect tab.is_visible("There's no gown in your size just now.")
+    save_details(ann, fitting(30, 155, 77))
+    tab.visit("/gowns/{odette}")
+    expect tab.texts(css(".badge")) == ["Not in your waist size"]
+  })
+}
+
+test "a gown that doesn't exist can't be ticked" with scenarios {
+  play(() => {
+    expect joined("Ann").send(Server.gallery.set_loved("nothing", true)) fails e
+      and e.kind is :not_found
+  })
+}

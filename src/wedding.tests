@@ -1,0 +1,40 @@
+import test_tabs
+import server/scenarios { TestClient }
+import ./account { joined }
+import ./fit { fitting }
+import ./main { play }
+
+pub fn save_details(bride: TestClient, details: Fitting) {
+  saved = bride.send(Server.wedding.details())
+  _ = bride.send(Server.wedding.save(Edit.of(saved, some(details))))
+}
+
+test "a bride saves her details, once her date makes sense" with scenarios, test_tabs {
+  play(() => {
+    ann = joined("Ann")
+    tab = ann.open_tab("/wedding")
+    tab.type("Hem length (cm)", "150")
+    tab.type("Waist (cm)", "68")
+    tab.type("Wedding date", "2027-02-28")
+    tab.click("Save my details")
+    expect tab.is_visible("That date has already passed.")
+    tab.type("Wedding date", "2207-03-31")
+    tab.click("Save my details")
+    expect tab.is_visible("Choose a date within the next five years.")
+    tab.type("Wedding date", "2027-03-31")
+    tab.click("Save my details")
+    expect tab.is_visible("Your details are saved.")
+    expect ann.send(Server.wedding.details()) == fitting(30, 150, 68)
+    expect joined("Bo").send(Server.wedding.details()) is none
+  })
+}
+
+test "a form that's out of date doesn't undo a save from another device" with scenarios {
+  play(() => {
+    ann = joined("Ann")
+    save_details(ann, fitting(30, 150))
+    save_details(ann, fitting(30, 152))
+    stale = Edit.of(some(fitting(30, 150)), some(fitting(30, 149)))
+    expect ann.send(Server.wedding.save(stale)) fails e and e.code == "changed_elsewhere"
+  })
+}
