@@ -59,6 +59,19 @@ pub fn Line.new(sizing: Sizing) -> Line { Line { sizing } }
 pub fn Line.is_accepted_by(self, id: Str) -> Bool { @places.get(id)?.is_accepted == true }
 pub fn Line.is_invited(self, id: Str) -> Bool { @places.get(id)?.is_accepted == false }
 
+// Everyone in the line, in the order that they marry.
+pub fn Line.brides(self) -> List<Bride> {
+  coming = @places.map((id, place) => Bride { id, fitting: place.fitting })
+  (@worn + coming).sorted_by(bride => bride.fitting.day())
+}
+
+// A gown that has been worn was cut for that bride, whether or not the fitter recorded it.
+pub fn Line.length_now(self) -> Length {
+  var length = min(@sizing.length, @cut_to else @sizing.length)
+  for bride in @worn { length = min(length, bride.fitting.hem) }
+  length
+}
+
 // Whether a bride could join without disturbing anyone who has a place.
 pub fn Line.has_room_for(self, fitting: Fitting) -> Bool {
   can_alter(@sizing, @cut_to, @worn, fitting)
@@ -89,6 +102,12 @@ pub fn Line.remove(edit self, id: Str) {
   claim not @places.has(id)
 
   _ = @places.swap_remove(id)
+}
+
+pub fn Line.without_invitations(self) -> Line {
+  var places = copy @places
+  places.retain((_, place) => place.is_accepted)
+  Line { ..self, places }
 }
 
 // Brings the line up to date. A bride whose wedding is over has worn the gown if she had accepted,
