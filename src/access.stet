@@ -1,8 +1,10 @@
 // Who may see and do what. Exports get their rows from here, and don't test the user themselves.
 import calls
+import time
 import server/backend { User }
 import server/private_rows
 import ./fit { Fitting }
+import ./line { Line }
 import ./roles { Role }
 import ./state { Gown, State }
 
@@ -21,6 +23,20 @@ pub fn fitting_of(db: State, user: User, bride_id: Str) -> Fitting? {
 
   stored = try db.fittings.get(bride_id)
   copy try stored.read(private_rows.read_as(if is_fitter(user) { stored.owner } else { user.id }))
+}
+
+// A gown's whole line, with every bride's measurements.
+pub fn line_of(db: State, user: User, gown_id: Str, today: time.Date) -> Line {
+  claim if succeeds { user.role >= Role.fitter.rank() }
+
+  if not is_fitter(user) { fail calls.forbidden("Only a fitter can see a gown's line.") }
+  open_line(db, gown_id, today)
+}
+
+fn open_line(db: State, gown_id: Str, today: time.Date) -> Line {
+  stored = db.lines.get(gown_id) else fail calls.not_found("That gown isn't on the list.")
+  line = stored.read(private_rows.read_as(stored.owner)) else panic("its owner can read it")
+  line.as_of(today)
 }
 
 pub fn is_fitter(user: User) -> Bool { user.role >= Role.fitter.rank() }

@@ -6,6 +6,7 @@ must only panic explicitly
 
 import calls
 import time
+import server/store
 import ../share/sizes { Length, Sizing }
 import ./fit { Bride, Fitting, can_hand_on, can_share, misfit }
 
@@ -18,12 +19,16 @@ pub type Line {
   pub readonly worn: List<Bride> = [],
   pub readonly places: Map<Text, Place> = Map(),  // by the bride's id
 }
+  // allow(slow-guard): a line is only read from our own disk, and a gown lasts few weddings
   claim every _, place in @places { can_alter(@sizing, @cut_to, @worn, place.fitting) }
+  // allow(slow-guard): as above
   claim every id, place in @places {
     every other_id, other in @places {
       id == other_id or can_share(place.fitting, other.fitting, @sizing.cleaning_days)
     }
   }
+
+pub Line is store.Row
 
 // Whether the gown, after all that's been done to it, can be made ready for this bride.
 fn can_alter(sizing: Sizing, cut_to: Length?, worn: [Bride], fitting: Fitting) -> Bool {

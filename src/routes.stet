@@ -5,10 +5,12 @@ import ./account
 import ./account_mail
 import ./gallery
 import ./gowns
+import ./lines
 import ./people
 import ./reset
 import ./state { database }
 import ./wedding
+import ./workroom
 
 // To keep one user from filling the server, add `calls_per_tenant` (`stet doc OVERLOAD`).
 pub fn config() -> http.Config {
@@ -25,6 +27,8 @@ pub fn add(edit router: backend.Router) {
   people.add_routes(edit router)
   reset.add_routes(edit router)
   wedding.add_routes(edit router)
+  lines.add_routes(edit router)
+  workroom.add_routes(edit router)
   backend.add_sign_out(edit router, database)
   router.background(() => account_mail.send_codes(database))
   router.background(() => account_mail.send_links(database))

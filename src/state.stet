@@ -7,6 +7,7 @@ import server/store
 import ../share/sizes { Sizing }
 import ../share/style { Shade, Silhouette }
 import ./fit { Fitting }
+import ./line { Line }
 import ./roles { Role }
 
 // A form shows the message that follows each `where`.
@@ -29,6 +30,18 @@ pub data Listing {
 
 pub data Gown { listing: Listing }
 
+// A key of `accepted` is a bride's id. It's unique, so she can hold only one accepted place.
+pub data LineIndexes { accepted: store.Index<Text> }
+
+pub LineIndexes is store.Indexes<Text, Private<Line>> {
+  fn add_keys(edit self, _gown_id: Text, row: Private<Line>) {
+    places = copy row.read_for_index(@accepted).places
+    for bride_id, place in places {
+      if place.is_accepted { @accepted.add_unique(bride_id) }
+    }
+  }
+}
+
 pub type State {
   pub names: store.Table<Text, UserName> = store.Table(),             // by user id
   pub gowns: store.Table<Text, Gown> = store.Table(),                 // by id
@@ -36,9 +49,20 @@ pub type State {
 
   // When each bride ticked a gown, by the gown's id and hers.
   pub ticks: store.Table<(Text, Text), Moment> = store.Table(),
+
+  // By the gown's id. A line has its brides' measurements in it, so it's private too.
+  pub lines: store.Table<Text, Private<Line>, store.InMemory, LineIndexes> = store.Table(),
 }
 
 pub State is store.Tables
+
+pub fn State.put_line(edit self, gown_id: Str, take line: Line) {
+  @lines.put(gown_id, Private("the fitters", line))
+}
+
+pub fn State.gown_accepted_by(self, bride_id: Str) -> Text? {
+  (try @lines.find(it => it.accepted, bride_id)).0
+}
 
 pub const database = saved_state.Database<State>.new()
 
@@ -60,7 +84,7 @@ pub State is saved_state.Stored {
   // This runs after every change, whichever mutation, job or sign-up made it. If a rule is broken,
   // nothing is saved.
   fn rules(before: State, after: State, edit tx: saved_state.Tx) {
-    State { names, gowns, fittings, ticks } = after
+    State { names, gowns, fittings, ticks, lines: _ } = after
     is_fitter = tx.role >= Role.fitter.rank()
 
     only_own_name = names.all_changes(before.names, (member_id, _, _) => member_id == tx.user_id)

@@ -1,0 +1,26 @@
+// What a fitter does to a gown's line.
+import calls { Seen }
+import server/backend { Now, ServerZone, Staff, User }
+import ./matching { match_gown }
+import ./shop_clock { date_at_shop }
+import ./state { State }
+import ./workroom { Proposal, proposal }
+
+// The sequence is worked out afresh here. What the fitter saw is only compared with it.
+// allow(mass-assignment): it is only compared
+export mutation invite(
+  staff: Staff,
+  edit db: State,
+  now: Now,
+  zone: ServerZone,
+  seen: Seen<Proposal>,
+) {
+  gown_id = seen.value.gown_id
+  found = match_gown(db, User.of_staff(staff), gown_id, date_at_shop(now, zone))
+  changes = proposal(db, gown_id, found)
+  seen.check_unchanged(
+    changes,
+    message: "The sequence has changed since you saw it. Check it, and press again.",
+  )
+  db.put_line(gown_id, found.best)
+}

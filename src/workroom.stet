@@ -1,0 +1,104 @@
+// What a fitter sees of each gown: its longest sequence, and who is left out of that.
+import time
+import server/backend { Now, ServerZone, Staff, User }
+import ../share/stage { Stage }
+import ./access
+import ./account { name_of }
+import ./fit { Bride, Fitting }
+import ./line { Line }
+import ./matching { Admirer, Exclusion, Matching, match_gown }
+import ./planning { Obstacle }
+import ./shop_clock { date_at_shop }
+import ./state { Listing, State }
+
+pub data Turn { bride_id: Text, name: Text, fitting: Fitting, stage: Stage }
+
+pub data LeftOut { key bride_id: Text, name: Text, fitting: Fitting?, reason: Text }
+
+// The invitations to send and to withdraw, for a gown's line to be its longest.
+pub data Proposal { gown_id: Text, to_invite: List<Turn>, to_withdraw: List<Turn> }
+
+pub data GownPlan {
+  key id: Text,
+  listing: Listing,
+  length_now: Int,
+  turns: List<Turn>,
+  left_out: List<LeftOut>,
+  proposal: Proposal,
+}
+
+export query plans(staff: Staff, db: State, now: Now, zone: ServerZone) -> List<GownPlan> {
+  (fitter, today) = (User.of_staff(staff), date_at_shop(now, zone))
+  access.gowns(db, fitter).map(((id, _)) => plan_for(db, fitter, id, today))
+}
+
+export query plan(staff: Staff, db: State, now: Now, zone: ServerZone, id: Text) -> GownPlan {
+  plan_for(db, User.of_staff(staff), id, date_at_shop(now, zone))
+}
+
+fn plan_for(db: State, fitter: User, id: Str, today: time.Date) -> GownPlan {
+  gown = access.gown(db, fitter, id)
+  found = match_gown(db, fitter, id, today)
+  GownPlan {
+    id,
+    listing: gown.listing,
+    length_now: found.current.length_now(),
+    turns: found.best.brides().map(bride => turn(db, found.current, bride)),
+    left_out: found.admirers.filter_map(admirer => left_out(db, fitter, found.best, admirer)),
+    proposal: proposal(db, id, found),
+  }
+}
+
+pub fn proposal(db: State, gown_id: Str, found: Matching) -> Proposal {
+  (current, best) = (found.current.brides(), found.best.brides())
+  Proposal {
+    gown_id,
+    to_invite: best.filter(it => not current.has(it)).map(it => turn(db, found.current, it)),
+    to_withdraw: current.filter(it => not best.has(it)).map(it => turn(db, found.current, it)),
+  }
+}
+
+fn turn(db: State, current: Line, bride: Bride) -> Turn {
+  Turn {
+    bride_id: bride.id,
+    name: name_of(db, bride.id),
+    fitting: bride.fitting,
+    stage: stage_of(current, bride),
+  }
+}
+
+fn stage_of(current: Line, bride: Bride) -> Stage {
+  if current.worn.has(bride) { return :worn }
+  if current.is_accepted_by(bride.id) { return :accepted }
+  if current.is_invited(bride.id) { :invited } else { :proposed }
+}
+
+// This is none for a bride who has a place, or is married and needs none.
+fn left_out(db: State, fitter: User, best: Line, admirer: Admirer) -> LeftOut? {
+  if best.places.has(admirer.id) { return none }
+  fitting = access.fitting_of(db, fitter, admirer.id)
+  reason = match admirer.exclusion {
+    some(exclusion) => Text(try exclusion_text(exclusion))
+    none => obstacle_text(db, try planning.obstacle(best, try fitting))
+  }
+
+  LeftOut { bride_id: admirer.id, name: name_of(db, admirer.id), fitting, reason }
+}
+
+table exclusion_text(exclusion: Exclusion) -> Str? {
+  :no_details     => "She hasn't entered her date and measurements."
+  :married        => none
+  :has_other_gown => "She has accepted another gown."
+}
+
+fn obstacle_text(db: State, obstacle: Obstacle) -> Text {
+  match obstacle {
+    :size(:too_short) => "She needs more length than it has."
+    :size(:too_tight) => "It can't be let out to her waist."
+    :size(:too_loose) => "It can't be taken in to her waist."
+    :cloth_is_cut => "It has already been cut shorter than she needs."
+    :too_close_to(id) => "There's no time to clean it between her wedding and {name_of(db, id)}'s."
+    :too_long_after(id) => "By her wedding it will have been cut shorter, for {name_of(db, id)}."
+    :too_short_before(id) => "Cutting it for her would leave it too short for {name_of(db, id)}."
+  }
+}

@@ -1,0 +1,62 @@
+import calls { Seen }
+import server/scenarios { TestClient }
+import ./account { joined, signed_in }
+import ./fit { fitting }
+import ./gallery
+import ./gowns { add_gown }
+import ./lines
+import ./main { play }
+import ./wedding { save_details }
+
+// Most scenes have a fitter and one gown.
+pub data Shop { fitter: TestClient, gown_id: Text }
+
+pub fn open_shop(gown_name: Str = "Odette") -> Shop {
+  fitter = signed_in("admin")
+  Shop { gown_id: add_gown(fitter, gown_name), fitter }
+}
+
+// A bride joins, enters her details and ticks the gown.
+pub fn Shop.admirer(self, name: Str, wedding_day: Int, hem: Int, waist: Int = 70) -> TestClient {
+  bride = joined(name)
+  save_details(bride, fitting(wedding_day, hem, waist))
+  bride.send(Server.gallery.set_loved(@gown_id, true))
+  bride
+}
+
+pub fn Shop.plan(self) -> GownPlan { @fitter.send(Server.workroom.plan(@gown_id)) }
+pub fn Shop.invite(self) { @fitter.send(Server.lines.invite(Seen.of(@plan().proposal))) }
+
+pub fn Shop.sequence(self) -> List<Text> { @plan().turns.map(it => "{it.name} {it.stage.name}") }
+
+test "the fitter invites the longest sequence, and is told why the others are left out"
+    with scenarios {
+  play(() => {
+    shop = open_shop()
+    _ = (shop.admirer("Ann", 10, 140), shop.admirer("Bo", 40, 148), shop.admirer("Cy", 20, 150))
+    _ = (shop.admirer("Di", 44, 148), shop.admirer("Eve", 60, 145, 80))
+    joined("Flo").send(Server.gallery.set_loved(shop.gown_id, true))
+    expect shop.sequence() == ["Cy proposed", "Bo proposed"]
+    shop.invite()
+    expect shop.sequence() == ["Cy invited", "Bo invited"]
+    expect shop.plan().left_out.map(it => "{it.name}: {it.reason}").sorted() == [
+      "Ann: Cutting it for her would leave it too short for Cy.",
+      "Di: There's no time to clean it between her wedding and Bo's.",
+      "Eve: It can't be let out to her waist.",
+      "Flo: She hasn't entered her date and measurements.",
+    ]
+    expect open_shop("Willow").sequence().is_empty()
+  })
+}
+
+test "nobody is invited from a sequence that has changed since the fitter saw it" with scenarios {
+  play(() => {
+    shop = open_shop()
+    ann = shop.admirer("Ann", 10, 150)
+    inviting = Server.lines.invite(Seen.of(shop.plan().proposal))
+    expect ann.send(inviting) fails e and e.kind is :forbidden
+    _ = shop.admirer("Bo", 20, 150)
+    expect shop.fitter.send(inviting) fails e and e.message.contains("The sequence has changed")
+    expect shop.sequence() == ["Ann proposed", "Bo proposed"]
+  })
+}
