@@ -3,6 +3,7 @@ import calls
 import time
 import server/backend { User }
 import server/private_rows
+import ../share/stage { Stage }
 import ./fit { Fitting }
 import ./line { Line }
 import ./roles { Role }
@@ -31,6 +32,46 @@ pub fn line_of(db: State, user: User, gown_id: Str, today: time.Date) -> Line {
 
   if not is_fitter(user) { fail calls.forbidden("Only a fitter can see a gown's line.") }
   open_line(db, gown_id, today)
+}
+
+// How many brides have worn a gown or accepted it, and how many of those marry before this one.
+pub data Sharing { brides: Int, before_her: Int, may_be_shorter: Bool }
+
+// All that a bride may know of a line.
+pub data Glimpse { own_place: (Stage, Fitting)?, sharing: Sharing }
+
+pub fn glimpse(db: State, user: User, gown_id: Str, today: time.Date) -> Glimpse {
+  line = open_line(db, gown_id, today)
+  own_place = line.place_of(user.id)
+  her_day = own_place.map(((_, hers)) => hers.day())
+  sharers = line.without_invitations().brides()
+  sharing = Sharing {
+    brides: sharers.size,
+    before_her: sharers.count(other => her_day is some(day) and other.fitting.day() < day),
+    may_be_shorter: line.cut_to is not none or not line.worn.is_empty(),
+  }
+
+  Glimpse { own_place, sharing }
+}
+
+pub type OwnChange = accept | leave | remeasure(Fitting)
+
+// Lets a bride change her place without being handed the line.
+pub fn change_own_place(
+  edit db: State,
+  user: User,
+  gown_id: Str,
+  today: time.Date,
+  change: OwnChange,
+) {
+  var line = open_line(db, gown_id, today)
+  match change {
+    :accept => line.accept(user.id)
+    :leave => line.leave(user.id, today)
+    :remeasure(fitting) => line.remeasure(user.id, fitting)
+  }
+
+  db.put_line(gown_id, line)
 }
 
 fn open_line(db: State, gown_id: Str, today: time.Date) -> Line {

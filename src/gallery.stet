@@ -1,39 +1,62 @@
 // The gowns as a bride sees them.
-import server/backend { Now, User }
-import ./access
+import calls
+import time
+import server/backend { Now, ServerZone, User }
+import ./access { Sharing }
 import ./fit { Misfit, misfit }
+import ./places { Offer, offer_to }
+import ./shop_clock { date_at_shop }
 import ./state { Gown, Listing, State }
 
 // `misfit` goes by the gown as it's listed. If it went by the cloth that's left, a bride could try
 // one hem after another, and so find out the last bride's.
-pub data GownCard { key id: Text, listing: Listing, is_loved: Bool, misfit: Misfit? }
-
-export query list(user: User, db: State) -> List<GownCard> {
-  access.gowns(db, user).map(((id, gown)) => card(db, user, id, gown))
+pub data GownCard {
+  key id: Text,
+  listing: Listing,
+  is_loved: Bool,
+  misfit: Misfit?,
+  offer: Offer?,
+  sharing: Sharing,
 }
 
-export query one(user: User, db: State, id: Text) -> GownCard {
-  card(db, user, id, access.gown(db, user, id))
+export query list(user: User, db: State, now: Now, zone: ServerZone) -> List<GownCard> {
+  today = date_at_shop(now, zone)
+  access.gowns(db, user).map(((id, gown)) => card(db, user, id, gown, today))
 }
 
-fn card(db: State, user: User, id: Str, gown: Gown) -> GownCard {
+export query one(user: User, db: State, now: Now, zone: ServerZone, id: Text) -> GownCard {
+  card(db, user, id, access.gown(db, user, id), date_at_shop(now, zone))
+}
+
+fn card(db: State, user: User, id: Str, gown: Gown, today: time.Date) -> GownCard {
+  fitting = access.fitting_of(db, user, user.id)
   GownCard {
     id,
     listing: gown.listing,
     is_loved: db.ticks.has((id, user.id)),
-    misfit: if access.fitting_of(db, user, user.id) is some(hers) {
-      misfit(gown.listing.sizing, hers)
-    } else {
-      none
-    },
+    misfit: if fitting is some(hers) { misfit(gown.listing.sizing, hers) } else { none },
+    offer: offer_to(db, user, id, today),
+    sharing: access.glimpse(db, user, id, today).sharing,
   }
 }
 
-export mutation set_loved(user: User, edit db: State, now: Now, id: Text, is_loved: Bool) {
+export mutation set_loved(
+  user: User,
+  edit db: State,
+  now: Now,
+  zone: ServerZone,
+  id: Text,
+  is_loved: Bool,
+) {
   _ = access.gown(db, user, id)
-  if not is_loved {
-    db.ticks.remove((id, user.id))
-  } else if not db.ticks.has((id, user.id)) {
-    db.ticks.insert((id, user.id), now)
+  if is_loved {
+    if not db.ticks.has((id, user.id)) { db.ticks.insert((id, user.id), now) }
+    return
   }
+
+  if offer_to(db, user, id, date_at_shop(now, zone))?.stage is some(:invited | :accepted) {
+    fail calls.invalid("You have a place in this gown. To turn it down, go to My wedding.")
+  }
+
+  db.ticks.remove((id, user.id))
 }

@@ -8,6 +8,7 @@ import calls
 import time
 import server/store
 import ../share/sizes { Length, Sizing }
+import ../share/stage { Stage }
 import ./fit { Bride, Fitting, can_hand_on, can_share, misfit }
 
 // A place that isn't accepted is an invitation.
@@ -64,6 +65,20 @@ pub fn Line.new(sizing: Sizing) -> Line { Line { sizing } }
 pub fn Line.is_accepted_by(self, id: Str) -> Bool { @places.get(id)?.is_accepted == true }
 pub fn Line.is_invited(self, id: Str) -> Bool { @places.get(id)?.is_accepted == false }
 
+// A bride's place, or else the last time that she wore the gown.
+pub fn Line.place_of(self, id: Str) -> (Stage, Fitting)? {
+  claim if result is some((_, fitting)) {
+    @places.get(id)?.fitting == fitting
+      or any bride in @worn { bride.id == id and bride.fitting == fitting }
+  }
+
+  if @places.get(id) is some(place) {
+    return (if place.is_accepted { :accepted } else { :invited }, place.fitting)
+  }
+
+  (:worn, (try @worn.last_where(bride => bride.id == id)).fitting)
+}
+
 // Everyone in the line, in the order that they marry.
 pub fn Line.brides(self) -> List<Bride> {
   coming = @places.map((id, place) => Bride { id, fitting: place.fitting })
@@ -107,6 +122,31 @@ pub fn Line.remove(edit self, id: Str) {
   claim not @places.has(id)
 
   _ = @places.swap_remove(id)
+}
+
+// On the day, she may be wearing it already. Leaving then would erase the gown's time for cleaning.
+pub fn Line.leave(edit self, id: Str, today: time.Date) {
+  if @is_accepted_by(id) and @places.get(id)?.fitting.wedding == today {
+    fail calls.invalid("You can't give up your place on your wedding day.")
+  }
+
+  @remove(id)
+}
+
+// A place survives a new waist that the gown allows, and no other change. If it survived any hem
+// that suited her neighbors, a bride could try one after another, and so find out theirs.
+pub fn Line.remeasure(edit self, id: Str, fitting: Fitting) {
+  place = copy (@places.get(id) else return)
+  is_same_turn = fitting.wedding == place.fitting.wedding and fitting.hem == place.fitting.hem
+  if is_same_turn and misfit(@sizing, fitting) is none {
+    @places[id] = Place { ..place, fitting }
+  } else if place.is_accepted {
+    fail calls.invalid(
+      "Your gown is held for your date and hem, and for a waist in its range. To make this change, give up your place first."
+    )
+  } else {
+    @remove(id)
+  }
 }
 
 pub fn Line.without_invitations(self) -> Line {

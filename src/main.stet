@@ -18,7 +18,12 @@ import ./routes
 import ./state { database }
 
 // Only these can look inside a saved row that has measurements in it.
-claim never uses private_rows.read_as except [access.fitting_of, access.line_of]
+claim never uses private_rows.read_as except [
+  access.fitting_of,
+  access.line_of,
+  access.glimpse,
+  access.change_own_place,
+]
 
 fn main() {
   system.private_file_modes()  // so that this machine's other users can't read what it saves

@@ -7,6 +7,7 @@ import ./gallery
 import ./gowns
 import ./lines
 import ./people
+import ./places
 import ./reset
 import ./state { database }
 import ./wedding
@@ -29,6 +30,7 @@ pub fn add(edit router: backend.Router) {
   wedding.add_routes(edit router)
   lines.add_routes(edit router)
   workroom.add_routes(edit router)
+  places.add_routes(edit router)
   backend.add_sign_out(edit router, database)
   router.background(() => account_mail.send_codes(database))
   router.background(() => account_mail.send_links(database))

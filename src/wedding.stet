@@ -5,6 +5,7 @@ import server/backend { Now, ServerZone, User }
 import server/private_rows { Private }
 import ./access
 import ./fit
+import ./places
 import ./shop_clock { date_at_shop }
 import ./state { State }
 
@@ -24,6 +25,7 @@ export mutation save(
   fitting = change.over(access.fitting_of(db, user, user.id))
     else fail calls.invalid("Enter your wedding date and measurements.")
   check_date(fitting.wedding, today)
+  places.remeasure(edit db, user, fitting, today)
   db.fittings.put(user.id, Private(user.id, fitting))
   fitting
 }

@@ -1,0 +1,56 @@
+// A bride's own invitations and places.
+import calls { Seen }
+import time
+import server/backend { Now, ServerZone, User }
+import ../share/stage { Stage }
+import ./access
+import ./fit { Fitting }
+import ./shop_clock { date_at_shop }
+import ./state { State }
+
+// All that a bride's answer depends on. Who else is in the line can change harmlessly.
+pub data Offer { gown_id: Text, stage: Stage, wedding: time.Date, hem: Int }
+
+pub fn offer_to(db: State, user: User, gown_id: Str, today: time.Date) -> Offer? {
+  (stage, fitting) = try access.glimpse(db, user, gown_id, today).own_place
+  Offer { gown_id, stage, wedding: fitting.wedding, hem: fitting.hem }
+}
+
+// Accepting a place closes her other invitations, which frees them for other brides.
+export mutation accept(user: User, edit db: State, now: Now, zone: ServerZone, seen: Seen<Offer>) {
+  (gown_id, today) = (seen.value.gown_id, date_at_shop(now, zone))
+  check_offer(db, user, seen, today)
+  for other_id in her_gowns(db, user, today) {
+    if other_id != gown_id {
+      access.change_own_place(edit db, user, other_id, today, :leave)
+    }
+  }
+
+  access.change_own_place(edit db, user, gown_id, today, :accept)
+}
+
+// Declines an invitation, or gives up a place. Her tick goes too, or she'd be invited again.
+export mutation leave(user: User, edit db: State, now: Now, zone: ServerZone, seen: Seen<Offer>) {
+  (gown_id, today) = (seen.value.gown_id, date_at_shop(now, zone))
+  check_offer(db, user, seen, today)
+  access.change_own_place(edit db, user, gown_id, today, :leave)
+  db.ticks.remove((gown_id, user.id))
+}
+
+fn check_offer(db: State, user: User, seen: Seen<Offer>, today: time.Date) {
+  offer = offer_to(db, user, seen.value.gown_id, today)
+    else fail calls.invalid("That invitation is no longer open.")
+  if offer.stage is :worn { fail calls.invalid("Your wedding day has passed.") }
+  seen.check_unchanged(offer)
+}
+
+// Keeps a bride's places in step with her details.
+pub fn remeasure(edit db: State, user: User, fitting: Fitting, today: time.Date) {
+  for gown_id in her_gowns(db, user, today) {
+    access.change_own_place(edit db, user, gown_id, today, :remeasure(fitting))
+  }
+}
+
+fn her_gowns(db: State, user: User, today: time.Date) -> List<Text> {
+  db.gowns.all().keys().filter(id => offer_to(db, user, id, today) is not none)
+}

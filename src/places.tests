@@ -1,0 +1,155 @@
+import tasks
+import server/scenarios { TestClient, kill, start, wait }
+import ./fit { day, fitting }
+import ./gallery
+import ./lines
+import ./main { play }
+import ./wedding { save_details }
+import ./workroom { Shop, open_shop }
+
+pub fn offers(bride: TestClient) -> List<Offer> {
+  bride.send(Server.gallery.list()).filter_map(gown => copy gown.offer)
+}
+
+pub fn accept_first(bride: TestClient) {
+  bride.send(Server.places.accept(Seen.of(offers(bride)[0])))
+}
+
+pub fn leave_first(bride: TestClient) { bride.send(Server.places.leave(Seen.of(offers(bride)[0]))) }
+
+test "two newcomers can't displace a bride who has accepted, even after a restart" with scenarios {
+  play(() => {
+    shop = open_shop()
+    ann = shop.admirer("Ann", 10, 140)
+    shop.invite()
+    accept_first(ann)
+    kill()
+    start([])
+    _ = (shop.admirer("Bo", 20, 150), shop.admirer("Cy", 30, 149))
+    shop.invite()
+    expect shop.sequence() == ["Ann accepted"]
+    leave_first(ann)
+    expect shop.sequence() == ["Bo proposed", "Cy proposed"] and shop.plan().left_out.is_empty()
+  })
+}
+
+test "if a bride accepts just as the fitter replaces her, exactly one of them succeeds"
+    with scenarios {
+  play(() => {
+    shop = open_shop()
+    ann = shop.admirer("Ann", 10, 140)
+    shop.invite()
+    _ = (shop.admirer("Bo", 20, 150), shop.admirer("Cy", 30, 149))
+    accepting = Server.places.accept(Seen.of(offers(ann)[0]))
+    replacing = Server.lines.invite(Seen.of(shop.plan().proposal))
+    worked = simulate(only: [], () => tasks.map_index(2, i => {
+      reply = if i == 0 { ann.post_call(accepting) } else { shop.fitter.post_call(replacing) }
+      reply.status() == 200
+    }))
+
+    expect worked[0] != worked[1]
+    expect shop.sequence().join(", ")
+      == if worked[0] { "Ann accepted" } else { "Bo invited, Cy invited" }
+  })
+}
+
+test "a bride who accepts two gowns at once gets one, and the other is freed" with scenarios {
+  play(() => {
+    (odette, willow) = (open_shop("Odette"), open_shop("Willow"))
+    ann = odette.admirer("Ann", 10, 140)
+    ann.send(Server.gallery.set_loved(willow.gown_id, true))
+    odette.invite()
+    willow.invite()
+    both = offers(ann)
+    replies = simulate(only: [], () => {
+      tasks.map_index(2, i => ann.post_call(Server.places.accept(Seen.of(both[i]))))
+    })
+
+    expect replies.count(reply => reply.contains("no longer open")) == 1
+    expect odette.sequence() + willow.sequence() == ["Ann accepted"]
+    left_out = odette.plan().left_out + willow.plan().left_out
+    expect left_out.map(it => it.reason) == ["She has accepted another gown."]
+  })
+}
+
+test "an acceptance is saved, even if the server crashes or its disk fails" with scenarios {
+  play(() => {
+    shop = open_shop()
+    ann = shop.admirer("Ann", 10, 140)
+    shop.invite()
+    (accepting, same_call) =
+      (Server.places.accept(Seen.of(offers(ann)[0])), ann.with_header("idempotency-key", "k1"))
+    _ = simulate(() => same_call.post_call(accepting))
+    same_call.send(accepting)
+    expect shop.sequence() == ["Ann accepted"]
+  })
+}
+
+test "a bride can't answer another's invitation, or lose her own by unticking" with scenarios {
+  play(() => {
+    shop = open_shop()
+    ann = shop.admirer("Ann", 10, 140)
+    shop.invite()
+    (bo, anns) = (shop.admirer("Bo", 10, 140), Seen.of(offers(ann)[0]))
+    expect bo.send(Server.places.accept(anns)) fails e and e.message.contains("no longer open")
+    expect bo.send(Server.places.leave(anns)) fails e and e.message.contains("no longer open")
+    expect ann.send(Server.gallery.set_loved(shop.gown_id, false)) fails e
+      and e.message.contains("You have a place")
+    expect shop.sequence() == ["Ann invited"]
+  })
+}
+
+test "a Decline from an old screen doesn't give up a place that she has since accepted"
+    with scenarios {
+  play(() => {
+    shop = open_shop()
+    ann = shop.admirer("Ann", 10, 140)
+    shop.invite()
+    declining = Server.places.leave(Seen.of(offers(ann)[0]))
+    accept_first(ann)
+    expect ann.send(declining) fails e and e.code == "changed_elsewhere"
+  })
+}
+
+test "new details end an invitation, and are refused if they'd break an accepted place"
+    with scenarios {
+  play(() => {
+    shop = open_shop()
+    (ann, bo) = (shop.admirer("Ann", 10, 150), shop.admirer("Bo", 20, 145))
+    shop.invite()
+    accept_first(ann)
+    for changed in [fitting(11, 150), fitting(10, 149), fitting(10, 150, 77)] {
+      expect save_details(ann, changed) fails e and e.message.contains("give up your place")
+    }
+
+    save_details(ann, fitting(10, 150, 76))
+    save_details(bo, fitting(21, 145))
+    expect shop.sequence() == ["Ann accepted", "Bo proposed"]
+    expect shop.plan().turns.map(it => it.fitting) == [fitting(10, 150, 76), fitting(21, 145)]
+  })
+}
+
+test "a wedding that has come can't be taken back, and an unanswered invitation lapses"
+    with scenarios {
+  play(() => {
+    (shop, other) = (open_shop(), open_shop("Willow"))
+    (ann, bo) = (shop.admirer("Ann", 0, 148), other.admirer("Bo", 0, 150))
+    shop.invite()
+    other.invite()
+    accept_first(ann)
+    too_late = Server.places.accept(Seen.of(offers(bo)[0]))
+    expect leave_first(ann) fails e and e.message.contains("on your wedding day")
+    wait(24h)
+    expect leave_first(ann) fails e and e.message == "Your wedding day has passed."
+    expect bo.send(too_late) fails e and e.message.contains("no longer open")
+    expect shop.sequence() == ["Ann worn"] and shop.plan().length_now == 148
+    expect other.sequence().is_empty() and other.plan().length_now == 155
+
+    // A second celebration is like a new bride's, and leaves the first as it was.
+    save_details(ann, fitting(30, 148))
+    ann.send(Server.gallery.set_loved(other.gown_id, true))
+    other.invite()
+    ann.send(Server.places.accept(Seen.of(offers(ann)[1])))
+    expect offers(ann).map(it => (it.stage, it.wedding)) == [(:worn, day(0)), (:accepted, day(30))]
+  })
+}
