@@ -6,6 +6,7 @@ import server/private_rows
 import ../share/stage { Stage }
 import ./fit { Fitting }
 import ./line { Line }
+import ./line_rules { has_only_aged, is_fair }
 import ./roles { Role }
 import ./state { Gown, State }
 
@@ -64,6 +65,11 @@ pub fn change_own_place(
   today: time.Date,
   change: OwnChange,
 ) {
+  claim db.lines.differs_only_at((old db).lines, gown_id)
+  claim if succeeds {
+    changed_fairly(old db, db, gown_id, user.id)
+  }
+
   var line = open_line(db, gown_id, today)
   match change {
     :accept => line.accept(user.id)
@@ -74,7 +80,13 @@ pub fn change_own_place(
   db.put_line(gown_id, line)
 }
 
+pub spec fn changed_fairly(before: State, after: State, gown_id: Str, bride_id: Str) -> Bool {
+  before.saved_line(gown_id) is some(old_line) and after.saved_line(gown_id) is some(line) and is_fair(old_line, line, bride_id, false)
+}
+
 fn open_line(db: State, gown_id: Str, today: time.Date) -> Line {
+  claim if succeeds { db.saved_line(gown_id) is some(saved) and has_only_aged(saved, result) }
+
   stored = db.lines.get(gown_id) else fail calls.not_found("That gown isn't on the list.")
   line = stored.read(private_rows.read_as(stored.owner)) else panic("its owner can read it")
   line.as_of(today)

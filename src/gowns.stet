@@ -7,7 +7,6 @@ pub type Listing = state.Listing
 
 export mutation add(_: Staff, edit db: State, edit tx: Tx, listing: Listing) -> Text {
   id = tx.new_id()
-  db.gowns.insert(id, Gown { listing })
-  db.put_line(id, Line(listing.sizing))
+  db.add_gown(id, listing)
   id
 }

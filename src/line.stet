@@ -10,6 +10,7 @@ import server/store
 import ../share/sizes { Length, Sizing }
 import ../share/stage { Stage }
 import ./fit { Bride, Fitting, can_hand_on, can_share, misfit }
+import ./line_rules { has_only_aged }
 
 // A place that isn't accepted is an invitation.
 pub data Place { fitting: Fitting, is_accepted: Bool = false }
@@ -162,8 +163,13 @@ pub fn Line.as_of(self, today: time.Date) -> Line {
     result.places.get(id) == if place.fitting.is_over(today) { none } else { some(place) }
   }
 
+  claim has_only_aged(self, result)
+
   var worn = copy @worn, places = copy @places
   for id, place in @places {
+    invariant every done_id, done in @places {
+      if not _rest.has(done_id) and done.is_accepted and done.fitting.is_over(today) { worn.has(Bride { id: done_id, fitting: done.fitting }) }
+    }
     invariant every _, later in @places {
       later.fitting.is_over(today) or can_alter(@sizing, @cut_to, worn, later.fitting)
     }

@@ -4,6 +4,7 @@ import server/backend { User }
 import ./access
 import ./fit { Bride }
 import ./line { Line }
+import ./line_rules { is_fair, keeps_accepted_places }
 import ./longest { Candidate }
 import ./planning
 import ./state { State }
@@ -17,6 +18,8 @@ pub data Admirer { id: Text, exclusion: Exclusion? }
 pub data Matching { current: Line, best: Line, admirers: List<Admirer> }
 
 pub fn match_gown(db: State, fitter: User, gown_id: Str, today: time.Date) -> Matching {
+  claim if succeeds { db.saved_line(gown_id) is some(saved) and every user_id: Text { is_fair(saved, result.best, user_id, true) } and keeps_accepted_places(saved, result.best, _ => false) }
+
   current = access.line_of(db, fitter, gown_id, today)
   var admirers = List<Admirer>(), candidates = List<Candidate>()
   for ((_, id), ticked_at) in db.ticks.all().under(gown_id).to_list() {

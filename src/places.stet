@@ -20,13 +20,7 @@ pub fn offer_to(db: State, user: User, gown_id: Str, today: time.Date) -> Offer?
 export mutation accept(user: User, edit db: State, now: Now, zone: ServerZone, seen: Seen<Offer>) {
   (gown_id, today) = (seen.value.gown_id, date_at_shop(now, zone))
   check_offer(db, user, seen, today)
-  for other_id in her_gowns(db, user, today) {
-    if other_id != gown_id {
-      access.change_own_place(edit db, user, other_id, today, :leave)
-    }
-  }
-
-  access.change_own_place(edit db, user, gown_id, today, :accept)
+  change_each_place(edit db, user, today, id => if id == gown_id { :accept } else { :leave })
 }
 
 // Declines an invitation, or gives up a place. Her tick goes too, or she'd be invited again.
@@ -46,11 +40,20 @@ fn check_offer(db: State, user: User, seen: Seen<Offer>, today: time.Date) {
 
 // Keeps a bride's places in step with her details.
 pub fn remeasure(edit db: State, user: User, fitting: Fitting, today: time.Date) {
-  for gown_id in her_gowns(db, user, today) {
-    access.change_own_place(edit db, user, gown_id, today, :remeasure(fitting))
-  }
+  change_each_place(edit db, user, today, _ => :remeasure(fitting))
 }
 
-fn her_gowns(db: State, user: User, today: time.Date) -> List<Text> {
-  db.gowns.all().keys().filter(id => offer_to(db, user, id, today) is not none)
+fn change_each_place(edit db: State, user: User, today: time.Date, change_for: fn(Str) -> access.OwnChange) {
+  spec before = db
+  gown_ids = db.gowns.all().keys()
+  for at, gown_id in gown_ids {
+    invariant every later in at..gown_ids.size { identical(db.lines.row(gown_ids[later]), before.lines.row(gown_ids[later])) }
+    invariant every id: Text {
+      identical(db.lines.row(id), before.lines.row(id)) or access.changed_fairly(before, db, id, user.id)
+    }
+
+    if offer_to(db, user, gown_id, today) is not none {
+      access.change_own_place(edit db, user, gown_id, today, change_for(gown_id))
+    }
+  }
 }

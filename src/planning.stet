@@ -13,6 +13,11 @@ pub fn best_line(line: Line, candidates: [Candidate]) -> Line {
     }
   }
 
+  claim if succeeds {
+    result.worn == line.worn and result.cut_to == line.cut_to
+      and every id, place in result.places { not place.is_accepted or line.places.get(id) == place }
+  }
+
   // No other choice of brides to invite would make a longer line.
   claim if succeeds {
     every rival: List<Bride> {

@@ -8,6 +8,7 @@ import ../share/sizes { Sizing }
 import ../share/style { Shade, Silhouette }
 import ./fit { Fitting }
 import ./line { Line }
+import ./line_rules
 import ./roles { Role }
 
 // A form shows the message that follows each `where`.
@@ -42,6 +43,8 @@ pub LineIndexes is store.Indexes<Text, Private<Line>> {
   }
 }
 
+pub type Lines = store.Table<Text, Private<Line>, store.InMemory, LineIndexes>
+
 pub type State {
   pub names: store.Table<Text, UserName> = store.Table(),             // by user id
   pub gowns: store.Table<Text, Gown> = store.Table(),                 // by id
@@ -51,13 +54,22 @@ pub type State {
   pub ticks: store.Table<(Text, Text), Moment> = store.Table(),
 
   // By the gown's id. A line has its brides' measurements in it, so it's private too.
-  pub lines: store.Table<Text, Private<Line>, store.InMemory, LineIndexes> = store.Table(),
+  pub lines: Lines = store.Table(),
 }
 
 pub State is store.Tables
 
+const owner_of_lines = "the fitters"
+
+pub fn State.add_gown(edit self, id: Str, listing: Listing) {
+  @gowns.insert(id, Gown { listing })
+  @lines.insert(id, Private(owner_of_lines, Line(listing.sizing)))
+}
+
+pub spec fn State.saved_line(self, gown_id: Str) -> Line? { opened(@lines.row(gown_id)) }
+
 pub fn State.put_line(edit self, gown_id: Str, take line: Line) {
-  @lines.put(gown_id, Private("the fitters", line))
+  @lines.put(gown_id, Private(owner_of_lines, line))
 }
 
 pub fn State.gown_accepted_by(self, bride_id: Str) -> Text? {
@@ -84,7 +96,7 @@ pub State is saved_state.Stored {
   // This runs after every change, whichever mutation, job or sign-up made it. If a rule is broken,
   // nothing is saved.
   fn rules(before: State, after: State, edit tx: saved_state.Tx) {
-    State { names, gowns, fittings, ticks, lines: _ } = after
+    State { names, gowns, fittings, ticks, lines } = after
     is_fitter = tx.role >= Role.fitter.rank()
 
     only_own_name = names.all_changes(before.names, (member_id, _, _) => member_id == tx.user_id)
@@ -102,5 +114,46 @@ pub State is saved_state.Stored {
     own_ticks = ticks.all_changes(before.ticks, (key, _, _) => key.1 == tx.user_id)
     kept_ticks = tx.keeps_rule("only a bride changes her ticks", own_ticks)
     proved require kept_ticks
+
+    nobody_displaced = all_line_changes(before.lines, lines, (old_line, line) => {
+      line_rules.keeps_accepted_places(old_line, line, id => id == tx.user_id)
+    })
+
+    kept_places = tx.keeps_rule("nobody displaces a bride who has accepted", nobody_displaced)
+    proved require kept_places
+
+    by_consent = all_line_changes(before.lines, lines, (old_line, line) => {
+      line_rules.has_consent(old_line, line, tx.user_id, is_fitter)
+    })
+
+    kept_consent = tx.keeps_rule("only a fitter invites, and only the bride accepts", by_consent)
+    proved require kept_consent
+
+    cuts_stay = all_line_changes(before.lines, lines, line_rules.keeps_cuts)
+    kept_cuts = tx.keeps_rule("cut cloth is never put back", cuts_stay)
+    proved require kept_cuts
   }
+
+  // A line's own claims go by its copy of the gown's sizes, so that has to be right.
+  fn invariants(before: State, after: State, edit checks: saved_state.Checks) {
+    sizes_agree = after.gowns.all_changes(before.gowns, (id, _, _) => after.sizes_agree(id))
+      and after.lines.all_changes(before.lines, (id, _, _) => after.sizes_agree(id))
+    checks.guard_rule("a gown's line has the sizes that are listed", sizes_agree)
+  }
+}
+
+fn State.sizes_agree(self, gown_id: Str) -> Bool {
+  opened(@lines.get(gown_id))?.sizing == @gowns.get(gown_id)?.listing.sizing
+}
+
+// Tests each line that has changed. A new one is compared with an empty one, and none may go.
+fn all_line_changes(before: Lines, after: Lines, rule: fn(Line, Line) -> Bool) -> Bool {
+  after.all_changes(before, (_, old_row, new_row) => {
+    opened(new_row) is some(line) and rule(opened(old_row) else Line(line.sizing), line)
+  })
+}
+
+fn opened(row: Private<Line>?) -> Line? {
+  stored = try row
+  copy try stored.read(private_rows.read_as(stored.owner))
 }

@@ -1,11 +1,17 @@
 // These tests break each rule in `State.rules` on purpose. The mutations never do, so nothing else
 // would notice if a rule were weakened or removed.
-import ./fit { fitting }
+import calls
+import ./fit { day, fitting }
 import ./gowns { listing }
+import ./line { bride, sample_line }
 
+// Ann has accepted a place in Odette, and Bo is invited. Willow has been worn.
 fn sample_state() -> State {
   var sample = State {}
   sample.gowns.insert("odette", Gown { listing: listing("Odette") })
+  sample.put_line("odette", sample_line())
+  sample.gowns.insert("willow", Gown { listing: listing("Willow") })
+  sample.put_line("willow", sample_line().as_of(day(99)))
   sample
 }
 
@@ -40,4 +46,33 @@ test "only a bride changes her measurements" {
 test "only a bride changes her ticks" {
   expect is_allowed("ann", db => db.ticks.put(("odette", "ann"), Moment.epoch()))
   expect not is_allowed(each("bo", "fay"), db => db.ticks.put(("odette", "ann"), Moment.epoch()))
+}
+
+fn may_change_line(user_id: Str, change: fn(edit Line) fails calls.CallError) -> Bool {
+  var line = sample_line()
+  change(edit line)
+  is_allowed(user_id, db => db.put_line("odette", line))
+}
+
+test "nobody displaces a bride who has accepted" {
+  expect may_change_line("ann", line => line.remove("ann"))
+  expect may_change_line("fay", line => line.remove("bo"))
+  expect not may_change_line(each("bo", "fay"), line => line.remove("ann"))
+}
+
+test "only a fitter invites, and only the bride accepts" {
+  expect may_change_line("fay", line => line.invite(bride("cy", 90, 140)))
+  expect not may_change_line("cy", line => line.invite(bride("cy", 90, 140)))
+  expect may_change_line("bo", line => line.accept("bo"))
+  expect not may_change_line(each("ann", "fay"), line => line.accept("bo"))
+}
+
+test "a gown's line has the sizes that are listed" {
+  var longer = listing("Odette")
+  longer.sizing.length = 160
+  expect not is_allowed("fay", db => db.gowns.put("odette", Gown { listing: longer }))
+}
+
+test "cut cloth is never put back" {
+  expect not is_allowed("fay", db => db.put_line("willow", Line(listing("Willow").sizing)))
 }
