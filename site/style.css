@@ -15,6 +15,8 @@ h2 { font-size: 1.35rem; font-weight: 400 }
 .brand { font-family: var(--font-heading); font-size: 1.25rem; font-weight: 400; color: var(--primary-text) }
 .account-link { display: flex; align-items: center; gap: .5rem; color: inherit; text-decoration: none }
 
+.next-step { display: flex; flex-wrap: wrap; align-items: center; justify-content: space-between; gap: .75rem }
+
 /* Forms */
 .fields { display: grid; grid-template-columns: 1fr 1fr; gap: 1rem; align-items: start }
 .note { display: flex; gap: .5rem; color: var(--muted-foreground) }

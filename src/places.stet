@@ -43,13 +43,22 @@ pub fn remeasure(edit db: State, user: User, fitting: Fitting, today: time.Date)
   change_each_place(edit db, user, today, _ => :remeasure(fitting))
 }
 
-fn change_each_place(edit db: State, user: User, today: time.Date, change_for: fn(Str) -> access.OwnChange) {
+fn change_each_place(
+  edit db: State,
+  user: User,
+  today: time.Date,
+  change_for: fn(Str) -> access.OwnChange,
+) {
   spec before = db
   gown_ids = db.gowns.all().keys()
   for at, gown_id in gown_ids {
-    invariant every later in at..gown_ids.size { identical(db.lines.row(gown_ids[later]), before.lines.row(gown_ids[later])) }
+    invariant every later in at..gown_ids.size {
+      identical(db.lines.row(gown_ids[later]), before.lines.row(gown_ids[later]))
+    }
+
     invariant every id: Text {
-      identical(db.lines.row(id), before.lines.row(id)) or access.changed_fairly(before, db, id, user.id)
+      identical(db.lines.row(id), before.lines.row(id))
+        or access.changed_fairly(before, db, id, user.id)
     }
 
     if offer_to(db, user, gown_id, today) is not none {

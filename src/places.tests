@@ -1,5 +1,6 @@
 import tasks
-import server/scenarios { TestClient, kill, start, wait }
+import test_tabs { css }
+import server/scenarios { TestClient, becomes_true, kill, start, wait }
 import ./fit { day, fitting }
 import ./gallery
 import ./lines
@@ -151,5 +152,47 @@ test "a wedding that has come can't be taken back, and an unanswered invitation 
     other.invite()
     ann.send(Server.places.accept(Seen.of(offers(ann)[1])))
     expect offers(ann).map(it => (it.stage, it.wedding)) == [(:worn, day(0)), (:accepted, day(30))]
+  })
+}
+
+// ## Through the page
+
+test "an invitation appears by itself, and is accepted even if the reply is lost"
+    with scenarios, test_tabs {
+  play(() => {
+    shop = open_shop()
+    (ann, _, cy) =
+      (shop.admirer("Ann", 10, 152), shop.admirer("Bo", 20, 150), shop.admirer("Cy", 50, 140))
+    tab = shop.admirer("Di", 33, 147).open_tab("/")
+    shop.invite()
+    for bride in [ann, cy] { accept_first(bride) }
+    expect becomes_true(15s, () => tab.is_visible("Answer now"))
+    tab.reload()
+    expect tab.is_visible("A-line · Ivory · 2 brides so far")
+    tab.click("Answer now")
+
+    // Bo hasn't answered, so she isn't counted.
+    expect tab.texts(css(".place p"))
+      == ["Saturday, April 3, 2027, hemmed to 147 cm.", "You'd be bride 2 of 3 so far."]
+    tab.set_network(:lost_reply(1))
+    tab.click("Accept Odette")
+    expect becomes_true(45s, () => tab.is_visible("Odette is yours for the day"))
+    expect tab.is_visible("You're bride 2 of 3 so far.")
+    wait(45s)
+    tab.click("Give up my place")
+    tab.click("Yes, give it up")
+    expect shop.sequence() == ["Ann accepted", "Bo invited", "Cy accepted"]
+  })
+}
+
+test "a bride who declines isn't proposed again" with scenarios, test_tabs {
+  play(() => {
+    shop = open_shop()
+    ann = shop.admirer("Ann", 10, 152)
+    shop.invite()
+    tab = ann.open_tab("/wedding")
+    tab.click("Decline Odette")
+    tab.click("Yes, decline")
+    expect tab.is_visible("Next, tick the gowns that you love.") and shop.sequence().is_empty()
   })
 }

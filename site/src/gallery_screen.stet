@@ -1,10 +1,11 @@
 // The gowns on the sharing list, where a bride ticks the ones that she loves.
 import icons { Icon }
+import locale
 import ../../src/account
 import ../../src/fit { Misfit }
 import ../../src/gallery { GownCard }
 import ../../src/wedding
-import ./gown_parts { Sizes, style_text }
+import ./gown_parts { Sizes, StageBadge, style_text }
 import ./gown_sketch { GownSketch }
 import ./layout { Shell }
 
@@ -51,6 +52,13 @@ view Gallery(edit show: Showing = :everything) at "/" in Shell {
         <a class="button primary" href="/wedding">"Add my details"</a>
       </p>
     }
+    invited_to = @gowns.filter(gown => gown.offer?.stage == :invited).map(gown => Text(gown.listing.name))
+    if not invited_to.is_empty() {
+      <p class="alert success next-step">
+        "You're invited to wear {locale.list(invited_to, :disjunction)}."
+        <a class="button primary" href="/wedding">"Answer now"</a>
+      </p>
+    }
     if @gowns.is_empty() {
       <p class="empty">"The fitter hasn't listed any gowns yet."</p>
     } else if @shown.is_empty() {
@@ -75,7 +83,10 @@ view Card(gown: GownCard) {
     </div>
     <hgroup>
       <h2><a href="/gowns/{gown.id}">{gown.listing.name}</a></h2>
-      <p>{style_text(gown.listing)}</p>
+      <p>
+        {style_text(gown.listing)}
+        if gown.sharing.brides > 0 { " · {gown.sharing.brides.with_noun("bride", "brides")} so far" }
+      </p>
     </hgroup>
     <Heart gown={gown}/>
     <Badges gown={gown}/>
@@ -100,6 +111,10 @@ view GownScreen(id: Text) at "/gowns/{id}" in Shell {
         <Badges gown={@gown}/>
         <p class="description">{@listing.description}</p>
         <Sizes sizing={@listing.sizing}/>
+        if @gown.sharing.may_be_shorter {
+          <p class="note"><Icon name={icons.scissors}/>"It has been fitted for a bride since it was listed, so it may be shorter now."</p>
+        }
+        if @gown.offer is not none { <div><a class="button primary" href="/wedding">"See my place"</a></div> }
         <h2>"How sharing works"</h2>
         <p class="muted">
           "Between weddings the gown is cleaned, and then hemmed for the next bride. Cut cloth can't be put back, so the longest hem goes first. Once you accept a place, nobody can take it from you."
@@ -125,7 +140,11 @@ view Heart(gown: GownCard) {
 
 view Badges(gown: GownCard) {
   <div class="badges">
-    if gown.misfit is some(misfit) { <span class="badge warning">{misfit_text(misfit)}</span> }
+    if gown.offer is some(offer) {
+      <StageBadge stage={offer.stage}/>
+    } else if gown.misfit is some(misfit) {
+      <span class="badge">{misfit_text(misfit)}</span>
+    }
   </div>
 }
 

@@ -1,5 +1,6 @@
 // How a gown is described, wherever it's shown.
 import ../../share/sizes { Sizing }
+import ../../share/stage { Stage }
 import ../../src/gowns { Listing }
 
 pub fn style_text(listing: Listing) -> Text { "{listing.silhouette.label} · {listing.shade.label}" }
@@ -10,4 +11,8 @@ pub view Sizes(sizing: Sizing) {
     <div><dt>"Waist"</dt><dd>"{sizing.min_waist}–{sizing.max_waist} cm"</dd></div>
     <div><dt>"Cleaning"</dt><dd>{sizing.cleaning_days.with_noun("day", "days")}</dd></div>
   </dl>
+}
+
+pub view StageBadge(stage: Stage) {
+  <span class="badge" class.primary={stage is :proposed} class.warning={stage is :invited} class.success={stage is :accepted}>{stage.label}</span>
 }

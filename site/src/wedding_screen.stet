@@ -2,24 +2,42 @@
 import editing { Draft }
 import icons { Icon }
 import widgets/toasts
+import ../../src/gallery
 import ../../src/wedding { Fitting }
 import ./gown_sketch { GownSketch }
 import ./layout { Field, Shell }
+import ./place_card { PlaceCard }
 
 view MyWedding() at "/wedding" in Shell {
   live details = await Server.wedding.details()
+  live gowns = await Server.gallery.list()
+  live invitations = @gowns.count(gown => gown.offer?.stage == :invited)
 
   <title>"My wedding"</title>
   <main class="flow">
     <h1>"My wedding"</h1>
+    <div class="places">
+      for gown in @gowns {
+        if gown.offer is some(offer) { <PlaceCard gown={gown} offer={offer} has_other_invitations={@invitations > 1}/> }
+      }
+      if @gowns.all(gown => gown.offer is none) {
+        <p class="alert primary">{waiting_text(@details is not none, @gowns.count(gown => gown.is_loved))}</p>
+      }
+    </div>
     <div class="beside-picture">
       <MeasuringGuide/>
-      <DetailsForm details={@details}/>
+      <DetailsForm details={@details} is_invited={@invitations > 0}/>
     </div>
   </main>
 }
 
-view DetailsForm(details: Fitting?) {
+fn waiting_text(has_details: Bool, loved: Int) -> Text {
+  if not has_details { return "Start with your date and measurements, and then tick the gowns that you love." }
+  if loved == 0 { return "Next, tick the gowns that you love." }
+  "You love {loved.with_noun("gown", "gowns")}. When there's a place for you, your invitation will be here."
+}
+
+view DetailsForm(details: Fitting?, is_invited: Bool) {
   var draft = Draft.of(details)
 
   // The shop's tablet is shared, so measurements aren't kept on the device.
@@ -49,6 +67,9 @@ view DetailsForm(details: Fitting?) {
       required
     />
     <p class="note"><Icon name={icons.lock}/>"Only you and the shop's fitters can see these."</p>
+    if is_invited {
+      <p class="alert warning">"Changing your date or hem ends your invitations, and so does a waist outside a gown's range. The fitter can then invite you again."</p>
+    }
     <footer>
       <button class="primary">"Save my details"</button>
       if details is not none { <a class="button" href="/">"See the gowns"</a> }
