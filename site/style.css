@@ -16,6 +16,7 @@ h2 { font-size: 1.35rem; font-weight: 400 }
 .account-link { display: flex; align-items: center; gap: .5rem; color: inherit; text-decoration: none }
 
 .next-step { display: flex; flex-wrap: wrap; align-items: center; justify-content: space-between; gap: .75rem }
+.next-step > p { flex: 1 1 16rem }
 
 /* Forms */
 .fields { display: grid; grid-template-columns: 1fr 1fr; gap: 1rem; align-items: start }

@@ -62,7 +62,7 @@ test "a fitter lists a gown, and is told of her mistakes" with scenarios, test_t
     expect tab.is_visible("The smallest waist can't be more than the largest.")
     tab.type("Smallest waist (cm)", "62")
     tab.click("Add to the list")
-    expect tab.is_visible("Mermaid · Ivory")
+    expect tab.is_visible("Mermaid · Ivory · 154 cm now")
     expect tab.texts(css(".facts dd")) == ["154 cm", "62–72 cm", "10 days"]
   })
 }

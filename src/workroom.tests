@@ -1,4 +1,5 @@
 import calls { Seen }
+import test_tabs { BrowserTab, css }
 import server/scenarios { TestClient }
 import ./account { joined, signed_in }
 import ./fit { fitting }
@@ -6,6 +7,7 @@ import ./gallery
 import ./gowns { add_gown }
 import ./lines
 import ./main { play }
+import ./places { accept_first }
 import ./wedding { save_details }
 
 // Most scenes have a fitter and one gown.
@@ -27,6 +29,7 @@ pub fn Shop.admirer(self, name: Str, wedding_day: Int, hem: Int, waist: Int = 70
 pub fn Shop.plan(self) -> GownPlan { @fitter.send(Server.workroom.plan(@gown_id)) }
 pub fn Shop.invite(self) { @fitter.send(Server.lines.invite(Seen.of(@plan().proposal))) }
 
+pub fn Shop.open_sequence(self) -> BrowserTab { @fitter.open_tab("/gowns/{@gown_id}/sequence") }
 pub fn Shop.sequence(self) -> List<Text> { @plan().turns.map(it => "{it.name} {it.stage.name}") }
 
 test "the fitter invites the longest sequence, and is told why the others are left out"
@@ -58,5 +61,40 @@ test "nobody is invited from a sequence that has changed since the fitter saw it
     _ = shop.admirer("Bo", 20, 150)
     expect shop.fitter.send(inviting) fails e and e.message.contains("The sequence has changed")
     expect shop.sequence() == ["Ann proposed", "Bo proposed"]
+  })
+}
+
+// ## Through the page
+
+test "the fitter reads a sequence, invites it, and follows the answers" with scenarios, test_tabs {
+  play(() => {
+    shop = open_shop()
+    (bo, _) = (shop.admirer("Bo", 40, 148, 72), shop.admirer("Cy", 20, 150))
+    _ = (shop.admirer("Ann", 10, 140), shop.admirer("Di", 50, 145))
+    tab = shop.fitter.open_tab("/")
+    tab.click("Odette")
+    expect tab.texts(css(".turns strong")) == ["Cy", "Bo", "Di"]
+    expect tab.texts(css(".turns small"))[1] == "Apr 10, 2027 · hem 148 cm · waist 72 cm"
+    expect tab.texts(css(".left-out p")) == ["Cutting it for her would leave it too short for Cy."]
+    tab.click("Invite 3 brides")
+    accept_first(bo)
+    tab.visit("/")
+    expect tab.texts(css(".stats dd")) == ["0", "2", "1", "0"]
+    expect tab.texts(css(".plan .badge")) == ["Invited", "Accepted", "Invited"]
+    expect tab.is_visible("155 cm now · 1 left out")
+  })
+}
+
+test "the fitter is asked before an invitation makes way for two others" with scenarios, test_tabs {
+  play(() => {
+    shop = open_shop()
+    _ = shop.admirer("Ann", 10, 140)
+    shop.invite()
+    _ = (shop.admirer("Bo", 20, 150), shop.admirer("Cy", 30, 149))
+    tab = shop.open_sequence()
+    tab.click("Invite 2 brides")
+    expect tab.is_visible("Withdraw the invitation to Ann?")
+    tab.click("Withdraw and invite")
+    expect shop.sequence() == ["Bo invited", "Cy invited"]
   })
 }

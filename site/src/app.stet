@@ -5,9 +5,11 @@ import site
 import ./account_screen
 import ./gallery_screen
 import ./gown_forms
+import ./home_screen
 import ./layout { Layout }
 import ./people_screen
 import ./reset_screens
+import ./sequence_screen
 import ./sign_in { SignInForm }
 import ./wedding_screen
 

@@ -1,15 +1,13 @@
 // The gowns on the sharing list, where a bride ticks the ones that she loves.
 import icons { Icon }
 import locale
-import ../../src/account
 import ../../src/fit { Misfit }
 import ../../src/gallery { GownCard }
-import ../../src/wedding
 import ./gown_parts { Sizes, StageBadge, style_text }
 import ./gown_sketch { GownSketch }
 import ./layout { Shell }
 
-table Showing | label: Str {
+pub table Showing | label: Str {
   everything  | "All gowns"
   my_size     | "My size"
   loved       | "Loved"
@@ -23,11 +21,8 @@ fn Showing.includes(self, gown: GownCard) -> Bool {
   }
 }
 
-view Gallery(edit show: Showing = :everything) at "/" in Shell {
-  live gowns = await Server.gallery.list()
-  live details = await Server.wedding.details()
-  live is_fitter = await Server.account.is_fitter()
-  live shown = @gowns.filter(gown => @show.includes(gown))
+pub view Gallery(gowns: [GownCard], has_details: Bool, edit show: Showing) {
+  live shown = gowns.filter(gown => @show.includes(gown))
 
   <main class="flow">
     <header>
@@ -37,29 +32,26 @@ view Gallery(edit show: Showing = :everything) at "/" in Shell {
           "Tick as many as you like. The fitter will invite you when there's a place for you in one."
         </p>
       </hgroup>
-      if @is_fitter {
-        <a class="button primary" href="/gowns/new">"List a gown"</a>
-      }
       <div class="segmented">
-        for choice in Showing.all if choice is not :my_size or @details is not none {
+        for choice in Showing.all if choice is not :my_size or has_details {
           <button aria-pressed={choice == @show} on.click={@show = choice}>{choice.label}</button>
         }
       </div>
     </header>
-    if @details is none {
+    if not has_details {
       <p class="alert primary next-step">
         "To be matched with a gown, tell us your wedding date and two measurements."
         <a class="button primary" href="/wedding">"Add my details"</a>
       </p>
     }
-    invited_to = @gowns.filter(gown => gown.offer?.stage == :invited).map(gown => Text(gown.listing.name))
+    invited_to = gowns.filter(gown => gown.offer?.stage == :invited).map(gown => Text(gown.listing.name))
     if not invited_to.is_empty() {
       <p class="alert success next-step">
         "You're invited to wear {locale.list(invited_to, :disjunction)}."
         <a class="button primary" href="/wedding">"Answer now"</a>
       </p>
     }
-    if @gowns.is_empty() {
+    if gowns.is_empty() {
       <p class="empty">"The fitter hasn't listed any gowns yet."</p>
     } else if @shown.is_empty() {
       <p class="empty">

@@ -21,9 +21,9 @@ view NewGown() at "/gowns/new" in Shell {
           edits={edit @draft}
           key={1}
           on.submit={
-            _ = await Server.gowns.add(form)
+            id = await Server.gowns.add(form)
             form.reset()
-            router.push("/")
+            router.push("/gowns/{id}/sequence")
           }
         >
           <ListingFields listing={edit @draft}/>

@@ -1,0 +1,106 @@
+// One gown's longest sequence, where the fitter invites its brides.
+import calls
+import icons { Icon }
+import locale
+import widgets/dialog
+import widgets/toasts
+import ../../src/fit { Fitting }
+import ../../src/lines
+import ../../src/workroom { GownPlan, LeftOut, Proposal, Turn }
+import ./gown_parts { Sizes, StageBadge, style_text }
+import ./gown_sketch { GownSketch }
+import ./layout { Shell }
+
+view SequenceScreen(id: Text) at "/gowns/{id}/sequence" in Shell {
+  live plan = await Server.workroom.plan(id)
+
+  <title>{@plan.listing.name}</title>
+  <main class="flow">
+    <header>
+      <hgroup>
+        <h1>{@plan.listing.name}</h1>
+        <p>"{style_text(@plan.listing)} · {@plan.length_now} cm now"</p>
+      </hgroup>
+    </header>
+    <div class="with-aside">
+      <div class="stack">
+        <Invitations proposal={@plan.proposal}/>
+        <Sequence plan={@plan}/>
+        if not @plan.left_out.is_empty() {
+          <h2>"Left out"</h2>
+          <ul class="list left-out">
+            for bride in @plan.left_out { <LeftOutRow bride={bride}/> }
+          </ul>
+        }
+      </div>
+      <aside class="stack">
+        <div class="picture"><GownSketch silhouette={@plan.listing.silhouette} shade={@plan.listing.shade}/></div>
+        <Sizes sizing={@plan.listing.sizing}/>
+        <p class="description muted">{@plan.listing.description}</p>
+      </aside>
+    </div>
+  </main>
+}
+
+view Invitations(proposal: Proposal) {
+  live decision = calls.deciding_on(proposal)
+
+  fn send() {
+    if not proposal.to_withdraw.is_empty() {
+      question = "Withdraw the invitation to {names(proposal.to_withdraw)}?"
+      if not await dialog.confirm(question, accept: "Withdraw and invite") { return }
+    }
+
+    await Server.lines.invite(@decision.seen)
+    toasts.show("The invitations are on their way.", kind: :success)
+  }
+
+  if not proposal.to_invite.is_empty() {
+    <div class="alert primary next-step">
+      <p>
+        "There's a place for {names(proposal.to_invite)}."
+        if not proposal.to_withdraw.is_empty() { " That means withdrawing the invitation to {names(proposal.to_withdraw)}." }
+      </p>
+      <button class="primary" on.click={await send()}>
+        <Icon name={icons.send}/>
+        "Invite {proposal.to_invite.size.with_noun("bride", "brides")}"
+      </button>
+    </div>
+  }
+}
+
+fn names(turns: [Turn]) -> Text { locale.list(turns.map(turn => turn.name)) }
+
+view Sequence(plan: GownPlan) {
+  if plan.turns.is_empty() {
+    <p class="empty">"When a bride who could wear this gown ticks it, she'll appear here."</p>
+    return
+  }
+
+  <h2>"{plan.turns.size.with_noun("bride", "brides")} in turn"</h2>
+  <ol class="list turns">
+    for i, turn in plan.turns key turn.fitting.wedding { <TurnRow number={i + 1} turn={turn}/> }
+  </ol>
+}
+
+view TurnRow(number: Int, turn: Turn) {
+  <li>
+    <span class="turn-number">"{number}"</span>
+    <div class="who"><strong>{turn.name}</strong><small>{fitting_text(turn.fitting)}</small></div>
+    <StageBadge stage={turn.stage}/>
+  </li>
+}
+
+view LeftOutRow(bride: LeftOut) {
+  <li>
+    <div class="who">
+      <strong>{bride.name}</strong>
+      if bride.fitting is some(fitting) { <small>{fitting_text(fitting)}</small> }
+      <p>{bride.reason}</p>
+    </div>
+  </li>
+}
+
+fn fitting_text(fitting: Fitting) -> Text {
+  "{locale.date(fitting.wedding)} · hem {fitting.hem} cm · waist {fitting.waist} cm"
+}

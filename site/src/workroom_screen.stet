@@ -1,0 +1,60 @@
+// The fitter's overview of every gown and its sequence.
+import icons { Icon }
+import locale
+import ../../share/stage { Stage }
+import ../../src/workroom { GownPlan }
+import ./gown_parts { StageBadge }
+import ./gown_sketch { GownSketch }
+
+pub view Workroom() {
+  live plans = Server.workroom.plans()
+
+  <main class="flow">
+    <header>
+      <hgroup>
+        <h1>"The workroom"</h1>
+        <p>"Each gown, with the longest sequence of brides who could wear it."</p>
+      </hgroup>
+      <a class="button primary" href="/gowns/new"><Icon name={icons.plus}/>"List a gown"</a>
+    </header>
+    if @plans is some(plans) {
+      if plans.is_empty() {
+        <p class="empty">"List your first sample gown, and brides can start to tick it."</p>
+      } else {
+        <dl class="stats">
+          for stage in Stage.all { <div><dt>{stage.label}</dt><dd>"{plans.sum(plan => count(plan, stage))}"</dd></div> }
+        </dl>
+        <ul class="plans">
+          for plan in plans { <PlanCard plan={plan}/> }
+        </ul>
+      }
+    } else {
+      <div class="skeleton"></div>
+    }
+  </main>
+}
+
+fn count(plan: GownPlan, stage: Stage) -> Int { plan.turns.count(turn => turn.stage == stage) }
+
+view PlanCard(plan: GownPlan) {
+  <li class="card plan">
+    <div class="picture"><GownSketch silhouette={plan.listing.silhouette} shade={plan.listing.shade}/></div>
+    <div>
+      <h2><a href="/gowns/{plan.id}/sequence">{plan.listing.name}</a></h2>
+      <p class="muted">
+        "{plan.length_now} cm now"
+        if not plan.left_out.is_empty() { " · {plan.left_out.size} left out" }
+      </p>
+      <ol>
+        for turn in plan.turns key turn.fitting.wedding {
+          <li>
+            <span class="name">{turn.name}</span>
+            <small class="muted">{locale.date(turn.fitting.wedding)}</small>
+            <StageBadge stage={turn.stage}/>
+          </li>
+        }
+      </ol>
+      if plan.turns.is_empty() { <p class="muted">"No brides for it yet."</p> }
+    </div>
+  </li>
+}
