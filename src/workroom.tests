@@ -98,3 +98,19 @@ test "the fitter is asked before an invitation makes way for two others" with sc
     expect shop.sequence() == ["Bo invited", "Cy invited"]
   })
 }
+
+// The chart runs from day 3 to day 80 over 740 units, and 1 cm is 11 units.
+test "the chart puts each wedding at its date and its hem" with scenarios, test_tabs {
+  play(() => {
+    shop = open_shop()
+    _ = shop.admirer("Ann", 10, 152)
+    shop.invite()
+    _ = shop.admirer("Bo", 66, 145)
+    tab = shop.open_sequence()
+    (ann, bo) = (css(".step.invited circle"), css(".step.proposed circle"))
+    expect tab.attribute(ann, "cx") == "77" and tab.attribute(ann, "cy") == "147"
+    expect tab.attribute(bo, "cx") == "615" and tab.attribute(bo, "cy") == "70"
+    expect tab.attribute(css(".step.invited .cleaning"), "width") == "67"
+    expect tab.texts(css(".month")) == ["Apr 2027", "May 2027"]
+  })
+}

@@ -9,6 +9,7 @@ import ../../src/lines
 import ../../src/workroom { GownPlan, LeftOut, Proposal, Turn }
 import ./gown_parts { Sizes, StageBadge, style_text }
 import ./gown_sketch { GownSketch }
+import ./hem_chart { HemChart }
 import ./layout { Shell }
 
 view SequenceScreen(id: Text) at "/gowns/{id}/sequence" in Shell {
@@ -78,6 +79,7 @@ view Sequence(plan: GownPlan) {
   }
 
   <h2>"{plan.turns.size.with_noun("bride", "brides")} in turn"</h2>
+  <HemChart plan={plan}/>
   <ol class="list turns">
     for i, turn in plan.turns key turn.fitting.wedding { <TurnRow number={i + 1} turn={turn}/> }
   </ol>
