@@ -11,10 +11,18 @@ import ./roles { Role }
 import ./state { Gown, State }
 
 // The gowns that a user may see, with their ids, in the order that they were listed.
-pub fn gowns(db: State, _user: User) -> List<(Text, Gown)> { db.gowns.all().to_list() }
+pub fn gowns(db: State, user: User) -> List<(Text, Gown)> {
+  db.gowns.all().to_list().filter(((id, found)) => may_see(db, user, id, found))
+}
 
-pub fn gown(db: State, _user: User, id: Str) -> Gown {
-  db.gowns.get(id) else fail calls.not_found("That gown isn't on the list.")
+pub fn gown(db: State, user: User, id: Str) -> Gown {
+  if db.gowns.get(id) is some(found) and may_see(db, user, id, found) { return found }
+  fail calls.not_found("That gown isn't on the list.")
+}
+
+// A bride who has ticked a gown still sees it once it's retired, so she knows what became of it.
+fn may_see(db: State, user: User, id: Str, found: Gown) -> Bool {
+  not found.is_retired or is_fitter(user) or db.ticks.has((id, user.id))
 }
 
 // A bride's date and measurements, or none if she has none that this user may see.

@@ -13,6 +13,7 @@ import ./state { Gown, Listing, State }
 pub data GownCard {
   key id: Text,
   listing: Listing,
+  is_retired: Bool,
   is_loved: Bool,
   misfit: Misfit?,
   offer: Offer?,
@@ -33,6 +34,7 @@ fn card(db: State, user: User, id: Str, gown: Gown, today: time.Date) -> GownCar
   GownCard {
     id,
     listing: gown.listing,
+    is_retired: gown.is_retired,
     is_loved: db.ticks.has((id, user.id)),
     misfit: if fitting is some(hers) { misfit(gown.listing.sizing, hers) } else { none },
     offer: offer_to(db, user, id, today),

@@ -1,6 +1,9 @@
 // How a fitter keeps the shop's list of gowns.
-import server/backend { Staff, Tx }
+import calls { Edit }
+import server/backend { Now, ServerZone, Staff, Tx, User }
+import ./access
 import ./line { Line }
+import ./shop_clock { date_at_shop }
 import ./state { Gown, State }
 
 pub type Listing = state.Listing
@@ -9,4 +12,38 @@ export mutation add(_: Staff, edit db: State, edit tx: Tx, listing: Listing) -> 
   id = tx.new_id()
   db.add_gown(id, listing)
   id
+}
+
+export query listing_of(staff: Staff, db: State, id: Text) -> Listing {
+  access.gown(db, User.of_staff(staff), id).listing
+}
+
+export mutation update(
+  staff: Staff,
+  edit db: State,
+  now: Now,
+  zone: ServerZone,
+  id: Text,
+  change: Edit<Listing>,
+) -> Listing {
+  fitter = User.of_staff(staff)
+  var gown = access.gown(db, fitter, id)
+  gown.listing = change.over(gown.listing)
+  line = access.line_of(db, fitter, id, date_at_shop(now, zone))
+  db.put_line(id, line.resized(gown.listing.sizing))
+  db.gowns.put(id, gown)
+  gown.listing
+}
+
+export mutation set_retired(
+  staff: Staff,
+  edit db: State,
+  now: Now,
+  zone: ServerZone,
+  id: Text,
+  is_retired: Bool,
+) {
+  line = access.line_of(db, User.of_staff(staff), id, date_at_shop(now, zone))
+  if is_retired { db.put_line(id, line.without_invitations()) }
+  _ = db.gowns.update(id, gown => { gown.is_retired = is_retired })
 }

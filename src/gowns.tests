@@ -4,6 +4,8 @@ import ../share/sizes { Sizing }
 import ./account { join_by_form, joined, signed_in }
 import ./gallery
 import ./main { play }
+import ./places { accept_first }
+import ./workroom { open_shop }
 
 // Every gown in the scenes starts with these sizes.
 pub const usual_sizing = Sizing { length: 155, min_waist: 64, max_waist: 76, cleaning_days: 7 }
@@ -64,5 +66,46 @@ test "a fitter lists a gown, and is told of her mistakes" with scenarios, test_t
     tab.click("Add to the list")
     expect tab.is_visible("Mermaid · Ivory · 154 cm now")
     expect tab.texts(css(".facts dd")) == ["154 cm", "62–72 cm", "10 days"]
+  })
+}
+
+test "an edit can't cost a bride her place" with scenarios, test_tabs {
+  play(() => {
+    shop = open_shop()
+    (ann, _) = (shop.admirer("Ann", 10, 150), shop.admirer("Bo", 20, 145))
+    shop.invite()
+    accept_first(ann)
+    (field, too_far, far_enough) = each(
+      ("Length (cm)", "149", "150"),
+      ("Cleaning time (days)", "11", "10"),
+      ("Smallest waist (cm)", "71", "70"),
+    )
+    tab = shop.open_sequence()
+    tab.click("Edit")
+    tab.type(field, too_far)
+    tab.click("Save")
+    expect tab.has_text(css("form"), "couldn't wear it")
+    tab.type(field, far_enough)
+    tab.click("Save")
+    expect tab.has_text(css(".facts"), far_enough)
+    expect shop.sequence() == ["Ann accepted", "Bo invited"]
+  })
+}
+
+test "a retired gown keeps the brides who accepted, and takes no others" with scenarios, test_tabs {
+  play(() => {
+    shop = open_shop()
+    (ann, bo, cy) = (shop.admirer("Ann", 10, 150), shop.admirer("Bo", 20, 145), joined("Cy"))
+    shop.invite()
+    accept_first(ann)
+    tab = shop.open_sequence()
+    tab.click("Retire")
+    tab.click("Yes, retire it")
+    expect shop.sequence() == ["Ann accepted"]
+    expect bo.open_tab("/").texts(css(".badge")) == ["No longer offered"]
+    expect cy.send(Server.gallery.list()).is_empty()
+    expect cy.send(Server.gallery.set_loved(shop.gown_id, true)) fails e and e.kind is :not_found
+    tab.click("Offer it again")
+    expect shop.sequence() == ["Ann accepted", "Bo proposed"]
   })
 }

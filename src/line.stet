@@ -150,6 +150,20 @@ pub fn Line.remeasure(edit self, id: Str, fitting: Fitting) {
   }
 }
 
+// New sizes are refused if they would cost anyone her place.
+pub fn Line.resized(self, sizing: Sizing) -> Line {
+  suits_everyone = @places.all((id, place) => {
+    can_alter(sizing, @cut_to, @worn, place.fitting)
+      and @places.all((other_id, other) => id == other_id or can_share(place.fitting, other.fitting, sizing.cleaning_days))
+  })
+
+  if not suits_everyone {
+    fail calls.invalid("With those sizes and that cleaning time, a bride who is invited or has accepted couldn't wear it.")
+  }
+
+  Line { ..self, sizing }
+}
+
 pub fn Line.without_invitations(self) -> Line {
   var places = copy @places
   places.retain((_, place) => place.is_accepted)

@@ -10,7 +10,7 @@ import ./planning
 import ./state { State }
 
 // Why a bride who loves a gown isn't considered for it at all.
-pub type Exclusion = no_details | married | has_other_gown
+pub type Exclusion = no_details | married | has_other_gown | gown_retired
 
 pub data Admirer { id: Text, exclusion: Exclusion? }
 
@@ -47,5 +47,6 @@ fn exclusion_of(
   fitting = access.fitting_of(db, fitter, bride_id) else return :no_details
   if fitting.is_over(today) { return :married }
   if db.gown_accepted_by(bride_id) is some(hers) and hers != gown_id { return :has_other_gown }
+  if access.gown(db, fitter, gown_id).is_retired { return :gown_retired }
   none
 }

@@ -29,7 +29,8 @@ pub data Listing {
   sizing: Sizing,
 }
 
-pub data Gown { listing: Listing }
+// A retired gown takes no more brides, but those who have accepted it keep their places.
+pub data Gown { listing: Listing, is_retired: Bool = false }
 
 // A key of `accepted` is a bride's id. It's unique, so she can hold only one accepted place.
 pub data LineIndexes { accepted: store.Index<Text> }

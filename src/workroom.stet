@@ -21,6 +21,7 @@ pub data Proposal { gown_id: Text, to_invite: List<Turn>, to_withdraw: List<Turn
 pub data GownPlan {
   key id: Text,
   listing: Listing,
+  is_retired: Bool,
   length_now: Int,
   turns: List<Turn>,
   left_out: List<LeftOut>,
@@ -42,6 +43,7 @@ fn plan_for(db: State, fitter: User, id: Str, today: time.Date) -> GownPlan {
   GownPlan {
     id,
     listing: gown.listing,
+    is_retired: gown.is_retired,
     length_now: found.current.length_now(),
     turns: found.best.brides().map(bride => turn(db, found.current, bride)),
     left_out: found.admirers.filter_map(admirer => left_out(db, fitter, found.best, admirer)),
@@ -89,6 +91,7 @@ table exclusion_text(exclusion: Exclusion) -> Str? {
   :no_details     => "She hasn't entered her date and measurements."
   :married        => none
   :has_other_gown => "She has accepted another gown."
+  :gown_retired => "The gown is retired."
 }
 
 fn obstacle_text(db: State, obstacle: Obstacle) -> Text {

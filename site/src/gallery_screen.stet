@@ -134,6 +134,8 @@ view Badges(gown: GownCard) {
   <div class="badges">
     if gown.offer is some(offer) {
       <StageBadge stage={offer.stage}/>
+    } else if gown.is_retired {
+      <span class="badge">"No longer offered"</span>
     } else if gown.misfit is some(misfit) {
       <span class="badge">{misfit_text(misfit)}</span>
     }

@@ -39,6 +39,33 @@ view NewGown() at "/gowns/new" in Shell {
   </main>
 }
 
+view EditGown(id: Text) at "/gowns/{id}/edit" in Shell {
+  live listing = await Server.gowns.listing_of(id)
+  var draft = Draft.of(@listing)
+
+  <title>"Edit {@listing.name}"</title>
+  <main class="flow">
+    <h1>"Edit {@listing.name}"</h1>
+    <div class="beside-picture">
+      <Preview draft={@draft}/>
+      <form
+        edits={edit @draft}
+        key={id}
+        on.submit={
+          await Server.gowns.update(id, form)
+          router.push("/gowns/{id}/sequence")
+        }
+      >
+        <ListingFields listing={edit @draft}/>
+        <footer>
+          <button class="primary">"Save"</button>
+          <button type="button" on.click={router.push("/gowns/{id}/sequence")}>"Cancel"</button>
+        </footer>
+      </form>
+    </div>
+  </main>
+}
+
 view Preview(draft: Draft<Listing>) {
   <div class="picture">
     <GownSketch

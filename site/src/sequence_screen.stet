@@ -5,6 +5,7 @@ import locale
 import widgets/dialog
 import widgets/toasts
 import ../../src/fit { Fitting }
+import ../../src/gowns
 import ../../src/lines
 import ../../src/workroom { GownPlan, LeftOut, Proposal, Turn }
 import ./gown_parts { Sizes, StageBadge, style_text }
@@ -22,7 +23,10 @@ view SequenceScreen(id: Text) at "/gowns/{id}/sequence" in Shell {
         <h1>{@plan.listing.name}</h1>
         <p>"{style_text(@plan.listing)} · {@plan.length_now} cm now"</p>
       </hgroup>
+      <a class="button" href="/gowns/{id}/edit"><Icon name={icons.pencil}/>"Edit"</a>
+      <RetireButton id={id} is_retired={@plan.is_retired}/>
     </header>
+    if @plan.is_retired { <p class="alert warning">"This gown is retired, so it takes no more brides."</p> }
     <div class="with-aside">
       <div class="stack">
         <Invitations proposal={@plan.proposal}/>
@@ -41,6 +45,21 @@ view SequenceScreen(id: Text) at "/gowns/{id}/sequence" in Shell {
       </aside>
     </div>
   </main>
+}
+
+view RetireButton(id: Text, is_retired: Bool) {
+  fn retire() {
+    detail = "Its open invitations are withdrawn. Brides who have accepted keep their places."
+    if await dialog.confirm("Retire this gown?", detail: detail, accept: "Yes, retire it") {
+      await Server.gowns.set_retired(id, true)
+    }
+  }
+
+  if is_retired {
+    <button on.click={await Server.gowns.set_retired(id, false)}>"Offer it again"</button>
+  } else {
+    <button on.click={await retire()}><Icon name={icons.archive}/>"Retire"</button>
+  }
 }
 
 view Invitations(proposal: Proposal) {

@@ -25,7 +25,7 @@ pub view Workroom() {
           for stage in Stage.all { <div><dt>{stage.label}</dt><dd>"{plans.sum(plan => count(plan, stage))}"</dd></div> }
         </dl>
         <ul class="plans">
-          for plan in plans { <PlanCard plan={plan}/> }
+          for plan in plans.sorted_by(it => it.is_retired) { <PlanCard plan={plan}/> }
         </ul>
       }
     } else {
@@ -42,6 +42,7 @@ view PlanCard(plan: GownPlan) {
     <div>
       <h2><a href="/gowns/{plan.id}/sequence">{plan.listing.name}</a></h2>
       <p class="muted">
+        if plan.is_retired { "Retired · " }
         "{plan.length_now} cm now"
         if not plan.left_out.is_empty() { " · {plan.left_out.size} left out" }
       </p>
