@@ -74,9 +74,7 @@ pub fn change_own_place(
   change: OwnChange,
 ) {
   claim db.lines.differs_only_at((old db).lines, gown_id)
-  claim if succeeds {
-    changed_fairly(old db, db, gown_id, user.id)
-  }
+  claim if succeeds { changed_fairly(old db, db, gown_id, user.id) }
 
   var line = open_line(db, gown_id, today)
   match change {
@@ -89,11 +87,15 @@ pub fn change_own_place(
 }
 
 pub spec fn changed_fairly(before: State, after: State, gown_id: Str, bride_id: Str) -> Bool {
-  before.saved_line(gown_id) is some(old_line) and after.saved_line(gown_id) is some(line) and is_fair(old_line, line, bride_id, false)
+  before.saved_line(gown_id) is some(old_line)
+    and after.saved_line(gown_id) is some(line)
+    and is_fair(old_line, line, bride_id, false)
 }
 
 fn open_line(db: State, gown_id: Str, today: time.Date) -> Line {
-  claim if succeeds { db.saved_line(gown_id) is some(saved) and has_only_aged(saved, result) }
+  claim if succeeds {
+    db.saved_line(gown_id) is some(saved) and has_only_aged(saved, result)
+  }
 
   stored = db.lines.get(gown_id) else fail calls.not_found("That gown isn't on the list.")
   line = stored.read(private_rows.read_as(stored.owner)) else panic("its owner can read it")

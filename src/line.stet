@@ -150,15 +150,29 @@ pub fn Line.remeasure(edit self, id: Str, fitting: Fitting) {
   }
 }
 
+pub fn Line.cut(edit self, length: Length) {
+  if length >= (@cut_to else @sizing.length) { fail calls.invalid("It's that short already.") }
+  if @places.any((_, place) => place.fitting.hem > length) {
+    fail calls.invalid("Another bride needs it longer first.")
+  }
+
+  @cut_to = length
+}
+
 // New sizes are refused if they would cost anyone her place.
 pub fn Line.resized(self, sizing: Sizing) -> Line {
   suits_everyone = @places.all((id, place) => {
     can_alter(sizing, @cut_to, @worn, place.fitting)
-      and @places.all((other_id, other) => id == other_id or can_share(place.fitting, other.fitting, sizing.cleaning_days))
+      and @places.all(
+        (other_id, other) => id == other_id
+          or can_share(place.fitting, other.fitting, sizing.cleaning_days)
+      )
   })
 
   if not suits_everyone {
-    fail calls.invalid("With those sizes and that cleaning time, a bride who is invited or has accepted couldn't wear it.")
+    fail calls.invalid(
+      "With those sizes and that cleaning time, a bride who is invited or has accepted couldn't wear it."
+    )
   }
 
   Line { ..self, sizing }
@@ -182,8 +196,11 @@ pub fn Line.as_of(self, today: time.Date) -> Line {
   var worn = copy @worn, places = copy @places
   for id, place in @places {
     invariant every done_id, done in @places {
-      if not _rest.has(done_id) and done.is_accepted and done.fitting.is_over(today) { worn.has(Bride { id: done_id, fitting: done.fitting }) }
+      if not _rest.has(done_id) and done.is_accepted and done.fitting.is_over(today) {
+        worn.has(Bride { id: done_id, fitting: done.fitting })
+      }
     }
+
     invariant every _, later in @places {
       later.fitting.is_over(today) or can_alter(@sizing, @cut_to, worn, later.fitting)
     }

@@ -23,7 +23,10 @@ pub fn has_consent(before: Line, after: Line, user_id: Str, is_fitter: Bool) -> 
 
 // No cut is forgotten, and nor is any wedding that the gown was cut for.
 pub fn keeps_cuts(before: Line, after: Line) -> Bool {
-  if before.cut_to is some(length) and not (after.cut_to is some(now) and now <= length) { return false }
+  if before.cut_to is some(length) and not (after.cut_to is some(now) and now <= length) {
+    return false
+  }
+
   before.worn.all(bride => after.worn.has(bride))
 }
 
@@ -40,6 +43,8 @@ pub spec fn has_only_aged(before: Line, after: Line) -> Bool {
     and every bride in before.worn { after.worn.has(bride) }
     and every id, place in after.places { before.places.get(id) == place }
     and every id, place in before.places {
-      not place.is_accepted or after.places.has(id) or after.worn.has(Bride { id, fitting: place.fitting })
+      not place.is_accepted
+        or after.places.has(id)
+        or after.worn.has(Bride { id, fitting: place.fitting })
     }
 }

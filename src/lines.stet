@@ -4,7 +4,7 @@ import server/backend { Now, ServerZone, Staff, User }
 import ./matching { match_gown }
 import ./shop_clock { date_at_shop }
 import ./state { State }
-import ./workroom { Proposal, proposal }
+import ./workroom { Proposal, Turn, next_cut, proposal }
 
 // The sequence is worked out afresh here. What the fitter saw is only compared with it.
 // allow(mass-assignment): it is only compared
@@ -23,4 +23,21 @@ export mutation invite(
     message: "The sequence has changed since you saw it. Check it, and press again.",
   )
   db.put_line(gown_id, found.best)
+}
+
+// allow(mass-assignment): it is only compared
+export mutation record_cut(
+  staff: Staff,
+  edit db: State,
+  now: Now,
+  zone: ServerZone,
+  gown_id: Text,
+  seen: Seen<Turn>,
+) {
+  found = match_gown(db, User.of_staff(staff), gown_id, date_at_shop(now, zone))
+  turn = next_cut(db, found) else fail calls.invalid("The hem isn't due to be cut for anyone now.")
+  seen.check_unchanged(turn)
+  var line = copy found.current
+  line.cut(turn.fitting.hem)
+  db.put_line(gown_id, line)
 }

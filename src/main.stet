@@ -22,7 +22,9 @@ claim never uses private_rows.read_as except [
   access.fitting_of,
   access.line_of,
   access.glimpse,
-  access.change_own_place, state.State.rules, state.State.invariants,
+  access.change_own_place,
+  state.State.rules,
+  state.State.invariants,
 ]
 
 fn main() {

@@ -18,7 +18,11 @@ pub data Admirer { id: Text, exclusion: Exclusion? }
 pub data Matching { current: Line, best: Line, admirers: List<Admirer> }
 
 pub fn match_gown(db: State, fitter: User, gown_id: Str, today: time.Date) -> Matching {
-  claim if succeeds { db.saved_line(gown_id) is some(saved) and every user_id: Text { is_fair(saved, result.best, user_id, true) } and keeps_accepted_places(saved, result.best, _ => false) }
+  claim if succeeds {
+    db.saved_line(gown_id) is some(saved)
+      and every user_id: Text { is_fair(saved, result.best, user_id, true) }
+      and keeps_accepted_places(saved, result.best, _ => false)
+  }
 
   current = access.line_of(db, fitter, gown_id, today)
   var admirers = List<Admirer>(), candidates = List<Candidate>()

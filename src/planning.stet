@@ -14,7 +14,8 @@ pub fn best_line(line: Line, candidates: [Candidate]) -> Line {
   }
 
   claim if succeeds {
-    result.worn == line.worn and result.cut_to == line.cut_to
+    result.worn == line.worn
+      and result.cut_to == line.cut_to
       and every id, place in result.places { not place.is_accepted or line.places.get(id) == place }
   }
 

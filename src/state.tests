@@ -9,10 +9,16 @@ import ./line { bride, sample_line }
 fn sample_state() -> State {
   var sample = State {}
   sample.gowns.insert("odette", Gown { listing: listing("Odette") })
-  sample.put_line("odette", sample_line())
+  sample.put_line("odette", cut_line())
   sample.gowns.insert("willow", Gown { listing: listing("Willow") })
   sample.put_line("willow", sample_line().as_of(day(99)))
   sample
+}
+
+fn cut_line() -> Line {
+  var line = sample_line()
+  line.cut(150)
+  line
 }
 
 // Returns whether the rules let someone make this edit to the sample. Fay is the fitter.
@@ -49,7 +55,7 @@ test "only a bride changes her ticks" {
 }
 
 fn may_change_line(user_id: Str, change: fn(edit Line) fails calls.CallError) -> Bool {
-  var line = sample_line()
+  var line = cut_line()
   change(edit line)
   is_allowed(user_id, db => db.put_line("odette", line))
 }
@@ -74,5 +80,6 @@ test "a gown's line has the sizes that are listed" {
 }
 
 test "cut cloth is never put back" {
+  expect not is_allowed("fay", db => db.put_line("odette", sample_line()))
   expect not is_allowed("fay", db => db.put_line("willow", Line(listing("Willow").sizing)))
 }

@@ -26,6 +26,7 @@ pub data GownPlan {
   turns: List<Turn>,
   left_out: List<LeftOut>,
   proposal: Proposal,
+  next_cut: Turn?,
 }
 
 export query plans(staff: Staff, db: State, now: Now, zone: ServerZone) -> List<GownPlan> {
@@ -48,6 +49,7 @@ fn plan_for(db: State, fitter: User, id: Str, today: time.Date) -> GownPlan {
     turns: found.best.brides().map(bride => turn(db, found.current, bride)),
     left_out: found.admirers.filter_map(admirer => left_out(db, fitter, found.best, admirer)),
     proposal: proposal(db, id, found),
+    next_cut: next_cut(db, found),
   }
 }
 
@@ -58,6 +60,15 @@ pub fn proposal(db: State, gown_id: Str, found: Matching) -> Proposal {
     to_invite: best.filter(it => not current.has(it)).map(it => turn(db, found.current, it)),
     to_withdraw: current.filter(it => not best.has(it)).map(it => turn(db, found.current, it)),
   }
+}
+
+// The bride for whom the hem may be cut now. She has accepted, and nobody could go before her.
+pub fn next_cut(db: State, found: Matching) -> Turn? {
+  line = found.current
+  coming = (line.brides() + found.best.brides()).filter(bride => not line.worn.has(bride))
+  next = try coming.min_by(bride => bride.fitting.day())
+  if not line.is_accepted_by(next.id) or next.fitting.hem == line.length_now() { return none }
+  turn(db, line, next)
 }
 
 fn turn(db: State, current: Line, bride: Bride) -> Turn {
@@ -91,7 +102,7 @@ table exclusion_text(exclusion: Exclusion) -> Str? {
   :no_details     => "She hasn't entered her date and measurements."
   :married        => none
   :has_other_gown => "She has accepted another gown."
-  :gown_retired => "The gown is retired."
+  :gown_retired   => "The gown is retired."
 }
 
 fn obstacle_text(db: State, obstacle: Obstacle) -> Text {

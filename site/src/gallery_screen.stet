@@ -8,9 +8,9 @@ import ./gown_sketch { GownSketch }
 import ./layout { Shell }
 
 pub table Showing | label: Str {
-  everything  | "All gowns"
-  my_size     | "My size"
-  loved       | "Loved"
+  everything      | "All gowns"
+  my_size         | "My size"
+  loved           | "Loved"
 }
 
 fn Showing.includes(self, gown: GownCard) -> Bool {
@@ -44,7 +44,8 @@ pub view Gallery(gowns: [GownCard], has_details: Bool, edit show: Showing) {
         <a class="button primary" href="/wedding">"Add my details"</a>
       </p>
     }
-    invited_to = gowns.filter(gown => gown.offer?.stage == :invited).map(gown => Text(gown.listing.name))
+    invited_to =
+      gowns.filter(gown => gown.offer?.stage == :invited).map(gown => Text(gown.listing.name))
     if not invited_to.is_empty() {
       <p class="alert success next-step">
         "You're invited to wear {locale.list(invited_to, :disjunction)}."
@@ -77,7 +78,9 @@ view Card(gown: GownCard) {
       <h2><a href="/gowns/{gown.id}">{gown.listing.name}</a></h2>
       <p>
         {style_text(gown.listing)}
-        if gown.sharing.brides > 0 { " · {gown.sharing.brides.with_noun("bride", "brides")} so far" }
+        if gown.sharing.brides > 0 {
+          " · {gown.sharing.brides.with_noun("bride", "brides")} so far"
+        }
       </p>
     </hgroup>
     <Heart gown={gown}/>
@@ -104,9 +107,14 @@ view GownScreen(id: Text) at "/gowns/{id}" in Shell {
         <p class="description">{@listing.description}</p>
         <Sizes sizing={@listing.sizing}/>
         if @gown.sharing.may_be_shorter {
-          <p class="note"><Icon name={icons.scissors}/>"It has been fitted for a bride since it was listed, so it may be shorter now."</p>
+          <p class="note">
+            <Icon name={icons.scissors}/>
+            "It has been fitted for a bride since it was listed, so it may be shorter now."
+          </p>
         }
-        if @gown.offer is not none { <div><a class="button primary" href="/wedding">"See my place"</a></div> }
+        if @gown.offer is not none {
+          <div><a class="button primary" href="/wedding">"See my place"</a></div>
+        }
         <h2>"How sharing works"</h2>
         <p class="muted">
           "Between weddings the gown is cleaned, and then hemmed for the next bride. Cut cloth can't be put back, so the longest hem goes first. Once you accept a place, nobody can take it from you."

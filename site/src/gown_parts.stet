@@ -14,5 +14,12 @@ pub view Sizes(sizing: Sizing) {
 }
 
 pub view StageBadge(stage: Stage) {
-  <span class="badge" class.primary={stage is :proposed} class.warning={stage is :invited} class.success={stage is :accepted}>{stage.label}</span>
+  <span
+    class="badge"
+    class.primary={stage is :proposed}
+    class.warning={stage is :invited}
+    class.success={stage is :accepted}
+  >
+    {stage.label}
+  </span>
 }

@@ -24,7 +24,9 @@ fn Scale.new(plan: GownPlan, first: Turn, last: Turn) -> Scale {
   }
 }
 
-fn Scale.x(self, day: Int) -> Int { left + (right - left) * (day - @first_day) / (@last_day - @first_day) }
+fn Scale.x(self, day: Int) -> Int {
+  left + (right - left) * (day - @first_day) / (@last_day - @first_day)
+}
 
 // The scale spans at least 10 cm, so that a small cut looks small.
 fn Scale.y(self, length: Int) -> Int {
@@ -37,7 +39,9 @@ fn Scale.months(self, from: time.Date) -> List<time.Date> {
   var months = List<time.Date>()
   for count in -1..10 {
     month = from.with_day(1).plus_months(count * step) else continue
-    if @first_day <= month.day_number() and @x(month.day_number()) <= right - label_width { months.push(month) }
+    if @first_day <= month.day_number() and @x(month.day_number()) <= right - label_width {
+      months.push(month)
+    }
   }
 
   months
@@ -53,21 +57,36 @@ pub view HemChart(plan: GownPlan) {
   <figure>
     <div class="scroller">
       <svg viewBox="0 0 760 246" role="img" aria-label="The hem at each wedding, as listed below">
-        <rect class="uncut" x={left} width={scale.x(day_of(first)) - left} height={scale.y(sizing.length)}/>
+        <rect
+          class="uncut"
+          x={left}
+          width={scale.x(day_of(first)) - left}
+          height={scale.y(sizing.length)}
+        />
         <text class="quiet" x={left + 4} y={scale.y(sizing.length) + 18}>"{sizing.length} cm"</text>
         for i, turn in plan.turns key i {
           until = if plan.turns.get(i + 1) is some(next) { day_of(next) } else { scale.last_day }
-          <Step scale={scale} turn={turn} number={i + 1} until={until} cleaning_days={sizing.cleaning_days}/>
+          <Step
+            scale={scale}
+            turn={turn}
+            number={i + 1}
+            until={until}
+            cleaning_days={sizing.cleaning_days}
+          />
         }
         <line x1={left} x2={right} y1={axis_y} y2={axis_y}/>
         for month in scale.months(first.fitting.wedding) key month {
           x = scale.x(month.day_number())
           <line x1={x} x2={x} y1={axis_y} y2={axis_y + 18}/>
-          <text class="quiet month" x={x + 4} y={axis_y + 16}>"{locale.date(month, :short_month)} {month.year}"</text>
+          <text class="quiet month" x={x + 4} y={axis_y + 16}>
+            "{locale.date(month, :short_month)} {month.year}"
+          </text>
         }
       </svg>
     </div>
-    <figcaption>"Each step is a cut. The darker band after each wedding is its cleaning time."</figcaption>
+    <figcaption>
+      "Each step is a cut. The darker band after each wedding is its cleaning time."
+    </figcaption>
   </figure>
 }
 

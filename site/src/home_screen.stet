@@ -11,5 +11,9 @@ view Home(edit show: Showing = :everything) at "/" in Shell {
   live gowns = await Server.gallery.list()
   live details = await Server.wedding.details()
 
-  if @is_fitter { <Workroom/> } else { <Gallery gowns={@gowns} has_details={@details is not none} show={edit @show}/> }
+  if @is_fitter {
+    <Workroom/>
+  } else {
+    <Gallery gowns={@gowns} has_details={@details is not none} show={edit @show}/>
+  }
 }

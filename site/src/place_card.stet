@@ -26,7 +26,9 @@ pub view PlaceCard(gown: GownCard, offer: Offer, has_other_invitations: Bool) {
   }
 
   <article class="card place">
-    <div class="picture"><GownSketch silhouette={gown.listing.silhouette} shade={gown.listing.shade}/></div>
+    <div class="picture">
+      <GownSketch silhouette={gown.listing.silhouette} shade={gown.listing.shade}/>
+    </div>
     <div class="stack">
       <div><StageBadge stage={offer.stage}/></div>
       <h2>
@@ -40,8 +42,15 @@ pub view PlaceCard(gown: GownCard, offer: Offer, has_other_invitations: Bool) {
       <p class="muted">{turn_text(offer, gown.sharing)}</p>
       if offer.stage is :invited {
         <div class="row">
-          <button class="primary" aria-label="Accept {@name}" on.click={await accept()}>"Accept my place"</button>
-          <button aria-label="Decline {@name}" on.click={await leave("Decline {@name}?", "Yes, decline")}>"Decline"</button>
+          <button class="primary" aria-label="Accept {@name}" on.click={await accept()}>
+            "Accept my place"
+          </button>
+          <button
+            aria-label="Decline {@name}"
+            on.click={await leave("Decline {@name}?", "Yes, decline")}
+          >
+            "Decline"
+          </button>
         </div>
         <small class="muted">
           "It isn't held for you until you accept."
@@ -49,7 +58,9 @@ pub view PlaceCard(gown: GownCard, offer: Offer, has_other_invitations: Bool) {
         </small>
       } else if offer.stage is :accepted {
         <div>
-          <button on.click={await leave("Give up your place in {@name}?", "Yes, give it up")}>"Give up my place"</button>
+          <button on.click={await leave("Give up your place in {@name}?", "Yes, give it up")}>
+            "Give up my place"
+          </button>
         </div>
       }
     </div>

@@ -26,7 +26,9 @@ view SequenceScreen(id: Text) at "/gowns/{id}/sequence" in Shell {
       <a class="button" href="/gowns/{id}/edit"><Icon name={icons.pencil}/>"Edit"</a>
       <RetireButton id={id} is_retired={@plan.is_retired}/>
     </header>
-    if @plan.is_retired { <p class="alert warning">"This gown is retired, so it takes no more brides."</p> }
+    if @plan.is_retired {
+      <p class="alert warning">"This gown is retired, so it takes no more brides."</p>
+    }
     <div class="with-aside">
       <div class="stack">
         <Invitations proposal={@plan.proposal}/>
@@ -39,7 +41,9 @@ view SequenceScreen(id: Text) at "/gowns/{id}/sequence" in Shell {
         }
       </div>
       <aside class="stack">
-        <div class="picture"><GownSketch silhouette={@plan.listing.silhouette} shade={@plan.listing.shade}/></div>
+        <div class="picture">
+          <GownSketch silhouette={@plan.listing.silhouette} shade={@plan.listing.shade}/>
+        </div>
         <Sizes sizing={@plan.listing.sizing}/>
         <p class="description muted">{@plan.listing.description}</p>
       </aside>
@@ -79,7 +83,9 @@ view Invitations(proposal: Proposal) {
     <div class="alert primary next-step">
       <p>
         "There's a place for {names(proposal.to_invite)}."
-        if not proposal.to_withdraw.is_empty() { " That means withdrawing the invitation to {names(proposal.to_withdraw)}." }
+        if not proposal.to_withdraw.is_empty() {
+          " That means withdrawing the invitation to {names(proposal.to_withdraw)}."
+        }
       </p>
       <button class="primary" on.click={await send()}>
         <Icon name={icons.send}/>
@@ -100,16 +106,37 @@ view Sequence(plan: GownPlan) {
   <h2>"{plan.turns.size.with_noun("bride", "brides")} in turn"</h2>
   <HemChart plan={plan}/>
   <ol class="list turns">
-    for i, turn in plan.turns key turn.fitting.wedding { <TurnRow number={i + 1} turn={turn}/> }
+    for i, turn in plan.turns key turn.fitting.wedding {
+      <TurnRow number={i + 1} turn={turn}>
+        if plan.next_cut == turn { <CutButton gown_id={plan.id} turn={turn}/> }
+      </TurnRow>
+    }
   </ol>
 }
 
-view TurnRow(number: Int, turn: Turn) {
+view TurnRow(number: Int, turn: Turn, children: view()) {
   <li>
     <span class="turn-number">"{number}"</span>
     <div class="who"><strong>{turn.name}</strong><small>{fitting_text(turn.fitting)}</small></div>
+    children()
     <StageBadge stage={turn.stage}/>
   </li>
+}
+
+view CutButton(gown_id: Text, turn: Turn) {
+  live decision = calls.deciding_on(turn)
+
+  fn record() {
+    question = "Is the hem cut to {turn.fitting.hem} cm for {turn.name}?"
+    detail = "This can't be undone. The gown stays that short, even if she gives up her place."
+    if await dialog.confirm(question, detail: detail, accept: "Yes, it's cut") {
+      await Server.lines.record_cut(gown_id, @decision.seen)
+    }
+  }
+
+  <button class="small" on.click={await record()}>
+    <Icon name={icons.scissors}/>"Record the cut"
+  </button>
 }
 
 view LeftOutRow(bride: LeftOut) {

@@ -18,10 +18,14 @@ view MyWedding() at "/wedding" in Shell {
     <h1>"My wedding"</h1>
     <div class="places">
       for gown in @gowns {
-        if gown.offer is some(offer) { <PlaceCard gown={gown} offer={offer} has_other_invitations={@invitations > 1}/> }
+        if gown.offer is some(offer) {
+          <PlaceCard gown={gown} offer={offer} has_other_invitations={@invitations > 1}/>
+        }
       }
       if @gowns.all(gown => gown.offer is none) {
-        <p class="alert primary">{waiting_text(@details is not none, @gowns.count(gown => gown.is_loved))}</p>
+        <p class="alert primary">
+          {waiting_text(@details is not none, @gowns.count(gown => gown.is_loved))}
+        </p>
       }
     </div>
     <div class="beside-picture">
@@ -32,7 +36,10 @@ view MyWedding() at "/wedding" in Shell {
 }
 
 fn waiting_text(has_details: Bool, loved: Int) -> Text {
-  if not has_details { return "Start with your date and measurements, and then tick the gowns that you love." }
+  if not has_details {
+    return "Start with your date and measurements, and then tick the gowns that you love."
+  }
+
   if loved == 0 { return "Next, tick the gowns that you love." }
   "You love {loved.with_noun("gown", "gowns")}. When there's a place for you, your invitation will be here."
 }
@@ -68,7 +75,9 @@ view DetailsForm(details: Fitting?, is_invited: Bool) {
     />
     <p class="note"><Icon name={icons.lock}/>"Only you and the shop's fitters can see these."</p>
     if is_invited {
-      <p class="alert warning">"Changing your date or hem ends your invitations, and so does a waist outside a gown's range. The fitter can then invite you again."</p>
+      <p class="alert warning">
+        "Changing your date or hem ends your invitations, and so does a waist outside a gown's range. The fitter can then invite you again."
+      </p>
     }
     <footer>
       <button class="primary">"Save my details"</button>

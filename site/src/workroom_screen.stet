@@ -22,7 +22,9 @@ pub view Workroom() {
         <p class="empty">"List your first sample gown, and brides can start to tick it."</p>
       } else {
         <dl class="stats">
-          for stage in Stage.all { <div><dt>{stage.label}</dt><dd>"{plans.sum(plan => count(plan, stage))}"</dd></div> }
+          for stage in Stage.all {
+            <div><dt>{stage.label}</dt><dd>"{plans.sum(plan => count(plan, stage))}"</dd></div>
+          }
         </dl>
         <ul class="plans">
           for plan in plans.sorted_by(it => it.is_retired) { <PlanCard plan={plan}/> }
@@ -38,7 +40,9 @@ fn count(plan: GownPlan, stage: Stage) -> Int { plan.turns.count(turn => turn.st
 
 view PlanCard(plan: GownPlan) {
   <li class="card plan">
-    <div class="picture"><GownSketch silhouette={plan.listing.silhouette} shade={plan.listing.shade}/></div>
+    <div class="picture">
+      <GownSketch silhouette={plan.listing.silhouette} shade={plan.listing.shade}/>
+    </div>
     <div>
       <h2><a href="/gowns/{plan.id}/sequence">{plan.listing.name}</a></h2>
       <p class="muted">

@@ -1,0 +1,44 @@
+import test_tabs { css }
+import server/scenarios
+import ./main { play }
+import ./places { accept_first, leave_first }
+import ./workroom { open_shop }
+
+test "a gown stays short after the bride that it was cut for has left" with scenarios, test_tabs {
+  play(() => {
+    shop = open_shop()
+    ann = shop.admirer("Ann", 10, 146)
+    shop.invite()
+    accept_first(ann)
+    tab = shop.open_sequence()
+    tab.click("Record the cut")
+    tab.click("Yes, it's cut")
+    expect tab.is_visible("A-line · Ivory · 146 cm now") and not tab.is_visible("Record the cut")
+
+    leave_first(ann)
+    (bo, _) = (shop.admirer("Bo", 20, 147), shop.admirer("Cy", 30, 146))
+    tab.reload()
+    expect tab.texts(css(".turns strong")) == ["Cy"]
+    expect tab.texts(css(".left-out p")) == ["It has already been cut shorter than she needs."]
+
+    bos_screen = bo.open_tab("/gowns/{shop.gown_id}").screen()
+    expect bos_screen.contains("may be shorter now") and not bos_screen.contains("146 cm")
+  })
+}
+
+test "the hem isn't cut for a bride until she accepts, or while another could go first"
+    with scenarios {
+  play(() => {
+    shop = open_shop()
+    ann = shop.admirer("Ann", 30, 146)
+    shop.invite()
+    too_soon = Server.lines.record_cut(shop.gown_id, Seen.of(shop.plan().turns[0]))
+    expect shop.fitter.send(too_soon) fails e and e.message.contains("isn't due to be cut")
+
+    accept_first(ann)
+    cutting = Server.lines.record_cut(shop.gown_id, Seen.of(shop.plan().turns[0]))
+    _ = shop.admirer("Bo", 10, 150)
+    expect shop.fitter.send(cutting) fails e and e.message.contains("isn't due to be cut")
+    expect shop.plan().length_now == 155
+  })
+}
