@@ -128,7 +128,7 @@ pub fn Line.remove(edit self, id: Str) {
 // On the day, she may be wearing it already. Leaving then would erase the gown's time for cleaning.
 pub fn Line.leave(edit self, id: Str, today: time.Date) {
   if @is_accepted_by(id) and @places.get(id)?.fitting.wedding == today {
-    fail calls.invalid("You can't give up your place on your wedding day.")
+    fail calls.invalid("A place can't be given up on the wedding day.")
   }
 
   @remove(id)

@@ -1,6 +1,7 @@
 // What a fitter does to a gown's line.
 import calls { Seen }
 import server/backend { Now, ServerZone, Staff, User }
+import ./access
 import ./matching { match_gown }
 import ./shop_clock { date_at_shop }
 import ./state { State }
@@ -41,3 +42,42 @@ export mutation record_cut(
   line.cut(turn.fitting.hem)
   db.put_line(gown_id, line)
 }
+
+// For a bride who doesn't answer, say. Any invitation of hers goes, so that others can have it.
+export mutation set_aside(
+  staff: Staff,
+  edit db: State,
+  now: Now,
+  zone: ServerZone,
+  gown_id: Text,
+  bride_id: Text,
+) {
+  var line = access.line_of(db, User.of_staff(staff), gown_id, date_at_shop(now, zone))
+  if line.is_accepted_by(bride_id) { fail calls.invalid(only_she_can) }
+  if not db.ticks.has((gown_id, bride_id)) { fail calls.invalid("She no longer wants this gown.") }
+  line.remove(bride_id)
+  db.put_line(gown_id, line)
+  db.set_aside.put((gown_id, bride_id), now)
+}
+
+export mutation put_back(_: Staff, edit db: State, gown_id: Text, bride_id: Text) {
+  db.set_aside.remove((gown_id, bride_id))
+}
+
+// A bride whose account is disabled can't give up her place herself.
+export mutation release(
+  staff: Staff,
+  edit db: State,
+  now: Now,
+  zone: ServerZone,
+  gown_id: Text,
+  bride_id: Text,
+) {
+  today = date_at_shop(now, zone)
+  var line = access.line_of(db, User.of_staff(staff), gown_id, today)
+  if not db.disabled.has(bride_id) { fail calls.invalid(only_she_can) }
+  line.leave(bride_id, today)
+  db.put_line(gown_id, line)
+}
+
+const only_she_can = "She has accepted, so only she can give up her place."

@@ -1,7 +1,8 @@
 import test_tabs { css }
 import server/scenarios
 import ./main { play }
-import ./places { accept_first, leave_first }
+import ./people
+import ./places { accept_first, leave_first, offers }
 import ./workroom { open_shop }
 
 test "a gown stays short after the bride that it was cut for has left" with scenarios, test_tabs {
@@ -40,5 +41,46 @@ test "the hem isn't cut for a bride until she accepts, or while another could go
     _ = shop.admirer("Bo", 10, 150)
     expect shop.fitter.send(cutting) fails e and e.message.contains("isn't due to be cut")
     expect shop.plan().length_now == 155
+  })
+}
+
+test "a bride who is set aside makes way for the next, until she's put back"
+    with scenarios, test_tabs {
+  play(() => {
+    shop = open_shop()
+    (ann, _) = (shop.admirer("Ann", 10, 150), shop.admirer("Bo", 10, 150))
+    shop.invite()
+    tab = shop.open_sequence()
+    tab.click("Set aside Ann")
+    tab.click("Withdraw it")
+    expect shop.sequence() == ["Bo proposed"] and offers(ann).is_empty()
+    tab.click("Put back Ann")
+    expect shop.sequence() == ["Ann proposed"]
+  })
+}
+
+test "the fitter can free an accepted place only once its bride's account is disabled"
+    with scenarios, test_tabs {
+  play(() => {
+    shop = open_shop()
+    ann = shop.admirer("Ann", 10, 150)
+    shop.invite()
+    accept_first(ann)
+    ann_id = copy shop.plan().turns[0].bride_id
+    for call in [
+      Server.lines.set_aside(shop.gown_id, ann_id),
+      Server.lines.release(shop.gown_id, ann_id),
+    ] {
+      expect shop.fitter.send(call) fails e and e.message == only_she_can
+    }
+
+    shop.fitter.send(Server.people.set_disabled(ann_id, true))
+    expect shop.sequence() == ["Ann accepted"]
+    tab = shop.open_sequence()
+    tab.click("Release her place")
+    tab.click("Release it")
+    expect shop.sequence().is_empty() and tab.is_visible("Her account is disabled.")
+    shop.fitter.send(Server.people.set_disabled(ann_id, false))
+    expect shop.sequence() == ["Ann proposed"]
   })
 }

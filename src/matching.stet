@@ -10,7 +10,7 @@ import ./planning
 import ./state { State }
 
 // Why a bride who loves a gown isn't considered for it at all.
-pub type Exclusion = no_details | married | has_other_gown | gown_retired
+pub type Exclusion = no_details | married | has_other_gown | gown_retired | set_aside | disabled
 
 pub data Admirer { id: Text, exclusion: Exclusion? }
 
@@ -48,9 +48,11 @@ fn exclusion_of(
   bride_id: Str,
   today: time.Date,
 ) -> Exclusion? {
+  if db.disabled.has(bride_id) { return :disabled }
   fitting = access.fitting_of(db, fitter, bride_id) else return :no_details
   if fitting.is_over(today) { return :married }
   if db.gown_accepted_by(bride_id) is some(hers) and hers != gown_id { return :has_other_gown }
   if access.gown(db, fitter, gown_id).is_retired { return :gown_retired }
+  if db.set_aside.has((gown_id, bride_id)) { return :set_aside }
   none
 }

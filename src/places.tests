@@ -139,7 +139,7 @@ test "a wedding that has come can't be taken back, and an unanswered invitation 
     other.invite()
     accept_first(ann)
     too_late = Server.places.accept(Seen.of(offers(bo)[0]))
-    expect leave_first(ann) fails e and e.message.contains("on your wedding day")
+    expect leave_first(ann) fails e and e.message.contains("on the wedding day")
     wait(24h)
     expect leave_first(ann) fails e and e.message == "Your wedding day has passed."
     expect bo.send(too_late) fails e and e.message.contains("no longer open")

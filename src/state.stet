@@ -54,6 +54,12 @@ pub type State {
   // When each bride ticked a gown, by the gown's id and hers.
   pub ticks: store.Table<(Text, Text), Moment> = store.Table(),
 
+  // When the fitter took a bride out of the running for a gown, by the gown's id and hers.
+  pub set_aside: store.Table<(Text, Text), Moment> = store.Table(),
+
+  // When each disabled account was disabled, by user id.
+  pub disabled: store.Table<Text, Moment> = store.Table(),
+
   // By the gown's id. A line has its brides' measurements in it, so it's private too.
   pub lines: Lines = store.Table(),
 }
@@ -97,7 +103,7 @@ pub State is saved_state.Stored {
   // This runs after every change, whichever mutation, job or sign-up made it. If a rule is broken,
   // nothing is saved.
   fn rules(before: State, after: State, edit tx: saved_state.Tx) {
-    State { names, gowns, fittings, ticks, lines } = after
+    State { names, gowns, fittings, ticks, set_aside, disabled, lines } = after
     is_fitter = tx.role >= Role.fitter.rank()
 
     only_own_name = names.all_changes(before.names, (member_id, _, _) => member_id == tx.user_id)
@@ -106,6 +112,12 @@ pub State is saved_state.Stored {
     same_gowns = gowns.all_changes(before.gowns, (_, _, _) => false)
     kept_gowns = tx.keeps_rule("only a fitter changes a gown", is_fitter or same_gowns)
     proved require kept_gowns
+
+    same_standing = set_aside.all_changes(before.set_aside, (_, _, _) => false)
+      and disabled.all_changes(before.disabled, (_, _, _) => false)
+    kept_standing =
+      tx.keeps_rule("only a fitter sets a bride aside, or disables her", is_fitter or same_standing)
+    proved require kept_standing
 
     own_fitting =
       fittings.all_changes(before.fittings, (id, _, row) => id == tx.user_id and row?.owner == id)
@@ -117,7 +129,11 @@ pub State is saved_state.Stored {
     proved require kept_ticks
 
     nobody_displaced = all_line_changes(before.lines, lines, (old_line, line) => {
-      line_rules.keeps_accepted_places(old_line, line, id => id == tx.user_id)
+      line_rules.keeps_accepted_places(
+        old_line,
+        line,
+        id => id == tx.user_id or (is_fitter and before.disabled.has(id)),
+      )
     })
 
     kept_places = tx.keeps_rule("nobody displaces a bride who has accepted", nobody_displaced)

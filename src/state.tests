@@ -83,3 +83,9 @@ test "cut cloth is never put back" {
   expect not is_allowed("fay", db => db.put_line("odette", sample_line()))
   expect not is_allowed("fay", db => db.put_line("willow", Line(listing("Willow").sizing)))
 }
+
+test "only a fitter sets a bride aside, or disables her" {
+  who = each("ann", "fay")
+  expect is_allowed(who, db => db.set_aside.put(("odette", "bo"), Moment.epoch())) == (who == "fay")
+  expect is_allowed(who, db => db.disabled.put("bo", Moment.epoch())) == (who == "fay")
+}

@@ -11,9 +11,15 @@ import ./planning { Obstacle }
 import ./shop_clock { date_at_shop }
 import ./state { Listing, State }
 
-pub data Turn { bride_id: Text, name: Text, fitting: Fitting, stage: Stage }
+pub data Turn { bride_id: Text, name: Text, fitting: Fitting, stage: Stage, is_disabled: Bool }
 
-pub data LeftOut { key bride_id: Text, name: Text, fitting: Fitting?, reason: Text }
+pub data LeftOut {
+  key bride_id: Text,
+  name: Text,
+  fitting: Fitting?,
+  reason: Text,
+  is_set_aside: Bool,
+}
 
 // The invitations to send and to withdraw, for a gown's line to be its longest.
 pub data Proposal { gown_id: Text, to_invite: List<Turn>, to_withdraw: List<Turn> }
@@ -77,6 +83,7 @@ fn turn(db: State, current: Line, bride: Bride) -> Turn {
     name: name_of(db, bride.id),
     fitting: bride.fitting,
     stage: stage_of(current, bride),
+    is_disabled: db.disabled.has(bride.id),
   }
 }
 
@@ -95,7 +102,13 @@ fn left_out(db: State, fitter: User, best: Line, admirer: Admirer) -> LeftOut? {
     none => obstacle_text(db, try planning.obstacle(best, try fitting))
   }
 
-  LeftOut { bride_id: admirer.id, name: name_of(db, admirer.id), fitting, reason }
+  LeftOut {
+    bride_id: admirer.id,
+    name: name_of(db, admirer.id),
+    fitting,
+    reason,
+    is_set_aside: admirer.exclusion == :set_aside,
+  }
 }
 
 table exclusion_text(exclusion: Exclusion) -> Str? {
@@ -103,6 +116,8 @@ table exclusion_text(exclusion: Exclusion) -> Str? {
   :married        => none
   :has_other_gown => "She has accepted another gown."
   :gown_retired   => "The gown is retired."
+  :set_aside      => "She has been set aside for this gown."
+  :disabled       => "Her account is disabled."
 }
 
 fn obstacle_text(db: State, obstacle: Obstacle) -> Text {

@@ -4,14 +4,14 @@ import icons { Icon }
 import locale
 import widgets/dialog
 import widgets/toasts
-import ../../src/fit { Fitting }
 import ../../src/gowns
 import ../../src/lines
-import ../../src/workroom { GownPlan, LeftOut, Proposal, Turn }
-import ./gown_parts { Sizes, StageBadge, style_text }
+import ../../src/workroom { GownPlan, Proposal, Turn }
+import ./gown_parts { Sizes, style_text }
 import ./gown_sketch { GownSketch }
 import ./hem_chart { HemChart }
 import ./layout { Shell }
+import ./sequence_rows { LeftOutRow, TurnRow }
 
 view SequenceScreen(id: Text) at "/gowns/{id}/sequence" in Shell {
   live plan = await Server.workroom.plan(id)
@@ -36,7 +36,7 @@ view SequenceScreen(id: Text) at "/gowns/{id}/sequence" in Shell {
         if not @plan.left_out.is_empty() {
           <h2>"Left out"</h2>
           <ul class="list left-out">
-            for bride in @plan.left_out { <LeftOutRow bride={bride}/> }
+            for bride in @plan.left_out { <LeftOutRow gown_id={id} bride={bride}/> }
           </ul>
         }
       </div>
@@ -106,49 +106,8 @@ view Sequence(plan: GownPlan) {
   <h2>"{plan.turns.size.with_noun("bride", "brides")} in turn"</h2>
   <HemChart plan={plan}/>
   <ol class="list turns">
-    for i, turn in plan.turns key turn.fitting.wedding {
-      <TurnRow number={i + 1} turn={turn}>
-        if plan.next_cut == turn { <CutButton gown_id={plan.id} turn={turn}/> }
-      </TurnRow>
+    for i, turn in plan.turns key (turn.bride_id, turn.fitting.wedding) {
+      <TurnRow gown_id={plan.id} number={i + 1} turn={turn} is_next_cut={plan.next_cut == turn}/>
     }
   </ol>
-}
-
-view TurnRow(number: Int, turn: Turn, children: view()) {
-  <li>
-    <span class="turn-number">"{number}"</span>
-    <div class="who"><strong>{turn.name}</strong><small>{fitting_text(turn.fitting)}</small></div>
-    children()
-    <StageBadge stage={turn.stage}/>
-  </li>
-}
-
-view CutButton(gown_id: Text, turn: Turn) {
-  live decision = calls.deciding_on(turn)
-
-  fn record() {
-    question = "Is the hem cut to {turn.fitting.hem} cm for {turn.name}?"
-    detail = "This can't be undone. The gown stays that short, even if she gives up her place."
-    if await dialog.confirm(question, detail: detail, accept: "Yes, it's cut") {
-      await Server.lines.record_cut(gown_id, @decision.seen)
-    }
-  }
-
-  <button class="small" on.click={await record()}>
-    <Icon name={icons.scissors}/>"Record the cut"
-  </button>
-}
-
-view LeftOutRow(bride: LeftOut) {
-  <li>
-    <div class="who">
-      <strong>{bride.name}</strong>
-      if bride.fitting is some(fitting) { <small>{fitting_text(fitting)}</small> }
-      <p>{bride.reason}</p>
-    </div>
-  </li>
-}
-
-fn fitting_text(fitting: Fitting) -> Text {
-  "{locale.date(fitting.wedding)} · hem {fitting.hem} cm · waist {fitting.waist} cm"
 }

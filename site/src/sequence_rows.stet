@@ -1,0 +1,94 @@
+// A bride's row on a gown's screen, with what the fitter can do about her.
+import calls
+import icons { Icon }
+import locale
+import widgets/dialog
+import ../../src/fit { Fitting }
+import ../../src/lines
+import ../../src/workroom { LeftOut, Turn }
+import ./gown_parts { StageBadge }
+
+pub view TurnRow(gown_id: Text, number: Int, turn: Turn, is_next_cut: Bool) {
+  <li>
+    <span class="turn-number">"{number}"</span>
+    <div class="who"><strong>{turn.name}</strong><small>{fitting_text(turn.fitting)}</small></div>
+    if turn.stage is :proposed | :invited {
+      <SetAsideButton gown_id={gown_id} turn={turn}/>
+    } else if turn.stage is :accepted and turn.is_disabled {
+      <ReleaseButton gown_id={gown_id} turn={turn}/>
+    } else if is_next_cut {
+      <CutButton gown_id={gown_id} turn={turn}/>
+    }
+    <StageBadge stage={turn.stage}/>
+  </li>
+}
+
+view SetAsideButton(gown_id: Text, turn: Turn) {
+  fn set_aside() {
+    question = "Withdraw the invitation to {turn.name}?"
+    if turn.stage is :invited and not await dialog.confirm(question, accept: "Withdraw it") {
+      return
+    }
+
+    await Server.lines.set_aside(gown_id, turn.bride_id)
+  }
+
+  <button class="small ghost" aria-label="Set aside {turn.name}" on.click={await set_aside()}>
+    "Set aside"
+  </button>
+}
+
+view ReleaseButton(gown_id: Text, turn: Turn) {
+  fn release() {
+    detail = "Her account is disabled, so she can't give it up herself."
+    if await dialog.confirm(
+      "Release {turn.name}'s place?",
+      detail: detail,
+      accept: "Release it",
+      is_destructive: true,
+    ) {
+      await Server.lines.release(gown_id, turn.bride_id)
+    }
+  }
+
+  <button class="small" on.click={await release()}>"Release her place"</button>
+}
+
+view CutButton(gown_id: Text, turn: Turn) {
+  live decision = calls.deciding_on(turn)
+
+  fn record() {
+    question = "Is the hem cut to {turn.fitting.hem} cm for {turn.name}?"
+    detail = "This can't be undone. The gown stays that short, even if she gives up her place."
+    if await dialog.confirm(question, detail: detail, accept: "Yes, it's cut") {
+      await Server.lines.record_cut(gown_id, @decision.seen)
+    }
+  }
+
+  <button class="small" on.click={await record()}>
+    <Icon name={icons.scissors}/>"Record the cut"
+  </button>
+}
+
+pub view LeftOutRow(gown_id: Text, bride: LeftOut) {
+  <li>
+    <div class="who">
+      <strong>{bride.name}</strong>
+      if bride.fitting is some(fitting) { <small>{fitting_text(fitting)}</small> }
+      <p>{bride.reason}</p>
+    </div>
+    if bride.is_set_aside {
+      <button
+        class="small"
+        aria-label="Put back {bride.name}"
+        on.click={await Server.lines.put_back(gown_id, bride.bride_id)}
+      >
+        "Put back"
+      </button>
+    }
+  </li>
+}
+
+fn fitting_text(fitting: Fitting) -> Text {
+  "{locale.date(fitting.wedding)} · hem {fitting.hem} cm · waist {fitting.waist} cm"
+}
