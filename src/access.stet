@@ -6,7 +6,7 @@ import server/private_rows
 import ../share/stage { Stage }
 import ./fit { Fitting }
 import ./line { Line }
-import ./line_rules { has_only_aged, is_fair }
+import ./line_rules { bride_may_change, has_only_aged }
 import ./roles { Role }
 import ./state { Gown, State }
 
@@ -38,6 +38,9 @@ pub fn fitting_of(db: State, user: User, bride_id: Str) -> Fitting? {
 // A gown's whole line, with every bride's measurements.
 pub fn line_of(db: State, user: User, gown_id: Str, today: time.Date) -> Line {
   claim if succeeds { user.role >= Role.fitter.rank() }
+  claim if succeeds {
+    db.saved_line(gown_id) is some(saved) and has_only_aged(saved, result)
+  }
 
   if not is_fitter(user) { fail calls.forbidden("Only a fitter can see a gown's line.") }
   open_line(db, gown_id, today)
@@ -89,7 +92,7 @@ pub fn change_own_place(
 pub spec fn changed_fairly(before: State, after: State, gown_id: Str, bride_id: Str) -> Bool {
   before.saved_line(gown_id) is some(old_line)
     and after.saved_line(gown_id) is some(line)
-    and is_fair(old_line, line, bride_id, false)
+    and bride_may_change(old_line, line, bride_id)
 }
 
 fn open_line(db: State, gown_id: Str, today: time.Date) -> Line {

@@ -30,7 +30,7 @@ export mutation update(
   var gown = access.gown(db, fitter, id)
   gown.listing = change.over(gown.listing)
   line = access.line_of(db, fitter, id, date_at_shop(now, zone))
-  db.put_line(id, line.resized(gown.listing.sizing))
+  db.rearrange_line(id, line.resized(gown.listing.sizing))
   db.gowns.put(id, gown)
   gown.listing
 }
@@ -44,6 +44,6 @@ export mutation set_retired(
   is_retired: Bool,
 ) {
   line = access.line_of(db, User.of_staff(staff), id, date_at_shop(now, zone))
-  if is_retired { db.put_line(id, line.without_invitations()) }
+  if is_retired { db.rearrange_line(id, line.without_invitations()) }
   _ = db.gowns.update(id, gown => { gown.is_retired = is_retired })
 }

@@ -30,10 +30,17 @@ pub fn keeps_cuts(before: Line, after: Line) -> Bool {
   before.worn.all(bride => after.worn.has(bride))
 }
 
-// All three rules, for the functions that change a line to claim.
-pub spec fn is_fair(before: Line, after: Line, user_id: Str, is_fitter: Bool) -> Bool {
-  keeps_accepted_places(before, after, id => id == user_id)
-    and has_consent(before, after, user_id, is_fitter)
+// ## What the functions that change a line claim, for the rules' proofs
+
+pub spec fn bride_may_change(before: Line, after: Line, bride_id: Str) -> Bool {
+  keeps_accepted_places(before, after, id => id == bride_id)
+    and has_consent(before, after, bride_id, false)
+    and keeps_cuts(before, after)
+}
+
+pub spec fn fitter_may_change(before: Line, after: Line, is_disabled: fn(Str) -> Bool) -> Bool {
+  keeps_accepted_places(before, after, is_disabled)
+    and every fitter_id: Text { has_consent(before, after, fitter_id, true) }
     and keeps_cuts(before, after)
 }
 

@@ -23,7 +23,7 @@ export mutation invite(
     changes,
     message: "The sequence has changed since you saw it. Check it, and press again.",
   )
-  db.put_line(gown_id, found.best)
+  db.rearrange_line(gown_id, found.best)
 }
 
 // allow(mass-assignment): it is only compared
@@ -40,7 +40,7 @@ export mutation record_cut(
   seen.check_unchanged(turn)
   var line = copy found.current
   line.cut(turn.fitting.hem)
-  db.put_line(gown_id, line)
+  db.rearrange_line(gown_id, line)
 }
 
 // For a bride who doesn't answer, say. Any invitation of hers goes, so that others can have it.
@@ -56,7 +56,7 @@ export mutation set_aside(
   if line.is_accepted_by(bride_id) { fail calls.invalid(only_she_can) }
   if not db.ticks.has((gown_id, bride_id)) { fail calls.invalid("She no longer wants this gown.") }
   line.remove(bride_id)
-  db.put_line(gown_id, line)
+  db.rearrange_line(gown_id, line)
   db.set_aside.put((gown_id, bride_id), now)
 }
 
@@ -77,7 +77,7 @@ export mutation release(
   var line = access.line_of(db, User.of_staff(staff), gown_id, today)
   if not db.disabled.has(bride_id) { fail calls.invalid(only_she_can) }
   line.leave(bride_id, today)
-  db.put_line(gown_id, line)
+  db.rearrange_line(gown_id, line)
 }
 
 const only_she_can = "She has accepted, so only she can give up her place."

@@ -4,7 +4,7 @@ import server/backend { User }
 import ./access
 import ./fit { Bride }
 import ./line { Line }
-import ./line_rules { is_fair, keeps_accepted_places }
+import ./line_rules { fitter_may_change, has_only_aged }
 import ./longest { Candidate }
 import ./planning
 import ./state { State }
@@ -20,8 +20,8 @@ pub data Matching { current: Line, best: Line, admirers: List<Admirer> }
 pub fn match_gown(db: State, fitter: User, gown_id: Str, today: time.Date) -> Matching {
   claim if succeeds {
     db.saved_line(gown_id) is some(saved)
-      and every user_id: Text { is_fair(saved, result.best, user_id, true) }
-      and keeps_accepted_places(saved, result.best, _ => false)
+      and has_only_aged(saved, result.current)
+      and fitter_may_change(saved, result.best, _ => false)
   }
 
   current = access.line_of(db, fitter, gown_id, today)

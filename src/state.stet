@@ -79,6 +79,17 @@ pub fn State.put_line(edit self, gown_id: Str, take line: Line) {
   @lines.put(gown_id, Private(owner_of_lines, line))
 }
 
+// Saves a fitter's change to a line, which the caller has to prove is one that she may make.
+pub fn State.rearrange_line(edit self, gown_id: Str, take line: Line) {
+  proved require @saved_line(gown_id) is some(saved)
+    and line_rules.fitter_may_change(saved, line, id => @disabled.has(id))
+  claim (old self).saved_line(gown_id) is some(before)
+    and @saved_line(gown_id) is some(after)
+    and line_rules.fitter_may_change(before, after, id => @disabled.has(id))
+
+  @put_line(gown_id, line)
+}
+
 pub fn State.gown_accepted_by(self, bride_id: Str) -> Text? {
   (try @lines.find(it => it.accepted, bride_id)).0
 }
