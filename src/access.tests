@@ -1,27 +1,31 @@
+import calls { Edit, Seen }
 import server/access_test { Customer }
-import server/scenarios { anonymous }
+import server/scenarios { anonymous, wait }
 import server/two_worlds
 import ./account { joined, signed_in }
 import ./fit { fitting }
+import ./gallery
+import ./lines
 import ./main { play }
 import ./people { invited }
+import ./places { accept_first, leave_first }
 import ./wedding { save_details }
+import ./workroom { open_shop }
 
 // This fails if a user can see or change what's another's, or use what's only for staff. It finds
-// each export by itself, so keep it when you replace the example. If the app is meant to share
-// something, list that here.
+// each export by itself. The gowns are meant for everyone.
 test "each route keeps users apart" with scenarios {
   set_time_limit(5m)
   access_test.run(play, set_up_users, [
     :shared("/_calls/account/join"),
     :shared("/_calls/reset/*"),
     :shared("/_calls/gallery/*"),
+    :shared_input("/_calls/places/*", "gown_id"),
   ])
 }
 
 // The test above lets a `:shared` route send anything. This one plays a scene twice, changing only
-// a secret, and fails if any route then sends an outsider something different. Copy it for each
-// thing that your app hides, such as a private title or a bid.
+// a secret, and fails if any route then sends an outsider something different.
 test "only staff can tell what a member's email address is" with scenarios {
   set_time_limit(5m)
   two_worlds.run(play, worlds => {
@@ -32,6 +36,32 @@ test "only staff can tell what a member's email address is" with scenarios {
       () => admin.post_call(Server.people.invite("Ann", "ann@example.com", :bride)),
       () => admin.post_call(Server.people.invite("Ann", "amy@example.com", :bride)),
     )
+  })
+}
+
+// Bo wears the gown right after Ann, so nobody is better placed to find out.
+test "no bride can tell another's measurements, even once the gown is cut or worn" with scenarios {
+  set_time_limit(5m)
+  days_later = each(0, 2)
+  two_worlds.run(play, worlds => {
+    (shop, ann) = (open_shop(), joined("Ann"))
+    (bo, cy) = (shop.admirer("Bo", 20, 140), joined("Cy"))
+    _ = worlds.secretly_either(
+      owner: ann,
+      outsiders: [bo, cy, anonymous()],
+      () => ann.post_call(Server.wedding.save(Edit.of(none, some(fitting(1, 150, 66))))),
+      () => ann.post_call(Server.wedding.save(Edit.of(none, some(fitting(1, 144, 74))))),
+    )
+
+    ann.send(Server.gallery.set_loved(shop.gown_id, true))
+    shop.invite()
+    for bride in [copy ann, copy bo] { accept_first(bride) }
+    shop.fitter.send(Server.lines.record_cut(shop.gown_id, Seen.of(shop.plan().turns[0])))
+    wait(24h * days_later)
+
+    // This hem would suit the gown after one of Ann's, and not after the other.
+    save_details(cy, fitting(10, 147))
+    expect save_details(bo, fitting(20, 147)) fails _
   })
 }
 
@@ -49,6 +79,14 @@ fn set_up_users(name: Str) -> Customer {
   ((clerk, _), (leaver, leaver_id)) =
     (invited("clerk-{name}", :fitter), invited("left-{name}", :fitter))
   save_details(user, fitting(30, 150))
+  (first, second) = (open_shop("First"), open_shop("Second"))
+  for shop in [first, second] {
+    user.send(Server.gallery.set_loved(shop.gown_id, true))
+    shop.invite()
+  }
+
+  leave_first(user)
+  accept_first(user)
   Customer {
     people: [user],
     staff: [copy admin, copy clerk],  // They may see every user's data.
