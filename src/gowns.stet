@@ -3,6 +3,7 @@ import calls { Edit }
 import server/backend { Now, ServerZone, Staff, Tx, User }
 import ./access
 import ./line { Line }
+import ./notices
 import ./shop_clock { date_at_shop }
 import ./state { Gown, State }
 
@@ -38,12 +39,24 @@ export mutation update(
 export mutation set_retired(
   staff: Staff,
   edit db: State,
+  edit tx: Tx,
   now: Now,
   zone: ServerZone,
   id: Text,
   is_retired: Bool,
 ) {
-  line = access.line_of(db, User.of_staff(staff), id, date_at_shop(now, zone))
-  if is_retired { db.rearrange_line(id, line.without_invitations()) }
-  _ = db.gowns.update(id, gown => { gown.is_retired = is_retired })
+  fitter = User.of_staff(staff)
+  var gown = access.gown(db, fitter, id)
+  if is_retired {
+    line = access.line_of(db, fitter, id, date_at_shop(now, zone))
+    db.rearrange_line(id, line.without_invitations())
+    for bride_id, place in line.places {
+      if not place.is_accepted {
+        notices.tell(edit tx, bride_id, gown.listing.name, :withdrawn)
+      }
+    }
+  }
+
+  gown.is_retired = is_retired
+  db.gowns.put(id, gown)
 }

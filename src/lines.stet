@@ -1,8 +1,9 @@
 // What a fitter does to a gown's line.
 import calls { Seen }
-import server/backend { Now, ServerZone, Staff, User }
+import server/backend { Now, ServerZone, Staff, Tx, User }
 import ./access
 import ./matching { match_gown }
+import ./notices
 import ./shop_clock { date_at_shop }
 import ./state { State }
 import ./workroom { Proposal, Turn, next_cut, proposal }
@@ -12,6 +13,7 @@ import ./workroom { Proposal, Turn, next_cut, proposal }
 export mutation invite(
   staff: Staff,
   edit db: State,
+  edit tx: Tx,
   now: Now,
   zone: ServerZone,
   seen: Seen<Proposal>,
@@ -24,6 +26,10 @@ export mutation invite(
     message: "The sequence has changed since you saw it. Check it, and press again.",
   )
   db.rearrange_line(gown_id, found.best)
+
+  name = access.gown(db, User.of_staff(staff), gown_id).listing.name
+  for turn in changes.to_invite { notices.tell(edit tx, turn.bride_id, name, :invited) }
+  for turn in changes.to_withdraw { notices.tell(edit tx, turn.bride_id, name, :withdrawn) }
 }
 
 // allow(mass-assignment): it is only compared
@@ -47,6 +53,7 @@ export mutation record_cut(
 export mutation set_aside(
   staff: Staff,
   edit db: State,
+  edit tx: Tx,
   now: Now,
   zone: ServerZone,
   gown_id: Text,
@@ -55,6 +62,11 @@ export mutation set_aside(
   var line = access.line_of(db, User.of_staff(staff), gown_id, date_at_shop(now, zone))
   if line.is_accepted_by(bride_id) { fail calls.invalid(only_she_can) }
   if not db.ticks.has((gown_id, bride_id)) { fail calls.invalid("She no longer wants this gown.") }
+  if line.is_invited(bride_id) {
+    name = access.gown(db, User.of_staff(staff), gown_id).listing.name
+    notices.tell(edit tx, bride_id, name, :withdrawn)
+  }
+
   line.remove(bride_id)
   db.rearrange_line(gown_id, line)
   db.set_aside.put((gown_id, bride_id), now)

@@ -41,7 +41,7 @@ fn waiting_text(has_details: Bool, loved: Int) -> Text {
   }
 
   if loved == 0 { return "Next, tick the gowns that you love." }
-  "You love {loved.with_noun("gown", "gowns")}. When there's a place for you, your invitation will be here."
+  "You love {loved.with_noun("gown", "gowns")}. When there's a place for you, we'll email you, and your invitation will be here."
 }
 
 view DetailsForm(details: Fitting?, is_invited: Bool) {

@@ -1,0 +1,47 @@
+import calls { Seen }
+import server/scenarios { Checkpoint, checkpoint, last_as_reply, wait }
+import ./gowns
+import ./lines
+import ./main { play }
+import ./workroom { open_shop }
+
+fn only_mail_to(name: Str, since: Checkpoint) -> Text {
+  wait(20s)
+  sent = since.outgoing_calls("MAIL {name}@example.com")
+  expect sent.size == 1
+  copy last_as_reply(sent).body
+}
+
+test "a bride is mailed once when she's invited" with scenarios {
+  play(() => {
+    shop = open_shop()
+    _ = shop.admirer("Ann", 10, 150)
+    since = checkpoint()
+    shop.invite()
+    _ = shop.admirer("Bo", 20, 145)
+    shop.invite()
+    body = only_mail_to("Ann", since)
+    expect body.contains("a place for you in Odette")
+      and body.contains("https://app.example/wedding")
+  })
+}
+
+test "a bride is mailed however her invitation is withdrawn" with scenarios {
+  play(() => {
+    shop = open_shop()
+    _ = shop.admirer("Ann", 10, 140)
+    shop.invite()
+    ann_id = copy shop.plan().turns[0].bride_id
+    _ = (shop.admirer("Bo", 20, 150), shop.admirer("Cy", 30, 149))
+    wait(20s)
+    since = checkpoint()
+    shop.fitter.send(
+      each(
+        Server.lines.invite(Seen.of(shop.plan().proposal)),
+        Server.lines.set_aside(shop.gown_id, ann_id),
+        Server.gowns.set_retired(shop.gown_id, true),
+      )
+    )
+    expect only_mail_to("Ann", since).contains("Odette is no longer open")
+  })
+}
