@@ -3,6 +3,7 @@ import server/backend
 import server/http
 import ./account
 import ./account_mail
+import ./brides
 import ./gallery
 import ./gowns
 import ./lines
@@ -32,6 +33,7 @@ pub fn add(edit router: backend.Router) {
   lines.add_routes(edit router)
   workroom.add_routes(edit router)
   places.add_routes(edit router)
+  brides.add_routes(edit router)
   backend.add_sign_out(edit router, database)
   router.background(() => account_mail.send_codes(database))
   router.background(() => account_mail.send_links(database))

@@ -3,6 +3,7 @@
 import calls { CallError }
 import site
 import ./account_screen
+import ./brides_screen
 import ./gallery_screen
 import ./gown_forms
 import ./home_screen
