@@ -26,6 +26,8 @@ h2 { font-size: 1.35rem; font-weight: 400 }
 
 /* Gowns */
 .picture { position: relative; overflow: hidden; border-radius: var(--radius) }
+.picture img { display: block; width: 100%; aspect-ratio: 200 / 266; object-fit: cover }
+.photo-editor { padding: 0; border: 0 }
 .beside-picture { display: grid; grid-template-columns: minmax(0, 22rem) minmax(0, 36rem); gap: 1.5rem 3rem; align-items: start }
 .gallery { display: grid; grid-template-columns: repeat(auto-fill, minmax(15rem, 1fr)); gap: 2.5rem 1.5rem; padding: 0; list-style: none }
 .gown-card { position: relative; display: grid; gap: .7rem; align-content: start; margin: 0; overflow-wrap: anywhere }

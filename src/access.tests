@@ -8,6 +8,7 @@ import ./gallery
 import ./lines
 import ./main { play }
 import ./people { invited }
+import ./photos { picture }
 import ./places { accept_first, leave_first }
 import ./wedding { save_details }
 import ./workroom { open_shop }
@@ -20,6 +21,7 @@ test "each route keeps users apart" with scenarios {
     :shared("/_calls/account/join"),
     :shared("/_calls/reset/*"),
     :shared("/_calls/gallery/*"),
+    :shared("/photos/*"),
     :shared_input("/_calls/places/*", "gown_id"),
   ])
 }
@@ -80,6 +82,7 @@ fn set_up_users(name: Str) -> Customer {
     (invited("clerk-{name}", :fitter), invited("left-{name}", :fitter))
   save_details(user, fitting(30, 150))
   (first, second) = (open_shop("First"), open_shop("Second"))
+  first.fitter.send(Server.photos.set(first.gown_id, picture()))
   for shop in [first, second] {
     user.send(Server.gallery.set_loved(shop.gown_id, true))
     shop.invite()
@@ -90,7 +93,10 @@ fn set_up_users(name: Str) -> Customer {
   Customer {
     people: [user],
     staff: [copy admin, copy clerk],  // They may see every user's data.
-    staff_only: ["/_calls/people/*", "/_calls/brides/*", "/_calls/gowns/*", "/_calls/lines/*", "/_calls/workroom/*"],
+    staff_only: [
+      "/_calls/people/*", "/_calls/brides/*", "/_calls/gowns/*", "/_calls/lines/*",
+      "/_calls/photos/*", "/_calls/workroom/*",
+    ],
     refused: [(signed_out, "/_calls/account/my_name"), (clerk, only_for_admins)],
     leavers: [(leaver, admin.new_call(Server.people.set_disabled(leaver_id, true)))],
   }

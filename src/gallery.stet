@@ -13,6 +13,7 @@ import ./state { Gown, Listing, State }
 pub data GownCard {
   key id: Text,
   listing: Listing,
+  photo_id: Text?,
   is_retired: Bool,
   is_loved: Bool,
   misfit: Misfit?,
@@ -34,6 +35,7 @@ fn card(db: State, user: User, id: Str, gown: Gown, today: time.Date) -> GownCar
   GownCard {
     id,
     listing: gown.listing,
+    photo_id: gown.photo?.id,
     is_retired: gown.is_retired,
     is_loved: db.ticks.has((id, user.id)),
     misfit: if fitting is some(hers) { misfit(gown.listing.sizing, hers) } else { none },

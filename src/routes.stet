@@ -1,6 +1,7 @@
 // The server's routes.
 import server/backend
 import server/http
+import server/verbs { Verbs }
 import ./account
 import ./account_mail
 import ./brides
@@ -9,6 +10,7 @@ import ./gowns
 import ./lines
 import ./notices
 import ./people
+import ./photos
 import ./places
 import ./reset
 import ./state { database }
@@ -34,6 +36,8 @@ pub fn add(edit router: backend.Router) {
   workroom.add_routes(edit router)
   places.add_routes(edit router)
   brides.add_routes(edit router)
+  photos.add_routes(edit router)
+  router.stream("GET /photos/:id", photos.send)
   backend.add_sign_out(edit router, database)
   router.background(() => account_mail.send_codes(database))
   router.background(() => account_mail.send_links(database))

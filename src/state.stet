@@ -1,5 +1,6 @@
 // What the server saves, and the rules that it follows. Rows are held in memory, and each change is
 // synced to a log on disk before the reply is sent.
+import server/backend_uploads { SavedFile }
 import server/members
 import server/private_rows { Private }
 import server/saved_state
@@ -29,8 +30,11 @@ pub data Listing {
   sizing: Sizing,
 }
 
+// Each photo has an id of its own, so that a page can tell when it has been replaced.
+pub data Photo { id: Text, file: SavedFile }
+
 // A retired gown takes no more brides, but those who have accepted it keep their places.
-pub data Gown { listing: Listing, is_retired: Bool = false }
+pub data Gown { listing: Listing, photo: Photo? = none, is_retired: Bool = false }
 
 // A key of `accepted` is a bride's id. It's unique, so she can hold only one accepted place.
 pub data LineIndexes { accepted: store.Index<Text> }
@@ -109,6 +113,7 @@ pub const store_options: saved_state.Options = saved_state.Options {
 pub State is saved_state.Stored {
   keeps_members = true
   keeps_jobs = true
+  keeps_files = true
   staff_role = Role.fitter.rank()  // The lowest rank for an export that takes `Staff`.
 
   // This runs after every change, whichever mutation, job or sign-up made it. If a rule is broken,

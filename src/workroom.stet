@@ -27,6 +27,7 @@ pub data Proposal { gown_id: Text, to_invite: List<Turn>, to_withdraw: List<Turn
 pub data GownPlan {
   key id: Text,
   listing: Listing,
+  photo_id: Text?,
   is_retired: Bool,
   length_now: Int,
   turns: List<Turn>,
@@ -50,6 +51,7 @@ fn plan_for(db: State, fitter: User, id: Str, today: time.Date) -> GownPlan {
   GownPlan {
     id,
     listing: gown.listing,
+    photo_id: gown.photo?.id,
     is_retired: gown.is_retired,
     length_now: found.current.length_now(),
     turns: found.best.brides().map(bride => turn(db, found.current, bride)),

@@ -3,8 +3,7 @@ import icons { Icon }
 import locale
 import ../../src/fit { Misfit }
 import ../../src/gallery { GownCard }
-import ./gown_parts { Sizes, StageBadge, style_text }
-import ./gown_sketch { GownSketch }
+import ./gown_parts { Picture, Sizes, StageBadge, style_text }
 import ./layout { Shell }
 
 pub table Showing | label: Str {
@@ -71,9 +70,7 @@ pub view Gallery(gowns: [GownCard], has_details: Bool, edit show: Showing) {
 
 view Card(gown: GownCard) {
   <li class="gown-card">
-    <div class="picture">
-      <GownSketch silhouette={gown.listing.silhouette} shade={gown.listing.shade}/>
-    </div>
+    <Picture gown_id={gown.id} listing={gown.listing} photo_id={gown.photo_id}/>
     <hgroup>
       <h2><a href="/gowns/{gown.id}">{gown.listing.name}</a></h2>
       <p>
@@ -96,10 +93,9 @@ view GownScreen(id: Text) at "/gowns/{id}" in Shell {
   <title>{@listing.name}</title>
   <main class="flow">
     <div class="beside-picture">
-      <div class="picture">
-        <GownSketch silhouette={@listing.silhouette} shade={@listing.shade}/>
+      <Picture gown_id={id} listing={@listing} photo_id={@gown.photo_id}>
         <Heart gown={@gown}/>
-      </div>
+      </Picture>
       <div class="stack">
         <a href="/">"← All gowns"</a>
         <hgroup><h1>{@listing.name}</h1><p>{style_text(@listing)}</p></hgroup>

@@ -2,8 +2,24 @@
 import ../../share/sizes { Sizing }
 import ../../share/stage { Stage }
 import ../../src/gowns { Listing }
+import ./gown_sketch { GownSketch }
 
 pub fn style_text(listing: Listing) -> Text { "{listing.silhouette.label} · {listing.shade.label}" }
+
+pub view Picture(gown_id: Str, listing: Listing, photo_id: Text?, children: view()) {
+  <div class="picture">
+    if photo_id is some(version) {
+      <img
+        src="/photos/{gown_id}?version={version}"
+        alt="A photo of {listing.name}"
+        loading="lazy"
+      />
+    } else {
+      <GownSketch silhouette={listing.silhouette} shade={listing.shade}/>
+    }
+    children()
+  </div>
+}
 
 pub view Sizes(sizing: Sizing) {
   <dl class="facts">

@@ -35,7 +35,9 @@ pub view Shell(children: view()) in Layout {
           <Icon name={icons.sparkles}/>"Gowns"
         </a>
         if @is_fitter {
-          <a href="/brides" aria-current={if @section == "brides" { "page" }}><Icon name={icons.ruler}/>"Brides"</a>
+          <a href="/brides" aria-current={if @section == "brides" { "page" }}>
+            <Icon name={icons.ruler}/>"Brides"
+          </a>
           <a href="/people" aria-current={if @section == "people" { "page" }}>
             <Icon name={icons.users}/>"People"
           </a>

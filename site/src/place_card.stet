@@ -6,8 +6,7 @@ import widgets/toasts
 import ../../src/access { Sharing }
 import ../../src/gallery { GownCard }
 import ../../src/places { Offer }
-import ./gown_parts { StageBadge }
-import ./gown_sketch { GownSketch }
+import ./gown_parts { Picture, StageBadge }
 
 pub view PlaceCard(gown: GownCard, offer: Offer, has_other_invitations: Bool) {
   live decision = calls.deciding_on(offer)
@@ -26,9 +25,7 @@ pub view PlaceCard(gown: GownCard, offer: Offer, has_other_invitations: Bool) {
   }
 
   <article class="card place">
-    <div class="picture">
-      <GownSketch silhouette={gown.listing.silhouette} shade={gown.listing.shade}/>
-    </div>
+    <Picture gown_id={gown.id} listing={gown.listing} photo_id={gown.photo_id}/>
     <div class="stack">
       <div><StageBadge stage={offer.stage}/></div>
       <h2>

@@ -8,9 +8,9 @@ import ../../src/gowns
 import ../../src/lines
 import ../../src/workroom { GownPlan, Proposal, Turn }
 import ./gown_parts { Sizes, style_text }
-import ./gown_sketch { GownSketch }
 import ./hem_chart { HemChart }
 import ./layout { Shell }
+import ./photo_editor { PhotoEditor }
 import ./sequence_rows { LeftOutRow, TurnRow }
 
 view SequenceScreen(id: Text) at "/gowns/{id}/sequence" in Shell {
@@ -41,9 +41,7 @@ view SequenceScreen(id: Text) at "/gowns/{id}/sequence" in Shell {
         }
       </div>
       <aside class="stack">
-        <div class="picture">
-          <GownSketch silhouette={@plan.listing.silhouette} shade={@plan.listing.shade}/>
-        </div>
+        <PhotoEditor plan={@plan}/>
         <Sizes sizing={@plan.listing.sizing}/>
         <p class="description muted">{@plan.listing.description}</p>
       </aside>

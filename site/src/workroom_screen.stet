@@ -3,8 +3,7 @@ import icons { Icon }
 import locale
 import ../../share/stage { Stage }
 import ../../src/workroom { GownPlan }
-import ./gown_parts { StageBadge }
-import ./gown_sketch { GownSketch }
+import ./gown_parts { Picture, StageBadge }
 
 pub view Workroom() {
   live plans = Server.workroom.plans()
@@ -40,9 +39,7 @@ fn count(plan: GownPlan, stage: Stage) -> Int { plan.turns.count(turn => turn.st
 
 view PlanCard(plan: GownPlan) {
   <li class="card plan">
-    <div class="picture">
-      <GownSketch silhouette={plan.listing.silhouette} shade={plan.listing.shade}/>
-    </div>
+    <Picture gown_id={plan.id} listing={plan.listing} photo_id={plan.photo_id}/>
     <div>
       <h2><a href="/gowns/{plan.id}/sequence">{plan.listing.name}</a></h2>
       <p class="muted">
