@@ -11,11 +11,11 @@
 }
 
 h1 { font-size: clamp(1.8rem, 4vw, 2.4rem); font-weight: 400 }
-h2 { font-size: 1.35rem; font-weight: 400 }
+h2 { font-family: var(--font-heading); font-size: 1.45rem; font-weight: 400 }
 .brand { font-family: var(--font-heading); font-size: 1.25rem; font-weight: 400; color: var(--primary-text) }
 .account-link { display: flex; align-items: center; gap: .5rem; color: inherit; text-decoration: none }
 
-.next-step { display: flex; flex-wrap: wrap; align-items: center; justify-content: space-between; gap: .75rem }
+.next-step { max-width: none; display: flex; flex-wrap: wrap; align-items: center; justify-content: space-between; gap: .75rem }
 .next-step > p { flex: 1 1 16rem }
 
 /* Forms */
@@ -29,7 +29,7 @@ h2 { font-size: 1.35rem; font-weight: 400 }
 .picture img { display: block; width: 100%; aspect-ratio: 200 / 266; object-fit: cover }
 .photo-editor { padding: 0; border: 0 }
 .beside-picture { display: grid; grid-template-columns: minmax(0, 22rem) minmax(0, 36rem); gap: 1.5rem 3rem; align-items: start }
-.gallery { display: grid; grid-template-columns: repeat(auto-fill, minmax(15rem, 1fr)); gap: 2.5rem 1.5rem; padding: 0; list-style: none }
+.gallery { display: grid; grid-template-columns: repeat(auto-fill, minmax(15rem, 1fr)); gap: 2.5rem 1.5rem; margin-top: 1.5rem; padding: 0; list-style: none }
 .gown-card { position: relative; display: grid; gap: .7rem; align-content: start; margin: 0; overflow-wrap: anywhere }
 .gown-card h2 a { color: inherit; text-decoration: none }
 .gown-card h2 a::after { content: ""; position: absolute; inset: 0 }

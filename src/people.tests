@@ -32,9 +32,11 @@ test "an admin invites someone as a fitter, demotes them, and disables them"
 
     ann = signed_in("ann")
     expect ann.send(Server.people.list()).size == 2
-    office.click("Make ann@example.com bride")
+    office.click("Manage ann@example.com")
+    office.click("Make bride")
     expect ann.send(Server.people.list()) fails e and e.kind is :forbidden
-    office.click("Disable ann@example.com")
+    office.click("Manage ann@example.com")
+    office.click("Disable")
     expect ann.send(Server.people.list()) fails e and e.kind is :signed_out
   })
 }
@@ -56,5 +58,17 @@ test "an admin can disable another, even the first, but not themselves" with sce
     ann.send(Server.people.set_disabled(id_of(ann, "admin"), true))
     expect first.send(Server.people.list()) fails e and e.kind is :signed_out
     expect ann.send(Server.people.set_disabled(ann_id, true)) fails e and e.kind is :forbidden
+  })
+}
+
+test "an admin is warned before a bride is made a fitter" with scenarios, test_tabs {
+  play(() => {
+    ((ann, _), office) = (invited("ann"), signed_in("admin").open_tab("/people"))
+    office.click("Manage ann@example.com")
+    office.click("Make fitter")
+    expect office.is_visible("They'll be able to see every bride's measurements.")
+    expect not ann.send(Server.account.is_fitter())
+    office.click("Give the role")
+    expect ann.send(Server.account.is_fitter())
   })
 }

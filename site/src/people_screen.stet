@@ -1,4 +1,8 @@
 // The staff's list of accounts. For anyone else the query is refused, and they get the error page.
+import avatar { Avatar }
+import icons { Icon }
+import widgets/dialog
+import widgets/menus
 import ../../src/account
 import ../../src/people { Person }
 import ../../src/roles { Role }
@@ -9,7 +13,7 @@ view PeopleScreen() at "/people" in Shell {
   live is_admin = await Server.account.is_admin()
 
   <title>"People"</title>
-  <main class="flow">
+  <main class="flow narrow">
     <h1>"People"</h1>
     <ul class="list">
       for person in @everyone { <PersonRow person={person} is_admin={@is_admin}/> }
@@ -42,37 +46,39 @@ view PeopleScreen() at "/people" in Shell {
 
 view PersonRow(person: Person, is_admin: Bool) {
   <li tabindex="-1">
-    <div>
-      "{person.name} ({person.email})"
-      <small>
-        {person.role.name}
-        if person.is_invited { ", invited" }
-      </small>
-    </div>
-    if person.may_change {
-      for role in Role.all.filter(it => is_admin and it != person.role) key role {
-        <button
-          aria-label="Make {person.email} {role.name}"
-          on.click={await Server.people.set_role(person.id, role)}
-        >
-          "Make {role.name}"
-        </button>
-      }
-      verb = if person.is_disabled { "Enable" } else { "Disable" }
-      <button
-        aria-label="{verb} {person.email}"
-        on.click={await Server.people.set_disabled(person.id, not person.is_disabled)}
-      >
-        {verb}
-      </button>
-      if person.is_invited {
-        <button
-          aria-label="Delete {person.email}"
-          on.click={await Server.people.withdraw(person.id)}
-        >
-          "Delete"
-        </button>
-      }
-    }
+    <Avatar name={person.name}/>
+    <div>{person.name}<small>{person.email}</small></div>
+    if person.is_disabled { <span class="badge danger">"disabled"</span> }
+    <span class="badge" class.primary={person.role is not :bride}>
+      {person.role.name}
+      if person.is_invited { ", not joined yet" }
+    </span>
+    if person.may_change { <PersonMenu person={person} is_admin={is_admin}/> }
   </li>
+}
+
+view PersonMenu(person: Person, is_admin: Bool) {
+  action give_role(role: Role) {
+    skip if running
+
+    if person.role is :bride {
+      detail = "They'll be able to see every bride's measurements."
+      if not await dialog.confirm("Make {person.name} {role.name}?", detail: detail, accept: "Give the role") { return }
+    }
+
+    await Server.people.set_role(person.id, role)
+  }
+
+  <menus.Menu class="ghost icon" aria-label="Manage {person.email}">
+    view label() { <Icon name={icons.ellipsis}/> }
+    for role in Role.all.filter(it => is_admin and it != person.role) key role {
+      <menus.MenuItem on.click={give_role(role)}>"Make {role.name}"</menus.MenuItem>
+    }
+    <menus.MenuItem on.click={Server.people.set_disabled(person.id, not person.is_disabled)}>
+      if person.is_disabled { "Enable" } else { "Disable" }
+    </menus.MenuItem>
+    if person.is_invited {
+      <menus.MenuItem on.click={Server.people.withdraw(person.id)}>"Delete"</menus.MenuItem>
+    }
+  </menus.Menu>
 }

@@ -1,4 +1,4 @@
-.plans { display: grid; grid-template-columns: repeat(auto-fill, minmax(min(100%, 28rem), 1fr)); gap: 1rem; padding: 0; list-style: none }
+.plans { display: grid; grid-template-columns: repeat(auto-fill, minmax(min(100%, 28rem), 1fr)); gap: 1rem; margin-top: 1.5rem; padding: 0; list-style: none }
 .plan { position: relative; display: grid; grid-template-columns: min(24%, 8rem) minmax(0, 1fr); gap: 1.1rem; align-items: start; margin: 0; padding: 1rem }
 .plan:hover { border-color: var(--ring) }
 h2 a { color: inherit; text-decoration: none; overflow-wrap: anywhere }
