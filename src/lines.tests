@@ -84,3 +84,15 @@ test "the fitter can free an accepted place only once its bride's account is dis
     expect shop.sequence() == ["Ann proposed"]
   })
 }
+
+test "an invitation to a disabled account can be withdrawn with nobody to replace her"
+    with scenarios, test_tabs {
+  play(() => {
+    shop = open_shop()
+    _ = shop.admirer("Ann", 10, 150)
+    shop.invite()
+    shop.fitter.send(Server.people.set_disabled(shop.plan().turns[0].bride_id, true))
+    shop.open_sequence().click("Withdraw it")
+    expect shop.plan().proposal.to_withdraw.is_empty()
+  })
+}

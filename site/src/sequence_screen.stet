@@ -90,6 +90,11 @@ view Invitations(proposal: Proposal) {
         "Invite {proposal.to_invite.size.with_noun("bride", "brides")}"
       </button>
     </div>
+  } else if not proposal.to_withdraw.is_empty() {
+    <div class="alert warning next-step">
+      <p>"The invitation to {names(proposal.to_withdraw)} can no longer be answered."</p>
+      <button on.click={await Server.lines.invite(@decision.seen)}>"Withdraw it"</button>
+    </div>
   }
 }
 
