@@ -65,3 +65,8 @@ fn best_of_every_subset(all: [Candidate]) -> (Int, Int) {
 
   best
 }
+
+test "of a thousand brides on as many days, one a week wears the gown" {
+  everyone = List.filled_by(1000, i => candidate("{i}", 999 - i, 140 + i / 50))
+  expect chosen(everyone).size == 143
+}

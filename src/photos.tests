@@ -16,11 +16,12 @@ pub fn picture() -> calls.Upload<8_000_000> {
 test "a photo takes the sketch's place until the fitter removes it" with scenarios, test_tabs {
   play(() => {
     (shop, ann) = (open_shop(), joined("Ann"))
-    shop.fitter.send(Server.photos.set(shop.gown_id, picture()))
+    tab = shop.open_sequence()
+    tab.add_file("gown.png", "image/png", picture().bytes)
+    tab.type(css("input[type=file]"), "gown.png")
     expect ann.open_tab("/").count(css(".picture img")) == 1
     expect ann.get("/photos/{shop.gown_id}").status() == 200
     expect anonymous().get("/photos/{shop.gown_id}").status() == 401
-    tab = shop.open_sequence()
     tab.click("Remove photo")
     tab.click("Yes, remove it")
     expect ann.open_tab("/").count(css(".picture .sketch")) == 1

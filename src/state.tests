@@ -89,3 +89,9 @@ test "only a fitter sets a bride aside, or disables her" {
   expect is_allowed(who, db => db.set_aside.put(("odette", "bo"), Moment.epoch())) == (who == "fay")
   expect is_allowed(who, db => db.disabled.put("bo", Moment.epoch())) == (who == "fay")
 }
+
+test "a bride can't hold two accepted places" {
+  lines = sample_state().lines
+  expect lines.has_conflict("willow", Private(owner_of_lines, sample_line()))
+  expect not lines.has_conflict("odette", Private(owner_of_lines, sample_line()))
+}

@@ -2,7 +2,7 @@ import test_tabs
 import server/scenarios { TestClient }
 import ./account { joined }
 import ./fit { fitting }
-import ./main { play }
+import ./main { play, play_in_zone }
 
 pub fn save_details(bride: TestClient, details: Fitting) {
   saved = bride.send(Server.wedding.details())
@@ -36,5 +36,15 @@ test "a form that's out of date doesn't undo a save from another device" with sc
     save_details(ann, fitting(30, 152))
     stale = Edit.of(some(fitting(30, 150)), some(fitting(30, 149)))
     expect ann.send(Server.wedding.save(stale)) fails e and e.code == "changed_elsewhere"
+  })
+}
+
+// When the scene starts on March 1 in UTC, it's still February 28 in Hawaii.
+test "a day isn't over until it's over at the shop" with scenarios {
+  play_in_zone("HST10", () => {
+    ann = joined("Ann")
+    save_details(ann, fitting(-1, 150))
+    expect save_details(ann, fitting(-2, 150)) fails e
+      and e.message == "That date has already passed."
   })
 }
