@@ -196,3 +196,16 @@ test "a bride who declines isn't proposed again" with scenarios, test_tabs {
     expect tab.is_visible("Next, tick the gowns that you love.") and shop.sequence().is_empty()
   })
 }
+
+test "after her wedding a bride sees the gown that she wore" with scenarios, test_tabs {
+  play(() => {
+    shop = open_shop()
+    (ann, bo) = (shop.admirer("Ann", 0, 152), shop.admirer("Bo", 20, 150))
+    shop.invite()
+    for bride in [copy ann, bo] { accept_first(bride) }
+    wait(24h)
+    tab = ann.open_tab("/wedding")
+    expect tab.is_visible("You wore Odette") and tab.is_visible("You were bride 1 of 2.")
+    expect not tab.is_visible("Give up my place")
+  })
+}

@@ -64,6 +64,16 @@ test "nobody is invited from a sequence that has changed since the fitter saw it
   })
 }
 
+test "an invited bride doesn't give way to one who only ticked sooner" with scenarios {
+  play(() => {
+    shop = open_shop()
+    (ann, _) = (shop.admirer("Ann", 10, 160), shop.admirer("Bo", 10, 150))
+    shop.invite()
+    save_details(ann, fitting(10, 150))
+    expect shop.sequence() == ["Bo invited"]
+  })
+}
+
 // ## Through the page
 
 test "the fitter reads a sequence, invites it, and follows the answers" with scenarios, test_tabs {
@@ -111,6 +121,7 @@ test "the chart puts each wedding at its date and its hem" with scenarios, test_
     expect tab.attribute(ann, "cx") == "77" and tab.attribute(ann, "cy") == "147"
     expect tab.attribute(bo, "cx") == "615" and tab.attribute(bo, "cy") == "70"
     expect tab.attribute(css(".step.invited .cleaning"), "width") == "67"
+    expect tab.texts(css(".step text")) == ["1", "Ann", "152 cm", "2", "Bo", "145 cm"]
     expect tab.texts(css(".month")) == ["Apr 2027", "May 2027"]
   })
 }
