@@ -29,3 +29,14 @@ A gown's *line* is the brides who have worn it, have accepted a place, or are in
 ## Other rules
 - Measurements are whole centimeters. A length or a hem runs from the hollow of the neck down, in wedding shoes.
 - A cleaning time is at least a day. With 7 days, weddings on the 1st and the 8th are far enough apart.
+- A wedding date is from today to five years ahead, by the shop's time zone.
+- Between sequences of the same length, the one that keeps more invitations wins, and then the one whose brides ticked the gown earliest on average.
+- A bride may be invited to several gowns. Accepting one closes the rest, and takes her out of every other sequence.
+- Declining or giving up a place unticks the gown. She can tick it again, but can't untick it while she has a place.
+- A new date or hem, or a waist outside the gown's range, ends an invitation. If she has accepted, that change is refused until she gives up her place.
+- An accepted place can't be given up on the wedding day. The day after, it counts as worn, the gown counts as cut to her hem, and an unanswered invitation lapses.
+- The fitter can record a cut only for a bride who has accepted, when nobody could go before her.
+- A gown's sizes and cleaning time can't be changed so as to break an invitation or an accepted place. Weddings that are already over don't limit the change.
+- Setting a bride aside withdraws her invitation to that gown, and leaves her out until the fitter puts her back.
+- Retiring a gown withdraws its invitations and keeps its accepted places. Only fitters and the brides who have ticked it still see it.
+- A bride is mailed when she's invited, and when a fitter withdraws her invitation.
