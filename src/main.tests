@@ -2,7 +2,7 @@
 import server/scenarios
 import ./account { joined }  // so that stet eval has it
 
-// Starts the server and runs a scene. 
+// Starts the server and runs a scene.
 pub fn play(scene: fn()) { play_in_zone("UTC0", scene) }
 
 pub fn play_in_zone(zone: Str, scene: fn()) {

@@ -63,7 +63,13 @@ view PersonMenu(person: Person, is_admin: Bool) {
 
     if person.role is :bride {
       detail = "They'll be able to see every bride's measurements."
-      if not await dialog.confirm("Make {person.name} {role.name}?", detail: detail, accept: "Give the role") { return }
+      if not await dialog.confirm(
+        "Make {person.name} {role.name}?",
+        detail: detail,
+        accept: "Give the role",
+      ) {
+        return
+      }
     }
 
     await Server.people.set_role(person.id, role)
