@@ -1,3 +1,4 @@
+import random
 import ./line { bride }
 
 fn candidate(
@@ -30,20 +31,46 @@ test "an invitation doesn't outweigh a longer sequence" {
   expect chosen([invited, candidate("bo", 10, 150), candidate("cy", 20, 150)]) == ["bo", "cy"]
 }
 
-test "it keeps as many invitations as any sequence of its length" (draws: List<(u8, u8, Bool)>) {
-  var all = List<Candidate>()
-  for i, (wedding, hem, is_invited) in draws[..min(draws.size, 8)] {
-    all.push(candidate("{i}", Int(wedding) % 40, 140 + Int(hem) % 4, is_invited: is_invited))
-  }
+// Ann could hand on to Bo, or Cy to Di, and no other two can share.
+test "between two pairs, the average tick decides, and not the first tick or the last" {
+  (hours, winners) = each(
+    ([0, 9, 4, 4], ["cy", "di"]),
+    ([9, 0, 4, 4], ["cy", "di"]),
+    ([0, 7, 4, 4], ["ann", "bo"]),
+    ([7, 0, 4, 4], ["ann", "bo"]),
+  )
 
-  found = chosen(all)
-  kept = all.count(it => it.is_invited and found.has(it.bride.id))
-  expect (found.size, kept) == best_of_every_subset(all)
+  pairs = [
+    candidate("ann", 10, 140, ticked: 1h * hours[0]),
+    candidate("bo", 17, 140, ticked: 1h * hours[1]),
+    candidate("cy", 12, 150, ticked: 1h * hours[2]),
+    candidate("di", 19, 150, ticked: 1h * hours[3]),
+  ]
+
+  expect chosen(pairs).join(" ") == winners.join(" ")
 }
 
-// The slow, plain way to the most brides, and then the most invitations.
-fn best_of_every_subset(all: [Candidate]) -> (Int, Int) {
-  var best = (0, 0)
+test "no sequence of its length keeps more invitations, or as many with earlier ticks" (seed: u32) {
+  var draws = random.new(seed), all = List<Candidate>()
+  for i in 0..8 {
+    (wedding, hem) = (draws.below(40), 140 + draws.below(4))
+    (is_invited, ticked) = (draws.below(4) == 0, 1h * draws.below(10))
+    all.push(candidate("{i}", wedding, hem, is_invited: is_invited, ticked: ticked))
+
+    found = chosen(all)
+    expect score(all.filter(it => found.has(it.bride.id))) == best_of_every_subset(all)
+  }
+}
+
+// More brides come first, then more invitations, and then an earlier tick on average.
+fn score(sequence: [Candidate]) -> (Int, Int, Int) {
+  average_tick = sequence.sum(it => it.ticked_at.ms()) / max(sequence.size, 1)
+  (sequence.size, sequence.count(it => it.is_invited), -average_tick)
+}
+
+// The slow, plain way to the best score.
+fn best_of_every_subset(all: [Candidate]) -> (Int, Int, Int) {
+  var best = (0, 0, 0)
   for bits in 0..(1 << all.size) {
     var subset = List<Candidate>()
     for i, one in all {
@@ -59,8 +86,7 @@ fn best_of_every_subset(all: [Candidate]) -> (Int, Int) {
       }
     }
 
-    score: (Int, Int) = (subset.size, subset.count(it => it.is_invited))
-    if works and score > best { best = score }
+    if works and score(subset) > best { best = score(subset) }
   }
 
   best

@@ -1,6 +1,6 @@
 import calls { Seen }
 import test_tabs { BrowserTab, css }
-import server/scenarios { TestClient }
+import server/scenarios { TestClient, wait }
 import ./account { joined, signed_in }
 import ./fit { fitting }
 import ./gallery
@@ -71,6 +71,21 @@ test "an invited bride doesn't give way to one who only ticked sooner" with scen
     shop.invite()
     save_details(ann, fitting(10, 150))
     expect shop.sequence() == ["Bo invited"]
+  })
+}
+
+// Ann could hand on to Bo, or Cy to Di, and no other two can share.
+test "the pair who ticked earlier on average is proposed, even if they tick again" with scenarios {
+  (delay, expected) = each((3m, "Ann proposed, Bo proposed"), (5m, "Cy proposed, Di proposed"))
+  play(() => {
+    shop = open_shop()
+    ann = shop.admirer("Ann", 10, 140)
+    wait(4m)
+    _ = (shop.admirer("Cy", 12, 150), shop.admirer("Di", 19, 150))
+    wait(delay)
+    _ = shop.admirer("Bo", 17, 140)
+    ann.send(Server.gallery.set_loved(shop.gown_id, true))
+    expect shop.sequence().join(", ") == expected
   })
 }
 
