@@ -4,7 +4,8 @@
 - **May the fitter cancel a place that a bride has accepted?** That would be a way to displace her, so for now only she can give it up. For a bride who has vanished, the fitter can disable her account, and then release her place.
 - **May a newcomer displace a bride who is only invited?** For now yes, but only if that makes the sequence longer, and only when the fitter sends the new invitations. Until then she can still accept.
 - **Is an admin a fitter?** For now yes. An admin is a fitter who also gives out roles, and so sees measurements.
-- **May brides see how long a gown is now?** That is the last bride's hem, which is one of her measurements. So for now they see only the length that it was listed with, and that it may have been shortened.
+- **May brides see how long a gown is now?** That is the last bride's hem, which is one of her measurements. So for now they see only the length that it was listed with, and, from when a bride accepts it, that it may have been shortened.
+- **May a bride know her turn?** For now yes. "Bride 2 of 3" tells her that one of the others marries before her and one after, but not who or when.
 
 ## Rules that always hold
 A gown's *line* is the brides who have worn it, have accepted a place, or are invited to one.
@@ -22,7 +23,7 @@ A gown's *line* is the brides who have worn it, have accepted a place, or are in
 | Who | Sees | Does |
 |-|-|-|
 | A visitor | The sign-in page | Joins as a bride |
-| A bride | The gowns, how many brides are sharing each, and her own details, ticks and places. Never another bride's name, date or measurements | Enters her details, ticks gowns, and accepts, declines or gives up a place |
+| A bride | The gowns, how many brides are sharing each, and her own details, ticks, places and turn. Never another bride's name, date or measurements | Enters her details, ticks gowns, and accepts, declines or gives up a place |
 | A fitter | Every gown, line and bride | Lists, edits and retires gowns, invites brides or sets them aside, records a cut, and adds or disables brides' accounts |
 | An admin | The same | The same, and gives out roles |
 

@@ -47,6 +47,7 @@ pub fn line_of(db: State, user: User, gown_id: Str, today: time.Date) -> Line {
 }
 
 // How many brides have worn a gown or accepted it, and how many of those marry before this one.
+// None of it may change when a wedding passes, or anyone who looked each day would learn its date.
 pub data Sharing { brides: Int, before_her: Int, may_be_shorter: Bool }
 
 // All that a bride may know of a line.
@@ -60,7 +61,7 @@ pub fn glimpse(db: State, user: User, gown_id: Str, today: time.Date) -> Glimpse
   sharing = Sharing {
     brides: sharers.size,
     before_her: sharers.count(other => her_day is some(day) and other.fitting.day() < day),
-    may_be_shorter: line.cut_to is not none or not line.worn.is_empty(),
+    may_be_shorter: line.cut_to is not none or not sharers.is_empty(),
   }
 
   Glimpse { own_place, sharing }

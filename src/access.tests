@@ -1,17 +1,17 @@
 import calls { Edit, Seen }
 import server/access_test { Customer }
-import server/scenarios { anonymous, wait }
+import server/scenarios { Reply, TestClient, anonymous, checkpoint, wait }
 import server/two_worlds
-import ./account { joined, signed_in }
+import ./account { joined, mailed_code, signed_in }
 import ./fit { fitting }
 import ./gallery
 import ./lines
 import ./main { play }
 import ./people { invited }
 import ./photos { picture }
-import ./places { accept_first, leave_first }
+import ./places { accept_first, leave_first, offers }
 import ./wedding { save_details }
-import ./workroom { open_shop }
+import ./workroom { Shop, open_shop }
 
 // This fails if a user can see or change what's another's, or use what's only for staff. It finds
 // each export by itself. The gowns are meant for everyone.
@@ -65,6 +65,68 @@ test "no bride can tell another's measurements, even once the gown is cut or wor
     save_details(cy, fitting(10, 147))
     expect save_details(bo, fitting(20, 147)) fails _
   })
+}
+
+// One of her names sorts before Bo's and Cy's, and the other after them.
+test "no bride can tell another's name" with scenarios {
+  set_time_limit(5m)
+  days_later = each(0, 2)
+  two_worlds.run(play, worlds => {
+    shop = open_shop()
+    (bo, cy, since) = (shop.admirer("Bo", 20, 140), joined("Cy"), checkpoint())
+    _ = join_as_ann("Ann", none)
+    code = mailed_code("Ann", since)
+    _ = worlds.secretly_either(
+      owner: shop.fitter,
+      outsiders: [bo, cy, anonymous()],
+      () => join_as_ann("Ann", code),
+      () => join_as_ann("Zenobia", code),
+    )
+
+    ann = signed_in("Ann")
+    save_details(ann, fitting(1, 150))
+    share_gown(shop, ann, bo, cy)
+    wait(24h * days_later)
+  })
+}
+
+fn join_as_ann(name: Str, code: Text?) -> Reply {
+  anonymous().post_call(Server.account.join(name, "ann@example.com", "a-password", code))
+}
+
+// Bo is told her turn, so both of Ann's dates are before hers. After two days Ann is married in
+// one world only, and after nine in both.
+test "no bride can tell another's wedding date, even by watching it pass" with scenarios {
+  set_time_limit(5m)
+  days_later = each(0, 2, 9)
+  two_worlds.run(play, worlds => {
+    (shop, ann) = (open_shop(), joined("Ann"))
+    (bo, cy) = (shop.admirer("Bo", 20, 140), joined("Cy"))
+    _ = worlds.secretly_either(
+      owner: ann,
+      outsiders: [bo, cy, anonymous()],
+      () => ann.post_call(Server.wedding.save(Edit.of(none, some(fitting(1, 150))))),
+      () => ann.post_call(Server.wedding.save(Edit.of(none, some(fitting(8, 150))))),
+    )
+
+    share_gown(shop, ann, bo, cy)
+    wait(24h * days_later)
+  })
+}
+
+// Ann and Bo take places in the gown. Bo and Cy look at it after each step, and then try for a
+// date that leaves time to clean it if Ann marries on day 1, and not if she does on day 8.
+fn share_gown(shop: Shop, ann: TestClient, bo: TestClient, cy: TestClient) {
+  ann.send(Server.gallery.set_loved(shop.gown_id, true))
+  expect offers(bo).is_empty() and offers(cy).is_empty()
+  shop.invite()
+  expect offers(bo).size == 1 and offers(cy).is_empty()
+  accept_first(ann)
+  accept_first(bo)
+
+  save_details(cy, fitting(10, 140))
+  cy.send(Server.gallery.set_loved(shop.gown_id, true))
+  expect save_details(bo, fitting(10, 140)) fails _
 }
 
 // List what a lower role may use after `except`, so that a route that's added later is refused too.

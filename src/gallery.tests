@@ -4,7 +4,9 @@ import ./account { joined, signed_in }
 import ./fit { fitting }
 import ./gowns { add_gown }
 import ./main { play }
+import ./places { accept_first, leave_first }
 import ./wedding { save_details }
+import ./workroom { open_shop }
 
 test "a bride ticks and unticks gowns, and her ticks are her own" with scenarios, test_tabs {
   play(() => {
@@ -39,5 +41,20 @@ test "a gown that doesn't exist can't be ticked" with scenarios {
   play(() => {
     expect joined("Ann").send(Server.gallery.set_loved("nothing", true)) fails e
       and e.kind is :not_found
+  })
+}
+
+test "a gown may be shorter once a bride has accepted it, unless she leaves it uncut"
+    with scenarios {
+  play(() => {
+    shop = open_shop()
+    (ann, bo) = (shop.admirer("Ann", 10, 150), joined("Bo"))
+    looking = Server.gallery.one(shop.gown_id)
+    shop.invite()
+    expect not bo.send(looking).sharing.may_be_shorter
+    accept_first(ann)
+    expect bo.send(looking).sharing.may_be_shorter
+    leave_first(ann)
+    expect not bo.send(looking).sharing.may_be_shorter
   })
 }
