@@ -29,6 +29,11 @@ pub type Line {
       id == other_id or can_share(place.fitting, other.fitting, @sizing.cleaning_days)
     }
   }
+  // The cleaning time may have been changed since these weddings, but was always a day or more.
+  // allow(slow-guard): as above
+  claim every j in 0..@worn.size {
+    every i in 0..j { can_share(@worn[i].fitting, @worn[j].fitting, 1) }
+  }
 
 pub Line is store.Row
 
@@ -82,8 +87,45 @@ pub fn Line.place_of(self, id: Str) -> (Stage, Fitting)? {
 
 // Everyone in the line, in the order that they marry.
 pub fn Line.brides(self) -> List<Bride> {
+  claim result.size == @worn.size + @places.size
+  claim every bride in @worn { result.has(bride) }
+  claim every id, place in @places { result.has(Bride { id, fitting: place.fitting }) }
+
+  // Rules 1 and 2, from one end of the line to the other.
+  claim every later in 0..result.size {
+    every earlier in 0..later {
+      result[later].fitting.hem <= result[earlier].fitting.hem
+        and result[later].fitting.day() - result[earlier].fitting.day()
+          >= if @worn.has(result[later]) { 1 } else { @sizing.cleaning_days }
+    }
+  }
+
   coming = @places.map((id, place) => Bride { id, fitting: place.fitting })
-  (@worn + coming).sorted_by(bride => bride.fitting.day())
+  prove @are_all_apart(coming)
+  spec everyone = @worn + coming
+  in_order = (@worn + coming).sorted_by(bride => bride.fitting.day())
+  prove @are_all_apart(everyone)
+  proof permutation_all_pairs(in_order, everyone, (a, b) => @are_apart(a, b))
+  prove @are_all_apart(in_order)
+  prove every bride in in_order {
+    @worn.has(bride) or can_alter(@sizing, @cut_to, @worn, bride.fitting)
+  }
+
+  in_order
+}
+
+spec fn Line.are_all_apart(self, brides: [Bride]) -> Bool {
+  every j in 0..brides.size {
+    every i in 0..j { @are_apart(brides[i], brides[j]) }
+  }
+}
+
+spec fn Line.are_apart(self, a: Bride, b: Bride) -> Bool {
+  can_share(
+    a.fitting,
+    b.fitting,
+    if @worn.has(a) and @worn.has(b) { 1 } else { @sizing.cleaning_days },
+  )
 }
 
 // A gown that has been worn was cut for that bride, whether or not the fitter recorded it.
