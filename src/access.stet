@@ -39,7 +39,7 @@ pub fn fitting_of(db: State, user: User, bride_id: Str) -> Fitting? {
 pub fn line_of(db: State, user: User, gown_id: Str, today: time.Date) -> Line {
   claim if succeeds { user.role >= Role.fitter.rank() }
   claim if succeeds {
-    db.saved_line(gown_id) is some(saved) and has_only_aged(saved, result)
+    db.saved_line(gown_id) is some(saved) and has_only_aged(saved, result, today)
   }
 
   if not is_fitter(user) { fail calls.forbidden("Only a fitter can see a gown's line.") }
@@ -78,27 +78,35 @@ pub fn change_own_place(
   change: OwnChange,
 ) {
   claim db.lines.differs_only_at((old db).lines, gown_id)
-  claim if succeeds { changed_fairly(old db, db, gown_id, user.id) }
+  claim if succeeds { changed_fairly(old db, db, gown_id, today, user.id) }
 
   var line = open_line(db, gown_id, today)
+  spec current = line
   match change {
     :accept => line.accept(user.id)
     :leave => line.leave(user.id, today)
     :remeasure(fitting) => line.remeasure(user.id, fitting)
   }
 
+  proof line_rules.own_change_is_fair(current, line, today, user.id)
   db.put_line(gown_id, line)
 }
 
-pub spec fn changed_fairly(before: State, after: State, gown_id: Str, bride_id: Str) -> Bool {
+pub spec fn changed_fairly(
+  before: State,
+  after: State,
+  gown_id: Str,
+  today: time.Date,
+  bride_id: Str,
+) -> Bool {
   before.saved_line(gown_id) is some(old_line)
     and after.saved_line(gown_id) is some(line)
-    and bride_may_change(old_line, line, bride_id)
+    and bride_may_change(old_line, line, today, bride_id)
 }
 
 fn open_line(db: State, gown_id: Str, today: time.Date) -> Line {
   claim if succeeds {
-    db.saved_line(gown_id) is some(saved) and has_only_aged(saved, result)
+    db.saved_line(gown_id) is some(saved) and has_only_aged(saved, result, today)
   }
 
   stored = db.lines.get(gown_id) else fail calls.not_found("That gown isn't on the list.")

@@ -14,7 +14,11 @@ pub data Bride { id: Text, fitting: Fitting }
 pub fn Fitting.day(self) -> time.DayNumber { @wedding.day_number() }
 
 // A wedding isn't over until its day is.
-pub fn Fitting.is_over(self, today: time.Date) -> Bool { @day() < today.day_number() }
+pub fn Fitting.is_over(self, today: time.Date) -> Bool {
+  claim result == (today.day_number() >= @wedding.day_number() + 1)
+
+  @day() < today.day_number()
+}
 
 pub type Misfit = too_short | too_tight | too_loose
 

@@ -27,11 +27,11 @@ export mutation update(
   id: Text,
   change: Edit<Listing>,
 ) -> Listing {
-  fitter = User.of_staff(staff)
+  (fitter, today) = (User.of_staff(staff), date_at_shop(now, zone))
   var gown = access.gown(db, fitter, id)
   gown.listing = change.over(gown.listing)
-  line = access.line_of(db, fitter, id, date_at_shop(now, zone))
-  db.rearrange_line(id, line.resized(gown.listing.sizing))
+  line = access.line_of(db, fitter, id, today)
+  db.rearrange_line(id, today, line.resized(gown.listing.sizing))
   db.gowns.put(id, gown)
   gown.listing
 }
@@ -45,11 +45,11 @@ export mutation set_retired(
   id: Text,
   is_retired: Bool,
 ) {
-  fitter = User.of_staff(staff)
+  (fitter, today) = (User.of_staff(staff), date_at_shop(now, zone))
   var gown = access.gown(db, fitter, id)
   if is_retired {
-    line = access.line_of(db, fitter, id, date_at_shop(now, zone))
-    db.rearrange_line(id, line.without_invitations())
+    line = access.line_of(db, fitter, id, today)
+    db.rearrange_line(id, today, line.without_invitations())
     for bride_id, place in line.places {
       if not place.is_accepted {
         notices.tell(edit tx, bride_id, gown.listing.name, :withdrawn)

@@ -233,7 +233,7 @@ pub fn Line.as_of(self, today: time.Date) -> Line {
     result.places.get(id) == if place.fitting.is_over(today) { none } else { some(place) }
   }
 
-  claim has_only_aged(self, result)
+  claim has_only_aged(self, result, today)
 
   var worn = copy @worn, places = copy @places
   for id, place in @places {
@@ -241,6 +241,17 @@ pub fn Line.as_of(self, today: time.Date) -> Line {
       if not _rest.has(done_id) and done.is_accepted and done.fitting.is_over(today) {
         worn.has(Bride { id: done_id, fitting: done.fitting })
       }
+    }
+
+    invariant every bride in worn {
+      @worn.has(bride)
+        or (not _rest.has(bride.id)
+          and bride.fitting.is_over(today)
+          and @places.get(bride.id) == Place { fitting: bride.fitting, is_accepted: true })
+    }
+
+    invariant every j in 0..worn.size {
+      every i in 0..j { can_share(worn[i].fitting, worn[j].fitting, 1) }
     }
 
     invariant every _, later in @places {

@@ -1,14 +1,33 @@
 // How a gown's line may change. `State.rules` holds every mutation to these.
+//
+// A line is only brought up to date when it's next changed, so `before` may still have places for
+// weddings that are over.
+import time
 import ./fit { Bride }
-import ./line { Line }
+import ./line { Line, Place }
 
-// Every accepted place stays just as it was, or has now been worn, apart from those that `may_go`.
-pub fn keeps_accepted_places(before: Line, after: Line, may_go: fn(Str) -> Bool) -> Bool {
+// Every accepted place stays just as it was, until its wedding is over and it counts as worn, apart
+// from those that `may_go`.
+pub fn keeps_accepted_places(
+  before: Line,
+  after: Line,
+  today: time.Date,
+  may_go: fn(Str) -> Bool,
+) -> Bool {
   before.places.all((id, place) => {
     not place.is_accepted
       or after.places.get(id) == place
-      or after.worn.has(Bride { id, fitting: place.fitting })
+      or (place.fitting.is_over(today) and after.worn.has(Bride { id, fitting: place.fitting }))
       or may_go(id)
+  })
+}
+
+// A wedding is only recorded once it's over, and if its bride had accepted a place for it.
+pub fn adds_only_real_weddings(before: Line, after: Line, today: time.Date) -> Bool {
+  after.worn.all(bride => {
+    before.worn.has(bride)
+      or (bride.fitting.is_over(today)
+        and before.places.get(bride.id) == Place { fitting: bride.fitting, is_accepted: true })
   })
 }
 
@@ -32,26 +51,59 @@ pub fn keeps_cuts(before: Line, after: Line) -> Bool {
 
 // ## What the functions that change a line claim, for the rules' proofs
 
-pub spec fn bride_may_change(before: Line, after: Line, bride_id: Str) -> Bool {
-  keeps_accepted_places(before, after, id => id == bride_id)
+pub spec fn bride_may_change(before: Line, after: Line, today: time.Date, bride_id: Str) -> Bool {
+  keeps_accepted_places(before, after, today, id => id == bride_id)
     and has_consent(before, after, bride_id, false)
-    and keeps_cuts(before, after)
+    and keeps_history(before, after, today)
 }
 
-pub spec fn fitter_may_change(before: Line, after: Line, is_disabled: fn(Str) -> Bool) -> Bool {
-  keeps_accepted_places(before, after, is_disabled)
+pub spec fn fitter_may_change(
+  before: Line,
+  after: Line,
+  today: time.Date,
+  is_disabled: fn(Str) -> Bool,
+) -> Bool {
+  keeps_accepted_places(before, after, today, is_disabled)
     and every fitter_id: Text { has_consent(before, after, fitter_id, true) }
-    and keeps_cuts(before, after)
+    and keeps_history(before, after, today)
+}
+
+spec fn keeps_history(before: Line, after: Line, today: time.Date) -> Bool {
+  keeps_cuts(before, after) and adds_only_real_weddings(before, after, today)
+}
+
+// All that a bride's answer or her new details may do to a line that's up to date.
+pub spec fn changes_only_her_place(before: Line, after: Line, bride_id: Str) -> Bool {
+  after.sizing == before.sizing
+    and after.cut_to == before.cut_to
+    and identical(after.worn, before.worn)
+    and every id: Text {
+      id == bride_id or after.places.get(id) == before.places.get(id)
+    }
+    and (before.places.has(bride_id) or not after.places.has(bride_id))
+}
+
+pub proof fn own_change_is_fair(current: Line, after: Line, today: time.Date, bride_id: Str) {
+  require changes_only_her_place(current, after, bride_id)
+  claim every saved: Line {
+    if has_only_aged(saved, current, today) { bride_may_change(saved, after, today, bride_id) }
+  }
 }
 
 // All that the passing of time may do to a line.
-pub spec fn has_only_aged(before: Line, after: Line) -> Bool {
-  after.cut_to == before.cut_to
+pub spec fn has_only_aged(before: Line, after: Line, today: time.Date) -> Bool {
+  after.sizing == before.sizing
+    and after.cut_to == before.cut_to
     and every bride in before.worn { after.worn.has(bride) }
-    and every id, place in after.places { before.places.get(id) == place }
+    and adds_only_real_weddings(before, after, today)
+    and every id, place in after.places {
+      before.places.get(id) == place and not place.fitting.is_over(today)
+    }
     and every id, place in before.places {
-      not place.is_accepted
-        or after.places.has(id)
-        or after.worn.has(Bride { id, fitting: place.fitting })
+      if not place.fitting.is_over(today) {
+        after.places.get(id) == place
+      } else {
+        not place.is_accepted or after.worn.has(Bride { id, fitting: place.fitting })
+      }
     }
 }

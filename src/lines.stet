@@ -18,14 +18,14 @@ export mutation invite(
   zone: ServerZone,
   seen: Seen<Proposal>,
 ) {
-  gown_id = seen.value.gown_id
-  found = match_gown(db, User.of_staff(staff), gown_id, date_at_shop(now, zone))
+  (gown_id, today) = (seen.value.gown_id, date_at_shop(now, zone))
+  found = match_gown(db, User.of_staff(staff), gown_id, today)
   changes = proposal(db, gown_id, found)
   seen.check_unchanged(
     changes,
     message: "The sequence has changed since you saw it. Check it, and press again.",
   )
-  db.rearrange_line(gown_id, found.best)
+  db.rearrange_line(gown_id, today, found.best)
 
   name = access.gown(db, User.of_staff(staff), gown_id).listing.name
   for turn in changes.to_invite { notices.tell(edit tx, turn.bride_id, name, :invited) }
@@ -41,12 +41,13 @@ export mutation record_cut(
   gown_id: Text,
   seen: Seen<Turn>,
 ) {
-  found = match_gown(db, User.of_staff(staff), gown_id, date_at_shop(now, zone))
+  today = date_at_shop(now, zone)
+  found = match_gown(db, User.of_staff(staff), gown_id, today)
   turn = next_cut(db, found) else fail calls.invalid("The hem isn't due to be cut for anyone now.")
   seen.check_unchanged(turn)
   var line = copy found.current
   line.cut(turn.fitting.hem)
-  db.rearrange_line(gown_id, line)
+  db.rearrange_line(gown_id, today, line)
 }
 
 // For a bride who doesn't answer, say. Any invitation of hers goes, so that others can have it.
@@ -59,7 +60,8 @@ export mutation set_aside(
   gown_id: Text,
   bride_id: Text,
 ) {
-  var line = access.line_of(db, User.of_staff(staff), gown_id, date_at_shop(now, zone))
+  today = date_at_shop(now, zone)
+  var line = access.line_of(db, User.of_staff(staff), gown_id, today)
   if line.is_accepted_by(bride_id) { fail calls.invalid(only_she_can) }
   if not db.ticks.has((gown_id, bride_id)) { fail calls.invalid("She no longer wants this gown.") }
   if line.is_invited(bride_id) {
@@ -68,7 +70,7 @@ export mutation set_aside(
   }
 
   line.remove(bride_id)
-  db.rearrange_line(gown_id, line)
+  db.rearrange_line(gown_id, today, line)
   db.set_aside.put((gown_id, bride_id), now)
 }
 
@@ -89,7 +91,7 @@ export mutation release(
   var line = access.line_of(db, User.of_staff(staff), gown_id, today)
   if not db.disabled.has(bride_id) { fail calls.invalid(only_she_can) }
   line.leave(bride_id, today)
-  db.rearrange_line(gown_id, line)
+  db.rearrange_line(gown_id, today, line)
 }
 
 const only_she_can = "She has accepted, so only she can give up her place."

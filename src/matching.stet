@@ -20,8 +20,8 @@ pub data Matching { current: Line, best: Line, admirers: List<Admirer> }
 pub fn match_gown(db: State, fitter: User, gown_id: Str, today: time.Date) -> Matching {
   claim if succeeds {
     db.saved_line(gown_id) is some(saved)
-      and has_only_aged(saved, result.current)
-      and fitter_may_change(saved, result.best, _ => false)
+      and has_only_aged(saved, result.current, today)
+      and fitter_may_change(saved, result.best, today, _ => false)
   }
 
   current = access.line_of(db, fitter, gown_id, today)

@@ -58,7 +58,7 @@ fn change_each_place(
 
     invariant every id: Text {
       identical(db.lines.row(id), before.lines.row(id))
-        or access.changed_fairly(before, db, id, user.id)
+        or access.changed_fairly(before, db, id, today, user.id)
     }
 
     if offer_to(db, user, gown_id, today) is not none {

@@ -1,5 +1,6 @@
 // What the server saves, and the rules that it follows. Rows are held in memory, and each change is
 // synced to a log on disk before the reply is sent.
+import time
 import server/backend_uploads { SavedFile }
 import server/members
 import server/private_rows { Private }
@@ -11,6 +12,7 @@ import ./fit { Fitting }
 import ./line { Line }
 import ./line_rules
 import ./roles { Role }
+import ./shop_clock
 
 // A form shows the message that follows each `where`.
 pub type UserName = Text
@@ -84,12 +86,12 @@ pub fn State.put_line(edit self, gown_id: Str, take line: Line) {
 }
 
 // Saves a fitter's change to a line, which the caller has to prove is one that she may make.
-pub fn State.rearrange_line(edit self, gown_id: Str, take line: Line) {
+pub fn State.rearrange_line(edit self, gown_id: Str, today: time.Date, take line: Line) {
   proved require @saved_line(gown_id) is some(saved)
-    and line_rules.fitter_may_change(saved, line, id => @disabled.has(id))
+    and line_rules.fitter_may_change(saved, line, today, id => @disabled.has(id))
   claim (old self).saved_line(gown_id) is some(before)
     and @saved_line(gown_id) is some(after)
-    and line_rules.fitter_may_change(before, after, id => @disabled.has(id))
+    and line_rules.fitter_may_change(before, after, today, id => @disabled.has(id))
 
   @put_line(gown_id, line)
 }
@@ -144,10 +146,14 @@ pub State is saved_state.Stored {
     kept_ticks = tx.keeps_rule("only a bride changes her ticks", own_ticks)
     proved require kept_ticks
 
+    // A rule isn't told the shop's time zone, so it allows for any.
+    latest = shop_clock.latest_date(tx.now)
+
     nobody_displaced = all_line_changes(before.lines, lines, (old_line, line) => {
       line_rules.keeps_accepted_places(
         old_line,
         line,
+        latest,
         id => id == tx.user_id or (is_fitter and before.disabled.has(id)),
       )
     })
@@ -165,6 +171,13 @@ pub State is saved_state.Stored {
     cuts_stay = all_line_changes(before.lines, lines, line_rules.keeps_cuts)
     kept_cuts = tx.keeps_rule("cut cloth is never put back", cuts_stay)
     proved require kept_cuts
+
+    are_real = all_line_changes(before.lines, lines, (old_line, line) => {
+      line_rules.adds_only_real_weddings(old_line, line, latest)
+    })
+
+    kept_real = tx.keeps_rule("a gown is only worn at an accepted wedding that's over", are_real)
+    proved require kept_real
   }
 
   // A line's own claims go by its copy of the gown's sizes, so that has to be right.

@@ -22,10 +22,10 @@ fn cut_line() -> Line {
 }
 
 // Returns whether the rules let someone make this edit to the sample. Fay is the fitter.
-fn is_allowed(user_id: Str, make_edit: fn(edit State)) -> Bool {
+fn is_allowed(user_id: Str, make_edit: fn(edit State), now: Moment = Moment.epoch()) -> Bool {
   role: Role = if user_id == "fay" { :fitter } else { :bride }
   before = sample_state()
-  var after = copy before, tx = saved_state.fake_tx(user_id, Moment.epoch(), role.rank())
+  var after = copy before, tx = saved_state.fake_tx(user_id, now, role.rank())
   make_edit(edit after)
   saved_state.run_rules(before, after, edit tx)
   tx.broken_rule is none
@@ -82,6 +82,34 @@ test "a gown's line has the sizes that are listed" {
 test "cut cloth is never put back" {
   expect not is_allowed("fay", db => db.put_line("odette", sample_line()))
   expect not is_allowed("fay", db => db.put_line("willow", Line(listing("Willow").sizing)))
+}
+
+// Ann marries on day 30, which ends in the first time zone at 10:00 UTC.
+test "a place can't be recorded as worn before its wedding is over" {
+  (who, ends) = (each("ann", "bo", "fay"), day(30).start_of_day() + 10h)
+  worn = cut_line().as_of(day(31))
+  expect is_allowed(who, db => db.put_line("odette", worn), now: ends)
+  expect not is_allowed(who, db => db.put_line("odette", worn), now: ends - 1s)
+}
+
+test "a wedding that nobody accepted can't be recorded as worn" {
+  var line = cut_line()
+  match each("invited", "stranger", "other hem") {
+    "invited" => line.accept("bo")
+    "stranger" => {
+      line.invite(bride("cy", 90, 140))
+      line.accept("cy")
+    }
+    else => {
+      line.remove("ann")
+      line.invite(bride("ann", 30, 149))
+      line.accept("ann")
+    }
+  }
+
+  (who, now) = (each("ann", "bo", "fay"), day(99).start_of_day())
+  expect is_allowed(who, db => db.put_line("odette", cut_line().as_of(day(99))), now: now)
+  expect not is_allowed(who, db => db.put_line("odette", line.as_of(day(99))), now: now)
 }
 
 test "only a fitter sets a bride aside, or disables her" {
