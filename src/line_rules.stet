@@ -22,6 +22,26 @@ pub fn keeps_accepted_places(
   })
 }
 
+// From its day on, a wedding that was accepted stays in the line, whoever asks.
+pub fn keeps_weddings_that_have_come(before: Line, after: Line, today: time.Date) -> Bool {
+  before.places.all((id, place) => {
+    not place.is_accepted
+      or place.fitting.day() > today.day_number()
+      or after.worn.has(Bride { id, fitting: place.fitting })
+      or (after.places.get(id) is some(kept)
+        and kept.is_accepted
+        and kept.fitting.wedding == place.fitting.wedding
+        and kept.fitting.hem == place.fitting.hem)
+  })
+}
+
+// A bride records no cut, and ends nobody else's invitation before it lapses.
+pub fn leaves_fitters_work(before: Line, after: Line, today: time.Date, bride_id: Str) -> Bool {
+  after.cut_to == before.cut_to and before.places.all((id, place) => {
+    id == bride_id or place.fitting.is_over(today) or after.places.get(id) == place
+  })
+}
+
 // A wedding is only recorded once it's over, and if its bride had accepted a place for it.
 pub fn adds_only_real_weddings(before: Line, after: Line, today: time.Date) -> Bool {
   after.worn.all(bride => {
@@ -49,11 +69,24 @@ pub fn keeps_cuts(before: Line, after: Line) -> Bool {
   before.worn.all(bride => after.worn.has(bride))
 }
 
+// Rule 2 for the brides who have worn a gown, by the cleaning time as it was for each new wedding.
+pub proof fn there_was_time_to_clean(before: Line, after: Line, today: time.Date) {
+  require adds_only_real_weddings(before, after, today)
+  claim every bride in after.worn {
+    every other in after.worn {
+      if other != bride and not before.worn.has(bride) {
+        (bride.fitting.day() - other.fitting.day()).abs() >= before.sizing.cleaning_days
+      }
+    }
+  }
+}
+
 // ## What the functions that change a line claim, for the rules' proofs
 
 pub spec fn bride_may_change(before: Line, after: Line, today: time.Date, bride_id: Str) -> Bool {
   keeps_accepted_places(before, after, today, id => id == bride_id)
     and has_consent(before, after, bride_id, false)
+    and leaves_fitters_work(before, after, today, bride_id)
     and keeps_history(before, after, today)
 }
 
@@ -69,7 +102,9 @@ pub spec fn fitter_may_change(
 }
 
 spec fn keeps_history(before: Line, after: Line, today: time.Date) -> Bool {
-  keeps_cuts(before, after) and adds_only_real_weddings(before, after, today)
+  keeps_cuts(before, after)
+    and keeps_weddings_that_have_come(before, after, today)
+    and adds_only_real_weddings(before, after, today)
 }
 
 // All that a bride's answer or her new details may do to a line that's up to date.
@@ -85,6 +120,7 @@ pub spec fn changes_only_her_place(before: Line, after: Line, bride_id: Str) -> 
 
 pub proof fn own_change_is_fair(current: Line, after: Line, today: time.Date, bride_id: Str) {
   require changes_only_her_place(current, after, bride_id)
+  require keeps_weddings_that_have_come(current, after, today)
   claim every saved: Line {
     if has_only_aged(saved, current, today) { bride_may_change(saved, after, today, bride_id) }
   }

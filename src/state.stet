@@ -147,7 +147,7 @@ pub State is saved_state.Stored {
     proved require kept_ticks
 
     // A rule isn't told the shop's time zone, so it allows for any.
-    latest = shop_clock.latest_date(tx.now)
+    (earliest, latest) = (shop_clock.earliest_date(tx.now), shop_clock.latest_date(tx.now))
 
     nobody_displaced = all_line_changes(before.lines, lines, (old_line, line) => {
       line_rules.keeps_accepted_places(
@@ -178,6 +178,21 @@ pub State is saved_state.Stored {
 
     kept_real = tx.keeps_rule("a gown is only worn at an accepted wedding that's over", are_real)
     proved require kept_real
+
+    weddings_stay = all_line_changes(before.lines, lines, (old_line, line) => {
+      line_rules.keeps_weddings_that_have_come(old_line, line, earliest)
+    })
+
+    kept_weddings = tx.keeps_rule("a wedding that has come isn't taken back", weddings_stay)
+    proved require kept_weddings
+
+    as_bride = all_line_changes(before.lines, lines, (old_line, line) => {
+      line_rules.leaves_fitters_work(old_line, line, latest, tx.user_id)
+    })
+
+    kept_work =
+      tx.keeps_rule("only a fitter cuts, or withdraws an invitation", is_fitter or as_bride)
+    proved require kept_work
   }
 
   // A line's own claims go by its copy of the gown's sizes, so that has to be right.

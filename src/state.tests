@@ -21,12 +21,18 @@ fn cut_line() -> Line {
   line
 }
 
-// Returns whether the rules let someone make this edit to the sample. Fay is the fitter.
+// Returns whether the rules let someone make this edit to the sample.
 fn is_allowed(user_id: Str, make_edit: fn(edit State), now: Moment = Moment.epoch()) -> Bool {
-  role: Role = if user_id == "fay" { :fitter } else { :bride }
   before = sample_state()
-  var after = copy before, tx = saved_state.fake_tx(user_id, now, role.rank())
+  var after = copy before
   make_edit(edit after)
+  passes_rules(user_id, before, after, now: now)
+}
+
+// Fay is the fitter.
+fn passes_rules(user_id: Str, before: State, after: State, now: Moment = Moment.epoch()) -> Bool {
+  role: Role = if user_id == "fay" { :fitter } else { :bride }
+  var tx = saved_state.fake_tx(user_id, now, role.rank())
   saved_state.run_rules(before, after, edit tx)
   tx.broken_rule is none
 }
@@ -110,6 +116,41 @@ test "a wedding that nobody accepted can't be recorded as worn" {
   (who, now) = (each("ann", "bo", "fay"), day(99).start_of_day())
   expect is_allowed(who, db => db.put_line("odette", cut_line().as_of(day(99))), now: now)
   expect not is_allowed(who, db => db.put_line("odette", line.as_of(day(99))), now: now)
+}
+
+// Day 30 begins in the last time zone at 12:00 UTC.
+test "not even its bride can take back a wedding that has come" {
+  var line = cut_line()
+  line.remove("ann")
+  if each(none, some(bride("ann", 30, 149)), some(bride("ann", 40, 150))) is some(changed) {
+    line.invite(changed)
+    line.accept("ann")
+  }
+
+  begins = day(30).start_of_day() + 12h
+  expect is_allowed("ann", db => db.put_line("odette", line), now: begins - 1s)
+  expect not is_allowed("ann", db => db.put_line("odette", line), now: begins + each(0h, 48h))
+}
+
+test "only a fitter cuts, or withdraws an invitation" {
+  expect may_change_line(each("bo", "fay"), line => line.remove("bo"))
+  expect not may_change_line("ann", line => line.remove("bo"))
+
+  var willow = sample_line().as_of(day(99))
+  willow.cut(140)
+  expect is_allowed("fay", db => db.put_line("willow", willow))
+  expect not is_allowed("ann", db => db.put_line("willow", willow))
+}
+
+test "a fitter can release an accepted place only if its bride was already disabled" {
+  var line = cut_line(), before = sample_state()
+  line.remove("ann")
+  (who, disabled) = (each("bo", "fay"), each("ann", "bo"))
+  before.disabled.put(disabled, Moment.epoch())
+  var after = copy before
+  after.disabled.put("ann", Moment.epoch())
+  after.put_line("odette", line)
+  expect passes_rules(who, before, after) == (who == "fay" and disabled == "ann")
 }
 
 test "only a fitter sets a bride aside, or disables her" {
