@@ -31,6 +31,8 @@ pub fn fitting_of(db: State, user: User, bride_id: Str) -> Fitting? {
     user.role >= Role.fitter.rank() or db.fittings.row(bride_id)?.owner == user.id
   }
 
+  claim if user.role >= Role.fitter.rank() { result == db.saved_fitting(bride_id) }
+
   stored = try db.fittings.get(bride_id)
   copy try stored.read(private_rows.read_as(if is_fitter(user) { stored.owner } else { user.id }))
 }

@@ -70,6 +70,7 @@ pub fn Line.new(sizing: Sizing) -> Line { Line { sizing } }
 
 pub fn Line.is_accepted_by(self, id: Str) -> Bool { @places.get(id)?.is_accepted == true }
 pub fn Line.is_invited(self, id: Str) -> Bool { @places.get(id)?.is_accepted == false }
+pub spec fn Line.invitations(self) -> Int { @places.values().count(place => not place.is_accepted) }
 
 // A bride's place, or else the last time that she wore the gown.
 pub fn Line.place_of(self, id: Str) -> (Stage, Fitting)? {

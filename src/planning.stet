@@ -1,11 +1,10 @@
 // Works out the best line that a gown could have, and why anyone is left out of it.
-import ./fit { Bride, Fitting, Misfit, can_share, misfit }
+import ./fit { Bride, Fitting, Misfit, can_hand_on, can_share, misfit }
 import ./line { Line }
 import ./longest { Candidate, are_among, is_in_turn, longest }
 
 // Keeps everyone who has accepted, and invites as many of the candidates as can go around them.
 pub fn best_line(line: Line, candidates: [Candidate]) -> Line {
-  spec firm_line = line.without_invitations()
   claim if are_different_brides(candidates) { succeeds }
   claim if succeeds {
     every id, place in line.places {
@@ -15,8 +14,16 @@ pub fn best_line(line: Line, candidates: [Candidate]) -> Line {
 
   claim if succeeds {
     result.worn == line.worn
+      and result.sizing == line.sizing
       and result.cut_to == line.cut_to
       and every id, place in result.places { not place.is_accepted or line.places.get(id) == place }
+  }
+
+  claim if succeeds {
+    every id, place in result.places {
+      place.is_accepted
+        or any candidate in candidates { candidate.bride == Bride { id, fitting: place.fitting } }
+    }
   }
 
   // No other choice of brides to invite would make a longer line.
@@ -24,8 +31,8 @@ pub fn best_line(line: Line, candidates: [Candidate]) -> Line {
     every rival: List<Bride> {
       if is_in_turn(rival, line.sizing.cleaning_days)
           and are_among(rival, candidates)
-          and rival.all(bride => could_join(firm_line, bride)) {
-        firm_line.places.size + rival.size <= result.places.size
+          and rival.all(bride => fits_around(line, bride)) {
+        rival.size <= result.invitations()
       }
     }
   }
@@ -34,13 +41,13 @@ pub fn best_line(line: Line, candidates: [Candidate]) -> Line {
   possible = candidates.filter(candidate => could_join(best, candidate.bride))
   chosen = longest(possible, line.sizing.cleaning_days)
   prove every rival: List<Bride> {
-    if are_among(rival, candidates) and rival.all(bride => could_join(firm_line, bride)) {
+    if are_among(rival, candidates) and rival.all(bride => fits_around(line, bride)) {
       are_among(rival, possible)
     }
   }
 
   for at, bride in chosen {
-    invariant best.places.size == firm_line.places.size + at and best.sizing == line.sizing
+    invariant best.invitations() == at and best.sizing == line.sizing
     invariant if are_different_brides(candidates) {
       every later in at..chosen.size { could_join(best, chosen[later]) }
     }
@@ -55,7 +62,21 @@ fn could_join(line: Line, bride: Bride) -> Bool {
   not line.places.has(bride.id) and line.has_room_for(bride.fitting)
 }
 
-spec fn are_different_brides(candidates: [Candidate]) -> Bool {
+// Whether a bride could have a place, if nobody else were invited. This is spelled out afresh, so
+// that a `has_room_for` which turned too many away would be noticed.
+pub spec fn fits_around(line: Line, bride: Bride) -> Bool {
+  (hers, sizing) = (bride.fitting, line.sizing)
+  sizing.min_waist <= hers.waist <= sizing.max_waist
+    and hers.hem <= min(sizing.length, line.cut_to else sizing.length)
+    and every earlier in line.worn { can_hand_on(earlier.fitting, hers, sizing.cleaning_days) }
+    and every id, place in line.places {
+      if place.is_accepted {
+        id != bride.id and can_share(place.fitting, hers, sizing.cleaning_days)
+      }
+    }
+}
+
+pub spec fn are_different_brides(candidates: [Candidate]) -> Bool {
   every a in candidates {
     every b in candidates { a.bride.id != b.bride.id or a.bride == b.bride }
   }

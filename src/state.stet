@@ -80,6 +80,7 @@ pub fn State.add_gown(edit self, id: Str, listing: Listing) {
 }
 
 pub spec fn State.saved_line(self, gown_id: Str) -> Line? { opened(@lines.row(gown_id)) }
+pub spec fn State.saved_fitting(self, id: Str) -> Fitting? { opened(@fittings.row(id)) }
 
 pub fn State.put_line(edit self, gown_id: Str, take line: Line) {
   @lines.put(gown_id, Private(owner_of_lines, line))
@@ -214,7 +215,7 @@ fn all_line_changes(before: Lines, after: Lines, rule: fn(Line, Line) -> Bool) -
   })
 }
 
-fn opened(row: Private<Line>?) -> Line? {
+fn opened<T: Copy>(row: Private<T>?) -> T? {
   stored = try row
   copy try stored.read(private_rows.read_as(stored.owner))
 }
