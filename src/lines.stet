@@ -2,7 +2,7 @@
 import calls { Seen }
 import server/backend { Now, ServerZone, Staff, Tx, User }
 import ./access
-import ./matching { match_gown }
+import ./matching { is_best_for, match_gown }
 import ./notices
 import ./shop_clock { date_at_shop }
 import ./state { State }
@@ -18,6 +18,11 @@ export mutation invite(
   zone: ServerZone,
   seen: Seen<Proposal>,
 ) {
+  claim if succeeds {
+    db.saved_line(seen.value.gown_id) is some(line)
+      and is_best_for(old db, seen.value.gown_id, date_at_shop(now, zone), line)
+  }
+
   (gown_id, today) = (seen.value.gown_id, date_at_shop(now, zone))
   found = match_gown(db, User.of_staff(staff), gown_id, today)
   changes = proposal(db, gown_id, found)

@@ -25,12 +25,14 @@ pub spec fn is_considered(db: State, gown_id: Str, today: time.Date, bride: Brid
     and db.disabled.row(bride.id) is none
     and db.set_aside.row((gown_id, bride.id)) is none
     and db.gowns.row(gown_id)?.is_retired == false
-    and (db.gown_accepted_by(bride.id) else gown_id) == gown_id
+    and every other_id: Text {
+      other_id == gown_id or not db.has_accepted(bride.id, other_id)
+    }
 }
 
 // Whether a line invites only brides who are in the running, and no other choice of them would go
 // around those who have accepted and make it longer.
-pub spec fn is_longest(db: State, gown_id: Str, today: time.Date, line: Line) -> Bool {
+spec fn is_longest(db: State, gown_id: Str, today: time.Date, line: Line) -> Bool {
   every id, place in line.places {
     place.is_accepted or is_considered(db, gown_id, today, Bride { id, fitting: place.fitting })
   }
@@ -44,15 +46,22 @@ pub spec fn is_longest(db: State, gown_id: Str, today: time.Date, line: Line) ->
     }
 }
 
+// Whether a line is the saved one with new invitations, which make it as long as it can be.
+pub spec fn is_best_for(db: State, gown_id: Str, today: time.Date, line: Line) -> Bool {
+  db.saved_line(gown_id) is some(saved)
+    and line.sizing == saved.sizing
+    and line.cut_to == saved.cut_to
+    and fitter_may_change(saved, line, today, _ => false)
+    and is_longest(db, gown_id, today, line)
+}
+
 pub fn match_gown(db: State, fitter: User, gown_id: Str, today: time.Date) -> Matching {
   claim if access.is_fitter(fitter) and db.gowns.has(gown_id) and db.lines.has(gown_id) { succeeds }
   claim if succeeds {
-    db.saved_line(gown_id) is some(saved)
-      and has_only_aged(saved, result.current, today)
-      and fitter_may_change(saved, result.best, today, _ => false)
+    db.saved_line(gown_id) is some(saved) and has_only_aged(saved, result.current, today)
   }
 
-  claim if succeeds { is_longest(db, gown_id, today, result.best) }
+  claim if succeeds { is_best_for(db, gown_id, today, result.best) }
 
   current = access.line_of(db, fitter, gown_id, today)
   (admirers, candidates) = gather(db, fitter, gown_id, today, current)

@@ -43,6 +43,11 @@ pub data LineIndexes { accepted: store.Index<Text> }
 
 pub LineIndexes is store.Indexes<Text, Private<Line>> {
   fn add_keys(edit self, _gown_id: Text, row: Private<Line>) {
+    claim every id: Text {
+      @accepted.has(id)
+        == ((old @accepted).has(id) or row.read_for_index(@accepted).is_accepted_by(id))
+    }
+
     places = copy row.read_for_index(@accepted).places
     for bride_id, place in places {
       if place.is_accepted { @accepted.add_unique(bride_id) }
@@ -93,11 +98,18 @@ pub fn State.rearrange_line(edit self, gown_id: Str, today: time.Date, take line
   claim (old self).saved_line(gown_id) is some(before)
     and @saved_line(gown_id) is some(after)
     and line_rules.fitter_may_change(before, after, today, id => @disabled.has(id))
+  claim @saved_line(gown_id) is some(after) and identical(after, line)
 
   @put_line(gown_id, line)
 }
 
+pub spec fn State.has_accepted(self, bride_id: Str, gown_id: Str) -> Bool {
+  @saved_line(gown_id) is some(line) and line.is_accepted_by(bride_id)
+}
+
 pub fn State.gown_accepted_by(self, bride_id: Str) -> Text? {
+  claim every gown_id: Text { @has_accepted(bride_id, gown_id) == (result == gown_id) }
+
   (try @lines.find(it => it.accepted, bride_id)).0
 }
 

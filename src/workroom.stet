@@ -6,7 +6,7 @@ import ./access
 import ./account { name_of }
 import ./fit { Bride, Fitting }
 import ./line { Line }
-import ./matching { Admirer, Exclusion, Matching, match_gown }
+import ./matching { Admirer, Exclusion, Matching, is_best_for, match_gown }
 import ./planning { Obstacle }
 import ./shop_clock { date_at_shop }
 import ./state { Listing, State }
@@ -37,15 +37,37 @@ pub data GownPlan {
 }
 
 export query plans(staff: Staff, db: State, now: Now, zone: ServerZone) -> List<GownPlan> {
+  claim if succeeds {
+    every one in result { shows_best_line(db, date_at_shop(now, zone), one) }
+  }
+
   (fitter, today) = (User.of_staff(staff), date_at_shop(now, zone))
   access.gowns(db, fitter).map(((id, _)) => plan_for(db, fitter, id, today))
 }
 
 export query plan(staff: Staff, db: State, now: Now, zone: ServerZone, id: Text) -> GownPlan {
+  claim if succeeds {
+    result.id == id and shows_best_line(db, date_at_shop(now, zone), result)
+  }
+
   plan_for(db, User.of_staff(staff), id, date_at_shop(now, zone))
 }
 
+spec fn shows_best_line(db: State, today: time.Date, shown: GownPlan) -> Bool {
+  any line: Line {
+    is_best_for(db, shown.id, today, line) and are_turns_of(shown.turns, line.brides())
+  }
+}
+
+spec fn are_turns_of(turns: [Turn], brides: [Bride]) -> Bool {
+  turns.size == brides.size and every i in 0..turns.size {
+    turns[i].bride_id == brides[i].id and turns[i].fitting == brides[i].fitting
+  }
+}
+
 fn plan_for(db: State, fitter: User, id: Str, today: time.Date) -> GownPlan {
+  claim if succeeds { result.id == id and shows_best_line(db, today, result) }
+
   gown = access.gown(db, fitter, id)
   found = match_gown(db, fitter, id, today)
   GownPlan {
