@@ -71,7 +71,8 @@ pub fn glimpse(db: State, user: User, gown_id: Str, today: time.Date) -> Glimpse
 
 pub type OwnChange = accept | leave | remeasure(Fitting)
 
-// Lets a bride change her place without being handed the line.
+// Lets a bride change her place, if she has one, without being handed the line. An invitation of
+// hers that has lapsed is cleared too, or it would come back if the shop's date ever went back.
 pub fn change_own_place(
   edit db: State,
   user: User,
@@ -81,8 +82,12 @@ pub fn change_own_place(
 ) {
   claim db.lines.differs_only_at((old db).lines, gown_id)
   claim if succeeds { changed_fairly(old db, db, gown_id, today, user.id) }
+  claim if succeeds { is_done(old db, db, gown_id, user.id, change) }
 
-  var line = open_line(db, gown_id, today)
+  saved = stored_line(db, gown_id)
+  if not saved.places.has(user.id) { return }
+
+  var line = saved.as_of(today)
   spec current = line
   match change {
     :accept => line.accept(user.id)
@@ -92,6 +97,29 @@ pub fn change_own_place(
 
   proof line_rules.own_change_is_fair(current, line, today, user.id)
   db.put_line(gown_id, line)
+}
+
+// Whether any place that a bride still has in a gown is as she asked, and no other has new details.
+pub spec fn is_done(
+  before: State,
+  after: State,
+  gown_id: Str,
+  bride_id: Str,
+  change: OwnChange,
+) -> Bool {
+  line = after.saved_line(gown_id) else return true
+  every id, place in line.places {
+    has_same_details = before.saved_place(gown_id, id)?.fitting == place.fitting
+    if id != bride_id {
+      has_same_details
+    } else {
+      match change {
+        :accept => has_same_details and place.is_accepted
+        :leave => false
+        :remeasure(fitting) => place.fitting == fitting
+      }
+    }
+  }
 }
 
 pub spec fn changed_fairly(
@@ -111,9 +139,12 @@ fn open_line(db: State, gown_id: Str, today: time.Date) -> Line {
     db.saved_line(gown_id) is some(saved) and has_only_aged(saved, result, today)
   }
 
+  stored_line(db, gown_id).as_of(today)
+}
+
+fn stored_line(db: State, gown_id: Str) -> Line {
   stored = db.lines.get(gown_id) else fail calls.not_found("That gown isn't on the list.")
-  line = stored.read(private_rows.read_as(stored.owner)) else panic("its owner can read it")
-  line.as_of(today)
+  stored.read(private_rows.read_as(stored.owner)) else panic("its owner can read it")
 }
 
 pub fn is_fitter(user: User) -> Bool { user.role >= Role.fitter.rank() }

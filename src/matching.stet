@@ -7,7 +7,7 @@ import ./line { Line }
 import ./line_rules { fitter_may_change, has_only_aged }
 import ./longest { Candidate, is_in_turn }
 import ./planning { are_different_brides, fits_around }
-import ./state { State }
+import ./state { State, takes_saved_details }
 
 // Why a bride who loves a gown isn't considered for it at all.
 pub type Exclusion = no_details | married | has_other_gown | gown_retired | set_aside | disabled
@@ -52,6 +52,7 @@ pub spec fn is_best_for(db: State, gown_id: Str, today: time.Date, line: Line) -
     and line.sizing == saved.sizing
     and line.cut_to == saved.cut_to
     and fitter_may_change(saved, line, today, _ => false)
+    and takes_saved_details(saved, line, db.fittings)
     and is_longest(db, gown_id, today, line)
 }
 

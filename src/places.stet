@@ -18,6 +18,12 @@ pub fn offer_to(db: State, user: User, gown_id: Str, today: time.Date) -> Offer?
 
 // Accepting a place closes her other invitations, which frees them for other brides.
 export mutation accept(user: User, edit db: State, now: Now, zone: ServerZone, seen: Seen<Offer>) {
+  claim if succeeds {
+    every id: Text {
+      id == seen.value.gown_id or db.saved_place(id, user.id) is none
+    }
+  }
+
   (gown_id, today) = (seen.value.gown_id, date_at_shop(now, zone))
   check_offer(db, user, seen, today)
   change_each_place(edit db, user, today, id => if id == gown_id { :accept } else { :leave })
@@ -40,6 +46,10 @@ fn check_offer(db: State, user: User, seen: Seen<Offer>, today: time.Date) {
 
 // Keeps a bride's places in step with her details.
 pub fn remeasure(edit db: State, user: User, fitting: Fitting, today: time.Date) {
+  claim if succeeds {
+    every id: Text { access.is_done(old db, db, id, user.id, :remeasure(fitting)) }
+  }
+
   change_each_place(edit db, user, today, _ => :remeasure(fitting))
 }
 
@@ -47,10 +57,14 @@ fn change_each_place(
   edit db: State,
   user: User,
   today: time.Date,
-  change_for: fn(Str) -> access.OwnChange,
+  change_for: pure fn(Str) -> access.OwnChange,
 ) {
+  claim if succeeds {
+    every id: Text { access.is_done(old db, db, id, user.id, change_for(id)) }
+  }
+
   spec before = db
-  gown_ids = db.gowns.all().keys()
+  gown_ids = db.lines.all().keys()
   for at, gown_id in gown_ids {
     invariant every later in at..gown_ids.size {
       identical(db.lines.row(gown_ids[later]), before.lines.row(gown_ids[later]))
@@ -61,8 +75,10 @@ fn change_each_place(
         or access.changed_fairly(before, db, id, today, user.id)
     }
 
-    if offer_to(db, user, gown_id, today) is not none {
-      access.change_own_place(edit db, user, gown_id, today, change_for(gown_id))
+    invariant every i in 0..at {
+      access.is_done(before, db, gown_ids[i], user.id, change_for(gown_ids[i]))
     }
+
+    access.change_own_place(edit db, user, gown_id, today, change_for(gown_id))
   }
 }

@@ -1,6 +1,7 @@
 import tasks
 import test_tabs { css }
 import server/scenarios { TestClient, becomes_true, kill, start, wait }
+import ./account { joined }
 import ./fit { day, fitting }
 import ./gallery
 import ./lines
@@ -152,6 +153,22 @@ test "a wedding that has come can't be taken back, and an unanswered invitation 
     other.invite()
     ann.send(Server.places.accept(Seen.of(offers(ann)[1])))
     expect offers(ann).map(it => (it.stage, it.wedding)) == [(:worn, day(0)), (:accepted, day(30))]
+  })
+}
+
+// At 09:00 UTC on day 1, it's still day 0 in Hawaii.
+test "a lapsed invitation doesn't come back with old details if the shop's date goes back"
+    with scenarios {
+  play(() => {
+    shop = open_shop()
+    ann = shop.admirer("Ann", 0, 140)
+    shop.invite()
+    wait(24h)
+    save_details(ann, fitting(30, 160))
+    kill()
+    start(["TZ=HST10"])
+    save_details(joined("Bo"), fitting(0, 140))
+    expect offers(ann) == []
   })
 }
 

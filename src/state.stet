@@ -9,7 +9,7 @@ import server/store
 import ../share/sizes { Sizing }
 import ../share/style { Shade, Silhouette }
 import ./fit { Fitting }
-import ./line { Line }
+import ./line { Line, Place }
 import ./line_rules
 import ./roles { Role }
 import ./shop_clock
@@ -87,6 +87,10 @@ pub fn State.add_gown(edit self, id: Str, listing: Listing) {
 pub spec fn State.saved_line(self, gown_id: Str) -> Line? { opened(@lines.row(gown_id)) }
 pub spec fn State.saved_fitting(self, id: Str) -> Fitting? { opened(@fittings.row(id)) }
 
+pub spec fn State.saved_place(self, gown_id: Str, bride_id: Str) -> Place? {
+  (try @saved_line(gown_id)).places.get(bride_id)
+}
+
 pub fn State.put_line(edit self, gown_id: Str, take line: Line) {
   @lines.put(gown_id, Private(owner_of_lines, line))
 }
@@ -95,9 +99,11 @@ pub fn State.put_line(edit self, gown_id: Str, take line: Line) {
 pub fn State.rearrange_line(edit self, gown_id: Str, today: time.Date, take line: Line) {
   proved require @saved_line(gown_id) is some(saved)
     and line_rules.fitter_may_change(saved, line, today, id => @disabled.has(id))
+    and takes_saved_details(saved, line, @fittings)
   claim (old self).saved_line(gown_id) is some(before)
     and @saved_line(gown_id) is some(after)
     and line_rules.fitter_may_change(before, after, today, id => @disabled.has(id))
+    and takes_saved_details(before, after, @fittings)
   claim @saved_line(gown_id) is some(after) and identical(after, line)
 
   @put_line(gown_id, line)
@@ -206,6 +212,23 @@ pub State is saved_state.Stored {
     kept_work =
       tx.keeps_rule("only a fitter cuts, or withdraws an invitation", is_fitter or as_bride)
     proved require kept_work
+
+    // These two aren't invariants, since an earlier release may have saved a lapsed invitation
+    // with old details, and that shouldn't stop this one from starting.
+    are_hers = all_line_changes(before.lines, lines, (old_line, line) => {
+      takes_saved_details(old_line, line, fittings)
+    })
+
+    kept_hers = tx.keeps_rule("a place is given its bride's saved details", are_hers)
+    proved require kept_hers
+
+    in_step = fittings.all_changes(before.fittings, (id, _, _) => after.places_match_details(id))
+    kept_in_step = tx.keeps_rule("a bride's places change with her details", in_step)
+    proved require kept_in_step
+
+    if not tx.skips_proof {
+      proved require if before.places_have_saved_details() { after.places_have_saved_details() }
+    }
   }
 
   // A line's own claims go by its copy of the gown's sizes, so that has to be right.
@@ -214,6 +237,47 @@ pub State is saved_state.Stored {
       and after.lines.all_changes(before.lines, (id, _, _) => after.sizes_agree(id))
     checks.guard_rule("a gown's line has the sizes that are listed", sizes_agree)
   }
+}
+
+// Every proof about a line's fit and order is about the details in its places, and rests on this.
+pub spec fn State.places_have_saved_details(self) -> Bool {
+  every gown_id: Text {
+    every id: Text {
+      if @saved_place(gown_id, id) is some(place) { @saved_fitting(id) == place.fitting }
+    }
+  }
+}
+
+pub proof fn a_new_shop_has_no_stale_place() { claim State {}.places_have_saved_details() }
+
+// A place is only ever given the details that its bride has saved.
+pub fn takes_saved_details(
+  before: Line,
+  after: Line,
+  fittings: store.Table<Text, Private<Fitting>>,
+) -> Bool {
+  after.places.all((id, place) => {
+    before.places.get(id)?.fitting == place.fitting or opened(fittings.get(id)) == place.fitting
+  })
+}
+
+pub fn State.places_match_details(self, bride_id: Str) -> Bool {
+  claim result == every gown_id: Text {
+    if @saved_place(gown_id, bride_id) is some(place) { @saved_fitting(bride_id) == place.fitting }
+  }
+
+  fitting = opened(@fittings.get(bride_id))
+  gown_ids = @lines.all().keys()
+  for at, gown_id in gown_ids {
+    invariant every i in 0..at {
+      if @saved_place(gown_ids[i], bride_id) is some(place) { fitting == place.fitting }
+    }
+
+    line = opened(@lines.get(gown_id)) else continue
+    if line.places.get(bride_id) is some(place) and fitting != place.fitting { return false }
+  }
+
+  true
 }
 
 fn State.sizes_agree(self, gown_id: Str) -> Bool {

@@ -1,13 +1,18 @@
 // These tests break each rule in `State.rules` on purpose. The mutations never do, so nothing else
 // would notice if a rule were weakened or removed.
 import calls
-import ./fit { day, fitting }
+import ./fit { Bride, day, fitting }
 import ./gowns { listing }
 import ./line { bride, sample_line }
 
-// Ann has accepted a place in Odette, and Bo is invited. Willow has been worn.
+// Ann has accepted a place in Odette, and Bo is invited. Willow has been worn. Cy has only her
+// details.
 fn sample_state() -> State {
   var sample = State {}
+  for one in cut_line().brides() + [bride("cy", 90, 140)] {
+    sample.fittings.insert(one.id, Private(one.id, one.fitting))
+  }
+
   sample.gowns.insert("odette", Gown { listing: listing("Odette") })
   sample.put_line("odette", cut_line())
   sample.gowns.insert("willow", Gown { listing: listing("Willow") })
@@ -49,10 +54,11 @@ test "only a fitter changes a gown" {
 }
 
 test "only a bride changes her measurements" {
-  anns = Private("ann", fitting(30, 150))
-  expect is_allowed("ann", db => db.fittings.put("ann", anns))
-  expect not is_allowed(each("bo", "fay"), db => db.fittings.put("ann", anns))
-  expect not is_allowed("bo", db => db.fittings.put("bo", anns))
+  who = each("cy", "di")
+  hers = Private(who, fitting(30, 150))
+  expect is_allowed(who, db => db.fittings.put(who, hers))
+  expect not is_allowed(each("bo", "fay"), db => db.fittings.put(who, hers))
+  expect not is_allowed("eve", db => db.fittings.put("eve", hers))
 }
 
 test "only a bride changes her ticks" {
@@ -122,14 +128,15 @@ test "a wedding that nobody accepted can't be recorded as worn" {
 test "not even its bride can take back a wedding that has come" {
   var line = cut_line()
   line.remove("ann")
-  if each(none, some(bride("ann", 30, 149)), some(bride("ann", 40, 150))) is some(changed) {
-    line.invite(changed)
+  details = each(fitting(30, 150), fitting(30, 149), fitting(40, 150))
+  if details != fitting(30, 150) {
+    line.invite(Bride { id: "ann", fitting: details })
     line.accept("ann")
   }
 
   begins = day(30).start_of_day() + 12h
-  expect is_allowed("ann", db => db.put_line("odette", line), now: begins - 1s)
-  expect not is_allowed("ann", db => db.put_line("odette", line), now: begins + each(0h, 48h))
+  expect is_allowed("ann", db => save_anns(edit db, details, line), now: begins - 1s)
+  expect not is_allowed("ann", db => save_anns(edit db, details, line), now: begins + each(0h, 48h))
 }
 
 test "only a fitter cuts, or withdraws an invitation" {
@@ -151,6 +158,28 @@ test "a fitter can release an accepted place only if its bride was already disab
   after.disabled.put("ann", Moment.epoch())
   after.put_line("odette", line)
   expect passes_rules(who, before, after) == (who == "fay" and disabled == "ann")
+}
+
+test "a bride is only invited with the details that she has saved" {
+  other = each(fitting(91, 140), fitting(90, 141), fitting(90, 140, 71))
+  expect not may_change_line("fay", line => line.invite(Bride { id: "cy", fitting: other }))
+  expect not may_change_line("fay", line => line.invite(bride("di", 90, 140)))
+}
+
+test "a bride's details and her place only change together" {
+  wider = fitting(30, 150, 71)
+  var line = cut_line()
+  line.remeasure("ann", wider)
+  expect is_allowed("ann", db => save_anns(edit db, wider, line))
+  expect not is_allowed("ann", db => db.put_line("odette", line))
+
+  other = each(fitting(31, 150), fitting(30, 149), wider)
+  expect not is_allowed("ann", db => save_anns(edit db, other, cut_line()))
+}
+
+fn save_anns(edit db: State, details: Fitting, line: Line) {
+  db.fittings.put("ann", Private("ann", details))
+  db.put_line("odette", line)
 }
 
 test "only a fitter sets a bride aside, or disables her" {

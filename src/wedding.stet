@@ -25,9 +25,29 @@ export mutation save(
   fitting = change.over(access.fitting_of(db, user, user.id))
     else fail calls.invalid("Enter your wedding date and measurements.")
   check_date(fitting.wedding, today)
+  store_details(edit db, user, fitting, today)
+  fitting
+}
+
+// Her details and her places change together.
+fn store_details(edit db: State, user: User, fitting: Fitting, today: time.Date) {
+  claim db.fittings.differs_only_at((old db).fittings, user.id)
+  claim if succeeds {
+    db.fittings.row(user.id) is some(row) and identical(row, Private(user.id, fitting))
+  }
+
+  claim if succeeds { db.places_match_details(user.id) }
+  claim if succeeds and (old db).places_have_saved_details() { db.places_have_saved_details() }
+  claim if succeeds {
+    every gown_id: Text {
+      if (old db).saved_line(gown_id) is some(before) and db.saved_line(gown_id) is some(after) {
+        state.takes_saved_details(before, after, db.fittings)
+      }
+    }
+  }
+
   places.remeasure(edit db, user, fitting, today)
   db.fittings.put(user.id, Private(user.id, fitting))
-  fitting
 }
 
 // A date that's further off than five years is most likely a slip in the year.
