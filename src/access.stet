@@ -4,25 +4,30 @@ import time
 import server/backend { User }
 import server/private_rows
 import ../share/stage { Stage }
-import ./fit { Fitting }
+import ./fit { Bride, Fitting }
 import ./line { Line }
 import ./line_rules { bride_may_change, has_only_aged }
 import ./roles { Role }
-import ./state { Gown, State }
+import ./state { Gown, Lines, State, Ticks }
 
 // The gowns that a user may see, with their ids, in the order that they were listed.
 pub fn gowns(db: State, user: User) -> List<(Text, Gown)> {
-  db.gowns.all().to_list().filter(((id, found)) => may_see(db, user, id, found))
+  visible_among(db.gowns.all().to_list(), db.ticks, user)
+}
+
+// This isn't handed the whole State, so that the proof in privacy.stet needn't look inside it.
+fn visible_among(take all: List<(Text, Gown)>, ticks: Ticks, user: User) -> List<(Text, Gown)> {
+  all.filter(((id, found)) => may_see(ticks, user, id, found))
 }
 
 pub fn gown(db: State, user: User, id: Str) -> Gown {
-  if db.gowns.get(id) is some(found) and may_see(db, user, id, found) { return found }
+  if db.gowns.get(id) is some(found) and may_see(db.ticks, user, id, found) { return found }
   fail calls.not_found("That gown isn't on the list.")
 }
 
 // A bride who has ticked a gown still sees it once it's retired, so she knows what became of it.
-fn may_see(db: State, user: User, id: Str, found: Gown) -> Bool {
-  not found.is_retired or is_fitter(user) or db.ticks.has((id, user.id))
+fn may_see(ticks: Ticks, user: User, id: Str, found: Gown) -> Bool {
+  not found.is_retired or is_fitter(user) or ticks.has((id, user.id))
 }
 
 // A bride's date and measurements, or none if she has none that this user may see.
@@ -31,7 +36,9 @@ pub fn fitting_of(db: State, user: User, bride_id: Str) -> Fitting? {
     user.role >= Role.fitter.rank() or db.fittings.row(bride_id)?.owner == user.id
   }
 
-  claim if user.role >= Role.fitter.rank() { result == db.saved_fitting(bride_id) }
+  claim if user.role >= Role.fitter.rank() or db.fittings.row(bride_id)?.owner == user.id {
+    result == db.saved_fitting(bride_id)
+  }
 
   stored = try db.fittings.get(bride_id)
   copy try stored.read(private_rows.read_as(if is_fitter(user) { stored.owner } else { user.id }))
@@ -45,7 +52,7 @@ pub fn line_of(db: State, user: User, gown_id: Str, today: time.Date) -> Line {
   }
 
   if not is_fitter(user) { fail calls.forbidden("Only a fitter can see a gown's line.") }
-  open_line(db, gown_id, today)
+  stored_line(db.lines, gown_id).as_of(today)
 }
 
 // How many brides have worn a gown or accepted it, and how many of those marry before this one.
@@ -55,15 +62,34 @@ pub data Sharing { brides: Int, before_her: Int, may_be_shorter: Bool }
 // All that a bride may know of a line.
 pub data Glimpse { own_place: (Stage, Fitting)?, sharing: Sharing }
 
-pub fn glimpse(db: State, user: User, gown_id: Str, today: time.Date) -> Glimpse {
-  line = open_line(db, gown_id, today)
-  own_place = line.place_of(user.id)
-  her_day = own_place.map(((_, hers)) => hers.day())
-  sharers = line.without_invitations().brides()
+pub fn glimpse(lines: Lines, user: User, gown_id: Str, today: time.Date) -> Glimpse {
+  glimpse_of(stored_line(lines, gown_id), user.id, today)
+}
+
+fn glimpse_of(line: Line, bride_id: Str, today: time.Date) -> Glimpse {
+  claim if result.own_place is some((_, fitting)) {
+    line.places.get(bride_id)?.fitting == fitting or line.worn.has(Bride { id: bride_id, fitting })
+  }
+
+  // These settle each part, so none can depend on who the others are, their sizes or their dates.
+  claim result.sharing.brides
+    == line.worn.size + line.places.values().count(place => place.is_accepted)
+  claim result.sharing.may_be_shorter == (result.sharing.brides > 0 or line.cut_to is not none)
+  claim result.sharing.before_her
+    == if result.own_place is some((_, hers)) {
+      line.worn.count(bride => bride.fitting.day() < hers.day()) + line.places.values()
+        .count(place => place.is_accepted and place.fitting.day() < hers.day())
+    } else {
+      0
+    }
+
+  own_place = line.as_of(today).place_of(bride_id)
+  accepted = line.places.values().filter(place => place.is_accepted)
+  days = line.worn.map(bride => bride.fitting.day()) + accepted.map(place => place.fitting.day())
   sharing = Sharing {
-    brides: sharers.size,
-    before_her: sharers.count(other => her_day is some(day) and other.fitting.day() < day),
-    may_be_shorter: line.cut_to is not none or not sharers.is_empty(),
+    brides: days.size,
+    before_her: if own_place is some((_, hers)) { days.count(day => day < hers.day()) } else { 0 },
+    may_be_shorter: line.cut_to is not none or not days.is_empty(),
   }
 
   Glimpse { own_place, sharing }
@@ -84,7 +110,7 @@ pub fn change_own_place(
   claim if succeeds { changed_fairly(old db, db, gown_id, today, user.id) }
   claim if succeeds { is_done(old db, db, gown_id, user.id, change) }
 
-  saved = stored_line(db, gown_id)
+  saved = stored_line(db.lines, gown_id)
   if not saved.places.has(user.id) { return }
 
   var line = saved.as_of(today)
@@ -134,16 +160,8 @@ pub spec fn changed_fairly(
     and bride_may_change(old_line, line, today, bride_id)
 }
 
-fn open_line(db: State, gown_id: Str, today: time.Date) -> Line {
-  claim if succeeds {
-    db.saved_line(gown_id) is some(saved) and has_only_aged(saved, result, today)
-  }
-
-  stored_line(db, gown_id).as_of(today)
-}
-
-fn stored_line(db: State, gown_id: Str) -> Line {
-  stored = db.lines.get(gown_id) else fail calls.not_found("That gown isn't on the list.")
+fn stored_line(lines: Lines, gown_id: Str) -> Line {
+  stored = lines.get(gown_id) else fail calls.not_found("That gown isn't on the list.")
   stored.read(private_rows.read_as(stored.owner)) else panic("its owner can read it")
 }
 

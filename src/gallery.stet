@@ -3,10 +3,10 @@ import calls
 import time
 import server/backend { Now, ServerZone, User }
 import ./access { Sharing }
-import ./fit { Misfit, misfit }
+import ./fit { Fitting, Misfit, misfit }
 import ./places { Offer, offer_to }
 import ./shop_clock { date_at_shop }
-import ./state { Gown, Listing, State }
+import ./state { Gown, Lines, Listing, State, Ticks }
 
 // `misfit` goes by the gown as it's listed. If it went by the cloth that's left, a bride could try
 // one hem after another, and so find out the last bride's.
@@ -22,25 +22,45 @@ pub data GownCard {
 }
 
 export query list(user: User, db: State, now: Now, zone: ServerZone) -> List<GownCard> {
-  today = date_at_shop(now, zone)
-  access.gowns(db, user).map(((id, gown)) => card(db, user, id, gown, today))
+  fitting = access.fitting_of(db, user, user.id)
+  cards(db.ticks, db.lines, user, fitting, access.gowns(db, user), date_at_shop(now, zone))
 }
 
 export query one(user: User, db: State, now: Now, zone: ServerZone, id: Text) -> GownCard {
-  card(db, user, id, access.gown(db, user, id), date_at_shop(now, zone))
+  fitting = access.fitting_of(db, user, user.id)
+  card(db.ticks, db.lines, user, fitting, id, access.gown(db, user, id), date_at_shop(now, zone))
 }
 
-fn card(db: State, user: User, id: Str, gown: Gown, today: time.Date) -> GownCard {
-  fitting = access.fitting_of(db, user, user.id)
+// These aren't handed anyone's name, or the table of details, which privacy.stet relies on.
+fn cards(
+  ticks: Ticks,
+  lines: Lines,
+  user: User,
+  fitting: Fitting?,
+  gowns: [(Text, Gown)],
+  today: time.Date,
+) -> List<GownCard> {
+  gowns.map(((id, gown)) => card(ticks, lines, user, fitting, id, gown, today))
+}
+
+fn card(
+  ticks: Ticks,
+  lines: Lines,
+  user: User,
+  fitting: Fitting?,
+  id: Str,
+  gown: Gown,
+  today: time.Date,
+) -> GownCard {
   GownCard {
     id,
     listing: gown.listing,
     photo_id: gown.photo?.id,
     is_retired: gown.is_retired,
-    is_loved: db.ticks.has((id, user.id)),
+    is_loved: ticks.has((id, user.id)),
     misfit: if fitting is some(hers) { misfit(gown.listing.sizing, hers) } else { none },
-    offer: offer_to(db, user, id, today),
-    sharing: access.glimpse(db, user, id, today).sharing,
+    offer: offer_to(lines, user, id, today),
+    sharing: access.glimpse(lines, user, id, today).sharing,
   }
 }
 
@@ -58,7 +78,7 @@ export mutation set_loved(
     return
   }
 
-  if offer_to(db, user, id, date_at_shop(now, zone))?.stage is some(:invited | :accepted) {
+  if offer_to(db.lines, user, id, date_at_shop(now, zone))?.stage is some(:invited | :accepted) {
     fail calls.invalid("You have a place in this gown. To turn it down, go to My wedding.")
   }
 

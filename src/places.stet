@@ -6,13 +6,13 @@ import ../share/stage { Stage }
 import ./access
 import ./fit { Fitting }
 import ./shop_clock { date_at_shop }
-import ./state { State }
+import ./state { Lines, State }
 
 // All that a bride's answer depends on. Who else is in the line can change harmlessly.
 pub data Offer { gown_id: Text, stage: Stage, wedding: time.Date, hem: Int }
 
-pub fn offer_to(db: State, user: User, gown_id: Str, today: time.Date) -> Offer? {
-  (stage, fitting) = try access.glimpse(db, user, gown_id, today).own_place
+pub fn offer_to(lines: Lines, user: User, gown_id: Str, today: time.Date) -> Offer? {
+  (stage, fitting) = try access.glimpse(lines, user, gown_id, today).own_place
   Offer { gown_id, stage, wedding: fitting.wedding, hem: fitting.hem }
 }
 
@@ -38,7 +38,7 @@ export mutation leave(user: User, edit db: State, now: Now, zone: ServerZone, se
 }
 
 fn check_offer(db: State, user: User, seen: Seen<Offer>, today: time.Date) {
-  offer = offer_to(db, user, seen.value.gown_id, today)
+  offer = offer_to(db.lines, user, seen.value.gown_id, today)
     else fail calls.invalid("That invitation is no longer open.")
   if offer.stage is :worn { fail calls.invalid("Your wedding day has passed.") }
   seen.check_unchanged(offer)

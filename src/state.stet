@@ -55,6 +55,7 @@ pub LineIndexes is store.Indexes<Text, Private<Line>> {
   }
 }
 
+pub type Ticks = store.Table<(Text, Text), Moment>
 pub type Lines = store.Table<Text, Private<Line>, store.InMemory, LineIndexes>
 
 pub type State {
@@ -63,7 +64,7 @@ pub type State {
   pub fittings: store.Table<Text, Private<Fitting>> = store.Table(),  // by user id
 
   // When each bride ticked a gown, by the gown's id and hers.
-  pub ticks: store.Table<(Text, Text), Moment> = store.Table(),
+  pub ticks: Ticks = store.Table(),
 
   // When the fitter took a bride out of the running for a gown, by the gown's id and hers.
   pub set_aside: store.Table<(Text, Text), Moment> = store.Table(),
