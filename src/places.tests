@@ -55,6 +55,27 @@ test "if a bride accepts just as the fitter replaces her, exactly one of them su
   })
 }
 
+test "a bride who changes her hem just as she's invited isn't left invited with the old one"
+    with scenarios {
+  play(() => {
+    shop = open_shop()
+    ann = shop.admirer("Ann", 10, 140)
+    saving = Server.wedding.save(calls.Edit.of(some(fitting(10, 140)), some(fitting(10, 150))))
+    inviting = Server.lines.invite(Seen.of(shop.plan().proposal))
+    replies = simulate(only: [], () => {
+      tasks.map_index(2, i => if i == 0 {
+        ann.post_call(saving)
+      } else {
+        shop.fitter.post_call(inviting)
+      })
+    })
+
+    expect replies[0].status() == 200
+    expect replies[1].status() == 200 or replies[1].contains("The sequence has changed")
+    expect shop.sequence() == ["Ann proposed"] and offers(ann) == []
+  })
+}
+
 test "a bride who accepts two gowns at once gets one, and the other is freed" with scenarios {
   play(() => {
     (odette, willow) = (open_shop("Odette"), open_shop("Willow"))

@@ -1,0 +1,336 @@
+// Plays drawn steps on the server and on a plain model of NOTES.md. After each, they have to agree
+// on whether it was refused, and on what everyone is shown. The proofs say what can't happen, and
+// this says that a fair request works.
+import calls { Edit, Seen }
+import random
+import server/scenarios { TestClient, kill, start, wait }
+import ../share/stage { Stage }
+import ./account { joined, signed_in }
+import ./fit { day, fitting }
+import ./gowns { add_gown }
+import ./main { play_in_zone }
+import ./places { Offer }
+
+const names: List<Text> = ["Ann", "Bo", "Cy", "Di"]
+
+// ## The model. A bride or a gown is a position in a list, and a date is a day of the scene.
+
+data Details { day: Int, hem: Int, waist: Int }
+data Entry { bride: Int, gown: Int, details: Details, stage: Stage }
+data Dress { cloth: Int = 155, cleaning_days: Int = 7, is_retired: Bool = false }
+
+data Model {
+  today: Int,
+  details: Map<Int, Details> = Map(),
+  dresses: List<Dress> = [Dress {}, Dress {}],
+  ticks: Set<(Int, Int)> = Set(),
+  set_aside: Set<(Int, Int)> = Set(),
+  entries: List<Entry> = [],
+}
+
+fn Model.place(self, bride: Int, gown: Int) -> Entry? {
+  copy @entries.first_where(it => it.bride == bride and it.gown == gown and it.stage != :worn)
+}
+
+fn Model.remove_place(edit self, bride: Int, gown: Int) {
+  @entries.retain(it => it.bride != bride or it.gown != gown or it.stage == :worn)
+}
+
+fn Model.may_leave(self, entry: Entry) -> Bool {
+  entry.stage == :invited or entry.details.day > @today
+}
+
+fn Model.line(self, gown: Int) -> List<Entry> {
+  @entries.filter(it => it.gown == gown).sorted_by(it => it.details.day)
+}
+
+fn works(dress: Dress, line: [Entry]) -> Bool {
+  for i, entry in line {
+    if entry.stage == :worn { continue }
+    hers = entry.details
+    if hers.hem > dress.cloth or hers.waist > 76 { return false }
+    if i == 0 { continue }
+    last = line[i - 1].details
+    if hers.hem > last.hem or hers.day < last.day + dress.cleaning_days { return false }
+  }
+
+  true
+}
+
+// Tries every choice of brides, and returns the longest lines that keep the most invitations.
+fn Model.best_lines(self, gown: Int) -> List<List<Entry>> {
+  var choices: List<List<Entry>> = [@line(gown).filter(it => it.stage != :invited)]
+  for bride, details in @details {
+    if not @ticks.has((bride, gown)) or @set_aside.has((bride, gown)) { continue }
+    if @dresses[gown].is_retired or details.day < @today { continue }
+    if @entries.any(it => it.bride == bride and it.stage == :accepted) { continue }
+    entry = Entry { bride, gown, details, stage: @place(bride, gown)?.stage else :proposed }
+    with_her = choices.map(line => (line + [entry]).sorted_by(it => it.details.day))
+    choices.append(with_her.filter(line => works(@dresses[gown], line)))
+  }
+
+  choices.filter(line => choices.all(other => worth(other) <= worth(line)))
+}
+
+fn worth(line: [Entry]) -> (Int, Int) { (line.size, line.count(it => it.stage == :invited)) }
+
+type Step =
+  | save(Details)
+  | tick(Bool)
+  | accept
+  | leave
+  | invite
+  | cut
+  | set_aside(Bool)
+  | release
+  | set_cleaning(Int)
+  | retire(Bool)
+  | next_day
+  | crash
+
+// Returns false if the step should be refused. `shown` is the best line that the fitter sees.
+fn Model.apply(edit self, step: Step, bride: Int, gown: Int, shown: [Entry]) -> Bool {
+  place = @place(bride, gown)
+  match step {
+    :save(details) => return @save(bride, details)
+    :tick(true) => {
+      if @dresses[gown].is_retired and not @ticks.has((bride, gown)) { return false }
+      @ticks.add((bride, gown))
+    }
+    :tick(false) => {
+      if place is not none { return false }
+      return @ticks.swap_remove((bride, gown)) or not @dresses[gown].is_retired
+    }
+    :accept => {
+      hers = place else return false
+      @entries.retain(it => it.bride != bride or it.stage == :worn)
+      @entries.push(Entry { ..hers, stage: :accepted })
+    }
+    :leave => {
+      if not @may_leave(place else return false) { return false }
+      @remove_place(bride, gown)
+      _ = @ticks.swap_remove((bride, gown))
+    }
+    :invite => {
+      @entries.retain(it => it.gown != gown)
+      for entry in shown {
+        @entries.push(
+          if entry.stage == :proposed { Entry { ..entry, stage: :invited } } else { entry }
+        )
+      }
+    }
+    :cut => {
+      coming = (@line(gown) + shown).filter(it => it.stage != :worn)
+      first = coming.min_by(it => it.details.day) else return false
+      if first.stage != :accepted or first.details.hem == @dresses[gown].cloth { return false }
+      @dresses[gown].cloth = first.details.hem
+    }
+    :set_aside(true) => {
+      if place?.stage == :accepted or not @ticks.has((bride, gown)) { return false }
+      @remove_place(bride, gown)
+      @set_aside.add((bride, gown))
+    }
+    :set_aside(false) => _ = @set_aside.swap_remove((bride, gown))
+    :release => {
+      if place is some(hers) and not @may_leave(hers) { return false }
+      @remove_place(bride, gown)
+    }
+    :set_cleaning(cleaning_days) => {
+      if not works(Dress { ..@dresses[gown], cleaning_days }, @line(gown)) { return false }
+      @dresses[gown].cleaning_days = cleaning_days
+    }
+    :retire(is_retired) => {
+      @dresses[gown].is_retired = is_retired
+      if is_retired {
+        @entries.retain(it => it.gown != gown or it.stage != :invited)
+      }
+    }
+    :next_day => @end_day()
+    :crash => {}
+  }
+
+  true
+}
+
+fn Model.save(edit self, bride: Int, details: Details) -> Bool {
+  for gown in 0..@dresses.size {
+    hers = @place(bride, gown) else continue
+    survives =
+      (hers.details.day, hers.details.hem) == (details.day, details.hem) and details.waist <= 76
+    if hers.stage == :accepted and not survives { return false }
+    @remove_place(bride, gown)
+    if survives { @entries.push(Entry { ..hers, details }) }
+  }
+
+  @details[bride] = details
+  true
+}
+
+fn Model.end_day(edit self) {
+  ended = @today
+  @entries.retain(it => it.stage != :invited or it.details.day != ended)
+  for edit entry in @entries {
+    if entry.details.day != ended { continue }
+    entry.stage = :worn
+    @dresses[entry.gown].cloth = entry.details.hem
+  }
+
+  @today += 1
+}
+
+// ## The server
+
+data Cast {
+  fitter: TestClient,
+  brides: List<TestClient>,
+  bride_ids: List<Text>,
+  gown_ids: List<Text>,
+}
+
+fn gather_cast() -> Cast {
+  (fitter, clients) = (signed_in("admin"), names.map(name => joined(name)))
+  everyone = fitter.send(Server.people.list())
+  Cast {
+    brides: clients,
+    bride_ids: names.filter_map(name => copy everyone.first_where(it => it.name == name)?.id),
+    gown_ids: [add_gown(fitter, "Odette"), add_gown(fitter, "Willow")],
+    fitter,
+  }
+}
+
+// Returns false if the step is refused. A broken rule is a bug, and so isn't a refusal.
+fn Cast.apply(edit self, step: Step, bride: Int, gown: Int) -> Bool {
+  (her, id, gown_id) = (copy @brides[bride], copy @bride_ids[bride], copy @gown_ids[gown])
+  plan = @fitter.send(Server.workroom.plan(gown_id))
+  offer = places.offers(her).first_where(it => it.gown_id == gown_id)
+    else Offer { gown_id, stage: :invited, wedding: day(0), hem: 150 }
+  reply = match step {
+    :save(details) => {
+      typed = fitting(details.day, details.hem, details.waist)
+      her.post_call(Server.wedding.save(Edit.of(her.send(Server.wedding.details()), some(typed))))
+    }
+    :tick(is_loved) => her.post_call(Server.gallery.set_loved(gown_id, is_loved))
+    :accept => her.post_call(Server.places.accept(Seen.of(offer)))
+    :leave => her.post_call(Server.places.leave(Seen.of(offer)))
+    :invite => @fitter.post_call(Server.lines.invite(Seen.of(plan.proposal)))
+    :cut => {
+      turn = plan.turns.first_where(it => it.stage != :worn) else return false
+      @fitter.post_call(Server.lines.record_cut(gown_id, Seen.of(turn)))
+    }
+    :set_aside(true) => @fitter.post_call(Server.lines.set_aside(gown_id, id))
+    :set_aside(false) => @fitter.post_call(Server.lines.put_back(gown_id, id))
+    :release => {
+      @fitter.send(Server.people.set_disabled(id, true))
+      released = @fitter.post_call(Server.lines.release(gown_id, id))
+      @fitter.send(Server.people.set_disabled(id, false))
+      @brides[bride] = signed_in(names[bride])
+      released
+    }
+    :set_cleaning(days) => {
+      var listing = copy plan.listing
+      listing.sizing.cleaning_days = days
+      @fitter.post_call(Server.gowns.update(gown_id, Edit.of(plan.listing, listing)))
+    }
+    :retire(is_retired) => @fitter.post_call(Server.gowns.set_retired(gown_id, is_retired))
+    :next_day => {
+      wait(24h)
+      return true
+    }
+    :crash => {
+      kill()
+      start([])
+      return true
+    }
+  }
+
+  expect reply.status() is 200 | 400 | 404
+  reply.status() == 200
+}
+
+// Checks what the fitter is shown of a gown, and returns its sequence.
+fn Cast.check_plan(self, model: Model, gown: Int) -> List<Entry> {
+  plan = @fitter.send(Server.workroom.plan(@gown_ids[gown]))
+  shown = plan.turns.map(turn => Entry {
+    bride: names.find(turn.name) else panic("she isn't in the cast"),
+    gown,
+    details: Details {
+      day: turn.fitting.wedding.day_number() - day(0).day_number(),
+      hem: turn.fitting.hem,
+      waist: turn.fitting.waist,
+    },
+    stage: turn.stage,
+  })
+
+  expect model.best_lines(gown).has(shown)
+  expect plan.length_now == model.dresses[gown].cloth
+  expect @fitter.send(Server.workroom.plans())[gown] == plan
+  shown
+}
+
+fn Cast.check_gallery(self, model: Model, bride: Int) {
+  cards = @brides[bride].send(Server.gallery.list())
+  for gown, dress in model.dresses {
+    found = cards.first_where(it => it.id == @gown_ids[gown])
+    expect (found is none) == (dress.is_retired and not model.ticks.has((bride, gown)))
+    card = found else continue
+    expect @brides[bride].send(Server.gallery.one(card.id)) == card
+    line = model.line(gown)
+    hers = line.last_where(it => it.bride == bride)
+    expect card.is_loved == model.ticks.has((bride, gown))
+    expect card.offer.map(it => (it.stage, it.wedding, it.hem))
+      == hers.map(it => (it.stage, day(it.details.day), it.details.hem))
+    expect card.sharing.brides == line.count(it => it.stage != :invited)
+  }
+}
+
+// Weddings are close and hems are few, so that brides often get in each other's way.
+fn draw_details(edit draws: random.Rng, today: Int) -> Details {
+  Details { day: today + draws.below(5), hem: 148 + draws.below(3), waist: 70 + draws.below(8) }
+}
+
+fn draw_step(edit draws: random.Rng, model: Model, bride: Int) -> Step {
+  fresh = draw_details(edit draws, model.today)
+  saved = model.details.get(bride) else return :save(fresh)
+  match draws.below(24) {
+    0..=1 => :save(fresh)
+    2..=4 =>
+      :save(if saved.day < model.today { fresh } else { Details { ..saved, waist: fresh.waist } })
+    5..=6 => :tick(draws.below(3) > 0)
+    7..=10 => :invite
+    11..=14 => :accept
+    15 => :leave
+    16 => :cut
+    17 => :set_aside(draws.below(2) == 0)
+    18 => :release
+    19 => :set_cleaning(1 + draws.below(3))
+    20 => :retire(draws.below(3) == 0)
+    21..=22 => :next_day
+    else => :crash
+  }
+}
+
+fn take_step(edit cast: Cast, edit model: Model, step: Step, bride: Int, gown: Int) {
+  shown = cast.check_plan(model, gown)
+  (worked, should_work) = (cast.apply(step, bride, gown), model.apply(step, bride, gown, shown))
+  expect (step, worked) == (step, should_work)
+  for each_gown in 0..model.dresses.size { _ = cast.check_plan(model, each_gown) }
+  for each_bride in 0..names.size { cast.check_gallery(model, each_bride) }
+}
+
+// The shop is in Hawaii, where it's a day earlier than in UTC at every step.
+test "the server agrees with a plain model of the shop" (seed: u32) with scenarios {
+  set_time_limit(5m)
+  play_in_zone("HST10", () => {
+    var draws = random.new(seed), cast = gather_cast(), model = Model { today: -1 }
+    for gown in 0..2 {
+      take_step(edit cast, edit model, :set_cleaning(1 + gown), 0, gown)
+      for bride in 0..names.size { take_step(edit cast, edit model, :tick(true), bride, gown) }
+    }
+
+    for _ in 0..60 {
+      (bride, gown) = (draws.below(names.size), draws.below(2))
+      step = draw_step(edit draws, model, bride)
+      take_step(edit cast, edit model, step, bride, gown)
+    }
+  })
+}
