@@ -44,5 +44,10 @@ pub fn can_hand_on(first: Fitting, next: Fitting, cleaning_days: Int) -> Bool {
 
 // Whether two brides can wear one gown, in whichever order they marry.
 pub fn can_share(a: Fitting, b: Fitting, cleaning_days: Int) -> Bool {
+  claim if cleaning_days >= 1 {
+    (first, next) = if a.wedding.day_number() <= b.wedding.day_number() { (a, b) } else { (b, a) }
+    result == can_hand_on(first, next, cleaning_days)
+  }
+
   can_hand_on(a, b, cleaning_days) or can_hand_on(b, a, cleaning_days)
 }

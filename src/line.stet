@@ -131,6 +131,12 @@ spec fn Line.are_apart(self, a: Bride, b: Bride) -> Bool {
 
 // A gown that has been worn was cut for that bride, whether or not the fitter recorded it.
 pub fn Line.length_now(self) -> Length {
+  claim result <= @sizing.length and result <= (@cut_to else result)
+  claim every bride in @worn { result <= bride.fitting.hem }
+  claim result == @sizing.length
+    or @cut_to == result
+    or any bride in @worn { result == bride.fitting.hem }
+
   var length = min(@sizing.length, @cut_to else @sizing.length)
   for bride in @worn { length = min(length, bride.fitting.hem) }
   length

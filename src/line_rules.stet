@@ -84,7 +84,8 @@ pub proof fn there_was_time_to_clean(before: Line, after: Line, today: time.Date
 // ## What the functions that change a line claim, for the rules' proofs
 
 pub spec fn bride_may_change(before: Line, after: Line, today: time.Date, bride_id: Str) -> Bool {
-  keeps_accepted_places(before, after, today, id => id == bride_id)
+  after.sizing == before.sizing
+    and keeps_accepted_places(before, after, today, id => id == bride_id)
     and has_consent(before, after, bride_id, false)
     and leaves_fitters_work(before, after, today, bride_id)
     and keeps_history(before, after, today)

@@ -229,6 +229,7 @@ pub State is saved_state.Stored {
 
     if not tx.skips_proof {
       proved require if before.places_have_saved_details() { after.places_have_saved_details() }
+      proved require if before.all_sizes_agree() { after.all_sizes_agree() }
     }
   }
 
@@ -279,6 +280,10 @@ pub fn State.places_match_details(self, bride_id: Str) -> Bool {
   }
 
   true
+}
+
+spec fn State.all_sizes_agree(self) -> Bool {
+  every id: Text { @saved_line(id)?.sizing == @gowns.row(id)?.listing.sizing }
 }
 
 fn State.sizes_agree(self, gown_id: Str) -> Bool {
