@@ -6,6 +6,7 @@
 - **Is an admin a fitter?** For now yes. An admin is a fitter who also gives out roles, and so sees measurements.
 - **May brides see how long a gown is now?** That is the last bride's hem, which is one of her measurements. So for now they see only the length that it was listed with, and, from when a bride accepts it, that it may have been shortened.
 - **May a bride know her turn?** For now yes. "Bride 2 of 3" tells her that one of the others marries before her and one after, but not who or when.
+- **Does a new cleaning time apply between weddings that are already over?** For now no. Rule 2 holds two such weddings to the cleaning time as it was then, or the fitter could never raise it past their gap.
 
 ## Rules that always hold
 A gown's *line* is the brides who have worn it, have accepted a place, or are invited to one.
@@ -30,7 +31,7 @@ A gown's *line* is the brides who have worn it, have accepted a place, or are in
 ## Other rules
 - Measurements are whole centimeters. A length or a hem runs from the hollow of the neck down, in wedding shoes.
 - A cleaning time is at least a day. With 7 days, weddings on the 1st and the 8th are far enough apart.
-- A wedding date is from today to five years ahead, by the shop's time zone.
+- A wedding date is from today to five years ahead, by the shop's time zone. A zone that's more than 12 hours behind UTC or 14 ahead, which no place is, counts as the nearer of those.
 - Between sequences of the same length, the one that keeps more invitations wins, and then the one whose brides ticked the gown earliest on average.
 - A bride may be invited to several gowns. Accepting one closes the rest, and takes her out of every other sequence.
 - Declining or giving up a place unticks the gown. She can tick it again, but can't untick it while she has a place.

@@ -7,20 +7,27 @@ A bridal shop's sharing list. The fitter lists sample gowns, and brides enter th
 Open http://127.0.0.1:8081 and sign in with those, as the first fitter. Brides create their own accounts, and `stet run` prints the mail that they'd be sent. It needs Node 22.15 or later. To check a change, run `stet prove --thorough` and `stet test --thorough --scripts`.
 
 ## What's proved, and what's only tested
-| Proved | Only tested |
+| Proved | Where the proof stops |
 |-|-|
-| Every bride who is invited or has accepted fits the gown. Nobody before her has a shorter hem, or marries less than the cleaning time before her | That her place has the details that she last entered. That it goes by the gown's listed sizes is checked on every save |
-| Of the brides who are considered for a gown, no other choice makes a longer sequence around those who have accepted | Who is considered, how ties are settled, and the reasons for being left out |
-| No call removes or alters another bride's accepted place, except to record it as worn, or for a fitter to release it once her account is disabled | That the date by which a place counts as worn is the shop's |
-| Only a fitter invites, and only the invited bride accepts | That she's mailed. That she holds one accepted place at a time is checked on every save |
-| No call undoes a recorded cut, or forgets a wedding that the gown was worn at | When the fitter may record a cut |
-| Only a bride changes her measurements and ticks, and only a fitter changes a gown | |
-| A bride's saved measurements are handed only to their owner or a fitter, and the compiler checks that only four functions and the store's rules open a row that has any | That no reply gives them away, including what a bride is told of a gown's line. One scene is played with two sets of measurements, and every reply to the other brides has to be the same |
+| Along a whole line, the hem never gets longer. Weddings are at least the cleaning time apart, which for two that are over is the cleaning time as it was then | |
+| Every bride who is invited or has accepted fits the gown's listed sizes, and the cloth that's left | |
+| A place is given its bride's saved date, hem and waist, and changes or ends when they change | An earlier release may have left a lapsed invitation with old details, which goes when its line next changes |
+| The sequence that the workroom is sent, and that inviting saves, is the longest that can go around the brides who have accepted. It's drawn from just those who have ticked the gown and entered their details, and aren't married, disabled, set aside or holding another gown. A retired gown takes nobody | How ties are settled, the reasons for being left out, the stage that each bride is shown at, and that the workroom lists every gown are only tested |
+| No call removes or alters another bride's accepted place, except to record it as worn once her wedding is over, or for a fitter to release it once she's marked as disabled | That the mark follows her account is only tested |
+| A wedding is only recorded as worn if its bride had accepted, and it's over. No call takes an accepted wedding out of a line once its day has come, or undoes a recorded cut | When the fitter may record a cut is only tested |
+| Only a fitter invites, records a cut, or ends another bride's invitation before it lapses. Only the invited bride accepts, which closes her other places | That she's mailed is only tested. That she holds one accepted place at a time is checked on every save |
+| Only a bride changes her measurements and ticks, and only a fitter changes a gown or sets a bride aside | Who may set a name is checked on every save |
+| A bride's saved measurements are handed only to their owner or a fitter. Changing one bride's saved name or details makes no difference to what the four queries in src/privacy.stet tell another, or to their refusals | That leaves out mutations, and the copy of her details that's in a line |
+| The function that tells a bride of a line gives only her own place, how many brides share the gown, how many of those marry before her, and whether it may be shorter. The compiler checks that only four functions and the store's rules open a row that has measurements | That no reply at all gives away more is only tested. Scenes are played with two names, two wedding dates and two sets of measurements, and every reply to the other brides has to be the same. Nothing checks how long a reply takes |
 
-Nothing about the page is proved. Scenes test its screens, along with stale screens, races, lost replies and crashes.
+**Dates.** The store's rules cover every call, including any that's added later, but aren't told the shop's time zone. To them a wedding is over once its day has ended anywhere on Earth, and has come once its day has begun everywhere. The two functions through which today's mutations change a line are proved to the day, for the date that they're given. That each is given the shop's date is only tested.
+
+**Fair requests.** It's proved that a fitter's search for a listed gown's sequence isn't refused. Most of the rest would also be true of a server that refused everything, so src/routes.tests plays drawn steps on the server and on a plain model, which have to agree on each refusal and each sequence.
+
+The proofs take Stet's store and sign-in on trust. Nothing about the page is proved. Scenes test its screens, along with stale screens, races, lost replies and crashes.
 
 ## Reading the code
-Start with src/line.stet, which is a gown's line and its rules. longest.stet and planning.stet find the best line, state.stet has what's saved and how it may change, and access.stet says who sees what. The screens are in site/src/.
+Start with src/line.stet, which is a gown's line and its rules. longest.stet, planning.stet and matching.stet find the best line, state.stet and line_rules.stet have what's saved and how it may change, and access.stet says who sees what. The screens are in site/src/.
 
 The page uses Stet's look, data_table, uploads, dialog, menus, toasts, avatar and icons. It leaves these parts:
 - **tabs,** since the gallery's three buttons filter one list, and don't switch panels.
