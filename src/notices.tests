@@ -3,6 +3,8 @@ import server/scenarios { Checkpoint, checkpoint, last_as_reply, wait }
 import ./gowns
 import ./lines
 import ./main { play }
+import ./people
+import ./places { accept_first }
 import ./workroom { open_shop }
 
 fn only_mail_to(name: Str, since: Checkpoint) -> Text {
@@ -34,6 +36,7 @@ test "a bride is mailed however her invitation is withdrawn" with scenarios {
     ann_id = copy shop.plan().turns[0].bride_id
     _ = (shop.admirer("Bo", 20, 150), shop.admirer("Cy", 30, 149))
     wait(20s)
+    shop.fitter.send(Server.people.set_disabled(ann_id, each(false, true)))
     since = checkpoint()
     shop.fitter.send(
       each(
@@ -43,5 +46,21 @@ test "a bride is mailed however her invitation is withdrawn" with scenarios {
       )
     )
     expect only_mail_to("Ann", since).contains("Odette is no longer open")
+  })
+}
+
+// She can't sign in to look, so the mail is her only way to find out.
+test "a bride whose account is disabled is mailed when her place is released" with scenarios {
+  play(() => {
+    shop = open_shop()
+    ann = shop.admirer("Ann", 10, 140)
+    shop.invite()
+    accept_first(ann)
+    ann_id = copy shop.plan().turns[0].bride_id
+    wait(20s)
+    since = checkpoint()
+    shop.fitter.send(Server.people.set_disabled(ann_id, true))
+    shop.fitter.send(Server.lines.release(shop.gown_id, ann_id))
+    expect only_mail_to("Ann", since).contains("Odette is no longer held for your wedding")
   })
 }
