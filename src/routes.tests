@@ -1,9 +1,9 @@
 // Plays drawn steps on the server and on a plain model of NOTES.md. After each, they have to agree
-// on whether it was refused, and on what everyone is shown. The proofs say what can't happen, and
-// this says that a fair request works.
+// on whether it was refused, on what everyone is shown, and on who is mailed. The proofs say what
+// can't happen, and this says that a fair request works.
 import calls { Edit, Seen }
 import random
-import server/scenarios { TestClient, kill, start, wait }
+import server/scenarios { Checkpoint, TestClient, checkpoint, kill, start, wait }
 import ../share/stage { Stage }
 import ./account { joined, signed_in }
 import ./fit { day, fitting }
@@ -283,6 +283,17 @@ fn Cast.check_gallery(self, model: Model, bride: Int) {
   }
 }
 
+// A bride is mailed just when she gains or loses a place by someone else's doing.
+fn check_mail(since: Checkpoint, step: Step, before: Model, after: Model, gown: Int) {
+  wait(2s)
+  needs_no_telling = step is :save(_) | :accept | :leave | :next_day
+  for bride, name in names {
+    has_changed = (before.place(bride, gown) is none) != (after.place(bride, gown) is none)
+    sent = since.outgoing_calls("MAIL {name}@example.com").size
+    expect (step, sent) == (step, if has_changed and not needs_no_telling { 1 } else { 0 })
+  }
+}
+
 // Weddings are close and hems are few, so that brides often get in each other's way.
 fn draw_details(edit draws: random.Rng, today: Int) -> Details {
   Details { day: today + draws.below(5), hem: 148 + draws.below(3), waist: 70 + draws.below(8) }
@@ -310,9 +321,10 @@ fn draw_step(edit draws: random.Rng, model: Model, bride: Int) -> Step {
 }
 
 fn take_step(edit cast: Cast, edit model: Model, step: Step, bride: Int, gown: Int) {
-  shown = cast.check_plan(model, gown)
+  (shown, before, since) = (cast.check_plan(model, gown), copy model, checkpoint())
   (worked, should_work) = (cast.apply(step, bride, gown), model.apply(step, bride, gown, shown))
   expect (step, worked) == (step, should_work)
+  check_mail(since, step, before, model, gown)
   for each_gown in 0..model.dresses.size { _ = cast.check_plan(model, each_gown) }
   for each_bride in 0..names.size { cast.check_gallery(model, each_bride) }
 }
