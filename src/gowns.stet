@@ -48,13 +48,10 @@ export mutation set_retired(
   (fitter, today) = (User.of_staff(staff), date_at_shop(now, zone))
   var gown = access.gown(db, fitter, id)
   if is_retired {
-    line = access.line_of(db, fitter, id, today)
-    db.rearrange_line(id, today, line.without_invitations())
-    for bride_id, place in line.places {
-      if not place.is_accepted {
-        notices.tell(edit tx, bride_id, gown.listing.name, :withdrawn)
-      }
-    }
+    before = access.line_of(db, fitter, id, today)
+    line = before.without_invitations()
+    notices.tell_of_change(edit tx, db, id, before, line)
+    db.rearrange_line(id, today, line)
   }
 
   gown.is_retired = is_retired

@@ -25,16 +25,12 @@ export mutation invite(
 
   (gown_id, today) = (seen.value.gown_id, date_at_shop(now, zone))
   found = match_gown(db, User.of_staff(staff), gown_id, today)
-  changes = proposal(db, gown_id, found)
   seen.check_unchanged(
-    changes,
+    proposal(db, gown_id, found),
     message: "The sequence has changed since you saw it. Check it, and press again.",
   )
   db.rearrange_line(gown_id, today, found.best)
-
-  name = access.gown(db, User.of_staff(staff), gown_id).listing.name
-  for turn in changes.to_invite { notices.tell(edit tx, turn.bride_id, name, :invited) }
-  for turn in changes.to_withdraw { notices.tell(edit tx, turn.bride_id, name, :withdrawn) }
+  notices.tell_of_change(edit tx, db, gown_id, found.current, found.best)
 }
 
 // allow(mass-assignment): it is only compared
@@ -66,15 +62,13 @@ export mutation set_aside(
   bride_id: Text,
 ) {
   today = date_at_shop(now, zone)
-  var line = access.line_of(db, User.of_staff(staff), gown_id, today)
-  if line.is_accepted_by(bride_id) { fail calls.invalid(only_she_can) }
+  before = access.line_of(db, User.of_staff(staff), gown_id, today)
+  if before.is_accepted_by(bride_id) { fail calls.invalid(only_she_can) }
   if not db.ticks.has((gown_id, bride_id)) { fail calls.invalid("She no longer wants this gown.") }
-  if line.is_invited(bride_id) {
-    name = access.gown(db, User.of_staff(staff), gown_id).listing.name
-    notices.tell(edit tx, bride_id, name, :withdrawn)
-  }
 
+  var line = copy before
   line.remove(bride_id)
+  notices.tell_of_change(edit tx, db, gown_id, before, line)
   db.rearrange_line(gown_id, today, line)
   db.set_aside.put((gown_id, bride_id), now)
 }
@@ -87,15 +81,19 @@ export mutation put_back(_: Staff, edit db: State, gown_id: Text, bride_id: Text
 export mutation release(
   staff: Staff,
   edit db: State,
+  edit tx: Tx,
   now: Now,
   zone: ServerZone,
   gown_id: Text,
   bride_id: Text,
 ) {
   today = date_at_shop(now, zone)
-  var line = access.line_of(db, User.of_staff(staff), gown_id, today)
+  before = access.line_of(db, User.of_staff(staff), gown_id, today)
   if not db.disabled.has(bride_id) { fail calls.invalid(only_she_can) }
+
+  var line = copy before
   line.leave(bride_id, today)
+  notices.tell_of_change(edit tx, db, gown_id, before, line)
   db.rearrange_line(gown_id, today, line)
 }
 

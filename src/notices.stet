@@ -5,10 +5,11 @@ import smtp
 import server/backend { Tx }
 import server/jobs
 import server/mail
+import ./line { Line }
 import ./mail_settings { Mailer }
-import ./state { database }
+import ./state { database, State }
 
-pub type News = invited | withdrawn
+type News = invited | withdrawn | released
 
 data Notice { address: Text, gown_name: Text, news: News }
 Notice is Json { is_saved = true }
@@ -20,10 +21,23 @@ Notices is jobs.Queue {
   Value = Notice
 }
 
-// The notice is saved with the change that it's about, so a crash can't lose it.
-pub fn tell(edit tx: Tx, bride_id: Str, gown_name: Str, news: News) {
+// Tells each bride who gains or loses a place by a fitter's change to a line. The notices are saved
+// with that change, so a crash can't lose them.
+pub fn tell_of_change(edit tx: Tx, db: State, gown_id: Str, before: Line, after: Line) {
+  gown_name = db.gowns.get(gown_id)?.listing.name else panic("every line has a gown")
+  for bride_id, _ in after.places {
+    if not before.places.has(bride_id) { tell(edit tx, bride_id, gown_name, :invited) }
+  }
+
+  for bride_id, place in before.places {
+    if after.places.has(bride_id) { continue }
+    tell(edit tx, bride_id, gown_name, if place.is_accepted { :released } else { :withdrawn })
+  }
+}
+
+// A bride whose account is disabled is told too, since she can't sign in to look.
+fn tell(edit tx: Tx, bride_id: Str, gown_name: Str, news: News) {
   member = tx.members.get(bride_id) else return
-  if member.disabled { return }
   Notices {}.add(edit tx, bride_id, Notice { address: member.name, gown_name, news })
 }
 
@@ -62,6 +76,10 @@ fn wording(notice: Notice) -> (Text, Text) {
     :withdrawn => (
       "Your invitation has been withdrawn",
       "We're sorry, but the place in {notice.gown_name} is no longer open. Any other invitations are here:",
+    )
+    :released => (
+      "Your gown is no longer held for you",
+      "We're sorry, but {notice.gown_name} is no longer held for your wedding, because your account was disabled. If you still want it, please get in touch with the shop. Any new invitation will be here:",
     )
   }
 }

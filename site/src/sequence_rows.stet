@@ -40,7 +40,7 @@ view SetAsideButton(gown_id: Text, turn: Turn) {
 
 view ReleaseButton(gown_id: Text, turn: Turn) {
   fn release() {
-    detail = "Her account is disabled, so she can't give it up herself."
+    detail = "Her account is disabled, so she can't give it up herself. She'll be told by email."
     if await dialog.confirm(
       "Release {turn.name}'s place?",
       detail: detail,
