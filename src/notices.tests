@@ -1,5 +1,5 @@
 import calls { Seen }
-import server/scenarios { Checkpoint, checkpoint, last_as_reply, wait }
+import server/scenarios { Checkpoint, checkpoint, last_as_reply, set_peer, wait }
 import ./gowns
 import ./lines
 import ./main { play }
@@ -62,5 +62,20 @@ test "a bride whose account is disabled is mailed when her place is released" wi
     shop.fitter.send(Server.people.set_disabled(ann_id, true))
     shop.fitter.send(Server.lines.release(shop.gown_id, ann_id))
     expect only_mail_to("Ann", since).contains("Odette is no longer held for your wedding")
+  })
+}
+
+test "an invitation that the relay held up doesn't arrive after its withdrawal" with scenarios {
+  play(() => {
+    shop = open_shop()
+    _ = shop.admirer("Ann", 10, 150)
+    set_peer("smtp", :down)
+    shop.invite()
+    wait(30m)
+    since = checkpoint()
+    set_peer("smtp", :ok)
+    shop.fitter.send(Server.lines.set_aside(shop.gown_id, shop.plan().turns[0].bride_id))
+    wait(30m)
+    expect only_mail_to("Ann", since).contains("Odette is no longer open")
   })
 }
