@@ -1,11 +1,13 @@
 import calls { Seen }
-import server/scenarios { Checkpoint, checkpoint, last_as_reply, set_peer, wait }
+import random
+import server/scenarios { Checkpoint, PeerResponse, checkpoint, last_as_reply, set_peer, wait }
+import ./gallery
 import ./gowns
 import ./lines
 import ./main { play }
 import ./people
-import ./places { accept_first }
-import ./workroom { open_shop }
+import ./places { accept_first, offers }
+import ./workroom { Shop, open_shop }
 
 fn only_mail_to(name: Str, since: Checkpoint) -> Text {
   wait(20s)
@@ -78,4 +80,37 @@ test "an invitation that the relay held up doesn't arrive after its withdrawal" 
     wait(30m)
     expect only_mail_to("Ann", since).contains("Odette is no longer open")
   })
+}
+
+test "however the relay fares, a bride's last mail about each gown is true" (seed: u32)
+    with scenarios {
+  set_time_limit(2m)
+  play(() => {
+    var draws = random.new(seed)
+    shops = [open_shop("Odette"), open_shop("Willow")]
+    ann = shops[0].admirer("Ann", 10, 150)
+    ann.send(Server.gallery.set_loved(shops[1].gown_id, true))
+    relays: [PeerResponse] = [:ok, :down, :slow(20s)]
+    since = checkpoint()
+    for step in 0..8 {
+      set_peer("smtp", relays[draws.below(relays.size)], optional: true)
+      invite_or_withdraw(shops[if step < 2 { step } else { draws.below(2) }])
+      wait(if draws.below(2) == 0 { 1s } else { 2m })
+    }
+
+    set_peer("smtp", :ok, optional: true)
+    wait(30m)
+    for shop in shops {
+      name = copy shop.plan().listing.name
+      last = last_as_reply(since.outgoing_calls("MAIL").filter(it => it.contains(name)))
+      expect last.contains("a place for you") == offers(ann).any(it => it.gown_id == shop.gown_id)
+    }
+  })
+}
+
+fn invite_or_withdraw(shop: Shop) {
+  turn = copy shop.plan().turns[0]
+  if turn.stage is :proposed { return shop.invite() }
+  shop.fitter.send(Server.lines.set_aside(shop.gown_id, turn.bride_id))
+  shop.fitter.send(Server.lines.put_back(shop.gown_id, turn.bride_id))
 }
