@@ -41,4 +41,4 @@ A gown's *line* is the brides who have worn it, have accepted a place, or are in
 - A gown's sizes and cleaning time can't be changed so as to break an invitation or an accepted place. Weddings that are already over don't limit the change.
 - Setting a bride aside withdraws her invitation to that gown, and leaves her out until the fitter puts her back.
 - Retiring a gown withdraws its invitations and keeps its accepted places. Only fitters and the brides who have ticked it still see it.
-- A bride is mailed when she's invited, and when a fitter withdraws her invitation or releases her place, even if her account is disabled.
+- A bride is mailed when she's invited, and when a fitter withdraws her invitation or releases her place, even if her account is disabled. If an earlier mail to her about that gown is still waiting to be sent, the new one replaces it.

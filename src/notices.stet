@@ -24,21 +24,25 @@ Notices is jobs.Queue {
 // Tells each bride who gains or loses a place by a fitter's change to a line. The notices are saved
 // with that change, so a crash can't lose them.
 pub fn tell_of_change(edit tx: Tx, db: State, gown_id: Str, before: Line, after: Line) {
-  gown_name = db.gowns.get(gown_id)?.listing.name else panic("every line has a gown")
   for bride_id, _ in after.places {
-    if not before.places.has(bride_id) { tell(edit tx, bride_id, gown_name, :invited) }
+    if not before.places.has(bride_id) { tell(edit tx, db, gown_id, bride_id, :invited) }
   }
 
   for bride_id, place in before.places {
     if after.places.has(bride_id) { continue }
-    tell(edit tx, bride_id, gown_name, if place.is_accepted { :released } else { :withdrawn })
+    tell(edit tx, db, gown_id, bride_id, if place.is_accepted { :released } else { :withdrawn })
   }
 }
 
 // A bride whose account is disabled is told too, since she can't sign in to look.
-fn tell(edit tx: Tx, bride_id: Str, gown_name: Str, news: News) {
+fn tell(edit tx: Tx, db: State, gown_id: Str, bride_id: Str, news: News) {
   member = tx.members.get(bride_id) else return
-  Notices {}.add(edit tx, bride_id, Notice { address: member.name, gown_name, news })
+  gown_name = db.gowns.get(gown_id)?.listing.name else panic("every line has a gown")
+
+  // Jobs run in any order, so older news of this place that's still waiting has to go.
+  owner: Text = "{gown_id} {bride_id}"
+  Notices {}.remove_for(edit tx, owner)
+  Notices {}.add(edit tx, owner, Notice { address: member.name, gown_name, news })
 }
 
 // Sends notices until the server stops. account_mail.stet logs what's wrong with the settings.
@@ -49,6 +53,8 @@ pub fn send_all() {
     database,
     :one_peer,
     job => send(mailer, site_url, job.value, job.idempotency_key),
+    // So that news of a place doesn't overtake a mail that the relay is still taking.
+    options: jobs.Options { max_concurrent_per_owner: 1 },
   )
 }
 
