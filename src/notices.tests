@@ -82,6 +82,23 @@ test "an invitation that the relay held up doesn't arrive after its withdrawal" 
   })
 }
 
+test "a withdrawal waits until a slow relay has taken the invitation" with scenarios {
+  play(() => {
+    shop = open_shop()
+    _ = shop.admirer("Ann", 10, 150)
+    since = checkpoint()
+    set_peer("smtp", :slow(10s))
+    for _ in 0..2 {
+      invite_or_withdraw(shop)
+      wait(2s)
+    }
+
+    expect since.outgoing_calls("MAIL").size == 1
+    wait(1m)
+    expect since.outgoing_calls("MAIL").map(it => it.contains("a place for you")) == [true, false]
+  })
+}
+
 test "however the relay fares, a bride's last mail about each gown is true" (seed: u32)
     with scenarios {
   set_time_limit(2m)
