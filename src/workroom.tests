@@ -124,6 +124,16 @@ test "the fitter is asked before an invitation makes way for two others" with sc
   })
 }
 
+test "the workroom counts an invitation until it's withdrawn" with scenarios, test_tabs {
+  play(() => {
+    shop = open_shop()
+    _ = shop.admirer("Ann", 10, 140)
+    shop.invite()
+    _ = (shop.admirer("Bo", 20, 150), shop.admirer("Cy", 30, 149))
+    expect shop.fitter.open_tab("/").texts(css(".stats dd")) == ["2", "1", "0", "0"]
+  })
+}
+
 // The chart runs from day 3 to day 80 over 740 units, and 1 cm is 11 units.
 test "the chart puts each wedding at its date and its hem" with scenarios, test_tabs {
   play(() => {
