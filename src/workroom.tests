@@ -1,4 +1,5 @@
 import calls { Seen }
+import random
 import test_tabs { BrowserTab, css }
 import server/scenarios { TestClient, wait }
 import ./account { joined, signed_in }
@@ -7,7 +8,7 @@ import ./gallery
 import ./gowns { add_gown }
 import ./lines
 import ./main { play }
-import ./places { accept_first }
+import ./places { accept_first, offers }
 import ./wedding { save_details }
 
 // Most scenes have a fitter and one gown.
@@ -131,6 +132,27 @@ test "the workroom counts an invitation until it's withdrawn" with scenarios, te
     shop.invite()
     _ = (shop.admirer("Bo", 20, 150), shop.admirer("Cy", 30, 149))
     expect shop.fitter.open_tab("/").texts(css(".stats dd")) == ["2", "1", "0", "0"]
+  })
+}
+
+test "the workroom's totals are the places that the brides themselves see" (seed: u32)
+    with scenarios, test_tabs {
+  set_time_limit(2m)
+  play(() => {
+    shop = open_shop()
+    var draws = random.new(seed), brides = List<TestClient>()
+    rounds_of_invitations = 1 + draws.below(4)
+    for i, name in ["Ann", "Bo", "Cy", "Di", "Eve", "Flo", "Gem", "Hal"] {
+      bride = shop.admirer(name, 7 * draws.below(10), 140 + draws.below(15))
+      if i < rounds_of_invitations { shop.invite() }
+      if draws.below(3) == 0 and not offers(bride).is_empty() { accept_first(bride) }
+      brides.push(bride)
+    }
+
+    wait(24h)
+    (held, stages) = (brides.flat_map(bride => offers(bride)), [Stage.invited, :accepted, :worn])
+    expect shop.fitter.open_tab("/").texts(css(".stats dd"))[1..]
+      == stages.map(stage => "{held.count(offer => offer.stage == stage)}")
   })
 }
 
