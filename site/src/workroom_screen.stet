@@ -35,7 +35,10 @@ pub view Workroom() {
   </main>
 }
 
-fn count(plan: GownPlan, stage: Stage) -> Int { plan.turns.count(turn => turn.stage == stage) }
+// An invitation stands until it's withdrawn, even if the longest sequence has no room for it.
+fn count(plan: GownPlan, stage: Stage) -> Int {
+  (plan.turns + plan.proposal.to_withdraw).count(turn => turn.stage == stage)
+}
 
 view PlanCard(plan: GownPlan) {
   <li class="card plan">
