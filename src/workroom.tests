@@ -1,11 +1,12 @@
-import calls { Seen }
+import calls { Edit, Seen }
 import random
 import test_tabs { BrowserTab, css }
 import server/scenarios { TestClient, wait }
+import ../share/sizes { Sizing }
 import ./account { joined, signed_in }
 import ./fit { fitting }
 import ./gallery
-import ./gowns { add_gown }
+import ./gowns { add_gown, usual_sizing }
 import ./lines
 import ./main { play }
 import ./places { accept_first, offers }
@@ -170,5 +171,27 @@ test "the chart puts each wedding at its date and its hem" with scenarios, test_
     expect tab.attribute(css(".step.invited .cleaning"), "width") == "67"
     expect tab.texts(css(".step text")) == ["1", "Ann", "152 cm", "2", "Bo", "145 cm"]
     expect tab.texts(css(".month")) == ["Apr 2027", "May 2027"]
+  })
+}
+
+// Ann and Bo wear the gown, at 150 cm and 148 cm, and the fitter then edits its sizes.
+fn chart_after_edit(sizing: Sizing) -> BrowserTab {
+  shop = open_shop()
+  brides = [shop.admirer("Ann", 0, 150), shop.admirer("Bo", 7, 148)]
+  shop.invite()
+  for bride in brides { accept_first(bride) }
+  wait(24h * 8)
+  listing = copy shop.plan().listing
+  change = Edit.of(listing, Listing { ..listing, sizing })
+  _ = shop.fitter.send(Server.gowns.update(shop.gown_id, change))
+  shop.open_sequence()
+}
+
+test "the chart of a gown that's relisted shorter starts from its first hem"
+    with scenarios, test_tabs {
+  play(() => {
+    tab = chart_after_edit(Sizing { ..usual_sizing, length: 120 })
+    expect tab.attribute(css(".uncut"), "height") == "180"
+    expect tab.texts(css("figure text"))[0] == "150 cm"
   })
 }
