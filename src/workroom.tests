@@ -195,3 +195,26 @@ test "the chart of a gown that's relisted shorter starts from its first hem"
     expect tab.texts(css("figure text"))[0] == "150 cm"
   })
 }
+
+test "however a gown is relisted, its chart has no hem grow and no wedding at the cleaner's"
+    with scenarios, test_tabs {
+  sizing = Sizing {
+    ..usual_sizing,
+    length: each(80, 149, 150, 200),
+    cleaning_days: each(1, 8, 180),
+  }
+
+  play(() => {
+    tab = chart_after_edit(sizing)
+    (ann, bo) = ("figure g:nth-of-type(1)", "figure g:nth-of-type(2)")
+    expect 0 < drawn(tab, "{bo} .cloth", "height") <= drawn(tab, "{ann} .cloth", "height")
+    expect drawn(tab, "{ann} .cloth", "height") <= drawn(tab, ".uncut", "height")
+    for step in [ann, bo] {
+      expect 0 < drawn(tab, "{step} .cleaning", "width") <= drawn(tab, "{step} .cloth", "width")
+    }
+  })
+}
+
+fn drawn(tab: BrowserTab, selector: Str, dimension: Str) -> Int {
+  tab.attribute(css(selector), dimension)?.to_int() else panic("it isn't a number")
+}
