@@ -1,4 +1,6 @@
 // The bottom of a gown as time passes. Its cloth hangs from the top, and steps up at each cut.
+//
+// The listed sizes may have been edited since a wedding, so where they disagree, the weddings win.
 import locale
 import time
 import ../../src/workroom { GownPlan, Turn }
@@ -52,7 +54,6 @@ fn day_of(turn: Turn) -> Int { turn.fitting.wedding.day_number() }
 pub view HemChart(plan: GownPlan) {
   (some(first), some(last)) = (plan.turns.first(), plan.turns.last()) else return
   scale = Scale(plan, first, last)
-  sizing = plan.listing.sizing
 
   <figure>
     <div class="scroller">
@@ -61,9 +62,9 @@ pub view HemChart(plan: GownPlan) {
           class="uncut"
           x={left}
           width={scale.x(day_of(first)) - left}
-          height={scale.y(sizing.length)}
+          height={longest_y}
         />
-        <text class="quiet" x={left + 4} y={scale.y(sizing.length) + 18}>"{sizing.length} cm"</text>
+        <text class="quiet" x={left + 4} y={longest_y + 18}>"{scale.longest} cm"</text>
         for i, turn in plan.turns key i {
           until = if plan.turns.get(i + 1) is some(next) { day_of(next) } else { scale.last_day }
           <Step
@@ -71,7 +72,7 @@ pub view HemChart(plan: GownPlan) {
             turn={turn}
             number={i + 1}
             until={until}
-            cleaning_days={sizing.cleaning_days}
+            cleaning_days={min(plan.listing.sizing.cleaning_days, until - day_of(turn))}
           />
         }
         <line x1={left} x2={right} y1={axis_y} y2={axis_y}/>
