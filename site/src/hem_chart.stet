@@ -58,12 +58,7 @@ pub view HemChart(plan: GownPlan) {
   <figure>
     <div class="scroller">
       <svg viewBox="0 0 760 246" role="img" aria-label="The hem at each wedding, as listed below">
-        <rect
-          class="uncut"
-          x={left}
-          width={scale.x(day_of(first)) - left}
-          height={longest_y}
-        />
+        <rect class="uncut" x={left} width={scale.x(day_of(first)) - left} height={longest_y}/>
         <text class="quiet" x={left + 4} y={longest_y + 18}>"{scale.longest} cm"</text>
         for i, turn in plan.turns key i {
           until = if plan.turns.get(i + 1) is some(next) { day_of(next) } else { scale.last_day }
