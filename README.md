@@ -14,6 +14,7 @@ Open http://127.0.0.1:8081 and sign in with those, as the first fitter. Brides c
 | A place is given its bride's saved date, hem and waist, and changes or ends when they change | An earlier release may have left a lapsed invitation with old details, which goes when its line next changes |
 | The sequence that the workroom is sent, and that inviting saves, is the longest that can go around the brides who have accepted. It's drawn from just those who have ticked the gown and entered their details, and aren't married, disabled, set aside or holding another gown. A retired gown takes nobody | How ties are settled, the reasons for being left out, the stage that each bride is shown at, and that the workroom lists every gown are only tested |
 | No call removes or alters another bride's accepted place, except to record it as worn once her wedding is over, or for a fitter to release it once she's marked as disabled | That the mark follows her account is only tested |
+| The function that changes a bride's own place ends an accepted one early only if it's told to leave, and accepts one only if it's told to and the invitation hasn't lapsed. It never moves a place to another date or hem | That each mutation asks it for the right change is only tested. The store's rules would let a new mutation do any of those to her own place |
 | A wedding is only recorded as worn if its bride had accepted, and it's over. No call takes an accepted wedding out of a line once its day has come, or undoes a recorded cut | When the fitter may record a cut is only tested |
 | Only a fitter invites, records a cut, or ends another bride's invitation before it lapses. Only the invited bride accepts, which closes her other places | That she's mailed is only tested. That she holds one accepted place at a time is checked on every save |
 | Only a bride changes her measurements and ticks, and only a fitter changes a gown or sets a bride aside | Who may set a name is checked on every save |

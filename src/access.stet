@@ -110,6 +110,19 @@ pub fn change_own_place(
   claim if succeeds { changed_fairly(old db, db, gown_id, today, user.id) }
   claim if succeeds { is_done(old db, db, gown_id, user.id, change) }
 
+  // She only loses an accepted place by leaving, and only gains one by accepting before it lapses.
+  // A place never moves to another date or hem.
+  claim if succeeds and (old db).saved_place(gown_id, user.id) is some(hers) {
+    if db.saved_place(gown_id, user.id) is some(kept) {
+      not hers.fitting.is_over(today)
+        and kept.is_accepted == (hers.is_accepted or change is :accept)
+        and kept.fitting.wedding == hers.fitting.wedding
+        and kept.fitting.hem == hers.fitting.hem
+    } else {
+      change is :leave or not hers.is_accepted or hers.fitting.is_over(today)
+    }
+  }
+
   saved = stored_line(db.lines, gown_id)
   if not saved.places.has(user.id) { return }
 
