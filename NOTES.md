@@ -1,12 +1,19 @@
 # Notes
 
 ## Open questions
-- **May the fitter cancel a place that a bride has accepted?** That would be a way to displace her, so for now only she can give it up. For a bride who has vanished, the fitter can disable her account, and then release her place.
+The first three can each hurt a bride, so they need an answer before a release.
+
+- **May the fitter cancel a place that a bride has accepted?** That would be a way to displace her, so for now only she can give it up. For a bride who has vanished, the fitter can disable her account, and then release her place. Nothing checks that she has vanished, so a fitter can do that to any bride and then invite a newcomer, though the page tells brides that nobody can take their place. The alternative is to need an admin, or a wait after disabling.
+- **May the fitter record a cut that's no longer due?** For now no. If she cuts first, and before she records it the bride leaves or one with an earlier wedding ticks the gown, the record is refused, and the app goes on offering cloth that's gone. So she should record a cut before she makes it. The alternative is to take her word for any cut that leaves every place possible.
+- **May a bride keep changing her details to see when she's invited?** For now yes. An invitation tells her that the bride before her has a hem at least as long, so four rounds of the fitter's invitations can give her that hem exactly, and more can give her the date. The alternative is to show the fitter each bride's changes, or to limit them.
 - **May a newcomer displace a bride who is only invited?** For now yes, but only if that makes the sequence longer, and only when the fitter sends the new invitations. Until then she can still accept.
 - **Is an admin a fitter?** For now yes. An admin is a fitter who also gives out roles, and so sees measurements.
 - **May brides see how long a gown is now?** That is the last bride's hem, which is one of her measurements. So for now they see only the length that it was listed with, and, from when a bride accepts it, that it may have been shortened.
 - **May a bride know her turn?** For now yes. "Bride 2 of 3" tells her that one of the others marries before her and one after, but not who or when.
 - **Does a new cleaning time apply between weddings that are already over?** For now no. Rule 2 holds two such weddings to the cleaning time as it was then, or the fitter could never raise it past their gap.
+- **May a fitter also be a bride?** For now yes. A bride who is made a fitter keeps her ticks and places, and can invite herself, but her menu has no link to /wedding. The alternative is to leave fitters out of every sequence.
+- **How long are measurements kept?** For now for good, and a bride can't remove hers. The alternative is to erase them after her wedding, apart from the date and hem that a gown was worn with.
+- **May a photo say where it was taken?** For now yes, and anyone who joins can download it. The alternative is to strip each upload, which needs a package that this copy of Stet lacks.
 
 ## Rules that always hold
 A gown's *line* is the brides who have worn it, have accepted a place, or are invited to one.

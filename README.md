@@ -19,13 +19,13 @@ Open http://127.0.0.1:8081 and sign in with those, as the first fitter. Brides c
 | Only a fitter invites, records a cut, or ends another bride's invitation before it lapses. Only the invited bride accepts, which closes her other places | That she's mailed is only tested. That she holds one accepted place at a time is checked on every save |
 | Only a bride changes her measurements and ticks, and only a fitter changes a gown or sets a bride aside | Who may set a name is checked on every save |
 | A bride's saved measurements are handed only to their owner or a fitter. Changing one bride's saved name or details makes no difference to what the four queries in src/privacy.stet tell another, or to their refusals | That leaves out mutations, and the copy of her details that's in a line |
-| The function that tells a bride of a line gives only her own place, how many brides share the gown, how many of those marry before her, and whether it may be shorter. The compiler checks that only four functions and the store's rules open a row that has measurements | That no reply at all gives away more is only tested. Scenes are played with two names, two wedding dates and two sets of measurements, and every reply to the other brides has to be the same. Nothing checks how long a reply takes |
+| The function that tells a bride of a line gives only her own place, how many brides share the gown, how many of those marry before her, and whether it may be shorter. The compiler checks that only four functions, the store's rules and its indexes open a row that has measurements | Any code can still compare a row with an exact guess, or search the index of who has accepted each gown. That no reply gives away more is only tested. Scenes are played with two names, two wedding dates and two sets of measurements, and every reply to the other brides has to be the same. Both versions invite the same brides, so they leave out what an invitation itself tells her (see NOTES.md). Nothing checks how long a reply takes |
 
-**Dates.** The store's rules cover every call, including any that's added later, but aren't told the shop's time zone. To them a wedding is over once its day has ended anywhere on Earth, and has come once its day has begun everywhere. The two functions through which today's mutations change a line are proved to the day, for the date that they're given. That each is given the shop's date is only tested.
+**Dates.** The store's rules cover every call, including any that's added later, but aren't told the shop's time zone. To them a wedding is over once its day has ended anywhere on Earth, and has come once its day has begun everywhere. The two functions through which today's mutations change a line are proved to the day, for the date that they're given. That each is given the shop's date is only tested. The server's clock is taken on trust: if a line is saved while it's running days ahead, a wedding can be recorded as worn for good.
 
-**Fair requests.** It's proved that a fitter's search for a listed gown's sequence isn't refused. Most of the rest would also be true of a server that refused everything, so src/routes.tests plays drawn steps on the server and on a plain model, which have to agree on each refusal and each sequence.
+**Fair requests.** It's proved that a fitter's search for a listed gown's sequence isn't refused. Most of the rest would also be true of a server that refused everything, so src/routes.tests plays drawn steps on the server and on a plain model, which have to agree on each refusal, each sequence and who is mailed.
 
-The proofs take Stet's store and sign-in on trust. Nothing about the page is proved. Scenes test its screens, along with stale screens, races, lost replies and crashes.
+The proofs take Stet's store and sign-in on trust. Nothing about the page is proved. Scenes test its screens, along with stale screens, races, lost replies, crashes and a mail relay that's down or slow.
 
 ## Reading the code
 Start with src/line.stet, which is a gown's line and its rules. longest.stet, planning.stet and matching.stet find the best line, state.stet and line_rules.stet have what's saved and how it may change, and access.stet says who sees what. The screens are in site/src/.
