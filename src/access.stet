@@ -135,7 +135,10 @@ pub fn change_own_place(
   }
 
   proof line_rules.own_change_is_fair(current, line, today, user.id)
+  prove (old db).saved_place(gown_id, user.id) == saved.places.get(user.id)
+  spec changed = line
   db.put_line(gown_id, line)
+  prove db.saved_place(gown_id, user.id) == changed.places.get(user.id)
 }
 
 // Whether any place that a bride still has in a gown is as she asked, and no other has new details.
