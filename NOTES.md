@@ -1,19 +1,11 @@
 # Notes
 
 ## Open questions
-The first three can each hurt a bride, so they need an answer before a release.
+These three can each hurt a bride, so they need an answer before a release.
 
 - **May the fitter cancel a place that a bride has accepted?** That would be a way to displace her, so for now only she can give it up. For a bride who has vanished, the fitter can disable her account, and then release her place. Nothing checks that she has vanished, so a fitter can do that to any bride and then invite a newcomer, though the page tells brides that nobody can take their place. The alternative is to need an admin, or a wait after disabling.
 - **May the fitter record a cut that's no longer due?** For now no. If she cuts first, and before she records it the bride leaves or one with an earlier wedding ticks the gown, the record is refused, and the app goes on offering cloth that's gone. So she should record a cut before she makes it. The alternative is to take her word for any cut that leaves every place possible.
 - **May a bride keep changing her details to see when she's invited?** For now yes. An invitation tells her that the bride before her has a hem at least as long, so four rounds of the fitter's invitations can give her that hem exactly, and more can give her the date. The alternative is to show the fitter each bride's changes, or to limit them.
-- **May a newcomer displace a bride who is only invited?** For now yes, but only if that makes the sequence longer, and only when the fitter sends the new invitations. Until then she can still accept.
-- **Is an admin a fitter?** For now yes. An admin is a fitter who also gives out roles, and so sees measurements.
-- **May brides see how long a gown is now?** That is the last bride's hem, which is one of her measurements. So for now they see only the length that it was listed with, and, from when a bride accepts it, that it may have been shortened.
-- **May a bride know her turn?** For now yes. "Bride 2 of 3" tells her that one of the others marries before her and one after, but not who or when.
-- **Does a new cleaning time apply between weddings that are already over?** For now no. Rule 2 holds two such weddings to the cleaning time as it was then, or the fitter could never raise it past their gap.
-- **May a fitter also be a bride?** For now yes. A bride who is made a fitter keeps her ticks and places, and can invite herself, but her menu has no link to /wedding. The alternative is to leave fitters out of every sequence.
-- **How long are measurements kept?** For now for good, and a bride can't remove hers. The alternative is to erase them after her wedding, apart from the date and hem that a gown was worn with.
-- **May a photo say where it was taken?** For now yes, and anyone who joins can download it. The alternative is to strip each upload, which needs a package that this copy of Stet lacks.
 
 ## Rules that always hold
 A gown's *line* is the brides who have worn it, have accepted a place, or are invited to one.
@@ -33,19 +25,25 @@ A gown's *line* is the brides who have worn it, have accepted a place, or are in
 | A visitor | The sign-in page | Joins as a bride |
 | A bride | The gowns, how many brides are sharing each, and her own details, ticks, places and turn. Never another bride's name, date or measurements | Enters her details, ticks gowns, and accepts, declines or gives up a place |
 | A fitter | Every gown, line and bride | Lists, edits and retires gowns, invites brides or sets them aside, records a cut, and adds or disables brides' accounts |
-| An admin | The same | The same, and gives out roles |
+| An admin, who is a fitter in every rule here | The same | The same, and gives out roles |
 
 ## Other rules
 - Measurements are whole centimeters. A length or a hem runs from the hollow of the neck down, in wedding shoes.
 - A cleaning time is at least a day. With 7 days, weddings on the 1st and the 8th are far enough apart.
 - A wedding date is from today to five years ahead, by the shop's time zone. A zone that's more than 12 hours behind UTC or 14 ahead, which no place is, counts as the nearer of those.
 - Between sequences of the same length, the one that keeps more invitations wins, and then the one whose brides ticked the gown earliest on average.
+- A newcomer can displace a bride who is only invited, if that makes the sequence longer, and only when the fitter sends the new invitations. Until then she can still accept.
 - A bride may be invited to several gowns. Accepting one closes the rest, and takes her out of every other sequence.
 - Declining or giving up a place unticks the gown. She can tick it again, but can't untick it while she has a place.
 - A new date or hem, or a waist outside the gown's range, ends an invitation. If she has accepted, that change is refused until she gives up her place.
 - An accepted place can't be given up on the wedding day. The day after, it counts as worn, the gown counts as cut to her hem, and an unanswered invitation lapses.
 - The fitter can record a cut only for a bride who has accepted, when nobody could go before her.
-- A gown's sizes and cleaning time can't be changed so as to break an invitation or an accepted place. Weddings that are already over don't limit the change.
+- A gown's sizes and cleaning time can't be changed so as to break an invitation or an accepted place. Weddings that are already over don't limit the change, so rule 2 holds two of those to the cleaning time as it was then.
 - Setting a bride aside withdraws her invitation to that gown, and leaves her out until the fitter puts her back.
 - Retiring a gown withdraws its invitations and keeps its accepted places. Only fitters and the brides who have ticked it still see it.
 - A bride is mailed when she's invited, and when a fitter withdraws her invitation or releases her place, even if her account is disabled. If an earlier mail to her about that gown is still waiting to be sent, the new one replaces it.
+- Brides aren't shown how long a gown is now, since that's usually another bride's hem. They see the length that it was listed with, and, from when a bride accepts it, that it may have been shortened.
+- A bride is told her turn, as in "Bride 2 of 3", but not who the others are or when they marry.
+- A fitter may also be a bride. She keeps her ticks and places, and can invite herself. Her menu links to her wedding once she has entered its details.
+- Measurements are kept for good, and a bride can't remove hers.
+- Anyone who joins can download a gown's photo as it was uploaded, even if it says where it was taken.
