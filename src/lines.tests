@@ -1,9 +1,9 @@
 import test_tabs { css }
-import server/scenarios
+import server/scenarios { wait }
 import ./main { play }
 import ./people
 import ./places { accept_first, leave_first, offers }
-import ./workroom { open_shop }
+import ./workroom { iris_and_ann, may_1, open_shop }
 
 test "a gown stays short after the bride that it was cut for has left" with scenarios, test_tabs {
   play(() => {
@@ -24,6 +24,25 @@ test "a gown stays short after the bride that it was cut for has left" with scen
 
     bos_screen = bo.open_tab("/gowns/{shop.gown_id}").screen()
     expect bos_screen.contains("may be shorter now") and not bos_screen.contains("146 cm")
+  })
+}
+
+// Her screen follows each change while she's being asked, and so loses the button that she pressed.
+test "a cut is recorded even if a bride ticks or leaves while the fitter confirms it"
+    with scenarios, test_tabs {
+  does_ann_leave = each(false, true)
+  play(() => {
+    (shop, ann) = iris_and_ann()
+    tab = shop.open_sequence()
+    tab.click("Record the cut")
+    if does_ann_leave { leave_first(ann) } else { _ = shop.admirer("Bea", may_1, 150) }
+    wait(15s)
+    tab.click("Yes, it's cut")
+    expect shop.plan().length_now == 146 and tab.is_visible("A-line · Ivory · 146 cm now")
+    if does_ann_leave { return }
+    expect shop.sequence() == ["Ann accepted"]
+    expect tab.texts(css(".left-out strong")) == ["Bea"]
+    expect tab.texts(css(".left-out p")) == ["It has already been cut shorter than she needs."]
   })
 }
 

@@ -28,6 +28,29 @@ pub fn Shop.admirer(self, name: Str, wedding_day: Int, hem: Int, waist: Int = 70
   bride
 }
 
+// Days of a scene, which starts on 1 March.
+pub const may_1 = 61
+pub const june_12 = 103
+pub const september_4 = 187
+
+// Returns a shop whose gown is Iris, and Ann, who has accepted it for 12 June at 146 cm.
+pub fn iris_and_ann() -> (Shop, TestClient) {
+  fitter = signed_in("admin")
+  sizing = Sizing { length: 155, min_waist: 66, max_waist: 74, cleaning_days: 7 }
+  iris = Listing { name: "Iris", description: "", sizing }
+  shop = Shop { gown_id: fitter.send(Server.gowns.add(iris)), fitter }
+  ann = shop.holder("Ann", june_12, 146)
+  (shop, ann)
+}
+
+// A bride joins, is invited to the gown, and accepts.
+pub fn Shop.holder(self, name: Str, wedding_day: Int, hem: Int) -> TestClient {
+  bride = @admirer(name, wedding_day, hem)
+  @invite()
+  accept_first(bride)
+  bride
+}
+
 pub fn Shop.plan(self) -> GownPlan { @fitter.send(Server.workroom.plan(@gown_id)) }
 pub fn Shop.invite(self) { @fitter.send(Server.lines.invite(Seen.of(@plan().proposal))) }
 
