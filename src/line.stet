@@ -200,6 +200,17 @@ pub fn Line.remeasure(edit self, id: Str, fitting: Fitting) {
 }
 
 pub fn Line.cut(edit self, length: Length) {
+  // Only a bride who has accepted can stand in the way of a cut.
+  claim succeeds == (length < old @length_now() and every _, place in old @places {
+    not place.is_accepted or place.fitting.hem <= length
+  })
+
+  claim if succeeds {
+    @length_now() == length and every id, place in old @places {
+      @places.get(id) == if place.fitting.hem <= length { some(place) } else { none }
+    }
+  }
+
   if length >= (@cut_to else @sizing.length) { fail calls.invalid("It's that short already.") }
   if @places.any((_, place) => place.fitting.hem > length) {
     fail calls.invalid("Another bride needs it longer first.")

@@ -80,7 +80,7 @@ type Step =
   | accept
   | leave
   | invite
-  | cut
+  | cut(Int)
   | set_aside(Bool)
   | release
   | set_cleaning(Int)
@@ -119,11 +119,14 @@ fn Model.apply(edit self, step: Step, bride: Int, gown: Int, shown: [Entry]) -> 
         )
       }
     }
-    :cut => {
-      coming = (@line(gown) + shown).filter(it => it.stage != :worn)
-      first = coming.min_by(it => it.details.day) else return false
-      if first.stage != :accepted or first.details.hem == @dresses[gown].cloth { return false }
-      @dresses[gown].cloth = first.details.hem
+    :cut(length) => {
+      too_long = @line(gown).filter(it => it.stage != :worn and it.details.hem > length)
+      if length >= @dresses[gown].cloth or too_long.any(it => it.stage == :accepted) {
+        return false
+      }
+
+      for entry in too_long { @remove_place(entry.bride, gown) }
+      @dresses[gown].cloth = length
     }
     :set_aside(true) => {
       if place?.stage == :accepted or not @ticks.has((bride, gown)) { return false }
@@ -213,8 +216,9 @@ fn Cast.apply(edit self, step: Step, bride: Int, gown: Int) -> Bool {
     :accept => her.post_call(Server.places.accept(Seen.of(offer)))
     :leave => her.post_call(Server.places.leave(Seen.of(offer)))
     :invite => @fitter.post_call(Server.lines.invite(Seen.of(plan.proposal)))
-    :cut => {
-      turn = plan.turns.first_where(it => it.stage != :worn) else return false
+    :cut(length) => {
+      var turn = copy plan.turns.first_where(it => it.stage != :worn) else return false
+      turn.fitting.hem = length
       @fitter.post_call(Server.lines.record_cut(gown_id, Seen.of(turn)))
     }
     :set_aside(true) => @fitter.post_call(Server.lines.set_aside(gown_id, id))
@@ -310,7 +314,7 @@ fn draw_step(edit draws: random.Rng, model: Model, bride: Int) -> Step {
     7..=10 => :invite
     11..=14 => :accept
     15 => :leave
-    16 => :cut
+    16 => :cut(148 + draws.below(4))
     17 => :set_aside(draws.below(2) == 0)
     18 => :release
     19 => :set_cleaning(1 + draws.below(3))
