@@ -1,10 +1,9 @@
 # Notes
 
 ## Open questions
-These three can each hurt a bride, so they need an answer before a release.
+These can each hurt a bride, so they need an answer before a release.
 
 - **May the fitter cancel a place that a bride has accepted?** That would be a way to displace her, so for now only she can give it up. For a bride who has vanished, the fitter can disable her account, and then release her place. Nothing checks that she has vanished, so a fitter can do that to any bride and then invite a newcomer, though the page tells brides that nobody can take their place. The alternative is to need an admin, or a wait after disabling.
-- **May the fitter record a cut that's no longer due?** For now no. If she cuts first, and before she records it the bride leaves or one with an earlier wedding ticks the gown, the record is refused, and the app goes on offering cloth that's gone. So she should record a cut before she makes it. The alternative is to take her word for any cut that leaves every place possible.
 - **May a bride keep changing her details to see when she's invited?** For now yes. An invitation tells her that the bride before her has a hem at least as long, so four rounds of the fitter's invitations can give her that hem exactly, and more can give her the date. The alternative is to show the fitter each bride's changes, or to limit them.
 
 ## Rules that always hold
@@ -13,7 +12,7 @@ A gown's *line* is the brides who have worn it, have accepted a place, or are in
 1. Along a line, the hem never gets longer.
 2. Weddings in a line are at least the gown's cleaning time apart.
 3. Nobody has a place in a gown that is too short for her, or whose waist range leaves her out.
-4. Cut cloth is never put back, even if the bride it was cut for leaves.
+4. Cut cloth is never put back, even if the bride it was cut for leaves. Once a cut is recorded, nobody who needs more length is proposed, invited or holding a place, and no cut costs a bride her accepted place.
 5. Nobody displaces a bride who has accepted. While her account is open, only she can give up or change her place.
 6. Only a fitter invites. Only the bride herself accepts, and only if she is invited.
 7. A bride holds one accepted place at a time.
@@ -37,12 +36,14 @@ A gown's *line* is the brides who have worn it, have accepted a place, or are in
 - Declining or giving up a place unticks the gown. She can tick it again, but can't untick it while she has a place.
 - A new date or hem, or a waist outside the gown's range, ends an invitation. If she has accepted, that change is refused until she gives up her place.
 - An accepted place can't be given up on the wedding day. The day after, it counts as worn, the gown counts as cut to her hem, and an unanswered invitation lapses.
-- The fitter can record a cut only for a bride who has accepted, when nobody could go before her.
+- The fitter can record a cut at any time, to any length that's shorter than the gown is now. It's refused, with their names, if brides who have accepted need more and their weddings aren't over. Invitations that need more are withdrawn.
+- She first confirms the new length, how much comes off, and who loses an invitation. She has to confirm again only if the gown's length changes meanwhile, or a bride who wasn't named would lose one.
+- The workroom shows that a cut is due for a bride who has accepted, when nobody could go before her.
 - A gown's sizes and cleaning time can't be changed so as to break an invitation or an accepted place. Weddings that are already over don't limit the change, so rule 2 holds two of those to the cleaning time as it was then.
 - Setting a bride aside withdraws her invitation to that gown, and leaves her out until the fitter puts her back.
 - Retiring a gown withdraws its invitations and keeps its accepted places. Only fitters and the brides who have ticked it still see it.
 - A bride is mailed when she's invited, and when a fitter withdraws her invitation or releases her place, even if her account is disabled. If an earlier mail to her about that gown is still waiting to be sent, the new one replaces it.
-- Brides aren't shown how long a gown is now, since that's usually another bride's hem. They see the length that it was listed with, and, from when a bride accepts it, that it may have been shortened.
+- Brides aren't shown how long a gown is now, since that's usually another bride's hem. They see the length that it was listed with, and, from when it's cut or a bride accepts it, that it may have been shortened.
 - A bride is told her turn, as in "Bride 2 of 3", but not who the others are or when they marry.
 - A fitter may also be a bride. She keeps her ticks and places, and can invite herself. Her menu links to her wedding once she has entered its details.
 - Measurements are kept for good, and a bride can't remove hers.

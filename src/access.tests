@@ -5,7 +5,6 @@ import server/two_worlds
 import ./account { joined, mailed_code, signed_in }
 import ./fit { fitting }
 import ./gallery
-import ./lines
 import ./main { play }
 import ./people { invited }
 import ./photos { picture }
@@ -58,7 +57,7 @@ test "no bride can tell another's measurements, even once the gown is cut or wor
     ann.send(Server.gallery.set_loved(shop.gown_id, true))
     shop.invite()
     for bride in [copy ann, copy bo] { accept_first(bride) }
-    shop.fitter.send(Server.lines.record_cut(shop.gown_id, Seen.of(shop.plan().turns[0])))
+    shop.cut_to(shop.plan().turns[0].fitting.hem)
     wait(24h * days_later)
 
     // This hem would suit the gown after one of Ann's, and not after the other.

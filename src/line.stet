@@ -199,23 +199,26 @@ pub fn Line.remeasure(edit self, id: Str, fitting: Fitting) {
   }
 }
 
-pub fn Line.cut(edit self, length: Length) {
-  // Only a bride who has accepted can stand in the way of a cut.
-  claim succeeds == (length < old @length_now() and every _, place in old @places {
-    not place.is_accepted or place.fitting.hem <= length
-  })
+// Only a bride who has accepted can stand in the way of a cut.
+pub spec fn Line.can_be_cut_to(self, length: Length) -> Bool {
+  length < @length_now()
+    and every _, place in @places { not place.is_accepted or place.fitting.hem <= length }
+}
 
+pub fn Line.cut(edit self, length: Length) {
+  claim succeeds == old @can_be_cut_to(length)
   claim if succeeds {
     @length_now() == length and every id, place in old @places {
       @places.get(id) == if place.fitting.hem <= length { some(place) } else { none }
     }
   }
 
-  if length >= (@cut_to else @sizing.length) { fail calls.invalid("It's that short already.") }
-  if @places.any((_, place) => place.fitting.hem > length) {
-    fail calls.invalid("Another bride needs it longer first.")
+  if length >= @length_now() { fail calls.invalid("It's that short already.") }
+  if @places.any((_, place) => place.is_accepted and place.fitting.hem > length) {
+    fail calls.invalid("A bride who has accepted needs it longer.")
   }
 
+  @places.retain((_, place) => place.fitting.hem <= length)
   @cut_to = length
 }
 

@@ -45,7 +45,7 @@ test "a gown that has been worn stays short, and still has to be cleaned" {
   expect not line.has_room_for(each(fitting(36, 150), fitting(37, 151)))
 }
 
-test "a cut can't lengthen the gown, or leave it too short for anyone" {
+test "a cut can't lengthen the gown, or leave it too short for a bride who has accepted" {
   var line = sample_line()
   line.cut(152)
   expect line.cut(each(149, 153)) fails _

@@ -1,12 +1,16 @@
 // What a fitter does to a gown's line.
 import calls { Seen }
 import server/backend { Now, ServerZone, Staff, Tx, User }
+import ../share/sizes { Length }
 import ./access
+import ./account { name_of }
+import ./line { Line }
+import ./line_rules { keeps_accepted_places }
 import ./matching { is_best_for, match_gown }
 import ./notices
 import ./shop_clock { date_at_shop }
 import ./state { State }
-import ./workroom { Proposal, Turn, next_cut, proposal }
+import ./workroom { Proposal, proposal }
 
 // The sequence is worked out afresh here. What the fitter saw is only compared with it.
 // allow(mass-assignment): it is only compared
@@ -33,22 +37,77 @@ export mutation invite(
   notices.tell_of_change(edit tx, db, gown_id, found.current, found.best)
 }
 
-// allow(mass-assignment): it is only compared
-export mutation record_cut(
+// What a fitter confirms before a cut is recorded.
+pub data Cut { gown_id: Text, from: Length, to: Length, uninvited: List<Invitee> }
+pub data Invitee { id: Text, name: Text }
+
+// Says what a cut would do, or refuses it as `record_cut` would.
+export query preview_cut(
   staff: Staff,
-  edit db: State,
+  db: State,
   now: Now,
   zone: ServerZone,
   gown_id: Text,
-  seen: Seen<Turn>,
+  length: Length,
+) -> Cut {
+  before = access.line_of(db, User.of_staff(staff), gown_id, date_at_shop(now, zone))
+  after = after_cut(db, before, length)
+  uninvited = before.brides()
+    .filter(bride => not before.worn.has(bride) and not after.places.has(bride.id))
+    .map(bride => Invitee { id: bride.id, name: name_of(db, bride.id) })
+  Cut { gown_id, from: before.length_now(), to: length, uninvited }
+}
+
+// The cloth may be gone already, so this takes the fitter's word. She's only asked again if the
+// gown's length has changed, or a bride whom she wasn't told of would lose an invitation.
+// allow(mass-assignment): a fitter chooses the gown and the length, and the rest is only compared
+export mutation record_cut(
+  staff: Staff,
+  edit db: State,
+  edit tx: Tx,
+  now: Now,
+  zone: ServerZone,
+  cut: Cut,
 ) {
+  // Nobody is left with a place that needs more length, and nobody loses one that she had accepted.
+  claim if succeeds {
+    (old db).saved_line(cut.gown_id) is some(saved)
+      and db.saved_line(cut.gown_id) is some(line)
+      and line.cut_to == cut.to
+      and keeps_accepted_places(saved, line, date_at_shop(now, zone), _ => false)
+      and every _, place in line.places { place.fitting.hem <= cut.to }
+  }
+
   today = date_at_shop(now, zone)
-  found = match_gown(db, User.of_staff(staff), gown_id, today)
-  turn = next_cut(db, found) else fail calls.invalid("The hem isn't due to be cut for anyone now.")
-  seen.check_unchanged(turn)
-  var line = copy found.current
-  line.cut(turn.fitting.hem)
-  db.rearrange_line(gown_id, today, line)
+  before = access.line_of(db, User.of_staff(staff), cut.gown_id, today)
+  after = after_cut(db, before, cut.to)
+  is_as_confirmed = before.length_now() == cut.from
+    and before.places.all((id, _) => after.places.has(id) or cut.uninvited.any(it => it.id == id))
+  if not is_as_confirmed {
+    fail calls.invalid(
+      "The gown's length or its invitations have just changed. Record the cut again."
+    )
+  }
+
+  notices.tell_of_change(edit tx, db, cut.gown_id, before, after)
+  db.rearrange_line(cut.gown_id, today, after)
+}
+
+fn after_cut(db: State, before: Line, length: Length) -> Line {
+  claim succeeds == before.can_be_cut_to(length)
+
+  var names = List<Text>()
+  for id, place in before.places {
+    if place.is_accepted and place.fitting.hem > length { names.push(name_of(db, id)) }
+  }
+
+  if not names.is_empty() {
+    fail calls.invalid("It's held for {names.join(" and ")}, and {length} cm would be too short.")
+  }
+
+  var line = copy before
+  line.cut(length)
+  line
 }
 
 // For a bride who doesn't answer, say. Any invitation of hers goes, so that others can have it.

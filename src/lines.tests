@@ -1,9 +1,12 @@
-import test_tabs { css }
-import server/scenarios { wait }
+import tasks
+import test_tabs { BrowserTab, css }
+import server/scenarios { checkpoint, wait }
+import ./account { signed_in }
 import ./main { play }
+import ./notices { only_mail_to }
 import ./people
 import ./places { accept_first, leave_first, offers }
-import ./workroom { iris_and_ann, may_1, open_shop }
+import ./workroom { Shop, iris_and_ann, may_1, open_shop, september_4 }
 
 test "a gown stays short after the bride that it was cut for has left" with scenarios, test_tabs {
   play(() => {
@@ -46,20 +49,125 @@ test "a cut is recorded even if a bride ticks or leaves while the fitter confirm
   })
 }
 
-test "the hem isn't cut for a bride until she accepts, or while another could go first"
+test "a cut isn't due for a bride until she accepts, or while another could go first"
     with scenarios {
   play(() => {
     shop = open_shop()
     ann = shop.admirer("Ann", 30, 146)
     shop.invite()
-    too_soon = Server.lines.record_cut(shop.gown_id, Seen.of(shop.plan().turns[0]))
-    expect shop.fitter.send(too_soon) fails e and e.message.contains("isn't due to be cut")
-
+    expect shop.plan().next_cut is none
     accept_first(ann)
-    cutting = Server.lines.record_cut(shop.gown_id, Seen.of(shop.plan().turns[0]))
+    expect shop.plan().next_cut?.name == "Ann"
     _ = shop.admirer("Bo", 10, 150)
-    expect shop.fitter.send(cutting) fails e and e.message.contains("isn't due to be cut")
+    expect shop.plan().next_cut is none
+  })
+}
+
+test "a cut withdraws just the invitations that need more length, once the fitter confirms it"
+    with scenarios, test_tabs {
+  play(() => {
+    (shop, _) = iris_and_ann()
+    (bea, cy) = (shop.admirer("Bea", may_1, 150), shop.admirer("Cy", september_4, 140))
+    shop.invite()
+    wait(20s)
+    (tab, since) = (shop.open_sequence(), checkpoint())
+    accepting = Server.places.accept(Seen.of(offers(bea)[0]))
+    type_cut(tab, 148)
+    tab.click("Cancel")
     expect shop.plan().length_now == 155
+
+    type_cut(tab, 148)
+    expect tab.is_visible("Is the hem cut to 148 cm?")
+    expect tab.is_visible(
+      "That takes 7 cm off, and can't be undone. Bea loses her invitation, and will be told by email."
+    )
+    tab.click("Yes, it's cut")
+    expect only_mail_to("Bea", since).contains("Iris is no longer open")
+    expect bea.send(accepting) fails e and e.message.contains("no longer open")
+    accept_first(cy)
+
+    for length in [149, 148] {
+      type_cut(tab, length)
+      expect tab.is_visible("It's that short already.")
+    }
+
+    type_cut(tab, 145)
+    expect tab.is_visible("It's held for Ann, and 145 cm would be too short.")
+    type_cut(tab, 79)
+    expect tab.is_visible("Enter whole centimeters, from 80 to 200.")
+    type_cut(tab, 146)
+    expect tab.is_visible("That takes 2 cm off, and can't be undone. Nobody loses an invitation.")
+    tab.click("Yes, it's cut")
+    wait(20s)
+    expect since.outgoing_calls("MAIL").size == 1
+    expect shop.plan().length_now == 146 and shop.sequence() == ["Ann accepted", "Cy accepted"]
+  })
+}
+
+fn type_cut(tab: BrowserTab, length: Int) {
+  tab.type("New length (cm)", "{length}")
+  tab.click("Record a cut")
+}
+
+test "a bride who has accepted stops a shorter cut until her wedding is over" with scenarios {
+  days_later = each(0, may_1, may_1 + 1)
+  play(() => {
+    (first_day, _) = iris_and_ann()
+    _ = first_day.holder("Bea", may_1, 150)
+    wait(24h * days_later)
+    shop = Shop { ..first_day, fitter: signed_in("admin") }
+    from: Length = if days_later > may_1 { 150 } else { 155 }
+    cutting = Server.lines.record_cut(Cut { gown_id: shop.gown_id, from, to: 146, uninvited: [] })
+    expect signed_in("Ann").send(cutting) fails e and e.kind is :forbidden
+    if days_later <= may_1 {
+      expect shop.fitter.send(cutting) fails e and e.message.contains("held for Bea,")
+      return
+    }
+
+    expect shop.cut_to(150) fails e and e.message == "It's that short already."
+    shop.fitter.send(cutting)
+    expect shop.plan().length_now == 146 and shop.sequence() == ["Bea worn", "Ann accepted"]
+  })
+}
+
+test "the fitter confirms a cut again only if it would do something that she wasn't told"
+    with scenarios, test_tabs {
+  play(() => {
+    (shop, _) = iris_and_ann()
+    tab = shop.open_sequence()
+    type_cut(tab, 148)
+    bea = shop.admirer("Bea", may_1, 150)
+    shop.invite()
+    tab.click("Yes, it's cut")
+    expect tab.screen().contains("just changed") and shop.plan().length_now == 155
+
+    before_other_cut = shop.preview_cut(148)
+    shop.cut_to(152)
+    expect shop.fitter.send(Server.lines.record_cut(before_other_cut)) fails e
+      and e.message.contains("just changed")
+
+    before_she_declines = shop.preview_cut(148)
+    leave_first(bea)
+    shop.fitter.send(Server.lines.record_cut(before_she_declines))
+    expect shop.plan().length_now == 148
+  })
+}
+
+test "if a bride accepts just as the gown is cut too short for her, exactly one of them succeeds"
+    with scenarios {
+  play(() => {
+    shop = open_shop()
+    bea = shop.admirer("Bea", may_1, 150)
+    shop.invite()
+    accepting = Server.places.accept(Seen.of(offers(bea)[0]))
+    cutting = Server.lines.record_cut(shop.preview_cut(148))
+    worked = simulate(only: [], () => tasks.map_index(2, i => {
+      reply = if i == 0 { bea.post_call(accepting) } else { shop.fitter.post_call(cutting) }
+      reply.status() == 200
+    }))
+
+    expect worked[0] != worked[1]
+    expect (shop.plan().length_now, offers(bea).size) == if worked[0] { (155, 1) } else { (148, 0) }
   })
 }
 

@@ -9,7 +9,7 @@ import ./people
 import ./places { accept_first, offers }
 import ./workroom { Shop, open_shop }
 
-fn only_mail_to(name: Str, since: Checkpoint) -> Text {
+pub fn only_mail_to(name: Str, since: Checkpoint) -> Text {
   wait(20s)
   sent = since.outgoing_calls("MAIL {name}@example.com")
   expect sent.size == 1

@@ -4,10 +4,12 @@
 import calls { Edit, Seen }
 import random
 import server/scenarios { Checkpoint, TestClient, checkpoint, kill, start, wait }
+import ../share/sizes { Length }
 import ../share/stage { Stage }
 import ./account { joined, signed_in }
 import ./fit { day, fitting }
 import ./gowns { add_gown }
+import ./lines { Cut, Invitee }
 import ./main { play_in_zone }
 import ./places { Offer }
 
@@ -217,9 +219,16 @@ fn Cast.apply(edit self, step: Step, bride: Int, gown: Int) -> Bool {
     :leave => her.post_call(Server.places.leave(Seen.of(offer)))
     :invite => @fitter.post_call(Server.lines.invite(Seen.of(plan.proposal)))
     :cut(length) => {
-      var turn = copy plan.turns.first_where(it => it.stage != :worn) else return false
-      turn.fitting.hem = length
-      @fitter.post_call(Server.lines.record_cut(gown_id, Seen.of(turn)))
+      preview = Server.lines.preview_cut(gown_id, length)
+      if @fitter.post_call(preview).status() == 200 {
+        @fitter.send(Server.lines.record_cut(@fitter.send(preview)))
+        return true
+      }
+
+      // A cut that isn't offered can't be recorded either, whatever the page sends.
+      uninvited = @bride_ids.map(it => Invitee { id: it, name: "" })
+      from = Length.of(plan.length_now) else panic("that's not a length")
+      @fitter.post_call(Server.lines.record_cut(Cut { gown_id, from, to: length, uninvited }))
     }
     :set_aside(true) => @fitter.post_call(Server.lines.set_aside(gown_id, id))
     :set_aside(false) => @fitter.post_call(Server.lines.put_back(gown_id, id))

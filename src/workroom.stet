@@ -92,8 +92,8 @@ pub fn proposal(db: State, gown_id: Str, found: Matching) -> Proposal {
   }
 }
 
-// The bride for whom the hem may be cut now. She has accepted, and nobody could go before her.
-pub fn next_cut(db: State, found: Matching) -> Turn? {
+// The bride for whom the hem is due to be cut. She has accepted, and nobody could go before her.
+fn next_cut(db: State, found: Matching) -> Turn? {
   line = found.current
   coming = (line.brides() + found.best.brides()).filter(bride => not line.worn.has(bride))
   next = try coming.min_by(bride => bride.fitting.day())

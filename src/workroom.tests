@@ -7,7 +7,7 @@ import ./account { joined, signed_in }
 import ./fit { fitting }
 import ./gallery
 import ./gowns { add_gown, usual_sizing }
-import ./lines
+import ./lines { Cut }
 import ./main { play }
 import ./places { accept_first, offers }
 import ./wedding { save_details }
@@ -53,6 +53,14 @@ pub fn Shop.holder(self, name: Str, wedding_day: Int, hem: Int) -> TestClient {
 
 pub fn Shop.plan(self) -> GownPlan { @fitter.send(Server.workroom.plan(@gown_id)) }
 pub fn Shop.invite(self) { @fitter.send(Server.lines.invite(Seen.of(@plan().proposal))) }
+
+pub fn Shop.preview_cut(self, length: Int) -> Cut {
+  @fitter.send(Server.lines.preview_cut(@gown_id, length))
+}
+
+pub fn Shop.cut_to(self, length: Int) {
+  @fitter.send(Server.lines.record_cut(@preview_cut(length)))
+}
 
 pub fn Shop.open_sequence(self) -> BrowserTab { @fitter.open_tab("/gowns/{@gown_id}/sequence") }
 pub fn Shop.sequence(self) -> List<Text> { @plan().turns.map(it => "{it.name} {it.stage.name}") }

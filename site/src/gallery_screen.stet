@@ -105,7 +105,7 @@ view GownScreen(id: Text) at "/gowns/{id}" in Shell {
         if @gown.sharing.may_be_shorter {
           <p class="note">
             <Icon name={icons.scissors}/>
-            "A bride has taken a place in it since it was listed, so it may be shorter now."
+            "It has been cut or promised to a bride since it was listed, so it may be shorter now."
           </p>
         }
         if @gown.offer is not none {

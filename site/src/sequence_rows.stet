@@ -1,5 +1,4 @@
 // A bride's row on a gown's screen, with what the fitter can do about her.
-import calls
 import icons { Icon }
 import locale
 import widgets/dialog
@@ -8,7 +7,7 @@ import ../../src/lines
 import ../../src/workroom { LeftOut, Turn }
 import ./gown_parts { StageBadge }
 
-pub view TurnRow(gown_id: Text, number: Int, turn: Turn, is_next_cut: Bool) {
+pub view TurnRow(gown_id: Text, number: Int, turn: Turn, is_next_cut: Bool, on.cut) {
   <li>
     <span class="turn-number">"{number}"</span>
     <div class="who"><strong>{turn.name}</strong><small>{fitting_text(turn.fitting)}</small></div>
@@ -17,7 +16,9 @@ pub view TurnRow(gown_id: Text, number: Int, turn: Turn, is_next_cut: Bool) {
     } else if turn.stage is :accepted and turn.is_disabled {
       <ReleaseButton gown_id={gown_id} turn={turn}/>
     } else if is_next_cut {
-      <CutButton gown_id={gown_id} turn={turn}/>
+      <button class="small" on.click={await on.cut()}>
+        <Icon name={icons.scissors}/>"Record the cut"
+      </button>
     }
     <StageBadge stage={turn.stage}/>
   </li>
@@ -52,22 +53,6 @@ view ReleaseButton(gown_id: Text, turn: Turn) {
   }
 
   <button class="small" on.click={await release()}>"Release her place"</button>
-}
-
-view CutButton(gown_id: Text, turn: Turn) {
-  live decision = calls.deciding_on(turn)
-
-  fn record() {
-    question = "Is the hem cut to {turn.fitting.hem} cm for {turn.name}?"
-    detail = "This can't be undone. The gown stays that short, even if she gives up her place."
-    if await dialog.confirm(question, detail: detail, accept: "Yes, it's cut") {
-      await Server.lines.record_cut(gown_id, @decision.seen)
-    }
-  }
-
-  <button class="small" on.click={await record()}>
-    <Icon name={icons.scissors}/>"Record the cut"
-  </button>
 }
 
 pub view LeftOutRow(gown_id: Text, bride: LeftOut) {

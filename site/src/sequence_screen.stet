@@ -4,9 +4,11 @@ import icons { Icon }
 import locale
 import widgets/dialog
 import widgets/toasts
+import ../../share/sizes { Length }
 import ../../src/gowns
-import ../../src/lines
+import ../../src/lines { Cut }
 import ../../src/workroom { GownPlan, Proposal, Turn }
+import ./cut_form { CutDialog, CutForm }
 import ./gown_parts { Sizes, style_text }
 import ./hem_chart { HemChart }
 import ./layout { Shell }
@@ -15,6 +17,9 @@ import ./sequence_rows { LeftOutRow, TurnRow }
 
 view SequenceScreen(id: Text) at "/gowns/{id}/sequence" in Shell {
   live plan = await Server.workroom.plan(id)
+  var cut_to_confirm: Cut? = none
+
+  fn propose_cut(length: Length) { @cut_to_confirm = await Server.lines.preview_cut(id, length) }
 
   <title>{@plan.listing.name}</title>
   <main class="flow">
@@ -32,7 +37,7 @@ view SequenceScreen(id: Text) at "/gowns/{id}/sequence" in Shell {
     <div class="with-aside">
       <div class="stack">
         <Invitations proposal={@plan.proposal}/>
-        <Sequence plan={@plan}/>
+        <Sequence plan={@plan} on.cut={await propose_cut(value)}/>
         if not @plan.left_out.is_empty() {
           <h2>"Left out"</h2>
           <ul class="list left-out">
@@ -43,10 +48,12 @@ view SequenceScreen(id: Text) at "/gowns/{id}/sequence" in Shell {
       <aside class="stack">
         <PhotoEditor plan={@plan}/>
         <Sizes sizing={@plan.listing.sizing}/>
+        <CutForm on.cut={await propose_cut(value)}/>
         <p class="description muted">{@plan.listing.description}</p>
       </aside>
     </div>
   </main>
+  <CutDialog asking={edit @cut_to_confirm}/>
 }
 
 view RetireButton(id: Text, is_retired: Bool) {
@@ -100,7 +107,7 @@ view Invitations(proposal: Proposal) {
 
 fn names(turns: [Turn]) -> Text { locale.list(turns.map(turn => turn.name)) }
 
-view Sequence(plan: GownPlan) {
+view Sequence(plan: GownPlan, on.cut: Length) {
   if plan.turns.is_empty() {
     <p class="empty">"When a bride who could wear this gown ticks it, she'll appear here."</p>
     return
@@ -110,7 +117,13 @@ view Sequence(plan: GownPlan) {
   <HemChart plan={plan}/>
   <ol class="list turns">
     for i, turn in plan.turns key (turn.bride_id, turn.fitting.wedding) {
-      <TurnRow gown_id={plan.id} number={i + 1} turn={turn} is_next_cut={plan.next_cut == turn}/>
+      <TurnRow
+        gown_id={plan.id}
+        number={i + 1}
+        turn={turn}
+        is_next_cut={plan.next_cut == turn}
+        on.cut={await on.cut(turn.fitting.hem)}
+      />
     }
   </ol>
 }

@@ -1,0 +1,52 @@
+// How the fitter records a cut.
+import icons { Icon }
+import locale
+import widgets/dialog
+import ../../share/sizes { Length }
+import ../../src/lines { Cut }
+import ./layout { Field }
+
+pub view CutForm(on.cut: Length) {
+  fn propose(length: Length) { await on.cut(length) }
+
+  // A cut is usually some bride's hem, so it isn't kept on the shop's tablet.
+  <form
+    data-never-store=""
+    on.submit={
+      await propose(form)
+      form.reset()
+    }
+  >
+    <Field label="New length (cm)" name="length" inputmode="numeric" autocomplete="off" required/>
+    <button><Icon name={icons.scissors}/>"Record a cut"</button>
+  </form>
+}
+
+// `dialog.confirm` drops its question if the button that asked it goes, as a due cut's does when a
+// bride ticks or leaves.
+pub view CutDialog(edit asking: Cut?) {
+  fn record(cut: Cut) {
+    @asking = none
+    await Server.lines.record_cut(cut)
+  }
+
+  if @asking is some(cut) {
+    <dialog.AlertDialog class="confirm" aria-label="Confirm the cut" on.close={@asking = none}>
+      <h2>"Is the hem cut to {cut.to} cm?"</h2>
+      <p>"That takes {cut.from - cut.to} cm off, and can't be undone. {invitations_text(cut)}"</p>
+      <div class="confirm-buttons">
+        <button on.click={@asking = none}>"Cancel"</button>
+        <button class="primary" on.click={await record(cut)}>"Yes, it's cut"</button>
+      </div>
+    </dialog.AlertDialog>
+  }
+}
+
+fn invitations_text(cut: Cut) -> Text {
+  names = locale.list(cut.uninvited.map(bride => bride.name))
+  match cut.uninvited.size {
+    0 => "Nobody loses an invitation."
+    1 => "{names} loses her invitation, and will be told by email."
+    else => "{names} lose their invitations, and will be told by email."
+  }
+}
