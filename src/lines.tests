@@ -212,6 +212,16 @@ test "the fitter can free an accepted place only once its bride's account is dis
   })
 }
 
+test "a place can't be released on the day that its bride is disabled" with scenarios {
+  play(() => {
+    (shop, _) = iris_and_ann()
+    ann_id = copy shop.plan().turns[0].bride_id
+    shop.fitter.send(Server.people.set_disabled(ann_id, true))
+    expect shop.fitter.send(Server.lines.release(shop.gown_id, ann_id)) fails _
+    expect shop.sequence() == ["Ann accepted"]
+  })
+}
+
 test "an invitation to a disabled account can be withdrawn with nobody to replace her"
     with scenarios, test_tabs {
   play(() => {
