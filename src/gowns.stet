@@ -31,7 +31,7 @@ export mutation update(
   var gown = access.gown(db, fitter, id)
   gown.listing = change.over(gown.listing)
   line = access.line_of(db, fitter, id, today)
-  db.rearrange_line(id, today, line.resized(gown.listing.sizing))
+  db.rearrange_line(id, today, zone, line.resized(gown.listing.sizing))
   db.gowns.put(id, gown)
   gown.listing
 }
@@ -51,7 +51,7 @@ export mutation set_retired(
     before = access.line_of(db, fitter, id, today)
     line = before.without_invitations()
     notices.tell_of_change(edit tx, db, id, before, line)
-    db.rearrange_line(id, today, line)
+    db.rearrange_line(id, today, zone, line)
   }
 
   gown.is_retired = is_retired

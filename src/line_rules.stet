@@ -95,9 +95,9 @@ pub spec fn fitter_may_change(
   before: Line,
   after: Line,
   today: time.Date,
-  is_disabled: fn(Str) -> Bool,
+  may_go: fn(Str) -> Bool,
 ) -> Bool {
-  keeps_accepted_places(before, after, today, is_disabled)
+  keeps_accepted_places(before, after, today, may_go)
     and every fitter_id: Text { has_consent(before, after, fitter_id, true) }
     and keeps_history(before, after, today)
 }

@@ -33,7 +33,7 @@ export mutation invite(
     proposal(db, gown_id, found),
     message: "The sequence has changed since you saw it. Check it, and press again.",
   )
-  db.rearrange_line(gown_id, today, found.best)
+  db.rearrange_line(gown_id, today, zone, found.best)
   notices.tell_of_change(edit tx, db, gown_id, found.current, found.best)
 }
 
@@ -90,7 +90,7 @@ export mutation record_cut(
   }
 
   notices.tell_of_change(edit tx, db, cut.gown_id, before, after)
-  db.rearrange_line(cut.gown_id, today, after)
+  db.rearrange_line(cut.gown_id, today, zone, after)
 }
 
 fn after_cut(db: State, before: Line, length: Length) -> Line {
@@ -128,7 +128,7 @@ export mutation set_aside(
   var line = copy before
   line.remove(bride_id)
   notices.tell_of_change(edit tx, db, gown_id, before, line)
-  db.rearrange_line(gown_id, today, line)
+  db.rearrange_line(gown_id, today, zone, line)
   db.set_aside.put((gown_id, bride_id), now)
 }
 
@@ -153,7 +153,7 @@ export mutation release(
   var line = copy before
   line.leave(bride_id, today)
   notices.tell_of_change(edit tx, db, gown_id, before, line)
-  db.rearrange_line(gown_id, today, line)
+  db.rearrange_line(gown_id, today, zone, line)
 }
 
 const only_she_can = "She has accepted, so only she can give up her place."

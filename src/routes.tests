@@ -27,6 +27,7 @@ data Model {
   dresses: List<Dress> = [Dress {}, Dress {}],
   ticks: Set<(Int, Int)> = Set(),
   set_aside: Set<(Int, Int)> = Set(),
+  days_disabled: Map<Int, Int> = Map(),
   entries: List<Entry> = [],
 }
 
@@ -64,7 +65,7 @@ fn Model.best_lines(self, gown: Int) -> List<List<Entry>> {
   var choices: List<List<Entry>> = [@line(gown).filter(it => it.stage != :invited)]
   for bride, details in @details {
     if not @ticks.has((bride, gown)) or @set_aside.has((bride, gown)) { continue }
-    if @dresses[gown].is_retired or details.day < @today { continue }
+    if @dresses[gown].is_retired or details.day < @today or @days_disabled.has(bride) { continue }
     if @entries.any(it => it.bride == bride and it.stage == :accepted) { continue }
     entry = Entry { bride, gown, details, stage: @place(bride, gown)?.stage else :proposed }
     with_her = choices.map(line => (line + [entry]).sorted_by(it => it.details.day))
@@ -84,14 +85,18 @@ type Step =
   | invite
   | cut(Int)
   | set_aside(Bool)
+  | disable(Bool)
   | release
   | set_cleaning(Int)
   | retire(Bool)
-  | next_day
+  | wait_days(Int)
   | crash
+
+fn Step.is_a_brides(self) -> Bool { self is :save(_) | :tick(_) | :accept | :leave }
 
 // Returns false if the step should be refused. `shown` is the best line that the fitter sees.
 fn Model.apply(edit self, step: Step, bride: Int, gown: Int, shown: [Entry]) -> Bool {
+  if step.is_a_brides() and @days_disabled.has(bride) { return false }
   place = @place(bride, gown)
   match step {
     :save(details) => return @save(bride, details)
@@ -136,7 +141,10 @@ fn Model.apply(edit self, step: Step, bride: Int, gown: Int, shown: [Entry]) -> 
       @set_aside.add((bride, gown))
     }
     :set_aside(false) => _ = @set_aside.swap_remove((bride, gown))
+    :disable(true) => _ = @days_disabled.get_or_insert(bride, 0)
+    :disable(false) => _ = @days_disabled.swap_remove(bride)
     :release => {
+      if (@days_disabled.get(bride) else return false) < 14 { return false }
       if place is some(hers) and not @may_leave(hers) { return false }
       @remove_place(bride, gown)
     }
@@ -150,7 +158,9 @@ fn Model.apply(edit self, step: Step, bride: Int, gown: Int, shown: [Entry]) -> 
         @entries.retain(it => it.gown != gown or it.stage != :invited)
       }
     }
-    :next_day => @end_day()
+    :wait_days(days) => {
+      for _ in 0..days { @end_day() }
+    }
     :crash => {}
   }
 
@@ -180,6 +190,7 @@ fn Model.end_day(edit self) {
     @dresses[entry.gown].cloth = entry.details.hem
   }
 
+  @days_disabled = Map.of(@days_disabled.map((bride, days) => (bride, days + 1)), it => it)
   @today += 1
 }
 
@@ -207,7 +218,10 @@ fn gather_cast() -> Cast {
 fn Cast.apply(edit self, step: Step, bride: Int, gown: Int) -> Bool {
   (her, id, gown_id) = (copy @brides[bride], copy @bride_ids[bride], copy @gown_ids[gown])
   plan = @fitter.send(Server.workroom.plan(gown_id))
-  offer = places.offers(her).first_where(it => it.gown_id == gown_id)
+  is_signed_in = her.post_call(Server.account.my_name()).status() != 401
+  if step.is_a_brides() and not is_signed_in { return false }
+  offers = if is_signed_in { places.offers(her) } else { List<Offer>() }
+  offer = offers.first_where(it => it.gown_id == gown_id)
     else Offer { gown_id, stage: :invited, wedding: day(0), hem: 150 }
   reply = match step {
     :save(details) => {
@@ -232,21 +246,20 @@ fn Cast.apply(edit self, step: Step, bride: Int, gown: Int) -> Bool {
     }
     :set_aside(true) => @fitter.post_call(Server.lines.set_aside(gown_id, id))
     :set_aside(false) => @fitter.post_call(Server.lines.put_back(gown_id, id))
-    :release => {
-      @fitter.send(Server.people.set_disabled(id, true))
-      released = @fitter.post_call(Server.lines.release(gown_id, id))
-      @fitter.send(Server.people.set_disabled(id, false))
-      @brides[bride] = signed_in(names[bride])
-      released
+    :disable(is_disabled) => {
+      @fitter.send(Server.people.set_disabled(id, is_disabled))
+      if not is_disabled { @brides[bride] = signed_in(names[bride]) }
+      return true
     }
+    :release => @fitter.post_call(Server.lines.release(gown_id, id))
     :set_cleaning(days) => {
       var listing = copy plan.listing
       listing.sizing.cleaning_days = days
       @fitter.post_call(Server.gowns.update(gown_id, Edit.of(plan.listing, listing)))
     }
     :retire(is_retired) => @fitter.post_call(Server.gowns.set_retired(gown_id, is_retired))
-    :next_day => {
-      wait(24h)
+    :wait_days(days) => {
+      wait(24h * days)
       return true
     }
     :crash => {
@@ -281,6 +294,7 @@ fn Cast.check_plan(self, model: Model, gown: Int) -> List<Entry> {
 }
 
 fn Cast.check_gallery(self, model: Model, bride: Int) {
+  if model.days_disabled.has(bride) { return }
   cards = @brides[bride].send(Server.gallery.list())
   for gown, dress in model.dresses {
     found = cards.first_where(it => it.id == @gown_ids[gown])
@@ -296,14 +310,19 @@ fn Cast.check_gallery(self, model: Model, bride: Int) {
   }
 }
 
-// A bride is mailed just when she gains or loses a place by someone else's doing.
+// A bride is mailed just when she gains or loses a place by someone else's doing, or is disabled
+// while she holds one.
 fn check_mail(since: Checkpoint, step: Step, before: Model, after: Model, gown: Int) {
   wait(2s)
-  needs_no_telling = step is :save(_) | :accept | :leave | :next_day
+  needs_no_telling = step.is_a_brides() or step is :wait_days(_)
   for bride, name in names {
     has_changed = (before.place(bride, gown) is none) != (after.place(bride, gown) is none)
+    is_at_risk = after.days_disabled.has(bride)
+      and not before.days_disabled.has(bride)
+      and after.entries.any(it => it.bride == bride and it.stage == :accepted)
+    is_told = is_at_risk or (has_changed and not needs_no_telling)
     sent = since.outgoing_calls("MAIL {name}@example.com").size
-    expect (step, sent) == (step, if has_changed and not needs_no_telling { 1 } else { 0 })
+    expect (step, sent) == (step, if is_told { 1 } else { 0 })
   }
 }
 
@@ -315,7 +334,7 @@ fn draw_details(edit draws: random.Rng, today: Int) -> Details {
 fn draw_step(edit draws: random.Rng, model: Model, bride: Int) -> Step {
   fresh = draw_details(edit draws, model.today)
   saved = model.details.get(bride) else return :save(fresh)
-  match draws.below(24) {
+  match draws.below(25) {
     0..=1 => :save(fresh)
     2..=4 =>
       :save(if saved.day < model.today { fresh } else { Details { ..saved, waist: fresh.waist } })
@@ -328,7 +347,8 @@ fn draw_step(edit draws: random.Rng, model: Model, bride: Int) -> Step {
     18 => :release
     19 => :set_cleaning(1 + draws.below(3))
     20 => :retire(draws.below(3) == 0)
-    21..=22 => :next_day
+    21..=22 => :wait_days(1)
+    23 => :disable(draws.below(2) == 0)
     else => :crash
   }
 }
@@ -356,6 +376,31 @@ test "the server agrees with a plain model of the shop" (seed: u32) with scenari
       (bride, gown) = (draws.below(names.size), draws.below(2))
       step = draw_step(edit draws, model, bride)
       take_step(edit cast, edit model, step, bride, gown)
+    }
+  })
+}
+
+// Above, every wedding is over before a place could be released. Here they're two weeks off or
+// more, and the steps are about one bride who has accepted.
+test "the server agrees with the model on when a place can be released" (seed: u32) with scenarios {
+  set_time_limit(5m)
+  play_in_zone("HST10", () => {
+    var draws = random.new(seed), cast = gather_cast(), model = Model { today: -1 }
+    hers = Details { day: 12 + draws.below(4) + 14 * draws.below(2), hem: 150, waist: 70 }
+    opening: List<Step> = [:save(hers), :tick(true), :invite, :accept, :disable(true)]
+    for step in opening { take_step(edit cast, edit model, step, 0, 0) }
+
+    for _ in 0..8 {
+      step: Step = match draws.below(8) {
+        0 => :disable(false)
+        1..=2 => :disable(true)
+        3..=4 => :wait_days(13)
+        5..=6 => :wait_days(1)
+        else => :crash
+      }
+
+      take_step(edit cast, edit model, step, 0, 0)
+      take_step(edit cast, edit model, :release, 0, 0)
     }
   })
 }

@@ -1,6 +1,7 @@
 // What the server saves, and the rules that it follows. Rows are held in memory, and each change is
 // synced to a log on disk before the reply is sent.
 import time
+import server/backend { ServerZone }
 import server/backend_uploads { SavedFile }
 import server/members
 import server/private_rows { Private }
@@ -97,17 +98,29 @@ pub fn State.put_line(edit self, gown_id: Str, take line: Line) {
 }
 
 // Saves a fitter's change to a line, which the caller has to prove is one that she may make.
-pub fn State.rearrange_line(edit self, gown_id: Str, today: time.Date, take line: Line) {
+pub fn State.rearrange_line(
+  edit self,
+  gown_id: Str,
+  today: time.Date,
+  zone: ServerZone,
+  take line: Line,
+) {
   proved require @saved_line(gown_id) is some(saved)
-    and line_rules.fitter_may_change(saved, line, today, id => @disabled.has(id))
+    and line_rules.fitter_may_change(saved, line, today, id => @has_waited(id, today, zone))
     and takes_saved_details(saved, line, @fittings)
   claim (old self).saved_line(gown_id) is some(before)
     and @saved_line(gown_id) is some(after)
-    and line_rules.fitter_may_change(before, after, today, id => @disabled.has(id))
+    and line_rules.fitter_may_change(before, after, today, id => @has_waited(id, today, zone))
     and takes_saved_details(before, after, @fittings)
   claim @saved_line(gown_id) is some(after) and identical(after, line)
 
   @put_line(gown_id, line)
+}
+
+// Whether a bride has been disabled for 14 days without a break, by the shop's date.
+pub spec fn State.has_waited(self, bride_id: Str, today: time.Date, zone: ServerZone) -> Bool {
+  @disabled.row(bride_id) is some(since)
+    and shop_clock.date_at_shop(since, zone).day_number() + 14 <= today.day_number()
 }
 
 pub spec fn State.has_accepted(self, bride_id: Str, gown_id: Str) -> Bool {
@@ -157,6 +170,13 @@ pub State is saved_state.Stored {
       tx.keeps_rule("only a fitter sets a bride aside, or disables her", is_fitter or same_standing)
     proved require kept_standing
 
+    is_honest = disabled.all_changes(before.disabled, (_, old_since, since) => {
+      since is none or (old_since is none and since == tx.now)
+    })
+
+    kept_count = tx.keeps_rule("the days that she's disabled count from when it began", is_honest)
+    proved require kept_count
+
     own_fitting =
       fittings.all_changes(before.fittings, (id, _, row) => id == tx.user_id and row?.owner == id)
     kept_fittings = tx.keeps_rule("only a bride changes her measurements", own_fitting)
@@ -174,7 +194,7 @@ pub State is saved_state.Stored {
         old_line,
         line,
         latest,
-        id => id == tx.user_id or (is_fitter and before.disabled.has(id)),
+        id => id == tx.user_id or (is_fitter and before.may_have_waited(id, latest)),
       )
     })
 
@@ -239,6 +259,12 @@ pub State is saved_state.Stored {
       and after.lines.all_changes(before.lines, (id, _, _) => after.sizes_agree(id))
     checks.guard_rule("a gown's line has the sizes that are listed", sizes_agree)
   }
+}
+
+// What a rule can tell of `has_waited`, without the shop's time zone.
+fn State.may_have_waited(self, bride_id: Str, today: time.Date) -> Bool {
+  @disabled.get(bride_id) is some(since)
+    and shop_clock.earliest_date(since).day_number() + 14 <= today.day_number()
 }
 
 // Every proof about a line's fit and order is about the details in its places, and rests on this.

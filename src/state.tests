@@ -149,15 +149,26 @@ test "only a fitter cuts, or withdraws an invitation" {
   expect not is_allowed("ann", db => db.put_line("willow", willow))
 }
 
-test "a fitter can release an accepted place only if its bride was already disabled" {
+// Day 1 begins in the last time zone at 12:00 UTC, and day 15 in the first at 10:00 UTC on day 14.
+test "a fitter can release an accepted place only if its bride may have been disabled for 14 days" {
   var line = cut_line(), before = sample_state()
   line.remove("ann")
-  (who, disabled) = (each("bo", "fay"), each("ann", "bo"))
-  before.disabled.put(disabled, Moment.epoch())
+  (who, disabled, too_soon_by) = (each("bo", "fay"), each("ann", "bo"), each(0s, 1s))
+  before.disabled.put(disabled, day(1).start_of_day() + 12h)
   var after = copy before
-  after.disabled.put("ann", Moment.epoch())
   after.put_line("odette", line)
-  expect passes_rules(who, before, after) == (who == "fay" and disabled == "ann")
+  expect passes_rules(who, before, after, now: day(14).start_of_day() + 10h - too_soon_by)
+    == (who == "fay" and disabled == "ann" and too_soon_by == 0s)
+}
+
+test "the days that she's disabled can't be backdated or restarted" {
+  (now, was_disabled) = (day(20).start_of_day(), each(false, true))
+  since = now - each(0s, 1s)
+  var before = sample_state()
+  if was_disabled { before.disabled.put("ann", day(1).start_of_day()) }
+  var after = copy before
+  after.disabled.put("ann", since)
+  expect passes_rules("fay", before, after, now: now) == (since == now and not was_disabled)
 }
 
 test "a bride is only invited with the details that she has saved" {
