@@ -1,9 +1,8 @@
 # Notes
 
 ## Open questions
-These can each hurt a bride, so they need an answer before a release.
+This can hurt a bride, so it needs an answer before a release.
 
-- **May the fitter cancel a place that a bride has accepted?** That would be a way to displace her, so for now only she can give it up. For a bride who has vanished, the fitter can disable her account, and then release her place. Nothing checks that she has vanished, so a fitter can do that to any bride and then invite a newcomer, though the page tells brides that nobody can take their place. The alternative is to need an admin, or a wait after disabling.
 - **May a bride keep changing her details to see when she's invited?** For now yes. An invitation tells her that the bride before her has a hem at least as long, so four rounds of the fitter's invitations can give her that hem exactly, and more can give her the date. The alternative is to show the fitter each bride's changes, or to limit them.
 
 ## Rules that always hold
@@ -13,7 +12,7 @@ A gown's *line* is the brides who have worn it, have accepted a place, or are in
 2. Weddings in a line are at least the gown's cleaning time apart.
 3. Nobody has a place in a gown that is too short for her, or whose waist range leaves her out.
 4. Cut cloth is never put back, even if the bride it was cut for leaves. Once a cut is recorded, nobody who needs more length is proposed, invited or holding a place, and no cut costs a bride her accepted place.
-5. Nobody displaces a bride who has accepted. While her account is open, only she can give up or change her place.
+5. Nobody displaces a bride who has accepted. Before her wedding, she loses her place only by giving it up, or once her account has been disabled for 14 days without a break.
 6. Only a fitter invites. Only the bride herself accepts, and only if she is invited.
 7. A bride holds one accepted place at a time.
 8. Measurements are shown only to their owner and the fitters.
@@ -23,7 +22,7 @@ A gown's *line* is the brides who have worn it, have accepted a place, or are in
 |-|-|-|
 | A visitor | The sign-in page | Joins as a bride |
 | A bride | The gowns, how many brides are sharing each, and her own details, ticks, places and turn. Never another bride's name, date or measurements | Enters her details, ticks gowns, and accepts, declines or gives up a place |
-| A fitter | Every gown, line and bride | Lists, edits and retires gowns, invites brides or sets them aside, records a cut, and adds or disables brides' accounts |
+| A fitter | Every gown, line and bride | Lists, edits and retires gowns, invites brides or sets them aside, records a cut, releases a place, and adds or disables brides' accounts |
 | An admin, who is a fitter in every rule here | The same | The same, and gives out roles |
 
 ## Other rules
@@ -41,6 +40,8 @@ A gown's *line* is the brides who have worn it, have accepted a place, or are in
 - The workroom shows that a cut is due for a bride who has accepted, when nobody could go before her.
 - A gown's sizes and cleaning time can't be changed so as to break an invitation or an accepted place. Weddings that are already over don't limit the change, so rule 2 holds two of those to the cleaning time as it was then.
 - Setting a bride aside withdraws her invitation to that gown, and leaves her out until the fitter puts her back.
+- A fitter or an admin can release a place from the 14th day after its bride was disabled, by the shop's date, so from 15 March if that was on 1 March. Enabling her ends the count, and disabling her again while she's disabled changes nothing. No place is released on its wedding day.
+- Disabling a bride who has an accepted place mails her the gown's name and that first day, and asks her to get in touch. The workroom shows the day too. If her wedding is on or before it, both say that the place stays held.
 - Retiring a gown withdraws its invitations and keeps its accepted places. Only fitters and the brides who have ticked it still see it.
 - A bride is mailed when she's invited, and when a fitter withdraws her invitation or releases her place, even if her account is disabled. If an earlier mail to her about that gown is still waiting to be sent, the new one replaces it.
 - Brides aren't shown how long a gown is now, since that's usually another bride's hem. They see the length that it was listed with, and, from when it's cut or a bride accepts it, that it may have been shortened.

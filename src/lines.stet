@@ -1,9 +1,11 @@
 // What a fitter does to a gown's line.
 import calls { Seen }
 import server/backend { Now, ServerZone, Staff, Tx, User }
+import ../share/holding { days_before_release }
 import ../share/sizes { Length }
 import ./access
 import ./account { name_of }
+import ./hold { release_day }
 import ./line { Line }
 import ./line_rules { keeps_accepted_places }
 import ./matching { is_best_for, match_gown }
@@ -148,7 +150,10 @@ export mutation release(
 ) {
   today = date_at_shop(now, zone)
   before = access.line_of(db, User.of_staff(staff), gown_id, today)
-  if not db.disabled.has(bride_id) { fail calls.invalid(only_she_can) }
+  disabled_at = db.disabled.get(bride_id) else fail calls.invalid(only_she_can)
+  if today.day_number() < release_day(disabled_at, zone).day_number() {
+    fail calls.invalid("Her account hasn't yet been disabled for {days_before_release} days.")
+  }
 
   var line = copy before
   line.leave(bride_id, today)

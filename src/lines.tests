@@ -186,11 +186,11 @@ test "a bride who is set aside makes way for the next, until she's put back"
   })
 }
 
-test "the fitter can free an accepted place only once its bride's account is disabled"
+test "the fitter can free an accepted place only once its bride's account has stayed disabled"
     with scenarios, test_tabs {
   play(() => {
     shop = open_shop()
-    ann = shop.admirer("Ann", 10, 150)
+    ann = shop.admirer("Ann", 20, 150)
     shop.invite()
     accept_first(ann)
     ann_id = copy shop.plan().turns[0].bride_id
@@ -202,6 +202,7 @@ test "the fitter can free an accepted place only once its bride's account is dis
     }
 
     shop.fitter.send(Server.people.set_disabled(ann_id, true))
+    wait(24h * 14)
     expect shop.sequence() == ["Ann accepted"]
     tab = shop.open_sequence()
     tab.click("Release her place")

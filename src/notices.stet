@@ -2,14 +2,17 @@
 import error
 import json { Json }
 import smtp
+import time
+import zone
 import server/backend { Tx }
 import server/jobs
 import server/mail
+import ./hold { Hold }
 import ./line { Line }
 import ./mail_settings { Mailer }
 import ./state { database, State }
 
-type News = invited | withdrawn | released
+type News = invited | withdrawn | released | held_until(time.Date) | held_for_good
 
 data Notice { address: Text, gown_name: Text, news: News }
 Notice is Json { is_saved = true }
@@ -32,6 +35,16 @@ pub fn tell_of_change(edit tx: Tx, db: State, gown_id: Str, before: Line, after:
     if after.places.has(bride_id) { continue }
     tell(edit tx, db, gown_id, bride_id, if place.is_accepted { :released } else { :withdrawn })
   }
+}
+
+// Tells a bride whose account has just been disabled what that means for her accepted place.
+pub fn tell_of_hold(edit tx: Tx, db: State, gown_id: Str, bride_id: Str, hold: Hold) {
+  news: News = match hold {
+    :until(first_day) | :ended(first_day) => :held_until(first_day)
+    :for_good => :held_for_good
+  }
+
+  tell(edit tx, db, gown_id, bride_id, news)
 }
 
 // A bride whose account is disabled is told too, since she can't sign in to look.
@@ -87,5 +100,16 @@ fn wording(notice: Notice) -> (Text, Text) {
       "Your gown is no longer held for you",
       "We're sorry, but {notice.gown_name} is no longer held for your wedding, because your account was disabled. If you still want it, please get in touch with the shop. Any new invitation will be here:",
     )
+    :held_until(first_day) => (
+      "Please get in touch to keep your gown",
+      "The shop has disabled your account. If it stays disabled, your place in {notice.gown_name} can be released from {zone.format("%-d %B %Y", first_day.start_of_day())}. {get_in_touch}",
+    )
+    :held_for_good => (
+      "Your account has been disabled, but your gown stays held",
+      "The shop has disabled your account, but {notice.gown_name} stays held for your wedding. {get_in_touch}",
+    )
   }
 }
+
+const get_in_touch =
+  "Please get in touch with the shop. Once you can sign in again, your place is here:"

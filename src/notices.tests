@@ -55,13 +55,13 @@ test "a bride is mailed however her invitation is withdrawn" with scenarios {
 test "a bride whose account is disabled is mailed when her place is released" with scenarios {
   play(() => {
     shop = open_shop()
-    ann = shop.admirer("Ann", 10, 140)
+    ann = shop.admirer("Ann", 20, 140)
     shop.invite()
     accept_first(ann)
     ann_id = copy shop.plan().turns[0].bride_id
-    wait(20s)
-    since = checkpoint()
     shop.fitter.send(Server.people.set_disabled(ann_id, true))
+    wait(24h * 14)
+    since = checkpoint()
     shop.fitter.send(Server.lines.release(shop.gown_id, ann_id))
     expect only_mail_to("Ann", since).contains("Odette is no longer held for your wedding")
   })

@@ -4,14 +4,18 @@
 //
 // Nothing here sets a password or an address, since whoever can do that can sign in as anyone, and
 // read what's private to them. People choose their own passwords, by a link that's mailed to them.
-import server/backend { After, Staff, Tx }
+import server/backend { After, Now, ServerZone, Staff, Tx, User }
 import server/members
 import server/password_reset
+import ./access
 import ./account
 import ./account { UserName }
 import ./account_mail
+import ./hold { hold_for, release_day }
+import ./notices
 import ./roles
 import ./roles { Role }
+import ./shop_clock { date_at_shop }
 import ./state { database, State }
 
 // If the role went to whoever joined first, a stranger could take over a new server. If no admin
@@ -85,14 +89,31 @@ export mutation set_disabled(
   staff: Staff,
   edit db: State,
   edit tx: Tx,
+  now: Now,
+  zone: ServerZone,
   id: Text,
   is_disabled: Bool,
 ) {
-  if is_disabled {
-    members.disable(edit tx, id, members.as_staff(staff), database)
-    db.disabled.put(id, tx.now)
-  } else {
+  // Enabling ends the count of days, and disabling again doesn't move it.
+  claim if succeeds {
+    db.disabled.row(id) == if is_disabled { some((old db).disabled.row(id) else now) } else { none }
+  }
+
+  if not is_disabled {
     members.enable(edit tx, id, members.as_staff(staff), database)
     db.disabled.remove(id)
+    return
+  }
+
+  members.disable(edit tx, id, members.as_staff(staff), database)
+  if db.disabled.has(id) { return }
+  db.disabled.put(id, now)
+
+  // Her wedding may be over, though its line hasn't been saved since.
+  gown_id = db.gown_accepted_by(id) else return
+  today = date_at_shop(now, zone)
+  if access.line_of(db, User.of_staff(staff), gown_id, today).places.get(id) is some(place) {
+    hold = hold_for(place.fitting.wedding, release_day(now, zone), today)
+    notices.tell_of_hold(edit tx, db, gown_id, id, hold)
   }
 }

@@ -9,6 +9,7 @@ import ../share/stage { Stage }
 import ./account { joined, signed_in }
 import ./fit { day, fitting }
 import ./gowns { add_gown }
+import ./hold { Hold }
 import ./lines { Cut, Invitee }
 import ./main { play_in_zone }
 import ./places { Offer }
@@ -41,6 +42,13 @@ fn Model.remove_place(edit self, bride: Int, gown: Int) {
 
 fn Model.may_leave(self, entry: Entry) -> Bool {
   entry.stage == :invited or entry.details.day > @today
+}
+
+fn Model.hold(self, entry: Entry) -> Hold? {
+  first_day = @today + 14 - (try @days_disabled.get(entry.bride))
+  if entry.stage != :accepted { return none }
+  if entry.details.day <= first_day or not @may_leave(entry) { return :for_good }
+  if @today < first_day { :until(day(first_day)) } else { :ended(day(first_day)) }
 }
 
 fn Model.line(self, gown: Int) -> List<Entry> {
@@ -214,6 +222,15 @@ fn gather_cast() -> Cast {
   }
 }
 
+// A session ends after 30 days, or when its account is disabled.
+fn Cast.sign_in_afresh(edit self) {
+  @fitter = signed_in("admin")
+  for person in @fitter.send(Server.people.list()) {
+    bride = names.find(person.name) else continue
+    if not person.is_disabled { @brides[bride] = signed_in(person.name) }
+  }
+}
+
 // Returns false if the step is refused. A broken rule is a bug, and so isn't a refusal.
 fn Cast.apply(edit self, step: Step, bride: Int, gown: Int) -> Bool {
   (her, id, gown_id) = (copy @brides[bride], copy @bride_ids[bride], copy @gown_ids[gown])
@@ -248,7 +265,7 @@ fn Cast.apply(edit self, step: Step, bride: Int, gown: Int) -> Bool {
     :set_aside(false) => @fitter.post_call(Server.lines.put_back(gown_id, id))
     :disable(is_disabled) => {
       @fitter.send(Server.people.set_disabled(id, is_disabled))
-      if not is_disabled { @brides[bride] = signed_in(names[bride]) }
+      if not is_disabled { @sign_in_afresh() }
       return true
     }
     :release => @fitter.post_call(Server.lines.release(gown_id, id))
@@ -260,6 +277,7 @@ fn Cast.apply(edit self, step: Step, bride: Int, gown: Int) -> Bool {
     :retire(is_retired) => @fitter.post_call(Server.gowns.set_retired(gown_id, is_retired))
     :wait_days(days) => {
       wait(24h * days)
+      @sign_in_afresh()
       return true
     }
     :crash => {
@@ -288,6 +306,7 @@ fn Cast.check_plan(self, model: Model, gown: Int) -> List<Entry> {
   })
 
   expect model.best_lines(gown).has(shown)
+  expect plan.turns.map(it => it.hold) == shown.map(it => model.hold(it))
   expect plan.length_now == model.dresses[gown].cloth
   expect @fitter.send(Server.workroom.plans())[gown] == plan
   shown

@@ -5,13 +5,15 @@ import ../share/stage { Stage }
 import ./access
 import ./account { name_of }
 import ./fit { Bride, Fitting }
+import ./hold { Hold, hold_for, release_day }
 import ./line { Line }
 import ./matching { Admirer, Exclusion, Matching, is_best_for, match_gown }
 import ./planning { Obstacle }
 import ./shop_clock { date_at_shop }
 import ./state { Listing, State }
 
-pub data Turn { bride_id: Text, name: Text, fitting: Fitting, stage: Stage, is_disabled: Bool }
+// Only a bride who has accepted, and whose account is disabled, has a `hold`.
+pub data Turn { bride_id: Text, name: Text, fitting: Fitting, stage: Stage, hold: Hold? = none }
 
 pub data LeftOut {
   key bride_id: Text,
@@ -42,7 +44,7 @@ export query plans(staff: Staff, db: State, now: Now, zone: ServerZone) -> List<
   }
 
   (fitter, today) = (User.of_staff(staff), date_at_shop(now, zone))
-  access.gowns(db, fitter).map(((id, _)) => plan_for(db, fitter, id, today))
+  access.gowns(db, fitter).map(((id, _)) => plan_for(db, fitter, id, today, zone))
 }
 
 export query plan(staff: Staff, db: State, now: Now, zone: ServerZone, id: Text) -> GownPlan {
@@ -50,7 +52,7 @@ export query plan(staff: Staff, db: State, now: Now, zone: ServerZone, id: Text)
     result.id == id and shows_best_line(db, date_at_shop(now, zone), result)
   }
 
-  plan_for(db, User.of_staff(staff), id, date_at_shop(now, zone))
+  plan_for(db, User.of_staff(staff), id, date_at_shop(now, zone), zone)
 }
 
 spec fn shows_best_line(db: State, today: time.Date, shown: GownPlan) -> Bool {
@@ -65,7 +67,7 @@ spec fn are_turns_of(turns: [Turn], brides: [Bride]) -> Bool {
   }
 }
 
-fn plan_for(db: State, fitter: User, id: Str, today: time.Date) -> GownPlan {
+fn plan_for(db: State, fitter: User, id: Str, today: time.Date, zone: ServerZone) -> GownPlan {
   claim if succeeds { result.id == id and shows_best_line(db, today, result) }
 
   gown = access.gown(db, fitter, id)
@@ -76,7 +78,10 @@ fn plan_for(db: State, fitter: User, id: Str, today: time.Date) -> GownPlan {
     photo_id: gown.photo?.id,
     is_retired: gown.is_retired,
     length_now: found.current.length_now(),
-    turns: found.best.brides().map(bride => turn(db, found.current, bride)),
+    turns: found.best.brides().map(bride => Turn {
+      ..turn(db, found.current, bride),
+      hold: hold_of(db, found.current, bride, today, zone),
+    }),
     left_out: found.admirers.filter_map(admirer => left_out(db, fitter, found.best, admirer)),
     proposal: proposal(db, id, found),
     next_cut: next_cut(db, found),
@@ -107,8 +112,13 @@ fn turn(db: State, current: Line, bride: Bride) -> Turn {
     name: name_of(db, bride.id),
     fitting: bride.fitting,
     stage: stage_of(current, bride),
-    is_disabled: db.disabled.has(bride.id),
   }
+}
+
+fn hold_of(db: State, current: Line, bride: Bride, today: time.Date, zone: ServerZone) -> Hold? {
+  disabled_at = try db.disabled.get(bride.id)
+  if stage_of(current, bride) is not :accepted { return none }
+  hold_for(bride.fitting.wedding, release_day(disabled_at, zone), today)
 }
 
 fn stage_of(current: Line, bride: Bride) -> Stage {

@@ -5,6 +5,7 @@ import ../../src/fit { Misfit }
 import ../../src/gallery { GownCard }
 import ./gown_parts { Picture, Sizes, StageBadge, style_text }
 import ./layout { Shell }
+import ./promise { Promise }
 
 pub table Showing | label: Str {
   everything      | "All gowns"
@@ -113,8 +114,9 @@ view GownScreen(id: Text) at "/gowns/{id}" in Shell {
         }
         <h2>"How sharing works"</h2>
         <p class="muted">
-          "Between weddings the gown is cleaned, and then hemmed for the next bride. Cut cloth can't be put back, so the longest hem goes first. Once you accept a place, nobody can take it from you."
+          "Between weddings the gown is cleaned, and then hemmed for the next bride. Cut cloth can't be put back, so the longest hem goes first."
         </p>
+        <Promise/>
       </div>
     </div>
   </main>

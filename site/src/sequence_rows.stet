@@ -2,26 +2,42 @@
 import icons { Icon }
 import locale
 import widgets/dialog
+import ../../share/sizes { Length }
 import ../../src/fit { Fitting }
+import ../../src/hold { Hold }
 import ../../src/lines
 import ../../src/workroom { LeftOut, Turn }
 import ./gown_parts { StageBadge }
 
-pub view TurnRow(gown_id: Text, number: Int, turn: Turn, is_next_cut: Bool, on.cut) {
+pub view TurnRow(gown_id: Text, number: Int, turn: Turn, is_next_cut: Bool, on.cut: Length) {
   <li>
     <span class="turn-number">"{number}"</span>
-    <div class="who"><strong>{turn.name}</strong><small>{fitting_text(turn.fitting)}</small></div>
+    <div class="who">
+      <strong>{turn.name}</strong>
+      <small>{fitting_text(turn.fitting)}</small>
+      if turn.hold is some(hold) { <HoldNote hold={hold}/> }
+    </div>
     if turn.stage is :proposed | :invited {
       <SetAsideButton gown_id={gown_id} turn={turn}/>
-    } else if turn.stage is :accepted and turn.is_disabled {
+    } else if turn.hold is some(:ended(_)) {
       <ReleaseButton gown_id={gown_id} turn={turn}/>
-    } else if is_next_cut {
-      <button class="small" on.click={await on.cut()}>
+    } else if is_next_cut and turn.hold is none {
+      <button class="small" on.click={await on.cut(turn.fitting.hem)}>
         <Icon name={icons.scissors}/>"Record the cut"
       </button>
     }
     <StageBadge stage={turn.stage}/>
   </li>
+}
+
+pub view HoldNote(hold: Hold) {
+  <p class="hold warning">
+    "Her account is disabled. "
+    match hold {
+      :until(day) | :ended(day) => "Her place can be released from {locale.date(day)}."
+      :for_good => "Her place stays held for her wedding."
+    }
+  </p>
 }
 
 view SetAsideButton(gown_id: Text, turn: Turn) {

@@ -122,7 +122,7 @@ view Sequence(plan: GownPlan, on.cut: Length) {
         number={i + 1}
         turn={turn}
         is_next_cut={plan.next_cut == turn}
-        on.cut={await on.cut(turn.fitting.hem)}
+        on.cut={await on.cut(value)}
       />
     }
   </ol>

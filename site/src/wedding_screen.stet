@@ -7,6 +7,7 @@ import ../../src/wedding { Fitting }
 import ./gown_sketch { GownSketch }
 import ./layout { Field, Shell }
 import ./place_card { PlaceCard }
+import ./promise { Promise }
 
 view MyWedding() at "/wedding" in Shell {
   live details = await Server.wedding.details()
@@ -28,6 +29,7 @@ view MyWedding() at "/wedding" in Shell {
         </p>
       }
     </div>
+    if @gowns.any(gown => gown.offer?.stage is some(:invited | :accepted)) { <Promise/> }
     <div class="beside-picture">
       <MeasuringGuide/>
       <DetailsForm details={@details} is_invited={@invitations > 0}/>

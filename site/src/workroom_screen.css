@@ -6,6 +6,7 @@ h2 a::after { content: ""; position: absolute; inset: 0 }
 ol { display: grid; grid-template-columns: minmax(0, 1fr) auto auto; gap: .35rem .75rem; margin-top: .7rem; padding: 0 }
 ol li { display: grid; grid-column: 1 / -1; grid-template-columns: subgrid; align-items: center; margin: 0 }
 .name { overflow: hidden; text-overflow: ellipsis; white-space: nowrap }
+.about-her { grid-column: 1 / -1 }
 
 @media (max-width: 30rem) {
   ol { grid-template-columns: minmax(0, 1fr) auto }

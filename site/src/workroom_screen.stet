@@ -4,6 +4,7 @@ import locale
 import ../../share/stage { Stage }
 import ../../src/workroom { GownPlan }
 import ./gown_parts { Picture, StageBadge }
+import ./sequence_rows { HoldNote }
 
 pub view Workroom() {
   live plans = Server.workroom.plans()
@@ -56,6 +57,7 @@ view PlanCard(plan: GownPlan) {
             <span class="name">{turn.name}</span>
             <small class="muted">{locale.date(turn.fitting.wedding)}</small>
             <StageBadge stage={turn.stage}/>
+            if turn.hold is some(hold) { <div class="about-her"><HoldNote hold={hold}/></div> }
           </li>
         }
       </ol>

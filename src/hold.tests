@@ -1,0 +1,155 @@
+import calls { Seen }
+import tasks
+import test_tabs { css }
+import server/scenarios { TestClient, checkpoint, wait }
+import ./account { signed_in }
+import ./lines
+import ./main { play, play_in_zone }
+import ./notices { only_mail_to }
+import ./people { id_of, invited }
+import ./places { offers }
+import ./workroom { Shop, iris_and_ann, june_12, open_shop }
+
+fn set_disabled(shop: Shop, name: Str, is_disabled: Bool) {
+  shop.fitter.send(Server.people.set_disabled(id_of(shop.fitter, name), is_disabled))
+}
+
+// Returns false if it's refused.
+fn release(shop: Shop, staff: TestClient, name: Str) -> Bool {
+  reply = staff.post_call(Server.lines.release(shop.gown_id, id_of(staff, name)))
+  expect reply.status() is 200 | 400
+  reply.status() == 200
+}
+
+// The overview and the gown's own screen have to say the same.
+fn notes(shop: Shop) -> List<Text> {
+  tab = shop.fitter.open_tab("/")
+  in_overview = tab.texts(css(".hold"))
+  tab.click("Iris")
+  expect tab.texts(css(".hold")) == in_overview
+  expect tab.is_visible("Release her place")
+    == shop.plan().turns.any(it => it.hold is some(:ended(_)))
+  tab.close()
+  in_overview
+}
+
+// A scene starts just after 09:00 UTC, which is 09:00 or 18:00 at these shops.
+test "a place can be released from the shop's midnight, 14 days after its bride is disabled"
+    with scenarios, test_tabs {
+  (shop_zone, until_midnight) = each(("UTC0", 15h), ("JST-9", 6h))
+  role = each("admin", "fay")
+  play_in_zone(shop_zone, () => {
+    ((shop, _), _) = (iris_and_ann(), invited("fay", :fitter))
+    wait(20s)
+    (staff, since) = (signed_in(role), checkpoint())
+    set_disabled(shop, "Ann", true)
+    expect only_mail_to("Ann", since).lines()[0]
+      == "The shop has disabled your account. If it stays disabled, your place in Iris can be released from 15 March 2027. Please get in touch with the shop. Once you can sign in again, your place is here:"
+    expect not release(shop, staff, "Ann")
+
+    wait(24h * 4)
+    set_disabled(shop, "Ann", true)
+    wait(24h * 9 + until_midnight - 10m)
+    expect notes(shop) == ["Her account is disabled. Her place can be released from Mar 15, 2027."]
+    expect not release(shop, staff, "Ann") and since.outgoing_calls("MAIL").size == 1
+
+    wait(10m)
+    expect notes(shop) == ["Her account is disabled. Her place can be released from Mar 15, 2027."]
+    since_release = checkpoint()
+    expect release(shop, staff, "Ann") and shop.sequence().is_empty()
+    expect only_mail_to("Ann", since_release).contains("Iris is no longer held for your wedding")
+  })
+}
+
+test "enabling a bride ends the count, and it starts afresh if she's disabled again"
+    with scenarios {
+  play(() => {
+    (shop, _) = iris_and_ann()
+    set_disabled(shop, "Ann", true)
+    wait(24h * 9)
+    set_disabled(shop, "Ann", false)
+    wait(24h)
+    expect not release(shop, shop.fitter, "Ann") and shop.plan().turns[0].hold is none
+    wait(24h)
+    since = checkpoint()
+    set_disabled(shop, "Ann", true)
+    expect only_mail_to("Ann", since).contains("from 26 March 2027.")
+    for days in [3, 10] {
+      wait(24h * days)
+      expect not release(shop, shop.fitter, "Ann")
+    }
+
+    wait(24h)
+    expect release(shop, shop.fitter, "Ann") and shop.sequence().is_empty()
+  })
+}
+
+test "a place stays held if the wedding is on the day that it could be released"
+    with scenarios, test_tabs {
+  play(() => {
+    (shop, _) = iris_and_ann()
+    _ = shop.holder("Di", 14, 152)
+    wait(20s)
+    since = checkpoint()
+    set_disabled(shop, "Di", true)
+    expect only_mail_to("Di", since).lines()[0]
+      == "The shop has disabled your account, but Iris stays held for your wedding. Please get in touch with the shop. Once you can sign in again, your place is here:"
+    for days in [13, 1] {
+      wait(24h * days)
+      expect not release(shop, shop.fitter, "Di")
+      expect notes(shop) == ["Her account is disabled. Her place stays held for her wedding."]
+    }
+
+    wait(24h)
+    expect shop.sequence() == ["Di worn", "Ann accepted"] and shop.plan().length_now == 152
+    expect notes(shop).is_empty()
+  })
+}
+
+test "a bride who is only invited, or is married, isn't mailed when she's disabled" with scenarios {
+  play(() => {
+    shop = open_shop()
+    _ = (shop.holder("Ann", 0, 150), shop.admirer("Bo", 30, 150))
+    shop.invite()
+    wait(24h)
+    since = checkpoint()
+    for name in ["Ann", "Bo"] { set_disabled(shop, name, true) }
+    wait(20s)
+    expect since.outgoing_calls("MAIL").is_empty()
+  })
+}
+
+test "a bride who accepts just as she's disabled never holds a place unwarned" with scenarios {
+  play(() => {
+    shop = open_shop()
+    ann = shop.admirer("Ann", june_12, 146)
+    shop.invite()
+    wait(20s)
+    accepting = Server.places.accept(Seen.of(offers(ann)[0]))
+    disabling = Server.people.set_disabled(id_of(shop.fitter, "Ann"), true)
+    since = checkpoint()
+    replies = simulate(only: [], () => {
+      tasks.map_index(2, i => if i == 0 {
+        ann.post_call(accepting)
+      } else {
+        shop.fitter.post_call(disabling)
+      })
+    })
+
+    wait(20s)
+    expect replies[1].status() == 200
+    expect since.outgoing_calls("MAIL").size == shop.sequence().count(it => it == "Ann accepted")
+  })
+}
+
+test "a bride is told of the exception wherever she's promised her place"
+    with scenarios, test_tabs {
+  play(() => {
+    (shop, ann) = iris_and_ann()
+    for tab in [ann.open_tab("/wedding"), ann.open_tab("/gowns/{shop.gown_id}")] {
+      expect tab.texts(css(".promise")) == [
+        "Once you accept a place, nobody can take it from you, with one exception. If the shop disables your account, we'll email you, and once it has stayed disabled for 14 days in a row, the fitter can release your place.",
+      ]
+    }
+  })
+}
