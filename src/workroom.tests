@@ -188,6 +188,20 @@ test "the workroom's totals are the places that the brides themselves see" (seed
   })
 }
 
+test "the fitter can see that a bride has been trying one hem after another"
+    with scenarios, test_tabs {
+  play(() => {
+    (shop, _) = iris_and_ann()
+    eve = shop.admirer("Eve", september_4, 148)
+    for hem in [144, 146, 147] {
+      save_details(eve, fitting(september_4, hem))
+      shop.invite()
+    }
+
+    expect shop.open_sequence().screen().contains("3 changes")
+  })
+}
+
 // The chart runs from day 3 to day 80 over 740 units, and 1 cm is 11 units.
 test "the chart puts each wedding at its date and its hem" with scenarios, test_tabs {
   play(() => {
