@@ -10,6 +10,7 @@ import server/store
 import ../share/sizes { Sizing }
 import ../share/style { Shade, Silhouette }
 import ./fit { Fitting }
+import ./history { History }
 import ./line { Line, Place }
 import ./line_rules
 import ./roles { Role }
@@ -75,6 +76,9 @@ pub type State {
 
   // By the gown's id. A line has its brides' measurements in it, so it's private too.
   pub lines: Lines = store.Table(),
+
+  // By user id. A bride who has never changed her date or hem needs no row.
+  pub histories: store.Table<Text, Private<History>> = store.Table(),
 }
 
 pub State is store.Tables
@@ -88,6 +92,10 @@ pub fn State.add_gown(edit self, id: Str, listing: Listing) {
 
 pub spec fn State.saved_line(self, gown_id: Str) -> Line? { opened(@lines.row(gown_id)) }
 pub spec fn State.saved_fitting(self, id: Str) -> Fitting? { opened(@fittings.row(id)) }
+
+pub spec fn State.saved_history(self, id: Str) -> History {
+  opened(@histories.row(id)) else History {}
+}
 
 pub spec fn State.saved_place(self, gown_id: Str, bride_id: Str) -> Place? {
   (try @saved_line(gown_id)).places.get(bride_id)
@@ -154,7 +162,7 @@ pub State is saved_state.Stored {
   // This runs after every change, whichever mutation, job or sign-up made it. If a rule is broken,
   // nothing is saved.
   fn rules(before: State, after: State, edit tx: saved_state.Tx) {
-    State { names, gowns, fittings, ticks, set_aside, disabled, lines } = after
+    State { names, gowns, fittings, ticks, set_aside, disabled, lines, histories } = after
     is_fitter = tx.role >= Role.fitter.rank()
 
     only_own_name = names.all_changes(before.names, (member_id, _, _) => member_id == tx.user_id)
@@ -181,6 +189,18 @@ pub State is saved_state.Stored {
       fittings.all_changes(before.fittings, (id, _, row) => id == tx.user_id and row?.owner == id)
     kept_fittings = tx.keeps_rule("only a bride changes her measurements", own_fitting)
     proved require kept_fittings
+
+    own_history =
+      histories.all_changes(before.histories, (id, _, row) => id == tx.user_id and row?.owner == id)
+    kept_histories = tx.keeps_rule("only a bride adds to her history", own_history)
+    proved require kept_histories
+
+    is_counted = fittings.all_changes(
+      before.fittings,
+      (id, _, _) => records_change(before, after, id),
+    ) and histories.all_changes(before.histories, (id, _, _) => records_change(before, after, id))
+    kept_counted = tx.keeps_rule("each change of date or hem is recorded, for good", is_counted)
+    proved require kept_counted
 
     own_ticks = ticks.all_changes(before.ticks, (key, _, _) => key.1 == tx.user_id)
     kept_ticks = tx.keeps_rule("only a bride changes her ticks", own_ticks)
@@ -259,6 +279,14 @@ pub State is saved_state.Stored {
       and after.lines.all_changes(before.lines, (id, _, _) => after.sizes_agree(id))
     checks.guard_rule("a gown's line has the sizes that are listed", sizes_agree)
   }
+}
+
+// Whether a bride's history has gained just what the change to her details should add.
+fn records_change(before: State, after: State, bride_id: Str) -> Bool {
+  old_history = opened(before.histories.get(bride_id)) else History {}
+  history = opened(after.histories.get(bride_id)) else History {}
+  fitting = opened(after.fittings.get(bride_id)) else return history == old_history
+  history == old_history.after_save(opened(before.fittings.get(bride_id)), fitting)
 }
 
 // What a rule can tell of `has_waited`, without the shop's time zone.

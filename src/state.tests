@@ -55,10 +55,36 @@ test "only a fitter changes a gown" {
 
 test "only a bride changes her measurements" {
   who = each("cy", "di")
-  hers = Private(who, fitting(30, 150))
+  hers = Private(who, fitting(90, 140, 72))
   expect is_allowed(who, db => db.fittings.put(who, hers))
   expect not is_allowed(each("bo", "fay"), db => db.fittings.put(who, hers))
   expect not is_allowed("eve", db => db.fittings.put("eve", hers))
+}
+
+fn save_with_history(edit db: State, id: Str, details: Fitting) {
+  db.histories.put(id, Private(id, History {}.after_save(opened(db.fittings.get(id)), details)))
+  db.fittings.put(id, Private(id, details))
+}
+
+test "a bride can't change her date or hem without its being recorded" {
+  details = each(fitting(91, 140), fitting(90, 141))
+  expect is_allowed("cy", db => save_with_history(edit db, "cy", details))
+  expect not is_allowed("cy", db => db.fittings.put("cy", Private("cy", details)))
+}
+
+test "nobody erases a bride's history, adds to it, or hands it to another bride" {
+  var before = sample_state()
+  save_with_history(edit before, "cy", fitting(90, 141))
+  var after = copy before
+  hers = opened(before.histories.get("cy")) else panic("it was just saved")
+  match each("erase", "reset", "add", "hand on") {
+    "erase" => after.histories.remove("cy")
+    "reset" => after.histories.put("cy", Private("cy", History {}))
+    "add" => after.histories.put("cy", Private("cy", History { ..hers, changes: 2 }))
+    else => after.histories.put("cy", Private("bo", hers))
+  }
+
+  expect not passes_rules(each("bo", "cy", "fay"), before, after)
 }
 
 test "only a bride changes her ticks" {
@@ -189,7 +215,7 @@ test "a bride's details and her place only change together" {
 }
 
 fn save_anns(edit db: State, details: Fitting, line: Line) {
-  db.fittings.put("ann", Private("ann", details))
+  save_with_history(edit db, "ann", details)
   db.put_line("odette", line)
 }
 
