@@ -1,9 +1,8 @@
 # Notes
 
 ## Open questions
-This can hurt a bride, so it needs an answer before a release.
-
-- **May a bride keep changing her details to see when she's invited?** For now yes. An invitation tells her that the bride before her has a hem at least as long, so four rounds of the fitter's invitations can give her that hem exactly, and more can give her the date. The alternative is to show the fitter each bride's changes, or to limit them.
+- **Should a bride who was disabled before the 14-day rule came in get a fresh 14 days?** For now no. Her days count from when she was last disabled, and she was never mailed a warning. Enabling her and disabling her again sends one, and starts the count afresh.
+- **Should a release wait until her warning has been delivered?** For now no. If the mail relay refuses it for three days it's given up, and her place can still be released on the day.
 
 ## Rules that always hold
 A gown's *line* is the brides who have worn it, have accepted a place, or are invited to one.
@@ -15,7 +14,7 @@ A gown's *line* is the brides who have worn it, have accepted a place, or are in
 5. Nobody displaces a bride who has accepted. Before her wedding, she loses her place only by giving it up, or once her account has been disabled for 14 days without a break.
 6. Only a fitter invites. Only the bride herself accepts, and only if she is invited.
 7. A bride holds one accepted place at a time.
-8. Measurements are shown only to their owner and the fitters.
+8. Measurements are shown only to their owner and the fitters. A bride's earlier dates and hems, and how often she changed them, are never shown to another bride.
 9. Only a bride changes her own measurements and ticks, and only a fitter changes a gown.
 
 | Who | Sees | Does |
@@ -34,6 +33,8 @@ A gown's *line* is the brides who have worn it, have accepted a place, or are in
 - A bride may be invited to several gowns. Accepting one closes the rest, and takes her out of every other sequence.
 - Declining or giving up a place unticks the gown. She can tick it again, but can't untick it while she has a place.
 - A new date or hem, or a waist outside the gown's range, ends an invitation. If she has accepted, that change is refused until she gives up her place.
+- Wherever the fitter sees a bride in a sequence or left out of one, or is about to invite her, she's shown how many times that bride has changed her date or hem, if ever. On a gown's screen she can open the last five earlier dates and hems, newest first.
+- A first entry, a refused save, and a save that changes neither aren't counted, and nor is any change from before the count was kept. No bride is refused or ranked lower for her changes.
 - An accepted place can't be given up on the wedding day. The day after, it counts as worn, the gown counts as cut to her hem, and an unanswered invitation lapses.
 - The fitter can record a cut at any time, to any length that's shorter than the gown is now. It's refused, with their names, if brides who have accepted need more and their weddings aren't over. Invitations that need more are withdrawn.
 - She first confirms the new length, how much comes off, and who loses an invitation. She has to confirm again only if the gown's length changes meanwhile, or a bride who wasn't named would lose one.

@@ -5,6 +5,7 @@ import server/backend { User }
 import server/private_rows
 import ../share/stage { Stage }
 import ./fit { Bride, Fitting }
+import ./history { History }
 import ./line { Line }
 import ./line_rules { bride_may_change, has_only_aged }
 import ./roles { Role }
@@ -42,6 +43,19 @@ pub fn fitting_of(db: State, user: User, bride_id: Str) -> Fitting? {
 
   stored = try db.fittings.get(bride_id)
   copy try stored.read(private_rows.read_as(if is_fitter(user) { stored.owner } else { user.id }))
+}
+
+// How a bride has changed her date and hem.
+pub fn history_of(db: State, user: User, bride_id: Str) -> History {
+  claim succeeds == (user.role >= Role.fitter.rank())
+  claim if succeeds { result == db.saved_history(bride_id) }
+
+  if not is_fitter(user) {
+    fail calls.forbidden("Only a fitter can see a bride's changes.")
+  }
+
+  stored = db.histories.get(bride_id) else return History {}
+  stored.read(private_rows.read_as(stored.owner)) else panic("its owner can read it")
 }
 
 // A gown's whole line, with every bride's measurements.

@@ -66,6 +66,23 @@ test "no bride can tell another's measurements, even once the gown is cut or wor
   })
 }
 
+// Eve ends with the same details in both worlds, but has changed them in only one.
+test "no bride can tell another's earlier dates and hems, or how often she changed them"
+    with scenarios {
+  set_time_limit(5m)
+  two_worlds.run(play, worlds => {
+    shop = open_shop()
+    (ann, eve) = (shop.holder("Ann", 10, 146), shop.admirer("Eve", 30, 146))
+    _ = worlds.secretly(owner: shop.fitter, outsiders: [ann, anonymous()], () => {
+      save_details(eve, fitting(37, 148))
+      eve.post_call(Server.wedding.save(Edit.of(some(fitting(37, 148)), some(fitting(30, 146)))))
+    })
+
+    shop.invite()
+    accept_first(eve)
+  })
+}
+
 // One of her names sorts before Bo's and Cy's, and the other after them.
 test "no bride can tell another's name" with scenarios {
   set_time_limit(5m)

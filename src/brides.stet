@@ -4,6 +4,7 @@ import time
 import server/backend { Now, ServerZone, Staff, User }
 import ./access
 import ./account { name_of }
+import ./history { Entry }
 import ./line { Line }
 import ./shop_clock { date_at_shop }
 import ./state { State }
@@ -45,6 +46,11 @@ export query list(staff: Staff, db: State, now: Now, zone: ServerZone) -> List<B
       gowns: lines.filter(((_, line)) => line.place_of(id) is not none).map(((gown, _)) => gown),
     })
   })
+}
+
+// The last few dates and hems that a bride has replaced, newest first.
+export query earlier_entries(staff: Staff, db: State, bride_id: Text) -> List<Entry> {
+  access.history_of(db, User.of_staff(staff), bride_id).earlier
 }
 
 fn progress_in(lines: [(GownLink, Line)], bride_id: Str) -> Progress {

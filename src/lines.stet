@@ -30,9 +30,10 @@ export mutation invite(
   }
 
   (gown_id, today) = (seen.value.gown_id, date_at_shop(now, zone))
-  found = match_gown(db, User.of_staff(staff), gown_id, today)
+  fitter = User.of_staff(staff)
+  found = match_gown(db, fitter, gown_id, today)
   seen.check_unchanged(
-    proposal(db, gown_id, found),
+    proposal(db, fitter, gown_id, found),
     message: "The sequence has changed since you saw it. Check it, and press again.",
   )
   db.rearrange_line(gown_id, today, zone, found.best)

@@ -22,9 +22,11 @@ import ./state { database }
 // Only these can look inside a saved row that has measurements in it.
 claim never uses private_rows.read_as except [
   access.fitting_of,
+  access.history_of,
   access.line_of,
   access.glimpse,
   access.change_own_place,
+  state.State.put_details,
   state.State.rules,
   state.State.invariants,
 ]

@@ -1,11 +1,12 @@
-// Proves that what a bride can ask for doesn't depend on another's saved name or details. Nothing
-// calls this code. A line has a copy of those details, and `access.glimpse` claims what she's told
-// of that.
+// Proves that what a bride can ask for doesn't depend on another's saved name, details or history.
+// Nothing calls this code. A line has a copy of those details, and `access.glimpse` claims what
+// she's told of that.
 import server/backend { Now, ServerZone, User }
 import server/private_rows { Private }
 import ./account
 import ./fit { Fitting }
 import ./gallery { GownCard }
+import ./history { History }
 import ./state { State, UserName }
 import ./wedding
 
@@ -39,6 +40,7 @@ pub fn another_brides_details_change_no_reply(
   other_id: Text,
   name: UserName,
   fitting: Fitting,
+  history: History,
 ) -> ProofOnly<Bool> fails nothing {
   claim result
 
@@ -48,6 +50,7 @@ pub fn another_brides_details_change_no_reply(
   before = outcome(() => reply_to(query, user, db, now, zone))
   db.names.put(other_id, name)
   db.fittings.put(other_id, Private(other_id, fitting))
+  db.histories.put(other_id, Private(other_id, history))
   after = outcome(() => reply_to(query, user, db, now, zone))
   proof_only(identical(before, after))
 }

@@ -7,6 +7,7 @@ import server/scenarios { Checkpoint, TestClient, checkpoint, kill, start, wait 
 import ../share/sizes { Length }
 import ../share/stage { Stage }
 import ./account { joined, signed_in }
+import ./brides
 import ./fit { day, fitting }
 import ./gowns { add_gown }
 import ./hold { Hold }
@@ -25,6 +26,7 @@ data Dress { cloth: Int = 155, cleaning_days: Int = 7, is_retired: Bool = false 
 data Model {
   today: Int,
   details: Map<Int, Details> = Map(),
+  replaced: List<(Int, Details)> = [],  // each bride's earlier dates and hems, oldest first
   dresses: List<Dress> = [Dress {}, Dress {}],
   ticks: Set<(Int, Int)> = Set(),
   set_aside: Set<(Int, Int)> = Set(),
@@ -50,6 +52,12 @@ fn Model.hold(self, entry: Entry) -> Hold? {
   if entry.details.day <= first_day or not @may_leave(entry) { return :for_good }
   if @today < first_day { :until(day(first_day)) } else { :ended(day(first_day)) }
 }
+
+fn Model.earlier(self, bride: Int) -> List<Details> {
+  @replaced.filter(it => it.0 == bride).map(it => it.1).reversed()
+}
+
+fn Model.changes_by(self, name: Str) -> Int { @replaced.count(it => names[it.0] == name) }
 
 fn Model.line(self, gown: Int) -> List<Entry> {
   @entries.filter(it => it.gown == gown).sorted_by(it => it.details.day)
@@ -185,6 +193,10 @@ fn Model.save(edit self, bride: Int, details: Details) -> Bool {
     if survives { @entries.push(Entry { ..hers, details }) }
   }
 
+  if @details.get(bride) is some(was) and (was.day, was.hem) != (details.day, details.hem) {
+    @replaced.push((bride, was))
+  }
+
   @details[bride] = details
   true
 }
@@ -307,9 +319,20 @@ fn Cast.check_plan(self, model: Model, gown: Int) -> List<Entry> {
 
   expect model.best_lines(gown).has(shown)
   expect plan.turns.map(it => it.hold) == shown.map(it => model.hold(it))
+  for turn in plan.turns + plan.proposal.to_invite + plan.proposal.to_withdraw {
+    expect turn.changes == model.changes_by(turn.name)
+  }
+
+  for bride in plan.left_out { expect bride.changes == model.changes_by(bride.name) }
   expect plan.length_now == model.dresses[gown].cloth
   expect @fitter.send(Server.workroom.plans())[gown] == plan
   shown
+}
+
+fn Cast.check_history(self, model: Model, bride: Int) {
+  all = model.earlier(bride).map(it => (day(it.day), it.hem))
+  shown = @fitter.send(Server.brides.earlier_entries(@bride_ids[bride]))
+  expect shown.map(it => (it.wedding, Int(it.hem))) == all[..min(5, all.size)]
 }
 
 fn Cast.check_gallery(self, model: Model, bride: Int) {
@@ -377,6 +400,7 @@ fn take_step(edit cast: Cast, edit model: Model, step: Step, bride: Int, gown: I
   (worked, should_work) = (cast.apply(step, bride, gown), model.apply(step, bride, gown, shown))
   expect (step, worked) == (step, should_work)
   check_mail(since, step, before, model, gown)
+  cast.check_history(model, bride)
   for each_gown in 0..model.dresses.size { _ = cast.check_plan(model, each_gown) }
   for each_bride in 0..names.size { cast.check_gallery(model, each_bride) }
 }

@@ -77,7 +77,7 @@ pub type State {
   // By the gown's id. A line has its brides' measurements in it, so it's private too.
   pub lines: Lines = store.Table(),
 
-  // By user id. A bride who has never changed her date or hem needs no row.
+  // By user id. A bride with no row has no changes.
   pub histories: store.Table<Text, Private<History>> = store.Table(),
 }
 
@@ -99,6 +99,18 @@ pub spec fn State.saved_history(self, id: Str) -> History {
 
 pub spec fn State.saved_place(self, gown_id: Str, bride_id: Str) -> Place? {
   (try @saved_line(gown_id)).places.get(bride_id)
+}
+
+// Saves a bride's details, and records any change to her date or hem.
+pub fn State.put_details(edit self, id: Str, fitting: Fitting) {
+  claim @fittings.differs_only_at((old self).fittings, id)
+  claim @histories.differs_only_at((old self).histories, id)
+  claim @saved_history(id)
+    == (old self).saved_history(id).after_save((old self).saved_fitting(id), fitting)
+
+  history = opened(@histories.get(id)) else History {}
+  @histories.put(id, Private(id, history.after_save(opened(@fittings.get(id)), fitting)))
+  @fittings.put(id, Private(id, fitting))
 }
 
 pub fn State.put_line(edit self, gown_id: Str, take line: Line) {

@@ -61,20 +61,15 @@ test "only a bride changes her measurements" {
   expect not is_allowed("eve", db => db.fittings.put("eve", hers))
 }
 
-fn save_with_history(edit db: State, id: Str, details: Fitting) {
-  db.histories.put(id, Private(id, History {}.after_save(opened(db.fittings.get(id)), details)))
-  db.fittings.put(id, Private(id, details))
-}
-
 test "a bride can't change her date or hem without its being recorded" {
   details = each(fitting(91, 140), fitting(90, 141))
-  expect is_allowed("cy", db => save_with_history(edit db, "cy", details))
+  expect is_allowed("cy", db => db.put_details("cy", details))
   expect not is_allowed("cy", db => db.fittings.put("cy", Private("cy", details)))
 }
 
 test "nobody erases a bride's history, adds to it, or hands it to another bride" {
   var before = sample_state()
-  save_with_history(edit before, "cy", fitting(90, 141))
+  before.put_details("cy", fitting(90, 141))
   var after = copy before
   hers = opened(before.histories.get("cy")) else panic("it was just saved")
   match each("erase", "reset", "add", "hand on") {
@@ -215,7 +210,7 @@ test "a bride's details and her place only change together" {
 }
 
 fn save_anns(edit db: State, details: Fitting, line: Line) {
-  save_with_history(edit db, "ann", details)
+  db.put_details("ann", details)
   db.put_line("odette", line)
 }
 

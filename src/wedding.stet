@@ -29,11 +29,18 @@ export mutation save(
   fitting
 }
 
-// Her details and her places change together.
+// Her details, her history and her places change together.
 fn store_details(edit db: State, user: User, fitting: Fitting, today: time.Date) {
   claim db.fittings.differs_only_at((old db).fittings, user.id)
   claim if succeeds {
     db.fittings.row(user.id) is some(row) and identical(row, Private(user.id, fitting))
+  }
+
+  claim db.histories.differs_only_at((old db).histories, user.id)
+  claim if succeeds {
+    db.histories.row(user.id)?.owner == user.id
+      and db.saved_history(user.id)
+        == (old db).saved_history(user.id).after_save((old db).saved_fitting(user.id), fitting)
   }
 
   claim if succeeds { db.places_match_details(user.id) }
@@ -47,7 +54,7 @@ fn store_details(edit db: State, user: User, fitting: Fitting, today: time.Date)
   }
 
   places.remeasure(edit db, user, fitting, today)
-  db.fittings.put(user.id, Private(user.id, fitting))
+  db.put_details(user.id, fitting)
 }
 
 // A date that's further off than five years is most likely a slip in the year.

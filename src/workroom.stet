@@ -12,13 +12,20 @@ import ./planning { Obstacle }
 import ./shop_clock { date_at_shop }
 import ./state { Listing, State }
 
-// Only a bride who has accepted, and whose account is disabled, has a `hold`.
-pub data Turn { bride_id: Text, name: Text, fitting: Fitting, stage: Stage, hold: Hold? = none }
+pub data Turn {
+  bride_id: Text,
+  name: Text,
+  fitting: Fitting,
+  changes: Int,  // to her date or hem
+  stage: Stage,
+  hold: Hold? = none,  // if she has accepted, and her account is disabled
+}
 
 pub data LeftOut {
   key bride_id: Text,
   name: Text,
   fitting: Fitting?,
+  changes: Int,
   reason: Text,
   is_set_aside: Bool,
 }
@@ -79,38 +86,43 @@ fn plan_for(db: State, fitter: User, id: Str, today: time.Date, zone: ServerZone
     is_retired: gown.is_retired,
     length_now: found.current.length_now(),
     turns: found.best.brides().map(bride => Turn {
-      ..turn(db, found.current, bride),
+      ..turn(db, fitter, found.current, bride),
       hold: hold_of(db, found.current, bride, today, zone),
     }),
     left_out: found.admirers.filter_map(admirer => left_out(db, fitter, found.best, admirer)),
-    proposal: proposal(db, id, found),
-    next_cut: next_cut(db, found),
+    proposal: proposal(db, fitter, id, found),
+    next_cut: next_cut(db, fitter, found),
   }
 }
 
-pub fn proposal(db: State, gown_id: Str, found: Matching) -> Proposal {
+pub fn proposal(db: State, fitter: User, gown_id: Str, found: Matching) -> Proposal {
   (current, best) = (found.current.brides(), found.best.brides())
   Proposal {
     gown_id,
-    to_invite: best.filter(it => not current.has(it)).map(it => turn(db, found.current, it)),
-    to_withdraw: current.filter(it => not best.has(it)).map(it => turn(db, found.current, it)),
+    to_invite: best
+      .filter(it => not current.has(it))
+      .map(it => turn(db, fitter, found.current, it)),
+    to_withdraw: current
+      .filter(it => not best.has(it))
+      .map(it => turn(db, fitter, found.current, it)),
   }
 }
 
 // The bride for whom the hem is due to be cut. She has accepted, and nobody could go before her.
-fn next_cut(db: State, found: Matching) -> Turn? {
+fn next_cut(db: State, fitter: User, found: Matching) -> Turn? {
   line = found.current
   coming = (line.brides() + found.best.brides()).filter(bride => not line.worn.has(bride))
   next = try coming.min_by(bride => bride.fitting.day())
   if not line.is_accepted_by(next.id) or next.fitting.hem == line.length_now() { return none }
-  turn(db, line, next)
+  turn(db, fitter, line, next)
 }
 
-fn turn(db: State, current: Line, bride: Bride) -> Turn {
+fn turn(db: State, fitter: User, current: Line, bride: Bride) -> Turn {
   Turn {
     bride_id: bride.id,
     name: name_of(db, bride.id),
     fitting: bride.fitting,
+    changes: access.history_of(db, fitter, bride.id).changes,
     stage: stage_of(current, bride),
   }
 }
@@ -140,6 +152,7 @@ fn left_out(db: State, fitter: User, best: Line, admirer: Admirer) -> LeftOut? {
     bride_id: admirer.id,
     name: name_of(db, admirer.id),
     fitting,
+    changes: access.history_of(db, fitter, admirer.id).changes,
     reason,
     is_set_aside: admirer.exclusion == :set_aside,
   }

@@ -102,6 +102,11 @@ view Step(scale: Scale, turn: Turn, number: Int, until: Int, cleaning_days: Int)
         <text y="18">{turn.name.trim().cut(' ').0}</text>
         <text class="quiet" y="33">"{turn.fitting.hem} cm"</text>
       </svg>
+      if turn.changes > 0 {
+        <svg x={x + 12} y={y - 22} width={width - 12} height="20">
+          <text y="14">{turn.changes.with_noun("change", "changes")}</text>
+        </svg>
+      }
     }
   </g>
 }

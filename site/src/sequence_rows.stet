@@ -7,6 +7,7 @@ import ../../src/fit { Fitting }
 import ../../src/hold { Hold }
 import ../../src/lines
 import ../../src/workroom { LeftOut, Turn }
+import ./changes { Changes }
 import ./gown_parts { StageBadge }
 
 pub view TurnRow(gown_id: Text, number: Int, turn: Turn, is_next_cut: Bool, on.cut: Length) {
@@ -15,6 +16,7 @@ pub view TurnRow(gown_id: Text, number: Int, turn: Turn, is_next_cut: Bool, on.c
     <div class="who">
       <strong>{turn.name}</strong>
       <small>{fitting_text(turn.fitting)}</small>
+      <Changes bride_id={turn.bride_id} changes={turn.changes}/>
       if turn.hold is some(hold) { <HoldNote hold={hold}/> }
     </div>
     if turn.stage is :proposed | :invited {
@@ -76,6 +78,7 @@ pub view LeftOutRow(gown_id: Text, bride: LeftOut) {
     <div class="who">
       <strong>{bride.name}</strong>
       if bride.fitting is some(fitting) { <small>{fitting_text(fitting)}</small> }
+      <Changes bride_id={bride.bride_id} changes={bride.changes}/>
       <p>{bride.reason}</p>
     </div>
     if bride.is_set_aside {

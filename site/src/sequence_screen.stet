@@ -8,6 +8,7 @@ import ../../share/sizes { Length }
 import ../../src/gowns
 import ../../src/lines { Cut }
 import ../../src/workroom { GownPlan, Proposal, Turn }
+import ./changes { changes_text }
 import ./cut_form { CutDialog, CutForm }
 import ./gown_parts { Sizes, style_text }
 import ./hem_chart { HemChart }
@@ -77,7 +78,13 @@ view Invitations(proposal: Proposal) {
   fn send() {
     if not proposal.to_withdraw.is_empty() {
       question = "Withdraw the invitation to {names(proposal.to_withdraw)}?"
-      if not await dialog.confirm(question, accept: "Withdraw and invite") { return }
+      if not await dialog.confirm(
+        question,
+        detail: offer_text(proposal),
+        accept: "Withdraw and invite",
+      ) {
+        return
+      }
     }
 
     await Server.lines.invite(@decision.seen)
@@ -87,7 +94,7 @@ view Invitations(proposal: Proposal) {
   if not proposal.to_invite.is_empty() {
     <div class="alert primary next-step">
       <p>
-        "There's a place for {names(proposal.to_invite)}."
+        {offer_text(proposal)}
         if not proposal.to_withdraw.is_empty() {
           " That means withdrawing the invitation to {names(proposal.to_withdraw)}."
         }
@@ -103,6 +110,15 @@ view Invitations(proposal: Proposal) {
       <button on.click={await Server.lines.invite(@decision.seen)}>"Withdraw it"</button>
     </div>
   }
+}
+
+fn offer_text(proposal: Proposal) -> Text {
+  brides = proposal.to_invite.map(turn => {
+    if turn.changes == 0 { return turn.name }
+    "{turn.name} ({changes_text(turn.changes)})"
+  })
+
+  "There's a place for {locale.list(brides)}."
 }
 
 fn names(turns: [Turn]) -> Text { locale.list(turns.map(turn => turn.name)) }

@@ -10,5 +10,5 @@ ol li { display: grid; grid-column: 1 / -1; grid-template-columns: subgrid; alig
 
 @media (max-width: 30rem) {
   ol { grid-template-columns: minmax(0, 1fr) auto }
-  ol small { display: none }
+  ol small.muted { display: none }
 }

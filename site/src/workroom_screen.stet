@@ -3,6 +3,7 @@ import icons { Icon }
 import locale
 import ../../share/stage { Stage }
 import ../../src/workroom { GownPlan }
+import ./changes { changes_text }
 import ./gown_parts { Picture, StageBadge }
 import ./sequence_rows { HoldNote }
 
@@ -57,6 +58,9 @@ view PlanCard(plan: GownPlan) {
             <span class="name">{turn.name}</span>
             <small class="muted">{locale.date(turn.fitting.wedding)}</small>
             <StageBadge stage={turn.stage}/>
+            if turn.changes > 0 {
+              <small class="about-her changes primary">{changes_text(turn.changes)}</small>
+            }
             if turn.hold is some(hold) { <div class="about-her"><HoldNote hold={hold}/></div> }
           </li>
         }
