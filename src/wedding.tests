@@ -1,8 +1,10 @@
-import test_tabs
+import test_tabs { css }
 import server/scenarios { TestClient }
 import ./account { joined }
 import ./fit { fitting }
 import ./main { play, play_in_zone }
+import ./people { id_of }
+import ./workroom { iris_and_ann }
 
 pub fn save_details(bride: TestClient, details: Fitting) {
   saved = bride.send(Server.wedding.details())
@@ -46,5 +48,19 @@ test "a day isn't over until it's over at the shop" with scenarios {
     save_details(ann, fitting(-1, 150))
     expect save_details(ann, fitting(-2, 150)) fails e
       and e.message == "That date has already passed."
+  })
+}
+
+test "a fitter has the link to her wedding only if she has entered its details"
+    with scenarios, test_tabs {
+  play(() => {
+    (shop, ann) = iris_and_ann()
+    shop.fitter.send(Server.people.set_role(id_of(shop.fitter, "Ann"), :fitter))
+    tab = ann.open_tab("/")
+    expect tab.texts(css("nav a")) == ["Gowns", "Brides", "People", "My wedding"]
+    tab.click("My wedding")
+    expect tab.is_visible("Iris is yours for the day")
+    expect shop.fitter.open_tab("/").texts(css("nav a")) == ["Gowns", "Brides", "People"]
+    expect joined("Bo").open_tab("/").texts(css("nav a")) == ["Gowns", "My wedding"]
   })
 }

@@ -5,6 +5,7 @@ import router
 import widgets/dialog
 import widgets/toasts
 import ../../src/account
+import ../../src/wedding
 import ./sign_in { SignInAgain }
 
 // Goes around every screen.
@@ -23,6 +24,7 @@ pub view Layout(children: view()) {
 pub view Shell(children: view()) in Layout {
   live name = await Server.account.my_name()
   live is_fitter = await Server.account.is_fitter()
+  live details = await Server.wedding.details()
   live section = Text(router.segments().first() else "gowns")
 
   task live { await Server.follow_changes() }
@@ -41,7 +43,8 @@ pub view Shell(children: view()) in Layout {
           <a href="/people" aria-current={if @section == "people" { "page" }}>
             <Icon name={icons.users}/>"People"
           </a>
-        } else {
+        }
+        if not @is_fitter or @details is not none {
           <a href="/wedding" aria-current={if @section == "wedding" { "page" }}>
             <Icon name={icons.calendar_heart}/>"My wedding"
           </a>
