@@ -38,7 +38,7 @@ A gown's *line* is the brides who have worn it, have accepted a place, or are in
 - An accepted place can't be given up on the wedding day. The day after, it counts as worn, the gown counts as cut to her hem, and an unanswered invitation lapses.
 - The fitter can record a cut at any time, to any length that's shorter than the gown is now. It's refused, with their names, if brides who have accepted need more and their weddings aren't over. Invitations that need more are withdrawn.
 - She first confirms the new length, how much comes off, and who loses an invitation. She has to confirm again only if the gown's length changes meanwhile, or a bride who wasn't named would lose one.
-- The workroom shows that a cut is due for a bride who has accepted, when nobody could go before her.
+- The workroom shows that a cut is due for a bride who has accepted, when nobody could go before her and her account is open.
 - A gown's sizes and cleaning time can't be changed so as to break an invitation or an accepted place. Weddings that are already over don't limit the change, so rule 2 holds two of those to the cleaning time as it was then.
 - Setting a bride aside withdraws her invitation to that gown, and leaves her out until the fitter puts her back.
 - A fitter or an admin can release a place from the 14th day after its bride was disabled, by the shop's date, so from 15 March if that was on 1 March. Enabling her ends the count, and disabling her again while she's disabled changes nothing. No place is released on its wedding day.

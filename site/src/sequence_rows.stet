@@ -24,7 +24,7 @@ pub view TurnRow(gown_id: Text, number: Int, turn: Turn, is_next_cut: Bool, on.c
     } else if turn.hold is some(:ended(_)) {
       <ReleaseButton gown_id={gown_id} turn={turn}/>
     } else if is_next_cut and turn.hold is none {
-      <button class="small" on.click={await on.cut(turn.fitting.hem)}>
+      <button class="small" on.click={on.cut(turn.fitting.hem)}>
         <Icon name={icons.scissors}/>"Record the cut"
       </button>
     }

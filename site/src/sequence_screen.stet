@@ -20,7 +20,11 @@ view SequenceScreen(id: Text) at "/gowns/{id}/sequence" in Shell {
   live plan = await Server.workroom.plan(id)
   var cut_to_confirm: Cut? = none
 
-  fn propose_cut(length: Length) { @cut_to_confirm = await Server.lines.preview_cut(id, length) }
+  action propose_cut(length: Length) {
+    skip if running
+
+    @cut_to_confirm = await Server.lines.preview_cut(id, length)
+  }
 
   <title>{@plan.listing.name}</title>
   <main class="flow">
@@ -38,7 +42,7 @@ view SequenceScreen(id: Text) at "/gowns/{id}/sequence" in Shell {
     <div class="with-aside">
       <div class="stack">
         <Invitations proposal={@plan.proposal}/>
-        <Sequence plan={@plan} on.cut={await propose_cut(value)}/>
+        <Sequence plan={@plan} on.cut={propose_cut(value)}/>
         if not @plan.left_out.is_empty() {
           <h2>"Left out"</h2>
           <ul class="list left-out">
@@ -49,7 +53,7 @@ view SequenceScreen(id: Text) at "/gowns/{id}/sequence" in Shell {
       <aside class="stack">
         <PhotoEditor plan={@plan}/>
         <Sizes sizing={@plan.listing.sizing}/>
-        <CutForm on.cut={await propose_cut(value)}/>
+        <CutForm on.cut={propose_cut(value)}/>
         <p class="description muted">{@plan.listing.description}</p>
       </aside>
     </div>
@@ -138,7 +142,7 @@ view Sequence(plan: GownPlan, on.cut: Length) {
         number={i + 1}
         turn={turn}
         is_next_cut={plan.next_cut == turn}
-        on.cut={await on.cut(value)}
+        on.cut={on.cut(value)}
       />
     }
   </ol>
