@@ -10,7 +10,9 @@ import server/store
 import ../share/sizes { Length, Sizing }
 import ../share/stage { Stage }
 import ./fit { Bride, Fitting, can_hand_on, can_share, misfit }
-import ./line_rules { has_only_aged }
+import ./line_rules {
+  changes_only_her_place, has_only_aged, is_only_cut, keeps_weddings_that_have_come,
+}
 
 // A place that isn't accepted is an invitation.
 pub data Place { fitting: Fitting, is_accepted: Bool = false }
@@ -176,6 +178,14 @@ pub fn Line.remove(edit self, id: Str) {
 
 // On the day, she may be wearing it already. Leaving then would erase the gown's time for cleaning.
 pub fn Line.leave(edit self, id: Str, today: time.Date) {
+  claim if succeeds {
+    not @places.has(id) and changes_only_her_place(old self, self, id)
+  }
+
+  claim if succeeds and every _, place in old @places { not place.fitting.is_over(today) } {
+    keeps_weddings_that_have_come(old self, self, today)
+  }
+
   if @is_accepted_by(id) and @places.get(id)?.fitting.wedding == today {
     fail calls.invalid("A place can't be given up on the wedding day.")
   }
@@ -208,9 +218,7 @@ pub spec fn Line.can_be_cut_to(self, length: Length) -> Bool {
 pub fn Line.cut(edit self, length: Length) {
   claim succeeds == old @can_be_cut_to(length)
   claim if succeeds {
-    @length_now() == length and every id, place in old @places {
-      @places.get(id) == if place.fitting.hem <= length { some(place) } else { none }
-    }
+    @length_now() == length and is_only_cut(old self, self, length)
   }
 
   if length >= @length_now() { fail calls.invalid("It's that short already.") }

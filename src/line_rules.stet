@@ -3,6 +3,7 @@
 // A line is only brought up to date when it's next changed, so `before` may still have places for
 // weddings that are over.
 import time
+import ../share/sizes { Length }
 import ./fit { Bride }
 import ./line { Line, Place }
 
@@ -124,6 +125,34 @@ pub proof fn own_change_is_fair(current: Line, after: Line, today: time.Date, br
   require keeps_weddings_that_have_come(current, after, today)
   claim every saved: Line {
     if has_only_aged(saved, current, today) { bride_may_change(saved, after, today, bride_id) }
+  }
+}
+
+pub proof fn release_is_fair(current: Line, after: Line, today: time.Date, bride_id: Str) {
+  require changes_only_her_place(current, after, bride_id) and not after.places.has(bride_id)
+  require keeps_weddings_that_have_come(current, after, today)
+  claim every saved: Line {
+    if has_only_aged(saved, current, today) {
+      fitter_may_change(saved, after, today, id => id == bride_id)
+    }
+  }
+}
+
+// All that a cut may do to a line that's up to date. It ends just the places that need more length.
+pub spec fn is_only_cut(before: Line, after: Line, length: Length) -> Bool {
+  after.sizing == before.sizing
+    and after.cut_to == length
+    and identical(after.worn, before.worn)
+    and every id, place in before.places {
+      after.places.get(id) == if place.fitting.hem <= length { some(place) } else { none }
+    }
+    and every id, place in after.places { before.places.get(id) == place }
+}
+
+pub proof fn cut_is_fair(current: Line, after: Line, today: time.Date, length: Length) {
+  require current.can_be_cut_to(length) and is_only_cut(current, after, length)
+  claim every saved: Line {
+    if has_only_aged(saved, current, today) { fitter_may_change(saved, after, today, _ => false) }
   }
 }
 

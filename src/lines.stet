@@ -7,7 +7,7 @@ import ./access
 import ./account { name_of }
 import ./hold { release_day }
 import ./line { Line }
-import ./line_rules { keeps_accepted_places }
+import ./line_rules { fitter_may_change, is_only_cut }
 import ./matching { is_best_for, match_gown }
 import ./notices
 import ./shop_clock { date_at_shop }
@@ -72,12 +72,20 @@ export mutation record_cut(
   zone: ServerZone,
   cut: Cut,
 ) {
+  claim if access.is_fitter(User.of_staff(staff))
+      and (old db).saved_line(cut.gown_id) is some(saved)
+      and still_stands(cut, saved.as_of(date_at_shop(now, zone))) {
+    succeeds
+  }
+
   // Nobody is left with a place that needs more length, and nobody loses one that she had accepted.
   claim if succeeds {
     (old db).saved_line(cut.gown_id) is some(saved)
       and db.saved_line(cut.gown_id) is some(line)
       and line.cut_to == cut.to
-      and keeps_accepted_places(saved, line, date_at_shop(now, zone), _ => false)
+      and line.sizing == saved.sizing
+      and fitter_may_change(saved, line, date_at_shop(now, zone), _ => false)
+      and state.takes_saved_details(saved, line, db.fittings)
       and every _, place in line.places { place.fitting.hem <= cut.to }
   }
 
@@ -93,11 +101,21 @@ export mutation record_cut(
   }
 
   notices.tell_of_change(edit tx, db, cut.gown_id, before, after)
+  proof line_rules.cut_is_fair(before, after, today, cut.to)
   db.rearrange_line(cut.gown_id, today, zone, after)
+}
+
+// This goes by the line alone, so no tick matters, and a bride who leaves can't make it false.
+spec fn still_stands(cut: Cut, line: Line) -> Bool {
+  cut.to < cut.from and line.length_now() == cut.from and every id, place in line.places {
+    place.fitting.hem <= cut.to
+      or (not place.is_accepted and any bride in cut.uninvited { bride.id == id })
+  }
 }
 
 fn after_cut(db: State, before: Line, length: Length) -> Line {
   claim succeeds == before.can_be_cut_to(length)
+  claim if succeeds { is_only_cut(before, result, length) }
 
   var names = List<Text>()
   for id, place in before.places {
@@ -158,6 +176,7 @@ export mutation release(
 
   var line = copy before
   line.leave(bride_id, today)
+  proof line_rules.release_is_fair(before, line, today, bride_id)
   notices.tell_of_change(edit tx, db, gown_id, before, line)
   db.rearrange_line(gown_id, today, zone, line)
 }

@@ -105,8 +105,7 @@ pub spec fn State.saved_place(self, gown_id: Str, bride_id: Str) -> Place? {
 pub fn State.put_details(edit self, id: Str, fitting: Fitting) {
   claim @fittings.differs_only_at((old self).fittings, id)
   claim @histories.differs_only_at((old self).histories, id)
-  claim @saved_history(id)
-    == (old self).saved_history(id).after_save((old self).saved_fitting(id), fitting)
+  claim records_change(old self, self, id)
 
   history = opened(@histories.get(id)) else History {}
   @histories.put(id, Private(id, history.after_save(opened(@fittings.get(id)), fitting)))
@@ -294,7 +293,7 @@ pub State is saved_state.Stored {
 }
 
 // Whether a bride's history has gained just what the change to her details should add.
-fn records_change(before: State, after: State, bride_id: Str) -> Bool {
+pub fn records_change(before: State, after: State, bride_id: Str) -> Bool {
   old_history = opened(before.histories.get(bride_id)) else History {}
   history = opened(after.histories.get(bride_id)) else History {}
   fitting = opened(after.fittings.get(bride_id)) else return history == old_history

@@ -38,9 +38,14 @@ fn store_details(edit db: State, user: User, fitting: Fitting, today: time.Date)
 
   claim db.histories.differs_only_at((old db).histories, user.id)
   claim if succeeds {
-    db.histories.row(user.id)?.owner == user.id
-      and db.saved_history(user.id)
-        == (old db).saved_history(user.id).after_save((old db).saved_fitting(user.id), fitting)
+    db.histories.row(user.id)?.owner == user.id and state.records_change(old db, db, user.id)
+  }
+
+  claim if succeeds {
+    every id: Text {
+      identical(db.lines.row(id), (old db).lines.row(id))
+        or access.changed_fairly(old db, db, id, today, user.id)
+    }
   }
 
   claim if succeeds { db.places_match_details(user.id) }
@@ -55,6 +60,8 @@ fn store_details(edit db: State, user: User, fitting: Fitting, today: time.Date)
 
   places.remeasure(edit db, user, fitting, today)
   db.put_details(user.id, fitting)
+  prove db.saved_fitting(user.id) == fitting
+  prove every id: Text { access.is_done(old db, db, id, user.id, :remeasure(fitting)) }
 }
 
 // A date that's further off than five years is most likely a slip in the year.
