@@ -384,7 +384,7 @@ fn draw_step(edit draws: random.Rng, model: Model, bride: Int) -> Step {
     7..=10 => :invite
     11..=14 => :accept
     15 => :leave
-    16 => :cut(148 + draws.below(4))
+    16 => :cut(148 + draws.below(7))
     17 => :set_aside(draws.below(2) == 0)
     18 => :release
     19 => :set_cleaning(1 + draws.below(3))
