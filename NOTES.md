@@ -1,8 +1,8 @@
 # Notes
 
 ## Open questions
-- **Should a bride who was disabled before the 14-day rule came in get a fresh 14 days?** For now no. Her days count from when she was last disabled, and she was never mailed a warning. Enabling her and disabling her again sends one, and starts the count afresh.
-- **Should a release wait until her warning has been delivered?** For now no. If the mail relay refuses it for three days it's given up, and her place can still be released on the day.
+- **Should there be a limit on how often a bride asks for a change?** For now no. Each request mails every fitter, and holds back her gown's due cut while it's open. The fitter sees how many she has made, and can disable her.
+- **Should a fitter who is also a bride answer her own request?** For now she can, just as she can invite herself.
 
 ## Rules that always hold
 A gown's *line* is the brides who have worn it, have accepted a place, or are invited to one.
@@ -12,16 +12,19 @@ A gown's *line* is the brides who have worn it, have accepted a place, or are in
 3. Nobody has a place in a gown that is too short for her, or whose waist range leaves her out.
 4. Cut cloth is never put back, even if the bride it was cut for leaves. Once a cut is recorded, nobody who needs more length is proposed, invited or holding a place, and no cut costs a bride her accepted place.
 5. Nobody displaces a bride who has accepted. Before her wedding, she loses her place only by giving it up, or once her account has been disabled for 14 days without a break.
-6. Only a fitter invites. Only the bride herself accepts, and only if she is invited.
+6. Only a fitter invites. Only the bride herself accepts, and only if she is invited. The offer of another gown is an invitation, and taking it gives up her old place.
 7. A bride holds one accepted place at a time.
-8. Measurements are shown only to their owner and the fitters. A bride's earlier dates and hems, and how often she changed them, are never shown to another bride.
-9. Only a bride changes her own measurements and ticks, and only a fitter changes a gown.
+8. Measurements and requests are shown only to their owner and the fitters. A bride's earlier dates and hems, and how often she changed them, are never shown to another bride.
+9. Only a bride changes her own measurements and ticks, and only a fitter changes a gown. A request that's approved counts as her own change.
+10. An accepted place changes only to the exact date and hem that its bride asked for, and only with a fitter's agreement. Asking never leaves her with no place, or with two.
+11. No approval or move costs another bride her accepted place, makes a hem longer along a line, or cuts into a cleaning time.
+12. Until a fitter answers, nothing that a bride is told depends on whether her request fits, and no other bride learns of it.
 
 | Who | Sees | Does |
 |-|-|-|
 | A visitor | The sign-in page | Joins as a bride |
-| A bride | The gowns, how many brides are sharing each, and her own details, ticks, places and turn. Never another bride's name, date or measurements | Enters her details, ticks gowns, and accepts, declines or gives up a place |
-| A fitter | Every gown, line and bride | Lists, edits and retires gowns, invites brides or sets them aside, records a cut, releases a place, and adds or disables brides' accounts |
+| A bride | The gowns, how many brides are sharing each, and her own details, ticks, places, turn and request. Never another bride's name, date or measurements | Enters her details, ticks gowns, accepts, declines or gives up a place, asks for a new date or hem, and takes or turns down another gown |
+| A fitter | Every gown, line, bride and request | Lists, edits and retires gowns, invites brides or sets them aside, records a cut, answers a request, releases a place, and adds or disables brides' accounts |
 | An admin, who is a fitter in every rule here | The same | The same, and gives out roles |
 
 ## Other rules
@@ -32,21 +35,36 @@ A gown's *line* is the brides who have worn it, have accepted a place, or are in
 - A newcomer can displace a bride who is only invited, if that makes the sequence longer, and only when the fitter sends the new invitations. Until then she can still accept.
 - A bride may be invited to several gowns. Accepting one closes the rest, and takes her out of every other sequence.
 - Declining or giving up a place unticks the gown. She can tick it again, but can't untick it while she has a place.
-- A new date or hem, or a waist outside the gown's range, ends an invitation. If she has accepted, that change is refused until she gives up her place.
-- Wherever the fitter sees a bride in a sequence or left out of one, or is about to invite her, she's shown how many times that bride has changed her date or hem, if ever. On a gown's screen she can open the last five earlier dates and hems, newest first.
-- A first entry, a refused save, and a save that changes neither aren't counted, and nor is any change from before the count was kept. No bride is refused or ranked lower for her changes.
+- A new date or hem, or a waist outside the gown's range, ends an invitation. If she has accepted, that change is refused, and she's told that she can ask for a new date or hem, or give up her place.
+- Wherever the fitter sees a bride in a sequence or left out of one, or is about to invite her or answer her request, she's shown how many times that bride has changed her date or hem, if ever. On a gown's screen she can open the last five earlier dates and hems, newest first.
+- An approval or a move to another gown counts as one change. A first entry, a request, a refused save, and a save that changes neither aren't counted, and nor is any change from before the count was kept. No bride is refused or ranked lower for her changes.
 - An accepted place can't be given up on the wedding day. The day after, it counts as worn, the gown counts as cut to her hem, and an unanswered invitation lapses.
 - The fitter can record a cut at any time, to any length that's shorter than the gown is now. It's refused, with their names, if brides who have accepted need more and their weddings aren't over. Invitations that need more are withdrawn.
-- She first confirms the new length, how much comes off, and who loses an invitation. She has to confirm again only if the gown's length changes meanwhile, or a bride who wasn't named would lose one.
-- The workroom shows that a cut is due for a bride who has accepted, when nobody could go before her and her account is open.
+- She first confirms the new length, how much comes off, who loses an invitation, and which of the gown's brides have an open request for more length than it leaves. She has to confirm again only if the gown's length changes meanwhile, or a bride who wasn't named would lose one.
+- The workroom shows that a cut is due for a bride who has accepted, when nobody could go before her, her account is open, and no bride who holds the gown has an open request.
 - A gown's sizes and cleaning time can't be changed so as to break an invitation or an accepted place. Weddings that are already over don't limit the change, so rule 2 holds two of those to the cleaning time as it was then.
 - Setting a bride aside withdraws her invitation to that gown, and leaves her out until the fitter puts her back.
 - A fitter or an admin can release a place from the 14th day after its bride was disabled, by the shop's date, so from 15 March if that was on 1 March. Enabling her ends the count, and disabling her again while she's disabled changes nothing. No place is released on its wedding day.
 - Disabling a bride who has an accepted place mails her the gown's name and that first day, and asks her to get in touch. The workroom shows the day too. If her wedding is on or before it, both say that the place stays held.
+- A bride who was disabled before the 14-day rule came in counts from when she was last disabled, though she was never warned. Enabling her and disabling her again warns her, and starts the count afresh.
+- A release doesn't wait for her warning to be delivered. If the mail relay refuses that for three days it's given up, and her place can still be released on the day.
 - Retiring a gown withdraws its invitations and keeps its accepted places. Only fitters and the brides who have ticked it still see it.
-- A bride is mailed when she's invited, and when a fitter withdraws her invitation or releases her place, even if her account is disabled. If an earlier mail to her about that gown is still waiting to be sent, the new one replaces it.
+- A bride is mailed when she's invited, and when a fitter withdraws her invitation, answers her request or releases her place, even if her account is disabled. If an earlier mail to her about that gown is still waiting to be sent, the new one replaces it. An answer counts as being about the gown that she holds.
 - Brides aren't shown how long a gown is now, since that's usually another bride's hem. They see the length that it was listed with, and, from when it's cut or a bride accepts it, that it may have been shortened.
 - A bride is told her turn, as in "Bride 2 of 3", but not who the others are or when they marry.
 - A fitter may also be a bride. She keeps her ticks and places, and can invite herself. Her menu links to her wedding once she has entered its details.
 - Measurements are kept for good, and a bride can't remove hers.
 - Anyone who joins can download a gown's photo as it was uploaded, even if it says where it was taken.
+
+### Requests
+- A bride who has accepted can ask for a new date, a new hem or both, within the usual limits, but not for just what she holds, and not on her wedding day. A request reserves nothing, and changes neither her details nor her place.
+- She has one request at a time, sees it beside her place, and can withdraw it. Asking again replaces it with a new one, even for the same date and hem, which goes to the end of the fitter's list.
+- Each request mails every fitter and admin whose account isn't disabled. That mail names the gown, and not the bride. No mail about a request has a wedding date or a measurement.
+- A request ends for good, with no mail, if she loses her place or is disabled, once the asked date has passed, or when her held wedding day begins.
+- The workroom lists open requests, oldest first, each with what's held, what's asked, how many requests she has ever made, and whether it fits or why not.
+- A request fits if she could wear her gown as asked, given the cloth that's left and the other brides who have worn or accepted it. Her turn may change, and a retired gown is no obstacle. It's judged alone, when it's answered, and with the waist that she has then.
+- Answering a request that has been replaced or has ended is refused. Each of the three answers mails her.
+- **Approving** one that fits changes her details and her place together, and she's still accepted. Invitations in the way are withdrawn, once the fitter has confirmed their names. She has to confirm again only if a bride who wasn't named would lose one.
+- **Declining** ends the request, and gives her no reason.
+- **Another gown can be offered,** whether or not the request fits, if she has ticked it, it isn't retired, she isn't set aside from it, and it has room for her as asked without disturbing anyone who has worn it, accepted it or is invited. The offer reserves nothing, and her request stays open. It ends with the request, or with a later answer.
+- If she takes the offer, then in one step she gives up her old place, which unticks that gown, her details change, and she has accepted the new gown. If she turns it down, or it no longer qualifies when she takes it, only the offer ends. She isn't told why, the gown stays ticked, and nobody is mailed.
