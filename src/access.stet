@@ -8,6 +8,7 @@ import ./fit { Bride, Fitting }
 import ./history { History }
 import ./line { Line }
 import ./line_rules { bride_may_change, has_only_aged }
+import ./request { Requests }
 import ./roles { Role }
 import ./state { Gown, Lines, State, Ticks }
 
@@ -56,6 +57,25 @@ pub fn history_of(db: State, user: User, bride_id: Str) -> History {
 
   stored = db.histories.get(bride_id) else return History {}
   stored.read(private_rows.read_as(stored.owner)) else panic("its owner can read it")
+}
+
+// What a bride has asked for. To anyone but her and the fitters, she has never asked.
+pub fn requests_of(db: State, user: User, bride_id: Str) -> Requests {
+  claim result
+    == if user.role >= Role.fitter.rank() or user.id == bride_id {
+      db.saved_requests(bride_id)
+    } else {
+      Requests {}
+    }
+
+  if not is_fitter(user) and user.id != bride_id { return Requests {} }
+  stored = db.requests.get(bride_id) else return Requests {}
+  stored.read(private_rows.read_as(stored.owner)) else panic("its owner can read it")
+}
+
+pub fn end_request(edit db: State, user: User, bride_id: Str) {
+  hers = requests_of(db, user, bride_id)
+  if hers.latest is not none { db.put_requests(bride_id, hers.ended()) }
 }
 
 // A gown's whole line, with every bride's measurements.

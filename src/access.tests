@@ -9,6 +9,7 @@ import ./main { play }
 import ./people { invited }
 import ./photos { picture }
 import ./places { accept_first, leave_first, offers }
+import ./requests { ask_for }
 import ./wedding { save_details }
 import ./workroom { Shop, open_shop }
 
@@ -168,6 +169,7 @@ fn set_up_users(name: Str) -> Customer {
 
   leave_first(user)
   accept_first(user)
+  ask_for(user, 37, 149)
   Customer {
     people: [user],
     staff: [copy admin, copy clerk],  // They may see every user's data.

@@ -23,6 +23,7 @@ import ./state { database }
 claim never uses private_rows.read_as except [
   access.fitting_of,
   access.history_of,
+  access.requests_of,
   access.line_of,
   access.glimpse,
   access.change_own_place,

@@ -1,4 +1,5 @@
-// The mail that tells a bride what a fitter has done about her place. It never has measurements.
+// The mail that tells a bride what a fitter has done about her place, and the fitters that a bride
+// has asked for a change. It never has a wedding date or measurements.
 import error
 import json { Json }
 import smtp
@@ -10,9 +11,10 @@ import server/mail
 import ./hold { Hold }
 import ./line { Line }
 import ./mail_settings { Mailer }
+import ./roles { Role }
 import ./state { database, State }
 
-type News = invited | withdrawn | released | held_until(time.Date) | held_for_good
+type News = invited | withdrawn | released | held_until(time.Date) | held_for_good | asked
 
 data Notice { address: Text, gown_name: Text, news: News }
 Notice is Json { is_saved = true }
@@ -47,10 +49,19 @@ pub fn tell_of_hold(edit tx: Tx, db: State, gown_id: Str, bride_id: Str, hold: H
   tell(edit tx, db, gown_id, bride_id, news)
 }
 
+// No later mail replaces one of these, and it replaces none, even to a fitter who is also a bride.
+pub fn tell_of_request(edit tx: Tx, db: State, gown_id: Str) {
+  gown_name = db.gown_name(gown_id)
+  fitters = tx.members.list().items.filter(it => it.role >= Role.fitter.rank() and not it.disabled)
+  for fitter in fitters {
+    Notices {}.add(edit tx, fitter.id, Notice { address: fitter.name, gown_name, news: :asked })
+  }
+}
+
 // A bride whose account is disabled is told too, since she can't sign in to look.
 fn tell(edit tx: Tx, db: State, gown_id: Str, bride_id: Str, news: News) {
   member = tx.members.get(bride_id) else return
-  gown_name = db.gowns.get(gown_id)?.listing.name else panic("every line has a gown")
+  gown_name = db.gown_name(gown_id)
 
   // Jobs run in any order, so older news of this place that's still waiting has to go.
   owner: Text = "{gown_id} {bride_id}"
@@ -74,7 +85,7 @@ pub fn send_all() {
 fn send(mailer: Mailer, site_url: Href, notice: Notice, key: Str) {
   address = smtp.Address.parse_international(notice.address)
     else fail jobs.give_up(error.other("bad address"))
-  link: Href = "{site_url}/wedding"
+  link: Href = if notice.news is :asked { "{site_url}/" } else { "{site_url}/wedding" }
   (subject, text) = wording(notice)
   message = smtp.Mail {
     sender: smtp.Mailbox { name: "", address: mailer.sender },
@@ -107,6 +118,10 @@ fn wording(notice: Notice) -> (Text, Text) {
     :held_for_good => (
       "Your account has been disabled, but your gown stays held",
       "The shop has disabled your account, but {notice.gown_name} stays held for your wedding. {get_in_touch}",
+    )
+    :asked => (
+      "A bride has asked for a change",
+      "A bride who holds {notice.gown_name} has asked for a new date or hem. Open requests are in the workroom:",
     )
   }
 }

@@ -108,6 +108,7 @@ export mutation set_disabled(
   members.disable(edit tx, id, members.as_staff(staff), database)
   if db.disabled.has(id) { return }
   db.disabled.put(id, now)
+  access.end_request(edit db, User.of_staff(staff), id)
 
   // Her wedding may be over, though its line hasn't been saved since.
   gown_id = db.gown_accepted_by(id) else return

@@ -35,6 +35,7 @@ export mutation leave(user: User, edit db: State, now: Now, zone: ServerZone, se
   check_offer(db, user, seen, today)
   access.change_own_place(edit db, user, gown_id, today, :leave)
   db.ticks.remove((gown_id, user.id))
+  if seen.value.stage is :accepted { access.end_request(edit db, user, user.id) }
 }
 
 fn check_offer(db: State, user: User, seen: Seen<Offer>, today: time.Date) {

@@ -1,19 +1,26 @@
-// Proves that what a bride can ask for doesn't depend on another's saved name, details or history.
-// Nothing calls this code. A line has a copy of those details, and `access.glimpse` claims what
-// she's told of that.
+// Proves that what a bride can ask for doesn't depend on another's saved name, details, history
+// or requests. Nothing calls this code. A line has a copy of those details, and `access.glimpse`
+// claims what she's told of that.
 import server/backend { Now, ServerZone, User }
 import server/private_rows { Private }
 import ./account
 import ./fit { Fitting }
 import ./gallery { GownCard }
 import ./history { History }
+import ./request { Requests }
+import ./requests { Asked }
 import ./state { State, UserName }
 import ./wedding
 
 // Every query that reads the store, and that a bride may call. Add a case for each new one.
-pub type Query = my_name | details | gallery | gown(id: Text)
+pub type Query = my_name | details | gallery | gown(id: Text) | request
 
-type Reply = name(Text) | details(Fitting?) | gowns(List<GownCard>) | gown(GownCard)
+type Reply =
+  | name(Text)
+  | details(Fitting?)
+  | gowns(List<GownCard>)
+  | gown(GownCard)
+  | request(Asked?)
 
 fn reply_to(query: Query, user: User, db: State, now: Now, zone: ServerZone) -> Reply {
   match query {
@@ -21,6 +28,7 @@ fn reply_to(query: Query, user: User, db: State, now: Now, zone: ServerZone) -> 
     :details => :details(wedding.details(user, db))
     :gallery => :gowns(gallery.list(user, db, now, zone))
     :gown(id) => :gown(gallery.one(user, db, now, zone, id))
+    :request => :request(requests.mine(user, db, now, zone))
   }
 }
 
@@ -41,6 +49,7 @@ pub fn another_brides_details_change_no_reply(
   name: UserName,
   fitting: Fitting,
   history: History,
+  her_requests: Requests,
 ) -> ProofOnly<Bool> fails nothing {
   claim result
 
@@ -51,6 +60,7 @@ pub fn another_brides_details_change_no_reply(
   db.names.put(other_id, name)
   db.fittings.put(other_id, Private(other_id, fitting))
   db.histories.put(other_id, Private(other_id, history))
+  db.put_requests(other_id, her_requests)
   after = outcome(() => reply_to(query, user, db, now, zone))
   proof_only(identical(before, after))
 }

@@ -12,6 +12,7 @@ import ./notices
 import ./people
 import ./photos
 import ./places
+import ./requests
 import ./reset
 import ./state { database }
 import ./wedding
@@ -35,6 +36,7 @@ pub fn add(edit router: backend.Router) {
   lines.add_routes(edit router)
   workroom.add_routes(edit router)
   places.add_routes(edit router)
+  requests.add_routes(edit router)
   brides.add_routes(edit router)
   photos.add_routes(edit router)
   router.stream("GET /photos/:id", photos.send)

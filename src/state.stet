@@ -13,6 +13,7 @@ import ./fit { Fitting }
 import ./history { History }
 import ./line { Line, Place }
 import ./line_rules
+import ./request { Requests }
 import ./roles { Role }
 import ./shop_clock
 
@@ -79,6 +80,9 @@ pub type State {
 
   // By user id. A bride with no row has no changes.
   pub histories: store.Table<Text, Private<History>> = store.Table(),
+
+  // By user id. A bride with no row has never asked for a change.
+  pub requests: store.Table<Text, Private<Requests>> = store.Table(),
 }
 
 pub State is store.Tables
@@ -90,11 +94,19 @@ pub fn State.add_gown(edit self, id: Str, listing: Listing) {
   @lines.insert(id, Private(owner_of_lines, Line(listing.sizing)))
 }
 
+pub fn State.gown_name(self, id: Str) -> Text {
+  @gowns.get(id)?.listing.name else panic("no gown is ever removed")
+}
+
 pub spec fn State.saved_line(self, gown_id: Str) -> Line? { opened(@lines.row(gown_id)) }
 pub spec fn State.saved_fitting(self, id: Str) -> Fitting? { opened(@fittings.row(id)) }
 
 pub spec fn State.saved_history(self, id: Str) -> History {
   opened(@histories.row(id)) else History {}
+}
+
+pub spec fn State.saved_requests(self, id: Str) -> Requests {
+  opened(@requests.row(id)) else Requests {}
 }
 
 pub spec fn State.saved_place(self, gown_id: Str, bride_id: Str) -> Place? {
@@ -110,6 +122,10 @@ pub fn State.put_details(edit self, id: Str, fitting: Fitting) {
   history = opened(@histories.get(id)) else History {}
   @histories.put(id, Private(id, history.after_save(opened(@fittings.get(id)), fitting)))
   @fittings.put(id, Private(id, fitting))
+}
+
+pub fn State.put_requests(edit self, bride_id: Str, take requests: Requests) {
+  @requests.put(bride_id, Private(bride_id, requests))
 }
 
 pub fn State.put_line(edit self, gown_id: Str, take line: Line) {
@@ -173,7 +189,7 @@ pub State is saved_state.Stored {
   // This runs after every change, whichever mutation, job or sign-up made it. If a rule is broken,
   // nothing is saved.
   fn rules(before: State, after: State, edit tx: saved_state.Tx) {
-    State { names, gowns, fittings, ticks, set_aside, disabled, lines, histories } = after
+    State { names, gowns, fittings, ticks, set_aside, disabled, lines, histories, requests } = after
     is_fitter = tx.role >= Role.fitter.rank()
 
     only_own_name = names.all_changes(before.names, (member_id, _, _) => member_id == tx.user_id)
@@ -216,6 +232,19 @@ pub State is saved_state.Stored {
     own_ticks = ticks.all_changes(before.ticks, (key, _, _) => key.1 == tx.user_id)
     kept_ticks = tx.keeps_rule("only a bride changes her ticks", own_ticks)
     proved require kept_ticks
+
+    fair_requests = requests.all_changes(before.requests, (id, old_row, row) => {
+      row?.owner == id
+        and request.may_change(
+          opened(old_row) else Requests {},
+          opened(row) else Requests {},
+          id == tx.user_id,
+          is_fitter,
+        )
+    })
+
+    kept_requests = tx.keeps_rule("only a bride asks, and each request is counted", fair_requests)
+    proved require kept_requests
 
     // A rule isn't told the shop's time zone, so it allows for any.
     (earliest, latest) = (shop_clock.earliest_date(tx.now), shop_clock.latest_date(tx.now))

@@ -3,6 +3,7 @@
 import calls
 import ./fit { Bride, day, fitting }
 import ./gowns { listing }
+import ./request { Request }
 import ./line { bride, sample_line }
 
 // Ann has accepted a place in Odette, and Bo is invited. Willow has been worn. Cy has only her
@@ -80,6 +81,41 @@ test "nobody erases a bride's history, adds to it, or hands it to another bride"
   }
 
   expect not passes_rules(each("bo", "cy", "fay"), before, after)
+}
+
+// Ann asks for a week later, and a shorter hem.
+fn anns_request() -> Request {
+  Request { id: "1", gown_id: "odette", held_wedding: day(30), wedding: day(37), hem: 149 }
+}
+
+fn asking_state() -> State {
+  var sample = sample_state()
+  sample.put_requests("ann", Requests { made: 1, latest: anns_request() })
+  sample
+}
+
+test "only a bride asks, and each request is counted" {
+  (who, made) = (each("ann", "bo", "fay"), each(0, 1, 2))
+  expect is_allowed(who, db => db.put_requests("ann", Requests { made, latest: anns_request() }))
+    == (who == "ann" and made == 1)
+}
+
+test "a bride or a fitter can end her request, but nobody alters it or her count" {
+  (who, before) = (each("ann", "bo", "fay"), asking_state())
+  var after = copy before
+  after.put_requests("ann", Requests { made: 1 })
+  expect passes_rules(who, before, after) == (who != "bo")
+
+  match each("erase", "reset", "alter") {
+    "erase" => after.requests.remove("ann")
+    "reset" => after.put_requests("ann", Requests {})
+    else => after.put_requests("ann", Requests {
+      made: 1,
+      latest: Request { ..anns_request(), hem: 150 },
+    })
+  }
+
+  expect not passes_rules(who, before, after)
 }
 
 test "only a bride changes her ticks" {

@@ -65,7 +65,7 @@ fn store_details(edit db: State, user: User, fitting: Fitting, today: time.Date)
 }
 
 // A date that's further off than five years is most likely a slip in the year.
-fn check_date(wedding: time.Date, today: time.Date) {
+pub fn check_date(wedding: time.Date, today: time.Date) {
   if wedding < today {
     fail calls.invalid("That date has already passed.", field: "wedding")
   }

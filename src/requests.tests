@@ -1,0 +1,157 @@
+import server/scenarios { TestClient, checkpoint, set_peer, wait }
+import ./account { joined, signed_in }
+import ./fit { day, fitting }
+import ./main { play, play_in_zone }
+import ./notices { only_mail_to }
+import ./people { id_of, invited }
+import ./places { accept_first, leave_first, offers }
+import ./wedding { save_details }
+import ./workroom { Shop, iris_and_ann, june_12, may_1, september_4 }
+import ./gallery
+
+pub const april_10 = 40
+pub const june_19 = june_12 + 7
+pub const september_11 = september_4 + 7
+
+pub data Iris { shop: Shop, bea: TestClient, ann: TestClient, cy: TestClient }
+
+// Bea (1 May, 150 cm), Ann (12 June, 146) and Cy (4 September, 140) have accepted Iris, and have
+// had their mail.
+pub fn iris_with_three() -> Iris {
+  (shop, ann) = iris_and_ann()
+  (bea, cy) = (shop.holder("Bea", may_1, 150), shop.holder("Cy", september_4, 140))
+  wait(20s)
+  Iris { shop, bea, ann, cy }
+}
+
+pub fn ask_for(bride: TestClient, wedding_day: Int, hem: Length) {
+  bride.send(Server.requests.ask(day(wedding_day), hem))
+}
+
+pub fn asked_by(bride: TestClient) -> Asked? { bride.send(Server.requests.mine()) }
+
+pub fn withdraw_request(bride: TestClient) {
+  bride.send(Server.requests.withdraw(Seen.of(asked_by(bride) else panic("she hasn't asked"))))
+}
+
+test "a bride asks within the usual limits, for something that she doesn't hold" with scenarios {
+  play(() => {
+    Iris { shop, ann, .. } = iris_with_three()
+    expect ask_for(ann, -1, 146) fails e and e.message == "That date has already passed."
+    expect ask_for(ann, 1828, 146) fails e and e.message.contains("next five years")
+    expect ask_for(ann, june_12, 146) fails e and e.message.contains("already held")
+    expect asked_by(ann) is none
+
+    turns = copy shop.plan().turns
+    for (wedding_day, hem) in [(0, Length(80)), (1827, Length(200))] {
+      ask_for(ann, wedding_day, hem)
+      expect asked_by(ann) == Asked { wedding: day(wedding_day), hem }
+    }
+
+    expect shop.plan().turns == turns
+    expect ann.send(Server.wedding.details()) == fitting(june_12, 146)
+  })
+}
+
+test "only a bride who has accepted can ask" with scenarios {
+  play(() => {
+    (shop, _) = iris_and_ann()
+    di = shop.admirer("Di", september_4, 144)
+    shop.invite()
+    for bride in [di, joined("Eve")] {
+      expect ask_for(bride, september_11, 144) fails e and e.message == no_place
+    }
+  })
+}
+
+test "each request mails every enabled fitter and nobody else, even if the relay is down for a time"
+    with scenarios {
+  play(() => {
+    Iris { shop, ann, .. } = iris_with_three()
+    (_, (_, gone_id)) = (invited("fay", :fitter), invited("gus", :fitter))
+    shop.fitter.send(Server.people.set_disabled(gone_id, true))
+    first = checkpoint()
+    ask_for(ann, june_19, 145)
+    for name in ["fay", "admin"] {
+      expect only_mail_to(name, first).lines() == [
+        "A bride who holds Iris has asked for a new date or hem. Open requests are in the workroom:",
+        "",
+        "https://app.example/",
+      ]
+    }
+
+    expect first.outgoing_calls("MAIL").size == 2
+
+    set_peer("smtp", :down)
+    for hem in [144, 143] { ask_for(ann, june_19, hem) }
+    wait(30m)
+    later = checkpoint()
+    set_peer("smtp", :ok)
+    wait(1h)
+    expect later.outgoing_calls("MAIL fay@").size == 2 and later.outgoing_calls("MAIL").size == 4
+  })
+}
+
+test "a Withdraw from an old screen doesn't end a newer request" with scenarios {
+  play(() => {
+    (_, ann) = iris_and_ann()
+    ask_for(ann, june_19, 145)
+    stale = Server.requests.withdraw(Seen.of(Asked { wedding: day(june_19), hem: 145 }))
+    ask_for(ann, june_19, 144)
+    expect ann.send(stale) fails e and e.code == "changed_elsewhere"
+    withdraw_request(ann)
+    expect asked_by(ann) is none and offers(ann)[0].stage is :accepted
+  })
+}
+
+test "a request ends with its place, and doesn't come back with the same place" with scenarios {
+  play(() => {
+    (shop, ann) = iris_and_ann()
+    ask_for(ann, june_19, 145)
+    leave_first(ann)
+    expect asked_by(ann) is none
+    ann.send(Server.gallery.set_loved(shop.gown_id, true))
+    shop.invite()
+    accept_first(ann)
+    expect asked_by(ann) is none
+  })
+}
+
+// A scene starts just after 23:00 in this zone, where the date is a day ahead of UTC an hour later.
+test "a request that nobody answers ends with no mail, by the shop's date" with scenarios {
+  play_in_zone("AAA-14", () => {
+    Iris { shop, bea, ann, cy } = iris_with_three()
+    ask_for(bea, may_1 + 7, 150)
+    ask_for(ann, april_10, 151)
+    ask_for(cy, september_11, 140)
+    for is_disabled in [true, false] {
+      shop.fitter.send(Server.people.set_disabled(id_of(shop.fitter, "Cy"), is_disabled))
+    }
+
+    expect asked_by(signed_in("Cy")) is none
+    wait(20s)
+    since = checkpoint()
+    wait(24h * april_10)
+    expect asked_by(signed_in("Ann")) is not none
+    wait(1h)
+    expect asked_by(signed_in("Ann")) is none
+    expect offers(signed_in("Ann")).map(it => (it.stage, it.wedding)) == [(:accepted, day(june_12))]
+
+    wait(24h * (may_1 - 1 - april_10) - 1h)
+    expect asked_by(signed_in("Bea")) is not none
+    wait(1h)
+    on_the_day = signed_in("Bea")
+    expect asked_by(on_the_day) is none
+    expect ask_for(on_the_day, may_1 + 7, 150) fails e and e.message.contains("on your wedding day")
+    wait(24h)
+    expect offers(on_the_day).map(it => (it.stage, it.hem)) == [(:worn, 150)]
+    expect ask_for(on_the_day, may_1 + 7, 150) fails e and e.message == no_place
+    expect since.outgoing_calls("MAIL").is_empty()
+
+    // Her old request doesn't attach itself to a place for a second celebration.
+    save_details(on_the_day, fitting(may_1 + 14, 150))
+    Shop { ..shop, fitter: signed_in("admin") }.invite()
+    accept_first(on_the_day)
+    expect asked_by(on_the_day) is none
+  })
+}
