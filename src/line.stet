@@ -200,9 +200,13 @@ pub fn Line.remeasure(edit self, id: Str, fitting: Fitting) {
   is_same_turn = fitting.wedding == place.fitting.wedding and fitting.hem == place.fitting.hem
   if is_same_turn and misfit(@sizing, fitting) is none {
     @places[id] = Place { ..place, fitting }
+  } else if place.is_accepted and misfit(@sizing, Fitting { ..place.fitting, waist: fitting.waist }) is none {
+    fail calls.invalid(
+      "Your gown is held for your date and hem. To change them, ask for a new date or hem beside your place above, or give up your place first."
+    )
   } else if place.is_accepted {
     fail calls.invalid(
-      "Your gown is held for your date and hem, and for a waist in its range. To make this change, give up your place first."
+      "Your gown is held for a waist in its range. To make this change, give up your place first."
     )
   } else {
     @remove(id)

@@ -1,3 +1,4 @@
+import test_tabs { BrowserTab, css }
 import server/scenarios { TestClient, checkpoint, set_peer, wait }
 import ./account { joined, signed_in }
 import ./fit { day, fitting }
@@ -153,5 +154,51 @@ test "a request that nobody answers ends with no mail, by the shop's date" with 
     Shop { ..shop, fitter: signed_in("admin") }.invite()
     accept_first(on_the_day)
     expect asked_by(on_the_day) is none
+  })
+}
+
+// ## Through the page
+
+// The form has to be open.
+pub fn type_request(tab: BrowserTab, wedding_day: Int, hem: Int) {
+  tab.type("New date", "{day(wedding_day)}")
+  tab.type("New hem (cm)", "{hem}")
+  tab.click("Ask the fitter")
+}
+
+test "a bride is told that she can ask, and then asks, replaces her request and withdraws it"
+    with scenarios, test_tabs {
+  play(() => {
+    Iris { ann, .. } = iris_with_three()
+    (tab, since) = (ann.open_tab("/wedding"), checkpoint())
+    tab.type("Wedding date", "2027-06-19")
+    tab.click("Save my details")
+    expect tab.screen().contains("To change them, ask for a new date or hem")
+
+    tab.click("Ask for a new date or hem")
+    expect (tab.value("New date"), tab.value("New hem (cm)")) == ("2027-06-12", "146")
+    type_request(tab, -1, 146)
+    expect tab.is_visible("That date has already passed.")
+    type_request(tab, june_12, 79)
+    expect tab.is_visible("Enter whole centimeters, from 80 to 200.")
+    type_request(tab, june_12, 146)
+    expect tab.is_visible("Your gown is already held for that date and hem.")
+
+    tab.set_network(:lost_reply(1))
+    type_request(tab, june_19, 145)
+    wait(45s)
+    expect tab.texts(css(".place p")) == [
+      "Saturday, June 12, 2027, hemmed to 146 cm.",
+      "You're bride 2 of 3 so far.",
+      "You've asked for Saturday, June 19, 2027, hemmed to 145 cm.",
+    ]
+    expect since.outgoing_calls("MAIL").size == 1
+
+    tab.click("Change my request")
+    expect (tab.value("New date"), tab.value("New hem (cm)")) == ("2027-06-19", "145")
+    type_request(tab, june_12, 144)
+    expect tab.is_visible("You've asked for Saturday, June 12, 2027, hemmed to 144 cm.")
+    tab.click("Withdraw my request")
+    expect tab.is_visible("Ask for a new date or hem") and asked_by(ann) is none
   })
 }

@@ -6,9 +6,11 @@ import widgets/toasts
 import ../../src/access { Sharing }
 import ../../src/gallery { GownCard }
 import ../../src/places { Offer }
+import ../../src/requests { Asked }
 import ./gown_parts { Picture, StageBadge }
+import ./own_request { OwnRequest }
 
-pub view PlaceCard(gown: GownCard, offer: Offer, has_other_invitations: Bool) {
+pub view PlaceCard(gown: GownCard, offer: Offer, asked: Asked?, has_other_invitations: Bool) {
   live decision = calls.deciding_on(offer)
   live name = gown.listing.name
 
@@ -59,6 +61,7 @@ pub view PlaceCard(gown: GownCard, offer: Offer, has_other_invitations: Bool) {
             "Give up my place"
           </button>
         </div>
+        <OwnRequest held={offer} asked={asked}/>
       }
     </div>
   </article>
