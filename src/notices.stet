@@ -14,7 +14,8 @@ import ./mail_settings { Mailer }
 import ./roles { Role }
 import ./state { database, State }
 
-type News = invited | withdrawn | released | held_until(time.Date) | held_for_good | asked
+type News = invited | withdrawn | released | held_until(time.Date) | held_for_good | asked | answered(Answer)
+pub type Answer = declined
 
 data Notice { address: Text, gown_name: Text, news: News }
 Notice is Json { is_saved = true }
@@ -47,6 +48,11 @@ pub fn tell_of_hold(edit tx: Tx, db: State, gown_id: Str, bride_id: Str, hold: H
   }
 
   tell(edit tx, db, gown_id, bride_id, news)
+}
+
+// `gown_id` is the gown that she holds.
+pub fn tell_of_answer(edit tx: Tx, db: State, gown_id: Str, bride_id: Str, answer: Answer) {
+  tell(edit tx, db, gown_id, bride_id, :answered(answer))
 }
 
 // No later mail replaces one of these, and it replaces none, even to a fitter who is also a bride.
@@ -122,6 +128,10 @@ fn wording(notice: Notice) -> (Text, Text) {
     :asked => (
       "A bride has asked for a change",
       "A bride who holds {notice.gown_name} has asked for a new date or hem. Open requests are in the workroom:",
+    )
+    :answered(:declined) => (
+      "Your request has been declined",
+      "We're sorry, but the fitter has declined your request. {notice.gown_name} is still held for you as it was:",
     )
   }
 }

@@ -1,6 +1,7 @@
 // A bride's request for another date or hem in the gown that she has accepted.
 import time
 import ../share/sizes { Length }
+import ./fit { Fitting }
 
 pub data Request {
   id: Text,  // A later request's sorts after an earlier one's.
@@ -8,6 +9,11 @@ pub data Request {
   held_wedding: time.Date,
   wedding: time.Date,
   hem: Length,
+}
+
+// Her waist is her own to change, even while she waits.
+pub fn Request.applied_to(self, details: Fitting) -> Fitting {
+  Fitting { wedding: @wedding, hem: @hem, waist: details.waist }
 }
 
 // `made` counts every request that she has ever made. `latest` is cleared when something ends it,

@@ -4,6 +4,7 @@ import server/http
 import server/verbs { Verbs }
 import ./account
 import ./account_mail
+import ./answers
 import ./brides
 import ./gallery
 import ./gowns
@@ -37,6 +38,7 @@ pub fn add(edit router: backend.Router) {
   workroom.add_routes(edit router)
   places.add_routes(edit router)
   requests.add_routes(edit router)
+  answers.add_routes(edit router)
   brides.add_routes(edit router)
   photos.add_routes(edit router)
   router.stream("GET /photos/:id", photos.send)

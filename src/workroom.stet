@@ -167,7 +167,7 @@ table exclusion_text(exclusion: Exclusion) -> Str? {
   :disabled       => "Her account is disabled."
 }
 
-fn obstacle_text(db: State, obstacle: Obstacle) -> Text {
+pub fn obstacle_text(db: State, obstacle: Obstacle) -> Text {
   match obstacle {
     :size(:too_short) => "She needs more length than it has."
     :size(:too_tight) => "It can't be let out to her waist."

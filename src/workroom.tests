@@ -4,6 +4,7 @@ import test_tabs { BrowserTab, css }
 import server/scenarios { TestClient, wait }
 import ../share/sizes { Sizing }
 import ./account { joined, signed_in }
+import ./answers { OpenRequest }
 import ./fit { fitting }
 import ./gallery
 import ./gowns { add_gown, usual_sizing }
@@ -60,6 +61,16 @@ pub fn Shop.preview_cut(self, length: Int) -> Cut {
 
 pub fn Shop.cut_to(self, length: Int) {
   @fitter.send(Server.lines.record_cut(@preview_cut(length)))
+}
+
+pub fn Shop.requests(self) -> List<OpenRequest> { @fitter.send(Server.answers.open_requests()) }
+
+pub fn Shop.request_of(self, name: Str) -> OpenRequest {
+  copy (@requests().first_where(it => it.name == name) else panic("she has no open request"))
+}
+
+pub fn Shop.decline(self, request: OpenRequest) {
+  @fitter.send(Server.answers.decline(Seen.of(request.question)))
 }
 
 pub fn Shop.open_sequence(self) -> BrowserTab { @fitter.open_tab("/gowns/{@gown_id}/sequence") }

@@ -5,6 +5,7 @@ import ../../share/stage { Stage }
 import ../../src/workroom { GownPlan }
 import ./changes { changes_text }
 import ./gown_parts { Picture, StageBadge }
+import ./request_list { RequestList }
 import ./sequence_rows { HoldNote }
 
 pub view Workroom() {
@@ -18,6 +19,7 @@ pub view Workroom() {
       </hgroup>
       <a class="button primary" href="/gowns/new"><Icon name={icons.plus}/>"List a gown"</a>
     </header>
+    <RequestList/>
     if @plans is some(plans) {
       if plans.is_empty() {
         <p class="empty">"List your first sample gown, and brides can start to tick it."</p>
