@@ -6,7 +6,8 @@ import ./access
 import ./account { name_of }
 import ./brides { GownLink }
 import ./fit { Fitting }
-import ./line { Line }
+import ./line { Line, Place }
+import ./lines { Invitee }
 import ./notices
 import ./planning
 import ./request { Request }
@@ -23,10 +24,13 @@ pub data OpenRequest {
   name: Text,
   gown: GownLink,
   held: Fitting,
-  made: Int,        // how many requests she has ever made
-  changes: Int,     // to her date or hem
-  obstacle: Text?,  // none if it fits
+  made: Int,     // how many requests she has ever made
+  changes: Int,  // to her date or hem
+  verdict: Verdict,
 }
+
+// One that fits has the brides who would lose an invitation, and one that doesn't has the reason.
+pub type Verdict = fits(List<Invitee>) | does_not_fit(Text)
 
 // Oldest first.
 export query open_requests(
@@ -51,7 +55,7 @@ fn review(db: State, fitter: User, bride_id: Str, today: time.Date) -> OpenReque
     held,
     made: access.requests_of(db, fitter, bride_id).made,
     changes: access.history_of(db, fitter, bride_id).changes,
-    obstacle: obstacle(db, line, bride_id, request.applied_to(held)),
+    verdict: verdict(db, line, bride_id, request.applied_to(held)),
   }
 }
 
@@ -60,11 +64,27 @@ fn question(bride_id: Str, request: Request) -> Question {
   Question { bride_id, request_id: request.id, asked }
 }
 
-// Why a bride couldn't wear her gown with these details. No invitation stands in her way.
-fn obstacle(db: State, line: Line, bride_id: Str, wanted: Fitting) -> Text? {
-  var others = line.without_invitations()
-  others.remove(bride_id)
-  obstacle_text(db, try planning.obstacle(others, wanted))
+fn verdict(db: State, before: Line, bride_id: Str, wanted: Fitting) -> Verdict {
+  after = after_approval(db, before, bride_id, wanted) catch e { return :does_not_fit(e.message) }
+  :fits(
+    before.brides()
+      .filter(bride => before.places.has(bride.id) and not after.places.has(bride.id))
+      .map(bride => Invitee { id: bride.id, name: name_of(db, bride.id) })
+  )
+}
+
+fn after_approval(db: State, before: Line, bride_id: Str, wanted: Fitting) -> Line {
+  if not before.could_reschedule(bride_id, wanted) {
+    var others = before.without_invitations()
+    others.remove(bride_id)
+    if planning.obstacle(others, wanted) is some(obstacle) {
+      fail calls.invalid("It doesn't fit. {obstacle_text(db, obstacle)}")
+    }
+  }
+
+  var line = copy before
+  line.reschedule(bride_id, wanted)
+  line
 }
 
 // An open request, the line of the gown that its bride holds, and the details that it's held for.
@@ -73,11 +93,12 @@ data Pending { request: Request, line: Line, held: Fitting }
 fn pending(db: State, fitter: User, bride_id: Str, today: time.Date) -> Pending? {
   request = try access.requests_of(db, fitter, bride_id).open_on(today)
   line = access.line_of(db, fitter, request.gown_id, today)
+  held = try access.fitting_of(db, fitter, bride_id)
 
   // If the shop's date has gone back, a request may seem open though her place is recorded as worn.
-  place = copy try line.places.get(bride_id)
-  if not place.is_accepted or place.fitting.wedding != request.held_wedding { return none }
-  Pending { request, line, held: place.fitting }
+  is_still_held = line.places.get(bride_id) == Place { fitting: held, is_accepted: true }
+  if not is_still_held or held.wedding != request.held_wedding { return none }
+  Pending { request, line, held }
 }
 
 fn to_answer(db: State, fitter: User, seen: Seen<Question>, today: time.Date) -> Pending {
@@ -88,6 +109,31 @@ fn to_answer(db: State, fitter: User, seen: Seen<Question>, today: time.Date) ->
     message: "She has replaced her request since you saw it. Check the new one, and press again.",
   )
   found
+}
+
+// `uninvited` has the ids of the brides who the fitter has confirmed may lose an invitation.
+export mutation approve(
+  staff: Staff,
+  edit db: State,
+  edit tx: Tx,
+  now: Now,
+  zone: ServerZone,
+  seen: Seen<Question>,
+  uninvited: List<Text>,
+) {
+  bride_id = seen.value.bride_id
+  Pending { request, line: before, held } =
+    to_answer(db, User.of_staff(staff), seen, date_at_shop(now, zone))
+  wanted = request.applied_to(held)
+  after = after_approval(db, before, bride_id, wanted)
+  if not before.places.all((id, _) => after.places.has(id) or uninvited.has(id)) {
+    fail calls.invalid("Another bride would now lose her invitation. Check who, and press again.")
+  }
+
+  notices.tell_of_change(edit tx, db, request.gown_id, before, after)
+  notices.tell_of_answer(edit tx, db, request.gown_id, bride_id, :approved)
+  db.put_line(request.gown_id, after)
+  db.grant_request(bride_id, wanted)
 }
 
 export mutation decline(

@@ -1,14 +1,20 @@
-import test_tabs { css }
-import server/scenarios { checkpoint, wait }
+import tasks
+import test_tabs { BrowserTab, css }
+import server/scenarios { checkpoint, kill, start, wait }
 import ./fit { day, fitting }
+import ./gallery
+import ./gowns
 import ./main { play }
 import ./notices { only_mail_to }
-import ./places { offers }
+import ./people { invited }
+import ./places { Offer, offers }
 import ./requests {
   Iris, ask_for, asked_by, iris_with_three, june_19, september_11, type_request, withdraw_request,
 }
+import ./wedding { save_details }
 import ./workroom { Shop, iris_and_ann, june_12, september_4 }
 
+const july_10 = 131
 const august_7 = 159
 
 test "the fitter is told which of a bride's requests fit, and the bride isn't"
@@ -26,13 +32,19 @@ test "the fitter is told which of a bride's requests fit, and the bride isn't"
   ]
 
   play(() => {
-    Iris { shop, ann, .. } = iris_with_three()
+    Iris { shop, ann, cy, .. } = iris_with_three()
     tab = ann.open_tab("/wedding")
     var pages = Set<Text>()
     for i, (wedding_day, hem, obstacle) in cases {
       tab.click(if i == 0 { "Ask for a new date or hem" } else { "Change my request" })
       type_request(tab, wedding_day, hem)
-      expect shop.requests().map(it => (it.obstacle, it.made)) == [(obstacle, i + 1)]
+      expected: Verdict = if obstacle is some(why) {
+        :does_not_fit("It doesn't fit. {why}")
+      } else {
+        :fits([])
+      }
+
+      expect shop.requests().map(it => (it.verdict, it.made)) == [(expected, i + 1)]
       pages.add(tab.screen().replace(tab.texts(css(".request p"))[0], ""))
     }
 
@@ -42,6 +54,8 @@ test "the fitter is told which of a bride's requests fit, and the bride isn't"
     expect workroom.texts(css(".requests dd"))
       == ["Jun 12, 2027 · hem 146 cm", "Sep 11, 2027 · hem 141 cm"]
     expect workroom.texts(css(".verdict")) == ["It doesn't fit. {too_long} Cy."]
+    expect workroom.is_disabled("Approve Ann's request")
+    expect shop.approve(shop.request_of("Ann")) fails e and e.message.contains("for Cy.")
 
     since = checkpoint()
     workroom.click("Decline Ann's request")
@@ -51,6 +65,11 @@ test "the fitter is told which of a bride's requests fit, and the bride isn't"
     expect workroom.count(css(".requests")) == 0 and asked_by(ann) is none
     anns = copy shop.plan().turns[1]
     expect (anns.fitting, anns.changes) == (fitting(june_12, 146), 0) and anns.stage is :accepted
+
+    ask_for(ann, september_11, 140)
+    shop.approve(shop.request_of("Ann"))
+    expect ann.open_tab("/wedding").is_visible("You're bride 3 of 3 so far.")
+    expect cy.open_tab("/wedding").is_visible("You're bride 2 of 3 so far.")
   })
 }
 
@@ -79,8 +98,173 @@ test "a request that has been replaced or has ended can't be answered" with scen
 
     (left, is_open) = (shop.requests(), what_happens is "replaced" | "repeated")
     why = if is_open { "replaced her request" } else { "no longer open" }
+    expect shop.approve(stale) fails e and e.message.contains(why)
     expect shop.decline(stale) fails e and e.message.contains(why)
     expect shop.requests() == left and left.size == if is_open { 1 } else { 0 }
     expect offers(ann).map(it => (it.stage, it.wedding)) == [(:accepted, day(june_12))]
+  })
+}
+
+test "an approval changes a bride's details and her place together, even after a restart"
+    with scenarios, test_tabs {
+  play(() => {
+    Iris { shop, bea, ann, cy } = iris_with_three()
+    others_see = [bea.send(Server.gallery.list()), cy.send(Server.gallery.list())]
+    ask_for(ann, june_19, 145)
+    approving = Server.answers.approve(Seen.of(shop.request_of("Ann").question), [])
+    for bride in [copy ann, copy bea] {
+      expect bride.send(approving) fails e and e.kind is :forbidden
+    }
+
+    wait(20s)
+    kill()
+    start([])
+
+    (tab, since) = (shop.fitter.open_tab("/"), checkpoint())
+    expect tab.texts(css(".verdict")) == ["It fits."]
+    tab.click("Approve Ann's request")
+    expect only_mail_to("Ann", since).lines()[0]
+      == "The fitter has approved your request, and Iris is now held for you as you asked:"
+    expect since.outgoing_calls("MAIL").size == 1 and tab.count(css(".requests")) == 0
+    expect ann.send(Server.wedding.details()) == fitting(june_19, 145) and asked_by(ann) is none
+    expect offers(ann)
+      == [Offer { gown_id: shop.gown_id, stage: :accepted, wedding: day(june_19), hem: 145 }]
+    expect [bea.send(Server.gallery.list()), cy.send(Server.gallery.list())] == others_see
+
+    tab.click("Iris")
+    tab.click("1 change of date or hem")
+    expect tab.texts(css(".earlier li")) == ["Was Jun 12, 2027 · hem 146 cm"]
+  })
+}
+
+test "a request is approved with the waist that she has by then, even in a retired gown"
+    with scenarios {
+  play(() => {
+    (shop, ann) = iris_and_ann()
+    ask_for(ann, june_19, 145)
+    seen = shop.request_of("Ann")
+    save_details(ann, fitting(june_12, 146, 73))
+    shop.fitter.send(Server.gowns.set_retired(shop.gown_id, true))
+    shop.approve(seen)
+    expect shop.plan().turns.map(it => (it.fitting, it.changes)) == [(fitting(june_19, 145, 73), 1)]
+  })
+}
+
+test "an invitation that's in the way is withdrawn once the fitter confirms it, unless it's accepted"
+    with scenarios, test_tabs {
+  does_di_accept = each(false, true)
+  play(() => {
+    Iris { shop, ann, .. } = iris_with_three()
+    (di, _) = (shop.admirer("Di", july_10, 144), shop.admirer("Eve", august_7, 142))
+    shop.invite()
+    ask_for(ann, july_10 - 3, 146)
+    expect shop.approve(shop.request_of("Ann")) fails e
+      and e.message.contains("lose her invitation")
+    wait(20s)
+
+    accepting = Server.places.accept(Seen.of(offers(di)[0]))
+    (tab, since) = (shop.fitter.open_tab("/"), checkpoint())
+    expect tab.texts(css(".verdict")) == ["It fits, but means withdrawing the invitation to Di."]
+    tab.click("Approve Ann's request")
+    expect tab.is_visible("Di loses her invitation, and will be told by email.")
+    if does_di_accept {
+      di.send(accepting)
+      wait(15s)
+      tab.click("Withdraw and approve")
+      why = "It doesn't fit. There's no time to clean it between her wedding and Di's."
+      expect tab.texts(css("[role=alert]")).any(it => it.contains(why))
+      expect offers(ann)[0].wedding == day(june_12) and asked_by(ann) is not none
+      return
+    }
+
+    tab.click("Withdraw and approve")
+    expect only_mail_to("Di", since).contains("Iris is no longer open")
+    expect di.send(accepting) fails e and e.message.contains("no longer open")
+    expect shop.sequence() == ["Bea accepted", "Ann accepted", "Eve invited", "Cy accepted"]
+    expect offers(ann)[0].wedding == day(july_10 - 3) and since.outgoing_calls("MAIL").size == 2
+  })
+}
+
+test "a bride who is invited while the fitter confirms doesn't lose her invitation unnamed"
+    with scenarios, test_tabs {
+  play(() => {
+    Iris { shop, ann, .. } = iris_with_three()
+    _ = shop.admirer("Di", july_10, 144)
+    shop.invite()
+    ask_for(ann, july_10 - 3, 146)
+    tab = shop.fitter.open_tab("/")
+    tab.click("Approve Ann's request")
+    eve = shop.admirer("Eve", july_10 - 7, 145)
+    shop.invite()
+    wait(15s)
+    tab.click("Withdraw and approve")
+    expect tab.screen().contains("Another bride would now lose") and offers(eve).size == 1
+  })
+}
+
+test "if two fitters approve requests that clash at the same moment, exactly one succeeds"
+    with scenarios {
+  play(() => {
+    Iris { shop, ann, cy, .. } = iris_with_three()
+    fitters = [copy shop.fitter, invited("fay", :fitter).0]
+    ask_for(ann, august_7, 146)
+    ask_for(cy, august_7 + 3, 140)
+    both = shop.requests()
+    expect both.map(it => it.name) == ["Ann", "Cy"] and both.all(it => it.verdict == :fits([]))
+    worked = simulate(only: [], () => tasks.map_index(2, i => {
+      fitters[i].post_call(Server.answers.approve(Seen.of(both[i].question), [])).status() == 200
+    }))
+
+    expect worked[0] != worked[1]
+    expect shop.plan().turns[1..].map(it => it.fitting.wedding)
+      == if worked[0] {
+        [day(august_7), day(september_4)]
+      } else {
+        [day(june_12), day(august_7 + 3)]
+      }
+
+    expect shop.requests().map(it => it.name) == [if worked[0] { "Cy" } else { "Ann" }]
+  })
+}
+
+test "a fitter has to see a request that has been replaced before she can answer it"
+    with scenarios, test_tabs {
+  (button, has_screen_followed) = (each("Approve", "Decline"), each(false, true))
+  play(() => {
+    Iris { shop, ann, cy, .. } = iris_with_three()
+    ask_for(ann, august_7, 146)
+    tab = shop.fitter.open_tab("/")
+    if not has_screen_followed { tab.set_network(:late_request(5s)) }
+    if not has_screen_followed { press(tab, button) }
+    ask_for(cy, august_7 + 3, 140)
+    shop.approve(shop.request_of("Cy"))
+    ask_for(ann, august_7 - 4, 146)
+    tab.set_network(:ok)
+    wait(15s)
+    if has_screen_followed { press(tab, button) }
+    expect offers(ann)[0].wedding == day(june_12) and asked_by(ann) is not none
+
+    expect tab.texts(css(".requests dd"))[1] == "Aug 3, 2027 · hem 146 cm"
+    tab.click("Approve Ann's request")
+    expect offers(ann)[0].wedding == day(august_7 - 4)
+  })
+}
+
+fn press(tab: BrowserTab, button: Str) {
+  tab.click("{button} Ann's request")
+  if button == "Decline" { tab.click("Yes, decline") }
+}
+
+test "an approval is saved whole and once, even if the server crashes or its disk fails"
+    with scenarios {
+  play(() => {
+    (shop, ann) = iris_and_ann()
+    ask_for(ann, june_19, 145)
+    approving = Server.answers.approve(Seen.of(shop.request_of("Ann").question), [])
+    same_call = shop.fitter.with_header("idempotency-key", "k1")
+    _ = simulate(() => same_call.post_call(approving))
+    same_call.send(approving)
+    expect shop.plan().turns.map(it => (it.fitting, it.changes)) == [(fitting(june_19, 145), 1)]
+    expect ann.send(Server.wedding.details()) == fitting(june_19, 145) and asked_by(ann) is none
   })
 }

@@ -13,6 +13,10 @@ pub data Bride { id: Text, fitting: Fitting }
 
 pub fn Fitting.day(self) -> time.DayNumber { @wedding.day_number() }
 
+pub fn Fitting.has_same_turn(self, other: Fitting) -> Bool {
+  @wedding == other.wedding and @hem == other.hem
+}
+
 // A wedding isn't over until its day is.
 pub fn Fitting.is_over(self, today: time.Date) -> Bool {
   claim result == (today.day_number() >= @wedding.day_number() + 1)

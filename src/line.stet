@@ -11,7 +11,7 @@ import ../share/sizes { Length, Sizing }
 import ../share/stage { Stage }
 import ./fit { Bride, Fitting, can_hand_on, can_share, misfit }
 import ./line_rules {
-  changes_only_her_place, has_only_aged, is_only_cut, keeps_weddings_that_have_come,
+  changes_only_her_place, has_only_aged, is_only_cut, is_only_rescheduled, keeps_weddings_that_have_come,
 }
 
 // A place that isn't accepted is an invitation.
@@ -197,8 +197,7 @@ pub fn Line.leave(edit self, id: Str, today: time.Date) {
 // that suited her neighbors, a bride could try one after another, and so find out theirs.
 pub fn Line.remeasure(edit self, id: Str, fitting: Fitting) {
   place = copy (@places.get(id) else return)
-  is_same_turn = fitting.wedding == place.fitting.wedding and fitting.hem == place.fitting.hem
-  if is_same_turn and misfit(@sizing, fitting) is none {
+  if fitting.has_same_turn(place.fitting) and misfit(@sizing, fitting) is none {
     @places[id] = Place { ..place, fitting }
   } else if place.is_accepted and misfit(@sizing, Fitting { ..place.fitting, waist: fitting.waist }) is none {
     fail calls.invalid(
@@ -211,6 +210,28 @@ pub fn Line.remeasure(edit self, id: Str, fitting: Fitting) {
   } else {
     @remove(id)
   }
+}
+
+// Whether a bride could wear the gown with these details, in whatever turn. Only the cloth that's
+// left and the others who have worn it or accepted it can stand in her way.
+pub fn Line.could_reschedule(self, id: Str, fitting: Fitting) -> Bool {
+  can_alter(@sizing, @cut_to, @worn, fitting) and @places.all((other_id, other) => {
+    other_id == id or not other.is_accepted or can_share(other.fitting, fitting, @sizing.cleaning_days)
+  })
+}
+
+// Gives an accepted place new details, and withdraws the invitations that are in its way.
+pub fn Line.reschedule(edit self, id: Str, fitting: Fitting) {
+  claim succeeds == (old @is_accepted_by(id) and old @could_reschedule(id, fitting))
+  claim if succeeds { is_only_rescheduled(old self, self, id, fitting) }
+
+  if not @is_accepted_by(id) or not @could_reschedule(id, fitting) {
+    fail calls.invalid("There's no room for her in this gown's line.")
+  }
+
+  days = @sizing.cleaning_days
+  @places.retain((other_id, other) => other_id != id and can_share(other.fitting, fitting, days))
+  @places[id] = Place { fitting, is_accepted: true }
 }
 
 // Only a bride who has accepted can stand in the way of a cut.

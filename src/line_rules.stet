@@ -4,7 +4,7 @@
 // weddings that are over.
 import time
 import ../share/sizes { Length }
-import ./fit { Bride }
+import ./fit { Bride, Fitting, can_share }
 import ./line { Line, Place }
 
 // Every accepted place stays just as it was, until its wedding is over and it counts as worn, apart
@@ -52,12 +52,14 @@ pub fn adds_only_real_weddings(before: Line, after: Line, today: time.Date) -> B
   })
 }
 
-// Every new place is a fitter's invitation, and from then on only its bride changes it.
-pub fn has_consent(before: Line, after: Line, user_id: Str, is_fitter: Bool) -> Bool {
+// Every new place is a fitter's invitation. From then on only its bride changes it, and never to
+// another date or hem. The exception is an accepted place that she and a fitter `have_agreed` on.
+pub fn has_consent(before: Line, after: Line, user_id: Str, is_fitter: Bool, have_agreed: fn(Str) -> Bool) -> Bool {
   after.places.all((id, place) => {
     before.places.get(id) == place
       or (is_fitter and not place.is_accepted)
-      or (id == user_id and before.places.has(id))
+      or (id == user_id and before.places.get(id)?.fitting.has_same_turn(place.fitting) == true)
+      or (place.is_accepted and have_agreed(id))
   })
 }
 
@@ -87,7 +89,7 @@ pub proof fn there_was_time_to_clean(before: Line, after: Line, today: time.Date
 pub spec fn bride_may_change(before: Line, after: Line, today: time.Date, bride_id: Str) -> Bool {
   after.sizing == before.sizing
     and keeps_accepted_places(before, after, today, id => id == bride_id)
-    and has_consent(before, after, bride_id, false)
+    and has_consent(before, after, bride_id, false, _ => false)
     and leaves_fitters_work(before, after, today, bride_id)
     and keeps_history(before, after, today)
 }
@@ -99,7 +101,7 @@ pub spec fn fitter_may_change(
   may_go: fn(Str) -> Bool,
 ) -> Bool {
   keeps_accepted_places(before, after, today, may_go)
-    and every fitter_id: Text { has_consent(before, after, fitter_id, true) }
+    and every fitter_id: Text { has_consent(before, after, fitter_id, true, _ => false) }
     and keeps_history(before, after, today)
 }
 
@@ -117,7 +119,9 @@ pub spec fn changes_only_her_place(before: Line, after: Line, bride_id: Str) -> 
     and every id: Text {
       id == bride_id or after.places.get(id) == before.places.get(id)
     }
-    and (before.places.has(bride_id) or not after.places.has(bride_id))
+    and if after.places.get(bride_id) is some(kept) {
+      before.places.get(bride_id) is some(hers) and hers.fitting.has_same_turn(kept.fitting)
+    }
 }
 
 pub proof fn own_change_is_fair(current: Line, after: Line, today: time.Date, bride_id: Str) {
@@ -154,6 +158,19 @@ pub proof fn cut_is_fair(current: Line, after: Line, today: time.Date, length: L
   claim every saved: Line {
     if has_only_aged(saved, current, today) { fitter_may_change(saved, after, today, _ => false) }
   }
+}
+
+// All that an approval may do to a line that's up to date. It ends just the invitations in her way.
+pub spec fn is_only_rescheduled(before: Line, after: Line, bride_id: Str, fitting: Fitting) -> Bool {
+  after.sizing == before.sizing
+    and after.cut_to == before.cut_to
+    and identical(after.worn, before.worn)
+    and after.places.get(bride_id) == Place { fitting, is_accepted: true }
+    and every id, place in before.places {
+      stays = place.is_accepted or can_share(place.fitting, fitting, before.sizing.cleaning_days)
+      id == bride_id or after.places.get(id) == if stays { some(place) } else { none }
+    }
+    and every id, place in after.places { id == bride_id or before.places.get(id) == place }
 }
 
 // All that the passing of time may do to a line.

@@ -28,6 +28,7 @@ claim never uses private_rows.read_as except [
   access.glimpse,
   access.change_own_place,
   state.State.put_details,
+  state.State.grant_request,
   state.State.rules,
   state.State.invariants,
 ]

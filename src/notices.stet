@@ -15,7 +15,7 @@ import ./roles { Role }
 import ./state { database, State }
 
 type News = invited | withdrawn | released | held_until(time.Date) | held_for_good | asked | answered(Answer)
-pub type Answer = declined
+pub type Answer = approved | declined
 
 data Notice { address: Text, gown_name: Text, news: News }
 Notice is Json { is_saved = true }
@@ -128,6 +128,10 @@ fn wording(notice: Notice) -> (Text, Text) {
     :asked => (
       "A bride has asked for a change",
       "A bride who holds {notice.gown_name} has asked for a new date or hem. Open requests are in the workroom:",
+    )
+    :answered(:approved) => (
+      "Your request has been approved",
+      "The fitter has approved your request, and {notice.gown_name} is now held for you as you asked:",
     )
     :answered(:declined) => (
       "Your request has been declined",

@@ -13,7 +13,7 @@ import ./fit { Fitting }
 import ./history { History }
 import ./line { Line, Place }
 import ./line_rules
-import ./request { Requests }
+import ./request { Request, Requests }
 import ./roles { Role }
 import ./shop_clock
 
@@ -128,6 +128,24 @@ pub fn State.put_requests(edit self, bride_id: Str, take requests: Requests) {
   @requests.put(bride_id, Private(bride_id, requests))
 }
 
+// Once a bride has the accepted place that she asked for, this brings the rest in step with it.
+pub fn State.grant_request(edit self, bride_id: Str, fitting: Fitting) {
+  // An earlier release may have left her a lapsed invitation, which would have her old details.
+  for gown_id in @lines.all().keys() {
+    var line = opened(@lines.get(gown_id)) else continue
+    if not line.is_invited(bride_id) { continue }
+    line.remove(bride_id)
+    @put_line(gown_id, line)
+  }
+
+  @put_details(bride_id, fitting)
+  @put_requests(bride_id, @requests_by(bride_id).ended())
+}
+
+fn State.requests_by(self, bride_id: Str) -> Requests {
+  opened(@requests.get(bride_id)) else Requests {}
+}
+
 pub fn State.put_line(edit self, gown_id: Str, take line: Line) {
   @lines.put(gown_id, Private(owner_of_lines, line))
 }
@@ -192,6 +210,9 @@ pub State is saved_state.Stored {
     State { names, gowns, fittings, ticks, set_aside, disabled, lines, histories, requests } = after
     is_fitter = tx.role >= Role.fitter.rank()
 
+    // A rule isn't told the shop's time zone, so it allows for any.
+    (earliest, latest) = (shop_clock.earliest_date(tx.now), shop_clock.latest_date(tx.now))
+
     only_own_name = names.all_changes(before.names, (member_id, _, _) => member_id == tx.user_id)
     tx.guard_rule("only a fitter can set someone else's name", only_own_name or is_fitter)
 
@@ -212,13 +233,20 @@ pub State is saved_state.Stored {
     kept_count = tx.keeps_rule("the days that she's disabled count from when it began", is_honest)
     proved require kept_count
 
-    own_fitting =
-      fittings.all_changes(before.fittings, (id, _, row) => id == tx.user_id and row?.owner == id)
+    // Her request is her consent, so its approval counts as her own change.
+    own_fitting = fittings.all_changes(before.fittings, (id, _, row) => {
+      row?.owner == id
+        and (id == tx.user_id or (is_fitter and is_approved(before, after, id, earliest)))
+    })
+
     kept_fittings = tx.keeps_rule("only a bride changes her measurements", own_fitting)
     proved require kept_fittings
 
-    own_history =
-      histories.all_changes(before.histories, (id, _, row) => id == tx.user_id and row?.owner == id)
+    own_history = histories.all_changes(before.histories, (id, _, row) => {
+      row?.owner == id
+        and (id == tx.user_id or (is_fitter and is_approved(before, after, id, earliest)))
+    })
+
     kept_histories = tx.keeps_rule("only a bride adds to her history", own_history)
     proved require kept_histories
 
@@ -246,15 +274,14 @@ pub State is saved_state.Stored {
     kept_requests = tx.keeps_rule("only a bride asks, and each request is counted", fair_requests)
     proved require kept_requests
 
-    // A rule isn't told the shop's time zone, so it allows for any.
-    (earliest, latest) = (shop_clock.earliest_date(tx.now), shop_clock.latest_date(tx.now))
-
     nobody_displaced = all_line_changes(before.lines, lines, (old_line, line) => {
       line_rules.keeps_accepted_places(
         old_line,
         line,
         latest,
-        id => id == tx.user_id or (is_fitter and before.may_have_waited(id, latest)),
+        id => id == tx.user_id
+          or (is_fitter and before.may_have_waited(id, latest))
+          or (is_fitter and is_approved(before, after, id, earliest)),
       )
     })
 
@@ -262,10 +289,13 @@ pub State is saved_state.Stored {
     proved require kept_places
 
     by_consent = all_line_changes(before.lines, lines, (old_line, line) => {
-      line_rules.has_consent(old_line, line, tx.user_id, is_fitter)
+      line_rules.has_consent(old_line, line, tx.user_id, is_fitter, id => {
+        is_fitter and is_approved(before, after, id, earliest)
+      })
     })
 
-    kept_consent = tx.keeps_rule("only a fitter invites, and only the bride accepts", by_consent)
+    kept_consent =
+      tx.keeps_rule("a fitter invites, the bride accepts, and it takes both to move", by_consent)
     proved require kept_consent
 
     cuts_stay = all_line_changes(before.lines, lines, line_rules.keeps_cuts)
@@ -327,6 +357,24 @@ pub fn records_change(before: State, after: State, bride_id: Str) -> Bool {
   history = opened(after.histories.get(bride_id)) else History {}
   fitting = opened(after.fittings.get(bride_id)) else return history == old_history
   history == old_history.after_save(opened(before.fittings.get(bride_id)), fitting)
+}
+
+// Whether a change grants a bride's open request, in the gown that she holds.
+fn is_approved(before: State, after: State, bride_id: Str, today: time.Date) -> Bool {
+  hers = before.requests_by(bride_id).open_on(today) else return false
+  is_granted(before, after, bride_id, hers, hers.gown_id)
+}
+
+// Whether a bride's details and her accepted place are now just as she asked, and her request is
+// used up. She holds one place at a time, so she then has none in any other gown.
+fn is_granted(before: State, after: State, bride_id: Str, hers: Request, gown_id: Str) -> Bool {
+  wanted = hers.applied_to(opened(before.fittings.get(bride_id)) else return false)
+  old_line = opened(before.lines.get(hers.gown_id)) else return false
+  line = opened(after.lines.get(gown_id)) else return false
+  old_line.is_accepted_by(bride_id)
+    and line.places.get(bride_id) == Place { fitting: wanted, is_accepted: true }
+    and opened(after.fittings.get(bride_id)) == wanted
+    and after.requests_by(bride_id).latest is none
 }
 
 // What a rule can tell of `has_waited`, without the shop's time zone.

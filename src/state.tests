@@ -3,7 +3,6 @@
 import calls
 import ./fit { Bride, day, fitting }
 import ./gowns { listing }
-import ./request { Request }
 import ./line { bride, sample_line }
 
 // Ann has accepted a place in Odette, and Bo is invited. Willow has been worn. Cy has only her
@@ -118,6 +117,52 @@ test "a bride or a fitter can end her request, but nobody alters it or her count
   expect not passes_rules(who, before, after)
 }
 
+fn with_ann_moved(before: State, details: Fitting) -> State {
+  var after = copy before, line = cut_line()
+  line.reschedule("ann", details)
+  after.put_line("odette", line)
+  after.grant_request("ann", details)
+  after
+}
+
+test "an accepted place only changes to just what its bride asked for, and only by a fitter" {
+  (who, has_asked, asked) = (each("ann", "bo", "fay"), each(false, true), fitting(37, 149))
+  details = each(asked, fitting(38, 149), fitting(37, 150), fitting(37, 149, 71))
+  before = if has_asked { asking_state() } else { sample_state() }
+  expect passes_rules(who, before, with_ann_moved(before, details))
+    == (who == "fay" and has_asked and details == asked)
+}
+
+test "an approval uses up her request, and leaves her and every other bride her accepted place" {
+  var before = asking_state(), line = cut_line()
+  line.accept("bo")
+  before.put_line("odette", line)
+  var after = copy before
+  line.reschedule("ann", fitting(37, 149))
+  after.grant_request("ann", fitting(37, 149))
+  slip = each("nothing", "still open", "ann", "bo")
+  if slip == "still open" { after.put_requests("ann", before.requests_by("ann")) }
+  line.remove(slip)
+  after.put_line("odette", line)
+  expect passes_rules("fay", before, after) == (slip == "nothing")
+}
+
+// Day 30 begins in the last time zone at 12:00 UTC.
+test "a request can't be approved once her held wedding day has begun" {
+  (before, begins) = (asking_state(), day(30).start_of_day() + 12h)
+  after = with_ann_moved(before, fitting(37, 149))
+  expect passes_rules("fay", before, after, now: begins - 1s)
+  expect not passes_rules("fay", before, after, now: begins)
+}
+
+test "an invitation that an earlier release left behind doesn't stop an approval" {
+  var before = asking_state(), line = Line(listing("Lily").sizing)
+  line.invite(bride("ann", -5, 152))
+  before.add_gown("lily", listing("Lily"))
+  before.put_line("lily", line)
+  expect passes_rules("fay", before, with_ann_moved(before, fitting(37, 149)))
+}
+
 test "only a bride changes her ticks" {
   expect is_allowed("ann", db => db.ticks.put(("odette", "ann"), Moment.epoch()))
   expect not is_allowed(each("bo", "fay"), db => db.ticks.put(("odette", "ann"), Moment.epoch()))
@@ -193,6 +238,7 @@ test "not even its bride can take back a wedding that has come" {
 
   begins = day(30).start_of_day() + 12h
   expect is_allowed("ann", db => save_anns(edit db, details, line), now: begins - 1s)
+    == (details == fitting(30, 150))
   expect not is_allowed("ann", db => save_anns(edit db, details, line), now: begins + each(0h, 48h))
 }
 

@@ -69,6 +69,10 @@ pub fn Shop.request_of(self, name: Str) -> OpenRequest {
   copy (@requests().first_where(it => it.name == name) else panic("she has no open request"))
 }
 
+pub fn Shop.approve(self, request: OpenRequest) {
+  @fitter.send(Server.answers.approve(Seen.of(request.question), []))
+}
+
 pub fn Shop.decline(self, request: OpenRequest) {
   @fitter.send(Server.answers.decline(Seen.of(request.question)))
 }

@@ -3,7 +3,7 @@ import icons { Icon }
 import locale
 import widgets/dialog
 import ../../share/sizes { Length }
-import ../../src/lines { Cut }
+import ../../src/lines { Cut, Invitee }
 import ./layout { Field }
 
 pub view CutForm(on.cut: Length) {
@@ -33,7 +33,7 @@ pub view CutDialog(edit asking: Cut?) {
   if @asking is some(cut) {
     <dialog.AlertDialog class="confirm" aria-label="Confirm the cut" on.close={@asking = none}>
       <h2>"Is the hem cut to {cut.to} cm?"</h2>
-      <p>"That takes {cut.from - cut.to} cm off, and can't be undone. {invitations_text(cut)}"</p>
+      <p>"That takes {cut.from - cut.to} cm off, and can't be undone. {invitations_text(cut.uninvited)}"</p>
       <div class="confirm-buttons">
         <button on.click={@asking = none}>"Cancel"</button>
         <button class="primary" on.click={await record(cut)}>"Yes, it's cut"</button>
@@ -42,9 +42,9 @@ pub view CutDialog(edit asking: Cut?) {
   }
 }
 
-fn invitations_text(cut: Cut) -> Text {
-  names = locale.list(cut.uninvited.map(bride => bride.name))
-  match cut.uninvited.size {
+pub fn invitations_text(uninvited: [Invitee]) -> Text {
+  names = locale.list(uninvited.map(bride => bride.name))
+  match uninvited.size {
     0 => "Nobody loses an invitation."
     1 => "{names} loses her invitation, and will be told by email."
     else => "{names} lose their invitations, and will be told by email."

@@ -2,8 +2,11 @@
 import calls
 import locale
 import widgets/dialog
+import widgets/toasts
 import ../../src/answers { OpenRequest }
+import ../../src/lines { Invitee }
 import ./changes { Changes }
+import ./cut_form { invitations_text }
 
 pub view RequestList() {
   live requests = Server.answers.open_requests()
@@ -20,6 +23,22 @@ pub view RequestList() {
 
 view RequestRow(request: OpenRequest) {
   live decision = calls.deciding_on(request.question)
+
+  // Only the names that she was asked about are sent, whoever has been invited meanwhile.
+  fn approve() {
+    :fits(shown) = request.verdict else return
+    uninvited = copy shown
+    if not uninvited.is_empty() {
+      question = "Approve {request.name}'s request?"
+      detail = invitations_text(uninvited)
+      if not await dialog.confirm(question, detail: detail, accept: "Withdraw and approve") {
+        return
+      }
+    }
+
+    await Server.answers.approve(@decision.seen, uninvited.map(bride => bride.id))
+    toasts.show("It's approved, and she'll be told by email.", kind: :success)
+  }
 
   fn decline() {
     question = "Decline {request.name}'s request?"
@@ -43,15 +62,28 @@ view RequestRow(request: OpenRequest) {
       <div><dt>"Holds"</dt><dd>"{locale.date(held.wedding)} · hem {held.hem} cm"</dd></div>
       <div><dt>"Asks for"</dt><dd>"{locale.date(asked.wedding)} · hem {asked.hem} cm"</dd></div>
     </dl>
-    if request.obstacle is some(reason) {
-      <p class="verdict warning">"It doesn't fit. {reason}"</p>
-    } else {
-      <p class="verdict success">"It fits."</p>
+    match request.verdict {
+      :fits(uninvited) => <p class="verdict success">{fits_text(uninvited)}</p>
+      :does_not_fit(reason) => <p class="verdict warning">{reason}</p>
     }
     <div class="row">
+      // This stays when it's disabled, or its question would go unexplained if a bride accepted.
+      <button
+        class="small primary"
+        aria-label="Approve {request.name}'s request"
+        disabled={request.verdict is :does_not_fit(_)}
+        on.click={await approve()}
+      >
+        "Approve"
+      </button>
       <button class="small" aria-label="Decline {request.name}'s request" on.click={await decline()}>
         "Decline"
       </button>
     </div>
   </li>
+}
+
+fn fits_text(uninvited: [Invitee]) -> Text {
+  if uninvited.is_empty() { return "It fits." }
+  "It fits, but means withdrawing the invitation to {locale.list(uninvited.map(it => it.name))}."
 }
