@@ -78,6 +78,11 @@ pub fn end_request(edit db: State, user: User, bride_id: Str) {
   if hers.latest is not none { db.put_requests(bride_id, hers.ended()) }
 }
 
+// Makes an offer, or with none ends it.
+pub fn set_offer(edit db: State, user: User, bride_id: Str, gown_id: Text?) {
+  db.put_requests(bride_id, requests_of(db, user, bride_id).with_offer(gown_id))
+}
+
 // A gown's whole line, with every bride's measurements.
 pub fn line_of(db: State, user: User, gown_id: Str, today: time.Date) -> Line {
   claim if succeeds { user.role >= Role.fitter.rank() }
@@ -173,6 +178,27 @@ pub fn change_own_place(
   spec changed = line
   db.put_line(gown_id, line)
   prove db.saved_place(gown_id, user.id) == changed.places.get(user.id)
+}
+
+// Moves a bride to the gown that she has been offered, or returns false if it no longer qualifies.
+// That's all that she's told of its line, and she has to have been offered it first.
+pub fn move_to_offered_gown(edit db: State, user: User, today: time.Date) -> Bool {
+  hers = requests_of(db, user, user.id).open_on(today) else return false
+  gown_id = hers.offered else return false
+  held = fitting_of(db, user, user.id) else return false
+  if not hers.is_about(stored_line(db.lines, hers.gown_id), user.id, held) { return false }
+
+  wanted = hers.applied_to(held)
+  var line = stored_line(db.lines, gown_id).as_of(today)
+  if not db.can_offer(gown_id, line, user.id, wanted) { return false }
+  line.invite(Bride { id: user.id, fitting: wanted })
+  line.accept(user.id)
+
+  change_own_place(edit db, user, hers.gown_id, today, :leave)
+  db.ticks.remove((hers.gown_id, user.id))
+  db.put_line(gown_id, line)
+  db.grant_request(user.id, wanted)
+  true
 }
 
 // Whether any place that a bride still has in a gown is as she asked, and no other has new details.

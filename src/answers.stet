@@ -4,9 +4,9 @@ import time
 import server/backend { Now, ServerZone, Staff, Tx, User }
 import ./access
 import ./account { name_of }
-import ./brides { GownLink }
+import ./brides { GownLink, link_to }
 import ./fit { Fitting }
-import ./line { Line, Place }
+import ./line { Line }
 import ./lines { Invitee }
 import ./notices
 import ./planning
@@ -27,6 +27,8 @@ pub data OpenRequest {
   made: Int,     // how many requests she has ever made
   changes: Int,  // to her date or hem
   verdict: Verdict,
+  other_gowns: List<GownLink>,  // those that could be offered
+  offered: GownLink?,
 }
 
 // One that fits has the brides who would lose an invitation, and one that doesn't has the reason.
@@ -40,22 +42,29 @@ export query open_requests(
   zone: ServerZone,
 ) -> List<OpenRequest> {
   (fitter, today) = (User.of_staff(staff), date_at_shop(now, zone))
-  db.requests.all()
-    .keys()
-    .filter_map(id => review(db, fitter, id, today))
-    .sorted_by(it => it.question.request_id[..])
+  open = db.requests.all().keys().filter_map(id => pending(db, fitter, id, today))
+  if open.is_empty() { return [] }
+  lines = access.gowns(db, fitter).map(((id, _)) => (id, access.line_of(db, fitter, id, today)))
+  open.map(it => review(db, fitter, it, lines)).sorted_by(it => it.question.request_id[..])
 }
 
-fn review(db: State, fitter: User, bride_id: Str, today: time.Date) -> OpenRequest? {
-  Pending { request, line, held } = try pending(db, fitter, bride_id, today)
+fn review(db: State, fitter: User, found: Pending, lines: [(Text, Line)]) -> OpenRequest {
+  Pending { bride_id, request, line, held } = found
+  wanted = request.applied_to(held)
   OpenRequest {
     question: question(bride_id, request),
     name: name_of(db, bride_id),
-    gown: GownLink { id: request.gown_id, name: db.gown_name(request.gown_id) },
+    gown: link_to(db, request.gown_id),
     held,
     made: access.requests_of(db, fitter, bride_id).made,
     changes: access.history_of(db, fitter, bride_id).changes,
-    verdict: verdict(db, line, bride_id, request.applied_to(held)),
+    verdict: verdict(db, line, bride_id, wanted),
+    other_gowns: lines.filter_map(((id, other)) => if db.can_offer(id, other, bride_id, wanted) {
+      some(link_to(db, id))
+    } else {
+      none
+    }),
+    offered: request.offered.map(id => link_to(db, id)),
   }
 }
 
@@ -88,17 +97,14 @@ fn after_approval(db: State, before: Line, bride_id: Str, wanted: Fitting) -> Li
 }
 
 // An open request, the line of the gown that its bride holds, and the details that it's held for.
-data Pending { request: Request, line: Line, held: Fitting }
+data Pending { bride_id: Text, request: Request, line: Line, held: Fitting }
 
 fn pending(db: State, fitter: User, bride_id: Str, today: time.Date) -> Pending? {
   request = try access.requests_of(db, fitter, bride_id).open_on(today)
   line = access.line_of(db, fitter, request.gown_id, today)
   held = try access.fitting_of(db, fitter, bride_id)
-
-  // If the shop's date has gone back, a request may seem open though her place is recorded as worn.
-  is_still_held = line.places.get(bride_id) == Place { fitting: held, is_accepted: true }
-  if not is_still_held or held.wedding != request.held_wedding { return none }
-  Pending { request, line, held }
+  if not request.is_about(line, bride_id, held) { return none }
+  Pending { bride_id, request, line, held }
 }
 
 fn to_answer(db: State, fitter: User, seen: Seen<Question>, today: time.Date) -> Pending {
@@ -121,8 +127,7 @@ export mutation approve(
   seen: Seen<Question>,
   uninvited: List<Text>,
 ) {
-  bride_id = seen.value.bride_id
-  Pending { request, line: before, held } =
+  Pending { bride_id, request, line: before, held } =
     to_answer(db, User.of_staff(staff), seen, date_at_shop(now, zone))
   wanted = request.applied_to(held)
   after = after_approval(db, before, bride_id, wanted)
@@ -148,4 +153,25 @@ export mutation decline(
   request = to_answer(db, fitter, seen, date_at_shop(now, zone)).request
   access.end_request(edit db, fitter, bride_id)
   notices.tell_of_answer(edit tx, db, request.gown_id, bride_id, :declined)
+}
+
+// This replaces any earlier offer, and reserves nothing.
+export mutation offer(
+  staff: Staff,
+  edit db: State,
+  edit tx: Tx,
+  now: Now,
+  zone: ServerZone,
+  seen: Seen<Question>,
+  gown_id: Text,
+) {
+  (fitter, today) = (User.of_staff(staff), date_at_shop(now, zone))
+  Pending { bride_id, request, held, .. } = to_answer(db, fitter, seen, today)
+  line = access.line_of(db, fitter, gown_id, today)
+  if not db.can_offer(gown_id, line, bride_id, request.applied_to(held)) {
+    fail calls.invalid("That gown can no longer be offered to her.")
+  }
+
+  access.set_offer(edit db, fitter, bride_id, gown_id)
+  notices.tell_of_answer(edit tx, db, request.gown_id, bride_id, :offered(db.gown_name(gown_id)))
 }

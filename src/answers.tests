@@ -1,15 +1,17 @@
 import tasks
 import test_tabs { BrowserTab, css }
-import server/scenarios { checkpoint, kill, start, wait }
+import server/scenarios { TestClient, checkpoint, kill, start, wait }
 import ./fit { day, fitting }
 import ./gallery
 import ./gowns
+import ./lines
 import ./main { play }
 import ./notices { only_mail_to }
 import ./people { invited }
-import ./places { Offer, offers }
+import ./places { Offer, accept_first, offers }
 import ./requests {
-  Iris, ask_for, asked_by, iris_with_three, june_19, september_11, type_request, withdraw_request,
+  Iris, ask_for, asked_by, iris_with_three, june_19, offered_to, seen_request, september_11,
+  type_request, withdraw_request,
 }
 import ./wedding { save_details }
 import ./workroom { Shop, iris_and_ann, june_12, september_4 }
@@ -50,7 +52,8 @@ test "the fitter is told which of a bride's requests fit, and the bride isn't"
 
     expect pages.size == 1
     workroom = shop.fitter.open_tab("/")
-    expect workroom.texts(css(".requests small")) == ["Iris · 8 requests in all"]
+    expect workroom.texts(css(".requests small"))
+      == ["Iris · 8 requests in all", "There's no other gown to offer."]
     expect workroom.texts(css(".requests dd"))
       == ["Jun 12, 2027 · hem 146 cm", "Sep 11, 2027 · hem 141 cm"]
     expect workroom.texts(css(".verdict")) == ["It doesn't fit. {too_long} Cy."]
@@ -87,6 +90,8 @@ test "a request that has been replaced or has ended can't be answered" with scen
   what_happens = each("replaced", "repeated", "withdrawn", "lapsed")
   play(() => {
     (shop, ann) = iris_and_ann()
+    rose = shop.twin("Rose")
+    ann.send(Server.gallery.set_loved(rose.gown_id, true))
     ask_for(ann, 0, 146)
     stale = shop.request_of("Ann")
     match what_happens {
@@ -99,6 +104,7 @@ test "a request that has been replaced or has ended can't be answered" with scen
     (left, is_open) = (shop.requests(), what_happens is "replaced" | "repeated")
     why = if is_open { "replaced her request" } else { "no longer open" }
     expect shop.approve(stale) fails e and e.message.contains(why)
+    expect shop.offer(stale, rose.gown_id) fails e and e.message.contains(why)
     expect shop.decline(stale) fails e and e.message.contains(why)
     expect shop.requests() == left and left.size == if is_open { 1 } else { 0 }
     expect offers(ann).map(it => (it.stage, it.wedding)) == [(:accepted, day(june_12))]
@@ -266,5 +272,167 @@ test "an approval is saved whole and once, even if the server crashes or its dis
     same_call.send(approving)
     expect shop.plan().turns.map(it => (it.fitting, it.changes)) == [(fitting(june_19, 145), 1)]
     expect ann.send(Server.wedding.details()) == fitting(june_19, 145) and asked_by(ann) is none
+  })
+}
+
+// ## Another gown
+
+const october_2 = 215
+
+// Eve (3 July, 148 cm) has accepted Rose. Ann has ticked Rose, and Lily, which has been retired,
+// but not Willow. She has asked for 2 October, which doesn't fit Iris.
+fn iris_and_rose() -> (Shop, Shop, TestClient) {
+  Iris { shop, ann, .. } = iris_with_three()
+  (lily, _, rose) = (shop.twin("Lily"), shop.twin("Willow"), shop.twin("Rose"))
+  _ = rose.holder("Eve", july_10 - 7, 148)
+  for id in [copy rose.gown_id, copy lily.gown_id] { ann.send(Server.gallery.set_loved(id, true)) }
+  shop.fitter.send(Server.gowns.set_retired(lily.gown_id, true))
+  ask_for(ann, october_2, 146)
+  wait(20s)
+  (shop, rose, ann)
+}
+
+test "a bride who takes another gown gives up her old one in the same step"
+    with scenarios, test_tabs {
+  play(() => {
+    (iris, rose, ann) = iris_and_rose()
+    (workroom, since) = (iris.fitter.open_tab("/"), checkpoint())
+    expect workroom.texts(css(".verdict"))[0].ends_with("for Cy.")
+    expect workroom.texts(css(".requests button")) == ["Approve", "Decline", "Offer Rose"]
+    for gown in iris.fitter.send(Server.gallery.list()) {
+      if gown.id == rose.gown_id { continue }
+      expect iris.offer(iris.request_of("Ann"), gown.id) fails e
+        and e.message.contains("no longer be offered")
+    }
+
+    workroom.click("Offer Rose to Ann")
+    expect workroom.is_visible("She has been offered Rose.")
+    expect only_mail_to("Ann", since).lines()[0]
+      == "In answer to your request, the fitter has offered you Rose instead. It isn't held for you unless you take it, and until then you keep Iris:"
+    expect rose.sequence() == ["Eve accepted"]
+
+    tab = ann.open_tab("/wedding")
+    expect tab.texts(css(".place h2")) == ["Iris is yours for the day"]
+    tab.click("Take Rose")
+    tab.click("Yes, move")
+    expect tab.texts(css(".place h2")) == ["Rose is yours for the day"]
+    expect tab.screen().contains("Your new place is held.")
+      and tab.value("Wedding date") == "2027-10-02"
+    expect rose.sequence() == ["Eve accepted", "Ann accepted"]
+    expect iris.sequence() == ["Bea accepted", "Cy accepted"]
+    anns = copy rose.plan().turns[1]
+    expect (anns.fitting, anns.changes) == (fitting(october_2, 146), 1)
+    expect asked_by(ann) is none and iris.requests().is_empty()
+    expect not ann.send(Server.gallery.one(iris.gown_id)).is_loved
+  })
+}
+
+test "an offer gives way to a bride who has since been invited, but not to one who is only proposed"
+    with scenarios, test_tabs {
+  is_flo_invited = each(false, true)
+  play(() => {
+    (iris, rose, ann) = iris_and_rose()
+    iris.offer(iris.request_of("Ann"), rose.gown_id)
+    flo = rose.admirer("Flo", october_2 - 2, 147)
+    expect rose.sequence() == ["Eve accepted", "Flo proposed"]
+    if is_flo_invited { rose.invite() }
+    tab = ann.open_tab("/wedding")
+    tab.click("Take Rose")
+    tab.click("Yes, move")
+    if not is_flo_invited {
+      expect rose.sequence() == ["Eve accepted", "Ann accepted"]
+      return
+    }
+
+    expect tab.is_visible(
+      "We're sorry, but that offer is no longer open. You keep your gown, and your request stays open."
+    )
+    expect offers(ann).map(it => (it.gown_id, it.wedding)) == [(iris.gown_id, day(june_12))]
+    expect offered_to(ann) is none and asked_by(ann) is not none
+    expect iris.fitter.open_tab("/").is_visible("There's no other gown to offer.")
+    accept_first(flo)
+  })
+}
+
+test "if an offer is turned down or no longer qualifies, only the offer ends"
+    with scenarios, test_tabs {
+  what_happens = each("turned down", "unticked", "retired", "set aside", "cut")
+  play(() => {
+    (iris, rose, ann) = iris_and_rose()
+    (hazel, request) = (iris.twin("Hazel"), iris.request_of("Ann"))
+    ann.send(Server.gallery.set_loved(hazel.gown_id, true))
+    for gown in [rose, copy hazel] { iris.offer(request, gown.gown_id) }
+    wait(20s)
+    (seen, since) = (seen_request(ann), checkpoint())
+    match what_happens {
+      "turned down" => ann.open_tab("/wedding").click("Turn it down")
+      "unticked" => ann.send(Server.gallery.set_loved(hazel.gown_id, false))
+      "retired" => iris.fitter.send(Server.gowns.set_retired(hazel.gown_id, true))
+      "set aside" =>
+        iris.fitter.send(Server.lines.set_aside(hazel.gown_id, request.question.bride_id))
+      else => hazel.cut_to(145)
+    }
+
+    if what_happens == "turned down" {
+      expect ann.send(Server.gallery.one(hazel.gown_id)).is_loved
+    } else {
+      expect iris.fitter.open_tab("/")
+        .is_visible("She has been offered Hazel, but could no longer take it.")
+      expect offered_to(ann) == "Hazel" and not ann.send(Server.requests.take_offer(seen))
+    }
+
+    expect ann.send(Server.requests.take_offer(seen)) fails e
+      and e.message.contains("no longer open")
+    expect offered_to(ann) is none and iris.request_of("Ann").question == request.question
+    expect iris.sequence() == ["Bea accepted", "Ann accepted", "Cy accepted"]
+    wait(20s)
+    expect since.outgoing_calls("MAIL").is_empty()
+  })
+}
+
+test "a later answer or request ends an offer" with scenarios {
+  what_happens = each("asked again", "declined", "approved", "offered another")
+  play(() => {
+    (iris, ann) = iris_and_ann()
+    (rose, willow) = (iris.twin("Rose"), iris.twin("Willow"))
+    for id in [copy rose.gown_id, copy willow.gown_id] {
+      ann.send(Server.gallery.set_loved(id, true))
+    }
+
+    ask_for(ann, june_19, 146)
+    request = iris.request_of("Ann")
+    iris.offer(request, rose.gown_id)
+    taking = Server.requests.take_offer(seen_request(ann))
+    match what_happens {
+      "asked again" => ask_for(ann, june_19, 146)
+      "declined" => iris.decline(request)
+      "approved" => iris.approve(request)
+      else => iris.offer(request, willow.gown_id)
+    }
+
+    expect ann.send(taking) fails e
+      and (e.code == "changed_elsewhere" or e.message.contains("no longer open"))
+    expect iris.sequence() == ["Ann accepted"] and offered_to(ann) != "Rose"
+  })
+}
+
+test "if two brides take one place at the same moment, one moves and the other keeps her gown"
+    with scenarios {
+  play(() => {
+    Iris { shop, ann, cy, .. } = iris_with_three()
+    (rose, brides) = (shop.twin("Rose"), [ann, cy])
+    for i, bride in brides {
+      bride.send(Server.gallery.set_loved(rose.gown_id, true))
+      ask_for(bride, october_2, 146)
+      shop.offer(shop.requests()[i], rose.gown_id)
+    }
+
+    taking = brides.map(bride => Server.requests.take_offer(seen_request(bride)))
+    moved = simulate(only: [], () => tasks.map_index(2, i => brides[i].send(taking[i])))
+    expect moved[0] != moved[1]
+    for i, bride in brides {
+      expect offers(bride).map(it => it.gown_id)
+        == [if moved[i] { rose.gown_id } else { shop.gown_id }]
+    }
   })
 }

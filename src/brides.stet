@@ -26,6 +26,8 @@ pub BrideRow is fields.Fields
 
 pub data GownLink { key id: Text, name: Text }
 
+pub fn link_to(db: State, id: Str) -> GownLink { GownLink { id, name: db.gown_name(id) } }
+
 // Everyone who has entered her details.
 export query list(staff: Staff, db: State, now: Now, zone: ServerZone) -> List<BrideRow> {
   (fitter, today) = (User.of_staff(staff), date_at_shop(now, zone))

@@ -27,6 +27,7 @@ claim never uses private_rows.read_as except [
   access.line_of,
   access.glimpse,
   access.change_own_place,
+  access.move_to_offered_gown,
   state.State.put_details,
   state.State.grant_request,
   state.State.rules,

@@ -15,7 +15,7 @@ import ./roles { Role }
 import ./state { database, State }
 
 type News = invited | withdrawn | released | held_until(time.Date) | held_for_good | asked | answered(Answer)
-pub type Answer = approved | declined
+pub type Answer = approved | declined | offered(gown_name: Text)
 
 data Notice { address: Text, gown_name: Text, news: News }
 Notice is Json { is_saved = true }
@@ -136,6 +136,10 @@ fn wording(notice: Notice) -> (Text, Text) {
     :answered(:declined) => (
       "Your request has been declined",
       "We're sorry, but the fitter has declined your request. {notice.gown_name} is still held for you as it was:",
+    )
+    :answered(:offered(other)) => (
+      "You've been offered another gown",
+      "In answer to your request, the fitter has offered you {other} instead. It isn't held for you unless you take it, and until then you keep {notice.gown_name}:",
     )
   }
 }

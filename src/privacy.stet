@@ -8,7 +8,7 @@ import ./fit { Fitting }
 import ./gallery { GownCard }
 import ./history { History }
 import ./request { Requests }
-import ./requests { Asked }
+import ./requests { OwnRequest }
 import ./state { State, UserName }
 import ./wedding
 
@@ -20,7 +20,7 @@ type Reply =
   | details(Fitting?)
   | gowns(List<GownCard>)
   | gown(GownCard)
-  | request(Asked?)
+  | request(OwnRequest?)
 
 fn reply_to(query: Query, user: User, db: State, now: Now, zone: ServerZone) -> Reply {
   match query {

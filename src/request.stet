@@ -2,6 +2,7 @@
 import time
 import ../share/sizes { Length }
 import ./fit { Fitting }
+import ./line { Line, Place }
 
 pub data Request {
   id: Text,  // A later request's sorts after an earlier one's.
@@ -9,11 +10,18 @@ pub data Request {
   held_wedding: time.Date,
   wedding: time.Date,
   hem: Length,
+  offered: Text? = none,  // the id of another gown that a fitter has offered her
 }
 
 // Her waist is her own to change, even while she waits.
 pub fn Request.applied_to(self, details: Fitting) -> Fitting {
   Fitting { wedding: @wedding, hem: @hem, waist: details.waist }
+}
+
+// Whether she still has the place that she asked to change. If the shop's date has gone back, a
+// request may seem open though that's recorded as worn.
+pub fn Request.is_about(self, line: Line, bride_id: Str, held: Fitting) -> Bool {
+  held.wedding == @held_wedding and line.places.get(bride_id) == Place { fitting: held, is_accepted: true }
 }
 
 // `made` counts every request that she has ever made. `latest` is cleared when something ends it,
@@ -35,8 +43,14 @@ pub fn Requests.open_on(self, today: time.Date) -> Request? {
 
 pub fn Requests.ended(self) -> Requests { Requests { made: @made } }
 
-// Only a bride makes a request, and each is counted. She or a fitter can end it.
+pub fn Requests.with_offer(self, offered: Text?) -> Requests {
+  Requests { made: @made, latest: @latest.map(it => Request { ..it, offered }) }
+}
+
+// Only a bride makes a request, and each is counted. Only a fitter makes an offer. Either of them
+// can end the offer or the request.
 pub fn may_change(before: Requests, after: Requests, is_hers: Bool, is_fitter: Bool) -> Bool {
-  if after.made == before.made + 1 { return is_hers and after.latest is not none }
-  (is_hers or is_fitter) and after == before.ended()
+  if after.made == before.made + 1 { return is_hers and after.latest is some(it) and it.offered is none }
+  if after.latest?.offered is some(gown_id) { return is_fitter and after == before.with_offer(gown_id) }
+  (is_hers or is_fitter) and (after == before.ended() or after == before.with_offer(none))
 }

@@ -5,6 +5,7 @@ import time
 import server/backend { Now, ServerZone, Tx, User }
 import ../share/sizes { Length }
 import ./access
+import ./brides { GownLink, link_to }
 import ./notices
 import ./request { Request, Requests }
 import ./shop_clock { date_at_shop }
@@ -13,9 +14,15 @@ import ./wedding { check_date }
 
 pub data Asked { wedding: time.Date, hem: Length }
 
-export query mine(user: User, db: State, now: Now, zone: ServerZone) -> Asked? {
+// An offer is shown whether or not it still qualifies.
+pub data OwnRequest { asked: Asked, offered: GownLink? }
+
+export query mine(user: User, db: State, now: Now, zone: ServerZone) -> OwnRequest? {
   hers = try access.requests_of(db, user, user.id).open_on(date_at_shop(now, zone))
-  Asked { wedding: hers.wedding, hem: hers.hem }
+  OwnRequest {
+    asked: Asked { wedding: hers.wedding, hem: hers.hem },
+    offered: hers.offered.map(id => link_to(db, id)),
+  }
 }
 
 // This replaces any request that she has.
@@ -59,8 +66,38 @@ export mutation withdraw(
   zone: ServerZone,
   seen: Seen<Asked>,
 ) {
-  seen.check_unchanged(
-    mine(user, db, now, zone) else fail calls.invalid("That request is no longer open.")
-  )
+  hers = mine(user, db, now, zone) else fail calls.invalid("That request is no longer open.")
+  seen.check_unchanged(hers.asked)
   access.end_request(edit db, user, user.id)
+}
+
+// Returns false if the gown no longer qualifies. That can't be a failure, since the offer has to
+// end.
+export mutation take_offer(
+  user: User,
+  edit db: State,
+  now: Now,
+  zone: ServerZone,
+  seen: Seen<OwnRequest>,
+) -> Bool {
+  check_offer(seen, mine(user, db, now, zone))
+  if access.move_to_offered_gown(edit db, user, date_at_shop(now, zone)) { return true }
+  access.set_offer(edit db, user, user.id, none)
+  false
+}
+
+export mutation turn_down_offer(
+  user: User,
+  edit db: State,
+  now: Now,
+  zone: ServerZone,
+  seen: Seen<OwnRequest>,
+) {
+  check_offer(seen, mine(user, db, now, zone))
+  access.set_offer(edit db, user, user.id, none)
+}
+
+fn check_offer(seen: Seen<OwnRequest>, hers: OwnRequest?) {
+  if hers is some(open) and open.offered is not none { return seen.check_unchanged(open) }
+  fail calls.invalid("That offer is no longer open.")
 }

@@ -29,10 +29,18 @@ pub fn ask_for(bride: TestClient, wedding_day: Int, hem: Length) {
   bride.send(Server.requests.ask(day(wedding_day), hem))
 }
 
-pub fn asked_by(bride: TestClient) -> Asked? { bride.send(Server.requests.mine()) }
+pub fn asked_by(bride: TestClient) -> Asked? { copy bride.send(Server.requests.mine())?.asked }
 
 pub fn withdraw_request(bride: TestClient) {
   bride.send(Server.requests.withdraw(Seen.of(asked_by(bride) else panic("she hasn't asked"))))
+}
+
+pub fn offered_to(bride: TestClient) -> Text? {
+  copy bride.send(Server.requests.mine())?.offered?.name
+}
+
+pub fn seen_request(bride: TestClient) -> Seen<OwnRequest> {
+  Seen.of(bride.send(Server.requests.mine()) else panic("she hasn't asked"))
 }
 
 test "a bride asks within the usual limits, for something that she doesn't hold" with scenarios {

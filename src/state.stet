@@ -128,6 +128,15 @@ pub fn State.put_requests(edit self, bride_id: Str, take requests: Requests) {
   @requests.put(bride_id, Private(bride_id, requests))
 }
 
+// Whether a gown, whose line is this, could take a bride who holds another, and disturb nobody.
+pub fn State.can_offer(self, gown_id: Str, line: Line, bride_id: Str, wanted: Fitting) -> Bool {
+  @ticks.has((gown_id, bride_id))
+    and not @set_aside.has((gown_id, bride_id))
+    and @gowns.get(gown_id)?.is_retired == false
+    and not line.places.has(bride_id)
+    and line.has_room_for(wanted)
+}
+
 // Once a bride has the accepted place that she asked for, this brings the rest in step with it.
 pub fn State.grant_request(edit self, bride_id: Str, fitting: Fitting) {
   // An earlier release may have left her a lapsed invitation, which would have her old details.
@@ -271,7 +280,8 @@ pub State is saved_state.Stored {
         )
     })
 
-    kept_requests = tx.keeps_rule("only a bride asks, and each request is counted", fair_requests)
+    kept_requests =
+      tx.keeps_rule("only a bride asks, each time counts, and only a fitter offers", fair_requests)
     proved require kept_requests
 
     nobody_displaced = all_line_changes(before.lines, lines, (old_line, line) => {
@@ -290,7 +300,8 @@ pub State is saved_state.Stored {
 
     by_consent = all_line_changes(before.lines, lines, (old_line, line) => {
       line_rules.has_consent(old_line, line, tx.user_id, is_fitter, id => {
-        is_fitter and is_approved(before, after, id, earliest)
+        (is_fitter and is_approved(before, after, id, earliest))
+          or (id == tx.user_id and takes_offer(before, after, id, earliest))
       })
     })
 
@@ -363,6 +374,12 @@ pub fn records_change(before: State, after: State, bride_id: Str) -> Bool {
 fn is_approved(before: State, after: State, bride_id: Str, today: time.Date) -> Bool {
   hers = before.requests_by(bride_id).open_on(today) else return false
   is_granted(before, after, bride_id, hers, hers.gown_id)
+}
+
+// Whether a change grants it in the gown that a fitter has offered her instead.
+fn takes_offer(before: State, after: State, bride_id: Str, today: time.Date) -> Bool {
+  hers = before.requests_by(bride_id).open_on(today) else return false
+  is_granted(before, after, bride_id, hers, hers.offered else return false)
 }
 
 // Whether a bride's details and her accepted place are now just as she asked, and her request is

@@ -155,6 +155,33 @@ test "a request can't be approved once her held wedding day has begun" {
   expect not passes_rules("fay", before, after, now: begins)
 }
 
+test "only a fitter offers another gown" {
+  (who, before) = (each("ann", "bo", "fay"), asking_state())
+  var after = copy before
+  after.put_requests("ann", before.requests_by("ann").with_offer("lily"))
+  expect passes_rules(who, before, after) == (who == "fay")
+  expect passes_rules(who, after, before) == (who != "bo")
+  expect not passes_rules(who, sample_state(), after)
+}
+
+test "only a bride moves to another gown, and only to the one that's offered, as she asked" {
+  (who, offered) = (each("ann", "fay"), each(none, some("lily"), some("willow")))
+  details = each(fitting(37, 149), fitting(38, 149), fitting(37, 150))
+  var before = asking_state(), odette = cut_line(), lily = Line(listing("Lily").sizing)
+  before.add_gown("lily", listing("Lily"))
+  before.put_requests("ann", before.requests_by("ann").with_offer(offered))
+  odette.remove("ann")
+  lily.invite(Bride { id: "ann", fitting: details })
+  lily.accept("ann")
+
+  var after = copy before
+  after.put_line("odette", odette)
+  after.put_line("lily", lily)
+  after.grant_request("ann", details)
+  expect passes_rules(who, before, after)
+    == (who == "ann" and offered == "lily" and details == fitting(37, 149))
+}
+
 test "an invitation that an earlier release left behind doesn't stop an approval" {
   var before = asking_state(), line = Line(listing("Lily").sizing)
   line.invite(bride("ann", -5, 152))

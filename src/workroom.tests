@@ -73,6 +73,15 @@ pub fn Shop.approve(self, request: OpenRequest) {
   @fitter.send(Server.answers.approve(Seen.of(request.question), []))
 }
 
+pub fn Shop.offer(self, request: OpenRequest, gown_id: Str) {
+  @fitter.send(Server.answers.offer(Seen.of(request.question), gown_id))
+}
+
+// Lists another gown with this one's sizes.
+pub fn Shop.twin(self, name: Str) -> Shop {
+  Shop { ..self, gown_id: @fitter.send(Server.gowns.add(Listing { ..@plan().listing, name })) }
+}
+
 pub fn Shop.decline(self, request: OpenRequest) {
   @fitter.send(Server.answers.decline(Seen.of(request.question)))
 }

@@ -2,12 +2,15 @@
 import calls
 import locale
 import time
+import widgets/dialog
+import widgets/toasts
 import ../../share/sizes { Length }
+import ../../src/brides { GownLink }
 import ../../src/places { Offer }
-import ../../src/requests { Asked }
+import ../../src/requests { Asked, OwnRequest }
 import ./layout { Field }
 
-pub view OwnRequest(held: Offer, asked: Asked?) {
+pub view RequestPanel(held: Offer, request: OwnRequest?) {
   var is_asking = false
 
   fn ask(wedding: time.Date, hem: Length) {
@@ -15,12 +18,17 @@ pub view OwnRequest(held: Offer, asked: Asked?) {
     @is_asking = false
   }
 
+  asked = request?.asked
   <div class="request stack">
-    if asked is some(open) {
+    if request is some(open) {
       <p role="status">
-        "You've asked for {locale.date(open.wedding, :full)}, hemmed to {open.hem} cm."
+        "You've asked for {locale.date(open.asked.wedding, :full)}, hemmed to {open.asked.hem} cm."
       </p>
-      <small class="muted">"We'll email you the fitter's answer. Your place stays as it is meanwhile."</small>
+      if open.offered is some(gown) {
+        <OfferedGown request={open} gown={gown}/>
+      } else {
+        <small class="muted">"We'll email you the fitter's answer. Your place stays as it is meanwhile."</small>
+      }
     }
     if @is_asking {
       // The shop's tablet is shared, so measurements aren't kept on the device.
@@ -60,4 +68,32 @@ view WithdrawButton(asked: Asked) {
   live decision = calls.deciding_on(asked)
 
   <button on.click={await Server.requests.withdraw(@decision.seen)}>"Withdraw my request"</button>
+}
+
+view OfferedGown(request: OwnRequest, gown: GownLink) {
+  live decision = calls.deciding_on(request)
+
+  fn take_offer() {
+    (question, detail) = ("Move to {gown.name}?", "You give up the gown that you hold now.")
+    if not await dialog.confirm(question, detail: detail, accept: "Yes, move") { return }
+    if await Server.requests.take_offer(@decision.seen) {
+      toasts.show("Your new place is held. Congratulations!", kind: :success)
+    } else {
+      toasts.show(
+        "We're sorry, but that offer is no longer open. You keep your gown, and your request stays open.",
+        kind: :error,
+      )
+    }
+  }
+
+  <div class="alert primary next-step">
+    <p>
+      "The fitter has offered you " <a href="/gowns/{gown.id}">{gown.name}</a>
+      " instead, for that date and hem. It isn't held for you until you take it."
+    </p>
+    <div class="row">
+      <button class="primary" on.click={await take_offer()}>"Take {gown.name}"</button>
+      <button on.click={await Server.requests.turn_down_offer(@decision.seen)}>"Turn it down"</button>
+    </div>
+  </div>
 }

@@ -6,11 +6,11 @@ import widgets/toasts
 import ../../src/access { Sharing }
 import ../../src/gallery { GownCard }
 import ../../src/places { Offer }
-import ../../src/requests { Asked }
+import ../../src/requests { OwnRequest }
 import ./gown_parts { Picture, StageBadge }
-import ./own_request { OwnRequest }
+import ./own_request { RequestPanel }
 
-pub view PlaceCard(gown: GownCard, offer: Offer, asked: Asked?, has_other_invitations: Bool) {
+pub view PlaceCard(gown: GownCard, offer: Offer, request: OwnRequest?, has_other_invitations: Bool) {
   live decision = calls.deciding_on(offer)
   live name = gown.listing.name
 
@@ -61,7 +61,7 @@ pub view PlaceCard(gown: GownCard, offer: Offer, asked: Asked?, has_other_invita
             "Give up my place"
           </button>
         </div>
-        <OwnRequest held={offer} asked={asked}/>
+        <RequestPanel held={offer} request={request}/>
       }
     </div>
   </article>

@@ -79,6 +79,16 @@ view RequestRow(request: OpenRequest) {
       <button class="small" aria-label="Decline {request.name}'s request" on.click={await decline()}>
         "Decline"
       </button>
+      for gown in request.other_gowns if gown != request.offered {
+        <button
+          class="small"
+          aria-label="Offer {gown.name} to {request.name}"
+          on.click={await Server.answers.offer(@decision.seen, gown.id)}
+        >
+          "Offer {gown.name}"
+        </button>
+      }
+      <small class="offered muted">{offer_text(request)}</small>
     </div>
   </li>
 }
@@ -86,4 +96,13 @@ view RequestRow(request: OpenRequest) {
 fn fits_text(uninvited: [Invitee]) -> Text {
   if uninvited.is_empty() { return "It fits." }
   "It fits, but means withdrawing the invitation to {locale.list(uninvited.map(it => it.name))}."
+}
+
+fn offer_text(request: OpenRequest) -> Text {
+  if request.offered is some(gown) {
+    if request.other_gowns.has(gown) { return "She has been offered {gown.name}." }
+    return "She has been offered {gown.name}, but could no longer take it."
+  }
+
+  if request.other_gowns.is_empty() { "There's no other gown to offer." } else { "" }
 }

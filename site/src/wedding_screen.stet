@@ -13,7 +13,7 @@ import ./promise { Promise }
 view MyWedding() at "/wedding" in Shell {
   live details = await Server.wedding.details()
   live gowns = await Server.gallery.list()
-  live asked = await Server.requests.mine()
+  live request = await Server.requests.mine()
   live invitations = @gowns.count(gown => gown.offer?.stage == :invited)
 
   <title>"My wedding"</title>
@@ -22,7 +22,7 @@ view MyWedding() at "/wedding" in Shell {
     <div class="places">
       for gown in @gowns {
         if gown.offer is some(offer) {
-          <PlaceCard gown={gown} offer={offer} asked={@asked} has_other_invitations={@invitations > 1}/>
+          <PlaceCard gown={gown} offer={offer} request={@request} has_other_invitations={@invitations > 1}/>
         }
       }
       if @gowns.all(gown => gown.offer is none) {
