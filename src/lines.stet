@@ -12,7 +12,7 @@ import ./matching { is_best_for, match_gown }
 import ./notices
 import ./shop_clock { date_at_shop }
 import ./state { State }
-import ./workroom { Proposal, proposal }
+import ./workroom { Proposal, proposal, requests_in }
 
 // The sequence is worked out afresh here. What the fitter saw is only compared with it.
 // allow(mass-assignment): it is only compared
@@ -41,7 +41,14 @@ export mutation invite(
 }
 
 // What a fitter confirms before a cut is recorded.
-pub data Cut { gown_id: Text, from: Length, to: Length, uninvited: List<Invitee> }
+pub data Cut {
+  gown_id: Text,
+  from: Length,
+  to: Length,
+  uninvited: List<Invitee>,
+  asking_for_more: List<Text> = [],  // the names of the brides whose requests need more length
+}
+
 pub data Invitee { id: Text, name: Text }
 
 // Says what a cut would do, or refuses it as `record_cut` would.
@@ -53,12 +60,16 @@ export query preview_cut(
   gown_id: Text,
   length: Length,
 ) -> Cut {
-  before = access.line_of(db, User.of_staff(staff), gown_id, date_at_shop(now, zone))
+  (fitter, today) = (User.of_staff(staff), date_at_shop(now, zone))
+  before = access.line_of(db, fitter, gown_id, today)
   after = after_cut(db, before, length)
   uninvited = before.brides()
     .filter(bride => not before.worn.has(bride) and not after.places.has(bride.id))
     .map(bride => Invitee { id: bride.id, name: name_of(db, bride.id) })
-  Cut { gown_id, from: before.length_now(), to: length, uninvited }
+  asking_for_more = requests_in(db, fitter, before, today)
+    .filter(((_, hers)) => hers.hem > length)
+    .map(((id, _)) => name_of(db, id))
+  Cut { gown_id, from: before.length_now(), to: length, uninvited, asking_for_more }
 }
 
 // The cloth may be gone already, so this takes the fitter's word. She's only asked again if the

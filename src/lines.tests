@@ -6,7 +6,8 @@ import ./main { play }
 import ./notices { only_mail_to }
 import ./people
 import ./places { accept_first, leave_first, offers }
-import ./workroom { Shop, iris_and_ann, may_1, open_shop, september_4 }
+import ./requests { Iris, ask_for, iris_with_three, withdraw_request }
+import ./workroom { Shop, iris_and_ann, june_12, may_1, open_shop, september_4 }
 
 test "a gown stays short after the bride that it was cut for has left" with scenarios, test_tabs {
   play(() => {
@@ -168,6 +169,45 @@ test "if a bride accepts just as the gown is cut too short for her, exactly one 
 
     expect worked[0] != worked[1]
     expect (shop.plan().length_now, offers(bea).size) == if worked[0] { (155, 1) } else { (148, 0) }
+  })
+}
+
+test "a cut isn't due while a request is open, and one that's recorded names who asked for more"
+    with scenarios, test_tabs {
+  play(() => {
+    Iris { shop, bea, .. } = iris_with_three()
+    expect shop.plan().next_cut?.name == "Bea"
+    ask_for(bea, may_1, 152)
+    expect shop.request_of("Bea").verdict == :fits([]) and shop.plan().next_cut is none
+    withdraw_request(bea)
+    expect shop.plan().next_cut?.name == "Bea"
+
+    ask_for(bea, may_1, 152)
+    tab = shop.open_sequence()
+    expect not tab.is_visible("Record the cut")
+    type_cut(tab, 150)
+    expect tab.is_visible("Bea has asked for more length than that leaves.")
+    tab.click("Yes, it's cut")
+    expect shop.request_of("Bea").verdict
+      == :does_not_fit("It doesn't fit. It has already been cut shorter than she needs.")
+    expect offers(bea).map(it => (it.stage, it.hem)) == [(:accepted, 150)]
+  })
+}
+
+test "any of a gown's brides holds back its cut, and no other gown's, until her request lapses"
+    with scenarios {
+  play(() => {
+    Iris { shop, ann, cy, .. } = iris_with_three()
+    rose = shop.twin("Rose")
+    _ = rose.holder("Eve", june_12, 148)
+    ask_for(cy, 0, 151)
+    expect shop.plan().next_cut is none and rose.plan().next_cut?.name == "Eve"
+    ask_for(ann, 0, 152)
+    expect [150, 151, 152].map(length => shop.preview_cut(length).asking_for_more.join(" "))
+      == ["Ann Cy", "Ann", ""]
+    expect rose.preview_cut(150).asking_for_more.is_empty()
+    wait(24h)
+    expect shop.plan().next_cut?.name == "Bea" and shop.preview_cut(150).asking_for_more.is_empty()
   })
 }
 

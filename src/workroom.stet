@@ -9,6 +9,7 @@ import ./hold { Hold, hold_for, release_day }
 import ./line { Line }
 import ./matching { Admirer, Exclusion, Matching, is_best_for, match_gown }
 import ./planning { Obstacle }
+import ./request { Request }
 import ./shop_clock { date_at_shop }
 import ./state { Listing, State }
 
@@ -91,7 +92,7 @@ fn plan_for(db: State, fitter: User, id: Str, today: time.Date, zone: ServerZone
     }),
     left_out: found.admirers.filter_map(admirer => left_out(db, fitter, found.best, admirer)),
     proposal: proposal(db, fitter, id, found),
-    next_cut: next_cut(db, fitter, found),
+    next_cut: next_cut(db, fitter, found, today),
   }
 }
 
@@ -109,12 +110,23 @@ pub fn proposal(db: State, fitter: User, gown_id: Str, found: Matching) -> Propo
 }
 
 // The bride for whom the hem is due to be cut. She has accepted, and nobody could go before her.
-fn next_cut(db: State, fitter: User, found: Matching) -> Turn? {
+// An open request could change that, or need the cloth.
+fn next_cut(db: State, fitter: User, found: Matching, today: time.Date) -> Turn? {
   line = found.current
+  if not requests_in(db, fitter, line, today).is_empty() { return none }
   coming = (line.brides() + found.best.brides()).filter(bride => not line.worn.has(bride))
   next = try coming.min_by(bride => bride.fitting.day())
   if not line.is_accepted_by(next.id) or next.fitting.hem == line.length_now() { return none }
   turn(db, fitter, line, next)
+}
+
+// The open requests of the brides who hold a gown, with their ids, in the order that they marry.
+pub fn requests_in(db: State, fitter: User, line: Line, today: time.Date) -> List<(Text, Request)> {
+  line.brides().filter_map(bride => {
+    hers = try access.requests_of(db, fitter, bride.id).open_on(today)
+    if not hers.is_about(line, bride.id, bride.fitting) { return none }
+    some((bride.id, hers))
+  })
 }
 
 fn turn(db: State, fitter: User, current: Line, bride: Bride) -> Turn {
