@@ -243,6 +243,34 @@ test "the chart puts each wedding at its date and its hem" with scenarios, test_
   })
 }
 
+test "every bride's number, name and hem has room on the chart, however close her wedding"
+    with scenarios, test_tabs {
+  set_time_limit(2m)
+  close_together = each(2, 3, 12)
+  play(() => {
+    shop = open_shop()
+    var expected = List<Text>()
+    for i in 0..=close_together {
+      name: Text = if i == 1 { "Wilhelmina-Maximiliane" } else { "Bo{i}" }
+      _ = shop.admirer(name, 10 + 7 * i + if i == close_together { 365 } else { 0 }, 150 - i / 2)
+      expected.append(["{i + 1}", name, "{150 - i / 2} cm"])
+    }
+
+    tab = shop.open_sequence()
+    expect tab.texts(css(".step text")) == expected
+
+    // A number's circle reaches 10 units to each side, and a letter is about 7 wide.
+    view_box = tab.attribute(css("figure svg"), "viewBox") else panic("it has none")
+    var room_ends = view_box.split(' ').list()[2].to_int() else panic("it isn't a number")
+    for i in reverse 0..=close_together {
+      step: Text = "figure g:nth-of-type({i + 1})"
+      letters = max(expected[3 * i + 1].size, "150 cm".size)
+      expect drawn(tab, "{step} .quiet", "x") + 7 * letters <= room_ends
+      room_ends = drawn(tab, "{step} circle", "cx") - 10
+    }
+  })
+}
+
 // Ann and Bo wear the gown, at 150 cm and 148 cm, and the fitter then edits its sizes.
 fn chart_after_edit(sizing: Sizing) -> BrowserTab {
   shop = open_shop()

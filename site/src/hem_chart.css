@@ -1,7 +1,7 @@
 figure { margin: 0 }
 figcaption { font-size: .85rem; color: var(--muted-foreground) }
 .scroller { overflow-x: auto }
-.scroller > svg { display: block; width: 100%; min-width: 38rem }
+.scroller > svg { display: block; width: 100% }
 
 text { fill: var(--foreground); font-size: 13px }
 .quiet { fill: var(--muted-foreground); font-size: 12px }
