@@ -7,6 +7,7 @@ import server/scenarios { Checkpoint, TestClient, checkpoint, kill, start, wait 
 import ../share/sizes { Length }
 import ../share/stage { Stage }
 import ./account { joined, signed_in }
+import ./answers { Question }
 import ./brides
 import ./fit { day, fitting }
 import ./gowns { add_gown }
@@ -14,6 +15,7 @@ import ./hold { Hold }
 import ./lines { Cut, Invitee }
 import ./main { play_in_zone }
 import ./places { Offer }
+import ./requests { Asked, OwnRequest }
 
 const names: List<Text> = ["Ann", "Bo", "Cy", "Di"]
 
@@ -22,6 +24,7 @@ const names: List<Text> = ["Ann", "Bo", "Cy", "Di"]
 data Details { day: Int, hem: Int, waist: Int }
 data Entry { bride: Int, gown: Int, details: Details, stage: Stage }
 data Dress { cloth: Int = 155, cleaning_days: Int = 7, is_retired: Bool = false }
+data Ask { bride: Int, day: Int, hem: Int, offered: Int? = none }
 
 data Model {
   today: Int,
@@ -32,6 +35,8 @@ data Model {
   set_aside: Set<(Int, Int)> = Set(),
   days_disabled: Map<Int, Int> = Map(),
   entries: List<Entry> = [],
+  asks: List<Ask> = [],    // the open requests, oldest first
+  askers: List<Int> = [],  // the bride who made each request that there has been
 }
 
 fn Model.place(self, bride: Int, gown: Int) -> Entry? {
@@ -107,8 +112,21 @@ type Step =
   | retire(Bool)
   | wait_days(Int)
   | crash
+  | request(RequestStep)
 
-fn Step.is_a_brides(self) -> Bool { self is :save(_) | :tick(_) | :accept | :leave }
+type RequestStep =
+  | ask(day: Int, hem: Int)
+  | withdraw
+  | take_offer
+  | turn_down
+  | approve
+  | decline
+  | offer
+
+fn Step.is_a_brides(self) -> Bool {
+  self is :save(_) | :tick(_) | :accept | :leave
+    or self is :request(:ask(_, _) | :withdraw | :take_offer | :turn_down)
+}
 
 // Returns false if the step should be refused. `shown` is the best line that the fitter sees.
 fn Model.apply(edit self, step: Step, bride: Int, gown: Int, shown: [Entry]) -> Bool {
@@ -178,9 +196,102 @@ fn Model.apply(edit self, step: Step, bride: Int, gown: Int, shown: [Entry]) -> 
       for _ in 0..days { @end_day() }
     }
     :crash => {}
+    :request(request_step) => return @apply_to_request(request_step, bride, gown)
+  }
+
+  @end_requests()
+  true
+}
+
+fn Model.held(self, bride: Int) -> Entry? {
+  copy @entries.first_where(it => it.bride == bride and it.stage == :accepted)
+}
+
+fn Model.ask_of(self, bride: Int) -> Ask? { copy @asks.first_where(it => it.bride == bride) }
+
+fn Model.end_requests(edit self) {
+  @asks = @asks.filter(ask => {
+    @held(ask.bride) is some(hers)
+      and hers.details.day > @today
+      and ask.day >= @today
+      and not @days_disabled.has(ask.bride)
+  })
+}
+
+// The place that she'd have in a gown, if her request were granted there.
+fn Model.as_asked(self, ask: Ask, gown: Int) -> Entry {
+  waist = @details.get(ask.bride)?.waist else panic("she has details")
+  Entry {
+    bride: ask.bride,
+    gown,
+    details: Details { day: ask.day, hem: ask.hem, waist },
+    stage: :accepted,
+  }
+}
+
+fn Model.works_with(self, hers: Entry, others: [Entry]) -> Bool {
+  works(@dresses[hers.gown], (others + [hers]).sorted_by(it => it.details.day))
+}
+
+// The invitations that are in the way of a request, or none if it doesn't fit.
+fn Model.in_the_way(self, ask: Ask) -> List<Entry>? {
+  held = try @held(ask.bride)
+  (hers, others) = (@as_asked(ask, held.gown), @line(held.gown).filter(it => it != held))
+  if not @works_with(hers, others.filter(it => it.stage != :invited)) { return none }
+  others.filter(it => it.stage == :invited and not @works_with(hers, [it]))
+}
+
+fn Model.qualifies(self, ask: Ask, gown: Int) -> Bool {
+  @held(ask.bride)?.gown != gown
+    and @ticks.has((ask.bride, gown))
+    and not @dresses[gown].is_retired
+    and not @set_aside.has((ask.bride, gown))
+    and @works_with(@as_asked(ask, gown), @line(gown))
+}
+
+fn Model.apply_to_request(edit self, step: RequestStep, bride: Int, gown: Int) -> Bool {
+  held = @held(bride) else return false
+  if step is :ask(asked_day, hem) {
+    if held.details.day == @today or asked_day < @today { return false }
+    if (asked_day, hem) == (held.details.day, held.details.hem) { return false }
+    @asks.retain(it => it.bride != bride)
+    @asks.push(Ask { bride, day: asked_day, hem })
+    @askers.push(bride)
+    return true
+  }
+
+  at = @asks.find_where(it => it.bride == bride) else return false
+  ask = copy @asks[at]
+  match step {
+    :ask(_, _) | :withdraw | :decline => _ = @asks.remove(at)
+    :approve => {
+      for entry in @in_the_way(ask) else return false { @remove_place(entry.bride, entry.gown) }
+      @grant(ask, held, held.gown)
+    }
+    :offer => {
+      if not @qualifies(ask, gown) { return false }
+      @asks[at].offered = gown
+    }
+    :take_offer | :turn_down => {
+      offered = ask.offered else return false
+      @asks[at].offered = none
+      if step is :turn_down { return true }
+      if not @qualifies(ask, offered) { return false }
+      _ = @ticks.swap_remove((bride, held.gown))
+      @grant(ask, held, offered)
+    }
   }
 
   true
+}
+
+fn Model.grant(edit self, ask: Ask, held: Entry, gown: Int) {
+  hers = @as_asked(ask, gown)
+  @remove_place(ask.bride, held.gown)
+  @entries.push(hers)
+  @replaced.push((ask.bride, held.details))
+  @details[ask.bride] = hers.details
+  @asks.retain(it => it.bride != ask.bride)
 }
 
 fn Model.save(edit self, bride: Int, details: Details) -> Bool {
@@ -297,10 +408,56 @@ fn Cast.apply(edit self, step: Step, bride: Int, gown: Int) -> Bool {
       start([])
       return true
     }
+    :request(request_step) => return @apply_to_request(request_step, bride, gown)
   }
 
   expect reply.status() is 200 | 400 | 404
   reply.status() == 200
+}
+
+// If she has no request, these answer a made-up one.
+fn Cast.apply_to_request(self, step: RequestStep, bride: Int, gown: Int) -> Bool {
+  (her, made_up) = (@brides[bride], Asked { wedding: day(0), hem: 150 })
+  listed = @fitter.send(Server.answers.open_requests()).filter(it => it.name == names[bride])
+  question = listed.first()?.question
+    else Question { bride_id: @bride_ids[bride], request_id: "", asked: made_up }
+  own = OwnRequest { asked: question.asked, offered: listed.first()?.offered }
+  reply = match step {
+    :ask(asked_day, hem) => her.post_call(Server.requests.ask(day(asked_day), hem))
+    :withdraw => her.post_call(Server.requests.withdraw(Seen.of(own.asked)))
+    :take_offer => {
+      taking = Server.requests.take_offer(Seen.of(own))
+      if own.offered is not none { return her.send(taking) }
+      her.post_call(taking)
+    }
+    :turn_down => her.post_call(Server.requests.turn_down_offer(Seen.of(own)))
+    :approve => @fitter.post_call(Server.answers.approve(Seen.of(question), @bride_ids))
+    :decline => @fitter.post_call(Server.answers.decline(Seen.of(question)))
+    :offer => @fitter.post_call(Server.answers.offer(Seen.of(question), @gown_ids[gown]))
+  }
+
+  expect reply.status() is 200 | 400
+  reply.status() == 200
+}
+
+fn Cast.check_requests(self, model: Model) {
+  listed = @fitter.send(Server.answers.open_requests())
+  expect listed.map(it => it.name) == model.asks.map(it => names[it.bride])
+  for i, ask in model.asks {
+    (shown, held) = (listed[i], model.held(ask.bride) else panic("she has a place"))
+    expect shown.held == fitting(held.details.day, held.details.hem, held.details.waist)
+    expect shown.gown.id == @gown_ids[held.gown]
+    expect shown.question.asked == Asked { wedding: day(ask.day), hem: ask.hem }
+    expect (shown.made, shown.changes)
+      == (model.askers.count(it => it == ask.bride), model.changes_by(shown.name))
+    uninvited = if shown.verdict is :fits(losers) { some(losers.map(it => it.name)) } else { none }
+    expect uninvited == model.in_the_way(ask).map(entries => entries.map(it => names[it.bride]))
+    expect shown.other_gowns.map(it => it.id)
+      == [0, 1].filter(gown => model.qualifies(ask, gown)).map(gown => @gown_ids[gown])
+    expect shown.offered?.id == ask.offered.map(gown => @gown_ids[gown])
+    expect @brides[ask.bride].send(Server.requests.mine())
+      == OwnRequest { asked: shown.question.asked, offered: shown.offered }
+  }
 }
 
 // Checks what the fitter is shown of a gown, and returns its sequence.
@@ -324,6 +481,7 @@ fn Cast.check_plan(self, model: Model, gown: Int) -> List<Entry> {
   }
 
   for bride in plan.left_out { expect bride.changes == model.changes_by(bride.name) }
+  if model.asks.any(it => model.held(it.bride)?.gown == gown) { expect plan.next_cut is none }
   expect plan.length_now == model.dresses[gown].cloth
   expect @fitter.send(Server.workroom.plans())[gown] == plan
   shown
@@ -337,6 +495,7 @@ fn Cast.check_history(self, model: Model, bride: Int) {
 
 fn Cast.check_gallery(self, model: Model, bride: Int) {
   if model.days_disabled.has(bride) { return }
+  if model.ask_of(bride) is none { expect @brides[bride].send(Server.requests.mine()) is none }
   cards = @brides[bride].send(Server.gallery.list())
   for gown, dress in model.dresses {
     found = cards.first_where(it => it.id == @gown_ids[gown])
@@ -353,19 +512,22 @@ fn Cast.check_gallery(self, model: Model, bride: Int) {
 }
 
 // A bride is mailed just when she gains or loses a place by someone else's doing, or is disabled
-// while she holds one.
-fn check_mail(since: Checkpoint, step: Step, before: Model, after: Model, gown: Int) {
+// while she holds one, or is answered. The fitter is mailed each request.
+fn check_mail(since: Checkpoint, step: Step, before: Model, after: Model, answered: Int?) {
   wait(2s)
   needs_no_telling = step.is_a_brides() or step is :wait_days(_)
   for bride, name in names {
-    has_changed = (before.place(bride, gown) is none) != (after.place(bride, gown) is none)
+    has_changed =
+      [0, 1].any(gown => (before.place(bride, gown) is none) != (after.place(bride, gown) is none))
     is_at_risk = after.days_disabled.has(bride)
       and not before.days_disabled.has(bride)
       and after.entries.any(it => it.bride == bride and it.stage == :accepted)
-    is_told = is_at_risk or (has_changed and not needs_no_telling)
+    is_told = is_at_risk or answered == bride or (has_changed and not needs_no_telling)
     sent = since.outgoing_calls("MAIL {name}@example.com").size
     expect (step, sent) == (step, if is_told { 1 } else { 0 })
   }
+
+  expect since.outgoing_calls("MAIL admin@").size == after.askers.size - before.askers.size
 }
 
 // Weddings are close and hems are few, so that brides often get in each other's way.
@@ -399,7 +561,9 @@ fn take_step(edit cast: Cast, edit model: Model, step: Step, bride: Int, gown: I
   (shown, before, since) = (cast.check_plan(model, gown), copy model, checkpoint())
   (worked, should_work) = (cast.apply(step, bride, gown), model.apply(step, bride, gown, shown))
   expect (step, worked) == (step, should_work)
-  check_mail(since, step, before, model, gown)
+  is_answer = worked and step is :request(:approve | :decline | :offer)
+  check_mail(since, step, before, model, if is_answer { some(bride) } else { none })
+  cast.check_requests(model)
   cast.check_history(model, bride)
   for each_gown in 0..model.dresses.size { _ = cast.check_plan(model, each_gown) }
   for each_bride in 0..names.size { cast.check_gallery(model, each_bride) }
@@ -446,4 +610,59 @@ test "the server agrees with the model on when a place can be released" (seed: u
       take_step(edit cast, edit model, :release, 0, 0)
     }
   })
+}
+
+// Above, nobody asks for a change. Here every bride starts with details and most with a place, and
+// the usual steps come between those about requests.
+test "the server agrees with the model on requests" (seed: u32) with scenarios {
+  set_time_limit(5m)
+  play_in_zone("HST10", () => {
+    var draws = random.new(seed), cast = gather_cast(), model = Model { today: -1 }
+    for gown in 0..2 {
+      take_step(edit cast, edit model, :set_cleaning(1 + gown), 0, gown)
+    }
+
+    for bride in 0..names.size {
+      details = Details { day: 2 * bride, hem: 150 - bride / 2, waist: 70 }
+      gown = draws.below(2)
+      var opening: List<Step> = [:save(details), :tick(true), :invite]
+      if draws.below(3) > 0 { opening.push(:accept) }
+      for step in opening { take_step(edit cast, edit model, step, bride, gown) }
+      take_step(edit cast, edit model, :tick(true), bride, 1 - gown)
+    }
+
+    for _ in 0..30 {
+      bride = draws.below(names.size)
+      gown = model.held(bride).map(it => 1 - it.gown) else draws.below(2)
+      if draws.below(3) == 0 {
+        take_step(edit cast, edit model, draw_step(edit draws, model, bride), bride, draws.below(2))
+      } else {
+        take_step(
+          edit cast,
+          edit model,
+          :request(draw_request_step(edit draws, model, bride)),
+          bride,
+          gown,
+        )
+      }
+    }
+  })
+}
+
+// Most of these suit the stage that her request is at.
+fn draw_request_step(edit draws: random.Rng, model: Model, bride: Int) -> RequestStep {
+  asking: RequestStep = :ask(model.today - 1 + draws.below(10), 148 + draws.below(4))
+  any_step: List<RequestStep> = [
+    asking,
+    :withdraw,
+    :take_offer,
+    :turn_down,
+    :approve,
+    :decline,
+    :offer,
+  ]
+  if draws.below(4) == 0 { return any_step[draws.below(any_step.size)] }
+  hers = model.ask_of(bride) else return asking
+  if hers.offered is not none { return :take_offer }
+  if draws.below(2) == 0 { :approve } else { :offer }
 }
