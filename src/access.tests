@@ -3,13 +3,13 @@ import server/access_test { Customer }
 import server/scenarios { Reply, TestClient, anonymous, checkpoint, wait }
 import server/two_worlds
 import ./account { joined, mailed_code, signed_in }
-import ./fit { fitting }
+import ./fit { day, fitting }
 import ./gallery
 import ./main { play }
 import ./people { invited }
 import ./photos { picture }
 import ./places { accept_first, leave_first, offers }
-import ./requests { ask_for }
+import ./requests { ask_for, asked_by, seen_request, withdraw_request }
 import ./wedding { save_details }
 import ./workroom { Shop, open_shop }
 
@@ -81,6 +81,46 @@ test "no bride can tell another's earlier dates and hems, or how often she chang
 
     shop.invite()
     accept_first(eve)
+  })
+}
+
+// Ann's turn stays the same, since Bo is told her own.
+test "no bride can tell that another has asked for a change, or been given it" with scenarios {
+  set_time_limit(5m)
+  is_approved = each(false, true)
+  two_worlds.run(play, worlds => {
+    shop = open_shop()
+    (ann, bo) = (shop.holder("Ann", 10, 146), shop.holder("Bo", 30, 140))
+    _ = worlds.secretly(owner: shop.fitter, outsiders: [bo, anonymous()], () => {
+      reply = ann.post_call(Server.requests.ask(day(17), 145))
+      if is_approved { shop.approve(shop.request_of("Ann")) }
+      reply
+    })
+
+    ask_for(bo, 20, 140)
+    expect asked_by(bo) is not none
+  })
+}
+
+// Each of Bo's requests fits after one of Ann's weddings, and not after the other.
+test "a bride can't tell whether her request fits" with scenarios {
+  set_time_limit(5m)
+  two_worlds.run(play, worlds => {
+    (shop, ann) = (open_shop(), joined("Ann"))
+    bo = shop.admirer("Bo", 20, 140)
+    _ = worlds.secretly_either(
+      owner: ann,
+      outsiders: [bo, anonymous()],
+      () => ann.post_call(Server.wedding.save(Edit.of(none, some(fitting(1, 150))))),
+      () => ann.post_call(Server.wedding.save(Edit.of(none, some(fitting(8, 144))))),
+    )
+
+    ann.send(Server.gallery.set_loved(shop.gown_id, true))
+    shop.invite()
+    for bride in [ann, copy bo] { accept_first(bride) }
+    ask_for(bo, 10, 140)
+    withdraw_request(bo)
+    ask_for(bo, 20, 147)
   })
 }
 
@@ -162,7 +202,7 @@ fn set_up_users(name: Str) -> Customer {
   save_details(user, fitting(30, 150))
   (first, second) = (open_shop("First"), open_shop("Second"))
   first.fitter.send(Server.photos.set(first.gown_id, picture()))
-  for shop in [first, second] {
+  for shop in [copy first, copy second] {
     user.send(Server.gallery.set_loved(shop.gown_id, true))
     shop.invite()
   }
@@ -170,6 +210,12 @@ fn set_up_users(name: Str) -> Customer {
   leave_first(user)
   accept_first(user)
   ask_for(user, 37, 149)
+  offer_gown(first, user, name)
+  user.send(Server.requests.turn_down_offer(seen_request(user)))
+  offer_gown(first, user, name)
+  expect user.send(Server.requests.take_offer(seen_request(user)))
+  ask_for(user, 44, 149)
+  offer_gown(second, user, name)
   Customer {
     people: [user],
     staff: [copy admin, copy clerk],  // They may see every user's data.
@@ -180,4 +226,9 @@ fn set_up_users(name: Str) -> Customer {
     refused: [(signed_out, "/_calls/account/my_name"), (clerk, only_for_admins)],
     leavers: [(leaver, admin.new_call(Server.people.set_disabled(leaver_id, true)))],
   }
+}
+
+fn offer_gown(shop: Shop, bride: TestClient, name: Str) {
+  bride.send(Server.gallery.set_loved(shop.gown_id, true))
+  shop.offer(shop.request_of(name), shop.gown_id)
 }
