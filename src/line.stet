@@ -11,7 +11,8 @@ import ../share/sizes { Length, Sizing }
 import ../share/stage { Stage }
 import ./fit { Bride, Fitting, can_hand_on, can_share, misfit }
 import ./line_rules {
-  changes_only_her_place, has_only_aged, is_only_cut, is_only_rescheduled, keeps_weddings_that_have_come,
+  changes_only_her_place, has_only_aged, is_only_cut, is_only_rescheduled,
+  keeps_weddings_that_have_come,
 }
 
 // A place that isn't accepted is an invitation.
@@ -199,7 +200,8 @@ pub fn Line.remeasure(edit self, id: Str, fitting: Fitting) {
   place = copy (@places.get(id) else return)
   if fitting.has_same_turn(place.fitting) and misfit(@sizing, fitting) is none {
     @places[id] = Place { ..place, fitting }
-  } else if place.is_accepted and misfit(@sizing, Fitting { ..place.fitting, waist: fitting.waist }) is none {
+  } else if place.is_accepted
+      and misfit(@sizing, Fitting { ..place.fitting, waist: fitting.waist }) is none {
     fail calls.invalid(
       "Your gown is held for your date and hem. To change them, ask for a new date or hem beside your place above, or give up your place first."
     )
@@ -216,7 +218,9 @@ pub fn Line.remeasure(edit self, id: Str, fitting: Fitting) {
 // left and the others who have worn it or accepted it can stand in her way.
 pub fn Line.could_reschedule(self, id: Str, fitting: Fitting) -> Bool {
   can_alter(@sizing, @cut_to, @worn, fitting) and @places.all((other_id, other) => {
-    other_id == id or not other.is_accepted or can_share(other.fitting, fitting, @sizing.cleaning_days)
+    other_id == id
+      or not other.is_accepted
+      or can_share(other.fitting, fitting, @sizing.cleaning_days)
   })
 }
 

@@ -14,7 +14,15 @@ import ./mail_settings { Mailer }
 import ./roles { Role }
 import ./state { database, State }
 
-type News = invited | withdrawn | released | held_until(time.Date) | held_for_good | asked | answered(Answer)
+type News =
+  | invited
+  | withdrawn
+  | released
+  | held_until(time.Date)
+  | held_for_good
+  | asked
+  | answered(Answer)
+
 pub type Answer = approved | declined | offered(gown_name: Text)
 
 data Notice { address: Text, gown_name: Text, news: News }

@@ -33,10 +33,14 @@ pub view CutDialog(edit asking: Cut?) {
   if @asking is some(cut) {
     <dialog.AlertDialog class="confirm" aria-label="Confirm the cut" on.close={@asking = none}>
       <h2>"Is the hem cut to {cut.to} cm?"</h2>
-      <p>"That takes {cut.from - cut.to} cm off, and can't be undone. {invitations_text(cut.uninvited)}"</p>
+      <p>
+        "That takes {cut.from - cut.to} cm off, and can't be undone. {invitations_text(cut.uninvited)}"
+      </p>
       if not cut.asking_for_more.is_empty() {
         verb = if cut.asking_for_more.size == 1 { "has" } else { "have" }
-        <p class="warning">"{locale.list(cut.asking_for_more)} {verb} asked for more length than that leaves."</p>
+        <p class="warning">
+          "{locale.list(cut.asking_for_more)} {verb} asked for more length than that leaves."
+        </p>
       }
       <div class="confirm-buttons">
         <button on.click={@asking = none}>"Cancel"</button>

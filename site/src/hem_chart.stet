@@ -118,7 +118,12 @@ pub view HemChart(plan: GownPlan) {
 
   <figure>
     <div class="scroller">
-      <svg viewBox="0 0 {width} 246" style.min-width="{width / 20}rem" role="img" aria-label="The hem at each wedding, as listed below">
+      <svg
+        viewBox="0 0 {width} 246"
+        style.min-width="{width / 20}rem"
+        role="img"
+        aria-label="The hem at each wedding, as listed below"
+      >
         <rect class="uncut" x={left} width={scale.x(day_of(first)) - left} height={longest_y}/>
         <text class="quiet" x={left + 4} y={longest_y + 18}>"{scale.longest} cm"</text>
         for i, turn in plan.turns key i {

@@ -19,6 +19,7 @@ pub view RequestPanel(held: Offer, request: OwnRequest?) {
   }
 
   asked = request?.asked
+
   <div class="request stack">
     if request is some(open) {
       <p role="status">
@@ -27,11 +28,14 @@ pub view RequestPanel(held: Offer, request: OwnRequest?) {
       if open.offered is some(gown) {
         <OfferedGown request={open} gown={gown}/>
       } else {
-        <small class="muted">"We'll email you the fitter's answer. Your place stays as it is meanwhile."</small>
+        <small class="muted">
+          "We'll email you the fitter's answer. Your place stays as it is meanwhile."
+        </small>
       }
     }
     if @is_asking {
       // The shop's tablet is shared, so measurements aren't kept on the device.
+      // allow(unchecked-edit): each request is a new one, and only she makes them
       <form data-never-store="" on.submit={await ask(form)}>
         <Field
           label="New date"
@@ -93,7 +97,9 @@ view OfferedGown(request: OwnRequest, gown: GownLink) {
     </p>
     <div class="row">
       <button class="primary" on.click={await take_offer()}>"Take {gown.name}"</button>
-      <button on.click={await Server.requests.turn_down_offer(@decision.seen)}>"Turn it down"</button>
+      <button on.click={await Server.requests.turn_down_offer(@decision.seen)}>
+        "Turn it down"
+      </button>
     </div>
   </div>
 }

@@ -10,7 +10,12 @@ import ../../src/requests { OwnRequest }
 import ./gown_parts { Picture, StageBadge }
 import ./own_request { RequestPanel }
 
-pub view PlaceCard(gown: GownCard, offer: Offer, request: OwnRequest?, has_other_invitations: Bool) {
+pub view PlaceCard(
+  gown: GownCard,
+  offer: Offer,
+  request: OwnRequest?,
+  has_other_invitations: Bool,
+) {
   live decision = calls.deciding_on(offer)
   live name = gown.listing.name
 

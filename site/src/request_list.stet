@@ -49,6 +49,7 @@ view RequestRow(request: OpenRequest) {
   }
 
   (held, asked) = (request.held, request.question.asked)
+
   <li>
     <div class="who">
       <strong>{request.name}</strong>
@@ -76,7 +77,11 @@ view RequestRow(request: OpenRequest) {
       >
         "Approve"
       </button>
-      <button class="small" aria-label="Decline {request.name}'s request" on.click={await decline()}>
+      <button
+        class="small"
+        aria-label="Decline {request.name}'s request"
+        on.click={await decline()}
+      >
         "Decline"
       </button>
       for gown in request.other_gowns if gown != request.offered {

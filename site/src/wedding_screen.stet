@@ -22,7 +22,12 @@ view MyWedding() at "/wedding" in Shell {
     <div class="places">
       for gown in @gowns {
         if gown.offer is some(offer) {
-          <PlaceCard gown={gown} offer={offer} request={@request} has_other_invitations={@invitations > 1}/>
+          <PlaceCard
+            gown={gown}
+            offer={offer}
+            request={@request}
+            has_other_invitations={@invitations > 1}
+          />
         }
       }
       if @gowns.all(gown => gown.offer is none) {
