@@ -61,25 +61,43 @@ pub fn history_of(db: State, user: User, bride_id: Str) -> History {
 
 // What a bride has asked for. To anyone but her and the fitters, she has never asked.
 pub fn requests_of(db: State, user: User, bride_id: Str) -> Requests {
-  claim result
-    == if user.role >= Role.fitter.rank() or user.id == bride_id {
-      db.saved_requests(bride_id)
-    } else {
-      Requests {}
-    }
+  claim identical(
+    result,
+    if may_see_requests(user, bride_id) { db.saved_requests(bride_id) } else { Requests {} },
+  )
 
   if not is_fitter(user) and user.id != bride_id { return Requests {} }
   stored = db.requests.get(bride_id) else return Requests {}
   stored.read(private_rows.read_as(stored.owner)) else panic("its owner can read it")
 }
 
+spec fn may_see_requests(user: User, bride_id: Str) -> Bool {
+  user.role >= Role.fitter.rank() or user.id == bride_id
+}
+
 pub fn end_request(edit db: State, user: User, bride_id: Str) {
+  spec before = old db.saved_requests(bride_id)
+  claim if may_see_requests(user, bride_id) and before.latest is not none {
+    state.saves_requests(old db, db, bride_id, before.ended())
+  } else {
+    identical(db.requests, old db.requests)
+  }
+
   hers = requests_of(db, user, bride_id)
   if hers.latest is not none { db.put_requests(bride_id, hers.ended()) }
 }
 
 // Makes an offer, or with none ends it.
 pub fn set_offer(edit db: State, user: User, bride_id: Str, gown_id: Text?) {
+  claim if may_see_requests(user, bride_id) {
+    state.saves_requests(
+      old db,
+      db,
+      bride_id,
+      (old db).saved_requests(bride_id).with_offer(gown_id),
+    )
+  }
+
   db.put_requests(bride_id, requests_of(db, user, bride_id).with_offer(gown_id))
 }
 
@@ -183,22 +201,38 @@ pub fn change_own_place(
 // Moves a bride to the gown that she has been offered, or returns false if it no longer qualifies.
 // That's all that she's told of its line, and she has to have been offered it first.
 pub fn move_to_offered_gown(edit db: State, user: User, today: time.Date) -> Bool {
+  claim if succeeds and not result { identical(db, old db) }
+  claim if succeeds and result { has_moved(old db, db, user.id, today) }
+
   hers = requests_of(db, user, user.id).open_on(today) else return false
   gown_id = hers.offered else return false
   held = fitting_of(db, user, user.id) else return false
+  if db.gown_accepted_by(user.id) != hers.gown_id { return false }
   if not hers.is_about(stored_line(db.lines, hers.gown_id), user.id, held) { return false }
 
   wanted = hers.applied_to(held)
   var line = stored_line(db.lines, gown_id).as_of(today)
   if not db.can_offer(gown_id, line, user.id, wanted) { return false }
+  spec current = line
   line.invite(Bride { id: user.id, fitting: wanted })
   line.accept(user.id)
-
-  change_own_place(edit db, user, hers.gown_id, today, :leave)
+  proof line_rules.joining_is_fair(current, line, today, user.id)
+  db.grant_request(user.id, gown_id, today, line, wanted)
   db.ticks.remove((hers.gown_id, user.id))
-  db.put_line(gown_id, line)
-  db.grant_request(user.id, wanted)
   true
+}
+
+// She has the gown that she was offered, and has cost nobody even an invitation.
+pub spec fn has_moved(before: State, after: State, bride_id: Str, today: time.Date) -> Bool {
+  before.saved_requests(bride_id).latest is some(hers)
+    and hers.offered is some(gown_id)
+    and state.has_what_she_asked(before, after, bride_id, gown_id, today)
+    and after.ticks.differs_only_at(before.ticks, (hers.gown_id, bride_id))
+    and every id: Text {
+      if before.saved_line(id) is some(old_line) and after.saved_line(id) is some(line) {
+        line_rules.leaves_fitters_work(old_line, line, today, bride_id)
+      }
+    }
 }
 
 // Whether any place that a bride still has in a gown is as she asked, and no other has new details.

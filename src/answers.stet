@@ -7,6 +7,7 @@ import ./account { name_of }
 import ./brides { GownLink, link_to }
 import ./fit { Fitting }
 import ./line { Line }
+import ./line_rules { has_only_aged, is_only_rescheduled }
 import ./lines { Invitee }
 import ./notices
 import ./planning
@@ -83,6 +84,9 @@ fn verdict(db: State, before: Line, bride_id: Str, wanted: Fitting) -> Verdict {
 }
 
 fn after_approval(db: State, before: Line, bride_id: Str, wanted: Fitting) -> Line {
+  claim succeeds == (before.is_accepted_by(bride_id) and before.could_reschedule(bride_id, wanted))
+  claim if succeeds { is_only_rescheduled(before, result, bride_id, wanted) }
+
   if not before.could_reschedule(bride_id, wanted) {
     var others = before.without_invitations()
     others.remove(bride_id)
@@ -101,6 +105,7 @@ data Pending { bride_id: Text, request: Request, line: Line, held: Fitting }
 
 fn pending(db: State, fitter: User, bride_id: Str, today: time.Date) -> Pending? {
   request = try access.requests_of(db, fitter, bride_id).open_on(today)
+  if db.gown_accepted_by(bride_id) != request.gown_id { return none }
   line = access.line_of(db, fitter, request.gown_id, today)
   held = try access.fitting_of(db, fitter, bride_id)
   if not request.is_about(line, bride_id, held) { return none }
@@ -108,6 +113,19 @@ fn pending(db: State, fitter: User, bride_id: Str, today: time.Date) -> Pending?
 }
 
 fn to_answer(db: State, fitter: User, seen: Seen<Question>, today: time.Date) -> Pending {
+  claim if succeeds {
+    access.is_fitter(fitter)
+      and result.bride_id == seen.value.bride_id
+      and result.request.id == seen.value.request_id
+      and db.saved_requests(result.bride_id).open_on(today) is some(open)
+      and identical(open, result.request)
+      and db.saved_fitting(result.bride_id) == result.held
+      and db.saved_line(result.request.gown_id) is some(saved)
+      and has_only_aged(saved, result.line, today)
+      and result.request.is_about(result.line, result.bride_id, result.held)
+      and db.may_still_leave(result.bride_id, today)
+  }
+
   found = pending(db, fitter, seen.value.bride_id, today)
     else fail calls.invalid("That request is no longer open.")
   seen.check_unchanged(
@@ -127,8 +145,32 @@ export mutation approve(
   seen: Seen<Question>,
   uninvited: List<Text>,
 ) {
+  spec her_id = seen.value.bride_id
+  claim if succeeds {
+    (old db).saved_requests(her_id).latest is some(hers)
+      and hers.id == seen.value.request_id
+      and state.has_what_she_asked(old db, db, her_id, hers.gown_id, date_at_shop(now, zone))
+  }
+
+  // These follow from that, and are what the store's rules need.
+  claim if succeeds {
+    state.is_approved(old db, db, her_id, shop_clock.earliest_date(now))
+  }
+
+  claim if succeeds {
+    state.saves_requests(old db, db, her_id, (old db).saved_requests(her_id).ended())
+  }
+
+  claim if succeeds {
+    every id: Text {
+      identical(db.lines.row(id), (old db).lines.row(id))
+        or state.is_fair_grant(old db, db, id, her_id, date_at_shop(now, zone))
+    }
+  }
+
+  today = date_at_shop(now, zone)
   Pending { bride_id, request, line: before, held } =
-    to_answer(db, User.of_staff(staff), seen, date_at_shop(now, zone))
+    to_answer(db, User.of_staff(staff), seen, today)
   wanted = request.applied_to(held)
   after = after_approval(db, before, bride_id, wanted)
   if not before.places.all((id, _) => after.places.has(id) or uninvited.has(id)) {
@@ -137,8 +179,8 @@ export mutation approve(
 
   notices.tell_of_change(edit tx, db, request.gown_id, before, after)
   notices.tell_of_answer(edit tx, db, request.gown_id, bride_id, :approved)
-  db.put_line(request.gown_id, after)
-  db.grant_request(bride_id, wanted)
+  proof line_rules.approval_is_fair(before, after, today, bride_id, wanted)
+  db.grant_request(bride_id, request.gown_id, today, after, wanted)
 }
 
 export mutation decline(

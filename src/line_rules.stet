@@ -54,7 +54,13 @@ pub fn adds_only_real_weddings(before: Line, after: Line, today: time.Date) -> B
 
 // Every new place is a fitter's invitation. From then on only its bride changes it, and never to
 // another date or hem. The exception is an accepted place that she and a fitter `have_agreed` on.
-pub fn has_consent(before: Line, after: Line, user_id: Str, is_fitter: Bool, have_agreed: fn(Str) -> Bool) -> Bool {
+pub fn has_consent(
+  before: Line,
+  after: Line,
+  user_id: Str,
+  is_fitter: Bool,
+  have_agreed: fn(Str) -> Bool,
+) -> Bool {
   after.places.all((id, place) => {
     before.places.get(id) == place
       or (is_fitter and not place.is_accepted)
@@ -101,7 +107,18 @@ pub spec fn fitter_may_change(
   may_go: fn(Str) -> Bool,
 ) -> Bool {
   keeps_accepted_places(before, after, today, may_go)
-    and every fitter_id: Text { has_consent(before, after, fitter_id, true, _ => false) }
+    and every id, place in after.places { not place.is_accepted or before.places.get(id) == place }
+    and keeps_history(before, after, today)
+}
+
+// An approval or a move gives nobody else a place, and takes no accepted one.
+pub spec fn grant_may_change(before: Line, after: Line, today: time.Date, bride_id: Str) -> Bool {
+  after.sizing == before.sizing
+    and after.cut_to == before.cut_to
+    and keeps_accepted_places(before, after, today, id => id == bride_id)
+    and every id, place in after.places {
+      if id == bride_id { place.is_accepted } else { before.places.get(id) == place }
+    }
     and keeps_history(before, after, today)
 }
 
@@ -161,7 +178,12 @@ pub proof fn cut_is_fair(current: Line, after: Line, today: time.Date, length: L
 }
 
 // All that an approval may do to a line that's up to date. It ends just the invitations in her way.
-pub spec fn is_only_rescheduled(before: Line, after: Line, bride_id: Str, fitting: Fitting) -> Bool {
+pub spec fn is_only_rescheduled(
+  before: Line,
+  after: Line,
+  bride_id: Str,
+  fitting: Fitting,
+) -> Bool {
   after.sizing == before.sizing
     and after.cut_to == before.cut_to
     and identical(after.worn, before.worn)
@@ -171,6 +193,52 @@ pub spec fn is_only_rescheduled(before: Line, after: Line, bride_id: Str, fittin
       id == bride_id or after.places.get(id) == if stays { some(place) } else { none }
     }
     and every id, place in after.places { id == bride_id or before.places.get(id) == place }
+}
+
+pub proof fn approval_is_fair(
+  current: Line,
+  after: Line,
+  today: time.Date,
+  bride_id: Str,
+  fitting: Fitting,
+) {
+  require is_only_rescheduled(current, after, bride_id, fitting)
+  require current.places.get(bride_id) is some(hers) and hers.fitting.day() > today.day_number()
+  claim every saved: Line {
+    if has_only_aged(saved, current, today) { grant_may_change(saved, after, today, bride_id) }
+  }
+}
+
+// All that a bride who moves to a gown may do to its line, once that's up to date.
+pub spec fn is_only_joined(before: Line, after: Line, bride_id: Str) -> Bool {
+  after.sizing == before.sizing
+    and after.cut_to == before.cut_to
+    and identical(after.worn, before.worn)
+    and not before.places.has(bride_id)
+    and after.is_accepted_by(bride_id)
+    and every id: Text {
+      id == bride_id or after.places.get(id) == before.places.get(id)
+    }
+}
+
+pub proof fn joining_is_fair(current: Line, after: Line, today: time.Date, bride_id: Str) {
+  require is_only_joined(current, after, bride_id)
+  claim every saved: Line {
+    if has_only_aged(saved, current, today) {
+      grant_may_change(saved, after, today, bride_id)
+        and leaves_fitters_work(saved, after, today, bride_id)
+    }
+  }
+}
+
+pub proof fn leaving_is_fair(saved: Line, after: Line, today: time.Date, bride_id: Str) {
+  require changes_only_her_place(saved, after, bride_id) and not after.places.has(bride_id)
+  require if saved.places.get(bride_id) is some(hers) and hers.is_accepted {
+    hers.fitting.day() > today.day_number()
+  }
+
+  claim grant_may_change(saved, after, today, bride_id)
+    and leaves_fitters_work(saved, after, today, bride_id)
 }
 
 // All that the passing of time may do to a line.

@@ -99,6 +99,13 @@ export mutation set_disabled(
     db.disabled.row(id) == if is_disabled { some((old db).disabled.row(id) else now) } else { none }
   }
 
+  claim if succeeds
+      and is_disabled
+      and not (old db).disabled.has(id)
+      and access.is_fitter(User.of_staff(staff)) {
+    db.saved_requests(id).latest is none
+  }
+
   if not is_disabled {
     members.enable(edit tx, id, members.as_staff(staff), database)
     db.disabled.remove(id)

@@ -21,7 +21,8 @@ pub fn Request.applied_to(self, details: Fitting) -> Fitting {
 // Whether she still has the place that she asked to change. If the shop's date has gone back, a
 // request may seem open though that's recorded as worn.
 pub fn Request.is_about(self, line: Line, bride_id: Str, held: Fitting) -> Bool {
-  held.wedding == @held_wedding and line.places.get(bride_id) == Place { fitting: held, is_accepted: true }
+  held.wedding == @held_wedding
+    and line.places.get(bride_id) == Place { fitting: held, is_accepted: true }
 }
 
 // `made` counts every request that she has ever made. `latest` is cleared when something ends it,
@@ -44,13 +45,20 @@ pub fn Requests.open_on(self, today: time.Date) -> Request? {
 pub fn Requests.ended(self) -> Requests { Requests { made: @made } }
 
 pub fn Requests.with_offer(self, offered: Text?) -> Requests {
-  Requests { made: @made, latest: @latest.map(it => Request { ..it, offered }) }
+  request = @latest else return self
+  Requests { made: @made, latest: Request { ..request, offered } }
 }
 
 // Only a bride makes a request, and each is counted. Only a fitter makes an offer. Either of them
 // can end the offer or the request.
 pub fn may_change(before: Requests, after: Requests, is_hers: Bool, is_fitter: Bool) -> Bool {
-  if after.made == before.made + 1 { return is_hers and after.latest is some(it) and it.offered is none }
-  if after.latest?.offered is some(gown_id) { return is_fitter and after == before.with_offer(gown_id) }
+  if after.made == before.made + 1 {
+    return is_hers and after.latest is some(it) and it.offered is none
+  }
+
+  if after.latest?.offered is some(gown_id) {
+    return is_fitter and after == before.with_offer(gown_id)
+  }
+
   (is_hers or is_fitter) and (after == before.ended() or after == before.with_offer(none))
 }

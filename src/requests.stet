@@ -6,6 +6,7 @@ import server/backend { Now, ServerZone, Tx, User }
 import ../share/sizes { Length }
 import ./access
 import ./brides { GownLink, link_to }
+import ./line_rules
 import ./notices
 import ./request { Request, Requests }
 import ./shop_clock { date_at_shop }
@@ -18,6 +19,10 @@ pub data Asked { wedding: time.Date, hem: Length }
 pub data OwnRequest { asked: Asked, offered: GownLink? }
 
 export query mine(user: User, db: State, now: Now, zone: ServerZone) -> OwnRequest? {
+  spec open = db.saved_requests(user.id).open_on(date_at_shop(now, zone))
+  claim succeeds and result?.asked == open.map(it => Asked { wedding: it.wedding, hem: it.hem })
+  claim succeeds and result?.offered?.id == open?.offered
+
   hers = try access.requests_of(db, user, user.id).open_on(date_at_shop(now, zone))
   OwnRequest {
     asked: Asked { wedding: hers.wedding, hem: hers.hem },
@@ -35,6 +40,17 @@ export mutation ask(
   wedding: time.Date,
   hem: Length,
 ) {
+  claim succeeds == may_ask(old db, user.id, Asked { wedding, hem }, date_at_shop(now, zone))
+  claim identical(db.lines, (old db).lines) and identical(db.fittings, (old db).fittings)
+  claim if succeeds {
+    db.saved_requests(user.id).latest is some(hers)
+      and hers.wedding == wedding
+      and hers.hem == hem
+      and hers.offered is none
+      and state.saves_requests(old db, db, user.id, db.saved_requests(user.id))
+      and db.saved_requests(user.id).made == (old db).saved_requests(user.id).made + 1
+  }
+
   today = date_at_shop(now, zone)
   gown_id = db.gown_accepted_by(user.id) else fail calls.invalid(no_place)
   some((:accepted, held)) =
@@ -55,6 +71,18 @@ export mutation ask(
   made = access.requests_of(db, user, user.id).made + 1
   db.put_requests(user.id, Requests { made, latest })
   notices.tell_of_request(edit tx, db, gown_id)
+}
+
+// This goes by her own place alone, so a refusal can't tell her anything of the gown or its line.
+spec fn may_ask(db: State, bride_id: Str, asked: Asked, today: time.Date) -> Bool {
+  db.disabled.row(bride_id) is none
+    and today <= asked.wedding <= (today.plus_months(60) else asked.wedding)
+    and any gown_id: Text {
+      db.saved_place(gown_id, bride_id) is some(hers)
+        and hers.is_accepted
+        and today < hers.fitting.wedding
+        and (hers.fitting.wedding, hers.fitting.hem) != (asked.wedding, asked.hem)
+    }
 }
 
 const no_place = "You can only ask for a change while a gown is held for you."
@@ -80,10 +108,60 @@ export mutation take_offer(
   zone: ServerZone,
   seen: Seen<OwnRequest>,
 ) -> Bool {
+  // `access.move_to_offered_gown` claims what a move does. These are just what the store's rules
+  // need.
+  claim if succeeds and result {
+    state.takes_offer(old db, db, user.id, shop_clock.earliest_date(now))
+  }
+
+  claim if succeeds and result {
+    every id: Text {
+      identical(db.lines.row(id), (old db).lines.row(id))
+        or is_fair_move(old db, db, id, user.id, date_at_shop(now, zone))
+    }
+  }
+
+  claim if succeeds and result {
+    state.saves_details(old db, db, user.id)
+      and state.saves_requests(old db, db, user.id, (old db).saved_requests(user.id).ended())
+      and db.places_match_details(user.id)
+      and (old db).saved_requests(user.id).latest is some(hers)
+      and db.ticks.differs_only_at((old db).ticks, (hers.gown_id, user.id))
+      and if (old db).places_have_saved_details() { db.places_have_saved_details() }
+  }
+
+  claim if succeeds and not result {
+    identical(db.lines, (old db).lines)
+      and identical(db.fittings, (old db).fittings)
+      and identical(db.histories, (old db).histories)
+      and identical(db.ticks, (old db).ticks)
+      and state.saves_requests(
+        old db,
+        db,
+        user.id,
+        (old db).saved_requests(user.id).with_offer(none),
+      )
+  }
+
   check_offer(seen, mine(user, db, now, zone))
   if access.move_to_offered_gown(edit db, user, date_at_shop(now, zone)) { return true }
   access.set_offer(edit db, user, user.id, none)
   false
+}
+
+spec fn is_fair_move(
+  before: State,
+  after: State,
+  gown_id: Str,
+  bride_id: Str,
+  today: time.Date,
+) -> Bool {
+  before.saved_line(gown_id) is some(old_line)
+    and after.saved_line(gown_id) is some(line)
+    and line_rules.grant_may_change(old_line, line, today, bride_id)
+    and line_rules.has_consent(old_line, line, bride_id, false, id => id == bride_id)
+    and line_rules.leaves_fitters_work(old_line, line, today, bride_id)
+    and state.takes_saved_details(old_line, line, after.fittings)
 }
 
 export mutation turn_down_offer(

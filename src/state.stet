@@ -118,6 +118,8 @@ pub fn State.put_details(edit self, id: Str, fitting: Fitting) {
   claim @fittings.differs_only_at((old self).fittings, id)
   claim @histories.differs_only_at((old self).histories, id)
   claim records_change(old self, self, id)
+  claim @fittings.row(id) is some(row) and identical(row, Private(id, fitting))
+  claim @histories.row(id)?.owner == id
 
   history = opened(@histories.get(id)) else History {}
   @histories.put(id, Private(id, history.after_save(opened(@fittings.get(id)), fitting)))
@@ -125,6 +127,8 @@ pub fn State.put_details(edit self, id: Str, fitting: Fitting) {
 }
 
 pub fn State.put_requests(edit self, bride_id: Str, take requests: Requests) {
+  claim saves_requests(old self, self, bride_id, requests)
+
   @requests.put(bride_id, Private(bride_id, requests))
 }
 
@@ -137,18 +141,99 @@ pub fn State.can_offer(self, gown_id: Str, line: Line, bride_id: Str, wanted: Fi
     and line.has_room_for(wanted)
 }
 
-// Once a bride has the accepted place that she asked for, this brings the rest in step with it.
-pub fn State.grant_request(edit self, bride_id: Str, fitting: Fitting) {
-  // An earlier release may have left her a lapsed invitation, which would have her old details.
-  for gown_id in @lines.all().keys() {
-    var line = opened(@lines.get(gown_id)) else continue
-    if not line.is_invited(bride_id) { continue }
-    line.remove(bride_id)
-    @put_line(gown_id, line)
+// Saves an approval or a move. `line` is the gown's, with the accepted place that she asked for.
+pub fn State.grant_request(
+  edit self,
+  bride_id: Str,
+  gown_id: Str,
+  today: time.Date,
+  take line: Line,
+  wanted: Fitting,
+) {
+  proved require @saved_line(gown_id) is some(saved)
+    and line_rules.grant_may_change(saved, line, today, bride_id)
+    and line.places.get(bride_id) == Place { fitting: wanted, is_accepted: true }
+  proved require @may_still_leave(bride_id, today)
+  claim gives_her_place(old self, self, bride_id, gown_id, today, wanted)
+  claim @saved_line(gown_id) is some(after) and identical(after, line)
+  claim every id: Text {
+    id == gown_id
+      or identical(@lines.row(id), (old @lines).row(id))
+      or has_left(old @lines, @lines, id, bride_id, today)
   }
 
-  @put_details(bride_id, fitting)
+  spec before = self
+  spec granted = line
+  @put_details(bride_id, wanted)
   @put_requests(bride_id, @requests_by(bride_id).ended())
+  @leave_other_gowns(bride_id, gown_id, today)
+  @put_line(gown_id, line)
+  prove @saved_line(gown_id) is some(after) and identical(after, granted)
+  prove @saved_fitting(bride_id) == wanted
+  prove is_fair_grant(before, self, gown_id, bride_id, today)
+  prove every id: Text {
+    id == gown_id
+      or identical(@lines.row(id), before.lines.row(id))
+      or has_left(before.lines, @lines, id, bride_id, today)
+  }
+}
+
+// Besides the gown that she's moving from, she may have a lapsed invitation that an earlier release
+// left behind, which would be out of step with her new details.
+fn State.leave_other_gowns(edit self, bride_id: Str, kept_id: Str, today: time.Date) {
+  proved require @may_still_leave(bride_id, today)
+  claim identical(@lines.row(kept_id), (old @lines).row(kept_id))
+  claim every id: Text { id == kept_id or @saved_place(id, bride_id) is none }
+  claim every id: Text {
+    identical(@lines.row(id), (old @lines).row(id))
+      or has_left(old @lines, @lines, id, bride_id, today)
+  }
+
+  spec before = @lines
+  gown_ids = @lines.all().keys()
+  for at, gown_id in gown_ids {
+    invariant identical(@lines.row(kept_id), before.row(kept_id))
+    invariant every later in at..gown_ids.size {
+      identical(@lines.row(gown_ids[later]), before.row(gown_ids[later]))
+    }
+
+    invariant every id: Text {
+      identical(@lines.row(id), before.row(id)) or has_left(before, @lines, id, bride_id, today)
+    }
+
+    invariant every i in 0..at {
+      gown_ids[i] == kept_id or @saved_place(gown_ids[i], bride_id) is none
+    }
+
+    var line = opened(@lines.get(gown_id)) else continue
+    if gown_id == kept_id or not line.places.has(bride_id) { continue }
+    spec saved = line
+    line.remove(bride_id)
+    proof line_rules.leaving_is_fair(saved, line, today, bride_id)
+    @put_line(gown_id, line)
+  }
+}
+
+pub spec fn State.may_still_leave(self, bride_id: Str, today: time.Date) -> Bool {
+  every id: Text {
+    if @saved_place(id, bride_id) is some(hers) and hers.is_accepted {
+      hers.fitting.day() > today.day_number()
+    }
+  }
+}
+
+pub spec fn has_left(
+  before: Lines,
+  after: Lines,
+  gown_id: Str,
+  bride_id: Str,
+  today: time.Date,
+) -> Bool {
+  opened(before.row(gown_id)) is some(old_line)
+    and opened(after.row(gown_id)) is some(line)
+    and not line.places.has(bride_id)
+    and line_rules.grant_may_change(old_line, line, today, bride_id)
+    and line_rules.leaves_fitters_work(old_line, line, today, bride_id)
 }
 
 fn State.requests_by(self, bride_id: Str) -> Requests {
@@ -298,10 +383,10 @@ pub State is saved_state.Stored {
     kept_places = tx.keeps_rule("nobody displaces a bride who has accepted", nobody_displaced)
     proved require kept_places
 
+    is_moving = takes_offer(before, after, tx.user_id, earliest)
     by_consent = all_line_changes(before.lines, lines, (old_line, line) => {
       line_rules.has_consent(old_line, line, tx.user_id, is_fitter, id => {
-        (is_fitter and is_approved(before, after, id, earliest))
-          or (id == tx.user_id and takes_offer(before, after, id, earliest))
+        (is_moving and id == tx.user_id) or (is_fitter and is_approved(before, after, id, earliest))
       })
     })
 
@@ -371,13 +456,13 @@ pub fn records_change(before: State, after: State, bride_id: Str) -> Bool {
 }
 
 // Whether a change grants a bride's open request, in the gown that she holds.
-fn is_approved(before: State, after: State, bride_id: Str, today: time.Date) -> Bool {
+pub fn is_approved(before: State, after: State, bride_id: Str, today: time.Date) -> Bool {
   hers = before.requests_by(bride_id).open_on(today) else return false
   is_granted(before, after, bride_id, hers, hers.gown_id)
 }
 
 // Whether a change grants it in the gown that a fitter has offered her instead.
-fn takes_offer(before: State, after: State, bride_id: Str, today: time.Date) -> Bool {
+pub fn takes_offer(before: State, after: State, bride_id: Str, today: time.Date) -> Bool {
   hers = before.requests_by(bride_id).open_on(today) else return false
   is_granted(before, after, bride_id, hers, hers.offered else return false)
 }
@@ -392,6 +477,73 @@ fn is_granted(before: State, after: State, bride_id: Str, hers: Request, gown_id
     and line.places.get(bride_id) == Place { fitting: wanted, is_accepted: true }
     and opened(after.fittings.get(bride_id)) == wanted
     and after.requests_by(bride_id).latest is none
+}
+
+// What an approval or a move comes to, by the shop's date: just the date and hem of her open
+// request.
+pub spec fn has_what_she_asked(
+  before: State,
+  after: State,
+  bride_id: Str,
+  gown_id: Str,
+  today: time.Date,
+) -> Bool {
+  before.saved_requests(bride_id).open_on(today) is some(hers)
+    and before.has_accepted(bride_id, hers.gown_id)
+    and before.saved_fitting(bride_id) is some(held)
+    and gives_her_place(before, after, bride_id, gown_id, today, Fitting {
+      wedding: hers.wedding,
+      hem: hers.hem,
+      waist: held.waist,
+    })
+}
+
+// She holds this gown and no other, her details and history agree, and her request is used up. No
+// other bride loses an accepted place.
+pub spec fn gives_her_place(
+  before: State,
+  after: State,
+  bride_id: Str,
+  gown_id: Str,
+  today: time.Date,
+  wanted: Fitting,
+) -> Bool {
+  after.saved_place(gown_id, bride_id) == Place { fitting: wanted, is_accepted: true }
+    and every id: Text { id == gown_id or after.saved_place(id, bride_id) is none }
+    and every id: Text {
+      identical(after.lines.row(id), before.lines.row(id))
+        or is_fair_grant(before, after, id, bride_id, today)
+    }
+    and after.saved_fitting(bride_id) == wanted
+    and saves_details(before, after, bride_id)
+    and saves_requests(before, after, bride_id, before.saved_requests(bride_id).ended())
+}
+
+pub spec fn is_fair_grant(
+  before: State,
+  after: State,
+  gown_id: Str,
+  bride_id: Str,
+  today: time.Date,
+) -> Bool {
+  before.saved_line(gown_id) is some(old_line)
+    and after.saved_line(gown_id) is some(line)
+    and line_rules.grant_may_change(old_line, line, today, bride_id)
+    and takes_saved_details(old_line, line, after.fittings)
+}
+
+pub spec fn saves_details(before: State, after: State, bride_id: Str) -> Bool {
+  after.fittings.differs_only_at(before.fittings, bride_id)
+    and after.fittings.row(bride_id)?.owner == bride_id
+    and after.histories.differs_only_at(before.histories, bride_id)
+    and after.histories.row(bride_id)?.owner == bride_id
+    and records_change(before, after, bride_id)
+}
+
+pub spec fn saves_requests(before: State, after: State, bride_id: Str, hers: Requests) -> Bool {
+  after.requests.differs_only_at(before.requests, bride_id)
+    and after.requests.row(bride_id)?.owner == bride_id
+    and identical(after.saved_requests(bride_id), hers)
 }
 
 // What a rule can tell of `has_waited`, without the shop's time zone.

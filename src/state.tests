@@ -117,11 +117,14 @@ test "a bride or a fitter can end her request, but nobody alters it or her count
   expect not passes_rules(who, before, after)
 }
 
+fn grant(edit db: State, gown_id: Str, line: Line, details: Fitting) {
+  db.grant_request("ann", gown_id, day(0), line, details)
+}
+
 fn with_ann_moved(before: State, details: Fitting) -> State {
   var after = copy before, line = cut_line()
   line.reschedule("ann", details)
-  after.put_line("odette", line)
-  after.grant_request("ann", details)
+  grant(edit after, "odette", line, details)
   after
 }
 
@@ -139,7 +142,7 @@ test "an approval uses up her request, and leaves her and every other bride her 
   before.put_line("odette", line)
   var after = copy before
   line.reschedule("ann", fitting(37, 149))
-  after.grant_request("ann", fitting(37, 149))
+  grant(edit after, "odette", line, fitting(37, 149))
   slip = each("nothing", "still open", "ann", "bo")
   if slip == "still open" { after.put_requests("ann", before.requests_by("ann")) }
   line.remove(slip)
@@ -167,17 +170,14 @@ test "only a fitter offers another gown" {
 test "only a bride moves to another gown, and only to the one that's offered, as she asked" {
   (who, offered) = (each("ann", "fay"), each(none, some("lily"), some("willow")))
   details = each(fitting(37, 149), fitting(38, 149), fitting(37, 150))
-  var before = asking_state(), odette = cut_line(), lily = Line(listing("Lily").sizing)
+  var before = asking_state(), lily = Line(listing("Lily").sizing)
   before.add_gown("lily", listing("Lily"))
   before.put_requests("ann", before.requests_by("ann").with_offer(offered))
-  odette.remove("ann")
   lily.invite(Bride { id: "ann", fitting: details })
   lily.accept("ann")
 
   var after = copy before
-  after.put_line("odette", odette)
-  after.put_line("lily", lily)
-  after.grant_request("ann", details)
+  grant(edit after, "lily", lily, details)
   expect passes_rules(who, before, after)
     == (who == "ann" and offered == "lily" and details == fitting(37, 149))
 }
