@@ -113,10 +113,10 @@ pub fn proposal(db: State, fitter: User, gown_id: Str, found: Matching) -> Propo
 // An open request could change that, or need the cloth.
 fn next_cut(db: State, fitter: User, found: Matching, today: time.Date) -> Turn? {
   line = found.current
-  if not requests_in(db, fitter, line, today).is_empty() { return none }
   coming = (line.brides() + found.best.brides()).filter(bride => not line.worn.has(bride))
   next = try coming.min_by(bride => bride.fitting.day())
   if not line.is_accepted_by(next.id) or next.fitting.hem == line.length_now() { return none }
+  if not requests_in(db, fitter, line, today).is_empty() { return none }
   turn(db, fitter, line, next)
 }
 
