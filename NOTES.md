@@ -50,6 +50,7 @@ A gown's *line* is the brides who have worn it, have accepted a place, or are in
 - A release doesn't wait for her warning to be delivered. If the mail relay refuses that for three days it's given up, and her place can still be released on the day.
 - Retiring a gown withdraws its invitations and keeps its accepted places. Only fitters and the brides who have ticked it still see it.
 - A bride is mailed when she's invited, and when a fitter withdraws her invitation, answers her request or releases her place, even if her account is disabled. If an earlier mail to her about that gown is still waiting to be sent, the new one replaces it. An answer counts as being about the gown that she holds.
+- The hem chart shows every bride's number, first name and hem. It spreads out weddings that are too close for that, and scrolls if it has to.
 - Brides aren't shown how long a gown is now, since that's usually another bride's hem. They see the length that it was listed with, and, from when it's cut or a bride accepts it, that it may have been shortened.
 - A bride is told her turn, as in "Bride 2 of 3", but not who the others are or when they marry.
 - A fitter may also be a bride. She keeps her ticks and places, and can invite herself. Her menu links to her wedding once she has entered its details.
