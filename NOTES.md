@@ -1,8 +1,7 @@
 # Notes
 
 ## Open questions
-- **Should there be a limit on how often a bride asks for a change?** For now no. Each request mails every fitter, and holds back her gown's due cut while it's open. The fitter sees how many she has made, and can disable her.
-- **Should a fitter who is also a bride answer her own request?** For now she can, just as she can invite herself.
+- **May a gown keep the date and hem of a wedding that it was worn at, once that bride has removed her details?** For now it does, with no name or waist, since rules 1, 2 and 4 and the other brides' turns go by them. The fitter sees them as "A past bride", and may remember whose they were.
 
 ## Rules that always hold
 A gown's *line* is the brides who have worn it, have accepted a place, or are invited to one.
@@ -19,11 +18,13 @@ A gown's *line* is the brides who have worn it, have accepted a place, or are in
 10. An accepted place changes only to the exact date and hem that its bride asked for, and only with a fitter's agreement. Asking never leaves her with no place, or with two.
 11. No approval or move costs another bride her accepted place, makes a hem longer along a line, or cuts into a cleaning time.
 12. Until a fitter answers, nothing that a bride is told depends on whether her request fits, and no other bride learns of it.
+13. Once a bride has removed her details, nobody is shown a date or a measurement as hers until she enters new ones.
+14. Only she can remove them, and either all of them go or none do.
 
 | Who | Sees | Does |
 |-|-|-|
 | A visitor | The sign-in page | Joins as a bride |
-| A bride | The gowns, how many brides are sharing each, and her own details, ticks, places, turn and request. Never another bride's name, date or measurements | Enters her details, ticks gowns, accepts, declines or gives up a place, asks for a new date or hem, and takes or turns down another gown |
+| A bride | The gowns, how many brides are sharing each, and her own details, ticks, places, turn and request. Never another bride's name, date or measurements | Enters her details, ticks gowns, accepts, declines or gives up a place, asks for a new date or hem, takes or turns down another gown, and removes her details |
 | A fitter | Every gown, line, bride and request | Lists, edits and retires gowns, invites brides or sets them aside, records a cut, answers a request, releases a place, and adds or disables brides' accounts |
 | An admin, who is a fitter in every rule here | The same | The same, and gives out roles |
 
@@ -36,8 +37,8 @@ A gown's *line* is the brides who have worn it, have accepted a place, or are in
 - A bride may be invited to several gowns. Accepting one closes the rest, and takes her out of every other sequence.
 - Declining or giving up a place unticks the gown. She can tick it again, but can't untick it while she has a place.
 - A new date or hem, or a waist outside the gown's range, ends an invitation. If she has accepted, that change is refused, and she's told that she can ask for a new date or hem, or give up her place.
-- Wherever the fitter sees a bride in a sequence or left out of one, or is about to invite her or answer her request, she's shown how many times that bride has changed her date or hem, if ever. On a gown's screen she can open the last five earlier dates and hems, newest first.
-- An approval or a move to another gown counts as one change. A first entry, a request, a refused save, and a save that changes neither aren't counted, and nor is any change from before the count was kept. No bride is refused or ranked lower for her changes.
+- Wherever the fitter sees a bride in a sequence or left out of one, or is about to invite her or answer her request, she's shown how many times that bride has changed her date or hem, if ever. On a gown's screen she can open the last five earlier dates and hems, newest first. If there are none, she just sees the count.
+- An approval, a move to another gown, or removing her details counts as one change. A first entry, a request, a refused save, and a save that changes neither aren't counted, and nor is any change from before the count was kept. No bride is refused or ranked lower for her changes.
 - An accepted place can't be given up on the wedding day. The day after, it counts as worn, the gown counts as cut to her hem, and an unanswered invitation lapses.
 - The fitter can record a cut at any time, to any length that's shorter than the gown is now. It's refused, with their names, if brides who have accepted need more and their weddings aren't over. Invitations that need more are withdrawn.
 - She first confirms the new length, how much comes off, who loses an invitation, and which of the gown's brides have an open request for more length than it leaves. She has to confirm again only if the gown's length changes meanwhile, or a bride who wasn't named would lose one.
@@ -53,13 +54,13 @@ A gown's *line* is the brides who have worn it, have accepted a place, or are in
 - The hem chart shows every bride's number, first name and hem. It spreads out weddings that are too close for that, and scrolls if it has to.
 - Brides aren't shown how long a gown is now, since that's usually another bride's hem. They see the length that it was listed with, and, from when it's cut or a bride accepts it, that it may have been shortened.
 - A bride is told her turn, as in "Bride 2 of 3", but not who the others are or when they marry.
-- A fitter may also be a bride. She keeps her ticks and places, and can invite herself. Her menu links to her wedding once she has entered its details.
-- Measurements are kept for good, and a bride can't remove hers.
+- A fitter may also be a bride. She keeps her ticks and places, and can invite herself and answer her own request. Her menu links to her wedding once she has entered its details.
 - Anyone who joins can download a gown's photo as it was uploaded, even if it says where it was taken.
 
 ### Requests
 - A bride who has accepted can ask for a new date, a new hem or both, within the usual limits, but not for just what she holds, and not on her wedding day. A request reserves nothing, and changes neither her details nor her place.
 - She has one request at a time, sees it beside her place, and can withdraw it. Asking again replaces it with a new one, even for the same date and hem, which goes to the end of the fitter's list.
+- There's no limit on how often she asks.
 - Each request mails every fitter and admin whose account isn't disabled. That mail names the gown, and not the bride. No mail about a request has a wedding date or a measurement.
 - A request ends for good, with no mail, if she loses her place or is disabled, once the asked date has passed, or when her held wedding day begins.
 - The workroom lists open requests, oldest first, each with what's held, what's asked, how many requests she has ever made, and whether it fits or why not.
@@ -69,3 +70,11 @@ A gown's *line* is the brides who have worn it, have accepted a place, or are in
 - **Declining** ends the request, and gives her no reason.
 - **Another gown can be offered,** whether or not the request fits, if she has ticked it, it isn't retired, she isn't set aside from it, and it has room for her as asked without disturbing anyone who has worn it, accepted it or is invited. The offer reserves nothing, and her request stays open. It ends with the request, or with a later answer.
 - If she takes the offer, then in one step she gives up her old place, which unticks that gown, her details change, and she has accepted the new gown. If she turns it down, or it no longer qualifies when she takes it, only the offer ends. She isn't told why, the gown stays ticked, and nobody is mailed.
+
+### Removing her details
+- Once a bride has entered her details, she can remove them from My wedding, which says what will go and asks her to confirm. What goes is whatever she has when she confirms. If she has no details by then, nothing changes, not even her ticks.
+- Her date, hem and waist go, with her earlier dates and hems, her request, her ticks and her invitations. She leaves the Brides list.
+- She's refused while a gown is held for a wedding of hers that isn't over, which includes its day, and is told that she'd have to give up her place first.
+- A gown that she has worn stays as short, needs the same cleaning, and counts as many brides. That wedding is no longer hers, even if she enters the same details again.
+- Nobody is mailed, and nobody is invited in her stead until the fitter does so. Mail that was already waiting for the relay is still sent.
+- She keeps her account, her name and her counts of changes and of requests, and stays signed in, and set aside wherever she was. Her next entry is a first entry.
