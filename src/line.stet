@@ -177,6 +177,19 @@ pub fn Line.remove(edit self, id: Str) {
   _ = @places.swap_remove(id)
 }
 
+// Whether the line has a date or a measurement under a bride's name.
+pub fn Line.names(self, id: Str) -> Bool {
+  @places.has(id) or @worn.any(bride => bride.id == id and not bride.is_unnamed())
+}
+
+// Ends any place that a bride has, and takes her name off the weddings that she wore the gown at.
+pub fn Line.forget(edit self, id: Str) {
+  claim not @names(id)
+
+  @remove(id)
+  @worn = @worn.map(bride => if bride.id == id { bride.unnamed() } else { bride })
+}
+
 // On the day, she may be wearing it already. Leaving then would erase the gown's time for cleaning.
 pub fn Line.leave(edit self, id: Str, today: time.Date) {
   claim if succeeds {

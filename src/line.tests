@@ -50,3 +50,16 @@ test "a cut can't lengthen the gown, or leave it too short for a bride who has a
   line.cut(152)
   expect line.cut(each(149, 153)) fails _
 }
+
+test "a gown that forgets a bride keeps only her date and hem, and has room for no more than before" {
+  var line = sample_line()
+  line.accept("bo")
+  line.remeasure("bo", fitting(60, 145, each(64, 76)))
+  line = line.as_of(day(61))
+  line.invite(bride("bo", 90, 140))
+  line.forget("bo")
+  expect line.worn == [bride("ann", 30, 150), bride("anyone", 60, 145).unnamed()]
+  expect line.places.is_empty() and line.names("ann") and not line.names("bo")
+  expect line.length_now() == 145 and line.has_room_for(fitting(67, 145))
+  expect not line.has_room_for(each(fitting(66, 145), fitting(67, 146)))
+}
