@@ -9,6 +9,7 @@ import ./main { play }
 import ./people { invited }
 import ./photos { picture }
 import ./places { accept_first, leave_first, offers }
+import ./removal { remove_details_of }
 import ./requests { ask_for, asked_by, seen_request, withdraw_request }
 import ./wedding { save_details }
 import ./workroom { Shop, open_shop }
@@ -199,6 +200,8 @@ fn set_up_users(name: Str) -> Customer {
   expect signed_out.post("/_calls/sign_out", "").status() == 204
   ((clerk, _), (leaver, leaver_id)) =
     (invited("clerk-{name}", :fitter), invited("left-{name}", :fitter))
+  save_details(user, fitting(23, 150))
+  remove_details_of(user)
   save_details(user, fitting(30, 150))
   (first, second) = (open_shop("First"), open_shop("Second"))
   first.fitter.send(Server.photos.set(first.gown_id, picture()))

@@ -28,4 +28,7 @@ pub fn History.after_save(self, saved: Fitting?, fitting: Fitting) -> History {
   History { changes: @changes + 1, earlier }
 }
 
+// Removing is counted, or it would be a way to try one number after another unnoticed.
+pub fn History.after_removal(self) -> History { History { changes: @changes + 1 } }
+
 const entries_kept = 5

@@ -1,7 +1,7 @@
 // How a gown's line may change. `State.rules` holds every mutation to these.
 //
 // A line is only brought up to date when it's next changed, so `before` may still have places for
-// weddings that are over.
+// weddings that are over. `removed_id` is the bride, if any, who removes her details in this change.
 import time
 import ../share/sizes { Length }
 import ./fit { Bride, Fitting, can_share }
@@ -24,11 +24,11 @@ pub fn keeps_accepted_places(
 }
 
 // From its day on, a wedding that was accepted stays in the line, whoever asks.
-pub fn keeps_weddings_that_have_come(before: Line, after: Line, today: time.Date) -> Bool {
+pub fn keeps_weddings_that_have_come(before: Line, after: Line, today: time.Date, removed_id: Text? = none) -> Bool {
   before.places.all((id, place) => {
     not place.is_accepted
       or place.fitting.day() > today.day_number()
-      or after.worn.has(Bride { id, fitting: place.fitting })
+      or after.worn.has(as_kept(Bride { id, fitting: place.fitting }, removed_id))
       or (after.places.get(id) is some(kept)
         and kept.is_accepted
         and kept.fitting.wedding == place.fitting.wedding
@@ -44,12 +44,21 @@ pub fn leaves_fitters_work(before: Line, after: Line, today: time.Date, bride_id
 }
 
 // A wedding is only recorded once it's over, and if its bride had accepted a place for it.
-pub fn adds_only_real_weddings(before: Line, after: Line, today: time.Date) -> Bool {
+pub fn adds_only_real_weddings(before: Line, after: Line, today: time.Date, removed_id: Text? = none) -> Bool {
   after.worn.all(bride => {
     before.worn.has(bride)
       or (bride.fitting.is_over(today)
         and before.places.get(bride.id) == Place { fitting: bride.fitting, is_accepted: true })
+      or (removed_id is some(id) and is_her_wedding_unnamed(before, today, id, bride))
   })
+}
+
+fn is_her_wedding_unnamed(line: Line, today: time.Date, id: Str, kept: Bride) -> Bool {
+  line.worn.any(bride => bride.id == id and bride.unnamed() == kept)
+    or (line.places.get(id) is some(hers)
+      and hers.is_accepted
+      and hers.fitting.is_over(today)
+      and Bride { id, fitting: hers.fitting }.unnamed() == kept)
 }
 
 // Every new place is a fitter's invitation. From then on only its bride changes it, and never to
@@ -70,12 +79,16 @@ pub fn has_consent(
 }
 
 // No cut is forgotten, and nor is any wedding that the gown was cut for.
-pub fn keeps_cuts(before: Line, after: Line) -> Bool {
+pub fn keeps_cuts(before: Line, after: Line, removed_id: Text? = none) -> Bool {
   if before.cut_to is some(length) and not (after.cut_to is some(now) and now <= length) {
     return false
   }
 
-  before.worn.all(bride => after.worn.has(bride))
+  before.worn.all(bride => after.worn.has(as_kept(bride, removed_id)))
+}
+
+fn as_kept(bride: Bride, removed_id: Text?) -> Bride {
+  if removed_id == bride.id { bride.unnamed() } else { bride }
 }
 
 // Rule 2 for the brides who have worn a gown, by the cleaning time as it was for each new wedding.

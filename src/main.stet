@@ -30,6 +30,7 @@ claim never uses private_rows.read_as except [
   access.move_to_offered_gown,
   state.State.put_details,
   state.State.grant_request,
+  state.State.remove_details,
   state.State.rules,
   state.State.invariants,
 ]

@@ -13,6 +13,7 @@ import ./notices
 import ./people
 import ./photos
 import ./places
+import ./removal
 import ./requests
 import ./reset
 import ./state { database }
@@ -34,6 +35,7 @@ pub fn add(edit router: backend.Router) {
   people.add_routes(edit router)
   reset.add_routes(edit router)
   wedding.add_routes(edit router)
+  removal.add_routes(edit router)
   lines.add_routes(edit router)
   workroom.add_routes(edit router)
   places.add_routes(edit router)

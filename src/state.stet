@@ -126,6 +126,35 @@ pub fn State.put_details(edit self, id: Str, fitting: Fitting) {
   @fittings.put(id, Private(id, fitting))
 }
 
+// Removes all that `has_nothing_of` looks for. Her counts stay, and so does being set aside.
+pub fn State.remove_details(edit self, id: Str, today: time.Date) {
+  @fittings.remove(id)
+  history = opened(@histories.get(id)) else History {}
+  @histories.put(id, Private(id, history.after_removal()))
+  if @requests.has(id) { @put_requests(id, @requests_by(id).ended()) }
+  for gown_id in @gowns.all().keys() { @ticks.remove((gown_id, id)) }
+  @leave_every_line(id, today)
+}
+
+fn State.leave_every_line(edit self, bride_id: Str, today: time.Date) {
+  for gown_id in @lines.all().keys() {
+    saved = opened(@lines.get(gown_id)) else continue
+    if not saved.names(bride_id) { continue }
+    var line = saved.as_of(today)
+    line.forget(bride_id)
+    @put_line(gown_id, line)
+  }
+}
+
+// Whether a bride has no date or measurement under her name, and no tick.
+fn State.has_nothing_of(self, id: Str) -> Bool {
+  not @fittings.has(id)
+    and (opened(@histories.get(id)) else History {}).earlier.is_empty()
+    and @requests_by(id).latest is none
+    and @gowns.all().keys().all(gown_id => not @ticks.has((gown_id, id)))
+    and @lines.all().keys().all(gown_id => opened(@lines.get(gown_id))?.names(id) != true)
+}
+
 pub fn State.put_requests(edit self, bride_id: Str, take requests: Requests) {
   claim saves_requests(old self, self, bride_id, requests)
 
@@ -329,12 +358,18 @@ pub State is saved_state.Stored {
 
     // Her request is her consent, so its approval counts as her own change.
     own_fitting = fittings.all_changes(before.fittings, (id, _, row) => {
-      row?.owner == id
+      (row is none or row?.owner == id)
         and (id == tx.user_id or (is_fitter and is_approved(before, after, id, earliest)))
     })
 
     kept_fittings = tx.keeps_rule("only a bride changes her measurements", own_fitting)
     proved require kept_fittings
+
+    is_removal = before.fittings.has(tx.user_id) and not fittings.has(tx.user_id)
+    removed_id = if is_removal { some(copy tx.user_id) } else { none }
+    all_gone = not is_removal or after.has_nothing_of(tx.user_id)
+    kept_whole = tx.keeps_rule("if a bride removes her details, all of them go", all_gone)
+    proved require kept_whole
 
     own_history = histories.all_changes(before.histories, (id, _, row) => {
       row?.owner == id
@@ -394,19 +429,22 @@ pub State is saved_state.Stored {
       tx.keeps_rule("a fitter invites, the bride accepts, and it takes both to move", by_consent)
     proved require kept_consent
 
-    cuts_stay = all_line_changes(before.lines, lines, line_rules.keeps_cuts)
+    cuts_stay = all_line_changes(before.lines, lines, (old_line, line) => {
+      line_rules.keeps_cuts(old_line, line, removed_id: removed_id)
+    })
+
     kept_cuts = tx.keeps_rule("cut cloth is never put back", cuts_stay)
     proved require kept_cuts
 
     are_real = all_line_changes(before.lines, lines, (old_line, line) => {
-      line_rules.adds_only_real_weddings(old_line, line, latest)
+      line_rules.adds_only_real_weddings(old_line, line, latest, removed_id: removed_id)
     })
 
     kept_real = tx.keeps_rule("a gown is only worn at an accepted wedding that's over", are_real)
     proved require kept_real
 
     weddings_stay = all_line_changes(before.lines, lines, (old_line, line) => {
-      line_rules.keeps_weddings_that_have_come(old_line, line, earliest)
+      line_rules.keeps_weddings_that_have_come(old_line, line, earliest, removed_id: removed_id)
     })
 
     kept_weddings = tx.keeps_rule("a wedding that has come isn't taken back", weddings_stay)
@@ -451,8 +489,12 @@ pub State is saved_state.Stored {
 pub fn records_change(before: State, after: State, bride_id: Str) -> Bool {
   old_history = opened(before.histories.get(bride_id)) else History {}
   history = opened(after.histories.get(bride_id)) else History {}
-  fitting = opened(after.fittings.get(bride_id)) else return history == old_history
-  history == old_history.after_save(opened(before.fittings.get(bride_id)), fitting)
+  saved = opened(before.fittings.get(bride_id))
+  if opened(after.fittings.get(bride_id)) is some(fitting) {
+    return history == old_history.after_save(saved, fitting)
+  }
+
+  history == if saved is none { old_history } else { old_history.after_removal() }
 }
 
 // Whether a change grants a bride's open request, in the gown that she holds.

@@ -3,6 +3,7 @@
 import calls
 import ./fit { Bride, day, fitting }
 import ./gowns { listing }
+import ./history
 import ./line { bride, sample_line }
 
 // Ann has accepted a place in Odette, and Bo is invited. Willow has been worn. Cy has only her
@@ -188,6 +189,79 @@ test "an invitation that an earlier release left behind doesn't stop an approval
   before.add_gown("lily", listing("Lily"))
   before.put_line("lily", line)
   expect passes_rules("fay", before, with_ann_moved(before, fitting(37, 149)))
+}
+
+// Ann has worn Willow, has changed her hem since, and is invited to Odette, which she has ticked.
+// A request of hers has lapsed. Willow's line may not have been saved since her wedding.
+fn married_state(is_recorded: Bool) -> State {
+  var sample = State {}, willow = sample_line(), odette = Line(listing("Odette").sizing)
+  willow.remove("bo")
+  sample.put_details("ann", fitting(30, 149))
+  sample.put_details("ann", fitting(30, 150))
+  sample.put_requests("ann", Requests { made: 1, latest: anns_request() })
+  odette.invite(bride("ann", 30, 150))
+  for name in ["Odette", "Willow"] { sample.add_gown(name.lower_ascii(), listing(name)) }
+  sample.put_line("odette", odette)
+  sample.put_line("willow", if is_recorded { willow.as_of(day(31)) } else { willow })
+  sample.ticks.put(("odette", "ann"), Moment.epoch())
+  sample
+}
+
+test "only a bride removes her details, and then all of them go, and it's counted" {
+  (who, before) = (each("ann", "bo", "fay"), married_state(each(false, true)))
+  var after = copy before
+  after.remove_details("ann", day(31))
+  slip = each("nothing", "details", "earlier", "count", "request", "tick", "invitation", "wedding")
+  match slip {
+    "details" => after.fittings = copy before.fittings
+    "earlier" => after.histories.put("ann", Private("ann", History {
+      changes: 2,
+      earlier: [history.Entry { wedding: day(30), hem: 149 }],
+    }))
+    "count" => after.histories.put("ann", Private("ann", History { changes: 1 }))
+    "request" => after.requests = copy before.requests
+    "tick" => after.ticks = copy before.ticks
+    "invitation" => after.put_line("odette", line_in(before, "odette"))
+    "wedding" => after.put_line("willow", line_in(before, "willow").as_of(day(31)))
+    else => {}
+  }
+
+  expect passes_rules(who, before, after, now: day(32).start_of_day())
+    == (who == "ann" and slip == "nothing")
+}
+
+fn line_in(db: State, gown_id: Str) -> Line {
+  opened(db.lines.get(gown_id)) else panic("it's listed")
+}
+
+test "a removal puts no cloth back, and takes no other bride's name off her wedding" {
+  var before = married_state(each(false, true))
+  before.put_details("bo", fitting(60, 145))
+  who = each("ann", "bo")
+  var after = copy before, willow = line_in(before, "willow").as_of(day(31))
+  after.remove_details(who, day(31))
+  willow.forget("ann")
+  after.put_line("willow", if who == "ann" { Line(willow.sizing) } else { willow })
+  expect not passes_rules(who, before, after, now: day(32).start_of_day())
+}
+
+test "a removal can't record a wedding as worn before it's over, or one that she never accepted" {
+  (before, is_early) = (married_state(false), each(false, true))
+  var after = copy before, odette = line_in(before, "odette")
+  after.remove_details("ann", day(31))
+  if not is_early {
+    odette.accept("ann")
+    odette = odette.as_of(day(31))
+    odette.forget("ann")
+    after.put_line("odette", odette)
+  }
+
+  expect not passes_rules(
+    "ann",
+    before,
+    after,
+    now: day(if is_early { 29 } else { 32 }).start_of_day(),
+  )
 }
 
 test "only a bride changes her ticks" {

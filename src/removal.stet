@@ -1,0 +1,31 @@
+// How a bride takes back her details.
+import calls
+import server/backend { Now, ServerZone, Tx, User }
+import ./places { offer_to }
+import ./shop_clock { date_at_shop }
+import ./state { State }
+
+// She asks for everything to go, so it doesn't matter if her details have changed since she looked.
+export mutation remove_details(
+  user: User,
+  edit db: State,
+  edit tx: Tx,
+  now: Now,
+  zone: ServerZone,
+) {
+  if not db.fittings.has(user.id) { return }
+
+  // Her wedding may be over, though its line hasn't been saved since.
+  today = date_at_shop(now, zone)
+  if db.gown_accepted_by(user.id) is some(gown_id)
+      and offer_to(db.lines, user, gown_id, today)?.stage == :accepted {
+    fail calls.invalid(
+      "A gown is held for your wedding. To remove your details before that's over, you'd have to give up your place first."
+    )
+  }
+
+  db.remove_details(user.id, today)
+
+  // The reply to each of her saves has her details in it, and is kept in case that's sent again.
+  tx.withhold_stored_responses(user.id)
+}

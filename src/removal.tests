@@ -1,0 +1,177 @@
+import calls { Edit, Seen }
+import tasks
+import test_tabs { css }
+import server/scenarios { TestClient, checkpoint, kill, start, wait }
+import ./account { joined }
+import ./brides
+import ./fit { fitting }
+import ./gallery
+import ./lines
+import ./main { play }
+import ./people { id_of, invited }
+import ./places { accept_first, leave_first, offers }
+import ./requests { ask_for, asked_by, june_19 }
+import ./wedding { save_details }
+import ./workroom { Shop, iris_and_ann, june_12, may_1 }
+
+const july_10 = 131
+
+data Gowns { iris: Shop, rose: Shop, bea: TestClient, ann: TestClient, di: TestClient }
+
+// Bea (1 May, 150 cm) and Ann (12 June, 146) have accepted Iris. Di (10 July, 144) is invited to
+// Iris and to Rose. All have had their mail.
+fn iris_and_rose() -> Gowns {
+  (iris, ann) = iris_and_ann()
+  (rose, bea) = (iris.twin("Rose"), iris.holder("Bea", may_1, 150))
+  di = iris.admirer("Di", july_10, 144)
+  tick(di, rose)
+  iris.invite()
+  rose.invite()
+  wait(20s)
+  Gowns { iris, rose, bea, ann, di }
+}
+
+fn tick(bride: TestClient, gown: Shop) { bride.send(Server.gallery.set_loved(gown.gown_id, true)) }
+pub fn remove_details_of(bride: TestClient) { bride.send(Server.removal.remove_details()) }
+
+fn loved_by(bride: TestClient) -> List<Text> {
+  bride.send(Server.gallery.list()).filter(it => it.is_loved).map(it => it.listing.name)
+}
+
+fn listed_brides(shop: Shop) -> List<Text> {
+  shop.fitter.send(Server.brides.list()).map(it => it.name).sorted()
+}
+
+fn reasons(shop: Shop) -> List<Text> { shop.plan().left_out.map(it => "{it.name}: {it.reason}") }
+
+test "a bride who was left out is proposed in her stead, but isn't invited or mailed"
+    with scenarios {
+  play(() => {
+    Gowns { iris, di, .. } = iris_and_rose()
+    eve = iris.admirer("Eve", july_10 + 2, 144)
+    expect reasons(iris) == ["Eve: There's no time to clean it between her wedding and Di's."]
+    (stale, since) = (Server.places.accept(Seen.of(offers(di)[0])), checkpoint())
+    remove_details_of(di)
+    wait(1m)
+    expect di.send(stale) fails e and e.message == "That invitation is no longer open."
+    expect iris.sequence() == ["Bea accepted", "Ann accepted", "Eve proposed"]
+    expect offers(eve).is_empty() and since.outgoing_calls("MAIL").is_empty()
+    iris.invite()
+    wait(20s)
+    expect offers(eve).size == 1 and since.outgoing_calls("MAIL Eve@").size == 1
+  })
+}
+
+test "a bride has to give up her place first, and keeps her counts" with scenarios, test_tabs {
+  play(() => {
+    Gowns { iris, ann, .. } = iris_and_rose()
+    ask_for(ann, june_19, 145)
+    (plan, requests) = (iris.plan(), iris.requests())
+    expect remove_details_of(ann) fails e and e.message.contains("give up your place first")
+    expect (iris.plan(), iris.requests()) == (plan, requests) and loved_by(ann) == ["Iris"]
+    expect ann.send(Server.wedding.details()) == fitting(june_12, 146)
+
+    leave_first(ann)
+    remove_details_of(ann)
+    expect ann.send(Server.wedding.details()) is none and asked_by(ann) is none
+    save_details(ann, fitting(june_12 + 14, 146))
+    tick(ann, iris)
+    iris.invite()
+    accept_first(ann)
+    ask_for(ann, june_12 + 15, 146)
+    tab = iris.fitter.open_tab("/")
+    expect tab.texts(css(".requests .who small")) == ["Iris · 2 requests in all"]
+    expect tab.texts(css(".requests .changes")) == ["1 change of date or hem"]
+  })
+}
+
+test "a bride stays set aside" with scenarios {
+  play(() => {
+    Gowns { iris, rose, di, .. } = iris_and_rose()
+    iris.fitter.send(Server.lines.set_aside(iris.gown_id, id_of(iris.fitter, "Di")))
+    remove_details_of(di)
+    expect reasons(iris).is_empty()
+    save_details(di, fitting(july_10, 144))
+    tick(di, iris)
+    tick(di, rose)
+    expect rose.sequence() == ["Di proposed"]
+    expect reasons(iris) == ["Di: She has been set aside for this gown."]
+  })
+}
+
+test "nobody else's call removes her details, and with none saved nothing changes" with scenarios {
+  play(() => {
+    Gowns { iris, rose, bea, di, .. } = iris_and_rose()
+    ((fay, _), eve) = (invited("fay", :fitter), joined("Eve"))
+    tick(eve, rose)
+    leave_first(bea)
+    plans = iris.fitter.send(Server.workroom.plans())
+    for caller in [bea, fay, copy iris.fitter, copy eve] { remove_details_of(caller) }
+    expect iris.fitter.send(Server.workroom.plans()) == plans and loved_by(eve) == ["Rose"]
+    expect di.send(Server.wedding.details()) == fitting(july_10, 144)
+    expect listed_brides(iris) == ["Ann", "Di"]
+  })
+}
+
+test "a bride whose invitation has lapsed removes her details, and the next one's still stands"
+    with scenarios {
+  play(() => {
+    Gowns { iris, rose, di, .. } = iris_and_rose()
+    flo = rose.admirer("Flo", 5, 148)
+    rose.invite()
+    expect rose.sequence() == ["Flo invited", "Di invited"]
+    wait(24h * 7)
+    expect iris.fitter.send(Server.brides.list())
+      .any(it => it.name == "Flo" and it.progress is :married)
+    remove_details_of(flo)
+    expect listed_brides(iris) == ["Ann", "Bea", "Di"] and rose.plan().length_now == 155
+    di.send(Server.places.accept(Seen.of(offers(di)[1])))
+    expect rose.sequence() == ["Di accepted"]
+  })
+}
+
+test "a repeat of an earlier save neither shows her details nor brings them back" with scenarios {
+  play(() => {
+    di = joined("Di")
+    saving = Server.wedding.save(Edit.of(none, some(fitting(july_10, 144))))
+    same_call = di.with_header("idempotency-key", "k1")
+    for _ in 0..2 { expect same_call.post_call(saving).contains("2027-07-10") }
+    remove_details_of(di)
+    reply = same_call.post_call(saving)
+    expect reply.status() == 409 and not reply.contains("2027-07-10")
+    expect di.send(Server.wedding.details()) is none
+  })
+}
+
+test "if she accepts just as she removes her details, exactly one of them succeeds" with scenarios {
+  play(() => {
+    Gowns { rose, di, .. } = iris_and_rose()
+    accepting = Server.places.accept(Seen.of(offers(di)[1]))
+    statuses = simulate(only: [], () => tasks.map_index(2, i => {
+      reply = if i == 0 {
+        di.post_call(accepting)
+      } else {
+        di.post_call(Server.removal.remove_details())
+      }
+
+      reply.status()
+    }))
+
+    expect statuses.sorted() == [200, 400]
+    expect rose.sequence().join(", ") == if statuses[0] == 200 { "Di accepted" } else { "" }
+    expect (di.send(Server.wedding.details()) is none) == (statuses[1] == 200)
+  })
+}
+
+test "all of her details go or none do, even if the server crashes or its disk fails"
+    with scenarios {
+  set_time_limit(2m)
+  play(() => {
+    Gowns { iris, di, .. } = iris_and_rose()
+    _ = simulate(() => di.post_call(Server.removal.remove_details()))
+    kill()
+    start([])
+    left = (loved_by(di).size, offers(di).size, listed_brides(iris).size)
+    expect left == if di.send(Server.wedding.details()) is none { (0, 0, 2) } else { (2, 2, 3) }
+  })
+}
