@@ -12,14 +12,15 @@ pub Fitting is Json
 pub data Bride { id: Text, fitting: Fitting }
 
 // All that a gown keeps of a bride who wore it, once she has removed her details. Its cloth and its
-// cleaning go by the date and the hem. The waist is blanked, and no account has the empty id.
+// cleaning go by the date and the hem. Her id and her waist are blanked.
 pub fn Bride.unnamed(self) -> Bride {
-  Bride { id: "", fitting: Fitting { wedding: @fitting.wedding, hem: @fitting.hem, waist: blank } }
+  Bride { id: nobody, fitting: Fitting { wedding: @fitting.wedding, hem: @fitting.hem, waist: blank } }
 }
 
+pub const nobody = ""  // which is no account's id
 const blank = 45  // the least that a Waist can be
 
-pub fn Bride.is_unnamed(self) -> Bool { @id.is_empty() }
+pub fn Bride.is_unnamed(self) -> Bool { @id == nobody }
 
 pub fn Fitting.day(self) -> time.DayNumber { @wedding.day_number() }
 

@@ -130,6 +130,56 @@ test "a bride whose invitation has lapsed removes her details, and the next one'
   })
 }
 
+// Flo wears Rose on 6 March, Gem has accepted it, and Di is invited. Its line may not have been
+// saved since Flo's wedding.
+test "a gown that she wore stays cut, cleaned and counted, and that wedding is no longer hers"
+    with scenarios, test_tabs {
+  is_recorded = each(false, true)
+  play(() => {
+    Gowns { rose, di, .. } = iris_and_rose()
+    (flo, gem) = (rose.admirer("Flo", 5, 148, 72), rose.holder("Gem", 19, 147))
+    save_details(flo, fitting(5, 149, 72))
+    rose.invite()
+    accept_first(flo)
+    wait(24h * 5)
+    expect remove_details_of(flo) fails e and e.message.contains("give up your place first")
+    wait(24h)
+    if is_recorded { rose.invite() }
+    _ = (rose.admirer("Eve", 11, 149), rose.admirer("Hal", 12, 150))
+    others_see = [gem.send(Server.gallery.list()), di.send(Server.gallery.list())]
+    remove_details_of(flo)
+    kill()
+    start([])
+    expect [gem.send(Server.gallery.list()), di.send(Server.gallery.list())] == others_see
+    expect reasons(rose).sorted() == [
+      "Eve: There's no time to clean it between her wedding and a past bride's.",
+      "Hal: It has already been cut shorter than she needs.",
+    ]
+
+    save_details(flo, fitting(40, 146))
+    expect offers(flo).is_empty()
+    expect rose.fitter.send(Server.brides.list()).any(it => it.name == "Flo" and it.gowns == [])
+    tab = rose.open_sequence()
+    expect tab.texts(css(".turns strong")) == ["A past bride", "Gem", "Di"]
+    expect tab.texts(css(".turns small"))[0] == "Mar 6, 2027 · hem 149 cm"
+    expect tab.texts(css(".step text"))[..4] == ["1", "A past bride", "149 cm", "2"]
+    expect tab.count(css(".changes")) == 0 and not tab.screen().contains("Flo")
+    tab.visit("/")
+    expect tab.texts(css(".stats dd"))[3] == "1" and not tab.screen().contains("Flo")
+  })
+}
+
+test "two brides who wore one gown can both remove their details" with scenarios, test_tabs {
+  play(() => {
+    Gowns { rose, .. } = iris_and_rose()
+    brides = [rose.holder("Flo", 0, 148), rose.holder("Gem", 7, 148)]
+    wait(24h * 8)
+    for bride in brides { remove_details_of(bride) }
+    expect rose.open_sequence().texts(css(".turns strong"))
+      == ["A past bride", "A past bride", "Di"]
+  })
+}
+
 test "a repeat of an earlier save neither shows her details nor brings them back" with scenarios {
   play(() => {
     di = joined("Di")

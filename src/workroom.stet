@@ -4,7 +4,7 @@ import server/backend { Now, ServerZone, Staff, User }
 import ../share/stage { Stage }
 import ./access
 import ./account { name_of }
-import ./fit { Bride, Fitting }
+import ./fit { Bride, Fitting, nobody }
 import ./hold { Hold, hold_for, release_day }
 import ./line { Line }
 import ./matching { Admirer, Exclusion, Matching, is_best_for, match_gown }
@@ -20,6 +20,7 @@ pub data Turn {
   changes: Int,  // to her date or hem
   stage: Stage,
   hold: Hold? = none,  // if she has accepted, and her account is disabled
+  is_unnamed: Bool,    // if she has worn it, and has since removed her details
 }
 
 pub data LeftOut {
@@ -132,10 +133,11 @@ pub fn requests_in(db: State, fitter: User, line: Line, today: time.Date) -> Lis
 fn turn(db: State, fitter: User, current: Line, bride: Bride) -> Turn {
   Turn {
     bride_id: bride.id,
-    name: name_of(db, bride.id),
+    name: if bride.is_unnamed() { "A past bride" } else { name_of(db, bride.id) },
     fitting: bride.fitting,
     changes: access.history_of(db, fitter, bride.id).changes,
     stage: stage_of(current, bride),
+    is_unnamed: bride.is_unnamed(),
   }
 }
 
@@ -185,8 +187,15 @@ pub fn obstacle_text(db: State, obstacle: Obstacle) -> Text {
     :size(:too_tight) => "It can't be let out to her waist."
     :size(:too_loose) => "It can't be taken in to her waist."
     :cloth_is_cut => "It has already been cut shorter than she needs."
-    :too_close_to(id) => "There's no time to clean it between her wedding and {name_of(db, id)}'s."
-    :too_long_after(id) => "By her wedding it will have been cut shorter, for {name_of(db, id)}."
-    :too_short_before(id) => "Cutting it for her would leave it too short for {name_of(db, id)}."
+    :too_close_to(id) =>
+      "There's no time to clean it between her wedding and {name_in_line(db, id)}'s."
+    :too_long_after(id) =>
+      "By her wedding it will have been cut shorter, for {name_in_line(db, id)}."
+    :too_short_before(id) =>
+      "Cutting it for her would leave it too short for {name_in_line(db, id)}."
   }
+}
+
+fn name_in_line(db: State, id: Str) -> Text {
+  if id == nobody { "a past bride" } else { name_of(db, id) }
 }

@@ -70,7 +70,10 @@ fn text_width(text: Str) -> Int {
   width
 }
 
-fn first_name(turn: Turn) -> Text { turn.name.trim().cut(' ').0 }
+fn first_name(turn: Turn) -> Text {
+  if turn.is_unnamed { turn.name } else { turn.name.trim().cut(' ').0 }
+}
+
 fn hem_label(turn: Turn) -> Text { "{turn.fitting.hem} cm" }
 
 fn changes_label(turn: Turn) -> Text? {

@@ -15,7 +15,9 @@ pub view TurnRow(gown_id: Text, number: Int, turn: Turn, is_next_cut: Bool, on.c
     <span class="turn-number">"{number}"</span>
     <div class="who">
       <strong>{turn.name}</strong>
-      <small>{fitting_text(turn.fitting)}</small>
+      <small>
+        if turn.is_unnamed { {date_and_hem(turn.fitting)} } else { {fitting_text(turn.fitting)} }
+      </small>
       <Changes bride_id={turn.bride_id} changes={turn.changes}/>
       if turn.hold is some(hold) { <HoldNote hold={hold}/> }
     </div>
@@ -94,5 +96,7 @@ pub view LeftOutRow(gown_id: Text, bride: LeftOut) {
 }
 
 fn fitting_text(fitting: Fitting) -> Text {
-  "{locale.date(fitting.wedding)} · hem {fitting.hem} cm · waist {fitting.waist} cm"
+  "{date_and_hem(fitting)} · waist {fitting.waist} cm"
 }
+
+fn date_and_hem(fitting: Fitting) -> Text { "{locale.date(fitting.wedding)} · hem {fitting.hem} cm" }
