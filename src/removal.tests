@@ -1,7 +1,7 @@
 import calls { Edit, Seen }
 import tasks
-import test_tabs { css }
-import server/scenarios { TestClient, checkpoint, kill, start, wait }
+import test_tabs { BrowserTab, css }
+import server/scenarios { TestClient, becomes_true, checkpoint, kill, start, wait }
 import ./account { joined }
 import ./brides
 import ./fit { fitting }
@@ -223,5 +223,93 @@ test "all of her details go or none do, even if the server crashes or its disk f
     start([])
     left = (loved_by(di).size, offers(di).size, listed_brides(iris).size)
     expect left == if di.send(Server.wedding.details()) is none { (0, 0, 2) } else { (2, 2, 3) }
+  })
+}
+
+// ## Through the page
+
+fn is_form_empty(tab: BrowserTab) -> Bool {
+  ["Wedding date", "Hem length (cm)", "Waist (cm)"].all(field => tab.value(field) == "")
+}
+
+test "a bride is told what will go, cancels, and then removes her details"
+    with scenarios, test_tabs {
+  play(() => {
+    Gowns { iris, rose, di, .. } = iris_and_rose()
+    (tab, plan, since) = (di.open_tab("/wedding"), iris.plan(), checkpoint())
+    tab.click("Remove my details")
+    expect tab.texts(css("dialog p"))[0].starts_with("Your wedding date, hem and waist will go")
+    tab.click("Cancel")
+    expect iris.plan() == plan and tab.value("Hem length (cm)") == "144"
+
+    tab.click("Remove my details")
+    tab.click("Yes, remove them")
+    expect tab.is_visible("Your details are removed.")
+    for _ in 0..2 {
+      expect tab.is_visible("Sign out") and is_form_empty(tab)
+      expect not tab.is_visible("Remove my details") and tab.count(css(".place")) == 0
+      expect loved_by(di).is_empty() and offers(di).is_empty()
+      expect iris.sequence() == ["Bea accepted", "Ann accepted"] and rose.sequence().is_empty()
+      expect reasons(iris).is_empty() and reasons(rose).is_empty()
+      expect listed_brides(iris) == ["Ann", "Bea"]
+      expect iris.fitter.send(Server.people.list()).any(it => it.name == "Di")
+      wait(1m)
+      kill()
+      start([])
+      tab.reload()
+    }
+
+    expect since.outgoing_calls("MAIL").is_empty()
+  })
+}
+
+test "a change that she had begun goes too, in every tab, and she can then start again"
+    with scenarios, test_tabs {
+  play(() => {
+    Gowns { di, .. } = iris_and_rose()
+    (tab, other) = (di.open_tab("/wedding"), di.open_tab("/wedding"))
+    tab.type("Hem length (cm)", "143")
+    other.type("Waist (cm)", "71")
+    tab.click("Remove my details")
+    tab.click("Yes, remove them")
+    expect is_form_empty(tab) and becomes_true(15s, () => is_form_empty(other))
+    tab.type("Wedding date", "2027-07-17")
+    tab.type("Hem length (cm)", "141")
+    tab.type("Waist (cm)", "69")
+    tab.click("Save my details")
+    expect di.send(Server.wedding.details()) == fitting(july_10 + 7, 141, 69)
+  })
+}
+
+test "a bride who accepts while she's being asked to confirm is refused" with scenarios, test_tabs {
+  play(() => {
+    Gowns { rose, di, .. } = iris_and_rose()
+    tab = di.open_tab("/wedding")
+    tab.click("Remove my details")
+    di.open_tab("/wedding").click("Accept Rose")
+    wait(each(0s, 30s))
+    tab.click("Yes, remove them")
+    expect tab.screen().contains("you'd have to give up your place first")
+    expect rose.sequence() == ["Di accepted"] and tab.value("Hem length (cm)") == "144"
+  })
+}
+
+test "removing her details in two tabs, with a reply lost, is one change"
+    with scenarios, test_tabs {
+  play(() => {
+    Gowns { rose, di, .. } = iris_and_rose()
+    (tab, other) = (di.open_tab("/wedding"), di.open_tab("/wedding"))
+    tab.click("Remove my details")
+    other.click("Remove my details")
+    other.set_network(:late_request(5s))
+    other.click("Yes, remove them")
+    tab.set_network(:lost_reply(1))
+    tab.click("Yes, remove them")
+    expect becomes_true(45s, () => tab.is_visible("Your details are removed."))
+    wait(45s)
+    expect is_form_empty(tab) and is_form_empty(other)
+    save_details(di, fitting(july_10, 144))
+    tick(di, rose)
+    expect rose.plan().turns.map(it => it.changes) == [1]
   })
 }

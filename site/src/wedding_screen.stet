@@ -1,8 +1,10 @@
 // A bride's own screen.
 import editing { Draft }
 import icons { Icon }
+import widgets/dialog
 import widgets/toasts
 import ../../src/gallery
+import ../../src/removal
 import ../../src/requests
 import ../../src/wedding { Fitting }
 import ./gown_sketch { GownSketch }
@@ -55,11 +57,19 @@ fn waiting_text(has_details: Bool, loved: Int) -> Text {
 
 view DetailsForm(details: Fitting?, is_invited: Bool) {
   var draft = Draft.of(details)
+  var fresh_starts = 0
+
+  // Once her details are removed, in any tab, a change that she had begun to them goes too.
+  task start_afresh {
+    run while details is none
+
+    @fresh_starts += 1
+  }
 
   // The shop's tablet is shared, so measurements aren't kept on the device.
   <form
     edits={edit @draft}
-    key={1}
+    key={@fresh_starts}
     data-never-store=""
     on.submit={
       await Server.wedding.save(form)
@@ -90,9 +100,24 @@ view DetailsForm(details: Fitting?, is_invited: Bool) {
     }
     <footer>
       <button class="primary">"Save my details"</button>
-      if details is not none { <a class="button" href="/">"See the gowns"</a> }
+      if details is not none {
+        <a class="button" href="/">"See the gowns"</a>
+        <RemoveButton/>
+      }
     </footer>
   </form>
+}
+
+view RemoveButton() {
+  fn remove() {
+    detail = "Your wedding date, hem and waist will go, with your earlier dates and hems, your requests, your ticks and your invitations. If you've worn a gown, it keeps that day and hem, without your name. You keep your account. This can't be undone."
+    if await dialog.confirm("Remove your details?", detail: detail, accept: "Yes, remove them", is_destructive: true) {
+      await Server.removal.remove_details()
+      toasts.show("Your details are removed.", kind: :success)
+    }
+  }
+
+  <button type="button" class="ghost end" on.click={await remove()}>"Remove my details"</button>
 }
 
 view MeasuringGuide() {
