@@ -81,7 +81,31 @@ test "a bride has to give up her place first, and keeps her counts" with scenari
     ask_for(ann, june_12 + 15, 146)
     tab = iris.fitter.open_tab("/")
     expect tab.texts(css(".requests .who small")) == ["Iris · 2 requests in all"]
-    expect tab.texts(css(".requests .changes")) == ["1 change of date or hem"]
+    expect tab.texts(css(".requests span.changes")) == ["1 change of date or hem"]
+  })
+}
+
+test "her earlier dates and hems go, and the fitter just sees the count until there's another"
+    with scenarios, test_tabs {
+  play(() => {
+    Gowns { iris, rose, di, .. } = iris_and_rose()
+    rose.fitter.send(Server.lines.set_aside(rose.gown_id, id_of(rose.fitter, "Di")))
+    for hem in [143, 142] { save_details(di, fitting(july_10, hem)) }
+    remove_details_of(di)
+    save_details(di, fitting(july_10 + 7, 141))
+    tick(di, iris)
+    tick(di, rose)
+    expect iris.sequence() == ["Bea accepted", "Ann accepted", "Di proposed"]
+    for tab in [iris.open_sequence(), rose.open_sequence()] {
+      expect tab.texts(css(".changes")) == ["3 changes of date or hem"]
+      expect tab.count(css("button.changes")) == 0
+    }
+
+    save_details(di, fitting(july_10 + 7, 140))
+    for tab in [iris.open_sequence(), rose.open_sequence()] {
+      tab.click("4 changes of date or hem")
+      expect tab.texts(css(".earlier li")) == ["Was Jul 17, 2027 · hem 141 cm"]
+    }
   })
 }
 

@@ -18,6 +18,7 @@ pub data Turn {
   name: Text,
   fitting: Fitting,
   changes: Int,  // to her date or hem
+  has_earlier_entries: Bool,
   stage: Stage,
   hold: Hold? = none,  // if she has accepted, and her account is disabled
   is_unnamed: Bool,    // if she has worn it, and has since removed her details
@@ -28,6 +29,7 @@ pub data LeftOut {
   name: Text,
   fitting: Fitting?,
   changes: Int,
+  has_earlier_entries: Bool,
   reason: Text,
   is_set_aside: Bool,
 }
@@ -131,11 +133,13 @@ pub fn requests_in(db: State, fitter: User, line: Line, today: time.Date) -> Lis
 }
 
 fn turn(db: State, fitter: User, current: Line, bride: Bride) -> Turn {
+  history = access.history_of(db, fitter, bride.id)
   Turn {
     bride_id: bride.id,
     name: if bride.is_unnamed() { "A past bride" } else { name_of(db, bride.id) },
     fitting: bride.fitting,
-    changes: access.history_of(db, fitter, bride.id).changes,
+    changes: history.changes,
+    has_earlier_entries: not history.earlier.is_empty(),
     stage: stage_of(current, bride),
     is_unnamed: bride.is_unnamed(),
   }
@@ -162,11 +166,13 @@ fn left_out(db: State, fitter: User, best: Line, admirer: Admirer) -> LeftOut? {
     none => obstacle_text(db, try planning.obstacle(best, try fitting))
   }
 
+  history = access.history_of(db, fitter, admirer.id)
   LeftOut {
     bride_id: admirer.id,
     name: name_of(db, admirer.id),
     fitting,
-    changes: access.history_of(db, fitter, admirer.id).changes,
+    changes: history.changes,
+    has_earlier_entries: not history.earlier.is_empty(),
     reason,
     is_set_aside: admirer.exclusion == :set_aside,
   }

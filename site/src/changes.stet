@@ -6,14 +6,16 @@ pub fn changes_text(changes: Int) -> Text {
   "{changes.with_noun("change", "changes")} of date or hem"
 }
 
-pub view Changes(bride_id: Text, changes: Int) {
+pub view Changes(bride_id: Text, changes: Int, can_open: Bool) {
   var is_open = false
 
-  if changes > 0 {
+  if can_open {
     <button class="link changes" aria-expanded={@is_open} on.click={@is_open = not @is_open}>
       {changes_text(changes)}
     </button>
     if @is_open { <EarlierEntries bride_id={bride_id}/> }
+  } else if changes > 0 {
+    <span class="changes muted">{changes_text(changes)}</span>
   }
 }
 

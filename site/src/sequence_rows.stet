@@ -18,7 +18,7 @@ pub view TurnRow(gown_id: Text, number: Int, turn: Turn, is_next_cut: Bool, on.c
       <small>
         if turn.is_unnamed { {date_and_hem(turn.fitting)} } else { {fitting_text(turn.fitting)} }
       </small>
-      <Changes bride_id={turn.bride_id} changes={turn.changes}/>
+      <Changes bride_id={turn.bride_id} changes={turn.changes} can_open={turn.has_earlier_entries}/>
       if turn.hold is some(hold) { <HoldNote hold={hold}/> }
     </div>
     if turn.stage is :proposed | :invited {
@@ -80,7 +80,7 @@ pub view LeftOutRow(gown_id: Text, bride: LeftOut) {
     <div class="who">
       <strong>{bride.name}</strong>
       if bride.fitting is some(fitting) { <small>{fitting_text(fitting)}</small> }
-      <Changes bride_id={bride.bride_id} changes={bride.changes}/>
+      <Changes bride_id={bride.bride_id} changes={bride.changes} can_open={bride.has_earlier_entries}/>
       <p>{bride.reason}</p>
     </div>
     if bride.is_set_aside {
