@@ -21,6 +21,8 @@ const names: List<Text> = ["Ann", "Bo", "Cy", "Di"]
 
 // ## The model. A bride or a gown is a position in a list, and a date is a day of the scene.
 
+const past_bride = -1  // who has worn a gown, and has since removed her details
+
 data Details { day: Int, hem: Int, waist: Int }
 data Entry { bride: Int, gown: Int, details: Details, stage: Stage }
 data Dress { cloth: Int = 155, cleaning_days: Int = 7, is_retired: Bool = false }
@@ -30,6 +32,7 @@ data Model {
   today: Int,
   details: Map<Int, Details> = Map(),
   replaced: List<(Int, Details)> = [],  // each bride's earlier dates and hems, oldest first
+  changers: List<Int> = [],             // the bride who made each change that there has been
   dresses: List<Dress> = [Dress {}, Dress {}],
   ticks: Set<(Int, Int)> = Set(),
   set_aside: Set<(Int, Int)> = Set(),
@@ -62,7 +65,10 @@ fn Model.earlier(self, bride: Int) -> List<Details> {
   @replaced.filter(it => it.0 == bride).map(it => it.1).reversed()
 }
 
-fn Model.changes_by(self, name: Str) -> Int { @replaced.count(it => names[it.0] == name) }
+// How many changes she has made, and whether there are earlier entries to open.
+fn Model.history_of(self, name: Str) -> (Int, Bool) {
+  (@changers.count(it => names[it] == name), @replaced.any(it => names[it.0] == name))
+}
 
 fn Model.line(self, gown: Int) -> List<Entry> {
   @entries.filter(it => it.gown == gown).sorted_by(it => it.details.day)
@@ -100,6 +106,7 @@ fn worth(line: [Entry]) -> (Int, Int) { (line.size, line.count(it => it.stage ==
 
 type Step =
   | save(Details)
+  | remove_details
   | tick(Bool)
   | accept
   | leave
@@ -124,7 +131,7 @@ type RequestStep =
   | offer
 
 fn Step.is_a_brides(self) -> Bool {
-  self is :save(_) | :tick(_) | :accept | :leave
+  self is :save(_) | :remove_details | :tick(_) | :accept | :leave
     or self is :request(:ask(_, _) | :withdraw | :take_offer | :turn_down)
 }
 
@@ -134,6 +141,7 @@ fn Model.apply(edit self, step: Step, bride: Int, gown: Int, shown: [Entry]) -> 
   place = @place(bride, gown)
   match step {
     :save(details) => return @save(bride, details)
+    :remove_details => return @remove_details(bride)
     :tick(true) => {
       if @dresses[gown].is_retired and not @ticks.has((bride, gown)) { return false }
       @ticks.add((bride, gown))
@@ -290,6 +298,7 @@ fn Model.grant(edit self, ask: Ask, held: Entry, gown: Int) {
   @remove_place(ask.bride, held.gown)
   @entries.push(hers)
   @replaced.push((ask.bride, held.details))
+  @changers.push(ask.bride)
   @details[ask.bride] = hers.details
   @asks.retain(it => it.bride != ask.bride)
 }
@@ -306,9 +315,30 @@ fn Model.save(edit self, bride: Int, details: Details) -> Bool {
 
   if @details.get(bride) is some(was) and (was.day, was.hem) != (details.day, details.hem) {
     @replaced.push((bride, was))
+    @changers.push(bride)
   }
 
   @details[bride] = details
+  true
+}
+
+// A past bride's waist is 45, whatever it was.
+fn Model.remove_details(edit self, bride: Int) -> Bool {
+  if @held(bride) is not none { return false }
+  if @details.swap_remove(bride) is none { return true }
+  @changers.push(bride)
+  @replaced.retain(it => it.0 != bride)
+  for gown in 0..@dresses.size {
+    @remove_place(bride, gown)
+    _ = @ticks.swap_remove((bride, gown))
+  }
+
+  for edit entry in @entries {
+    if entry.bride != bride { continue }
+    entry.bride = past_bride
+    entry.details.waist = 45
+  }
+
   true
 }
 
@@ -368,6 +398,7 @@ fn Cast.apply(edit self, step: Step, bride: Int, gown: Int) -> Bool {
       typed = fitting(details.day, details.hem, details.waist)
       her.post_call(Server.wedding.save(Edit.of(her.send(Server.wedding.details()), some(typed))))
     }
+    :remove_details => her.post_call(Server.removal.remove_details())
     :tick(is_loved) => her.post_call(Server.gallery.set_loved(gown_id, is_loved))
     :accept => her.post_call(Server.places.accept(Seen.of(offer)))
     :leave => her.post_call(Server.places.leave(Seen.of(offer)))
@@ -448,8 +479,8 @@ fn Cast.check_requests(self, model: Model) {
     expect shown.held == fitting(held.details.day, held.details.hem, held.details.waist)
     expect shown.gown.id == @gown_ids[held.gown]
     expect shown.question.asked == Asked { wedding: day(ask.day), hem: ask.hem }
-    expect (shown.made, shown.changes)
-      == (model.askers.count(it => it == ask.bride), model.changes_by(shown.name))
+    expect shown.made == model.askers.count(it => it == ask.bride)
+    expect (shown.changes, shown.has_earlier_entries) == model.history_of(shown.name)
     uninvited = if shown.verdict is :fits(losers) { some(losers.map(it => it.name)) } else { none }
     expect uninvited == model.in_the_way(ask).map(entries => entries.map(it => names[it.bride]))
     expect shown.other_gowns.map(it => it.id)
@@ -464,7 +495,11 @@ fn Cast.check_requests(self, model: Model) {
 fn Cast.check_plan(self, model: Model, gown: Int) -> List<Entry> {
   plan = @fitter.send(Server.workroom.plan(@gown_ids[gown]))
   shown = plan.turns.map(turn => Entry {
-    bride: names.find(turn.name) else panic("she isn't in the cast"),
+    bride: if turn.is_unnamed {
+      past_bride
+    } else {
+      names.find(turn.name) else panic("she isn't in the cast")
+    },
     gown,
     details: Details {
       day: turn.fitting.wedding.day_number() - day(0).day_number(),
@@ -477,10 +512,13 @@ fn Cast.check_plan(self, model: Model, gown: Int) -> List<Entry> {
   expect model.best_lines(gown).has(shown)
   expect plan.turns.map(it => it.hold) == shown.map(it => model.hold(it))
   for turn in plan.turns + plan.proposal.to_invite + plan.proposal.to_withdraw {
-    expect turn.changes == model.changes_by(turn.name)
+    expect (turn.changes, turn.has_earlier_entries) == model.history_of(turn.name)
   }
 
-  for bride in plan.left_out { expect bride.changes == model.changes_by(bride.name) }
+  for bride in plan.left_out {
+    expect (bride.changes, bride.has_earlier_entries) == model.history_of(bride.name)
+  }
+
   if model.asks.any(it => model.held(it.bride)?.gown == gown) { expect plan.next_cut is none }
   expect plan.length_now == model.dresses[gown].cloth
   expect @fitter.send(Server.workroom.plans())[gown] == plan
@@ -491,6 +529,15 @@ fn Cast.check_history(self, model: Model, bride: Int) {
   all = model.earlier(bride).map(it => (day(it.day), it.hem))
   shown = @fitter.send(Server.brides.earlier_entries(@bride_ids[bride]))
   expect shown.map(it => (it.wedding, Int(it.hem))) == all[..min(5, all.size)]
+}
+
+fn Cast.check_brides_list(self, model: Model) {
+  expect @fitter.send(Server.brides.list())
+      .map(it => (it.name, it.wedding, it.hem, it.waist))
+      .sorted_by(it => it.0[..])
+    == model.details
+      .map((bride, hers) => (names[bride], day(hers.day), hers.hem, hers.waist))
+      .sorted_by(it => it.0[..])
 }
 
 fn Cast.check_gallery(self, model: Model, bride: Int) {
@@ -538,7 +585,7 @@ fn draw_details(edit draws: random.Rng, today: Int) -> Details {
 fn draw_step(edit draws: random.Rng, model: Model, bride: Int) -> Step {
   fresh = draw_details(edit draws, model.today)
   saved = model.details.get(bride) else return :save(fresh)
-  match draws.below(25) {
+  match draws.below(26) {
     0..=1 => :save(fresh)
     2..=4 =>
       :save(if saved.day < model.today { fresh } else { Details { ..saved, waist: fresh.waist } })
@@ -553,6 +600,7 @@ fn draw_step(edit draws: random.Rng, model: Model, bride: Int) -> Step {
     20 => :retire(draws.below(3) == 0)
     21..=22 => :wait_days(1)
     23 => :disable(draws.below(2) == 0)
+    24 => :remove_details
     else => :crash
   }
 }
@@ -565,6 +613,7 @@ fn take_step(edit cast: Cast, edit model: Model, step: Step, bride: Int, gown: I
   check_mail(since, step, before, model, if is_answer { some(bride) } else { none })
   cast.check_requests(model)
   cast.check_history(model, bride)
+  cast.check_brides_list(model)
   for each_gown in 0..model.dresses.size { _ = cast.check_plan(model, each_gown) }
   for each_bride in 0..names.size { cast.check_gallery(model, each_bride) }
 }
@@ -645,6 +694,33 @@ test "the server agrees with the model on requests" (seed: u32) with scenarios {
           gown,
         )
       }
+    }
+  })
+}
+
+// Above, few brides remove their details after a wedding. Here two marry in the first days, whether
+// or not they've accepted, and the usual steps come between removals.
+test "the server agrees with the model on removing details" (seed: u32) with scenarios {
+  set_time_limit(5m)
+  play_in_zone("HST10", () => {
+    var draws = random.new(seed), cast = gather_cast(), model = Model { today: -1 }
+    take_step(edit cast, edit model, :set_cleaning(2), 0, 0)
+    for bride in 0..3 {
+      details = Details { day: 2 * bride - 1, hem: 150 - bride, waist: 70 }
+      var opening: List<Step> = [:save(details), :tick(true), :invite]
+      if draws.below(4) > 0 { opening.push(:accept) }
+      for step in opening { take_step(edit cast, edit model, step, bride, 0) }
+    }
+
+    for _ in 0..16 {
+      bride = draws.below(3)
+      step: Step = match draws.below(5) {
+        0 => :wait_days(1)
+        1..=2 => :remove_details
+        else => draw_step(edit draws, model, bride)
+      }
+
+      take_step(edit cast, edit model, step, bride, 0)
     }
   })
 }
