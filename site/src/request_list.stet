@@ -57,7 +57,11 @@ view RequestRow(request: OpenRequest) {
         <a href="/gowns/{request.gown.id}/sequence">{request.gown.name}</a>
         " · {request.made.with_noun("request", "requests")} in all"
       </small>
-      <Changes bride_id={request.question.bride_id} changes={request.changes} can_open={request.has_earlier_entries}/>
+      <Changes
+        bride_id={request.question.bride_id}
+        changes={request.changes}
+        can_open={request.has_earlier_entries}
+      />
     </div>
     <dl class="facts">
       <div><dt>"Holds"</dt><dd>"{locale.date(held.wedding)} · hem {held.hem} cm"</dd></div>

@@ -80,7 +80,11 @@ pub view LeftOutRow(gown_id: Text, bride: LeftOut) {
     <div class="who">
       <strong>{bride.name}</strong>
       if bride.fitting is some(fitting) { <small>{fitting_text(fitting)}</small> }
-      <Changes bride_id={bride.bride_id} changes={bride.changes} can_open={bride.has_earlier_entries}/>
+      <Changes
+        bride_id={bride.bride_id}
+        changes={bride.changes}
+        can_open={bride.has_earlier_entries}
+      />
       <p>{bride.reason}</p>
     </div>
     if bride.is_set_aside {
@@ -95,8 +99,8 @@ pub view LeftOutRow(gown_id: Text, bride: LeftOut) {
   </li>
 }
 
-fn fitting_text(fitting: Fitting) -> Text {
-  "{date_and_hem(fitting)} · waist {fitting.waist} cm"
-}
+fn fitting_text(fitting: Fitting) -> Text { "{date_and_hem(fitting)} · waist {fitting.waist} cm" }
 
-fn date_and_hem(fitting: Fitting) -> Text { "{locale.date(fitting.wedding)} · hem {fitting.hem} cm" }
+fn date_and_hem(fitting: Fitting) -> Text {
+  "{locale.date(fitting.wedding)} · hem {fitting.hem} cm"
+}

@@ -111,7 +111,12 @@ view DetailsForm(details: Fitting?, is_invited: Bool) {
 view RemoveButton() {
   fn remove() {
     detail = "Your wedding date, hem and waist will go, with your earlier dates and hems, your requests, your ticks and your invitations. If you've worn a gown, it keeps that day and hem, without your name. You keep your account. This can't be undone."
-    if await dialog.confirm("Remove your details?", detail: detail, accept: "Yes, remove them", is_destructive: true) {
+    if await dialog.confirm(
+      "Remove your details?",
+      detail: detail,
+      accept: "Yes, remove them",
+      is_destructive: true,
+    ) {
       await Server.removal.remove_details()
       toasts.show("Your details are removed.", kind: :success)
     }
