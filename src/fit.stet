@@ -14,11 +14,18 @@ pub data Bride { id: Text, fitting: Fitting }
 // All that a gown keeps of a bride who wore it, once she has removed her details. Its cloth and its
 // cleaning go by the date and the hem. Her id and her waist are blanked.
 pub fn Bride.unnamed(self) -> Bride {
-  Bride { id: nobody, fitting: Fitting { wedding: @fitting.wedding, hem: @fitting.hem, waist: blank } }
+  Bride {
+    id: nobody,
+    fitting: Fitting { wedding: @fitting.wedding, hem: @fitting.hem, waist: blank },
+  }
+}
+
+pub proof fn only_date_and_hem_are_kept(a: Bride, b: Bride) {
+  claim (a.unnamed() == b.unnamed()) == a.fitting.has_same_turn(b.fitting)
 }
 
 pub const nobody = ""  // which is no account's id
-const blank = 45  // the least that a Waist can be
+const blank = 45       // the least that a Waist can be
 
 pub fn Bride.is_unnamed(self) -> Bool { @id == nobody }
 

@@ -11,7 +11,7 @@ import ../share/sizes { Length, Sizing }
 import ../share/stage { Stage }
 import ./fit { Bride, Fitting, can_hand_on, can_share, misfit }
 import ./line_rules {
-  changes_only_her_place, has_only_aged, is_only_cut, is_only_rescheduled,
+  changes_only_her_place, has_only_aged, is_only_cut, is_only_forgotten, is_only_rescheduled,
   keeps_weddings_that_have_come,
 }
 
@@ -184,7 +184,13 @@ pub fn Line.names(self, id: Str) -> Bool {
 
 // Ends any place that a bride has, and takes her name off the weddings that she wore the gown at.
 pub fn Line.forget(edit self, id: Str) {
-  claim not @names(id)
+  claim not @names(id) and is_only_forgotten(old self, self, id)
+
+  // Nobody can be promised cloth that was cut for her, or the days that it's at the cleaner's.
+  claim @length_now() == old @length_now()
+  claim every next: Fitting {
+    can_alter(@sizing, @cut_to, @worn, next) == can_alter(old @sizing, old @cut_to, old @worn, next)
+  }
 
   @remove(id)
   @worn = @worn.map(bride => if bride.id == id { bride.unnamed() } else { bride })

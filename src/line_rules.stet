@@ -1,7 +1,8 @@
 // How a gown's line may change. `State.rules` holds every mutation to these.
 //
 // A line is only brought up to date when it's next changed, so `before` may still have places for
-// weddings that are over. `removed_id` is the bride, if any, who removes her details in this change.
+// weddings that are over. `removed_id` is the bride, if any, who removes her details in this
+// change.
 import time
 import ../share/sizes { Length }
 import ./fit { Bride, Fitting, can_share }
@@ -24,11 +25,16 @@ pub fn keeps_accepted_places(
 }
 
 // From its day on, a wedding that was accepted stays in the line, whoever asks.
-pub fn keeps_weddings_that_have_come(before: Line, after: Line, today: time.Date, removed_id: Text? = none) -> Bool {
+pub fn keeps_weddings_that_have_come(
+  before: Line,
+  after: Line,
+  today: time.Date,
+  removed_id: Text? = none,
+) -> Bool {
   before.places.all((id, place) => {
     not place.is_accepted
       or place.fitting.day() > today.day_number()
-      or after.worn.has(as_kept(Bride { id, fitting: place.fitting }, removed_id))
+      or has_wedding(after, Bride { id, fitting: place.fitting }, removed_id)
       or (after.places.get(id) is some(kept)
         and kept.is_accepted
         and kept.fitting.wedding == place.fitting.wedding
@@ -44,7 +50,12 @@ pub fn leaves_fitters_work(before: Line, after: Line, today: time.Date, bride_id
 }
 
 // A wedding is only recorded once it's over, and if its bride had accepted a place for it.
-pub fn adds_only_real_weddings(before: Line, after: Line, today: time.Date, removed_id: Text? = none) -> Bool {
+pub fn adds_only_real_weddings(
+  before: Line,
+  after: Line,
+  today: time.Date,
+  removed_id: Text? = none,
+) -> Bool {
   after.worn.all(bride => {
     before.worn.has(bride)
       or (bride.fitting.is_over(today)
@@ -84,19 +95,27 @@ pub fn keeps_cuts(before: Line, after: Line, removed_id: Text? = none) -> Bool {
     return false
   }
 
-  before.worn.all(bride => after.worn.has(as_kept(bride, removed_id)))
+  before.worn.all(bride => has_wedding(after, bride, removed_id))
 }
 
-fn as_kept(bride: Bride, removed_id: Text?) -> Bride {
-  if removed_id == bride.id { bride.unnamed() } else { bride }
+fn has_wedding(line: Line, bride: Bride, removed_id: Text?) -> Bool {
+  line.worn.has(bride) or (removed_id == bride.id and line.worn.has(bride.unnamed()))
 }
 
 // Rule 2 for the brides who have worn a gown, by the cleaning time as it was for each new wedding.
-pub proof fn there_was_time_to_clean(before: Line, after: Line, today: time.Date) {
-  require adds_only_real_weddings(before, after, today)
+pub proof fn there_was_time_to_clean(
+  before: Line,
+  after: Line,
+  today: time.Date,
+  removed_id: Text?,
+) {
+  require adds_only_real_weddings(before, after, today, removed_id: removed_id)
   claim every bride in after.worn {
     every other in after.worn {
-      if other != bride and not before.worn.has(bride) {
+      if other != bride
+          and not before.worn.any(
+            was => was == bride or (removed_id == was.id and was.unnamed() == bride)
+          ) {
         (bride.fitting.day() - other.fitting.day()).abs() >= before.sizing.cleaning_days
       }
     }
@@ -252,6 +271,61 @@ pub proof fn leaving_is_fair(saved: Line, after: Line, today: time.Date, bride_i
 
   claim grant_may_change(saved, after, today, bride_id)
     and leaves_fitters_work(saved, after, today, bride_id)
+}
+
+// All that a bride's removing her details may do to a line that's up to date.
+pub spec fn is_only_forgotten(before: Line, after: Line, bride_id: Str) -> Bool {
+  after.sizing == before.sizing
+    and after.cut_to == before.cut_to
+    and after.worn.size == before.worn.size
+    and every i in 0..before.worn.size {
+      was = before.worn[i]
+      after.worn[i] == if was.id == bride_id { was.unnamed() } else { was }
+    }
+    and every id: Text {
+      after.places.get(id) == if id == bride_id { none } else { before.places.get(id) }
+    }
+}
+
+// A removal gives nobody a place, and takes nobody else's.
+pub spec fn removal_may_change(
+  before: Line,
+  after: Line,
+  today: time.Date,
+  bride_id: Text,
+) -> Bool {
+  after.sizing == before.sizing
+    and every id, place in after.places { before.places.get(id) == place }
+    and keeps_accepted_places(before, after, today, id => id == bride_id)
+    and leaves_fitters_work(before, after, today, bride_id)
+    and keeps_cuts(before, after, removed_id: bride_id)
+    and keeps_weddings_that_have_come(before, after, today, removed_id: bride_id)
+    and adds_only_real_weddings(before, after, today, removed_id: bride_id)
+}
+
+pub proof fn removal_is_fair(
+  saved: Line,
+  current: Line,
+  after: Line,
+  today: time.Date,
+  bride_id: Text,
+) {
+  require has_only_aged(saved, current, today) and is_only_forgotten(current, after, bride_id)
+  require not current.is_accepted_by(bride_id)
+  claim removal_may_change(saved, after, today, bride_id)
+}
+
+// A name only gets into a line with a place.
+pub proof fn names_come_with_places(today: time.Date) {
+  claim every before: Line {
+    every after: Line {
+      every id: Text {
+        if adds_only_real_weddings(before, after, today) and after.names(id) {
+          before.names(id) or after.places.has(id)
+        }
+      }
+    }
+  }
 }
 
 // All that the passing of time may do to a line.

@@ -5,6 +5,7 @@ import server/backend { Now, ServerZone, User }
 import ../share/stage { Stage }
 import ./access
 import ./fit { Fitting }
+import ./line_rules
 import ./shop_clock { date_at_shop }
 import ./state { Lines, State }
 
@@ -24,8 +25,11 @@ export mutation accept(user: User, edit db: State, now: Now, zone: ServerZone, s
     }
   }
 
+  claim if succeeds { state.lines_gain_no_removed_name(old db, db) }
+
   (gown_id, today) = (seen.value.gown_id, date_at_shop(now, zone))
   check_offer(db, user, seen, today)
+  proof line_rules.names_come_with_places(today)
   change_each_place(edit db, user, today, id => if id == gown_id { :accept } else { :leave })
 }
 

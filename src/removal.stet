@@ -13,6 +13,16 @@ export mutation remove_details(
   now: Now,
   zone: ServerZone,
 ) {
+  spec had_details = (old db).fittings.has(user.id)
+  claim fails == (had_details and (old db).holds_a_gown(user.id, date_at_shop(now, zone)))
+  claim if succeeds and had_details {
+    state.removes_details(old db, db, user.id, date_at_shop(now, zone))
+  } else {
+    identical(db, old db)
+  }
+
+  claim identical(db.set_aside, (old db).set_aside) and identical(db.names, (old db).names)
+
   if not db.fittings.has(user.id) { return }
 
   // Her wedding may be over, though its line hasn't been saved since.

@@ -130,6 +130,7 @@ export mutation take_offer(
       and if (old db).places_have_saved_details() { db.places_have_saved_details() }
   }
 
+  claim if succeeds and result { state.lines_gain_no_removed_name(old db, db) }
   claim if succeeds and not result {
     identical(db.lines, (old db).lines)
       and identical(db.fittings, (old db).fittings)
@@ -144,6 +145,7 @@ export mutation take_offer(
   }
 
   check_offer(seen, mine(user, db, now, zone))
+  proof line_rules.names_come_with_places(date_at_shop(now, zone))
   if access.move_to_offered_gown(edit db, user, date_at_shop(now, zone)) { return true }
   access.set_offer(edit db, user, user.id, none)
   false
