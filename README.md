@@ -7,38 +7,68 @@ A bridal shop's sharing list. The fitter lists sample gowns, and brides enter th
 Open http://127.0.0.1:8081 and sign in with those, as the first fitter. Brides create their own accounts, and `stet run` prints the mail that they'd be sent. It needs Node 22.15 or later. To check a change, run `stet prove --thorough` and `stet test --thorough --scripts`.
 
 ## What's proved, and what's only tested
-| Proved | Where the proof stops |
+A gown's *line* is the brides who have worn it, have accepted it or are invited to it. Each of the last two has a *place*. The offer of another gown isn't a place, so the rules about places don't protect it.
+
+The proofs are about the server, and take Stet's store and sign-in on trust. **The screens, all mail, and the wording of refusals and reasons are only tested.** So are stale screens, races, lost replies, crashes, and a mail relay that's down or slow.
+
+### Lines and sequences
+| Proved | Not proved |
 |-|-|
-| Along a whole line, the hem never gets longer. Weddings are at least the cleaning time apart, which for two that are over is the cleaning time as it was then | |
-| Every bride who is invited or has accepted fits the gown's listed sizes, and the cloth that's left | |
-| A place is given its bride's saved date, hem and waist, and changes or ends when they change | An earlier release may have left a lapsed invitation with old details, which goes when its line next changes |
-| The sequence that the workroom is sent, and that inviting saves, is the longest that can go around the brides who have accepted. It's drawn from just those who have ticked the gown and entered their details, and aren't married, disabled, set aside or holding another gown. A retired gown takes nobody | How ties are settled, the reasons for being left out, the stage that each bride is shown at, and that the workroom lists every gown are only tested |
-| No call removes or alters another bride's accepted place, except to record it as worn once her wedding is over, or for a fitter to approve her request, or to release it once she has been marked as disabled for 14 days. The mark can't be backdated or moved, and the only code that enables an account removes it | That the mark is set only when her account is disabled, that a release works once it's due, and the day that she and the fitter are told are only tested |
-| The function that changes a bride's own place ends an accepted one early only if it's told to leave, and accepts one only if it's told to and the invitation hasn't lapsed. It never moves a place to another date or hem | That each mutation asks it for the right change is only tested. The store's rules would let a new mutation end or accept her own place |
-| No call moves an accepted place to another date or hem, unless that's just what its bride's open request asks, and a fitter approves it or has offered her that gown. Only she makes a request, each is counted, and only a fitter makes an offer | That a mutation of hers records what she typed is proved of today's, and isn't one of the store's rules |
-| Asking changes no place and no details. Whether it's refused depends only on her own place, her account and the date, and the date, hem and offer that she's then shown are just those of her open request | That the fitters are mailed, and what a refusal says, are only tested |
-| A request lapses once its date has passed or her held wedding day begins, and disabling her ends it | That it ends when she gives up her place is only tested |
-| After an approval or a move she holds that gown and no other, as she asked, her details and history agree, and her request is used up. No other bride has lost an accepted place, and a move costs nobody an invitation. An approval is of the very request that the fitter was shown. If a move is refused because the gown no longer qualifies, only the offer ends | That a request which fits can be approved, the reason if it doesn't, the confirming of who loses an invitation, which gowns qualify, that one which does can be taken, the order of the list, and the mail are only tested. So is holding back a due cut |
-| A wedding is only recorded as worn if its bride had accepted, and it's over. No call takes an accepted wedding out of a line once its day has come, or undoes a recorded cut | |
-| A fitter's cut is recorded if it's shorter than the gown is now, no bride who has accepted needs more, and she has confirmed the gown's length and everyone who would lose an invitation. Afterwards no place needs more length, and no accepted place has been lost | What she's asked to confirm, that she's asked again if it's out of date, and the names in a refusal or of those who have asked for more length are only tested |
-| Each change to a bride's date or hem adds one to her count, and what it replaced to her last five entries. Removing her details adds one too, and clears those entries. Nothing else alters them | That the fitter is shown them is only tested |
-| Only a bride removes her details, and they all go in one change. No date or measurement is then saved under her name, in her details, her history, her request or any line, and she has no tick on a listed gown. No call puts one back until she saves new details | That the screens then show none as hers, that her form is emptied, that a repeat of an earlier save isn't given its reply, and that nobody is mailed are only tested |
-| Removing is refused just when a gown is held for a wedding of hers that isn't over. Then, or if she has no details, nothing changes. She keeps her name and her count of requests, and stays set aside. Nobody else gains a place, or loses one that hasn't lapsed | What the refusal says, and that she stays signed in, are only tested |
-| A gown that she has worn keeps that wedding's date and hem, and nothing else of her. It stays as short, and needs the same cleaning. No other call takes a name off a wedding | That the other brides' turns stay the same, and how the fitter is shown a past bride, are only tested |
-| Only a fitter invites, records a cut, or ends another bride's invitation before it lapses. Only the bride who is invited, or offered a gown, accepts, which closes her other places | That she's mailed is only tested. That she holds one accepted place at a time is checked on every save |
-| Only a bride changes her measurements and ticks, apart from a fitter's approving her request, and only a fitter changes a gown or sets a bride aside | Who may set a name is checked on every save |
-| A bride's saved measurements and requests are handed only to their owner or a fitter, and her history of changes only to a fitter. Changing one bride's saved name, details, history or requests makes no difference to what the five queries in src/privacy.stet tell another, or to their refusals | That leaves out mutations, and the copy of her details that's in a line |
-| The function that tells a bride of a line gives only her own place, how many brides share the gown, how many of those marry before her, and whether it may be shorter. The compiler checks that only ten functions, the store's rules and its indexes open a row that has measurements | Any code can still compare a row with an exact guess, or search the index of who has accepted each gown. That no reply gives away more is only tested. Scenes are played with two names, two wedding dates, two sets of measurements and two histories, with and without a request, and with one that fits and one that doesn't, and every reply to the other brides has to be the same. Both versions invite the same brides, so they leave out what an invitation itself tells her (see below). Nothing checks how long a reply takes |
+| Along a line, the hem never gets longer, and weddings are at least the cleaning time apart. Two past weddings go by the cleaning time as it was then | |
+| A bride who has a place fits the gown's listed sizes, and the cloth that's left | |
+| A place has its bride's saved date, hem and waist, and changes or ends when they change | An earlier release may have left a lapsed invitation with old details. It goes when its line next changes |
+| The sequence that the workroom is sent, and that inviting saves, is the longest that fits around the brides who have accepted | How ties are settled, whether a bride is shown as proposed, invited or accepted, and that every gown is listed are only tested |
+| That sequence is chosen from just the brides who have ticked the gown and entered their details, and aren't married, disabled, set aside or holding another gown. A retired gown takes nobody new | |
 
-**Dates.** The store's rules cover every call, including any that's added later, but aren't told the shop's time zone. To them a wedding is over once its day has ended anywhere on Earth, and has come once its day has begun everywhere. A request has lapsed once it has everywhere. They count the 14 days from the earliest date on Earth to the latest, which can be up to two days short. The four functions through which today's mutations change a line are proved to the day, for the date that they're given. That each is given the shop's date is only tested. The server's clock is taken on trust: if a line is saved while it's running days ahead, a wedding can be recorded as worn for good, and a place can be released early.
+### Places and cuts
+| Proved | Not proved |
+|-|-|
+| Only a fitter invites, changes a gown, records a cut, sets a bride aside, or withdraws another bride's invitation | |
+| Only the bride who is invited, or offered a gown, can accept it. That closes her other places | That she holds one accepted place at a time is checked on every save |
+| Before her wedding is over, nobody else can change or end a bride's accepted place, with two exceptions. A fitter can approve her request, or release her place once she has been marked as disabled for 14 days | That a release works once it's due, and the day that she and the fitter are told, are only tested |
+| That mark can't be backdated or moved, and enabling her removes it | That it's only set when her account is disabled is only tested |
+| The code that changes a bride's own place accepts it only when told to, before the invitation lapses. It ends an accepted place early only when told to | That each of her actions tells it the right thing is only tested |
+| A wedding is recorded as worn only if its bride had accepted, and it's over. An accepted wedding stays in the line from its day on | |
+| A cut is recorded if it shortens the gown, no bride who has accepted needs more, and the fitter has confirmed the gown's length and every place that would go | What she's asked to confirm, that she's asked again if it's out of date, and when a cut is shown as due are only tested |
+| After a cut, no place needs more length, and no accepted place has been lost. A recorded cut is never undone | |
 
-**Guessing.** An invitation tells a bride that the one before her has a hem at least as long, and marries early enough. So by trying one hem or date after another, she can work out that bride's. The answers to her requests tell her as much, and so does being refused a gown that she was offered. The app only shows the fitter each bride's changes, and how many requests she has made. That relies on the fitter noticing, and doesn't link one person's several accounts. Removing her details clears her earlier entries, but not those counts.
+### Requests
+| Proved | Not proved |
+|-|-|
+| Only a bride makes a request. It has the date and hem that she sent, and adds one to her count. Only a fitter makes an offer | That her count stays when a request ends is only tested. So is that making or ending an offer leaves her request as it was |
+| Asking changes no place and no details. Whether it's refused depends only on her own place, her account, what she asks and today's date. She's then shown just what she asked, and any offer | |
+| A request lapses once its date has passed or her held wedding day begins. Disabling her ends it | That it ends when she gives up her place is only tested |
+| An accepted place moves only to the date and hem that its bride's open request asks, and only if a fitter approves it or has offered her that gown. An approval is of the very request that the fitter was shown | That a request which fits can be approved, that the fitter confirms who loses an invitation, and the order of the list are only tested |
+| After an approval or a move she holds that gown and no other, her details match it, and her request is used up. Nobody else has lost an accepted place, and a move costs nobody an invitation | Which gowns can be offered, and that a good offer can be taken, are only tested |
+| If an offered gown no longer qualifies when she takes it, her place, details and ticks stay as they were | |
+
+### Her details
+| Proved | Not proved |
+|-|-|
+| Only a bride changes her details and ticks, apart from a fitter's approving her request | Who may set a name is checked on every save |
+| Each change of date or hem adds one to her count of changes, and the old entry to her last five. Removing her details adds one too, and clears those entries. Nothing else alters them | |
+| Only she removes her details. In one step her date, hem and waist go, with her earlier entries, her request and her ticks, and she's taken out of every line that's found to name her. No date or measurement comes back until she saves new details | **Finding the lines that name her is only tested,** which includes the gowns that she has worn. So is that a repeat of an earlier save doesn't show her old details |
+| Removing is refused just when a gown is held for a wedding of hers that isn't over. Then, or if she has no details, nothing changes | |
+| After removing, she keeps her name and stays set aside. Nobody else gains a place, or loses one that hasn't lapsed | That she stays signed in, and keeps her count of requests, is only tested |
+| When her name comes off a worn wedding, just its date and hem stay. The gown stays as short, and needs the same cleaning. Only her own removal takes her name off | That the other brides' turns stay the same is only tested |
+
+### Privacy
+| Proved | Not proved |
+|-|-|
+| A bride's saved details and requests are handed only to her or a fitter, and her history of changes only to a fitter. The compiler checks that only ten functions, and the store's own rules and indexes, open a row that has measurements | Other code could still compare a row with an exact guess, or look up who has accepted a gown |
+| Changing one bride's saved name, details, history or requests makes no difference to what another can read, through the five queries in src/privacy.stet | That leaves out the replies to her saves and answers, and the copy of the details that's in a line |
+| Of a line, a bride is given only her own place, how many brides share the gown, how many of those marry before her, and whether it may be shorter | |
+
+That no reply gives away more is only tested. Those tests change one bride's name, date, measurements, history and request, and every reply to the others has to stay the same. They invite the same brides each time, so they leave out what an invitation itself gives away (see Guessing). Nothing checks how long a reply takes.
+
+### Limits
+**Refusals.** Most of these rules would also be true of a server that refused everything. It's proved that a fitter's search for a sequence isn't refused, and nor is a cut, a request or a removal that's allowed above. For the rest, src/routes.tests plays random steps on the server and on a plain model. They have to agree on each refusal, each sequence, each open request and who is mailed.
+
+**Dates.** Today's changes to a line are proved to the day, but that they're given the shop's date is only tested. The store's rules also cover code that's added later, but don't know the shop's time zone. So they allow for any zone on Earth, and their count of 14 days can be up to two days short. The server's clock is taken on trust. If it runs days ahead, a wedding can be recorded as worn for good, and a place can be released early.
+
+**Guessing.** An invitation tells a bride that the one before her has a hem at least as long, and marries early enough. So by trying one hem or date after another, she can work out that bride's. The answers to her requests tell her as much, and so does being refused a gown that she was offered. The app only shows the fitter each bride's changes, and how many requests she has made. That relies on the fitter noticing, and doesn't link one person's several accounts. Removing her details clears her earlier entries. Her counts are kept, but the fitter sees neither until she comes back.
 
 **What removing leaves.** Backups, and old data on the server's disk that the app no longer reads, are outside it. That includes the replies to her last day's saves. A backup that's restored brings back any details that have been removed since it was made. A gown that she has worn also keeps that day and hem, which the fitter sees as "A past bride".
-
-**Fair calls.** It's proved that a fitter's search for a listed gown's sequence isn't refused, and nor is a cut as above. Most of the rest would also be true of a server that refused everything, so src/routes.tests plays drawn steps on the server and on a plain model, which have to agree on each refusal, each sequence, each open request and who is mailed.
-
-The proofs take Stet's store and sign-in on trust. Nothing about the page is proved. Scenes test its screens, along with stale screens, races, lost replies, crashes and a mail relay that's down or slow.
 
 ## Reading the code
 Start with src/line.stet, which is a gown's line and its rules. longest.stet, planning.stet and matching.stet find the best line, state.stet and line_rules.stet have what's saved and how it may change, and access.stet says who sees what. hold.stet has the wait before a release, and history.stet a bride's changes. request.stet is a request for a new date or hem, requests.stet is what its bride can do, and answers.stet what the fitter can. removal.stet is how a bride removes her details. The screens are in site/src/.
