@@ -35,3 +35,35 @@ I planted three slips in a copy, and `stet prove` passed with all of them. Tests
 - `Line.names` overlooks worn weddings, so her name and waist stay on one after she removes her details.
 - `Requests.ended` resets her count of requests.
 - `Requests.with_offer` ends her whole request when only the offer should end.
+
+## 8 January 2027, again, at 645c2c4
+The code is the same as above, so both of those bugs are still open. I looked where that review didn't, and tried:
+- **Mail,** through a relay of my own that refused some addresses in seven different ways. One refused address didn't hold up the others.
+- **Decisions that go stale:** an offer, a sequence and a request that each changed while their confirmation was open, and calls that were still arriving when their sender was disabled or demoted. All were refused. In 60 races between two approvals, two moves to one gown, or a move and an approval, exactly one won each time.
+- **Saved data:** an upgrade from 9c0f555 kept its places and its waiting mail. The server refused to start on a journal that was cut short, altered, missing or in use, with a misspelled TZ, or as the old release on newer data. I couldn't try a backup, since this copy of Stet doesn't write out/backup.
+- **The page, in Chromium:** photos at and over 8 MB, files that aren't photos, odd numbers and dates, far-off time zones, a session that ends under a confirmation, Back after signing out, and about 3,000 random steps in four tabs. Searching the Brides list for a gown's name gives "No results", though it's in the "Her gown" column. I don't count that as a bug.
+- **A line of 300 brides.** Inviting them all took under 0.2 s, each was mailed, and the chart drew every one.
+
+### Bugs, worst first
+Iris and Rose are as above, and every waist is 70.
+
+**1. A bride who is set aside can't be put back while she holds another gown, so she can't be offered the one that would suit her.**
+- *Input.* On 1 March 2027, Ann (12 June, hem 146) ticks Iris and Rose. The fitter sets her aside from Rose. Ann accepts Iris, and so does Cy (4 September, 140). Ann then asks for 11 September and 146, which doesn't fit Iris. Rose is uncut, and nobody else wants it.
+- *Right answer.* The fitter can see that Ann is set aside from Rose, put her back, and offer it to her. NOTES.md says that setting a bride aside lasts "until the fitter puts her back", and here it's all that stands in the way of an offer.
+- *What it did.* The request says "There's no other gown to offer." On Rose's screen, Ann's reason is now just "She has accepted another gown.", and "Put back" has gone. No screen says that she's set aside, or lets the fitter undo it, unless Ann first gives up Iris. When I called `lines.put_back` directly, "Offer Rose" appeared.
+
+**2. A bride's warning is given up after one try if her mailbox is full.**
+- *Input.* Ann has accepted Iris, and the fitter disables her. For one minute the relay answers her address with "552 5.2.2 Mailbox full", and after that it takes everything.
+- *Right answer.* The warning is tried again, and arrives. NOTES.md says that it's given up if the relay refuses it "for three days". It's her only notice that she may lose her place, since she can't sign in.
+- *What it did.* It tried once, and logged "gave up … after 1 tries". Nothing more was sent to her in the next 15 minutes, nor, in another run, after a restart. The workroom's data had her release day as usual. Two other brides, who were refused with "452 4.2.2 Mailbox full" and "550 5.4.5" in the same minute, got theirs five minutes later. The gap above needed three days of refusals, but this needs just one refusal.
+
+**3. A fitter who is also a bride has no way to reach a gown's heart.**
+- *Input.* Ann has accepted Iris, and the admin makes her a fitter. She gives up her place, which unticks Iris, and then wants to tick it again.
+- *Right answer.* She can. NOTES.md says that "A fitter may also be a bride", and that a bride who gives up a place "can tick it again".
+- *What it did.* My wedding says "Next, tick the gowns that you love", but "See the gowns" opens the workroom. None of her screens has a heart, or a link to a page that has one. She only gets one by editing the address of a gown's screen to drop "/sequence". This is a small one, since few fitters will be brides.
+
+### For the owner to decide
+README.md or NOTES.md names these gaps too. I tried them, and they aren't in the list above.
+- **Removed details can still be read on the server's disk.** After Ann removed hers, and again after a restart, the journal had her last date, hem and waist as plain text, beside her account's id.
+- **Guessing with several accounts shows no changes.** One mailbox is enough, as eve+0@, eve+1@ and so on. Four such accounts found Ann's hem, with the fitter inviting after each. None of them had a count, though all four were listed on Iris's screen.
+- **A bride who was disabled before the 14-day rule gets a release day, and no warning.** After the upgrade, the workroom had Bea's day, and she was sent nothing.
