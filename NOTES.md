@@ -1,7 +1,7 @@
 # Notes
 
 ## Open questions
-- **May a gown keep the date and hem of a wedding that it was worn at, once that bride has removed her details?** For now it does, with no name or waist, since rules 1, 2 and 4 and the other brides' turns go by them. The fitter sees them as "A past bride", and may remember whose they were.
+None.
 
 ## Rules that always hold
 A gown's *line* is the brides who have worn it, have accepted a place, or are invited to one.
@@ -75,6 +75,6 @@ A gown's *line* is the brides who have worn it, have accepted a place, or are in
 - Once a bride has entered her details, she can remove them from My wedding, which says what will go and asks her to confirm. What goes is whatever she has when she confirms. If she has no details by then, nothing changes, not even her ticks.
 - Her date, hem and waist go, with her earlier dates and hems, her request, her ticks and her invitations. She leaves the Brides list.
 - She's refused while a gown is held for a wedding of hers that isn't over, which includes its day, and is told that she'd have to give up her place first.
-- A gown that she has worn stays as short, needs the same cleaning, and counts as many brides. That wedding is no longer hers, even if she enters the same details again.
+- A gown that she has worn keeps that wedding's date and hem, with no name or waist, and the fitter sees them as "A past bride". So it stays as short, needs the same cleaning, and counts as many brides. That wedding is no longer hers, even if she enters the same details again.
 - Nobody is mailed, and nobody is invited in her stead until the fitter does so. Mail that was already waiting for the relay is still sent.
 - She keeps her account, her name and her counts of changes and of requests, and stays signed in, and set aside wherever she was. Her next entry is a first entry.
