@@ -14,7 +14,7 @@ import ./requests {
   type_request, withdraw_request,
 }
 import ./wedding { save_details }
-import ./workroom { Shop, iris_and_ann, june_12, september_4 }
+import ./workroom { Shop, iris_and_ann, june_12, october_2, september_4 }
 
 const july_10 = 131
 const august_7 = 159
@@ -276,8 +276,6 @@ test "an approval is saved whole and once, even if the server crashes or its dis
 }
 
 // ## Another gown
-
-const october_2 = 215
 
 // Eve (3 July, 148 cm) has accepted Rose. Ann has ticked Rose, and Lily, which has been retired,
 // but not Willow. She has asked for 2 October, which doesn't fit Iris.

@@ -1,13 +1,15 @@
 import tasks
 import test_tabs { BrowserTab, css }
-import server/scenarios { checkpoint, wait }
+import server/scenarios { TestClient, checkpoint, set_peer, wait }
 import ./account { signed_in }
+import ./fit { day }
+import ./gallery
 import ./main { play }
 import ./notices { only_mail_to }
 import ./people
 import ./places { accept_first, leave_first, offers }
-import ./requests { Iris, ask_for, iris_with_three, withdraw_request }
-import ./workroom { Shop, iris_and_ann, june_12, may_1, open_shop, september_4 }
+import ./requests { Iris, ask_for, iris_with_three, offered_to, seen_request, withdraw_request }
+import ./workroom { Shop, iris_and_ann, june_12, may_1, october_2, open_shop, september_4 }
 
 test "a gown stays short after the bride that it was cut for has left" with scenarios, test_tabs {
   play(() => {
@@ -210,6 +212,131 @@ test "any of a gown's brides holds back its cut, and no other gown's, until her 
     expect shop.plan().next_cut?.name == "Bea" and shop.preview_cut(150).asking_for_more.is_empty()
   })
 }
+
+// ## Cuts and offers
+
+const september_17 = 200
+
+data Offered { iris: Shop, rose: Shop, bea: TestClient }
+
+// Ann (12 June, 146 cm) holds Iris. Bea (17 September, 150) holds Rose, has ticked Iris, and has
+// asked for this date and hem. Both have had their mail.
+fn bea_asks_for(wedding_day: Int, hem: Length) -> Offered {
+  (iris, _) = iris_and_ann()
+  rose = iris.twin("Rose")
+  bea = rose.holder("Bea", september_17, 150)
+  bea.send(Server.gallery.set_loved(iris.gown_id, true))
+  ask_for(bea, wedding_day, hem)
+  wait(20s)
+  Offered { iris, rose, bea }
+}
+
+fn offer_to_bea(gown: Shop) { gown.offer(gown.request_of("Bea"), gown.gown_id) }
+
+test "no cut is due while a bride who has been offered the gown would go first"
+    with scenarios, test_tabs {
+  answer = each("takes it", "turns it down", "withdraws")
+  play(() => {
+    Offered { iris, bea, .. } = bea_asks_for(may_1, 150)
+    expect iris.plan().next_cut?.name == "Ann"
+    offer_to_bea(iris)
+    tab = iris.open_sequence()
+    expect iris.plan().next_cut is none and not tab.is_visible("Record the cut")
+    expect tab.texts(css(".offers strong")) == ["Bea"]
+    expect tab.texts(css(".offers small")) == ["May 1, 2027 · hem 150 cm · waist 70 cm"]
+
+    match answer {
+      "takes it" => expect bea.send(Server.requests.take_offer(seen_request(bea)))
+      "turns it down" => bea.send(Server.requests.turn_down_offer(seen_request(bea)))
+      else => withdraw_request(bea)
+    }
+
+    tab.reload()
+    expect tab.count(css(".offers")) == 0
+    tab.click("Record the cut")
+    if answer == "takes it" {
+      expect iris.sequence() == ["Bea accepted", "Ann accepted"]
+      expect iris.plan().next_cut?.name == "Bea" and tab.is_visible("Is the hem cut to 150 cm?")
+    } else {
+      expect iris.plan().next_cut?.name == "Ann" and tab.is_visible("Is the hem cut to 146 cm?")
+    }
+  })
+}
+
+test "a cut ends an offer that needs more length, once the fitter has confirmed the bride's name"
+    with scenarios, test_tabs {
+  is_offer_mail_waiting = each(false, true)
+  play(() => {
+    Offered { iris, rose, bea } = bea_asks_for(may_1, 150)
+    if is_offer_mail_waiting { set_peer("smtp", :down) }
+    offer_to_bea(iris)
+    wait(20s)
+    (tab, since) = (iris.open_sequence(), checkpoint())
+    type_cut(tab, 146)
+    expect tab.texts(css("dialog p")) == [
+      "That takes 9 cm off, and can't be undone. Bea loses her offer of this gown, and will be told by email.",
+    ]
+    tab.click("Yes, it's cut")
+    set_peer("smtp", :ok)
+    wait(1h)
+    expect only_mail_to("Bea", since).lines()[0]
+      == "We're sorry, but the offer of Iris is no longer open. Rose is still held for you, and your request stays open:"
+    expect since.outgoing_calls("MAIL").size == 1 and iris.plan().length_now == 146
+
+    hers = bea.open_tab("/wedding")
+    expect not hers.screen().contains("Iris") and offered_to(bea) is none
+    expect hers.is_visible("You've asked for Saturday, May 1, 2027, hemmed to 150 cm.")
+    expect offers(bea).map(it => (it.gown_id, it.wedding)) == [(rose.gown_id, day(september_17))]
+    expect iris.request_of("Bea").made == 1
+  })
+}
+
+test "a bride who is offered the gown while the fitter confirms a cut doesn't lose that unnamed"
+    with scenarios, test_tabs {
+  play(() => {
+    Offered { iris, bea, .. } = bea_asks_for(may_1, 150)
+    tab = iris.open_sequence()
+    tab.click("Record the cut")
+    offer_to_bea(iris)
+    wait(15s)
+    tab.click("Yes, it's cut")
+    expect tab.screen().contains("just changed") and iris.plan().length_now == 155
+    expect offered_to(bea) == "Iris"
+
+    type_cut(tab, 146)
+    expect tab.texts(css("dialog p"))[0].contains("Bea loses her offer")
+    tab.click("Yes, it's cut")
+    expect iris.plan().length_now == 146 and offered_to(bea) is none
+  })
+}
+
+test "a cut that leaves enough for an offer names nobody, and she can still take it"
+    with scenarios, test_tabs {
+  goes_first = each(true, false)
+  play(() => {
+    Offered { iris, bea, .. } = if goes_first {
+      bea_asks_for(may_1, 150)
+    } else {
+      bea_asks_for(october_2, 144)
+    }
+
+    offer_to_bea(iris)
+    wait(20s)
+    (tab, since) = (iris.open_sequence(), checkpoint())
+    if goes_first { type_cut(tab, 150) } else { tab.click("Record the cut") }
+    expect tab.texts(css("dialog p")) == [
+      "That takes {if goes_first { 5 } else { 9 }} cm off, and can't be undone. Nobody loses an invitation.",
+    ]
+    tab.click("Yes, it's cut")
+    wait(20s)
+    expect since.outgoing_calls("MAIL").is_empty()
+    expect bea.send(Server.requests.take_offer(seen_request(bea)))
+    expect iris.plan().turns.map(it => it.name).join(" ")
+      == if goes_first { "Bea Ann" } else { "Ann Bea" }
+  })
+}
+
+// ## Setting aside, and releasing
 
 test "a bride who is set aside makes way for the next, until she's put back"
     with scenarios, test_tabs {

@@ -33,6 +33,7 @@ pub fn Shop.admirer(self, name: Str, wedding_day: Int, hem: Int, waist: Int = 70
 pub const may_1 = 61
 pub const june_12 = 103
 pub const september_4 = 187
+pub const october_2 = 215
 
 // Returns a shop whose gown is Iris, and Ann, who has accepted it for 12 June at 146 cm.
 pub fn iris_and_ann() -> (Shop, TestClient) {
