@@ -1,5 +1,6 @@
 // What a fitter does to a gown's line.
 import calls { Seen }
+import time
 import server/backend { Now, ServerZone, Staff, Tx, User }
 import ../share/holding { days_before_release }
 import ../share/sizes { Length }
@@ -10,6 +11,7 @@ import ./line { Line }
 import ./line_rules { fitter_may_change, is_only_cut }
 import ./matching { is_best_for, match_gown }
 import ./notices
+import ./request { Requests }
 import ./shop_clock { date_at_shop }
 import ./state { State }
 import ./workroom { Proposal, proposal, requests_in }
@@ -46,10 +48,17 @@ pub data Cut {
   from: Length,
   to: Length,
   uninvited: List<Invitee>,
+  losing_offers: List<Invitee> = [],
   asking_for_more: List<Text> = [],  // the names of the brides whose requests need more length
 }
 
 pub data Invitee { id: Text, name: Text }
+
+fn Cut.names(self, bride_id: Str) -> Bool {
+  claim result == any bride in @uninvited + @losing_offers { bride.id == bride_id }
+
+  @uninvited.any(it => it.id == bride_id) or @losing_offers.any(it => it.id == bride_id)
+}
 
 // Says what a cut would do, or refuses it as `record_cut` would.
 export query preview_cut(
@@ -100,6 +109,27 @@ export mutation record_cut(
       and every _, place in line.places { place.fitting.hem <= cut.to }
   }
 
+  // Nobody is left with an offer that needs more length, and nothing else in a request changes.
+  claim if succeeds {
+    every id: Text {
+      hers = (old db).saved_requests(id)
+      is_spoiled = spoils_offer(cut, hers, date_at_shop(now, zone))
+      db.saved_requests(id) == if is_spoiled { hers.with_offer(none) } else { hers }
+    }
+  }
+
+  // Nobody loses an invitation or an offer unless the fitter has confirmed her name.
+  claim if succeeds {
+    every id: Text {
+      if not cut.names(id) {
+        db.saved_requests(id) == (old db).saved_requests(id)
+          and if (old db).saved_place(cut.gown_id, id) is some(hers) {
+            hers.fitting.is_over(date_at_shop(now, zone)) or db.saved_place(cut.gown_id, id) == hers
+          }
+      }
+    }
+  }
+
   today = date_at_shop(now, zone)
   before = access.line_of(db, User.of_staff(staff), cut.gown_id, today)
   after = after_cut(db, before, cut.to)
@@ -122,6 +152,10 @@ spec fn still_stands(cut: Cut, line: Line) -> Bool {
     place.fitting.hem <= cut.to
       or (not place.is_accepted and any bride in cut.uninvited { bride.id == id })
   }
+}
+
+spec fn spoils_offer(cut: Cut, hers: Requests, today: time.Date) -> Bool {
+  hers.open_on(today) is some(open) and open.offered == cut.gown_id and open.hem > cut.to
 }
 
 fn after_cut(db: State, before: Line, length: Length) -> Line {

@@ -175,6 +175,10 @@ fn Model.apply(edit self, step: Step, bride: Int, gown: Int, shown: [Entry]) -> 
       }
 
       for entry in too_long { @remove_place(entry.bride, gown) }
+      for edit ask in @asks {
+        if ask.offered == gown and ask.hem > length { ask.offered = none }
+      }
+
       @dresses[gown].cloth = length
     }
     :set_aside(true) => {
@@ -255,6 +259,23 @@ fn Model.qualifies(self, ask: Ask, gown: Int) -> Bool {
     and not @dresses[gown].is_retired
     and not @set_aside.has((ask.bride, gown))
     and @works_with(@as_asked(ask, gown), @line(gown))
+}
+
+// The bride whose cut is due, if `shown` is the gown's best line.
+fn Model.due_cut(self, gown: Int, shown: [Entry]) -> Int? {
+  if @asks.any(it => @held(it.bride)?.gown == gown) { return none }
+  takers = @asks
+    .filter(it => it.offered == gown and @qualifies(it, gown))
+    .map(it => Entry { ..@as_asked(it, gown), stage: :invited })
+  coming = (@line(gown) + shown + takers).filter(it => it.stage != :worn)
+  first = try coming.min_by(it => it.details.day)
+  if first.stage != :accepted or first.details.hem == @dresses[gown].cloth { return none }
+  first.bride
+}
+
+// Whether a bride has a place in a gown, or the offer of it.
+fn Model.is_promised(self, bride: Int, gown: Int) -> Bool {
+  @place(bride, gown) is not none or @ask_of(bride)?.offered == gown
 }
 
 fn Model.apply_to_request(edit self, step: RequestStep, bride: Int, gown: Int) -> Bool {
@@ -519,10 +540,26 @@ fn Cast.check_plan(self, model: Model, gown: Int) -> List<Entry> {
     expect (bride.changes, bride.has_earlier_entries) == model.history_of(bride.name)
   }
 
-  if model.asks.any(it => model.held(it.bride)?.gown == gown) { expect plan.next_cut is none }
+  expect plan.next_cut?.name == model.due_cut(gown, shown).map(bride => names[bride])
   expect plan.length_now == model.dresses[gown].cloth
   expect @fitter.send(Server.workroom.plans())[gown] == plan
   shown
+}
+
+// A cut's confirmation names just the brides who would lose by it, and is refused without any one.
+fn Cast.check_confirmation(self, model: Model, gown: Int, length: Int) {
+  var after = copy model
+  if not after.apply(:cut(length), 0, gown, []) { return }
+  cut = @fitter.send(Server.lines.preview_cut(@gown_ids[gown], length))
+  for bride, name in names {
+    loses = model.is_promised(bride, gown) and not after.is_promised(bride, gown)
+    expect (cut.uninvited + cut.losing_offers).any(it => it.name == name) == loses
+    if not loses { continue }
+    var without_her = copy cut
+    without_her.uninvited.retain(it => it.name != name)
+    without_her.losing_offers.retain(it => it.name != name)
+    expect @fitter.post_call(Server.lines.record_cut(without_her)).status() == 400
+  }
 }
 
 fn Cast.check_history(self, model: Model, bride: Int) {
@@ -559,7 +596,8 @@ fn Cast.check_gallery(self, model: Model, bride: Int) {
 }
 
 // A bride is mailed just when she gains or loses a place by someone else's doing, or is disabled
-// while she holds one, or is answered. The fitter is mailed each request.
+// while she holds one, or is answered, or loses an offer to a cut. The fitter is mailed each
+// request.
 fn check_mail(since: Checkpoint, step: Step, before: Model, after: Model, answered: Int?) {
   wait(2s)
   needs_no_telling = step.is_a_brides() or step is :wait_days(_)
@@ -569,7 +607,9 @@ fn check_mail(since: Checkpoint, step: Step, before: Model, after: Model, answer
     is_at_risk = after.days_disabled.has(bride)
       and not before.days_disabled.has(bride)
       and after.entries.any(it => it.bride == bride and it.stage == :accepted)
-    is_told = is_at_risk or answered == bride or (has_changed and not needs_no_telling)
+    loses_offer = step is :cut(_) and before.ask_of(bride) != after.ask_of(bride)
+    is_told =
+      is_at_risk or answered == bride or loses_offer or (has_changed and not needs_no_telling)
     sent = since.outgoing_calls("MAIL {name}@example.com").size
     expect (step, sent) == (step, if is_told { 1 } else { 0 })
   }
@@ -607,6 +647,7 @@ fn draw_step(edit draws: random.Rng, model: Model, bride: Int) -> Step {
 
 fn take_step(edit cast: Cast, edit model: Model, step: Step, bride: Int, gown: Int) {
   (shown, before, since) = (cast.check_plan(model, gown), copy model, checkpoint())
+  if step is :cut(length) { cast.check_confirmation(model, gown, length) }
   (worked, should_work) = (cast.apply(step, bride, gown), model.apply(step, bride, gown, shown))
   expect (step, worked) == (step, should_work)
   is_answer = worked and step is :request(:approve | :decline | :offer)
@@ -694,6 +735,38 @@ test "the server agrees with the model on requests" (seed: u32) with scenarios {
           gown,
         )
       }
+    }
+  })
+}
+
+// Above, few gowns are cut while they're offered. Here one bride holds the first gown, and the
+// others, who hold the second, are offered it between its cuts and the usual steps.
+test "the server agrees with the model on cutting a gown that has been offered" (seed: u32)
+    with scenarios {
+  set_time_limit(5m)
+  play_in_zone("HST10", () => {
+    var draws = random.new(seed), cast = gather_cast(), model = Model { today: -1 }
+    for bride in 0..3 {
+      gown = min(bride, 1)
+      details = Details { day: 10 + 7 * bride, hem: 148, waist: 70 }
+      opening: List<Step> = [:save(details), :tick(true), :invite, :accept]
+      for step in opening { take_step(edit cast, edit model, step, bride, gown) }
+      if gown == 1 { take_step(edit cast, edit model, :tick(true), bride, 0) }
+    }
+
+    for _ in 0..5 {
+      bride = 1 + draws.below(2)
+      cloth = model.dresses[0].cloth
+      asking: RequestStep = if draws.below(4) == 0 {
+        :ask(20, 147)
+      } else {
+        :ask(2, cloth - draws.below(3))
+      }
+
+      var round: List<Step> = [:request(asking), :request(:offer)]
+      if draws.below(3) == 0 { round.push(draw_step(edit draws, model, bride)) }
+      if draws.below(3) > 0 { round.push(:cut(cloth - 1 - draws.below(2))) }
+      for step in round { take_step(edit cast, edit model, step, bride, 0) }
     }
   })
 }
