@@ -20,6 +20,7 @@ A gown's *line* is the brides who have worn it, have accepted a place, or are in
 12. Until a fitter answers, nothing that a bride is told depends on whether her request fits, and no other bride learns of it.
 13. Once a bride has removed her details, nobody is shown a date or a measurement as hers until she enters new ones.
 14. Only she can remove them, and either all of them go or none do.
+15. No cut costs a bride an invitation or an offer unless the fitter has confirmed her name.
 
 | Who | Sees | Does |
 |-|-|-|
@@ -40,9 +41,10 @@ A gown's *line* is the brides who have worn it, have accepted a place, or are in
 - Wherever the fitter sees a bride in a sequence or left out of one, or is about to invite her or answer her request, she's shown how many times that bride has changed her date or hem, if ever. On a gown's screen she can open the last five earlier dates and hems, newest first. If there are none, she just sees the count.
 - An approval, a move to another gown, or removing her details counts as one change. A first entry, a request, a refused save, and a save that changes neither aren't counted, and nor is any change from before the count was kept. No bride is refused or ranked lower for her changes.
 - An accepted place can't be given up on the wedding day. The day after, it counts as worn, the gown counts as cut to her hem, and an unanswered invitation lapses.
-- The fitter can record a cut at any time, to any length that's shorter than the gown is now. It's refused, with their names, if brides who have accepted need more and their weddings aren't over. Invitations that need more are withdrawn.
-- She first confirms the new length, how much comes off, who loses an invitation, and which of the gown's brides have an open request for more length than it leaves. She has to confirm again only if the gown's length changes meanwhile, or a bride who wasn't named would lose one.
-- The workroom shows that a cut is due for a bride who has accepted, when nobody could go before her, her account is open, and no bride who holds the gown has an open request.
+- The fitter can record a cut at any time, to any length that's shorter than the gown is now. It's refused, with their names, if brides who have accepted need more and their weddings aren't over. Invitations that need more are withdrawn, and offers that need more end, even those that couldn't be taken. A bride who loses an offer is mailed, with no reason, and keeps her place and her request.
+- She first confirms the new length, how much comes off, who loses an invitation or an offer, and which of the gown's brides have an open request for more length than it leaves. She has to confirm again only if the gown's length changes meanwhile, or a bride who wasn't named would lose one.
+- The workroom shows that a cut is due for a bride who has accepted, when nobody could go before her, her account is open, and no bride who holds the gown has an open request. A bride who has been offered the gown counts as going before her if she could take it now, and has asked for an earlier date.
+- A gown's screen says who has been offered it, for what date and hem, and whether she could still take it.
 - A gown's sizes and cleaning time can't be changed so as to break an invitation or an accepted place. Weddings that are already over don't limit the change, so rule 2 holds two of those to the cleaning time as it was then.
 - Setting a bride aside withdraws her invitation to that gown, and leaves her out until the fitter puts her back.
 - A fitter or an admin can release a place from the 14th day after its bride was disabled, by the shop's date, so from 15 March if that was on 1 March. Enabling her ends the count, and disabling her again while she's disabled changes nothing. No place is released on its wedding day.
@@ -50,7 +52,7 @@ A gown's *line* is the brides who have worn it, have accepted a place, or are in
 - A bride who was disabled before the 14-day rule came in counts from when she was last disabled, though she was never warned. Enabling her and disabling her again warns her, and starts the count afresh.
 - A release doesn't wait for her warning to be delivered. If the mail relay refuses that for three days it's given up, and her place can still be released on the day.
 - Retiring a gown withdraws its invitations and keeps its accepted places. Only fitters and the brides who have ticked it still see it.
-- A bride is mailed when she's invited, and when a fitter withdraws her invitation, answers her request or releases her place, even if her account is disabled. If an earlier mail to her about that gown is still waiting to be sent, the new one replaces it. An answer counts as being about the gown that she holds.
+- A bride is mailed when she's invited, and when a fitter withdraws her invitation, answers her request or releases her place, even if her account is disabled. If an earlier mail to her about that gown is still waiting to be sent, the new one replaces it. An answer, or the end of an offer by a cut, counts as being about the gown that she holds.
 - The hem chart shows every bride's number, first name and hem. It spreads out weddings that are too close for that, and scrolls if it has to.
 - Brides aren't shown how long a gown is now, since that's usually another bride's hem. They see the length that it was listed with, and, from when it's cut or a bride accepts it, that it may have been shortened.
 - A bride is told her turn, as in "Bride 2 of 3", but not who the others are or when they marry.
@@ -68,7 +70,7 @@ A gown's *line* is the brides who have worn it, have accepted a place, or are in
 - Answering a request that has been replaced or has ended is refused. Each of the three answers mails her.
 - **Approving** one that fits changes her details and her place together, and she's still accepted. Invitations in the way are withdrawn, once the fitter has confirmed their names. She has to confirm again only if a bride who wasn't named would lose one.
 - **Declining** ends the request, and gives her no reason.
-- **Another gown can be offered,** whether or not the request fits, if she has ticked it, it isn't retired, she isn't set aside from it, and it has room for her as asked without disturbing anyone who has worn it, accepted it or is invited. The offer reserves nothing, and her request stays open. It ends with the request, or with a later answer.
+- **Another gown can be offered,** whether or not the request fits, if she has ticked it, it isn't retired, she isn't set aside from it, and it has room for her as asked without disturbing anyone who has worn it, accepted it or is invited. The offer reserves nothing, and her request stays open. It ends with the request, with a later answer, or with a cut that leaves too little.
 - If she takes the offer, then in one step she gives up her old place, which unticks that gown, her details change, and she has accepted the new gown. If she turns it down, or it no longer qualifies when she takes it, only the offer ends. She isn't told why, the gown stays ticked, and nobody is mailed.
 
 ### Removing her details

@@ -371,11 +371,13 @@ test "if an offer is turned down or no longer qualifies, only the offer ends"
       else => hazel.cut_to(145)
     }
 
-    if what_happens == "turned down" {
+    if what_happens is "turned down" | "cut" {
       expect ann.send(Server.gallery.one(hazel.gown_id)).is_loved
     } else {
       expect iris.fitter.open_tab("/")
         .is_visible("She has been offered Hazel, but could no longer take it.")
+      expect hazel.open_sequence().texts(css(".offers p"))[0]
+        == "She has been offered this gown, but could no longer take it."
       expect offered_to(ann) == "Hazel" and not ann.send(Server.requests.take_offer(seen))
     }
 
@@ -384,7 +386,7 @@ test "if an offer is turned down or no longer qualifies, only the offer ends"
     expect offered_to(ann) is none and iris.request_of("Ann").question == request.question
     expect iris.sequence() == ["Bea accepted", "Ann accepted", "Cy accepted"]
     wait(20s)
-    expect since.outgoing_calls("MAIL").is_empty()
+    expect since.outgoing_calls("MAIL").size == if what_happens == "cut" { 1 } else { 0 }
   })
 }
 

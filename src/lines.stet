@@ -11,10 +11,10 @@ import ./line { Line }
 import ./line_rules { fitter_may_change, is_only_cut }
 import ./matching { is_best_for, match_gown }
 import ./notices
-import ./request { Requests }
+import ./request { Request, Requests }
 import ./shop_clock { date_at_shop }
 import ./state { State }
-import ./workroom { Proposal, proposal, requests_in }
+import ./workroom { Proposal, open_offers, proposal, requests_in }
 
 // The sequence is worked out afresh here. What the fitter saw is only compared with it.
 // allow(mass-assignment): it is only compared
@@ -75,14 +75,17 @@ export query preview_cut(
   uninvited = before.brides()
     .filter(bride => not before.worn.has(bride) and not after.places.has(bride.id))
     .map(bride => Invitee { id: bride.id, name: name_of(db, bride.id) })
+  losing_offers = spoiled_offers(db, fitter, gown_id, length, today)
+    .map(((id, _)) => Invitee { id, name: name_of(db, id) })
   asking_for_more = requests_in(db, fitter, before, today)
     .filter(((_, hers)) => hers.hem > length)
     .map(((id, _)) => name_of(db, id))
-  Cut { gown_id, from: before.length_now(), to: length, uninvited, asking_for_more }
+  Cut { gown_id, from: before.length_now(), to: length, uninvited, losing_offers, asking_for_more }
 }
 
 // The cloth may be gone already, so this takes the fitter's word. She's only asked again if the
-// gown's length has changed, or a bride whom she wasn't told of would lose an invitation.
+// gown's length has changed, or a bride whom she wasn't told of would lose an invitation or an
+// offer.
 // allow(mass-assignment): a fitter chooses the gown and the length, and the rest is only compared
 export mutation record_cut(
   staff: Staff,
@@ -94,7 +97,10 @@ export mutation record_cut(
 ) {
   claim if access.is_fitter(User.of_staff(staff))
       and (old db).saved_line(cut.gown_id) is some(saved)
-      and still_stands(cut, saved.as_of(date_at_shop(now, zone))) {
+      and still_stands(cut, saved.as_of(date_at_shop(now, zone)))
+      and every id: Text {
+        if spoils_offer(cut, (old db).saved_requests(id), date_at_shop(now, zone)) { cut.names(id) }
+      } {
     succeeds
   }
 
@@ -130,20 +136,38 @@ export mutation record_cut(
     }
   }
 
-  today = date_at_shop(now, zone)
-  before = access.line_of(db, User.of_staff(staff), cut.gown_id, today)
+  (fitter, today) = (User.of_staff(staff), date_at_shop(now, zone))
+  before = access.line_of(db, fitter, cut.gown_id, today)
   after = after_cut(db, before, cut.to)
+  spoiled = spoiled_offers(db, fitter, cut.gown_id, cut.to, today)
   is_as_confirmed = before.length_now() == cut.from
-    and before.places.all((id, _) => after.places.has(id) or cut.uninvited.any(it => it.id == id))
+    and before.places.all((id, _) => after.places.has(id) or cut.names(id))
+    and spoiled.all(((id, _)) => cut.names(id))
   if not is_as_confirmed {
     fail calls.invalid(
-      "The gown's length or its invitations have just changed. Record the cut again."
+      "The gown's length, its invitations or its offers have just changed. Record the cut again."
     )
   }
 
   notices.tell_of_change(edit tx, db, cut.gown_id, before, after)
   proof line_rules.cut_is_fair(before, after, today, cut.to)
   db.rearrange_line(cut.gown_id, today, zone, after)
+  for (bride_id, hers) in spoiled {
+    access.set_offer(edit db, fitter, bride_id, none)
+    notices.tell_of_lost_offer(edit tx, db, hers.gown_id, bride_id, db.gown_name(cut.gown_id))
+  }
+}
+
+// The offers of a gown that need more than this length, whether or not they could be taken now.
+fn spoiled_offers(
+  db: State,
+  fitter: User,
+  gown_id: Str,
+  length: Length,
+  today: time.Date,
+) -> List<(Text, Request)> {
+  open_offers(db, fitter, today)
+    .filter(((_, hers)) => hers.offered == gown_id and hers.hem > length)
 }
 
 // This goes by the line alone, so no tick matters, and a bride who leaves can't make it false.

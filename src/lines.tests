@@ -310,6 +310,47 @@ test "a bride who is offered the gown while the fitter confirms a cut doesn't lo
   })
 }
 
+test "a cut names each bride who loses an invitation or an offer, even one that she couldn't take"
+    with scenarios, test_tabs {
+  play(() => {
+    Offered { iris, rose, .. } = bea_asks_for(may_1, 150)
+    cy = rose.holder("Cy", october_2, 148)
+    cy.send(Server.gallery.set_loved(iris.gown_id, true))
+    ask_for(cy, may_1 + 14, 148)
+    for request in iris.requests() { iris.offer(request, iris.gown_id) }
+    _ = iris.admirer("Di", may_1, 149)
+    iris.invite()
+    expect iris.plan().offered_to.map(it => (it.name, it.could_take)).sorted()
+      == [("Bea", false), ("Cy", true)]
+    wait(20s)
+    (tab, since) = (iris.open_sequence(), checkpoint())
+    type_cut(tab, 146)
+    expect tab.texts(css("dialog p")) == [
+      "That takes 9 cm off, and can't be undone. Di loses her invitation, and will be told by email. Bea and Cy lose their offers of this gown, and will be told by email.",
+    ]
+    tab.click("Yes, it's cut")
+    for name in ["Bea", "Cy", "Di"] { expect only_mail_to(name, since).contains("no longer open") }
+  })
+}
+
+test "if a bride takes her offer just as the gown is cut too short for her, exactly one succeeds"
+    with scenarios {
+  play(() => {
+    Offered { iris, bea, .. } = bea_asks_for(may_1, 150)
+    offer_to_bea(iris)
+    taking = Server.requests.take_offer(seen_request(bea))
+    cutting = Server.lines.record_cut(iris.preview_cut(146))
+    worked = simulate(only: [], () => tasks.map_index(2, i => {
+      reply = if i == 0 { bea.post_call(taking) } else { iris.fitter.post_call(cutting) }
+      reply.status() == 200
+    }))
+
+    expect worked[0] != worked[1] and offered_to(bea) is none
+    expect (iris.plan().length_now, iris.sequence().size)
+      == if worked[0] { (155, 2) } else { (146, 1) }
+  })
+}
+
 test "a cut that leaves enough for an offer names nobody, and she can still take it"
     with scenarios, test_tabs {
   goes_first = each(true, false)

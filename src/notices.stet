@@ -22,6 +22,7 @@ type News =
   | held_for_good
   | asked
   | answered(Answer)
+  | lost_offer(gown_name: Text)
 
 pub type Answer = approved | declined | offered(gown_name: Text)
 
@@ -61,6 +62,11 @@ pub fn tell_of_hold(edit tx: Tx, db: State, gown_id: Str, bride_id: Str, hold: H
 // `gown_id` is the gown that she holds.
 pub fn tell_of_answer(edit tx: Tx, db: State, gown_id: Str, bride_id: Str, answer: Answer) {
   tell(edit tx, db, gown_id, bride_id, :answered(answer))
+}
+
+// `gown_id` is the gown that she holds here too, so this replaces the offer's own mail.
+pub fn tell_of_lost_offer(edit tx: Tx, db: State, gown_id: Str, bride_id: Str, offered_name: Text) {
+  tell(edit tx, db, gown_id, bride_id, :lost_offer(offered_name))
 }
 
 // No later mail replaces one of these, and it replaces none, even to a fitter who is also a bride.
@@ -148,6 +154,10 @@ fn wording(notice: Notice) -> (Text, Text) {
     :answered(:offered(other)) => (
       "You've been offered another gown",
       "In answer to your request, the fitter has offered you {other} instead. It isn't held for you unless you take it, and until then you keep {notice.gown_name}:",
+    )
+    :lost_offer(other) => (
+      "The offer of another gown has been withdrawn",
+      "We're sorry, but the offer of {other} is no longer open. {notice.gown_name} is still held for you, and your request stays open:",
     )
   }
 }

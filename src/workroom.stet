@@ -34,6 +34,9 @@ pub data LeftOut {
   is_set_aside: Bool,
 }
 
+// A bride who has been offered the gown, with the details that she has asked for.
+pub data Offeree { key bride_id: Text, name: Text, wanted: Fitting, could_take: Bool }
+
 // The invitations to send and to withdraw, for a gown's line to be its longest.
 pub data Proposal { gown_id: Text, to_invite: List<Turn>, to_withdraw: List<Turn> }
 
@@ -45,6 +48,7 @@ pub data GownPlan {
   length_now: Int,
   turns: List<Turn>,
   left_out: List<LeftOut>,
+  offered_to: List<Offeree>,
   proposal: Proposal,
   next_cut: Turn?,
 }
@@ -55,7 +59,8 @@ export query plans(staff: Staff, db: State, now: Now, zone: ServerZone) -> List<
   }
 
   (fitter, today) = (User.of_staff(staff), date_at_shop(now, zone))
-  access.gowns(db, fitter).map(((id, _)) => plan_for(db, fitter, id, today, zone))
+  offers = open_offers(db, fitter, today)
+  access.gowns(db, fitter).map(((id, _)) => plan_for(db, fitter, id, offers, today, zone))
 }
 
 export query plan(staff: Staff, db: State, now: Now, zone: ServerZone, id: Text) -> GownPlan {
@@ -63,7 +68,8 @@ export query plan(staff: Staff, db: State, now: Now, zone: ServerZone, id: Text)
     result.id == id and shows_best_line(db, date_at_shop(now, zone), result)
   }
 
-  plan_for(db, User.of_staff(staff), id, date_at_shop(now, zone), zone)
+  (fitter, today) = (User.of_staff(staff), date_at_shop(now, zone))
+  plan_for(db, fitter, id, open_offers(db, fitter, today), today, zone)
 }
 
 spec fn shows_best_line(db: State, today: time.Date, shown: GownPlan) -> Bool {
@@ -78,11 +84,14 @@ spec fn are_turns_of(turns: [Turn], brides: [Bride]) -> Bool {
   }
 }
 
-fn plan_for(db: State, fitter: User, id: Str, today: time.Date, zone: ServerZone) -> GownPlan {
+fn plan_for(db: State, fitter: User, id: Str, offers: [(Text, Request)], today: time.Date, zone: ServerZone) -> GownPlan {
   claim if succeeds { result.id == id and shows_best_line(db, today, result) }
 
   gown = access.gown(db, fitter, id)
   found = match_gown(db, fitter, id, today)
+  offered_to = offers
+    .filter(((_, hers)) => hers.offered == id)
+    .filter_map(((bride_id, hers)) => offeree(db, fitter, id, found.current, bride_id, hers))
   GownPlan {
     id,
     listing: gown.listing,
@@ -95,7 +104,8 @@ fn plan_for(db: State, fitter: User, id: Str, today: time.Date, zone: ServerZone
     }),
     left_out: found.admirers.filter_map(admirer => left_out(db, fitter, found.best, admirer)),
     proposal: proposal(db, fitter, id, found),
-    next_cut: next_cut(db, fitter, found, today),
+    next_cut: next_cut(db, fitter, found, offered_to, today),
+    offered_to,
   }
 }
 
@@ -114,11 +124,12 @@ pub fn proposal(db: State, fitter: User, gown_id: Str, found: Matching) -> Propo
 
 // The bride for whom the hem is due to be cut. She has accepted, and nobody could go before her.
 // An open request could change that, or need the cloth.
-fn next_cut(db: State, fitter: User, found: Matching, today: time.Date) -> Turn? {
+fn next_cut(db: State, fitter: User, found: Matching, offered_to: [Offeree], today: time.Date) -> Turn? {
   line = found.current
   coming = (line.brides() + found.best.brides()).filter(bride => not line.worn.has(bride))
   next = try coming.min_by(bride => bride.fitting.day())
   if not line.is_accepted_by(next.id) or next.fitting.hem == line.length_now() { return none }
+  if offered_to.any(it => it.could_take and it.wanted.day() < next.fitting.day()) { return none }
   if not requests_in(db, fitter, line, today).is_empty() { return none }
   turn(db, fitter, line, next)
 }
@@ -130,6 +141,21 @@ pub fn requests_in(db: State, fitter: User, line: Line, today: time.Date) -> Lis
     if not hers.is_about(line, bride.id, bride.fitting) { return none }
     some((bride.id, hers))
   })
+}
+
+// The open requests for which any gown has been offered, with their brides' ids.
+pub fn open_offers(db: State, fitter: User, today: time.Date) -> List<(Text, Request)> {
+  db.requests.all().keys().filter_map(id => {
+    hers = try access.requests_of(db, fitter, id).open_on(today)
+    if hers.offered is none { return none }
+    some((id, hers))
+  })
+}
+
+fn offeree(db: State, fitter: User, gown_id: Str, line: Line, id: Str, hers: Request) -> Offeree? {
+  wanted = hers.applied_to(try access.fitting_of(db, fitter, id))
+  could_take = db.can_offer(gown_id, line, id, wanted)
+  Offeree { bride_id: id, name: name_of(db, id), wanted, could_take }
 }
 
 fn turn(db: State, fitter: User, current: Line, bride: Bride) -> Turn {

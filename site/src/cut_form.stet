@@ -34,7 +34,7 @@ pub view CutDialog(edit asking: Cut?) {
     <dialog.AlertDialog class="confirm" aria-label="Confirm the cut" on.close={@asking = none}>
       <h2>"Is the hem cut to {cut.to} cm?"</h2>
       <p>
-        "That takes {cut.from - cut.to} cm off, and can't be undone. {invitations_text(cut.uninvited)}"
+        "That takes {cut.from - cut.to} cm off, and can't be undone. {losses_text(cut)}"
       </p>
       if not cut.asking_for_more.is_empty() {
         verb = if cut.asking_for_more.size == 1 { "has" } else { "have" }
@@ -48,6 +48,14 @@ pub view CutDialog(edit asking: Cut?) {
       </div>
     </dialog.AlertDialog>
   }
+}
+
+fn losses_text(cut: Cut) -> Text {
+  if cut.losing_offers.is_empty() { return invitations_text(cut.uninvited) }
+  names = locale.list(cut.losing_offers.map(bride => bride.name))
+  loss = if cut.losing_offers.size == 1 { "loses her offer" } else { "lose their offers" }
+  offers: Text = "{names} {loss} of this gown, and will be told by email."
+  if cut.uninvited.is_empty() { offers } else { "{invitations_text(cut.uninvited)} {offers}" }
 }
 
 pub fn invitations_text(uninvited: [Invitee]) -> Text {

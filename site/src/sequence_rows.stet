@@ -6,7 +6,7 @@ import ../../share/sizes { Length }
 import ../../src/fit { Fitting }
 import ../../src/hold { Hold }
 import ../../src/lines
-import ../../src/workroom { LeftOut, Turn }
+import ../../src/workroom { LeftOut, Offeree, Turn }
 import ./changes { Changes }
 import ./gown_parts { StageBadge }
 
@@ -73,6 +73,20 @@ view ReleaseButton(gown_id: Text, turn: Turn) {
   }
 
   <button class="small" on.click={await release()}>"Release her place"</button>
+}
+
+pub view OffereeRow(bride: Offeree) {
+  <li>
+    <div class="who">
+      <strong>{bride.name}</strong>
+      <small>{fitting_text(bride.wanted)}</small>
+      if bride.could_take {
+        <p>"She has been offered this gown, and hasn't answered yet."</p>
+      } else {
+        <p>"She has been offered this gown, but could no longer take it."</p>
+      }
+    </div>
+  </li>
 }
 
 pub view LeftOutRow(gown_id: Text, bride: LeftOut) {

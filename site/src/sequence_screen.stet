@@ -14,7 +14,7 @@ import ./gown_parts { Sizes, style_text }
 import ./hem_chart { HemChart }
 import ./layout { Shell }
 import ./photo_editor { PhotoEditor }
-import ./sequence_rows { LeftOutRow, TurnRow }
+import ./sequence_rows { LeftOutRow, OffereeRow, TurnRow }
 
 view SequenceScreen(id: Text) at "/gowns/{id}/sequence" in Shell {
   live plan = await Server.workroom.plan(id)
@@ -43,6 +43,12 @@ view SequenceScreen(id: Text) at "/gowns/{id}/sequence" in Shell {
       <div class="stack">
         <Invitations proposal={@plan.proposal}/>
         <Sequence plan={@plan} on.cut={propose_cut(value)}/>
+        if not @plan.offered_to.is_empty() {
+          <h2>"Offered to"</h2>
+          <ul class="list offers">
+            for bride in @plan.offered_to { <OffereeRow bride={bride}/> }
+          </ul>
+        }
         if not @plan.left_out.is_empty() {
           <h2>"Left out"</h2>
           <ul class="list left-out">
