@@ -1,14 +1,16 @@
 import calls { Seen }
 import tasks
 import test_tabs { css }
-import server/scenarios { TestClient, checkpoint, wait }
+import server/scenarios {
+  Behavior, PeerResponse, TestClient, checkpoint, kill, set_peer, set_peer_behavior, start, wait,
+}
 import ./account { signed_in }
 import ./lines
 import ./main { play, play_in_zone }
 import ./notices { only_mail_to }
 import ./people { id_of, invited }
 import ./places { offers }
-import ./workroom { Shop, iris_and_ann, june_12, open_shop }
+import ./workroom { Shop, iris_and_ann, june_12, open_shop, september_4 }
 
 fn set_disabled(shop: Shop, name: Str, is_disabled: Bool) {
   shop.fitter.send(Server.people.set_disabled(id_of(shop.fitter, name), is_disabled))
@@ -151,5 +153,82 @@ test "a bride is told of the exception wherever she's promised her place"
         "Once you accept a place, nobody can take it from you, with one exception. If the shop disables your account, we'll email you, and once it has stayed disabled for 14 days in a row, the fitter can release your place.",
       ]
     }
+  })
+}
+
+// ## A warning that the relay doesn't take
+
+const held_note = "Her account is disabled. Her place can be released from Mar 15, 2027."
+const unsent_note = "Her warning email hasn't been sent."
+
+// With 250 the relay takes her mail again.
+fn answer_ann_with(status: Int) {
+  response = if status == 250 { PeerResponse.ok } else { :status(status) }
+  set_peer_behavior("smtp", Behavior { response, path: "Ann@example.com" }, optional: true)
+}
+
+test "a warning is sent once the relay takes it, and until then the workroom says that it hasn't been"
+    with scenarios, test_tabs {
+  is_mailbox_full = each(true, false)
+  play(() => {
+    (shop, _) = iris_and_ann()
+    wait(20s)
+    if is_mailbox_full { answer_ann_with(552) } else { set_peer("smtp", :down) }
+    set_disabled(shop, "Ann", true)
+    wait(if is_mailbox_full { 1m } else { 24h * 4 })
+    while_refused = notes(shop)
+
+    since = checkpoint()
+    if is_mailbox_full { answer_ann_with(250) } else { set_peer("smtp", :ok) }
+    kill()
+    start([])
+    wait(24h)
+    expect only_mail_to("Ann", since).contains("can be released from 15 March 2027.")
+    expect (while_refused, notes(shop)) == (["{held_note} {unsent_note}"], [Text(held_note)])
+  })
+}
+
+test "a place can be released on its day though the warning is unsent, and the fitter is told so"
+    with scenarios, test_tabs {
+  is_refused = each(true, false)
+  play(() => {
+    (shop, _) = iris_and_ann()
+    _ = shop.admirer("Cy", september_4, 140)
+    wait(20s)
+    if is_refused { answer_ann_with(550) }
+    set_disabled(shop, "Ann", true)
+    wait(1h)
+    since = checkpoint()
+    shop.invite()
+    expect only_mail_to("Cy", since).contains("a place for you in Iris")
+
+    wait(24h * 13)
+    expect not release(shop, shop.fitter, "Ann")
+    wait(24h)
+    tab = shop.open_sequence()
+    tab.click("Release her place")
+    expect tab.texts(css("dialog p"))[0].contains(unsent_note) == is_refused
+    since_release = checkpoint()
+    answer_ann_with(250)
+    tab.click("Release it")
+    expect shop.sequence() == ["Cy invited"]
+    wait(24h)
+    expect only_mail_to("Ann", since_release).contains("Iris is no longer held for your wedding")
+  })
+}
+
+test "a bride who is enabled before her warning is sent never gets it" with scenarios {
+  play(() => {
+    (shop, _) = iris_and_ann()
+    wait(20s)
+    answer_ann_with(each(452, 550))
+    set_disabled(shop, "Ann", true)
+    wait(48h)
+    set_disabled(shop, "Ann", false)
+    wait(each(0h, 24h))
+    since = checkpoint()
+    answer_ann_with(250)
+    wait(48h)
+    expect since.outgoing_calls("MAIL").is_empty()
   })
 }
