@@ -1,10 +1,13 @@
 import calls { Seen }
+import random
 import tasks
 import test_tabs { css }
+import zone
 import server/scenarios {
   Behavior, PeerResponse, TestClient, checkpoint, kill, set_peer, set_peer_behavior, start, wait,
 }
 import ./account { signed_in }
+import ./fit { day }
 import ./lines
 import ./main { play, play_in_zone }
 import ./notices { only_mail_to }
@@ -231,4 +234,78 @@ test "a bride who is enabled before her warning is sent never gets it" with scen
     wait(48h)
     expect since.outgoing_calls("MAIL").is_empty()
   })
+}
+
+// Each round sets the relay, takes a step, and lets a day or four pass. Only `:ok` takes a mail.
+test "whatever the relay does, a warning is sent within a day of its working, or shown as unsent" (
+  seed: u32,
+) with scenarios, test_tabs {
+  set_time_limit(5m)
+  refusals: [PeerResponse] = [
+    :down, :stall, :drop, :status(421), :status(452), :status(550), :status(552), :status(554),
+  ]
+  play(() => {
+    var draws = random.new(seed), shop = open_shop("Iris")
+    wedding_day = 16 + draws.below(10)
+    _ = shop.holder("Ann", wedding_day, 146)
+    wait(20s)
+
+    var today = 0, first_day: Int? = none, is_unsent = false, is_held = true
+    while today <= wedding_day + 1 {
+      is_working = draws.below(5) == 0 or today > wedding_day
+      relay: PeerResponse = if is_working { :ok } else { refusals[draws.below(refusals.size)] }
+      set_peer("smtp", relay, optional: true)
+      since = checkpoint()
+      match if first_day is none { 0 } else { draws.below(10) } {
+        0 => {
+          set_disabled(shop, "Ann", true)
+          if first_day is none {
+            (first_day, is_unsent) = (today + 14, wedding_day > today + 14)
+          }
+        }
+        1 => {
+          set_disabled(shop, "Ann", false)
+          (first_day, is_unsent) = (none, false)
+        }
+        2 => is_held = not release(shop, shop.fitter, "Ann") and is_held
+        3 => {
+          kill()
+          start([])
+        }
+        else => {}
+      }
+
+      is_due = is_unsent and is_held and today <= wedding_day
+      days = if is_working or draws.below(2) == 0 { 1 } else { 4 }
+      wait(24h * days)
+      today += days
+      shop.fitter = signed_in("admin")
+      if is_working {
+        warnings = since.outgoing_calls("MAIL").filter(it => it.contains("can be released from"))
+        expect warnings.size == if is_due { 1 } else { 0 }
+        if is_due and first_day is some(promised) {
+          expect warnings[0].contains(zone.format("%-d %B", day(promised).start_of_day()))
+        }
+
+        is_unsent = false
+      }
+
+      has_a_day = is_held and today < wedding_day
+      expect notes(shop).any(it => it.contains(unsent_note)) == (is_unsent and has_a_day)
+      if has_a_day
+          and first_day is some(promised)
+          and today >= promised
+          and promised < wedding_day {
+        expect release_question(shop).contains(unsent_note) == is_unsent
+      }
+    }
+  })
+}
+
+fn release_question(shop: Shop) -> Text {
+  tab = shop.open_sequence()
+  tab.click("Release her place")
+  question = copy tab.texts(css("dialog p"))[0]
+  tab.close()
+  question
 }
