@@ -21,6 +21,7 @@ A gown's *line* is the brides who have worn it, have accepted a place, or are in
 13. Once a bride has removed her details, nobody is shown a date or a measurement as hers until she enters new ones.
 14. Only she can remove them, and either all of them go or none do.
 15. No cut costs a bride an invitation or an offer unless the fitter has confirmed her name.
+16. No fitter is asked to release a place without being told if its warning is still unsent.
 
 | Who | Sees | Does |
 |-|-|-|
@@ -50,7 +51,8 @@ A gown's *line* is the brides who have worn it, have accepted a place, or are in
 - A fitter or an admin can release a place from the 14th day after its bride was disabled, by the shop's date, so from 15 March if that was on 1 March. Enabling her ends the count, and disabling her again while she's disabled changes nothing. No place is released on its wedding day.
 - Disabling a bride who has an accepted place mails her the gown's name and that first day, and asks her to get in touch. The workroom shows the day too. If her wedding is on or before it, both say that the place stays held.
 - A bride who was disabled before the 14-day rule came in counts from when she was last disabled, though she was never warned. Enabling her and disabling her again warns her, and starts the count afresh.
-- A release doesn't wait for her warning to be delivered. If the mail relay refuses that for three days it's given up, and her place can still be released on the day.
+- A warning that gives a release day is tried every few minutes, whatever the mail relay answers, until it's sent, she's enabled, her place is released, or her wedding is over. Any other mail is given up if the relay refuses it, or hasn't taken it after three days.
+- Until her warning is sent, the workroom says so beside that day, and so does the release's confirmation. The day doesn't move, and the release isn't refused.
 - Retiring a gown withdraws its invitations and keeps its accepted places. Only fitters and the brides who have ticked it still see it.
 - A bride is mailed when she's invited, and when a fitter withdraws her invitation, answers her request or releases her place, even if her account is disabled. If an earlier mail to her about that gown is still waiting to be sent, the new one replaces it. An answer, or the end of an offer by a cut, counts as being about the gown that she holds.
 - The hem chart shows every bride's number, first name and hem. It spreads out weddings that are too close for that, and scrolls if it has to.

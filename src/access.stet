@@ -112,6 +112,15 @@ pub fn line_of(db: State, user: User, gown_id: Str, today: time.Date) -> Line {
   stored_line(db.lines, gown_id).as_of(today)
 }
 
+// Whether a gown is held for a wedding of a bride's that isn't over. This is for the mail, which has
+// no user, and main.stet keeps it from anything else.
+pub fn is_still_held(db: State, bride_id: Str, today: time.Date) -> Bool {
+  claim if succeeds { result == db.holds_a_gown(bride_id, today) }
+
+  gown_id = db.gown_accepted_by(bride_id) else return false
+  stored_line(db.lines, gown_id).as_of(today).is_accepted_by(bride_id)
+}
+
 // How many brides have worn a gown or accepted it, and how many of those marry before this one.
 // None of it may change when a wedding passes, or anyone who looked each day would learn its date.
 pub data Sharing { brides: Int, before_her: Int, may_be_shorter: Bool }

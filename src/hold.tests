@@ -1,10 +1,12 @@
 import calls { Seen }
+import cores
 import random
 import tasks
 import test_tabs { css }
 import zone
 import server/scenarios {
-  Behavior, PeerResponse, TestClient, checkpoint, kill, set_peer, set_peer_behavior, start, wait,
+  Behavior, PeerResponse, TestClient, becomes_true, checkpoint, kill, move_clock, set_peer,
+  set_peer_behavior, start, wait,
 }
 import ./account { signed_in }
 import ./fit { day }
@@ -236,11 +238,95 @@ test "a bride who is enabled before her warning is sent never gets it" with scen
   })
 }
 
+test "a bride who is disabled a second time is sent only the warning with her new day"
+    with scenarios {
+  play(() => {
+    (shop, _) = iris_and_ann()
+    wait(20s)
+    answer_ann_with(552)
+    set_disabled(shop, "Ann", true)
+    wait(48h)
+    for is_disabled in [false, true] { set_disabled(shop, "Ann", is_disabled) }
+    since = checkpoint()
+    answer_ann_with(250)
+    wait(24h)
+    expect only_mail_to("Ann", since).contains("from 17 March 2027.")
+  })
+}
+
+test "a warning that the relay is still taking doesn't count for a later one" with scenarios {
+  play(() => {
+    (shop, _) = iris_and_ann()
+    wait(20s)
+    set_peer("smtp", :slow(10s))
+    set_disabled(shop, "Ann", true)
+    wait(2s)
+    set_peer("smtp", :status(552))
+    for is_disabled in [false, true] { set_disabled(shop, "Ann", is_disabled) }
+    wait(1h)
+    expect shop.plan().turns[0].is_warning_unsent
+  })
+}
+
+test "a warning outlasts a relay that refuses it or hangs, until her wedding is over"
+    with scenarios {
+  (relay, days) = (each(PeerResponse.status(550), :stall), each(20, 21))
+  play(() => {
+    shop = open_shop()
+    _ = shop.holder("Ann", 20, 146)
+    wait(20s)
+    set_peer("smtp", relay)
+    set_disabled(shop, "Ann", true)
+    wait(24h * days)
+    since = checkpoint()
+    set_peer("smtp", :ok, optional: true)
+    wait(1h)
+    expect since.outgoing_calls("MAIL").size == if days == 20 { 1 } else { 0 }
+  })
+}
+
+test "other mail is still given up when the relay refuses it" with scenarios {
+  play(() => {
+    shop = open_shop()
+    _ = shop.holder("Ann", 14, 146)
+    wait(20s)
+    answer_ann_with(552)
+    set_disabled(shop, "Ann", true)
+    wait(1m)
+    since = checkpoint()
+    answer_ann_with(250)
+    wait(24h)
+    expect since.outgoing_calls("MAIL").is_empty() and not shop.plan().turns[0].is_warning_unsent
+  })
+}
+
+// Her tab misses all that happens in between, so the button that she pressed never goes.
+test "a release that's left unconfirmed isn't taken for the answer about a later warning"
+    with scenarios, test_tabs {
+  play(() => {
+    (shop, _) = iris_and_ann()
+    set_disabled(shop, "Ann", true)
+    wait(24h * 14)
+    tab = shop.open_sequence()
+    tab.click("Release her place")
+    tab.hide()
+    wait(1m)
+    answer_ann_with(550)
+    for is_disabled in [false, true] { set_disabled(shop, "Ann", is_disabled) }
+    move_clock(24h * 14)
+    tab.show()
+    expect becomes_true(15s, () => not tab.is_visible("Release it"))
+    tab.click("Release her place")
+    expect tab.texts(css("dialog p"))[0].contains(unsent_note)
+  })
+}
+
 // Each round sets the relay, takes a step, and lets a day or four pass. Only `:ok` takes a mail.
 test "whatever the relay does, a warning is sent within a day of its working, or shown as unsent" (
   seed: u32,
 ) with scenarios, test_tabs {
   set_time_limit(5m)
+  cores.at_most(1)
   refusals: [PeerResponse] = [
     :down, :stall, :drop, :status(421), :status(452), :status(550), :status(552), :status(554),
   ]

@@ -14,6 +14,7 @@ import server/members
 import server/private_rows
 import server/saved_state
 import ./access
+import ./notices
 import ./people
 import ./privacy
 import ./routes
@@ -25,6 +26,7 @@ claim never uses private_rows.read_as except [
   access.history_of,
   access.requests_of,
   access.line_of,
+  access.is_still_held,
   access.glimpse,
   access.change_own_place,
   access.move_to_offered_gown,
@@ -34,6 +36,9 @@ claim never uses private_rows.read_as except [
   state.State.rules,
   state.State.invariants,
 ]
+
+// That asks for no user, and would give away a wedding's date to anyone who looked each day.
+claim never uses access.is_still_held except [notices.send_all]
 
 // That ends her count of days disabled, which is what makes the count an unbroken one.
 claim never uses members.enable except [people.set_disabled]

@@ -2,16 +2,19 @@
 // has asked for a change. It never has a wedding date or measurements.
 import error
 import json { Json }
+import logging
 import smtp
 import time
 import zone
 import server/backend { Tx }
 import server/jobs
 import server/mail
+import ./access
 import ./hold { Hold }
 import ./line { Line }
 import ./mail_settings { Mailer }
 import ./roles { Role }
+import ./shop_clock { date_at_shop }
 import ./state { database, State }
 
 type News =
@@ -26,7 +29,10 @@ type News =
 
 pub type Answer = approved | declined | offered(gown_name: Text)
 
-data Notice { address: Text, gown_name: Text, news: News }
+// A notice that gives a release day is a warning, and has a row in `State.unsent_warnings`.
+data Warning { id: Text, bride_id: Text }
+
+data Notice { address: Text, gown_name: Text, news: News, warning: Warning? = none }
 Notice is Json { is_saved = true }
 
 data Notices {}
@@ -50,13 +56,15 @@ pub fn tell_of_change(edit tx: Tx, db: State, gown_id: Str, before: Line, after:
 }
 
 // Tells a bride whose account has just been disabled what that means for her accepted place.
-pub fn tell_of_hold(edit tx: Tx, db: State, gown_id: Str, bride_id: Str, hold: Hold) {
-  news: News = match hold {
-    :until(first_day) | :ended(first_day) => :held_until(first_day)
-    :for_good => :held_for_good
+pub fn tell_of_hold(edit tx: Tx, edit db: State, gown_id: Str, bride_id: Str, hold: Hold) {
+  match hold {
+    :until(first_day) | :ended(first_day) => {
+      warning = Warning { id: tx.new_id(), bride_id }
+      db.unsent_warnings.put(bride_id, warning.id)
+      tell(edit tx, db, gown_id, bride_id, :held_until(first_day), warning: warning)
+    }
+    :for_good => tell(edit tx, db, gown_id, bride_id, :held_for_good)
   }
-
-  tell(edit tx, db, gown_id, bride_id, news)
 }
 
 // `gown_id` is the gown that she holds.
@@ -79,27 +87,64 @@ pub fn tell_of_request(edit tx: Tx, db: State, gown_id: Str) {
 }
 
 // A bride whose account is disabled is told too, since she can't sign in to look.
-fn tell(edit tx: Tx, db: State, gown_id: Str, bride_id: Str, news: News) {
+fn tell(edit tx: Tx, db: State, gown_id: Str, bride_id: Str, news: News, warning: Warning? = none) {
   member = tx.members.get(bride_id) else return
   gown_name = db.gown_name(gown_id)
 
   // Jobs run in any order, so older news of this place that's still waiting has to go.
   owner: Text = "{gown_id} {bride_id}"
   Notices {}.remove_for(edit tx, owner)
-  Notices {}.add(edit tx, owner, Notice { address: member.name, gown_name, news })
+  Notices {}.add(edit tx, owner, Notice { address: member.name, gown_name, news, warning })
 }
 
 // Sends notices until the server stops. account_mail.stet logs what's wrong with the settings.
 pub fn send_all() {
   mailer = mail_settings.mailer() catch _ { return }
   site_url = mail_settings.site_url() catch _ { return }
-  Notices {}.run_calls(
+  Notices {}.run(
     database,
     :one_peer,
-    job => send(mailer, site_url, job.value, job.idempotency_key),
+    job => send_if_due(mailer, site_url, job.value, job.idempotency_key),
+    record,
     // So that news of a place doesn't overtake a mail that the relay is still taking.
     options: jobs.Options { max_concurrent_per_owner: 1 },
   )
+}
+
+// Returns whether the relay took it.
+fn send_if_due(mailer: Mailer, site_url: Href, notice: Notice, key: Str) -> Bool {
+  claim if succeeds and result { send returned _ }
+
+  warning = notice.warning else {
+    send(mailer, site_url, notice, key)
+    return true
+  }
+
+  {
+    if not is_due(warning) { return false }
+    send(mailer, site_url, notice, key)
+  } catch e {
+    // The queue gives up on a mail that fails, but not on one that's put off. A queue of their own
+    // would let warnings overtake the other news of a place.
+    logging.warn("a bride's warning wasn't sent, so it will be tried again: {e}")
+    fail jobs.again_in(5m)
+  }
+
+  true
+}
+
+fn is_due(warning: Warning) -> Bool {
+  (today, db) = (date_at_shop(Clock.now(), backend.server_zone()), database.state())
+  warning.is_unsent(db) and access.is_still_held(db, warning.bride_id, today)
+}
+
+// If she has been enabled and disabled again, her row is a later warning's.
+fn Warning.is_unsent(self, db: State) -> Bool { db.unsent_warnings.get(@bride_id) == @id }
+
+fn record(edit db: State, edit _tx: Tx, notice: Notice, was_sent: Bool) {
+  if was_sent and notice.warning is some(warning) and warning.is_unsent(db) {
+    db.unsent_warnings.remove(warning.bride_id)
+  }
 }
 
 fn send(mailer: Mailer, site_url: Href, notice: Notice, key: Str) {

@@ -109,6 +109,7 @@ export mutation set_disabled(
   if not is_disabled {
     members.enable(edit tx, id, members.as_staff(staff), database)
     db.disabled.remove(id)
+    db.unsent_warnings.remove(id)
     return
   }
 
@@ -122,6 +123,6 @@ export mutation set_disabled(
   today = date_at_shop(now, zone)
   if access.line_of(db, User.of_staff(staff), gown_id, today).places.get(id) is some(place) {
     hold = hold_for(place.fitting.wedding, release_day(now, zone), today)
-    notices.tell_of_hold(edit tx, db, gown_id, id, hold)
+    notices.tell_of_hold(edit tx, edit db, gown_id, id, hold)
   }
 }

@@ -75,6 +75,9 @@ pub type State {
   // When each disabled account was disabled, by user id.
   pub disabled: store.Table<Text, Moment> = store.Table(),
 
+  // The id of each disabled bride's warning, by her id, until the mail relay has taken it.
+  pub unsent_warnings: store.Table<Text, Text> = store.Table(),
+
   // By the gown's id. A line has its brides' measurements in it, so it's private too.
   pub lines: Lines = store.Table(),
 
@@ -424,7 +427,19 @@ pub State is saved_state.Stored {
   // This runs after every change, whichever mutation, job or sign-up made it. If a rule is broken,
   // nothing is saved.
   fn rules(before: State, after: State, edit tx: saved_state.Tx) {
-    State { names, gowns, fittings, ticks, set_aside, disabled, lines, histories, requests } = after
+    State {
+      names,
+      gowns,
+      fittings,
+      ticks,
+      set_aside,
+      disabled,
+      unsent_warnings,
+      lines,
+      histories,
+      requests,
+    } = after
+
     is_fitter = tx.role >= Role.fitter.rank()
 
     // A rule isn't told the shop's time zone, so it allows for any.
@@ -449,6 +464,13 @@ pub State is saved_state.Stored {
 
     kept_count = tx.keeps_rule("the days that she's disabled count from when it began", is_honest)
     proved require kept_count
+
+    // The mail's own changes have no caller.
+    stays_unsent = unsent_warnings.all_changes(before.unsent_warnings, (id, _, warning) => {
+      if warning is none { tx.user_id.is_empty() or not disabled.has(id) } else { is_fitter }
+    })
+
+    tx.guard_rule("a warning is unsent until it's mailed, or she's enabled", stays_unsent)
 
     // Her request is her consent, so its approval counts as her own change.
     own_fitting = fittings.all_changes(before.fittings, (id, _, row) => {

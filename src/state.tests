@@ -54,6 +54,19 @@ test "only a fitter changes a gown" {
   expect not is_allowed("ann", db => db.gowns.put("odette", renamed))
 }
 
+test "no caller can hide an unsent warning, but by enabling its bride" {
+  var before = sample_state()
+  before.disabled.put("ann", Moment.epoch())
+  before.unsent_warnings.put("ann", "1")
+  var after = copy before
+  after.unsent_warnings.remove("ann")
+  expect passes_rules("", before, after)
+  expect not passes_rules(each("ann", "fay"), before, after)
+  after.disabled.remove("ann")
+  expect passes_rules("fay", before, after)
+  expect not is_allowed("bo", db => db.unsent_warnings.put("ann", "1"))
+}
+
 test "only a bride changes her measurements" {
   who = each("cy", "di")
   hers = Private(who, fitting(90, 140, 72))

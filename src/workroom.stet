@@ -21,6 +21,7 @@ pub data Turn {
   has_earlier_entries: Bool,
   stage: Stage,
   hold: Hold? = none,  // if she has accepted, and her account is disabled
+  is_warning_unsent: Bool,
   is_unnamed: Bool,    // if she has worn it, and has since removed her details
 }
 
@@ -167,6 +168,7 @@ fn turn(db: State, fitter: User, current: Line, bride: Bride) -> Turn {
     changes: history.changes,
     has_earlier_entries: not history.earlier.is_empty(),
     stage: stage_of(current, bride),
+    is_warning_unsent: db.unsent_warnings.has(bride.id),
     is_unnamed: bride.is_unnamed(),
   }
 }

@@ -19,12 +19,13 @@ pub view TurnRow(gown_id: Text, number: Int, turn: Turn, is_next_cut: Bool, on.c
         if turn.is_unnamed { {date_and_hem(turn.fitting)} } else { {fitting_text(turn.fitting)} }
       </small>
       <Changes bride_id={turn.bride_id} changes={turn.changes} can_open={turn.has_earlier_entries}/>
-      if turn.hold is some(hold) { <HoldNote hold={hold}/> }
+      if turn.hold is some(hold) { <HoldNote hold={hold} is_warning_unsent={turn.is_warning_unsent}/> }
     </div>
     if turn.stage is :proposed | :invited {
       <SetAsideButton gown_id={gown_id} turn={turn}/>
-    } else if turn.hold is some(:ended(_)) {
-      <ReleaseButton gown_id={gown_id} turn={turn}/>
+    } else if turn.hold is some(:ended(day)) {
+      // A question that's left open mustn't outlast the warning that it was about.
+      <ReleaseButton key={day} gown_id={gown_id} turn={turn}/>
     } else if is_next_cut and turn.hold is none {
       <button class="small" on.click={on.cut(turn.fitting.hem)}>
         <Icon name={icons.scissors}/>"Record the cut"
@@ -34,15 +35,20 @@ pub view TurnRow(gown_id: Text, number: Int, turn: Turn, is_next_cut: Bool, on.c
   </li>
 }
 
-pub view HoldNote(hold: Hold) {
+pub view HoldNote(hold: Hold, is_warning_unsent: Bool) {
   <p class="hold warning">
     "Her account is disabled. "
     match hold {
-      :until(day) | :ended(day) => "Her place can be released from {locale.date(day)}."
+      :until(day) | :ended(day) => {
+        "Her place can be released from {locale.date(day)}."
+        if is_warning_unsent { " " <strong>{unsent_text}</strong> }
+      }
       :for_good => "Her place stays held for her wedding."
     }
   </p>
 }
+
+const unsent_text = "Her warning email hasn't been sent."
 
 view SetAsideButton(gown_id: Text, turn: Turn) {
   fn set_aside() {
@@ -61,7 +67,8 @@ view SetAsideButton(gown_id: Text, turn: Turn) {
 
 view ReleaseButton(gown_id: Text, turn: Turn) {
   fn release() {
-    detail = "Her account is disabled, so she can't give it up herself. She'll be told by email."
+    why = "Her account is disabled, so she can't give it up herself. She'll be told by email."
+    detail: Text = if turn.is_warning_unsent { "{unsent_text} {why}" } else { why }
     if await dialog.confirm(
       "Release {turn.name}'s place?",
       detail: detail,
