@@ -6,9 +6,11 @@ import ./fit { day }
 import ./gallery
 import ./main { play }
 import ./notices { only_mail_to }
-import ./people
+import ./people { id_of }
 import ./places { accept_first, leave_first, offers }
-import ./requests { Iris, ask_for, iris_with_three, offered_to, seen_request, withdraw_request }
+import ./requests {
+  Iris, ask_for, iris_with_three, offered_to, seen_request, september_11, withdraw_request,
+}
 import ./workroom { Shop, iris_and_ann, june_12, may_1, october_2, open_shop, september_4 }
 
 test "a gown stays short after the bride that it was cut for has left" with scenarios, test_tabs {
@@ -391,6 +393,37 @@ test "a bride who is set aside makes way for the next, until she's put back"
     expect shop.sequence() == ["Bo proposed"] and offers(ann).is_empty()
     tab.click("Put back Ann")
     expect shop.sequence() == ["Ann proposed"]
+  })
+}
+
+const set_aside_note = "She has been set aside for this gown."
+
+fn set_aside_from(gown: Shop, name: Str) {
+  gown.fitter.send(Server.lines.set_aside(gown.gown_id, id_of(gown.fitter, name)))
+}
+
+test "a bride who holds another gown can be put back, and then offered this one"
+    with scenarios, test_tabs {
+  play(() => {
+    (iris, ann) = iris_and_ann()
+    rose = iris.twin("Rose")
+    ann.send(Server.gallery.set_loved(rose.gown_id, true))
+    set_aside_from(rose, "Ann")
+    _ = iris.holder("Cy", september_4, 140)
+    ask_for(ann, september_11, 146)
+    wait(20s)
+    (tab, since) = (iris.fitter.open_tab("/"), checkpoint())
+    expect tab.is_visible("There's no other gown to offer.")
+
+    tab.click("Rose")
+    expect tab.texts(css(".left-out p")) == ["She has accepted another gown. {set_aside_note}"]
+    tab.click("Put back Ann")
+    expect tab.texts(css(".left-out p")) == ["She has accepted another gown."]
+    wait(20s)
+    expect rose.sequence().is_empty() and since.outgoing_calls("MAIL").is_empty()
+    tab.visit("/")
+    tab.click("Offer Rose to Ann")
+    expect offered_to(ann) == "Rose"
   })
 }
 
