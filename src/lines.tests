@@ -2,15 +2,18 @@ import tasks
 import test_tabs { BrowserTab, css }
 import server/scenarios { TestClient, checkpoint, set_peer, wait }
 import ./account { signed_in }
-import ./fit { day }
+import ./fit { day, fitting }
 import ./gallery
+import ./gowns
 import ./main { play }
 import ./notices { only_mail_to }
 import ./people { id_of }
 import ./places { accept_first, leave_first, offers }
+import ./removal { remove_details_of }
 import ./requests {
   Iris, ask_for, iris_with_three, offered_to, seen_request, september_11, withdraw_request,
 }
+import ./wedding { save_details }
 import ./workroom { Shop, iris_and_ann, june_12, may_1, october_2, open_shop, september_4 }
 
 test "a gown stays short after the bride that it was cut for has left" with scenarios, test_tabs {
@@ -424,6 +427,70 @@ test "a bride who holds another gown can be put back, and then offered this one"
     tab.visit("/")
     tab.click("Offer Rose to Ann")
     expect offered_to(ann) == "Rose"
+  })
+}
+
+// Each of these leaves Ann listed on Rose's screen. The columns are the first list that has her,
+// and what else it says.
+table Standing            | list: Str   | says: Str {
+  free                    | ".left-out" | ""
+  holding_iris            | ".left-out" | "She has accepted another gown."
+  disabled                | ".left-out" | "Her account is disabled."
+  no_details              | ".left-out" | "She hasn't entered her date and measurements."
+  retired                 | ".left-out" | "The gown is retired."
+  too_tight               | ".left-out" | "It can't be let out to her waist."
+  after_a_shorter_hem     | ".left-out" | "By her wedding it will have been cut shorter, for Cy."
+  offered                 | ".offers"   | "She has been offered this gown"
+  offered_and_unticked    | ".offers"   | "She has been offered this gown"
+  worn                    | ".turns"    | "Worn"
+  worn_and_marrying_again | ".turns"    | "Worn"
+}
+
+test "whatever else is true of a bride who is set aside, each row of hers says so and puts her back"
+    with scenarios, test_tabs {
+  set_time_limit(2m)
+  standing = each(Standing.all)
+  play(() => {
+    iris = open_shop("Iris")
+    rose = iris.twin("Rose")
+    ann = rose.admirer("Ann", 0, 146)
+    ann.send(Server.gallery.set_loved(iris.gown_id, true))
+    if standing is :worn | :worn_and_marrying_again {
+      rose.invite()
+      accept_first(ann)
+      wait(24h)
+    }
+
+    if standing is not :worn { save_details(ann, fitting(june_12, 146)) }
+    if standing is :holding_iris | :offered | :offered_and_unticked {
+      iris.invite()
+      accept_first(ann)
+      ask_for(ann, september_11, 146)
+      if standing is not :holding_iris { rose.offer(rose.request_of("Ann"), rose.gown_id) }
+    }
+
+    set_aside_from(rose, "Ann")
+    match standing {
+      :disabled => rose.fitter.send(Server.people.set_disabled(id_of(rose.fitter, "Ann"), true))
+      :no_details => {
+        remove_details_of(ann)
+        ann.send(Server.gallery.set_loved(rose.gown_id, true))
+      }
+      :retired => rose.fitter.send(Server.gowns.set_retired(rose.gown_id, true))
+      :too_tight => save_details(ann, fitting(june_12, 146, 90))
+      :after_a_shorter_hem => _ = rose.holder("Cy", may_1, 140)
+      :offered_and_unticked => ann.send(Server.gallery.set_loved(rose.gown_id, false))
+      else => {}
+    }
+
+    tab = rose.open_sequence()
+    rows = tab.texts(css("main li")).filter(it => it.contains("Ann"))
+    expect rows.size == if standing is :offered | :worn_and_marrying_again { 2 } else { 1 }
+    expect rows.all(it => it.contains(set_aside_note) and it.contains("Put back"))
+    expect rows[0].contains(standing.says)
+
+    tab.click(css("{standing.list} button", text: "Put back"))
+    expect not tab.screen().contains(set_aside_note) and not tab.screen().contains("Put back")
   })
 }
 

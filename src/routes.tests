@@ -70,6 +70,10 @@ fn Model.history_of(self, name: Str) -> (Int, Bool) {
   (@changers.count(it => names[it] == name), @replaced.any(it => names[it.0] == name))
 }
 
+fn Model.is_set_aside(self, name: Str, gown: Int) -> Bool {
+  names.find(name) is some(bride) and @set_aside.has((bride, gown))
+}
+
 fn Model.line(self, gown: Int) -> List<Entry> {
   @entries.filter(it => it.gown == gown).sorted_by(it => it.details.day)
 }
@@ -538,6 +542,7 @@ fn Cast.check_plan(self, model: Model, gown: Int) -> List<Entry> {
 
   for bride in plan.left_out {
     expect (bride.changes, bride.has_earlier_entries) == model.history_of(bride.name)
+    expect bride.is_set_aside == model.is_set_aside(bride.name, gown)
   }
 
   expect plan.next_cut?.name == model.due_cut(gown, shown).map(bride => names[bride])
