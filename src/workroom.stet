@@ -1,6 +1,7 @@
 // What a fitter sees of each gown: its longest sequence, and who is left out of that.
 import time
 import server/backend { Now, ServerZone, Staff, User }
+import ../share/setting_aside { set_aside_text }
 import ../share/stage { Stage }
 import ./access
 import ./account { name_of }
@@ -22,6 +23,7 @@ pub data Turn {
   stage: Stage,
   hold: Hold? = none,  // if she has accepted, and her account is disabled
   is_warning_unsent: Bool,
+  is_set_aside: Bool = false,  // if she has worn it, and has since been set aside
   is_unnamed: Bool,    // if she has worn it, and has since removed her details
 }
 
@@ -36,7 +38,7 @@ pub data LeftOut {
 }
 
 // A bride who has been offered the gown, with the details that she has asked for.
-pub data Offeree { key bride_id: Text, name: Text, wanted: Fitting, could_take: Bool }
+pub data Offeree { key bride_id: Text, name: Text, wanted: Fitting, could_take: Bool, is_set_aside: Bool }
 
 // The invitations to send and to withdraw, for a gown's line to be its longest.
 pub data Proposal { gown_id: Text, to_invite: List<Turn>, to_withdraw: List<Turn> }
@@ -102,8 +104,9 @@ fn plan_for(db: State, fitter: User, id: Str, offers: [(Text, Request)], today: 
     turns: found.best.brides().map(bride => Turn {
       ..turn(db, fitter, found.current, bride),
       hold: hold_of(db, found.current, bride, today, zone),
+      is_set_aside: db.set_aside.has((id, bride.id)),
     }),
-    left_out: found.admirers.filter_map(admirer => left_out(db, fitter, found.best, admirer)),
+    left_out: found.admirers.filter_map(admirer => left_out(db, fitter, id, found.best, admirer)),
     proposal: proposal(db, fitter, id, found),
     next_cut: next_cut(db, fitter, found, offered_to, today),
     offered_to,
@@ -156,7 +159,8 @@ pub fn open_offers(db: State, fitter: User, today: time.Date) -> List<(Text, Req
 fn offeree(db: State, fitter: User, gown_id: Str, line: Line, id: Str, hers: Request) -> Offeree? {
   wanted = hers.applied_to(try access.fitting_of(db, fitter, id))
   could_take = db.can_offer(gown_id, line, id, wanted)
-  Offeree { bride_id: id, name: name_of(db, id), wanted, could_take }
+  is_set_aside = db.set_aside.has((gown_id, id))
+  Offeree { bride_id: id, name: name_of(db, id), wanted, could_take, is_set_aside }
 }
 
 fn turn(db: State, fitter: User, current: Line, bride: Bride) -> Turn {
@@ -186,13 +190,22 @@ fn stage_of(current: Line, bride: Bride) -> Stage {
 }
 
 // This is none for a bride who has a place, or is married and needs none.
-fn left_out(db: State, fitter: User, best: Line, admirer: Admirer) -> LeftOut? {
+fn left_out(db: State, fitter: User, gown_id: Str, best: Line, admirer: Admirer) -> LeftOut? {
   if best.places.has(admirer.id) { return none }
   fitting = access.fitting_of(db, fitter, admirer.id)
-  reason = match admirer.exclusion {
-    some(exclusion) => Text(try exclusion_text(exclusion))
-    none => obstacle_text(db, try planning.obstacle(best, try fitting))
+  var reasons = List<Text>()
+  match admirer.exclusion {
+    // If she were put back, she might go ahead of a bride who hasn't accepted.
+    some(:set_aside) => {
+      obstacle = planning.obstacle(best.without_invitations(), try fitting)
+      if obstacle is some(found) { reasons.push(obstacle_text(db, found)) }
+    }
+    some(exclusion) => reasons.push(try exclusion_text(exclusion))
+    none => reasons.push(obstacle_text(db, try planning.obstacle(best, try fitting)))
   }
+
+  is_set_aside = db.set_aside.has((gown_id, admirer.id))
+  if is_set_aside { reasons.push(set_aside_text) }
 
   history = access.history_of(db, fitter, admirer.id)
   LeftOut {
@@ -201,8 +214,8 @@ fn left_out(db: State, fitter: User, best: Line, admirer: Admirer) -> LeftOut? {
     fitting,
     changes: history.changes,
     has_earlier_entries: not history.earlier.is_empty(),
-    reason,
-    is_set_aside: admirer.exclusion == :set_aside,
+    reason: reasons.join(" "),
+    is_set_aside,
   }
 }
 
@@ -211,7 +224,7 @@ table exclusion_text(exclusion: Exclusion) -> Str? {
   :married        => none
   :has_other_gown => "She has accepted another gown."
   :gown_retired   => "The gown is retired."
-  :set_aside      => "She has been set aside for this gown."
+  :set_aside      => set_aside_text
   :disabled       => "Her account is disabled."
 }
 

@@ -2,6 +2,7 @@
 import icons { Icon }
 import locale
 import widgets/dialog
+import ../../share/setting_aside { set_aside_text }
 import ../../share/sizes { Length }
 import ../../src/fit { Fitting }
 import ../../src/hold { Hold }
@@ -20,8 +21,11 @@ pub view TurnRow(gown_id: Text, number: Int, turn: Turn, is_next_cut: Bool, on.c
       </small>
       <Changes bride_id={turn.bride_id} changes={turn.changes} can_open={turn.has_earlier_entries}/>
       if turn.hold is some(hold) { <HoldNote hold={hold} is_warning_unsent={turn.is_warning_unsent}/> }
+      if turn.is_set_aside { <p>{set_aside_text}</p> }
     </div>
-    if turn.stage is :proposed | :invited {
+    if turn.is_set_aside {
+      <PutBackButton gown_id={gown_id} bride_id={turn.bride_id} name={turn.name}/>
+    } else if turn.stage is :proposed | :invited {
       <SetAsideButton gown_id={gown_id} turn={turn}/>
     } else if turn.hold is some(:ended(day)) {
       // A question that's left open mustn't outlast the warning that it was about.
@@ -65,6 +69,16 @@ view SetAsideButton(gown_id: Text, turn: Turn) {
   </button>
 }
 
+view PutBackButton(gown_id: Text, bride_id: Text, name: Text) {
+  <button
+    class="small"
+    aria-label="Put back {name}"
+    on.click={await Server.lines.put_back(gown_id, bride_id)}
+  >
+    "Put back"
+  </button>
+}
+
 view ReleaseButton(gown_id: Text, turn: Turn) {
   fn release() {
     why = "Her account is disabled, so she can't give it up herself. She'll be told by email."
@@ -82,7 +96,7 @@ view ReleaseButton(gown_id: Text, turn: Turn) {
   <button class="small" on.click={await release()}>"Release her place"</button>
 }
 
-pub view OffereeRow(bride: Offeree) {
+pub view OffereeRow(gown_id: Text, bride: Offeree) {
   <li>
     <div class="who">
       <strong>{bride.name}</strong>
@@ -92,7 +106,11 @@ pub view OffereeRow(bride: Offeree) {
       } else {
         <p>"She has been offered this gown, but could no longer take it."</p>
       }
+      if bride.is_set_aside { <p>{set_aside_text}</p> }
     </div>
+    if bride.is_set_aside {
+      <PutBackButton gown_id={gown_id} bride_id={bride.bride_id} name={bride.name}/>
+    }
   </li>
 }
 
@@ -109,13 +127,7 @@ pub view LeftOutRow(gown_id: Text, bride: LeftOut) {
       <p>{bride.reason}</p>
     </div>
     if bride.is_set_aside {
-      <button
-        class="small"
-        aria-label="Put back {bride.name}"
-        on.click={await Server.lines.put_back(gown_id, bride.bride_id)}
-      >
-        "Put back"
-      </button>
+      <PutBackButton gown_id={gown_id} bride_id={bride.bride_id} name={bride.name}/>
     }
   </li>
 }

@@ -46,7 +46,7 @@ view SequenceScreen(id: Text) at "/gowns/{id}/sequence" in Shell {
         if not @plan.offered_to.is_empty() {
           <h2>"Offered to"</h2>
           <ul class="list offers">
-            for bride in @plan.offered_to { <OffereeRow bride={bride}/> }
+            for bride in @plan.offered_to { <OffereeRow gown_id={id} bride={bride}/> }
           </ul>
         }
         if not @plan.left_out.is_empty() {
