@@ -305,6 +305,42 @@ test "a change that she had begun goes too, in every tab, and she can then start
   })
 }
 
+// Di has saved 10 July, 144 and 70. A gown's sizes have none of these.
+fn type_changes(tab: BrowserTab) {
+  tab.type("Wedding date", "2027-07-17")
+  tab.type("Hem length (cm)", "143")
+  tab.type("Waist (cm)", "72")
+}
+
+fn shows_old_details(tab: BrowserTab) -> Bool {
+  shown = tab.screen().lines()[1..].join(" ")  // The first line is the address.
+  ["2027-07", "Jul", "144", "143", "70", "72"].any(it => shown.contains(it))
+}
+
+test "nothing repeats what she had typed in one tab, once she removes her details in another"
+    with scenarios, test_tabs {
+  where_she_starts_again = each(0, 1)
+  play(() => {
+    Gowns { di, .. } = iris_and_rose()
+    tabs = [di.open_tab("/wedding"), di.open_tab("/wedding")]
+    type_changes(tabs[0])
+    tabs[1].click("Remove my details")
+    tabs[1].click("Yes, remove them")
+    wait(15s)
+    for tab in tabs {
+      expect is_form_empty(tab) and not shows_old_details(tab)
+      tab.click("Gowns")
+      expect not shows_old_details(tab)
+      tab.click("My wedding")
+    }
+
+    tab = tabs[where_she_starts_again]
+    type_changes(tab)
+    tab.click("Save my details")
+    expect di.send(Server.wedding.details()) == fitting(july_10 + 7, 143, 72)
+  })
+}
+
 test "a bride who accepts while she's being asked to confirm is refused" with scenarios, test_tabs {
   play(() => {
     Gowns { rose, di, .. } = iris_and_rose()
