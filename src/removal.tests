@@ -12,7 +12,7 @@ import ./people { id_of, invited }
 import ./places { accept_first, leave_first, offers }
 import ./requests { ask_for, asked_by, june_19 }
 import ./wedding { save_details }
-import ./workroom { Shop, iris_and_ann, june_12, may_1 }
+import ./workroom { Shop, iris_and_ann, june_12, may_1, open_shop }
 
 const july_10 = 131
 
@@ -338,6 +338,86 @@ test "nothing repeats what she had typed in one tab, once she removes her detail
     type_changes(tab)
     tab.click("Save my details")
     expect di.send(Server.wedding.details()) == fitting(july_10 + 7, 143, 72)
+  })
+}
+
+// What a tab has been doing when she removes her details.
+type Beforehand =
+  | typing
+  | hidden
+  | offline
+  | at_the_gowns
+  | back_from_the_gowns
+  | refused_a_save
+  | overtaken_by_a_save
+  | asking_for_a_change
+
+test "whatever a tab was doing, nothing that she had typed or saved is shown after a removal"
+    with scenarios, test_tabs {
+  set_time_limit(5m)
+  (beforehand, afterwards) = (each(Beforehand.all), each("here", "elsewhere", "and starts again"))
+  play(() => {
+    shop = open_shop()
+    di = shop.admirer("Di", july_10, 144)
+    if beforehand is :asking_for_a_change {
+      shop.invite()
+      accept_first(di)
+    }
+
+    tab = di.open_tab("/wedding")
+    type_changes(tab)
+    match beforehand {
+      :typing => {}
+      :hidden => tab.hide()
+      :offline => tab.set_network(:offline, optional: true)
+      :at_the_gowns => tab.click("Gowns")
+      :back_from_the_gowns => {
+        tab.click("Gowns")
+        tab.click("My wedding")
+      }
+      :refused_a_save => {
+        tab.type("Wedding date", "2207-07-17")
+        tab.click("Save my details")
+      }
+      :overtaken_by_a_save => {
+        save_details(di, fitting(july_10 + 1, 144))
+        wait(15s)
+        tab.click("Save my details")
+      }
+      :asking_for_a_change => {
+        tab.click("Ask for a new date or hem")
+        tab.type("New hem (cm)", "143")
+        leave_first(di)
+      }
+    }
+
+    wait(15s)
+    if afterwards != "here" { remove_details_of(di) }
+    if afterwards == "and starts again" { save_details(di, fitting(may_1, 150, 68)) }
+    if beforehand is :hidden { tab.show() }
+    if beforehand is :offline { tab.set_network(:ok) }
+    if afterwards == "here" {
+      if beforehand is :at_the_gowns { tab.click("My wedding") }
+      tab.click("Remove my details")
+      tab.click("Yes, remove them")
+      expect tab.is_visible("Your details are removed.")
+    }
+
+    wait(15s)
+    expect not shows_old_details(tab)
+    tab.click("Gowns")
+    tab.click("My wedding")
+    expect not shows_old_details(tab)
+    earlier_links = match beforehand {
+      :at_the_gowns => if afterwards == "here" { 2 } else { 1 }
+      :back_from_the_gowns => 2
+      else => 0
+    }
+
+    for _ in 0..2 + earlier_links {
+      tab.back()
+      expect not shows_old_details(tab)
+    }
   })
 }
 
