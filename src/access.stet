@@ -112,8 +112,8 @@ pub fn line_of(db: State, user: User, gown_id: Str, today: time.Date) -> Line {
   stored_line(db.lines, gown_id).as_of(today)
 }
 
-// Whether a gown is held for a wedding of a bride's that isn't over. This is for the mail, which has
-// no user, and main.stet keeps it from anything else.
+// Whether a gown is held for a wedding of a bride's that isn't over. This is for the mail, which
+// has no user, and main.stet keeps it from anything else.
 pub fn is_still_held(db: State, bride_id: Str, today: time.Date) -> Bool {
   claim if succeeds { result == db.holds_a_gown(bride_id, today) }
 

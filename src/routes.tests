@@ -545,11 +545,16 @@ fn Cast.check_plan(self, model: Model, gown: Int) -> List<Entry> {
     expect bride.is_set_aside == model.is_set_aside(bride.name, gown)
   }
 
-  for turn in plan.turns { expect turn.is_set_aside == model.is_set_aside(turn.name, gown) }
+  for turn in plan.turns {
+    expect turn.is_set_aside == model.is_set_aside(turn.name, gown)
+  }
+
   expect plan.offered_to.map(it => (it.name, it.could_take, it.is_set_aside)).sorted()
     == model.asks
       .filter(it => it.offered == gown)
-      .map(it => (names[it.bride], model.qualifies(it, gown), model.set_aside.has((it.bride, gown))))
+      .map(
+        it => (names[it.bride], model.qualifies(it, gown), model.set_aside.has((it.bride, gown)))
+      )
       .sorted()
   expect plan.next_cut?.name == model.due_cut(gown, shown).map(bride => names[bride])
   expect plan.length_now == model.dresses[gown].cloth

@@ -24,7 +24,7 @@ pub data Turn {
   hold: Hold? = none,  // if she has accepted, and her account is disabled
   is_warning_unsent: Bool,
   is_set_aside: Bool = false,  // if she has worn it, and has since been set aside
-  is_unnamed: Bool,    // if she has worn it, and has since removed her details
+  is_unnamed: Bool,            // if she has worn it, and has since removed her details
 }
 
 pub data LeftOut {
@@ -38,7 +38,13 @@ pub data LeftOut {
 }
 
 // A bride who has been offered the gown, with the details that she has asked for.
-pub data Offeree { key bride_id: Text, name: Text, wanted: Fitting, could_take: Bool, is_set_aside: Bool }
+pub data Offeree {
+  key bride_id: Text,
+  name: Text,
+  wanted: Fitting,
+  could_take: Bool,
+  is_set_aside: Bool,
+}
 
 // The invitations to send and to withdraw, for a gown's line to be its longest.
 pub data Proposal { gown_id: Text, to_invite: List<Turn>, to_withdraw: List<Turn> }
@@ -87,7 +93,14 @@ spec fn are_turns_of(turns: [Turn], brides: [Bride]) -> Bool {
   }
 }
 
-fn plan_for(db: State, fitter: User, id: Str, offers: [(Text, Request)], today: time.Date, zone: ServerZone) -> GownPlan {
+fn plan_for(
+  db: State,
+  fitter: User,
+  id: Str,
+  offers: [(Text, Request)],
+  today: time.Date,
+  zone: ServerZone,
+) -> GownPlan {
   claim if succeeds { result.id == id and shows_best_line(db, today, result) }
 
   gown = access.gown(db, fitter, id)
@@ -128,7 +141,13 @@ pub fn proposal(db: State, fitter: User, gown_id: Str, found: Matching) -> Propo
 
 // The bride for whom the hem is due to be cut. She has accepted, and nobody could go before her.
 // An open request could change that, or need the cloth.
-fn next_cut(db: State, fitter: User, found: Matching, offered_to: [Offeree], today: time.Date) -> Turn? {
+fn next_cut(
+  db: State,
+  fitter: User,
+  found: Matching,
+  offered_to: [Offeree],
+  today: time.Date,
+) -> Turn? {
   line = found.current
   coming = (line.brides() + found.best.brides()).filter(bride => not line.worn.has(bride))
   next = try coming.min_by(bride => bride.fitting.day())

@@ -33,9 +33,7 @@ pub view CutDialog(edit asking: Cut?) {
   if @asking is some(cut) {
     <dialog.AlertDialog class="confirm" aria-label="Confirm the cut" on.close={@asking = none}>
       <h2>"Is the hem cut to {cut.to} cm?"</h2>
-      <p>
-        "That takes {cut.from - cut.to} cm off, and can't be undone. {losses_text(cut)}"
-      </p>
+      <p>"That takes {cut.from - cut.to} cm off, and can't be undone. {losses_text(cut)}"</p>
       if not cut.asking_for_more.is_empty() {
         verb = if cut.asking_for_more.size == 1 { "has" } else { "have" }
         <p class="warning">

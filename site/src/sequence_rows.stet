@@ -20,7 +20,9 @@ pub view TurnRow(gown_id: Text, number: Int, turn: Turn, is_next_cut: Bool, on.c
         if turn.is_unnamed { {date_and_hem(turn.fitting)} } else { {fitting_text(turn.fitting)} }
       </small>
       <Changes bride_id={turn.bride_id} changes={turn.changes} can_open={turn.has_earlier_entries}/>
-      if turn.hold is some(hold) { <HoldNote hold={hold} is_warning_unsent={turn.is_warning_unsent}/> }
+      if turn.hold is some(hold) {
+        <HoldNote hold={hold} is_warning_unsent={turn.is_warning_unsent}/>
+      }
       if turn.is_set_aside { <p>{set_aside_text}</p> }
     </div>
     if turn.is_set_aside {

@@ -63,7 +63,11 @@ view PlanCard(plan: GownPlan) {
             if turn.changes > 0 {
               <small class="about-her changes primary">{changes_text(turn.changes)}</small>
             }
-            if turn.hold is some(hold) { <div class="about-her"><HoldNote hold={hold} is_warning_unsent={turn.is_warning_unsent}/></div> }
+            if turn.hold is some(hold) {
+              <div class="about-her">
+                <HoldNote hold={hold} is_warning_unsent={turn.is_warning_unsent}/>
+              </div>
+            }
           </li>
         }
       </ol>
