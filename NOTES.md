@@ -79,7 +79,8 @@ A gown's *line* is the brides who have worn it, have accepted a place, or are in
 ### Removing her details
 - Once a bride has entered her details, she can remove them from My wedding, which says what will go and asks her to confirm. What goes is whatever she has when she confirms. If she has no details by then, nothing changes, not even her ticks.
 - Her date, hem and waist go, with her earlier dates and hems, her request, her ticks and her invitations. She leaves the Brides list.
+- Whatever she had typed and not saved goes too, in every tab, as soon as that's shown and online, even if she has entered new details by then. Until it's reloaded, a tab that was open at the time no longer quotes any typing that's lost.
 - She's refused while a gown is held for a wedding of hers that isn't over, which includes its day, and is told that she'd have to give up her place first.
 - A gown that she has worn keeps that wedding's date and hem, with no name or waist, and the fitter sees them as "A past bride". So it stays as short, needs the same cleaning, and counts as many brides. That wedding is no longer hers, even if she enters the same details again.
 - Nobody is mailed, and nobody is invited in her stead until the fitter does so. Mail that was already waiting for the relay is still sent.
-- She keeps her account, her name and her counts of changes and of requests, and stays signed in, and set aside wherever she was. Her next entry is a first entry.
+- She keeps her account, her name and her counts of changes, requests and removals, and stays signed in, and set aside wherever she was. Her next entry is a first entry.

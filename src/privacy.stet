@@ -1,19 +1,20 @@
-// Proves that what a bride can ask for doesn't depend on another's saved name, details, history
-// or requests. Nothing calls this code. A line has a copy of those details, and `access.glimpse`
-// claims what she's told of that.
+// Proves that what a bride can ask for doesn't depend on another's saved name, details, history,
+// requests or removals. Nothing calls this code. A line has a copy of those details, and
+// `access.glimpse` claims what she's told of that.
 import server/backend { Now, ServerZone, User }
 import server/private_rows { Private }
 import ./account
 import ./fit { Fitting }
 import ./gallery { GownCard }
 import ./history { History }
+import ./removal
 import ./request { Requests }
 import ./requests { OwnRequest }
 import ./state { State, UserName }
 import ./wedding
 
 // Every query that reads the store, and that a bride may call. Add a case for each new one.
-pub type Query = my_name | details | gallery | gown(id: Text) | request
+pub type Query = my_name | details | gallery | gown(id: Text) | request | removals
 
 type Reply =
   | name(Text)
@@ -21,6 +22,7 @@ type Reply =
   | gowns(List<GownCard>)
   | gown(GownCard)
   | request(OwnRequest?)
+  | removals(Int)
 
 fn reply_to(query: Query, user: User, db: State, now: Now, zone: ServerZone) -> Reply {
   match query {
@@ -29,6 +31,7 @@ fn reply_to(query: Query, user: User, db: State, now: Now, zone: ServerZone) -> 
     :gallery => :gowns(gallery.list(user, db, now, zone))
     :gown(id) => :gown(gallery.one(user, db, now, zone, id))
     :request => :request(requests.mine(user, db, now, zone))
+    :removals => :removals(removal.count(user, db))
   }
 }
 
@@ -50,6 +53,7 @@ pub fn another_brides_details_change_no_reply(
   fitting: Fitting,
   history: History,
   her_requests: Requests,
+  her_removals: Int,
 ) -> ProofOnly<Bool> fails nothing {
   claim result
 
@@ -61,6 +65,7 @@ pub fn another_brides_details_change_no_reply(
   db.fittings.put(other_id, Private(other_id, fitting))
   db.histories.put(other_id, Private(other_id, history))
   db.put_requests(other_id, her_requests)
+  db.removals.put(other_id, her_removals)
   after = outcome(() => reply_to(query, user, db, now, zone))
   proof_only(identical(before, after))
 }

@@ -5,6 +5,9 @@ import ./places { offer_to }
 import ./shop_clock { date_at_shop }
 import ./state { State }
 
+// Her other tabs go by this, since one that's hidden may never see her with no details.
+export query count(user: User, db: State) -> Int { db.removals.get(user.id) else 0 }
+
 // She asks for everything to go, so it doesn't matter if her details have changed since she looked.
 export mutation remove_details(
   user: User,
@@ -35,6 +38,7 @@ export mutation remove_details(
   }
 
   db.remove_details(user.id, today)
+  db.removals.put(user.id, count(user, db) + 1)
 
   // The reply to each of her saves has her details in it, and is kept in case that's sent again.
   tx.withhold_stored_responses(user.id)

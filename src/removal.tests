@@ -346,6 +346,7 @@ type Beforehand =
   | typing
   | hidden
   | offline
+  | saving_offline
   | at_the_gowns
   | back_from_the_gowns
   | refused_a_save
@@ -370,6 +371,10 @@ test "whatever a tab was doing, nothing that she had typed or saved is shown aft
       :typing => {}
       :hidden => tab.hide()
       :offline => tab.set_network(:offline, optional: true)
+      :saving_offline => {
+        tab.set_network(:offline)
+        tab.click("Save my details")
+      }
       :at_the_gowns => tab.click("Gowns")
       :back_from_the_gowns => {
         tab.click("Gowns")
@@ -395,7 +400,8 @@ test "whatever a tab was doing, nothing that she had typed or saved is shown aft
     if afterwards != "here" { remove_details_of(di) }
     if afterwards == "and starts again" { save_details(di, fitting(may_1, 150, 68)) }
     if beforehand is :hidden { tab.show() }
-    if beforehand is :offline { tab.set_network(:ok) }
+    if beforehand is :offline | :saving_offline { tab.set_network(:ok) }
+    if beforehand is :saving_offline { wait(30s) }
     if afterwards == "here" {
       if beforehand is :at_the_gowns { tab.click("My wedding") }
       tab.click("Remove my details")
@@ -409,7 +415,7 @@ test "whatever a tab was doing, nothing that she had typed or saved is shown aft
     tab.click("My wedding")
     expect not shows_old_details(tab)
     earlier_links = match beforehand {
-      :at_the_gowns => if afterwards == "here" { 2 } else { 1 }
+      :at_the_gowns if afterwards == "here" => 2
       :back_from_the_gowns => 2
       else => 0
     }

@@ -86,6 +86,9 @@ pub type State {
 
   // By user id. A bride with no row has never asked for a change.
   pub requests: store.Table<Text, Private<Requests>> = store.Table(),
+
+  // How many times each bride has removed her details, by user id, if she ever has.
+  pub removals: store.Table<Text, Int> = store.Table(),
 }
 
 pub State is store.Tables
@@ -438,6 +441,7 @@ pub State is saved_state.Stored {
       lines,
       histories,
       requests,
+      removals,
     } = after
 
     is_fitter = tx.role >= Role.fitter.rank()
@@ -486,6 +490,10 @@ pub State is saved_state.Stored {
     all_gone = not is_removal or after.has_nothing_of(tx.user_id)
     kept_whole = tx.keeps_rule("if a bride removes her details, all of them go", all_gone)
     proved require kept_whole
+
+    own_count = removals.all_changes(before.removals, (id, _, _) => removed_id == id)
+    kept_removals = tx.keeps_rule("only her own removal changes her count of them", own_count)
+    proved require kept_removals
 
     own_history = histories.all_changes(before.histories, (id, _, row) => {
       row?.owner == id

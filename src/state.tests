@@ -67,6 +67,10 @@ test "no caller can hide an unsent warning, but by enabling its bride" {
   expect not is_allowed("bo", db => db.unsent_warnings.put("ann", "1"))
 }
 
+test "nobody changes a count of removals but by removing her own details" {
+  expect not is_allowed(each("cy", "fay"), db => db.removals.put("cy", 1))
+}
+
 test "only a bride changes her measurements" {
   who = each("cy", "di")
   hers = Private(who, fitting(90, 140, 72))

@@ -1,10 +1,12 @@
 // What the screens share.
 import avatar { Avatar }
 import icons { Icon }
+import notices
 import router
 import widgets/dialog
 import widgets/toasts
 import ../../src/account
+import ../../src/removal
 import ../../src/wedding
 import ./sign_in { SignInAgain }
 
@@ -20,14 +22,30 @@ pub view Layout(children: view()) {
   if Server.session_ended { <title>"Sign in again"</title> }
 }
 
+// How many times she had removed her details when this tab was loaded.
+var earlier_removals: Int? = none
+
 // Goes around the screens that need an account.
 pub view Shell(children: view()) in Layout {
   live name = await Server.account.my_name()
   live is_fitter = await Server.account.is_fitter()
   live details = await Server.wedding.details()
+  live removals = await Server.removal.count()
   live section = Text(router.segments().first() else "gowns")
 
   task live { await Server.follow_changes() }
+
+  // Stet quotes any typing that's lost, even from a screen that she only goes back to much later.
+  // Nothing says which form that's from, so after a removal this tab quotes none.
+  task drop_quotes {
+    restart on @removals, notices.all
+
+    if @earlier_removals is none { @earlier_removals = @removals }
+    if @earlier_removals == @removals { return }
+    for notice in notices.all {
+      if notice.is_status and not notice.quote.is_empty() { notice.choose(:dismiss) }
+    }
+  }
 
   <div class="shell">
     <header>

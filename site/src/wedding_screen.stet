@@ -16,12 +16,14 @@ view MyWedding() at "/wedding" in Shell {
   live details = await Server.wedding.details()
   live gowns = await Server.gallery.list()
   live request = await Server.requests.mine()
+  live removals = await Server.removal.count()
   live invitations = @gowns.count(gown => gown.offer?.stage == :invited)
 
   <title>"My wedding"</title>
   <main class="flow">
     <h1>"My wedding"</h1>
-    <div class="places">
+    // A change that she had begun, to her request or her details, goes when she removes those.
+    <div class="places" key={@removals}>
       for gown in @gowns {
         if gown.offer is some(offer) {
           <PlaceCard
@@ -41,7 +43,7 @@ view MyWedding() at "/wedding" in Shell {
     if @gowns.any(gown => gown.offer?.stage is some(:invited | :accepted)) { <Promise/> }
     <div class="beside-picture">
       <MeasuringGuide/>
-      <DetailsForm details={@details} is_invited={@invitations > 0}/>
+      <DetailsForm details={@details} removals={@removals} is_invited={@invitations > 0}/>
     </div>
   </main>
 }
@@ -55,21 +57,13 @@ fn waiting_text(has_details: Bool, loved: Int) -> Text {
   "You love {loved.with_noun("gown", "gowns")}. When there's a place for you, we'll email you, and your invitation will be here."
 }
 
-view DetailsForm(details: Fitting?, is_invited: Bool) {
+view DetailsForm(details: Fitting?, removals: Int, is_invited: Bool) {
   var draft = Draft.of(details)
-  var fresh_starts = 0
-
-  // Once her details are removed, in any tab, a change that she had begun to them goes too.
-  task start_afresh {
-    run while details is none
-
-    @fresh_starts += 1
-  }
 
   // The shop's tablet is shared, so measurements aren't kept on the device.
   <form
     edits={edit @draft}
-    key={@fresh_starts}
+    key={removals}
     data-never-store=""
     on.submit={
       await Server.wedding.save(form)
