@@ -4,9 +4,10 @@ import ./account { joined, signed_in }
 import ./fit { fitting }
 import ./gowns { add_gown }
 import ./main { play }
+import ./people { id_of }
 import ./places { accept_first, leave_first }
 import ./wedding { save_details }
-import ./workroom { open_shop }
+import ./workroom { iris_and_ann, open_shop }
 
 test "a bride ticks and unticks gowns, and her ticks are her own" with scenarios, test_tabs {
   play(() => {
@@ -56,5 +57,28 @@ test "a gown may be shorter once a bride has accepted it, unless she leaves it u
     expect bo.send(looking).sharing.may_be_shorter
     leave_first(ann)
     expect not bo.send(looking).sharing.may_be_shorter
+  })
+}
+
+test "a fitter who is a bride goes from her wedding to the gowns, and ticks them"
+    with scenarios, test_tabs {
+  play(() => {
+    (iris, ann) = iris_and_ann()
+    rose = iris.twin("Rose")
+    iris.fitter.send(Server.people.set_role(id_of(iris.fitter, "Ann"), :fitter))
+    tab = ann.open_tab("/")
+    tab.click("My wedding")
+    tab.click("Give up my place")
+    tab.click("Yes, give it up")
+    tab.click("See the gowns")
+    expect tab.texts(css("h1")) == ["Find the gown you love"]
+    tab.click("Love Iris")
+    tab.click("Rose")
+    tab.click("Love Rose")
+
+    tab.click("Gowns")
+    expect tab.texts(css("h1")) == ["The workroom"]
+    expect tab.texts(css(".plan .name")) == ["Ann", "Ann"]
+    expect iris.sequence() == ["Ann proposed"] and rose.sequence() == ["Ann proposed"]
   })
 }
