@@ -1,4 +1,4 @@
-import test_tabs { css }
+import test_tabs { BrowserTab, css }
 import server/scenarios { wait }
 import ./account { joined, signed_in }
 import ./fit { fitting }
@@ -6,6 +6,7 @@ import ./gowns { add_gown }
 import ./main { play }
 import ./people { id_of }
 import ./places { accept_first, leave_first }
+import ./roles { Role }
 import ./wedding { save_details }
 import ./workroom { iris_and_ann, open_shop }
 
@@ -81,4 +82,34 @@ test "a fitter who is a bride goes from her wedding to the gowns, and ticks them
     expect tab.texts(css(".plan .name")) == ["Ann", "Ann"]
     expect iris.sequence() == ["Ann proposed"] and rose.sequence() == ["Ann proposed"]
   })
+}
+
+// Ann and Bo have the same details and ticks, but Ann is on the staff. Both have ticked Lily and
+// not Willow, which are retired.
+test "a bride's links and hearts lead to the same screens, whatever her role"
+    with scenarios, test_tabs {
+  role = each(Role.fitter, :admin)
+  play(() => {
+    lily = open_shop("Lily")
+    (willow, _) = (lily.twin("Willow"), lily.twin("Rose"))
+    brides = [lily.admirer("Ann", 10, 150), lily.admirer("Bo", 10, 150)]
+    lily.fitter.send(Server.people.set_role(id_of(lily.fitter, "Ann"), role))
+    for gown in [lily, willow] {
+      gown.fitter.send(Server.gowns.set_retired(gown.gown_id, true))
+    }
+
+    tabs = brides.map(bride => bride.open_tab("/wedding"))
+    for target in [
+      "See the gowns", "Love Rose", "Loved", "Rose", "Love Rose", "← All gowns", "My size", "Lily",
+      "← All gowns", "Love Lily", "My wedding",
+    ] {
+      for tab in tabs { tab.click(target) }
+      wait(1s)
+      expect (target, contents(tabs[0])) == (target, contents(tabs[1]))
+    }
+  })
+}
+
+fn contents(tab: BrowserTab) -> (List<Text>, Int) {
+  (tab.texts(css("main")), tab.count(css(".heart[aria-pressed=true]")))
 }
