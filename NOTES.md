@@ -59,7 +59,7 @@ A gown's *line* is the brides who have worn it, have accepted a place, or are in
 - The hem chart shows every bride's number, first name and hem. It spreads out weddings that are too close for that, and scrolls if it has to.
 - Brides aren't shown how long a gown is now, since that's usually another bride's hem. They see the length that it was listed with, and, from when it's cut or a bride accepts it, that it may have been shortened.
 - A bride is told her turn, as in "Bride 2 of 3", but not who the others are or when they marry.
-- A fitter may also be a bride. She keeps her ticks and places, and can invite herself and answer her own request. Her menu links to her wedding once she has entered its details.
+- A fitter may also be a bride. She keeps her ticks and places, and can invite herself and answer her own request. Her menu links to her wedding once she has entered its details. From there, "See the gowns" opens them as a bride sees them, while "Gowns" in her menu opens the workroom.
 - Anyone who joins can download a gown's photo as it was uploaded, even if it says where it was taken.
 
 ### Requests

@@ -3,6 +3,7 @@ import icons { Icon }
 import locale
 import ../../src/fit { Misfit }
 import ../../src/gallery { GownCard }
+import ../../src/wedding
 import ./gown_parts { Picture, Sizes, StageBadge, style_text }
 import ./layout { Shell }
 import ./promise { Promise }
@@ -19,6 +20,20 @@ fn Showing.includes(self, gown: GownCard) -> Bool {
     :my_size => gown.misfit is none
     :loved => gown.is_loved
   }
+}
+
+// A bride's links lead here, since a fitter may be a bride too, and her first screen is the
+// workroom.
+view GalleryScreen(edit show: Showing = :everything) at "/gowns" in Shell {
+  live gowns = await Server.gallery.list()
+  live details = await Server.wedding.details()
+
+  // A fitter is sent every retired gown, and a bride only those that she has ticked.
+  <Gallery
+    gowns={@gowns.filter(gown => gown.is_loved or not gown.is_retired)}
+    has_details={@details is not none}
+    show={edit @show}
+  />
 }
 
 pub view Gallery(gowns: [GownCard], has_details: Bool, edit show: Showing) {
@@ -98,7 +113,7 @@ view GownScreen(id: Text) at "/gowns/{id}" in Shell {
         <Heart gown={@gown}/>
       </Picture>
       <div class="stack">
-        <a href="/">"← All gowns"</a>
+        <a href="/gowns">"← All gowns"</a>
         <hgroup><h1>{@listing.name}</h1><p>{style_text(@listing)}</p></hgroup>
         <Badges gown={@gown}/>
         <p class="description">{@listing.description}</p>

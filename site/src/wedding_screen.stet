@@ -95,7 +95,7 @@ view DetailsForm(details: Fitting?, removals: Int, is_invited: Bool) {
     <footer>
       <button class="primary">"Save my details"</button>
       if details is not none {
-        <a class="button" href="/">"See the gowns"</a>
+        <a class="button" href="/gowns">"See the gowns"</a>
         <RemoveButton/>
       }
     </footer>
