@@ -152,9 +152,30 @@ export mutation record_cut(
   notices.tell_of_change(edit tx, db, cut.gown_id, before, after)
   proof line_rules.cut_is_fair(before, after, today, cut.to)
   db.rearrange_line(cut.gown_id, today, zone, after)
+  end_offers(edit db, fitter, spoiled)
   for (bride_id, hers) in spoiled {
-    access.set_offer(edit db, fitter, bride_id, none)
     notices.tell_of_lost_offer(edit tx, db, hers.gown_id, bride_id, db.gown_name(cut.gown_id))
+  }
+}
+
+fn end_offers(edit db: State, fitter: User, offers: [(Text, Request)]) {
+  proved require access.is_fitter(fitter)
+  claim every id: Text { has_ended_offers(old db, db, offers, id) }
+
+  spec before = db
+  for at, (bride_id, _) in offers {
+    invariant every id: Text { has_ended_offers(before, db, offers[..at], id) }
+
+    access.set_offer(edit db, fitter, bride_id, none)
+  }
+}
+
+spec fn has_ended_offers(before: State, after: State, offers: [(Text, Request)], id: Str) -> Bool {
+  if any offer in offers { offer.0 == id } {
+    after.requests.row(id)?.owner == id
+      and identical(after.saved_requests(id), before.saved_requests(id).with_offer(none))
+  } else {
+    identical(after.requests.row(id), before.requests.row(id))
   }
 }
 
@@ -166,6 +187,15 @@ fn spoiled_offers(
   length: Length,
   today: time.Date,
 ) -> List<(Text, Request)> {
+  claim if access.is_fitter(fitter) {
+    every id: Text {
+      (any offer in result { offer.0 == id })
+        == (db.saved_requests(id).open_on(today) is some(open)
+          and open.offered == gown_id
+          and open.hem > length)
+    }
+  }
+
   open_offers(db, fitter, today)
     .filter(((_, hers)) => hers.offered == gown_id and hers.hem > length)
 }

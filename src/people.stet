@@ -106,6 +106,17 @@ export mutation set_disabled(
     db.saved_requests(id).latest is none
   }
 
+  // If her place could ever be released, her warning starts out as unsent.
+  claim if succeeds and is_disabled and not (old db).disabled.has(id) {
+    every gown_id: Text {
+      if db.saved_place(gown_id, id) is some(hers)
+          and hers.is_accepted
+          and hers.fitting.day() > date_at_shop(now, zone).day_number() + 14 {
+        db.unsent_warnings.has(id)
+      }
+    }
+  }
+
   if not is_disabled {
     members.enable(edit tx, id, members.as_staff(staff), database)
     db.disabled.remove(id)

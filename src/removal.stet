@@ -38,7 +38,6 @@ export mutation remove_details(
   }
 
   db.remove_details(user.id, today)
-  db.removals.put(user.id, count(user, db) + 1)
 
   // The reply to each of her saves has her details in it, and is kept in case that's sent again.
   tx.withhold_stored_responses(user.id)

@@ -138,6 +138,7 @@ pub fn State.remove_details(edit self, id: Str, today: time.Date) {
   claim removes_details(old self, self, id, today)
 
   @fittings.remove(id)
+  @removals.put(id, (@removals.get(id) else 0) + 1)
   history = opened(@histories.get(id)) else History {}
   @histories.put(id, Private(id, history.after_removal()))
   if @requests.has(id) { @put_requests(id, @requests_by(id).ended()) }
@@ -219,6 +220,8 @@ spec fn has_forgotten(
 pub spec fn removes_details(before: State, after: State, bride_id: Str, today: time.Date) -> Bool {
   after.keeps_no_details_of(bride_id)
     and after.fittings.differs_only_at(before.fittings, bride_id)
+    and after.removals.differs_only_at(before.removals, bride_id)
+    and after.removals.row(bride_id) == (before.removals.row(bride_id) else 0) + 1
     and after.histories.differs_only_at(before.histories, bride_id)
     and after.histories.row(bride_id)?.owner == bride_id
     and after.saved_history(bride_id).changes == before.saved_history(bride_id).changes + 1
@@ -474,7 +477,9 @@ pub State is saved_state.Stored {
       if warning is none { tx.user_id.is_empty() or not disabled.has(id) } else { is_fitter }
     })
 
-    tx.guard_rule("a warning is unsent until it's mailed, or she's enabled", stays_unsent)
+    kept_unsent =
+      tx.keeps_rule("a warning is unsent until it's mailed, or she's enabled", stays_unsent)
+    proved require kept_unsent
 
     // Her request is her consent, so its approval counts as her own change.
     own_fitting = fittings.all_changes(before.fittings, (id, _, row) => {

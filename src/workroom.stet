@@ -67,6 +67,10 @@ export query plans(staff: Staff, db: State, now: Now, zone: ServerZone) -> List<
     every one in result { shows_best_line(db, date_at_shop(now, zone), one) }
   }
 
+  claim if succeeds {
+    every one in result { marks_each_row(db, one) }
+  }
+
   (fitter, today) = (User.of_staff(staff), date_at_shop(now, zone))
   offers = open_offers(db, fitter, today)
   access.gowns(db, fitter).map(((id, _)) => plan_for(db, fitter, id, offers, today, zone))
@@ -77,6 +81,8 @@ export query plan(staff: Staff, db: State, now: Now, zone: ServerZone, id: Text)
     result.id == id and shows_best_line(db, date_at_shop(now, zone), result)
   }
 
+  claim if succeeds { marks_each_row(db, result) }
+
   (fitter, today) = (User.of_staff(staff), date_at_shop(now, zone))
   plan_for(db, fitter, id, open_offers(db, fitter, today), today, zone)
 }
@@ -85,6 +91,19 @@ spec fn shows_best_line(db: State, today: time.Date, shown: GownPlan) -> Bool {
   any line: Line {
     is_best_for(db, shown.id, today, line) and are_turns_of(shown.turns, line.brides())
   }
+}
+
+// Whatever else is true of a bride, each row of hers says if she's set aside, and her turn says if
+// her warning is unsent.
+spec fn marks_each_row(db: State, shown: GownPlan) -> Bool {
+  every it in shown.turns {
+    it.is_set_aside == db.set_aside.has((shown.id, it.bride_id))
+      and it.is_warning_unsent == db.unsent_warnings.has(it.bride_id)
+  }
+    and every it in shown.left_out { it.is_set_aside == db.set_aside.has((shown.id, it.bride_id)) }
+    and every it in shown.offered_to {
+      it.is_set_aside == db.set_aside.has((shown.id, it.bride_id))
+    }
 }
 
 spec fn are_turns_of(turns: [Turn], brides: [Bride]) -> Bool {
@@ -102,6 +121,7 @@ fn plan_for(
   zone: ServerZone,
 ) -> GownPlan {
   claim if succeeds { result.id == id and shows_best_line(db, today, result) }
+  claim if succeeds { marks_each_row(db, result) }
 
   gown = access.gown(db, fitter, id)
   found = match_gown(db, fitter, id, today)
