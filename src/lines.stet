@@ -121,6 +121,7 @@ export mutation record_cut(
       hers = (old db).saved_requests(id)
       is_spoiled = spoils_offer(cut, hers, date_at_shop(now, zone))
       db.saved_requests(id) == if is_spoiled { hers.with_offer(none) } else { hers }
+        and not spoils_offer(cut, db.saved_requests(id), date_at_shop(now, zone))
     }
   }
 
