@@ -48,7 +48,7 @@ A gown's *line* is the brides who have worn it, have accepted a place, or are in
 - The workroom shows that a cut is due for a bride who has accepted, when nobody could go before her, her account is open, and no bride who holds the gown has an open request. A bride who has been offered the gown counts as going before her if she could take it now, and has asked for an earlier date.
 - A gown's screen says who has been offered it, for what date and hem, and whether she could still take it.
 - A gown's sizes and cleaning time can't be changed so as to break an invitation or an accepted place. Weddings that are already over don't limit the change, so rule 2 holds two of those to the cleaning time as it was then.
-- Setting a bride aside withdraws her invitation to that gown, and leaves her out until the fitter puts her back. Each row of hers on that gown's screen says so, beside any other reason that keeps her out. A bride who hasn't accepted isn't such a reason. Putting her back invites nobody, and sends no mail.
+- Setting a bride aside withdraws her invitation to that gown, and leaves her out until the fitter puts her back. Each row of hers on that gown's screen says so, beside any other reason that keeps her out. A clash with a bride who is only proposed or invited doesn't count as one. Putting her back invites nobody, and sends no mail.
 - A fitter or an admin can release a place from the 14th day after its bride was disabled, by the shop's date, so from 15 March if that was on 1 March. Enabling her ends the count, and disabling her again while she's disabled changes nothing. No place is released on its wedding day.
 - Disabling a bride who has an accepted place mails her the gown's name and that first day, and asks her to get in touch. The workroom shows the day too. If her wedding is on or before it, both say that the place stays held.
 - A bride who was disabled before the 14-day rule came in counts from when she was last disabled, though she was never warned. Enabling her and disabling her again warns her, and starts the count afresh.

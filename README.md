@@ -7,7 +7,7 @@ A bridal shop's sharing list. The fitter lists sample gowns, and brides enter th
 Open http://127.0.0.1:8081 and sign in with those, as the first fitter. Brides create their own accounts, and `stet run` prints the mail that they'd be sent. It needs Node 22.15 or later. To check a change, run `stet prove --thorough` and `stet test --thorough --scripts`.
 
 ## What's proved, and what's only tested
-A gown's *line* is the brides who have worn it, have accepted it or are invited to it. Each of the last two has a *place*. The offer of another gown isn't a place, so the rules about places don't protect it.
+A gown's *line* is the brides who have worn it, have accepted it or are invited to it. Each of the last two has a *place*. The offer of another gown isn't a place, so the rules about places only protect it where they say so.
 
 The proofs are about the server, and take Stet's store and sign-in on trust. **The screens, all mail, and the wording of refusals and reasons are only tested.** So are stale screens, races, lost replies, crashes, and a mail relay that's down or slow.
 
@@ -19,6 +19,7 @@ The proofs are about the server, and take Stet's store and sign-in on trust. **T
 | A place has its bride's saved date, hem and waist, and changes or ends when they change | An earlier release may have left a lapsed invitation with old details. It goes when its line next changes |
 | The sequence that the workroom is sent, and that inviting saves, is the longest that fits around the brides who have accepted | How ties are settled, whether a bride is shown as proposed, invited or accepted, and that every gown is listed are only tested |
 | That sequence is chosen from just the brides who have ticked the gown and entered their details, and aren't married, disabled, set aside or holding another gown. A retired gown takes nobody new | |
+| Each row that the fitter is sent for a gown is marked as set aside just when its bride is | That the screen then says so, with her other reason and "Put back", is only tested |
 
 ### Places and cuts
 | Proved | Not proved |
@@ -27,10 +28,12 @@ The proofs are about the server, and take Stet's store and sign-in on trust. **T
 | Only the bride who is invited, or offered a gown, can accept it. That closes her other places | That she holds one accepted place at a time is checked on every save |
 | Before her wedding is over, nobody else can change or end a bride's accepted place, with two exceptions. A fitter can approve her request, or release her place once she has been marked as disabled for 14 days | That a release works once it's due, and the day that she and the fitter are told, are only tested |
 | That mark can't be backdated or moved, and enabling her removes it | That it's only set when her account is disabled is only tested |
+| Disabling a bride whose place could be released marks her warning as unsent, and the fitter is sent that mark with her turn. Nobody who is signed in can clear it, except by enabling her | That the warning is tried until it's sent, that only the relay's taking it clears the mark, and that the workroom and the release's confirmation show the mark are only tested |
 | The code that changes a bride's own place accepts it only when told to, before the invitation lapses. It ends an accepted place early only when told to | That each of her actions tells it the right thing is only tested |
 | A wedding is recorded as worn only if its bride had accepted, and it's over. An accepted wedding stays in the line from its day on | |
-| A cut is recorded if it shortens the gown, no bride who has accepted needs more, and the fitter has confirmed the gown's length and every place that would go | What she's asked to confirm, that she's asked again if it's out of date, and when a cut is shown as due are only tested |
+| A cut is recorded if it shortens the gown, no bride who has accepted needs more, and the fitter has confirmed the gown's length and the name of every bride who would lose a place or an offer | What she's asked to confirm, that she's asked again if the length has changed, and when a cut is shown as due are only tested |
 | After a cut, no place needs more length, and no accepted place has been lost. A recorded cut is never undone | |
+| After a cut, no open offer of that gown needs more length, and every other offer stands. Nobody has lost an invitation or an offer unless the confirmation had her name | That a bride who loses an offer keeps her request as it was is only tested. So is who a gown's screen says has been offered it |
 
 ### Requests
 | Proved | Not proved |
@@ -47,7 +50,7 @@ The proofs are about the server, and take Stet's store and sign-in on trust. **T
 |-|-|
 | Only a bride changes her details and ticks, apart from a fitter's approving her request | Who may set a name is checked on every save |
 | Each change of date or hem adds one to her count of changes, and the old entry to her last five. Removing her details adds one too, and clears those entries. Nothing else alters them | |
-| Only she removes her details. In one step her date, hem and waist go, with her earlier entries, her request and her ticks, and she's taken out of every line that's found to name her. No date or measurement comes back until she saves new details | **Finding the lines that name her is only tested,** which includes the gowns that she has worn. So is that a repeat of an earlier save doesn't show her old details |
+| Only she removes her details. In one step her date, hem and waist go, with her earlier entries, her request and her ticks, and she's taken out of every line that's found to name her. No date or measurement comes back until she saves new details | **Finding the lines that name her is only tested,** which includes the gowns that she has worn. So is that a repeat of an earlier save doesn't show her old details, and that what she had typed goes from every tab |
 | Removing is refused just when a gown is held for a wedding of hers that isn't over. Then, or if she has no details, nothing changes | |
 | After removing, she keeps her name and stays set aside. Nobody else gains a place, or loses one that hasn't lapsed | That she stays signed in, and keeps her count of requests, is only tested |
 | When her name comes off a worn wedding, just its date and hem stay. The gown stays as short, and needs the same cleaning. Only her own removal takes her name off | That the other brides' turns stay the same is only tested |
@@ -55,30 +58,32 @@ The proofs are about the server, and take Stet's store and sign-in on trust. **T
 ### Privacy
 | Proved | Not proved |
 |-|-|
-| A bride's saved details and requests are handed only to her or a fitter, and her history of changes only to a fitter. The compiler checks that only ten functions, and the store's own rules and indexes, open a row that has measurements | Other code could still compare a row with an exact guess, or look up who has accepted a gown |
-| Changing one bride's saved name, details, history or requests makes no difference to what another can read, through the five queries in src/privacy.stet | That leaves out the replies to her saves and answers, and the copy of the details that's in a line |
+| A bride's saved details and requests are handed only to her or a fitter, and her history of changes only to a fitter. The compiler checks that only eleven functions, and the store's own rules and indexes, open a row that has measurements. One of them asks for no user, and just tells the mail whether a gown is still held for her | Other code could still compare a row with an exact guess, or look up who has accepted a gown |
+| Changing one bride's saved name, details, history, requests or count of removals makes no difference to what another can read, through the six queries in src/privacy.stet | That leaves out the replies to her saves and answers, and the copy of the details that's in a line |
 | Of a line, a bride is given only her own place, how many brides share the gown, how many of those marry before her, and whether it may be shorter | |
 
 That no reply gives away more is only tested. Those tests change one bride's name, date, measurements, history and request, and every reply to the others has to stay the same. They invite the same brides each time, so they leave out what an invitation itself gives away (see Guessing). Nothing checks how long a reply takes.
 
 ### Limits
-**Refusals.** Most of these rules would also be true of a server that refused everything. It's proved that a fitter's search for a sequence isn't refused, and nor is a cut, a request or a removal that's allowed above. For the rest, src/routes.tests plays random steps on the server and on a plain model. They have to agree on each refusal, each sequence, each open request and who is mailed.
+**Refusals.** Most of these rules would also be true of a server that refused everything. It's proved that a fitter's search for a sequence isn't refused, and nor is a cut, a request or a removal that's allowed above. For the rest, src/routes.tests plays random steps on the server and on a plain model. They have to agree on each refusal, each sequence, each due cut, each open request and who is mailed.
 
 **Dates.** Today's changes to a line are proved to the day, but that they're given the shop's date is only tested. The store's rules also cover code that's added later, but don't know the shop's time zone. So they allow for any zone on Earth, and their count of 14 days can be up to two days short. The server's clock is taken on trust. If it runs days ahead, a wedding can be recorded as worn for good, and a place can be released early.
+
+**Mail.** A warning counts as sent once the relay has taken it. The app can't tell whether a mail that the relay took was delivered. Nor can it tell whether a bride was warned if she was disabled before it kept track of warnings, and the workroom never shows hers as unsent. Enabling her and disabling her again warns her, and starts her 14 days afresh. Each request mails every fitter, and nothing limits how often a bride asks. An invitation that was waiting for the relay is still sent after she removes her details.
 
 **Guessing.** An invitation tells a bride that the one before her has a hem at least as long, and marries early enough. So by trying one hem or date after another, she can work out that bride's. The answers to her requests tell her as much, and so does being refused a gown that she was offered. The app only shows the fitter each bride's changes, and how many requests she has made. That relies on the fitter noticing, and doesn't link one person's several accounts. Removing her details clears her earlier entries. Her counts are kept, but the fitter sees neither until she comes back.
 
 **What removing leaves.** Backups, and old data on the server's disk that the app no longer reads, are outside it. That includes the replies to her last day's saves. A backup that's restored brings back any details that have been removed since it was made. A gown that she has worn also keeps that day and hem, which the fitter sees as "A past bride".
 
 ## Reading the code
-Start with src/line.stet, which is a gown's line and its rules. longest.stet, planning.stet and matching.stet find the best line, state.stet and line_rules.stet have what's saved and how it may change, and access.stet says who sees what. hold.stet has the wait before a release, and history.stet a bride's changes. request.stet is a request for a new date or hem, requests.stet is what its bride can do, and answers.stet what the fitter can. removal.stet is how a bride removes her details. The screens are in site/src/.
+Start with src/line.stet, which is a gown's line and its rules. longest.stet, planning.stet and matching.stet find the best line, state.stet and line_rules.stet have what's saved and how it may change, and access.stet says who sees what. hold.stet has the wait before a release, notices.stet the mail, and history.stet a bride's changes. request.stet is a request for a new date or hem, requests.stet is what its bride can do, and answers.stet what the fitter can. removal.stet is how a bride removes her details. The screens are in site/src/.
 
 The page uses Stet's look, data_table, uploads, dialog, menus, toasts, avatar and icons. It leaves these parts:
 - **tabs,** since the gallery's three buttons filter one list, and don't switch panels.
 - **range_slider,** since a waist range is two exact numbers from a tape.
 - **zoomable,** since a photo is only there to recognize a gown by, and the chart fits or scrolls.
 - **dialog.confirm for a cut,** which uses dialog.AlertDialog, since `confirm` drops its question if a bride's tick removes the button that asked it.
-- **data_table for a sequence or the open requests,** since each is a short list that has just one order.
+- **data_table for a sequence, a gown's offers or the open requests,** since each is a short list that has just one order.
 
 Photos are served as they were uploaded, with any location that the camera put in them, since this copy of Stet has no package to strip or shrink them.
 
