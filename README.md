@@ -7,7 +7,7 @@ A bridal shop's sharing list. The fitter lists sample gowns, and brides enter th
 Open http://127.0.0.1:8081 and sign in with those, as the first fitter. Brides create their own accounts, and `stet run` prints the mail that they'd be sent. It needs Node 22.15 or later. To check a change, run `stet prove --thorough` and `stet test --thorough --scripts`.
 
 ## What's proved, and what's only tested
-A gown's *line* is the brides who have worn it, have accepted it or are invited to it. Each of the last two has a *place*. The offer of another gown isn't a place, so the rules about places only protect it where they say so.
+A gown's *line* is the brides who have worn it, have accepted it or are invited to it. Each of the last two has a *place*. A bride who has accepted can make a *request* for a new date or hem, and the fitter may answer it with the *offer* of another gown. An offer isn't a place, so the rules about places only protect it where they say so.
 
 The proofs are about the server, and take Stet's store and sign-in on trust. **The screens, all mail, and the wording of refusals and reasons are only tested.** So are stale screens, races, lost replies, crashes, and a mail relay that's down or slow.
 
@@ -71,7 +71,7 @@ That no reply gives away more is only tested. Those tests change one bride's nam
 
 **Mail.** A warning counts as sent once the relay has taken it. The app can't tell whether a mail that the relay took was delivered. Nor can it tell whether a bride was warned if she was disabled before it kept track of warnings, and the workroom never shows hers as unsent. Enabling her and disabling her again warns her, and starts her 14 days afresh. Each request mails every fitter, and nothing limits how often a bride asks. An invitation that was waiting for the relay is still sent after she removes her details.
 
-**Guessing.** An invitation tells a bride that the one before her has a hem at least as long, and marries early enough. So by trying one hem or date after another, she can work out that bride's. The answers to her requests tell her as much, and so does being refused a gown that she was offered. The app only shows the fitter each bride's changes, and how many requests she has made. That relies on the fitter noticing, and doesn't link one person's several accounts. Removing her details clears her earlier entries. Her counts are kept, but the fitter sees neither until she comes back.
+**Guessing.** An invitation tells a bride that the one before her has a hem at least as long, and marries early enough. So by trying one hem or date after another, she can work out that bride's. The answers to her requests tell her as much, and so does being refused a gown that she was offered. The app only shows the fitter each bride's changes, and how many requests she has made, and refuses or ranks nobody for them. That relies on the fitter noticing, and doesn't link one person's several accounts. Removing her details clears her earlier entries. Her counts are kept, but the fitter sees neither until she comes back.
 
 **What removing leaves.** Backups, and old data on the server's disk that the app no longer reads, are outside it. That includes the replies to her last day's saves. A backup that's restored brings back any details that have been removed since it was made. A gown that she has worn also keeps that day and hem, which the fitter sees as "A past bride".
 
@@ -85,7 +85,7 @@ The page uses Stet's look, data_table, uploads, dialog, menus, toasts, avatar an
 - **dialog.confirm for a cut,** which uses dialog.AlertDialog, since `confirm` drops its question if a bride's tick removes the button that asked it.
 - **data_table for a sequence, a gown's offers or the open requests,** since each is a short list that has just one order.
 
-Photos are served as they were uploaded, with any location that the camera put in them, since this copy of Stet has no package to strip or shrink them.
+Photos are served to anyone who joins just as they were uploaded, with any location that the camera put in them, since this copy of Stet has no package to strip or shrink them.
 
 ## Putting it online
 Stet's pages are experimental, and `stet doc KNOWN.pages` lists their known bugs.
