@@ -14,9 +14,8 @@ import ./requests {
   type_request, withdraw_request,
 }
 import ./wedding { save_details }
-import ./workroom { Shop, iris_and_ann, june_12, october_2, september_4 }
+import ./workroom { Shop, iris_and_ann, july_10, june_12, october_2, september_4 }
 
-const july_10 = 131
 const august_7 = 159
 
 test "the fitter is told which of a bride's requests fit, and the bride isn't"
@@ -188,6 +187,27 @@ test "an invitation that's in the way is withdrawn once the fitter confirms it, 
     expect di.send(accepting) fails e and e.message.contains("no longer open")
     expect shop.sequence() == ["Bea accepted", "Ann accepted", "Eve invited", "Cy accepted"]
     expect offers(ann)[0].wedding == day(july_10 - 3) and since.outgoing_calls("MAIL").size == 2
+  })
+}
+
+test "an approval names every bride who loses an invitation, and leaves each out with the reason"
+    with scenarios, test_tabs {
+  play(() => {
+    (shop, ann) = iris_and_ann()
+    _ = (shop.admirer("Cy", september_4, 140), shop.admirer("Di", september_11, 140))
+    shop.invite()
+    ask_for(ann, october_2, 146)
+    tab = shop.fitter.open_tab("/")
+    expect tab.texts(css(".verdict"))
+      == ["It fits, but means withdrawing the invitation to Cy and Di."]
+    tab.click("Approve Ann's request")
+    expect tab.is_visible("Cy and Di lose their invitations, and will be told by email.")
+    tab.click("Withdraw and approve")
+    tab.click("Iris")
+    expect tab.texts(css(".turns strong")) == ["Ann"]
+    expect tab.texts(css(".left-out strong")) == ["Cy", "Di"]
+    expect tab.texts(css(".left-out p"))
+      .all(it => it == "Cutting it for her would leave it too short for Ann.")
   })
 }
 

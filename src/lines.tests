@@ -14,7 +14,7 @@ import ./requests {
   Iris, ask_for, iris_with_three, offered_to, seen_request, september_11, withdraw_request,
 }
 import ./wedding { save_details }
-import ./workroom { Shop, iris_and_ann, june_12, may_1, october_2, open_shop, september_4 }
+import ./workroom { Shop, iris_and_ann, july_10, june_12, may_1, october_2, open_shop, september_4 }
 
 test "a gown stays short after the bride that it was cut for has left" with scenarios, test_tabs {
   play(() => {
@@ -68,6 +68,30 @@ test "a cut isn't due for a bride until she accepts, or while another could go f
     expect shop.plan().next_cut?.name == "Ann"
     _ = shop.admirer("Bo", 10, 150)
     expect shop.plan().next_cut is none
+  })
+}
+
+test "no cut is due while its bride's account is disabled" with scenarios, test_tabs {
+  play(() => {
+    (shop, _) = iris_and_ann()
+    for is_disabled in [true, false] {
+      shop.fitter.send(Server.people.set_disabled(id_of(shop.fitter, "Ann"), is_disabled))
+      expect shop.open_sequence().is_visible("Record the cut") == not is_disabled
+    }
+  })
+}
+
+test "if a bride wears a gown twice, the cut is due only on the row of her coming wedding"
+    with scenarios, test_tabs {
+  play(() => {
+    shop = open_shop()
+    ann = shop.holder("Ann", 0, 150)
+    wait(24h)
+    save_details(ann, fitting(july_10, 146))
+    shop.invite()
+    accept_first(ann)
+    rows = shop.open_sequence().texts(css(".turns li"))
+    expect rows.map(it => it.contains("Record the cut")) == [false, true]
   })
 }
 
@@ -218,6 +242,25 @@ test "any of a gown's brides holds back its cut, and no other gown's, until her 
   })
 }
 
+test "a cut's refusal and its confirmation each name every bride that they're about"
+    with scenarios, test_tabs {
+  play(() => {
+    (shop, ann) = iris_and_ann()
+    bea = shop.holder("Bea", may_1, 150)
+    tab = shop.open_sequence()
+    type_cut(tab, 145)
+    expect tab.is_visible("It's held for Ann and Bea, and 145 cm would be too short.")
+
+    ask_for(bea, may_1, 152)
+    ask_for(ann, june_12, 151)
+    type_cut(tab, 150)
+    expect tab.texts(css("dialog p")) == [
+      "That takes 5 cm off, and can't be undone. Nobody loses an invitation.",
+      "Bea and Ann have asked for more length than that leaves.",
+    ]
+  })
+}
+
 // ## Cuts and offers
 
 const september_17 = 200
@@ -265,6 +308,30 @@ test "no cut is due while a bride who has been offered the gown would go first"
     } else {
       expect iris.plan().next_cut?.name == "Ann" and tab.is_visible("Is the hem cut to 146 cm?")
     }
+  })
+}
+
+test "an offer of a gown that's retired holds back no cut, until the gown is listed again"
+    with scenarios, test_tabs {
+  play(() => {
+    Offered { iris, bea, .. } = bea_asks_for(may_1, 150)
+    offer_to_bea(iris)
+    tab = iris.open_sequence()
+    tab.click("Retire")
+    tab.click("Yes, retire it")
+    expect tab.texts(css(".offers p"))
+      == ["She has been offered this gown, but could no longer take it."]
+    expect tab.has_text(css(".turns li"), "Ann") and tab.is_visible("Record the cut")
+    hers = bea.open_tab("/wedding")
+    expect hers.is_visible("Take Iris")
+
+    tab.click("Offer it again")
+    expect tab.texts(css(".offers p"))
+      == ["She has been offered this gown, and hasn't answered yet."]
+    expect not tab.is_visible("Record the cut")
+    hers.click("Take Iris")
+    hers.click("Yes, move")
+    expect iris.sequence() == ["Bea accepted", "Ann accepted"]
   })
 }
 
@@ -427,6 +494,23 @@ test "a bride who holds another gown can be put back, and then offered this one"
     tab.visit("/")
     tab.click("Offer Rose to Ann")
     expect offered_to(ann) == "Rose"
+  })
+}
+
+test "a clash is given as a reason for a bride who is set aside only once the other has accepted"
+    with scenarios, test_tabs {
+  play(() => {
+    (iris, _) = iris_and_ann()
+    (cy, _) = (iris.admirer("Cy", september_4, 140), iris.admirer("Di", september_4 + 3, 140))
+    set_aside_from(iris, "Di")
+    iris.invite()
+    expect iris.open_sequence().texts(css(".left-out p")) == [Text(set_aside_note)]
+    accept_first(cy)
+    expect iris.open_sequence().texts(css(".left-out p"))
+      == ["There's no time to clean it between her wedding and Cy's. {set_aside_note}"]
+    iris.fitter.send(Server.people.set_disabled(id_of(iris.fitter, "Di"), true))
+    expect iris.open_sequence().texts(css(".left-out p"))
+      == ["Her account is disabled. {set_aside_note}"]
   })
 }
 

@@ -7,7 +7,7 @@ import ./gallery
 import ./lines
 import ./main { play }
 import ./wedding { save_details }
-import ./workroom { Shop, open_shop }
+import ./workroom { Shop, iris_and_ann, july_10, open_shop }
 
 pub fn offers(bride: TestClient) -> List<Offer> {
   bride.send(Server.gallery.list()).filter_map(gown => copy gown.offer)
@@ -220,6 +220,34 @@ test "an invitation appears by itself, and is accepted even if the reply is lost
     tab.click("Give up my place")
     tab.click("Yes, give it up")
     expect shop.sequence() == ["Ann accepted", "Bo invited", "Cy accepted"]
+  })
+}
+
+test "a bride who is invited to two gowns is told of both, and that accepting closes the other"
+    with scenarios, test_tabs {
+  play(() => {
+    (iris, _) = iris_and_ann()
+    (rose, di) = (iris.twin("Rose"), iris.admirer("Di", july_10, 144))
+    di.send(Server.gallery.set_loved(rose.gown_id, true))
+    expect di.open_tab("/wedding").is_visible(
+      "You love 2 gowns. When there's a place for you, we'll email you, and your invitation will be here."
+    )
+
+    iris.invite()
+    rose.invite()
+    tab = di.open_tab("/")
+    expect tab.has_text(css(".next-step"), "You're invited to wear Iris or Rose.")
+    tab.click("My wedding")
+    tab.click("See the gowns")
+    expect tab.has_text(css(".next-step"), "You're invited to wear Iris or Rose.")
+
+    tab.click("Answer now")
+    not_held = "It isn't held for you until you accept."
+    with_others: Text = "{not_held} Accepting closes your other invitations."
+    expect tab.texts(css(".place small")) == [with_others, with_others]
+    tab.click("Decline Rose")
+    tab.click("Yes, decline")
+    expect tab.texts(css(".place small")) == [Text(not_held)]
   })
 }
 

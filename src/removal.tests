@@ -12,9 +12,7 @@ import ./people { id_of, invited }
 import ./places { accept_first, leave_first, offers }
 import ./requests { ask_for, asked_by, june_19 }
 import ./wedding { save_details }
-import ./workroom { Shop, iris_and_ann, june_12, may_1, open_shop }
-
-const july_10 = 131
+import ./workroom { Shop, iris_and_ann, july_10, june_12, may_1, open_shop }
 
 data Gowns { iris: Shop, rose: Shop, bea: TestClient, ann: TestClient, di: TestClient }
 

@@ -31,6 +31,26 @@ test "a bride saves her details, once her date makes sense" with scenarios, test
   })
 }
 
+test "a bride who has accepted can save only a waist in her gown's range, and that isn't counted"
+    with scenarios, test_tabs {
+  play(() => {
+    (shop, ann) = iris_and_ann()
+    tab = ann.open_tab("/wedding")
+    tab.type("Waist (cm)", "75")
+    tab.click("Save my details")
+    expect tab.is_visible(
+      "Your gown is held for a waist in its range. To make this change, give up your place first."
+    )
+
+    tab.type("Waist (cm)", "74")
+    tab.click("Save my details")
+    expect tab.is_visible("Your details are saved.") and tab.is_visible("Iris is yours for the day")
+    fitters = shop.open_sequence()
+    expect fitters.texts(css(".turns small")) == ["Jun 12, 2027 · hem 146 cm · waist 74 cm"]
+    expect fitters.count(css(".changes")) == 0
+  })
+}
+
 test "a form that's out of date doesn't undo a save from another device" with scenarios {
   play(() => {
     ann = joined("Ann")

@@ -32,6 +32,7 @@ pub fn Shop.admirer(self, name: Str, wedding_day: Int, hem: Int, waist: Int = 70
 // Days of a scene, which starts on 1 March.
 pub const may_1 = 61
 pub const june_12 = 103
+pub const july_10 = 131
 pub const september_4 = 187
 pub const october_2 = 215
 
@@ -165,6 +166,22 @@ test "the fitter reads a sequence, invites it, and follows the answers" with sce
     expect tab.texts(css(".stats dd")) == ["0", "2", "1", "0"]
     expect tab.texts(css(".plan .badge")) == ["Invited", "Accepted", "Invited"]
     expect tab.is_visible("155 cm now · 1 left out")
+  })
+}
+
+test "a bride whom the gown can't fit is left out for one reason, her waist before her hem"
+    with scenarios, test_tabs {
+  play(() => {
+    (shop, _) = iris_and_ann()
+    _ = shop.admirer("Di", july_10, 156)
+    _ = (shop.admirer("Eve", july_10, 144, 65), shop.admirer("Flo", july_10, 156, 75))
+    tab = shop.open_sequence()
+    expect tab.texts(css(".left-out strong")) == ["Di", "Eve", "Flo"]
+    expect tab.texts(css(".left-out p")) == [
+      "She needs more length than it has.",
+      "It can't be taken in to her waist.",
+      "It can't be let out to her waist.",
+    ]
   })
 }
 
