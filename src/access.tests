@@ -8,7 +8,7 @@ import ./gallery
 import ./main { play }
 import ./people { invited }
 import ./photos { picture }
-import ./places { accept_first, leave_first, offers }
+import ./places { accept_first, leave_first, own_places }
 import ./removal { remove_details_of }
 import ./requests { ask_for, asked_by, seen_request, withdraw_request }
 import ./wedding { save_details }
@@ -176,9 +176,9 @@ test "no bride can tell another's wedding date, even by watching it pass" with s
 // date that leaves time to clean it if Ann marries on day 1, and not if she does on day 8.
 fn share_gown(shop: Shop, ann: TestClient, bo: TestClient, cy: TestClient) {
   ann.send(Server.gallery.set_loved(shop.gown_id, true))
-  expect offers(bo).is_empty() and offers(cy).is_empty()
+  expect own_places(bo).is_empty() and own_places(cy).is_empty()
   shop.invite()
-  expect offers(bo).size == 1 and offers(cy).is_empty()
+  expect own_places(bo).size == 1 and own_places(cy).is_empty()
   accept_first(ann)
   accept_first(bo)
 

@@ -4,11 +4,10 @@ import time
 import server/backend { Now, ServerZone, Staff, Tx, User }
 import ./access
 import ./account { name_of }
-import ./brides { GownLink, link_to }
+import ./brides { GownLink, NamedBride, link_to, named }
 import ./fit { Fitting }
 import ./line { Line }
 import ./line_rules { has_only_aged, is_only_rescheduled }
-import ./lines { Invitee }
 import ./notices
 import ./planning
 import ./request { Request }
@@ -34,7 +33,7 @@ pub data OpenRequest {
 }
 
 // One that fits has the brides who would lose an invitation, and one that doesn't has the reason.
-pub type Verdict = fits(List<Invitee>) | does_not_fit(Text)
+pub type Verdict = fits(List<NamedBride>) | does_not_fit(Text)
 
 // Oldest first.
 export query open_requests(
@@ -82,7 +81,7 @@ fn verdict(db: State, before: Line, bride_id: Str, wanted: Fitting) -> Verdict {
   :fits(
     before.brides()
       .filter(bride => before.places.has(bride.id) and not after.places.has(bride.id))
-      .map(bride => Invitee { id: bride.id, name: name_of(db, bride.id) })
+      .map(bride => named(db, bride.id))
   )
 }
 

@@ -8,7 +8,7 @@ import ./lines
 import ./main { play }
 import ./notices { only_mail_to }
 import ./people { invited }
-import ./places { Offer, accept_first, offers }
+import ./places { OwnPlace, accept_first, own_places }
 import ./requests {
   Iris, ask_for, asked_by, iris_with_three, june_19, offered_to, seen_request, september_11,
   type_request, withdraw_request,
@@ -106,7 +106,7 @@ test "a request that has been replaced or has ended can't be answered" with scen
     expect shop.offer(stale, rose.gown_id) fails e and e.message.contains(why)
     expect shop.decline(stale) fails e and e.message.contains(why)
     expect shop.requests() == left and left.size == if is_open { 1 } else { 0 }
-    expect offers(ann).map(it => (it.stage, it.wedding)) == [(:accepted, day(june_12))]
+    expect own_places(ann).map(it => (it.stage, it.wedding)) == [(:accepted, day(june_12))]
   })
 }
 
@@ -132,8 +132,8 @@ test "an approval changes a bride's details and her place together, even after a
       == "The fitter has approved your request, and Iris is now held for you as you asked:"
     expect since.outgoing_calls("MAIL").size == 1 and tab.count(css(".requests")) == 0
     expect ann.send(Server.wedding.details()) == fitting(june_19, 145) and asked_by(ann) is none
-    expect offers(ann)
-      == [Offer { gown_id: shop.gown_id, stage: :accepted, wedding: day(june_19), hem: 145 }]
+    expect own_places(ann)
+      == [OwnPlace { gown_id: shop.gown_id, stage: :accepted, wedding: day(june_19), hem: 145 }]
     expect [bea.send(Server.gallery.list()), cy.send(Server.gallery.list())] == others_see
 
     tab.click("Iris")
@@ -167,7 +167,7 @@ test "an invitation that's in the way is withdrawn once the fitter confirms it, 
       and e.message.contains("lose her invitation")
     wait(20s)
 
-    accepting = Server.places.accept(Seen.of(offers(di)[0]))
+    accepting = Server.places.accept(Seen.of(own_places(di)[0]))
     (tab, since) = (shop.fitter.open_tab("/"), checkpoint())
     expect tab.texts(css(".verdict")) == ["It fits, but means withdrawing the invitation to Di."]
     tab.click("Approve Ann's request")
@@ -178,7 +178,7 @@ test "an invitation that's in the way is withdrawn once the fitter confirms it, 
       tab.click("Withdraw and approve")
       why = "It doesn't fit. There's no time to clean it between her wedding and Di's."
       expect tab.texts(css("[role=alert]")).any(it => it.contains(why))
-      expect offers(ann)[0].wedding == day(june_12) and asked_by(ann) is not none
+      expect own_places(ann)[0].wedding == day(june_12) and asked_by(ann) is not none
       return
     }
 
@@ -186,7 +186,7 @@ test "an invitation that's in the way is withdrawn once the fitter confirms it, 
     expect only_mail_to("Di", since).contains("Iris is no longer open")
     expect di.send(accepting) fails e and e.message.contains("no longer open")
     expect shop.sequence() == ["Bea accepted", "Ann accepted", "Eve invited", "Cy accepted"]
-    expect offers(ann)[0].wedding == day(july_10 - 3) and since.outgoing_calls("MAIL").size == 2
+    expect own_places(ann)[0].wedding == day(july_10 - 3) and since.outgoing_calls("MAIL").size == 2
   })
 }
 
@@ -224,7 +224,7 @@ test "a bride who is invited while the fitter confirms doesn't lose her invitati
     shop.invite()
     wait(15s)
     tab.click("Withdraw and approve")
-    expect tab.screen().contains("Another bride would now lose") and offers(eve).size == 1
+    expect tab.screen().contains("Another bride would now lose") and own_places(eve).size == 1
   })
 }
 
@@ -268,11 +268,11 @@ test "a fitter has to see a request that has been replaced before she can answer
     tab.set_network(:ok)
     wait(15s)
     if has_screen_followed { press(tab, button) }
-    expect offers(ann)[0].wedding == day(june_12) and asked_by(ann) is not none
+    expect own_places(ann)[0].wedding == day(june_12) and asked_by(ann) is not none
 
     expect tab.texts(css(".requests dd"))[1] == "Aug 3, 2027 · hem 146 cm"
     tab.click("Approve Ann's request")
-    expect offers(ann)[0].wedding == day(august_7 - 4)
+    expect own_places(ann)[0].wedding == day(august_7 - 4)
   })
 }
 
@@ -365,7 +365,7 @@ test "an offer gives way to a bride who has since been invited, but not to one w
     expect tab.is_visible(
       "We're sorry, but that offer is no longer open. You keep your gown, and your request stays open."
     )
-    expect offers(ann).map(it => (it.gown_id, it.wedding)) == [(iris.gown_id, day(june_12))]
+    expect own_places(ann).map(it => (it.gown_id, it.wedding)) == [(iris.gown_id, day(june_12))]
     expect offered_to(ann) is none and asked_by(ann) is not none
     expect iris.fitter.open_tab("/").is_visible("There's no other gown to offer.")
     accept_first(flo)
@@ -451,7 +451,7 @@ test "if two brides take one place at the same moment, one moves and the other k
     moved = simulate(only: [], () => tasks.map_index(2, i => brides[i].send(taking[i])))
     expect moved[0] != moved[1]
     for i, bride in brides {
-      expect offers(bride).map(it => it.gown_id)
+      expect own_places(bride).map(it => it.gown_id)
         == [if moved[i] { rose.gown_id } else { shop.gown_id }]
     }
   })

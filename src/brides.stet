@@ -28,6 +28,11 @@ pub data GownLink { key id: Text, name: Text }
 
 pub fn link_to(db: State, id: Str) -> GownLink { GownLink { id, name: db.gown_name(id) } }
 
+// A bride whom the fitter is asked about by name, before she loses an invitation or an offer.
+pub data NamedBride { id: Text, name: Text }
+
+pub fn named(db: State, id: Str) -> NamedBride { NamedBride { id, name: name_of(db, id) } }
+
 // Everyone who has entered her details.
 export query list(staff: Staff, db: State, now: Now, zone: ServerZone) -> List<BrideRow> {
   (fitter, today) = (User.of_staff(staff), date_at_shop(now, zone))

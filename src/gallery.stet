@@ -4,7 +4,7 @@ import time
 import server/backend { Now, ServerZone, User }
 import ./access { Sharing }
 import ./fit { Fitting, Misfit, misfit }
-import ./places { Offer, offer_to }
+import ./places { OwnPlace, own_place }
 import ./shop_clock { date_at_shop }
 import ./state { Gown, Lines, Listing, State, Ticks }
 
@@ -17,7 +17,7 @@ pub data GownCard {
   is_retired: Bool,
   is_loved: Bool,
   misfit: Misfit?,
-  offer: Offer?,
+  own_place: OwnPlace?,
   sharing: Sharing,
 }
 
@@ -59,7 +59,7 @@ fn card(
     is_retired: gown.is_retired,
     is_loved: ticks.has((id, user.id)),
     misfit: if fitting is some(hers) { misfit(gown.listing.sizing, hers) } else { none },
-    offer: offer_to(lines, user, id, today),
+    own_place: own_place(lines, user, id, today),
     sharing: access.glimpse(lines, user, id, today).sharing,
   }
 }
@@ -78,7 +78,7 @@ export mutation set_loved(
     return
   }
 
-  if offer_to(db.lines, user, id, date_at_shop(now, zone))?.stage is some(:invited | :accepted) {
+  if own_place(db.lines, user, id, date_at_shop(now, zone))?.stage is some(:invited | :accepted) {
     fail calls.invalid("You have a place in this gown. To turn it down, go to My wedding.")
   }
 

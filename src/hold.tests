@@ -14,7 +14,7 @@ import ./lines
 import ./main { play, play_in_zone }
 import ./notices { only_mail_to }
 import ./people { id_of, invited }
-import ./places { offers }
+import ./places { own_places }
 import ./workroom { Shop, iris_and_ann, june_12, open_shop, september_4 }
 
 fn set_disabled(shop: Shop, name: Str, is_disabled: Bool) {
@@ -132,7 +132,7 @@ test "a bride who accepts just as she's disabled never holds a place unwarned" w
     ann = shop.admirer("Ann", june_12, 146)
     shop.invite()
     wait(20s)
-    accepting = Server.places.accept(Seen.of(offers(ann)[0]))
+    accepting = Server.places.accept(Seen.of(own_places(ann)[0]))
     disabling = Server.people.set_disabled(id_of(shop.fitter, "Ann"), true)
     since = checkpoint()
     replies = simulate(only: [], () => {

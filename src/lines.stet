@@ -6,6 +6,7 @@ import ../share/holding { days_before_release }
 import ../share/sizes { Length }
 import ./access
 import ./account { name_of }
+import ./brides { NamedBride, named }
 import ./hold { release_day }
 import ./line { Line }
 import ./line_rules { fitter_may_change, is_only_cut }
@@ -47,12 +48,10 @@ pub data Cut {
   gown_id: Text,
   from: Length,
   to: Length,
-  uninvited: List<Invitee>,
-  losing_offers: List<Invitee> = [],
+  uninvited: List<NamedBride>,
+  losing_offers: List<NamedBride> = [],
   asking_for_more: List<Text> = [],  // the names of the brides whose requests need more length
 }
-
-pub data Invitee { id: Text, name: Text }
 
 fn Cut.names(self, bride_id: Str) -> Bool {
   claim result == any bride in @uninvited + @losing_offers { bride.id == bride_id }
@@ -74,9 +73,8 @@ export query preview_cut(
   after = after_cut(db, before, length)
   uninvited = before.brides()
     .filter(bride => not before.worn.has(bride) and not after.places.has(bride.id))
-    .map(bride => Invitee { id: bride.id, name: name_of(db, bride.id) })
-  losing_offers = spoiled_offers(db, fitter, gown_id, length, today)
-    .map(((id, _)) => Invitee { id, name: name_of(db, id) })
+    .map(bride => named(db, bride.id))
+  losing_offers = spoiled_offers(db, fitter, gown_id, length, today).map(((id, _)) => named(db, id))
   asking_for_more = requests_in(db, fitter, before, today)
     .filter(((_, hers)) => hers.hem > length)
     .map(((id, _)) => name_of(db, id))

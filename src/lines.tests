@@ -8,7 +8,7 @@ import ./gowns
 import ./main { play }
 import ./notices { only_mail_to }
 import ./people { id_of }
-import ./places { accept_first, leave_first, offers }
+import ./places { accept_first, leave_first, own_places }
 import ./removal { remove_details_of }
 import ./requests {
   Iris, ask_for, iris_with_three, offered_to, seen_request, september_11, withdraw_request,
@@ -103,7 +103,7 @@ test "a cut withdraws just the invitations that need more length, once the fitte
     shop.invite()
     wait(20s)
     (tab, since) = (shop.open_sequence(), checkpoint())
-    accepting = Server.places.accept(Seen.of(offers(bea)[0]))
+    accepting = Server.places.accept(Seen.of(own_places(bea)[0]))
     type_cut(tab, 148)
     tab.click("Cancel")
     expect shop.plan().length_now == 155
@@ -191,7 +191,7 @@ test "if a bride accepts just as the gown is cut too short for her, exactly one 
     shop = open_shop()
     bea = shop.admirer("Bea", may_1, 150)
     shop.invite()
-    accepting = Server.places.accept(Seen.of(offers(bea)[0]))
+    accepting = Server.places.accept(Seen.of(own_places(bea)[0]))
     cutting = Server.lines.record_cut(shop.preview_cut(148))
     worked = simulate(only: [], () => tasks.map_index(2, i => {
       reply = if i == 0 { bea.post_call(accepting) } else { shop.fitter.post_call(cutting) }
@@ -199,7 +199,8 @@ test "if a bride accepts just as the gown is cut too short for her, exactly one 
     }))
 
     expect worked[0] != worked[1]
-    expect (shop.plan().length_now, offers(bea).size) == if worked[0] { (155, 1) } else { (148, 0) }
+    expect (shop.plan().length_now, own_places(bea).size)
+      == if worked[0] { (155, 1) } else { (148, 0) }
   })
 }
 
@@ -221,7 +222,7 @@ test "a cut isn't due while a request is open, and one that's recorded names who
     tab.click("Yes, it's cut")
     expect shop.request_of("Bea").verdict
       == :does_not_fit("It doesn't fit. It has already been cut shorter than she needs.")
-    expect offers(bea).map(it => (it.stage, it.hem)) == [(:accepted, 150)]
+    expect own_places(bea).map(it => (it.stage, it.hem)) == [(:accepted, 150)]
   })
 }
 
@@ -358,7 +359,8 @@ test "a cut ends an offer that needs more length, once the fitter has confirmed 
     hers = bea.open_tab("/wedding")
     expect not hers.screen().contains("Iris") and offered_to(bea) is none
     expect hers.is_visible("You've asked for Saturday, May 1, 2027, hemmed to 150 cm.")
-    expect offers(bea).map(it => (it.gown_id, it.wedding)) == [(rose.gown_id, day(september_17))]
+    expect own_places(bea).map(it => (it.gown_id, it.wedding))
+      == [(rose.gown_id, day(september_17))]
     expect iris.request_of("Bea").made == 1
   })
 }
@@ -460,7 +462,7 @@ test "a bride who is set aside makes way for the next, until she's put back"
     tab = shop.open_sequence()
     tab.click("Set aside Ann")
     tab.click("Withdraw it")
-    expect shop.sequence() == ["Bo proposed"] and offers(ann).is_empty()
+    expect shop.sequence() == ["Bo proposed"] and own_places(ann).is_empty()
     tab.click("Put back Ann")
     expect shop.sequence() == ["Ann proposed"]
   })

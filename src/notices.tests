@@ -6,7 +6,7 @@ import ./gowns
 import ./lines
 import ./main { play }
 import ./people
-import ./places { accept_first, offers }
+import ./places { accept_first, own_places }
 import ./workroom { Shop, open_shop }
 
 pub fn only_mail_to(name: Str, since: Checkpoint) -> Text {
@@ -120,7 +120,8 @@ test "however the relay fares, a bride's last mail about each gown is true" (see
     for shop in shops {
       name = copy shop.plan().listing.name
       last = last_as_reply(since.outgoing_calls("MAIL").filter(it => it.contains(name)))
-      expect last.contains("a place for you") == offers(ann).any(it => it.gown_id == shop.gown_id)
+      expect last.contains("a place for you")
+        == own_places(ann).any(it => it.gown_id == shop.gown_id)
     }
   })
 }

@@ -9,16 +9,23 @@ import ./line_rules
 import ./shop_clock { date_at_shop }
 import ./state { Lines, State }
 
-// All that a bride's answer depends on. Who else is in the line can change harmlessly.
-pub data Offer { gown_id: Text, stage: Stage, wedding: time.Date, hem: Int }
+// A bride's place in a gown, or the wedding that she wore it at. It's all that her answer depends
+// on, so who else is in the line can change harmlessly.
+pub data OwnPlace { gown_id: Text, stage: Stage, wedding: time.Date, hem: Int }
 
-pub fn offer_to(lines: Lines, user: User, gown_id: Str, today: time.Date) -> Offer? {
+pub fn own_place(lines: Lines, user: User, gown_id: Str, today: time.Date) -> OwnPlace? {
   (stage, fitting) = try access.glimpse(lines, user, gown_id, today).own_place
-  Offer { gown_id, stage, wedding: fitting.wedding, hem: fitting.hem }
+  OwnPlace { gown_id, stage, wedding: fitting.wedding, hem: fitting.hem }
 }
 
 // Accepting a place closes her other invitations, which frees them for other brides.
-export mutation accept(user: User, edit db: State, now: Now, zone: ServerZone, seen: Seen<Offer>) {
+export mutation accept(
+  user: User,
+  edit db: State,
+  now: Now,
+  zone: ServerZone,
+  seen: Seen<OwnPlace>,
+) {
   claim if succeeds {
     every id: Text {
       id == seen.value.gown_id or db.saved_place(id, user.id) is none
@@ -28,25 +35,31 @@ export mutation accept(user: User, edit db: State, now: Now, zone: ServerZone, s
   claim if succeeds { state.lines_gain_no_removed_name(old db, db) }
 
   (gown_id, today) = (seen.value.gown_id, date_at_shop(now, zone))
-  check_offer(db, user, seen, today)
+  check_place(db, user, seen, today)
   proof line_rules.names_come_with_places(today)
   change_each_place(edit db, user, today, id => if id == gown_id { :accept } else { :leave })
 }
 
 // Declines an invitation, or gives up a place. Her tick goes too, or she'd be invited again.
-export mutation leave(user: User, edit db: State, now: Now, zone: ServerZone, seen: Seen<Offer>) {
+export mutation leave(
+  user: User,
+  edit db: State,
+  now: Now,
+  zone: ServerZone,
+  seen: Seen<OwnPlace>,
+) {
   (gown_id, today) = (seen.value.gown_id, date_at_shop(now, zone))
-  check_offer(db, user, seen, today)
+  check_place(db, user, seen, today)
   access.change_own_place(edit db, user, gown_id, today, :leave)
   db.ticks.remove((gown_id, user.id))
   if seen.value.stage is :accepted { access.end_request(edit db, user, user.id) }
 }
 
-fn check_offer(db: State, user: User, seen: Seen<Offer>, today: time.Date) {
-  offer = offer_to(db.lines, user, seen.value.gown_id, today)
+fn check_place(db: State, user: User, seen: Seen<OwnPlace>, today: time.Date) {
+  place = own_place(db.lines, user, seen.value.gown_id, today)
     else fail calls.invalid("That invitation is no longer open.")
-  if offer.stage is :worn { fail calls.invalid("Your wedding day has passed.") }
-  seen.check_unchanged(offer)
+  if place.stage is :worn { fail calls.invalid("Your wedding day has passed.") }
+  seen.check_unchanged(place)
 }
 
 // Keeps a bride's places in step with her details.

@@ -9,15 +9,17 @@ import ./main { play }
 import ./wedding { save_details }
 import ./workroom { Shop, iris_and_ann, july_10, open_shop }
 
-pub fn offers(bride: TestClient) -> List<Offer> {
-  bride.send(Server.gallery.list()).filter_map(gown => copy gown.offer)
+pub fn own_places(bride: TestClient) -> List<OwnPlace> {
+  bride.send(Server.gallery.list()).filter_map(gown => copy gown.own_place)
 }
 
 pub fn accept_first(bride: TestClient) {
-  bride.send(Server.places.accept(Seen.of(offers(bride)[0])))
+  bride.send(Server.places.accept(Seen.of(own_places(bride)[0])))
 }
 
-pub fn leave_first(bride: TestClient) { bride.send(Server.places.leave(Seen.of(offers(bride)[0]))) }
+pub fn leave_first(bride: TestClient) {
+  bride.send(Server.places.leave(Seen.of(own_places(bride)[0])))
+}
 
 test "two newcomers can't displace a bride who has accepted, even after a restart" with scenarios {
   play(() => {
@@ -42,7 +44,7 @@ test "if a bride accepts just as the fitter replaces her, exactly one of them su
     ann = shop.admirer("Ann", 10, 140)
     shop.invite()
     _ = (shop.admirer("Bo", 20, 150), shop.admirer("Cy", 30, 149))
-    accepting = Server.places.accept(Seen.of(offers(ann)[0]))
+    accepting = Server.places.accept(Seen.of(own_places(ann)[0]))
     replacing = Server.lines.invite(Seen.of(shop.plan().proposal))
     worked = simulate(only: [], () => tasks.map_index(2, i => {
       reply = if i == 0 { ann.post_call(accepting) } else { shop.fitter.post_call(replacing) }
@@ -72,7 +74,7 @@ test "a bride who changes her hem just as she's invited isn't left invited with 
 
     expect replies[0].status() == 200
     expect replies[1].status() == 200 or replies[1].contains("The sequence has changed")
-    expect shop.sequence() == ["Ann proposed"] and offers(ann) == []
+    expect shop.sequence() == ["Ann proposed"] and own_places(ann) == []
   })
 }
 
@@ -83,7 +85,7 @@ test "a bride who accepts two gowns at once gets one, and the other is freed" wi
     ann.send(Server.gallery.set_loved(willow.gown_id, true))
     odette.invite()
     willow.invite()
-    both = offers(ann)
+    both = own_places(ann)
     replies = simulate(only: [], () => {
       tasks.map_index(2, i => ann.post_call(Server.places.accept(Seen.of(both[i]))))
     })
@@ -101,7 +103,7 @@ test "an acceptance is saved, even if the server crashes or its disk fails" with
     ann = shop.admirer("Ann", 10, 140)
     shop.invite()
     (accepting, same_call) =
-      (Server.places.accept(Seen.of(offers(ann)[0])), ann.with_header("idempotency-key", "k1"))
+      (Server.places.accept(Seen.of(own_places(ann)[0])), ann.with_header("idempotency-key", "k1"))
     _ = simulate(() => same_call.post_call(accepting))
     same_call.send(accepting)
     expect shop.sequence() == ["Ann accepted"]
@@ -113,7 +115,7 @@ test "a bride can't answer another's invitation, or lose her own by unticking" w
     shop = open_shop()
     ann = shop.admirer("Ann", 10, 140)
     shop.invite()
-    (bo, anns) = (shop.admirer("Bo", 10, 140), Seen.of(offers(ann)[0]))
+    (bo, anns) = (shop.admirer("Bo", 10, 140), Seen.of(own_places(ann)[0]))
     expect bo.send(Server.places.accept(anns)) fails e and e.message.contains("no longer open")
     expect bo.send(Server.places.leave(anns)) fails e and e.message.contains("no longer open")
     expect ann.send(Server.gallery.set_loved(shop.gown_id, false)) fails e
@@ -128,7 +130,7 @@ test "a Decline from an old screen doesn't give up a place that she has since ac
     shop = open_shop()
     ann = shop.admirer("Ann", 10, 140)
     shop.invite()
-    declining = Server.places.leave(Seen.of(offers(ann)[0]))
+    declining = Server.places.leave(Seen.of(own_places(ann)[0]))
     accept_first(ann)
     expect ann.send(declining) fails e and e.code == "changed_elsewhere"
   })
@@ -160,7 +162,7 @@ test "a wedding that has come can't be taken back, and an unanswered invitation 
     shop.invite()
     other.invite()
     accept_first(ann)
-    too_late = Server.places.accept(Seen.of(offers(bo)[0]))
+    too_late = Server.places.accept(Seen.of(own_places(bo)[0]))
     expect leave_first(ann) fails e and e.message.contains("on the wedding day")
     wait(24h)
     expect leave_first(ann) fails e and e.message == "Your wedding day has passed."
@@ -172,8 +174,9 @@ test "a wedding that has come can't be taken back, and an unanswered invitation 
     save_details(ann, fitting(30, 148))
     ann.send(Server.gallery.set_loved(other.gown_id, true))
     other.invite()
-    ann.send(Server.places.accept(Seen.of(offers(ann)[1])))
-    expect offers(ann).map(it => (it.stage, it.wedding)) == [(:worn, day(0)), (:accepted, day(30))]
+    ann.send(Server.places.accept(Seen.of(own_places(ann)[1])))
+    expect own_places(ann).map(it => (it.stage, it.wedding))
+      == [(:worn, day(0)), (:accepted, day(30))]
   })
 }
 
@@ -189,7 +192,7 @@ test "a lapsed invitation doesn't come back with old details if the shop's date 
     kill()
     start(["TZ=HST10"])
     save_details(joined("Bo"), fitting(0, 140))
-    expect offers(ann) == []
+    expect own_places(ann) == []
   })
 }
 

@@ -1,7 +1,7 @@
 // How a bride takes back her details.
 import calls
 import server/backend { Now, ServerZone, Tx, User }
-import ./places { offer_to }
+import ./places { own_place }
 import ./shop_clock { date_at_shop }
 import ./state { State }
 
@@ -31,7 +31,7 @@ export mutation remove_details(
   // Her wedding may be over, though its line hasn't been saved since.
   today = date_at_shop(now, zone)
   if db.gown_accepted_by(user.id) is some(gown_id)
-      and offer_to(db.lines, user, gown_id, today)?.stage == :accepted {
+      and own_place(db.lines, user, gown_id, today)?.stage == :accepted {
     fail calls.invalid(
       "A gown is held for your wedding. To remove your details before that's over, you'd have to give up your place first."
     )

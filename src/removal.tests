@@ -9,7 +9,7 @@ import ./gallery
 import ./lines
 import ./main { play }
 import ./people { id_of, invited }
-import ./places { accept_first, leave_first, offers }
+import ./places { accept_first, leave_first, own_places }
 import ./requests { ask_for, asked_by, june_19 }
 import ./wedding { save_details }
 import ./workroom { Shop, iris_and_ann, july_10, june_12, may_1, open_shop }
@@ -48,15 +48,15 @@ test "a bride who was left out is proposed in her stead, but isn't invited or ma
     Gowns { iris, di, .. } = iris_and_rose()
     eve = iris.admirer("Eve", july_10 + 2, 144)
     expect reasons(iris) == ["Eve: There's no time to clean it between her wedding and Di's."]
-    (stale, since) = (Server.places.accept(Seen.of(offers(di)[0])), checkpoint())
+    (stale, since) = (Server.places.accept(Seen.of(own_places(di)[0])), checkpoint())
     remove_details_of(di)
     wait(1m)
     expect di.send(stale) fails e and e.message == "That invitation is no longer open."
     expect iris.sequence() == ["Bea accepted", "Ann accepted", "Eve proposed"]
-    expect offers(eve).is_empty() and since.outgoing_calls("MAIL").is_empty()
+    expect own_places(eve).is_empty() and since.outgoing_calls("MAIL").is_empty()
     iris.invite()
     wait(20s)
-    expect offers(eve).size == 1 and since.outgoing_calls("MAIL Eve@").size == 1
+    expect own_places(eve).size == 1 and since.outgoing_calls("MAIL Eve@").size == 1
   })
 }
 
@@ -147,7 +147,7 @@ test "a bride whose invitation has lapsed removes her details, and the next one'
       .any(it => it.name == "Flo" and it.progress is :married)
     remove_details_of(flo)
     expect listed_brides(iris) == ["Ann", "Bea", "Di"] and rose.plan().length_now == 155
-    di.send(Server.places.accept(Seen.of(offers(di)[1])))
+    di.send(Server.places.accept(Seen.of(own_places(di)[1])))
     expect rose.sequence() == ["Di accepted"]
   })
 }
@@ -179,7 +179,7 @@ test "a gown that she wore stays cut, cleaned and counted, and that wedding is n
     ]
 
     save_details(flo, fitting(40, 146))
-    expect offers(flo).is_empty()
+    expect own_places(flo).is_empty()
     expect rose.fitter.send(Server.brides.list()).any(it => it.name == "Flo" and it.gowns == [])
     tab = rose.open_sequence()
     expect tab.texts(css(".turns strong")) == ["A past bride", "Gem", "Di"]
@@ -218,7 +218,7 @@ test "a repeat of an earlier save neither shows her details nor brings them back
 test "if she accepts just as she removes her details, exactly one of them succeeds" with scenarios {
   play(() => {
     Gowns { rose, di, .. } = iris_and_rose()
-    accepting = Server.places.accept(Seen.of(offers(di)[1]))
+    accepting = Server.places.accept(Seen.of(own_places(di)[1]))
     statuses = simulate(only: [], () => tasks.map_index(2, i => {
       reply = if i == 0 {
         di.post_call(accepting)
@@ -243,7 +243,7 @@ test "all of her details go or none do, even if the server crashes or its disk f
     _ = simulate(() => di.post_call(Server.removal.remove_details()))
     kill()
     start([])
-    left = (loved_by(di).size, offers(di).size, listed_brides(iris).size)
+    left = (loved_by(di).size, own_places(di).size, listed_brides(iris).size)
     expect left == if di.send(Server.wedding.details()) is none { (0, 0, 2) } else { (2, 2, 3) }
   })
 }
@@ -270,7 +270,7 @@ test "a bride is told what will go, cancels, and then removes her details"
     for _ in 0..2 {
       expect tab.is_visible("Sign out") and is_form_empty(tab)
       expect not tab.is_visible("Remove my details") and tab.count(css(".place")) == 0
-      expect loved_by(di).is_empty() and offers(di).is_empty()
+      expect loved_by(di).is_empty() and own_places(di).is_empty()
       expect iris.sequence() == ["Bea accepted", "Ann accepted"] and rose.sequence().is_empty()
       expect reasons(iris).is_empty() and reasons(rose).is_empty()
       expect listed_brides(iris) == ["Ann", "Bea"]

@@ -5,7 +5,7 @@ import ./fit { day, fitting }
 import ./main { play, play_in_zone }
 import ./notices { only_mail_to }
 import ./people { id_of, invited }
-import ./places { accept_first, leave_first, offers }
+import ./places { accept_first, leave_first, own_places }
 import ./wedding { save_details }
 import ./workroom { Shop, iris_and_ann, june_12, may_1, september_4 }
 import ./gallery
@@ -109,7 +109,7 @@ test "a Withdraw from an old screen doesn't end a newer request" with scenarios 
     ask_for(ann, june_19, 144)
     expect ann.send(stale) fails e and e.code == "changed_elsewhere"
     withdraw_request(ann)
-    expect asked_by(ann) is none and offers(ann)[0].stage is :accepted
+    expect asked_by(ann) is none and own_places(ann)[0].stage is :accepted
   })
 }
 
@@ -144,7 +144,8 @@ test "a request that nobody answers ends with no mail, by the shop's date" with 
     expect asked_by(signed_in("Ann")) is not none
     wait(1h)
     expect asked_by(signed_in("Ann")) is none
-    expect offers(signed_in("Ann")).map(it => (it.stage, it.wedding)) == [(:accepted, day(june_12))]
+    expect own_places(signed_in("Ann")).map(it => (it.stage, it.wedding))
+      == [(:accepted, day(june_12))]
 
     wait(24h * (may_1 - 1 - april_10) - 1h)
     expect asked_by(signed_in("Bea")) is not none
@@ -153,7 +154,7 @@ test "a request that nobody answers ends with no mail, by the shop's date" with 
     expect asked_by(on_the_day) is none
     expect ask_for(on_the_day, may_1 + 7, 150) fails e and e.message.contains("on your wedding day")
     wait(24h)
-    expect offers(on_the_day).map(it => (it.stage, it.hem)) == [(:worn, 150)]
+    expect own_places(on_the_day).map(it => (it.stage, it.hem)) == [(:worn, 150)]
     expect ask_for(on_the_day, may_1 + 7, 150) fails e and e.message == no_place
     expect since.outgoing_calls("MAIL").is_empty()
 

@@ -8,13 +8,13 @@ import ../share/sizes { Length }
 import ../share/stage { Stage }
 import ./account { joined, signed_in }
 import ./answers { Question }
-import ./brides
+import ./brides { NamedBride }
 import ./fit { day, fitting }
 import ./gowns { add_gown }
 import ./hold { Hold }
-import ./lines { Cut, Invitee }
+import ./lines { Cut }
 import ./main { play_in_zone }
-import ./places { Offer }
+import ./places { OwnPlace }
 import ./requests { Asked, OwnRequest }
 
 const names: List<Text> = ["Ann", "Bo", "Cy", "Di"]
@@ -415,9 +415,9 @@ fn Cast.apply(edit self, step: Step, bride: Int, gown: Int) -> Bool {
   plan = @fitter.send(Server.workroom.plan(gown_id))
   is_signed_in = her.post_call(Server.account.my_name()).status() != 401
   if step.is_a_brides() and not is_signed_in { return false }
-  offers = if is_signed_in { places.offers(her) } else { List<Offer>() }
-  offer = offers.first_where(it => it.gown_id == gown_id)
-    else Offer { gown_id, stage: :invited, wedding: day(0), hem: 150 }
+  her_places = if is_signed_in { places.own_places(her) } else { List<OwnPlace>() }
+  place = her_places.first_where(it => it.gown_id == gown_id)
+    else OwnPlace { gown_id, stage: :invited, wedding: day(0), hem: 150 }
   reply = match step {
     :save(details) => {
       typed = fitting(details.day, details.hem, details.waist)
@@ -425,8 +425,8 @@ fn Cast.apply(edit self, step: Step, bride: Int, gown: Int) -> Bool {
     }
     :remove_details => her.post_call(Server.removal.remove_details())
     :tick(is_loved) => her.post_call(Server.gallery.set_loved(gown_id, is_loved))
-    :accept => her.post_call(Server.places.accept(Seen.of(offer)))
-    :leave => her.post_call(Server.places.leave(Seen.of(offer)))
+    :accept => her.post_call(Server.places.accept(Seen.of(place)))
+    :leave => her.post_call(Server.places.leave(Seen.of(place)))
     :invite => @fitter.post_call(Server.lines.invite(Seen.of(plan.proposal)))
     :cut(length) => {
       preview = Server.lines.preview_cut(gown_id, length)
@@ -435,8 +435,8 @@ fn Cast.apply(edit self, step: Step, bride: Int, gown: Int) -> Bool {
         return true
       }
 
-      // A cut that isn't offered can't be recorded either, whatever the page sends.
-      uninvited = @bride_ids.map(it => Invitee { id: it, name: "" })
+      // A cut whose preview is refused can't be recorded either, whatever the page sends.
+      uninvited = @bride_ids.map(it => NamedBride { id: it, name: "" })
       from = Length.of(plan.length_now) else panic("that's not a length")
       @fitter.post_call(Server.lines.record_cut(Cut { gown_id, from, to: length, uninvited }))
     }
@@ -605,7 +605,7 @@ fn Cast.check_gallery(self, model: Model, bride: Int) {
     line = model.line(gown)
     hers = line.last_where(it => it.bride == bride)
     expect card.is_loved == model.ticks.has((bride, gown))
-    expect card.offer.map(it => (it.stage, it.wedding, it.hem))
+    expect card.own_place.map(it => (it.stage, it.wedding, it.hem))
       == hers.map(it => (it.stage, day(it.details.day), it.details.hem))
     expect card.sharing.brides == line.count(it => it.stage != :invited)
   }

@@ -10,7 +10,7 @@ import ./gallery
 import ./gowns { add_gown, usual_sizing }
 import ./lines { Cut }
 import ./main { play }
-import ./places { accept_first, offers }
+import ./places { accept_first, own_places }
 import ./wedding { save_details }
 
 // Most scenes have a fitter and one gown.
@@ -219,14 +219,15 @@ test "the workroom's totals are the places that the brides themselves see" (seed
     for i, name in ["Ann", "Bo", "Cy", "Di", "Eve", "Flo", "Gem", "Hal"] {
       bride = shop.admirer(name, 7 * draws.below(10), 140 + draws.below(15))
       if i < rounds_of_invitations { shop.invite() }
-      if draws.below(3) == 0 and not offers(bride).is_empty() { accept_first(bride) }
+      if draws.below(3) == 0 and not own_places(bride).is_empty() { accept_first(bride) }
       brides.push(bride)
     }
 
     wait(24h)
-    (held, stages) = (brides.flat_map(bride => offers(bride)), [Stage.invited, :accepted, :worn])
+    (held, stages) =
+      (brides.flat_map(bride => own_places(bride)), [Stage.invited, :accepted, :worn])
     expect shop.fitter.open_tab("/").texts(css(".stats dd"))[1..]
-      == stages.map(stage => "{held.count(offer => offer.stage == stage)}")
+      == stages.map(stage => "{held.count(place => place.stage == stage)}")
   })
 }
 

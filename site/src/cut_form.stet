@@ -3,7 +3,8 @@ import icons { Icon }
 import locale
 import widgets/dialog
 import ../../share/sizes { Length }
-import ../../src/lines { Cut, Invitee }
+import ../../src/brides { NamedBride }
+import ../../src/lines { Cut }
 import ./layout { Field }
 
 pub view CutForm(on.cut: Length) {
@@ -56,7 +57,7 @@ fn losses_text(cut: Cut) -> Text {
   if cut.uninvited.is_empty() { offers } else { "{invitations_text(cut.uninvited)} {offers}" }
 }
 
-pub fn invitations_text(uninvited: [Invitee]) -> Text {
+pub fn invitations_text(uninvited: [NamedBride]) -> Text {
   names = locale.list(uninvited.map(bride => bride.name))
   match uninvited.size {
     0 => "Nobody loses an invitation."

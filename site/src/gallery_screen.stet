@@ -60,7 +60,7 @@ pub view Gallery(gowns: [GownCard], has_details: Bool, edit show: Showing) {
       </p>
     }
     invited_to =
-      gowns.filter(gown => gown.offer?.stage == :invited).map(gown => Text(gown.listing.name))
+      gowns.filter(gown => gown.own_place?.stage == :invited).map(gown => Text(gown.listing.name))
     if not invited_to.is_empty() {
       <p class="alert success next-step">
         "You're invited to wear {locale.list(invited_to, :disjunction)}."
@@ -124,7 +124,7 @@ view GownScreen(id: Text) at "/gowns/{id}" in Shell {
             "It has been cut or promised to a bride since it was listed, so it may be shorter now."
           </p>
         }
-        if @gown.offer is not none {
+        if @gown.own_place is not none {
           <div><a class="button primary" href="/wedding">"See my place"</a></div>
         }
         <h2>"How sharing works"</h2>
@@ -153,8 +153,8 @@ view Heart(gown: GownCard) {
 
 view Badges(gown: GownCard) {
   <div class="badges">
-    if gown.offer is some(offer) {
-      <StageBadge stage={offer.stage}/>
+    if gown.own_place is some(place) {
+      <StageBadge stage={place.stage}/>
     } else if gown.is_retired {
       <span class="badge">"No longer offered"</span>
     } else if gown.misfit is some(misfit) {

@@ -6,11 +6,11 @@ import widgets/dialog
 import widgets/toasts
 import ../../share/sizes { Length }
 import ../../src/brides { GownLink }
-import ../../src/places { Offer }
+import ../../src/places { OwnPlace }
 import ../../src/requests { Asked, OwnRequest }
 import ./layout { Field }
 
-pub view RequestPanel(held: Offer, request: OwnRequest?) {
+pub view RequestPanel(held: OwnPlace, request: OwnRequest?) {
   var is_asking = false
 
   fn ask(wedding: time.Date, hem: Length) {

@@ -5,18 +5,18 @@ import widgets/dialog
 import widgets/toasts
 import ../../src/access { Sharing }
 import ../../src/gallery { GownCard }
-import ../../src/places { Offer }
+import ../../src/places { OwnPlace }
 import ../../src/requests { OwnRequest }
 import ./gown_parts { Picture, StageBadge }
 import ./own_request { RequestPanel }
 
 pub view PlaceCard(
   gown: GownCard,
-  offer: Offer,
+  place: OwnPlace,
   request: OwnRequest?,
   has_other_invitations: Bool,
 ) {
-  live decision = calls.deciding_on(offer)
+  live decision = calls.deciding_on(place)
   live name = gown.listing.name
 
   fn accept() {
@@ -34,17 +34,17 @@ pub view PlaceCard(
   <article class="card place">
     <Picture gown_id={gown.id} listing={gown.listing} photo_id={gown.photo_id}/>
     <div class="stack">
-      <div><StageBadge stage={offer.stage}/></div>
+      <div><StageBadge stage={place.stage}/></div>
       <h2>
-        match offer.stage {
+        match place.stage {
           :proposed | :invited => "You're invited to wear {@name}"
           :accepted => "{@name} is yours for the day"
           :worn => "You wore {@name}"
         }
       </h2>
-      <p>"{locale.date(offer.wedding, :full)}, hemmed to {offer.hem} cm."</p>
-      <p class="muted">{turn_text(offer, gown.sharing)}</p>
-      if offer.stage is :invited {
+      <p>"{locale.date(place.wedding, :full)}, hemmed to {place.hem} cm."</p>
+      <p class="muted">{turn_text(place, gown.sharing)}</p>
+      if place.stage is :invited {
         <div class="row">
           <button class="primary" aria-label="Accept {@name}" on.click={await accept()}>
             "Accept my place"
@@ -60,21 +60,21 @@ pub view PlaceCard(
           "It isn't held for you until you accept."
           if has_other_invitations { " Accepting closes your other invitations." }
         </small>
-      } else if offer.stage is :accepted {
+      } else if place.stage is :accepted {
         <div>
           <button on.click={await leave("Give up your place in {@name}?", "Yes, give it up")}>
             "Give up my place"
           </button>
         </div>
-        <RequestPanel held={offer} request={request}/>
+        <RequestPanel held={place} request={request}/>
       }
     </div>
   </article>
 }
 
-fn turn_text(offer: Offer, sharing: Sharing) -> Text {
+fn turn_text(place: OwnPlace, sharing: Sharing) -> Text {
   turn = sharing.before_her + 1
-  match offer.stage {
+  match place.stage {
     :proposed | :invited => "You'd be bride {turn} of {sharing.brides + 1} so far."
     :accepted => "You're bride {turn} of {sharing.brides} so far."
     :worn => "You were bride {turn} of {sharing.brides}."

@@ -4,7 +4,7 @@ import locale
 import widgets/dialog
 import widgets/toasts
 import ../../src/answers { OpenRequest }
-import ../../src/lines { Invitee }
+import ../../src/brides { NamedBride }
 import ./changes { Changes }
 import ./cut_form { invitations_text }
 
@@ -102,7 +102,7 @@ view RequestRow(request: OpenRequest) {
   </li>
 }
 
-fn fits_text(uninvited: [Invitee]) -> Text {
+fn fits_text(uninvited: [NamedBride]) -> Text {
   if uninvited.is_empty() { return "It fits." }
   "It fits, but means withdrawing the invitation to {locale.list(uninvited.map(it => it.name))}."
 }

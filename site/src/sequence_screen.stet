@@ -90,7 +90,7 @@ view Invitations(proposal: Proposal) {
       question = "Withdraw the invitation to {names(proposal.to_withdraw)}?"
       if not await dialog.confirm(
         question,
-        detail: offer_text(proposal),
+        detail: proposal_text(proposal),
         accept: "Withdraw and invite",
       ) {
         return
@@ -104,7 +104,7 @@ view Invitations(proposal: Proposal) {
   if not proposal.to_invite.is_empty() {
     <div class="alert primary next-step">
       <p>
-        {offer_text(proposal)}
+        {proposal_text(proposal)}
         if not proposal.to_withdraw.is_empty() {
           " That means withdrawing the invitation to {names(proposal.to_withdraw)}."
         }
@@ -122,7 +122,7 @@ view Invitations(proposal: Proposal) {
   }
 }
 
-fn offer_text(proposal: Proposal) -> Text {
+fn proposal_text(proposal: Proposal) -> Text {
   brides = proposal.to_invite.map(turn => {
     if turn.changes == 0 { return turn.name }
     "{turn.name} ({changes_text(turn.changes)})"

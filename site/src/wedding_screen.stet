@@ -17,7 +17,7 @@ view MyWedding() at "/wedding" in Shell {
   live gowns = await Server.gallery.list()
   live request = await Server.requests.mine()
   live removals = await Server.removal.count()
-  live invitations = @gowns.count(gown => gown.offer?.stage == :invited)
+  live invitations = @gowns.count(gown => gown.own_place?.stage == :invited)
 
   <title>"My wedding"</title>
   <main class="flow">
@@ -25,22 +25,22 @@ view MyWedding() at "/wedding" in Shell {
     // A change that she had begun, to her request or her details, goes when she removes those.
     <div class="places" key={@removals}>
       for gown in @gowns {
-        if gown.offer is some(offer) {
+        if gown.own_place is some(place) {
           <PlaceCard
             gown={gown}
-            offer={offer}
+            place={place}
             request={@request}
             has_other_invitations={@invitations > 1}
           />
         }
       }
-      if @gowns.all(gown => gown.offer is none) {
+      if @gowns.all(gown => gown.own_place is none) {
         <p class="alert primary">
           {waiting_text(@details is not none, @gowns.count(gown => gown.is_loved))}
         </p>
       }
     </div>
-    if @gowns.any(gown => gown.offer?.stage is some(:invited | :accepted)) { <Promise/> }
+    if @gowns.any(gown => gown.own_place?.stage is some(:invited | :accepted)) { <Promise/> }
     <div class="beside-picture">
       <MeasuringGuide/>
       <DetailsForm details={@details} removals={@removals} is_invited={@invitations > 0}/>
