@@ -1,10 +1,10 @@
 // These tests break each rule in `State.rules` on purpose. The mutations never do, so nothing else
 // would notice if a rule were weakened or removed.
 import calls
-import ./fit { Bride, day, fitting }
-import ./gowns { listing }
-import ./history
-import ./line { bride, sample_line }
+import ../fit { Bride, day, fitting }
+import ../gowns { listing }
+import ../history
+import ../line { bride, sample_line }
 
 // Ann has accepted a place in Odette, and Bo is invited. Willow has been worn. Cy has only her
 // details.
