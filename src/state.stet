@@ -10,7 +10,7 @@ import server/backend { ServerZone }
 import server/backend_uploads { SavedFile }
 import server/members
 import server/private_rows { Private }
-import server/saved_state
+import server/saved_state { Tx }
 import server/store
 import ../share/sizes { Sizing }
 import ../share/style { Shade, Silhouette }

@@ -105,16 +105,3 @@ pub spec fn State.keeps_no_details_of(self, id: Str) -> Bool {
     and @saved_requests(id).latest is none
     and every gown_id: Text { @saved_line(gown_id)?.names(id) != true }
 }
-
-// Whether a bride has no date or measurement under her name, and no tick.
-fn State.has_nothing_of(self, id: Str) -> Bool {
-  claim result
-    == (@keeps_no_details_of(id)
-      and every gown_id: Text { not (@gowns.has(gown_id) and @ticks.has((gown_id, id))) })
-
-  not @fittings.has(id)
-    and (opened(@histories.get(id)) else History {}).earlier.is_empty()
-    and @requests_by(id).latest is none
-    and @gowns.all().keys().all(gown_id => not @ticks.has((gown_id, id)))
-    and @lines.all().keys().all(gown_id => opened(@lines.get(gown_id))?.names(id) != true)
-}

@@ -1,4 +1,8 @@
-// The rules that every change to the tables has to pass.
+// The rules that every change to the tables has to pass, whichever mutation, job or sign-up made
+// it. If one is broken, nothing is saved, and the log names it.
+//
+// `rules` lists them, and each is a function below. One that ends in `proved require kept` is also
+// proved of every route. A rule isn't told the shop's time zone, so it allows for any.
 part of state
 
 pub State is saved_state.Stored {
@@ -7,183 +11,53 @@ pub State is saved_state.Stored {
   keeps_files = true
   staff_role = Role.fitter.rank()  // The lowest rank for an export that takes `Staff`.
 
-  // This runs after every change, whichever mutation, job or sign-up made it. If a rule is broken,
-  // nothing is saved.
-  fn rules(before: State, after: State, edit tx: saved_state.Tx) {
+  fn rules(before: State, after: State, edit tx: Tx) {
+    // A new table won't compile until it's listed here, so that it isn't left with no rule.
     State {
-      names,
-      gowns,
-      fittings,
-      ticks,
-      set_aside,
-      disabled,
-      unsent_warnings,
-      lines,
-      histories,
-      requests,
-      removals,
+      names: _,
+      gowns: _,
+      fittings: _,
+      ticks: _,
+      set_aside: _,
+      disabled: _,
+      unsent_warnings: _,
+      lines: _,
+      histories: _,
+      requests: _,
+      removals: _,
     } = after
 
-    is_fitter = tx.role >= Role.fitter.rank()
+    only_a_fitter_names_another(before, after, edit tx)
+    only_a_fitter_changes_a_gown(before, after, edit tx)
+    only_a_fitter_sets_aside_or_disables(before, after, edit tx)
+    days_disabled_count_from_the_start(before, after, edit tx)
+    a_warning_is_unsent_until_mailed(before, after, edit tx)
 
-    // A rule isn't told the shop's time zone, so it allows for any.
-    (earliest, latest) = (shop_clock.earliest_date(tx.now), shop_clock.latest_date(tx.now))
+    only_a_bride_changes_her_details(before, after, edit tx)
+    a_removal_leaves_nothing(before, after, edit tx)
+    only_her_removal_is_counted(before, after, edit tx)
+    only_a_bride_adds_to_her_history(before, after, edit tx)
+    each_change_is_recorded(before, after, edit tx)
+    only_a_bride_changes_her_ticks(before, after, edit tx)
+    a_bride_asks_and_a_fitter_offers(before, after, edit tx)
 
-    only_own_name = names.all_changes(before.names, (member_id, _, _) => member_id == tx.user_id)
-    tx.guard_rule("only a fitter can set someone else's name", only_own_name or is_fitter)
+    nobody_displaces_a_bride(before, after, edit tx)
+    a_place_needs_consent(before, after, edit tx)
+    cut_cloth_is_never_put_back(before, after, edit tx)
+    only_real_weddings_are_worn(before, after, edit tx)
+    a_wedding_that_has_come_stays(before, after, edit tx)
+    only_a_fitter_cuts_or_withdraws(before, after, edit tx)
+    a_place_is_given_saved_details(before, after, edit tx)
+    places_change_with_details(before, after, edit tx)
 
-    same_gowns = gowns.all_changes(before.gowns, (_, _, _) => false)
-    kept_gowns = tx.keeps_rule("only a fitter changes a gown", is_fitter or same_gowns)
-    proved require kept_gowns
-
-    same_standing = set_aside.all_changes(before.set_aside, (_, _, _) => false)
-      and disabled.all_changes(before.disabled, (_, _, _) => false)
-    kept_standing =
-      tx.keeps_rule("only a fitter sets a bride aside, or disables her", is_fitter or same_standing)
-    proved require kept_standing
-
-    is_honest = disabled.all_changes(before.disabled, (_, old_since, since) => {
-      since is none or (old_since is none and since == tx.now)
-    })
-
-    kept_count = tx.keeps_rule("the days that she's disabled count from when it began", is_honest)
-    proved require kept_count
-
-    // The mail's own changes have no caller.
-    stays_unsent = unsent_warnings.all_changes(before.unsent_warnings, (id, _, warning) => {
-      if warning is none { tx.user_id.is_empty() or not disabled.has(id) } else { is_fitter }
-    })
-
-    kept_unsent =
-      tx.keeps_rule("a warning is unsent until it's mailed, or she's enabled", stays_unsent)
-    proved require kept_unsent
-
-    // Her request is her consent, so its approval counts as her own change.
-    own_fitting = fittings.all_changes(before.fittings, (id, _, row) => {
-      (row is none or row?.owner == id)
-        and (id == tx.user_id or (is_fitter and is_approved(before, after, id, earliest)))
-    })
-
-    kept_fittings = tx.keeps_rule("only a bride changes her measurements", own_fitting)
-    proved require kept_fittings
-
-    is_removal = before.fittings.has(tx.user_id) and not fittings.has(tx.user_id)
-    removed_id = if is_removal { some(copy tx.user_id) } else { none }
-    all_gone = not is_removal or after.has_nothing_of(tx.user_id)
-    kept_whole = tx.keeps_rule("if a bride removes her details, all of them go", all_gone)
-    proved require kept_whole
-
-    own_count = removals.all_changes(before.removals, (id, _, _) => removed_id == id)
-    kept_removals = tx.keeps_rule("only her own removal changes her count of them", own_count)
-    proved require kept_removals
-
-    own_history = histories.all_changes(before.histories, (id, _, row) => {
-      row?.owner == id
-        and (id == tx.user_id or (is_fitter and is_approved(before, after, id, earliest)))
-    })
-
-    kept_histories = tx.keeps_rule("only a bride adds to her history", own_history)
-    proved require kept_histories
-
-    is_counted = fittings.all_changes(
-      before.fittings,
-      (id, _, _) => records_change(before, after, id),
-    ) and histories.all_changes(before.histories, (id, _, _) => records_change(before, after, id))
-    kept_counted = tx.keeps_rule("each change of date or hem is recorded, for good", is_counted)
-    proved require kept_counted
-
-    own_ticks = ticks.all_changes(before.ticks, (key, _, _) => key.1 == tx.user_id)
-    kept_ticks = tx.keeps_rule("only a bride changes her ticks", own_ticks)
-    proved require kept_ticks
-
-    fair_requests = requests.all_changes(before.requests, (id, old_row, row) => {
-      row?.owner == id
-        and request.may_change(
-          opened(old_row) else Requests {},
-          opened(row) else Requests {},
-          id == tx.user_id,
-          is_fitter,
-        )
-    })
-
-    kept_requests =
-      tx.keeps_rule("only a bride asks, each time counts, and only a fitter offers", fair_requests)
-    proved require kept_requests
-
-    nobody_displaced = all_line_changes(before.lines, lines, (old_line, line) => {
-      line_rules.keeps_accepted_places(
-        old_line,
-        line,
-        latest,
-        id => id == tx.user_id
-          or (is_fitter and before.may_have_waited(id, latest))
-          or (is_fitter and is_approved(before, after, id, earliest)),
-      )
-    })
-
-    kept_places = tx.keeps_rule("nobody displaces a bride who has accepted", nobody_displaced)
-    proved require kept_places
-
-    is_moving = takes_offer(before, after, tx.user_id, earliest)
-    by_consent = all_line_changes(before.lines, lines, (old_line, line) => {
-      line_rules.has_consent(old_line, line, tx.user_id, is_fitter, id => {
-        (is_moving and id == tx.user_id) or (is_fitter and is_approved(before, after, id, earliest))
-      })
-    })
-
-    kept_consent =
-      tx.keeps_rule("a fitter invites, the bride accepts, and it takes both to move", by_consent)
-    proved require kept_consent
-
-    cuts_stay = all_line_changes(before.lines, lines, (old_line, line) => {
-      line_rules.keeps_cuts(old_line, line, removed_id: removed_id)
-    })
-
-    kept_cuts = tx.keeps_rule("cut cloth is never put back", cuts_stay)
-    proved require kept_cuts
-
-    are_real = all_line_changes(before.lines, lines, (old_line, line) => {
-      line_rules.adds_only_real_weddings(old_line, line, latest, removed_id: removed_id)
-    })
-
-    kept_real = tx.keeps_rule("a gown is only worn at an accepted wedding that's over", are_real)
-    proved require kept_real
-
-    weddings_stay = all_line_changes(before.lines, lines, (old_line, line) => {
-      line_rules.keeps_weddings_that_have_come(old_line, line, earliest, removed_id: removed_id)
-    })
-
-    kept_weddings = tx.keeps_rule("a wedding that has come isn't taken back", weddings_stay)
-    proved require kept_weddings
-
-    as_bride = all_line_changes(before.lines, lines, (old_line, line) => {
-      line_rules.leaves_fitters_work(old_line, line, latest, tx.user_id)
-    })
-
-    kept_work =
-      tx.keeps_rule("only a fitter cuts, or withdraws an invitation", is_fitter or as_bride)
-    proved require kept_work
-
-    // These two aren't invariants, since an earlier release may have saved a lapsed invitation
-    // with old details, and that shouldn't stop this one from starting.
-    are_hers = all_line_changes(before.lines, lines, (old_line, line) => {
-      takes_saved_details(old_line, line, fittings)
-    })
-
-    kept_hers = tx.keeps_rule("a place is given its bride's saved details", are_hers)
-    proved require kept_hers
-
-    in_step = fittings.all_changes(before.fittings, (id, _, _) => after.places_match_details(id))
-    kept_in_step = tx.keeps_rule("a bride's places change with her details", in_step)
-    proved require kept_in_step
-
+    // These are only proved. Each says that what was true of all the rows still is.
     if not tx.skips_proof {
       proved require if before.places_have_saved_details() { after.places_have_saved_details() }
       proved require if before.all_sizes_agree() { after.all_sizes_agree() }
 
       // Once a bride's details have gone, nothing comes back under her name until she saves more.
       proved require every id: Text {
-        if before.keeps_no_details_of(id) and (id != tx.user_id or not fittings.has(id)) {
+        if before.keeps_no_details_of(id) and (id != tx.user_id or not after.fittings.has(id)) {
           after.keeps_no_details_of(id)
         }
       }
@@ -198,6 +72,114 @@ pub State is saved_state.Stored {
   }
 }
 
+fn State.sizes_agree(self, gown_id: Str) -> Bool {
+  opened(@lines.get(gown_id))?.sizing == @gowns.get(gown_id)?.listing.sizing
+}
+
+// ## Accounts and gowns
+
+fn only_a_fitter_names_another(before: State, after: State, edit tx: Tx) {
+  is_own_name = after.names.all_changes(before.names, (id, _, _) => id == tx.user_id)
+  tx.guard_rule("only a fitter can set someone else's name", is_own_name or is_by_fitter(tx))
+}
+
+fn only_a_fitter_changes_a_gown(before: State, after: State, edit tx: Tx) {
+  is_unchanged = after.gowns.all_changes(before.gowns, (_, _, _) => false)
+  kept = tx.keeps_rule("only a fitter changes a gown", is_by_fitter(tx) or is_unchanged)
+  proved require kept
+}
+
+fn only_a_fitter_sets_aside_or_disables(before: State, after: State, edit tx: Tx) {
+  is_unchanged = after.set_aside.all_changes(before.set_aside, (_, _, _) => false)
+    and after.disabled.all_changes(before.disabled, (_, _, _) => false)
+  holds = is_by_fitter(tx) or is_unchanged
+  kept = tx.keeps_rule("only a fitter sets a bride aside, or disables her", holds)
+  proved require kept
+}
+
+fn days_disabled_count_from_the_start(before: State, after: State, edit tx: Tx) {
+  holds = after.disabled.all_changes(before.disabled, (_, old_since, since) => {
+    since is none or (old_since is none and since == tx.now)
+  })
+
+  kept = tx.keeps_rule("the days that she's disabled count from when it began", holds)
+  proved require kept
+}
+
+// The mail's own changes have no caller.
+fn a_warning_is_unsent_until_mailed(before: State, after: State, edit tx: Tx) {
+  holds = after.unsent_warnings.all_changes(before.unsent_warnings, (id, _, warning) => {
+    if warning is none {
+      tx.user_id.is_empty() or not after.disabled.has(id)
+    } else {
+      is_by_fitter(tx)
+    }
+  })
+
+  kept = tx.keeps_rule("a warning is unsent until it's mailed, or she's enabled", holds)
+  proved require kept
+}
+
+// ## A bride's details, ticks and requests
+
+// Her request is her consent, so its approval counts as her own change.
+fn only_a_bride_changes_her_details(before: State, after: State, edit tx: Tx) {
+  holds = after.fittings.all_changes(before.fittings, (id, _, row) => {
+    (row is none or row?.owner == id) and (id == tx.user_id or approves(before, after, tx, id))
+  })
+
+  kept = tx.keeps_rule("only a bride changes her measurements", holds)
+  proved require kept
+}
+
+fn a_removal_leaves_nothing(before: State, after: State, edit tx: Tx) {
+  holds = removed_by(before, after, tx) is none or after.has_nothing_of(tx.user_id)
+  kept = tx.keeps_rule("if a bride removes her details, all of them go", holds)
+  proved require kept
+}
+
+// Whether a bride has no date or measurement under her name, and no tick.
+fn State.has_nothing_of(self, id: Str) -> Bool {
+  claim result
+    == (@keeps_no_details_of(id)
+      and every gown_id: Text { not (@gowns.has(gown_id) and @ticks.has((gown_id, id))) })
+
+  not @fittings.has(id)
+    and (opened(@histories.get(id)) else History {}).earlier.is_empty()
+    and @requests_by(id).latest is none
+    and @gowns.all().keys().all(gown_id => not @ticks.has((gown_id, id)))
+    and @lines.all().keys().all(gown_id => opened(@lines.get(gown_id))?.names(id) != true)
+}
+
+fn only_her_removal_is_counted(before: State, after: State, edit tx: Tx) {
+  removed_id = removed_by(before, after, tx)
+  holds = after.removals.all_changes(before.removals, (id, _, _) => removed_id == id)
+  kept = tx.keeps_rule("only her own removal changes her count of them", holds)
+  proved require kept
+}
+
+fn only_a_bride_adds_to_her_history(before: State, after: State, edit tx: Tx) {
+  holds = after.histories.all_changes(before.histories, (id, _, row) => {
+    row?.owner == id and (id == tx.user_id or approves(before, after, tx, id))
+  })
+
+  kept = tx.keeps_rule("only a bride adds to her history", holds)
+  proved require kept
+}
+
+fn each_change_is_recorded(before: State, after: State, edit tx: Tx) {
+  holds = after.fittings.all_changes(
+    before.fittings,
+    (id, _, _) => records_change(before, after, id),
+  )
+    and after.histories.all_changes(
+      before.histories,
+      (id, _, _) => records_change(before, after, id),
+    )
+  kept = tx.keeps_rule("each change of date or hem is recorded, for good", holds)
+  proved require kept
+}
+
 // Whether a bride's history has gained just what the change to her details should add.
 pub fn records_change(before: State, after: State, bride_id: Str) -> Bool {
   old_history = opened(before.histories.get(bride_id)) else History {}
@@ -210,10 +192,110 @@ pub fn records_change(before: State, after: State, bride_id: Str) -> Bool {
   history == if saved is none { old_history } else { old_history.after_removal() }
 }
 
+fn only_a_bride_changes_her_ticks(before: State, after: State, edit tx: Tx) {
+  holds = after.ticks.all_changes(before.ticks, (key, _, _) => key.1 == tx.user_id)
+  kept = tx.keeps_rule("only a bride changes her ticks", holds)
+  proved require kept
+}
+
+fn a_bride_asks_and_a_fitter_offers(before: State, after: State, edit tx: Tx) {
+  holds = after.requests.all_changes(before.requests, (id, old_row, row) => {
+    row?.owner == id
+      and request.may_change(
+        opened(old_row) else Requests {},
+        opened(row) else Requests {},
+        id == tx.user_id,
+        is_by_fitter(tx),
+      )
+  })
+
+  kept = tx.keeps_rule("only a bride asks, each time counts, and only a fitter offers", holds)
+  proved require kept
+}
+
+// ## Lines
+
+fn nobody_displaces_a_bride(before: State, after: State, edit tx: Tx) {
+  latest = shop_clock.latest_date(tx.now)
+  holds = all_line_changes(before.lines, after.lines, (old_line, line) => {
+    line_rules.keeps_accepted_places(old_line, line, latest, id => {
+      id == tx.user_id
+        or (is_by_fitter(tx) and before.may_have_waited(id, latest))
+        or approves(before, after, tx, id)
+    })
+  })
+
+  kept = tx.keeps_rule("nobody displaces a bride who has accepted", holds)
+  proved require kept
+}
+
 // What a rule can tell of `has_waited`, without the shop's time zone.
 fn State.may_have_waited(self, bride_id: Str, today: time.Date) -> Bool {
   @disabled.get(bride_id) is some(since)
     and shop_clock.earliest_date(since).day_number() + 14 <= today.day_number()
+}
+
+fn a_place_needs_consent(before: State, after: State, edit tx: Tx) {
+  is_moving = takes_offer(before, after, tx.user_id, shop_clock.earliest_date(tx.now))
+  holds = all_line_changes(before.lines, after.lines, (old_line, line) => {
+    line_rules.has_consent(old_line, line, tx.user_id, is_by_fitter(tx), id => {
+      (is_moving and id == tx.user_id) or approves(before, after, tx, id)
+    })
+  })
+
+  kept = tx.keeps_rule("a fitter invites, the bride accepts, and it takes both to move", holds)
+  proved require kept
+}
+
+fn cut_cloth_is_never_put_back(before: State, after: State, edit tx: Tx) {
+  removed_id = removed_by(before, after, tx)
+  holds = all_line_changes(before.lines, after.lines, (old_line, line) => {
+    line_rules.keeps_cuts(old_line, line, removed_id: removed_id)
+  })
+
+  kept = tx.keeps_rule("cut cloth is never put back", holds)
+  proved require kept
+}
+
+fn only_real_weddings_are_worn(before: State, after: State, edit tx: Tx) {
+  (latest, removed_id) = (shop_clock.latest_date(tx.now), removed_by(before, after, tx))
+  holds = all_line_changes(before.lines, after.lines, (old_line, line) => {
+    line_rules.adds_only_real_weddings(old_line, line, latest, removed_id: removed_id)
+  })
+
+  kept = tx.keeps_rule("a gown is only worn at an accepted wedding that's over", holds)
+  proved require kept
+}
+
+fn a_wedding_that_has_come_stays(before: State, after: State, edit tx: Tx) {
+  (earliest, removed_id) = (shop_clock.earliest_date(tx.now), removed_by(before, after, tx))
+  holds = all_line_changes(before.lines, after.lines, (old_line, line) => {
+    line_rules.keeps_weddings_that_have_come(old_line, line, earliest, removed_id: removed_id)
+  })
+
+  kept = tx.keeps_rule("a wedding that has come isn't taken back", holds)
+  proved require kept
+}
+
+fn only_a_fitter_cuts_or_withdraws(before: State, after: State, edit tx: Tx) {
+  latest = shop_clock.latest_date(tx.now)
+  holds = is_by_fitter(tx) or all_line_changes(before.lines, after.lines, (old_line, line) => {
+    line_rules.leaves_fitters_work(old_line, line, latest, tx.user_id)
+  })
+
+  kept = tx.keeps_rule("only a fitter cuts, or withdraws an invitation", holds)
+  proved require kept
+}
+
+// This and the next aren't invariants, since an earlier release may have saved a lapsed invitation
+// with old details, and that shouldn't stop this one from starting.
+fn a_place_is_given_saved_details(before: State, after: State, edit tx: Tx) {
+  holds = all_line_changes(before.lines, after.lines, (old_line, line) => {
+    takes_saved_details(old_line, line, after.fittings)
+  })
+
+  kept = tx.keeps_rule("a place is given its bride's saved details", holds)
+  proved require kept
 }
 
 // A place is only ever given the details that its bride has saved.
@@ -225,6 +307,12 @@ pub fn takes_saved_details(
   after.places.all((id, place) => {
     before.places.get(id)?.fitting == place.fitting or opened(fittings.get(id)) == place.fitting
   })
+}
+
+fn places_change_with_details(before: State, after: State, edit tx: Tx) {
+  holds = after.fittings.all_changes(before.fittings, (id, _, _) => after.places_match_details(id))
+  kept = tx.keeps_rule("a bride's places change with her details", holds)
+  proved require kept
 }
 
 pub fn State.places_match_details(self, bride_id: Str) -> Bool {
@@ -246,8 +334,19 @@ pub fn State.places_match_details(self, bride_id: Str) -> Bool {
   true
 }
 
-fn State.sizes_agree(self, gown_id: Str) -> Bool {
-  opened(@lines.get(gown_id))?.sizing == @gowns.get(gown_id)?.listing.sizing
+// ## What several rules ask of a change
+
+fn is_by_fitter(tx: Tx) -> Bool { tx.role >= Role.fitter.rank() }
+
+// Whether it's a fitter's approval of this bride's request.
+fn approves(before: State, after: State, tx: Tx, bride_id: Str) -> Bool {
+  is_by_fitter(tx) and is_approved(before, after, bride_id, shop_clock.earliest_date(tx.now))
+}
+
+// The id of the bride who makes it, if it removes her details.
+fn removed_by(before: State, after: State, tx: Tx) -> Text? {
+  is_removal = before.fittings.has(tx.user_id) and not after.fittings.has(tx.user_id)
+  if is_removal { some(copy tx.user_id) } else { none }
 }
 
 // Tests each line that has changed. A new one is compared with an empty one, and none may go.
