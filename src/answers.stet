@@ -6,6 +6,7 @@ import ./access
 import ./account { name_of }
 import ./brides { GownLink, NamedBride, link_to, named }
 import ./fit { Fitting }
+import ./history { Changes }
 import ./line { Line }
 import ./line_rules { has_only_aged, is_only_rescheduled }
 import ./notices
@@ -24,9 +25,8 @@ pub data OpenRequest {
   name: Text,
   gown: GownLink,
   held: Fitting,
-  made: Int,     // how many requests she has ever made
-  changes: Int,  // to her date or hem
-  has_earlier_entries: Bool,
+  made: Int,  // how many requests she has ever made
+  changes: Changes,
   verdict: Verdict,
   other_gowns: List<GownLink>,  // those that could be offered
   offered: GownLink?,
@@ -52,15 +52,13 @@ export query open_requests(
 fn review(db: State, fitter: User, found: Pending, lines: [(Text, Line)]) -> OpenRequest {
   Pending { bride_id, request, line, held } = found
   wanted = request.applied_to(held)
-  history = access.history_of(db, fitter, bride_id)
   OpenRequest {
     question: question(bride_id, request),
     name: name_of(db, bride_id),
     gown: link_to(db, request.gown_id),
     held,
     made: access.requests_of(db, fitter, bride_id).made,
-    changes: history.changes,
-    has_earlier_entries: not history.earlier.is_empty(),
+    changes: access.history_of(db, fitter, bride_id).summary(),
     verdict: verdict(db, line, bride_id, wanted),
     other_gowns: lines.filter_map(((id, other)) => if db.can_offer(id, other, bride_id, wanted) {
       some(link_to(db, id))

@@ -66,7 +66,8 @@ test "the fitter is told which of a bride's requests fit, and the bride isn't"
       == "We're sorry, but the fitter has declined your request. Iris is still held for you as it was:"
     expect workroom.count(css(".requests")) == 0 and asked_by(ann) is none
     anns = copy shop.plan().turns[1]
-    expect (anns.fitting, anns.changes) == (fitting(june_12, 146), 0) and anns.stage is :accepted
+    expect (anns.fitting, anns.changes.count) == (fitting(june_12, 146), 0)
+      and anns.stage is :accepted
 
     ask_for(ann, september_11, 140)
     shop.approve(shop.request_of("Ann"))
@@ -151,7 +152,8 @@ test "a request is approved with the waist that she has by then, even in a retir
     save_details(ann, fitting(june_12, 146, 73))
     shop.fitter.send(Server.gowns.set_retired(shop.gown_id, true))
     shop.approve(seen)
-    expect shop.plan().turns.map(it => (it.fitting, it.changes)) == [(fitting(june_19, 145, 73), 1)]
+    expect shop.plan().turns.map(it => (it.fitting, it.changes.count))
+      == [(fitting(june_19, 145, 73), 1)]
   })
 }
 
@@ -290,7 +292,8 @@ test "an approval is saved whole and once, even if the server crashes or its dis
     same_call = shop.fitter.with_header("idempotency-key", "k1")
     _ = simulate(() => same_call.post_call(approving))
     same_call.send(approving)
-    expect shop.plan().turns.map(it => (it.fitting, it.changes)) == [(fitting(june_19, 145), 1)]
+    expect shop.plan().turns.map(it => (it.fitting, it.changes.count))
+      == [(fitting(june_19, 145), 1)]
     expect ann.send(Server.wedding.details()) == fitting(june_19, 145) and asked_by(ann) is none
   })
 }
@@ -339,7 +342,7 @@ test "a bride who takes another gown gives up her old one in the same step"
     expect rose.sequence() == ["Eve accepted", "Ann accepted"]
     expect iris.sequence() == ["Bea accepted", "Cy accepted"]
     anns = copy rose.plan().turns[1]
-    expect (anns.fitting, anns.changes) == (fitting(october_2, 146), 1)
+    expect (anns.fitting, anns.changes.count) == (fitting(october_2, 146), 1)
     expect asked_by(ann) is none and iris.requests().is_empty()
     expect not ann.send(Server.gallery.one(iris.gown_id)).is_loved
   })

@@ -9,6 +9,13 @@ pub data Entry { wedding: time.Date, hem: Length }
 // `earlier` has the last five, newest first.
 pub data History { changes: Int = 0, earlier: List<Entry> = [] }
 
+// What's shown beside a bride's name. Her earlier entries are only sent when they're opened.
+pub data Changes { count: Int, has_earlier_entries: Bool }
+
+pub fn History.summary(self) -> Changes {
+  Changes { count: @changes, has_earlier_entries: not @earlier.is_empty() }
+}
+
 // `saved` is none if these are her first details.
 pub fn History.after_save(self, saved: Fitting?, fitting: Fitting) -> History {
   claim if saved is some(was) and (was.wedding != fitting.wedding or was.hem != fitting.hem) {

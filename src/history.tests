@@ -56,7 +56,7 @@ test "a change that's refused for her accepted place isn't counted" with scenari
   play(() => {
     (shop, ann) = iris_and_ann()
     expect save_details(ann, fitting(june_12, 145)) fails _
-    expect shop.plan().turns[0].changes == 0
+    expect shop.plan().turns[0].changes.count == 0
   })
 }
 

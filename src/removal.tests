@@ -454,6 +454,6 @@ test "removing her details in two tabs, with a reply lost, is one change"
     expect is_form_empty(tab) and is_form_empty(other)
     save_details(di, fitting(july_10, 144))
     tick(di, rose)
-    expect rose.plan().turns.map(it => it.changes) == [1]
+    expect rose.plan().turns.map(it => it.changes.count) == [1]
   })
 }

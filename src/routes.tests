@@ -11,6 +11,7 @@ import ./answers { Question }
 import ./brides { NamedBride }
 import ./fit { day, fitting }
 import ./gowns { add_gown }
+import ./history { Changes }
 import ./hold { Hold }
 import ./lines { Cut }
 import ./main { play_in_zone }
@@ -65,9 +66,11 @@ fn Model.earlier(self, bride: Int) -> List<Details> {
   @replaced.filter(it => it.0 == bride).map(it => it.1).reversed()
 }
 
-// How many changes she has made, and whether there are earlier entries to open.
-fn Model.history_of(self, name: Str) -> (Int, Bool) {
-  (@changers.count(it => names[it] == name), @replaced.any(it => names[it.0] == name))
+fn Model.changes_of(self, name: Str) -> Changes {
+  Changes {
+    count: @changers.count(it => names[it] == name),
+    has_earlier_entries: @replaced.any(it => names[it.0] == name),
+  }
 }
 
 fn Model.is_set_aside(self, name: Str, gown: Int) -> Bool {
@@ -505,7 +508,7 @@ fn Cast.check_requests(self, model: Model) {
     expect shown.gown.id == @gown_ids[held.gown]
     expect shown.question.asked == Asked { wedding: day(ask.day), hem: ask.hem }
     expect shown.made == model.askers.count(it => it == ask.bride)
-    expect (shown.changes, shown.has_earlier_entries) == model.history_of(shown.name)
+    expect shown.changes == model.changes_of(shown.name)
     uninvited = if shown.verdict is :fits(losers) { some(losers.map(it => it.name)) } else { none }
     expect uninvited == model.in_the_way(ask).map(entries => entries.map(it => names[it.bride]))
     expect shown.other_gowns.map(it => it.id)
@@ -537,11 +540,11 @@ fn Cast.check_plan(self, model: Model, gown: Int) -> List<Entry> {
   expect model.best_lines(gown).has(shown)
   expect plan.turns.map(it => it.hold) == shown.map(it => model.hold(it))
   for turn in plan.turns + plan.proposal.to_invite + plan.proposal.to_withdraw {
-    expect (turn.changes, turn.has_earlier_entries) == model.history_of(turn.name)
+    expect turn.changes == model.changes_of(turn.name)
   }
 
   for bride in plan.left_out {
-    expect (bride.changes, bride.has_earlier_entries) == model.history_of(bride.name)
+    expect bride.changes == model.changes_of(bride.name)
     expect bride.is_set_aside == model.is_set_aside(bride.name, gown)
   }
 

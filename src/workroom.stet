@@ -6,6 +6,7 @@ import ../share/stage { Stage }
 import ./access
 import ./account { name_of }
 import ./fit { Bride, Fitting, nobody }
+import ./history { Changes }
 import ./hold { Hold, hold_for, release_day }
 import ./line { Line }
 import ./matching { Admirer, Exclusion, Matching, is_best_for, match_gown }
@@ -18,8 +19,7 @@ pub data Turn {
   bride_id: Text,
   name: Text,
   fitting: Fitting,
-  changes: Int,  // to her date or hem
-  has_earlier_entries: Bool,
+  changes: Changes,
   stage: Stage,
   hold: Hold? = none,  // if she has accepted, and her account is disabled
   is_warning_unsent: Bool,
@@ -31,8 +31,7 @@ pub data LeftOut {
   key bride_id: Text,
   name: Text,
   fitting: Fitting?,
-  changes: Int,
-  has_earlier_entries: Bool,
+  changes: Changes,
   reason: Text,
   is_set_aside: Bool,
 }
@@ -203,13 +202,11 @@ fn offeree(db: State, fitter: User, gown_id: Str, line: Line, id: Str, hers: Req
 }
 
 fn turn(db: State, fitter: User, current: Line, bride: Bride) -> Turn {
-  history = access.history_of(db, fitter, bride.id)
   Turn {
     bride_id: bride.id,
     name: if bride.is_unnamed() { "A past bride" } else { name_of(db, bride.id) },
     fitting: bride.fitting,
-    changes: history.changes,
-    has_earlier_entries: not history.earlier.is_empty(),
+    changes: access.history_of(db, fitter, bride.id).summary(),
     stage: stage_of(current, bride),
     is_warning_unsent: db.unsent_warnings.has(bride.id),
     is_unnamed: bride.is_unnamed(),
@@ -246,13 +243,11 @@ fn left_out(db: State, fitter: User, gown_id: Str, best: Line, admirer: Admirer)
   is_set_aside = db.set_aside.has((gown_id, admirer.id))
   if is_set_aside { reasons.push(set_aside_text) }
 
-  history = access.history_of(db, fitter, admirer.id)
   LeftOut {
     bride_id: admirer.id,
     name: name_of(db, admirer.id),
     fitting,
-    changes: history.changes,
-    has_earlier_entries: not history.earlier.is_empty(),
+    changes: access.history_of(db, fitter, admirer.id).summary(),
     reason: reasons.join(" "),
     is_set_aside,
   }

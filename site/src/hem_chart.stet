@@ -77,7 +77,7 @@ fn first_name(turn: Turn) -> Text {
 fn hem_label(turn: Turn) -> Text { "{turn.fitting.hem} cm" }
 
 fn changes_label(turn: Turn) -> Text? {
-  if turn.changes == 0 { none } else { turn.changes.with_noun("change", "changes") }
+  if turn.changes.count == 0 { none } else { turn.changes.count.with_noun("change", "changes") }
 }
 
 fn Scale.start(self) -> Mark { @marks[0] }

@@ -5,7 +5,7 @@ import widgets/dialog
 import widgets/toasts
 import ../../src/answers { OpenRequest }
 import ../../src/brides { NamedBride }
-import ./changes { Changes }
+import ./changes { ChangesNote }
 import ./cut_form { invitations_text }
 
 pub view RequestList() {
@@ -57,11 +57,7 @@ view RequestRow(request: OpenRequest) {
         <a href="/gowns/{request.gown.id}/sequence">{request.gown.name}</a>
         " · {request.made.with_noun("request", "requests")} in all"
       </small>
-      <Changes
-        bride_id={request.question.bride_id}
-        changes={request.changes}
-        can_open={request.has_earlier_entries}
-      />
+      <ChangesNote bride_id={request.question.bride_id} changes={request.changes}/>
     </div>
     <dl class="facts">
       <div><dt>"Holds"</dt><dd>"{locale.date(held.wedding)} · hem {held.hem} cm"</dd></div>

@@ -8,7 +8,7 @@ import ../../src/fit { Fitting }
 import ../../src/hold { Hold }
 import ../../src/lines
 import ../../src/workroom { LeftOut, Offeree, Turn }
-import ./changes { Changes }
+import ./changes { ChangesNote }
 import ./gown_parts { StageBadge }
 
 pub view TurnRow(gown_id: Text, number: Int, turn: Turn, is_next_cut: Bool, on.cut: Length) {
@@ -19,7 +19,7 @@ pub view TurnRow(gown_id: Text, number: Int, turn: Turn, is_next_cut: Bool, on.c
       <small>
         if turn.is_unnamed { {date_and_hem(turn.fitting)} } else { {fitting_text(turn.fitting)} }
       </small>
-      <Changes bride_id={turn.bride_id} changes={turn.changes} can_open={turn.has_earlier_entries}/>
+      <ChangesNote bride_id={turn.bride_id} changes={turn.changes}/>
       if turn.hold is some(hold) {
         <HoldNote hold={hold} is_warning_unsent={turn.is_warning_unsent}/>
       }
@@ -121,11 +121,7 @@ pub view LeftOutRow(gown_id: Text, bride: LeftOut) {
     <div class="who">
       <strong>{bride.name}</strong>
       if bride.fitting is some(fitting) { <small>{fitting_text(fitting)}</small> }
-      <Changes
-        bride_id={bride.bride_id}
-        changes={bride.changes}
-        can_open={bride.has_earlier_entries}
-      />
+      <ChangesNote bride_id={bride.bride_id} changes={bride.changes}/>
       <p>{bride.reason}</p>
     </div>
     if bride.is_set_aside {

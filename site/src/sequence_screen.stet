@@ -124,7 +124,7 @@ view Invitations(proposal: Proposal) {
 
 fn proposal_text(proposal: Proposal) -> Text {
   brides = proposal.to_invite.map(turn => {
-    if turn.changes == 0 { return turn.name }
+    if turn.changes.count == 0 { return turn.name }
     "{turn.name} ({changes_text(turn.changes)})"
   })
 

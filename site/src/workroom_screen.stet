@@ -60,7 +60,7 @@ view PlanCard(plan: GownPlan) {
             <span class="name">{turn.name}</span>
             <small class="muted">{locale.date(turn.fitting.wedding)}</small>
             <StageBadge stage={turn.stage}/>
-            if turn.changes > 0 {
+            if turn.changes.count > 0 {
               <small class="about-her changes primary">{changes_text(turn.changes)}</small>
             }
             if turn.hold is some(hold) {
