@@ -63,11 +63,11 @@ test "a cut isn't due for a bride until she accepts, or while another could go f
     shop = open_shop()
     ann = shop.admirer("Ann", 30, 146)
     shop.invite()
-    expect shop.plan().next_cut is none
+    expect shop.cut_due_for() is none
     accept_first(ann)
-    expect shop.plan().next_cut?.name == "Ann"
+    expect shop.cut_due_for() == "Ann"
     _ = shop.admirer("Bo", 10, 150)
-    expect shop.plan().next_cut is none
+    expect shop.cut_due_for() is none
   })
 }
 
@@ -208,11 +208,11 @@ test "a cut isn't due while a request is open, and one that's recorded names who
     with scenarios, test_tabs {
   play(() => {
     Iris { shop, bea, .. } = iris_with_three()
-    expect shop.plan().next_cut?.name == "Bea"
+    expect shop.cut_due_for() == "Bea"
     ask_for(bea, may_1, 152)
-    expect shop.request_of("Bea").verdict == :fits([]) and shop.plan().next_cut is none
+    expect shop.request_of("Bea").verdict == :fits([]) and shop.cut_due_for() is none
     withdraw_request(bea)
-    expect shop.plan().next_cut?.name == "Bea"
+    expect shop.cut_due_for() == "Bea"
 
     ask_for(bea, may_1, 152)
     tab = shop.open_sequence()
@@ -233,13 +233,13 @@ test "any of a gown's brides holds back its cut, and no other gown's, until her 
     rose = shop.twin("Rose")
     _ = rose.holder("Eve", june_12, 148)
     ask_for(cy, 0, 151)
-    expect shop.plan().next_cut is none and rose.plan().next_cut?.name == "Eve"
+    expect shop.cut_due_for() is none and rose.cut_due_for() == "Eve"
     ask_for(ann, 0, 152)
     expect [150, 151, 152].map(length => shop.preview_cut(length).asking_for_more.join(" "))
       == ["Ann Cy", "Ann", ""]
     expect rose.preview_cut(150).asking_for_more.is_empty()
     wait(24h)
-    expect shop.plan().next_cut?.name == "Bea" and shop.preview_cut(150).asking_for_more.is_empty()
+    expect shop.cut_due_for() == "Bea" and shop.preview_cut(150).asking_for_more.is_empty()
   })
 }
 
@@ -287,10 +287,10 @@ test "no cut is due while a bride who has been offered the gown would go first"
   answer = each("takes it", "turns it down", "withdraws")
   play(() => {
     Offered { iris, bea, .. } = bea_asks_for(may_1, 150)
-    expect iris.plan().next_cut?.name == "Ann"
+    expect iris.cut_due_for() == "Ann"
     offer_to_bea(iris)
     tab = iris.open_sequence()
-    expect iris.plan().next_cut is none and not tab.is_visible("Record the cut")
+    expect iris.cut_due_for() is none and not tab.is_visible("Record the cut")
     expect tab.texts(css(".offers strong")) == ["Bea"]
     expect tab.texts(css(".offers small")) == ["May 1, 2027 · hem 150 cm · waist 70 cm"]
 
@@ -305,9 +305,9 @@ test "no cut is due while a bride who has been offered the gown would go first"
     tab.click("Record the cut")
     if answer == "takes it" {
       expect iris.sequence() == ["Bea accepted", "Ann accepted"]
-      expect iris.plan().next_cut?.name == "Bea" and tab.is_visible("Is the hem cut to 150 cm?")
+      expect iris.cut_due_for() == "Bea" and tab.is_visible("Is the hem cut to 150 cm?")
     } else {
-      expect iris.plan().next_cut?.name == "Ann" and tab.is_visible("Is the hem cut to 146 cm?")
+      expect iris.cut_due_for() == "Ann" and tab.is_visible("Is the hem cut to 146 cm?")
     }
   })
 }

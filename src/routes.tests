@@ -268,8 +268,8 @@ fn Model.qualifies(self, ask: Ask, gown: Int) -> Bool {
     and @works_with(@as_asked(ask, gown), @line(gown))
 }
 
-// The bride whose cut is due, if `shown` is the gown's best line.
-fn Model.due_cut(self, gown: Int, shown: [Entry]) -> Int? {
+// The place whose cut is due, if `shown` is the gown's best line.
+fn Model.due_cut(self, gown: Int, shown: [Entry]) -> Entry? {
   if @asks.any(it => @held(it.bride)?.gown == gown) { return none }
   takers = @asks
     .filter(it => it.offered == gown and @qualifies(it, gown))
@@ -277,7 +277,7 @@ fn Model.due_cut(self, gown: Int, shown: [Entry]) -> Int? {
   coming = (@line(gown) + shown + takers).filter(it => it.stage != :worn)
   first = try coming.min_by(it => it.details.day)
   if first.stage != :accepted or first.details.hem == @dresses[gown].cloth { return none }
-  first.bride
+  if @days_disabled.has(first.bride) { none } else { copy first }
 }
 
 // Whether a bride has a place in a gown, or the offer of it.
@@ -539,8 +539,8 @@ fn Cast.check_plan(self, model: Model, gown: Int) -> List<Entry> {
 
   expect model.best_lines(gown).has(shown)
   expect plan.turns.map(it => it.hold) == shown.map(it => model.hold(it))
-  for turn in plan.turns + plan.proposal.to_invite + plan.proposal.to_withdraw {
-    expect turn.changes == model.changes_of(turn.name)
+  for invitation in plan.proposal.to_invite + plan.proposal.to_withdraw {
+    expect invitation.changes == model.changes_of(invitation.name)
   }
 
   for bride in plan.left_out {
@@ -549,6 +549,7 @@ fn Cast.check_plan(self, model: Model, gown: Int) -> List<Entry> {
   }
 
   for turn in plan.turns {
+    expect turn.changes == model.changes_of(turn.name)
     expect turn.is_set_aside == model.is_set_aside(turn.name, gown)
   }
 
@@ -559,7 +560,8 @@ fn Cast.check_plan(self, model: Model, gown: Int) -> List<Entry> {
         it => (names[it.bride], model.qualifies(it, gown), model.set_aside.has((it.bride, gown)))
       )
       .sorted()
-  expect plan.next_cut?.name == model.due_cut(gown, shown).map(bride => names[bride])
+  due = model.due_cut(gown, shown)
+  expect plan.turns.map(it => it.is_cut_due) == shown.map(it => due == it)
   expect plan.length_now == model.dresses[gown].cloth
   expect @fitter.send(Server.workroom.plans())[gown] == plan
   shown

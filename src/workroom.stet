@@ -15,16 +15,18 @@ import ./request { Request }
 import ./shop_clock { date_at_shop }
 import ./state { Listing, State }
 
+// A bride's row in a gown's sequence. One who has worn the gown may have a second.
 pub data Turn {
   bride_id: Text,
   name: Text,
   fitting: Fitting,
   changes: Changes,
   stage: Stage,
-  hold: Hold? = none,  // if she has accepted, and her account is disabled
+  hold: Hold?,  // if she has accepted, and her account is disabled
   is_warning_unsent: Bool,
-  is_set_aside: Bool = false,  // if she has worn it, and has since been set aside
-  is_unnamed: Bool,            // if she has worn it, and has since removed her details
+  is_cut_due: Bool,
+  is_set_aside: Bool,  // if she has worn it, and has since been set aside
+  is_unnamed: Bool,    // if she has worn it, and has since removed her details
 }
 
 pub data LeftOut {
@@ -46,7 +48,10 @@ pub data Offeree {
 }
 
 // The invitations to send and to withdraw, for a gown's line to be its longest.
-pub data Proposal { gown_id: Text, to_invite: List<Turn>, to_withdraw: List<Turn> }
+pub data Proposal { gown_id: Text, to_invite: List<Invitation>, to_withdraw: List<Invitation> }
+
+// If any of this changes after the fitter has seen it, she has to look again.
+pub data Invitation { bride_id: Text, name: Text, fitting: Fitting, changes: Changes }
 
 pub data GownPlan {
   key id: Text,
@@ -58,7 +63,6 @@ pub data GownPlan {
   left_out: List<LeftOut>,
   offered_to: List<Offeree>,
   proposal: Proposal,
-  next_cut: Turn?,
 }
 
 export query plans(staff: Staff, db: State, now: Now, zone: ServerZone) -> List<GownPlan> {
@@ -127,54 +131,95 @@ fn plan_for(
   offered_to = offers
     .filter(((_, hers)) => hers.offered == id)
     .filter_map(((bride_id, hers)) => offeree(db, fitter, id, found.current, bride_id, hers))
+  due = due_cut(db, fitter, found, offered_to, today)
   GownPlan {
     id,
     listing: gown.listing,
     photo_id: gown.photo?.id,
     is_retired: gown.is_retired,
     length_now: found.current.length_now(),
-    turns: found.best.brides().map(bride => Turn {
-      ..turn(db, fitter, found.current, bride),
-      hold: hold_of(db, found.current, bride, today, zone),
-      is_set_aside: db.set_aside.has((id, bride.id)),
-    }),
+    turns: turns(db, fitter, id, found, due, today, zone),
     left_out: found.admirers.filter_map(admirer => left_out(db, fitter, id, found.best, admirer)),
     proposal: proposal(db, fitter, id, found),
-    next_cut: next_cut(db, fitter, found, offered_to, today),
     offered_to,
   }
+}
+
+// ## The sequence
+
+fn turns(
+  db: State,
+  fitter: User,
+  gown_id: Str,
+  found: Matching,
+  due: Bride?,
+  today: time.Date,
+  zone: ServerZone,
+) -> List<Turn> {
+  found.best.brides().map(bride => Turn {
+    bride_id: bride.id,
+    name: if bride.is_unnamed() { "A past bride" } else { name_of(db, bride.id) },
+    fitting: bride.fitting,
+    changes: access.history_of(db, fitter, bride.id).summary(),
+    stage: stage_of(found.current, bride),
+    hold: hold_of(db, found.current, bride, today, zone),
+    is_warning_unsent: db.unsent_warnings.has(bride.id),
+    is_cut_due: due == bride,
+    is_set_aside: db.set_aside.has((gown_id, bride.id)),
+    is_unnamed: bride.is_unnamed(),
+  })
+}
+
+fn hold_of(db: State, current: Line, bride: Bride, today: time.Date, zone: ServerZone) -> Hold? {
+  disabled_at = try db.disabled.get(bride.id)
+  if stage_of(current, bride) is not :accepted { return none }
+  hold_for(bride.fitting.wedding, release_day(disabled_at, zone), today)
+}
+
+fn stage_of(current: Line, bride: Bride) -> Stage {
+  if current.worn.has(bride) { return :worn }
+  if current.is_accepted_by(bride.id) { return :accepted }
+  if current.is_invited(bride.id) { :invited } else { :proposed }
+}
+
+// The bride for whom the hem is due to be cut. She has accepted, her account is open, and nobody
+// could go before her. An open request could change that, or need the cloth.
+fn due_cut(
+  db: State,
+  fitter: User,
+  found: Matching,
+  offered_to: [Offeree],
+  today: time.Date,
+) -> Bride? {
+  line = found.current
+  coming = (line.brides() + found.best.brides()).filter(bride => not line.worn.has(bride))
+  next = try coming.min_by(bride => bride.fitting.day())
+  if not line.is_accepted_by(next.id) or next.fitting.hem == line.length_now() { return none }
+  if db.disabled.has(next.id) { return none }
+  if offered_to.any(it => it.could_take and it.wanted.day() < next.fitting.day()) { return none }
+  if not requests_in(db, fitter, line, today).is_empty() { return none }
+  next
 }
 
 pub fn proposal(db: State, fitter: User, gown_id: Str, found: Matching) -> Proposal {
   (current, best) = (found.current.brides(), found.best.brides())
   Proposal {
     gown_id,
-    to_invite: best
-      .filter(it => not current.has(it))
-      .map(it => turn(db, fitter, found.current, it)),
-    to_withdraw: current
-      .filter(it => not best.has(it))
-      .map(it => turn(db, fitter, found.current, it)),
+    to_invite: best.filter(it => not current.has(it)).map(it => invitation(db, fitter, it)),
+    to_withdraw: current.filter(it => not best.has(it)).map(it => invitation(db, fitter, it)),
   }
 }
 
-// The bride for whom the hem is due to be cut. She has accepted, and nobody could go before her.
-// An open request could change that, or need the cloth.
-fn next_cut(
-  db: State,
-  fitter: User,
-  found: Matching,
-  offered_to: [Offeree],
-  today: time.Date,
-) -> Turn? {
-  line = found.current
-  coming = (line.brides() + found.best.brides()).filter(bride => not line.worn.has(bride))
-  next = try coming.min_by(bride => bride.fitting.day())
-  if not line.is_accepted_by(next.id) or next.fitting.hem == line.length_now() { return none }
-  if offered_to.any(it => it.could_take and it.wanted.day() < next.fitting.day()) { return none }
-  if not requests_in(db, fitter, line, today).is_empty() { return none }
-  turn(db, fitter, line, next)
+fn invitation(db: State, fitter: User, bride: Bride) -> Invitation {
+  Invitation {
+    bride_id: bride.id,
+    name: name_of(db, bride.id),
+    fitting: bride.fitting,
+    changes: access.history_of(db, fitter, bride.id).summary(),
+  }
 }
+
+// ## The other rows
 
 // The open requests of the brides who hold a gown, with their ids, in the order that they marry.
 pub fn requests_in(db: State, fitter: User, line: Line, today: time.Date) -> List<(Text, Request)> {
@@ -199,30 +244,6 @@ fn offeree(db: State, fitter: User, gown_id: Str, line: Line, id: Str, hers: Req
   could_take = db.can_offer(gown_id, line, id, wanted)
   is_set_aside = db.set_aside.has((gown_id, id))
   Offeree { bride_id: id, name: name_of(db, id), wanted, could_take, is_set_aside }
-}
-
-fn turn(db: State, fitter: User, current: Line, bride: Bride) -> Turn {
-  Turn {
-    bride_id: bride.id,
-    name: if bride.is_unnamed() { "A past bride" } else { name_of(db, bride.id) },
-    fitting: bride.fitting,
-    changes: access.history_of(db, fitter, bride.id).summary(),
-    stage: stage_of(current, bride),
-    is_warning_unsent: db.unsent_warnings.has(bride.id),
-    is_unnamed: bride.is_unnamed(),
-  }
-}
-
-fn hold_of(db: State, current: Line, bride: Bride, today: time.Date, zone: ServerZone) -> Hold? {
-  disabled_at = try db.disabled.get(bride.id)
-  if stage_of(current, bride) is not :accepted { return none }
-  hold_for(bride.fitting.wedding, release_day(disabled_at, zone), today)
-}
-
-fn stage_of(current: Line, bride: Bride) -> Stage {
-  if current.worn.has(bride) { return :worn }
-  if current.is_accepted_by(bride.id) { return :accepted }
-  if current.is_invited(bride.id) { :invited } else { :proposed }
 }
 
 // This is none for a bride who has a place, or is married and needs none.

@@ -57,6 +57,8 @@ pub fn Shop.holder(self, name: Str, wedding_day: Int, hem: Int) -> TestClient {
 pub fn Shop.plan(self) -> GownPlan { @fitter.send(Server.workroom.plan(@gown_id)) }
 pub fn Shop.invite(self) { @fitter.send(Server.lines.invite(Seen.of(@plan().proposal))) }
 
+pub fn Shop.cut_due_for(self) -> Text? { copy @plan().turns.first_where(it => it.is_cut_due)?.name }
+
 pub fn Shop.preview_cut(self, length: Int) -> Cut {
   @fitter.send(Server.lines.preview_cut(@gown_id, length))
 }

@@ -11,7 +11,7 @@ import ../../src/workroom { LeftOut, Offeree, Turn }
 import ./changes { ChangesNote }
 import ./gown_parts { StageBadge }
 
-pub view TurnRow(gown_id: Text, number: Int, turn: Turn, is_next_cut: Bool, on.cut: Length) {
+pub view TurnRow(gown_id: Text, number: Int, turn: Turn, on.cut: Length) {
   <li>
     <span class="turn-number">"{number}"</span>
     <div class="who">
@@ -32,7 +32,7 @@ pub view TurnRow(gown_id: Text, number: Int, turn: Turn, is_next_cut: Bool, on.c
     } else if turn.hold is some(:ended(day)) {
       // A question that's left open mustn't outlast the warning that it was about.
       <ReleaseButton key={day} gown_id={gown_id} turn={turn}/>
-    } else if is_next_cut and turn.hold is none {
+    } else if turn.is_cut_due {
       <button class="small" on.click={on.cut(turn.fitting.hem)}>
         <Icon name={icons.scissors}/>"Record the cut"
       </button>

@@ -7,7 +7,7 @@ import widgets/toasts
 import ../../share/sizes { Length }
 import ../../src/gowns
 import ../../src/lines { Cut }
-import ../../src/workroom { GownPlan, Proposal, Turn }
+import ../../src/workroom { GownPlan, Invitation, Proposal }
 import ./changes { changes_text }
 import ./cut_form { CutDialog, CutForm }
 import ./gown_parts { Sizes, style_text }
@@ -123,15 +123,15 @@ view Invitations(proposal: Proposal) {
 }
 
 fn proposal_text(proposal: Proposal) -> Text {
-  brides = proposal.to_invite.map(turn => {
-    if turn.changes.count == 0 { return turn.name }
-    "{turn.name} ({changes_text(turn.changes)})"
+  brides = proposal.to_invite.map(bride => {
+    if bride.changes.count == 0 { return bride.name }
+    "{bride.name} ({changes_text(bride.changes)})"
   })
 
   "There's a place for {locale.list(brides)}."
 }
 
-fn names(turns: [Turn]) -> Text { locale.list(turns.map(turn => turn.name)) }
+fn names(invitations: [Invitation]) -> Text { locale.list(invitations.map(it => it.name)) }
 
 view Sequence(plan: GownPlan, on.cut: Length) {
   if plan.turns.is_empty() {
@@ -143,13 +143,7 @@ view Sequence(plan: GownPlan, on.cut: Length) {
   <HemChart plan={plan}/>
   <ol class="list turns">
     for i, turn in plan.turns key (turn.bride_id, turn.fitting.wedding) {
-      <TurnRow
-        gown_id={plan.id}
-        number={i + 1}
-        turn={turn}
-        is_next_cut={plan.next_cut == turn}
-        on.cut={on.cut(value)}
-      />
+      <TurnRow gown_id={plan.id} number={i + 1} turn={turn} on.cut={on.cut(value)}/>
     }
   </ol>
 }

@@ -41,7 +41,8 @@ pub view Workroom() {
 
 // An invitation stands until it's withdrawn, even if the longest sequence has no room for it.
 fn count(plan: GownPlan, stage: Stage) -> Int {
-  (plan.turns + plan.proposal.to_withdraw).count(turn => turn.stage == stage)
+  in_turn = plan.turns.count(turn => turn.stage == stage)
+  if stage is :invited { in_turn + plan.proposal.to_withdraw.size } else { in_turn }
 }
 
 view PlanCard(plan: GownPlan) {
