@@ -92,8 +92,7 @@ test "a bride who accepts two gowns at once gets one, and the other is freed" wi
 
     expect replies.count(reply => reply.contains("no longer open")) == 1
     expect odette.sequence() + willow.sequence() == ["Ann accepted"]
-    left_out = odette.plan().left_out + willow.plan().left_out
-    expect left_out.map(it => it.reason) == ["She has accepted another gown."]
+    expect odette.left_out() + willow.left_out() == ["Ann: She has accepted another gown."]
   })
 }
 

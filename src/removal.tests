@@ -40,14 +40,12 @@ fn listed_brides(shop: Shop) -> List<Text> {
   shop.fitter.send(Server.brides.list()).map(it => it.name).sorted()
 }
 
-fn reasons(shop: Shop) -> List<Text> { shop.plan().left_out.map(it => "{it.name}: {it.reason}") }
-
 test "a bride who was left out is proposed in her stead, but isn't invited or mailed"
     with scenarios {
   play(() => {
     Gowns { iris, di, .. } = iris_and_rose()
     eve = iris.admirer("Eve", july_10 + 2, 144)
-    expect reasons(iris) == ["Eve: There's no time to clean it between her wedding and Di's."]
+    expect iris.left_out() == ["Eve: There's no time to clean it between her wedding and Di's."]
     (stale, since) = (Server.places.accept(Seen.of(own_places(di)[0])), checkpoint())
     remove_details_of(di)
     wait(1m)
@@ -107,17 +105,18 @@ test "her earlier dates and hems go, and the fitter just sees the count until th
   })
 }
 
-test "a bride stays set aside" with scenarios {
+test "a bride stays set aside" with scenarios, test_tabs {
   play(() => {
     Gowns { iris, rose, di, .. } = iris_and_rose()
     iris.fitter.send(Server.lines.set_aside(iris.gown_id, id_of(iris.fitter, "Di")))
     remove_details_of(di)
-    expect reasons(iris).is_empty()
+    expect iris.left_out().is_empty()
     save_details(di, fitting(july_10, 144))
     tick(di, iris)
     tick(di, rose)
     expect rose.sequence() == ["Di proposed"]
-    expect reasons(iris) == ["Di: She has been set aside for this gown."]
+    expect iris.open_sequence().texts(css(".left-out strong, .left-out p"))
+      == ["Di", "She has been set aside for this gown."]
   })
 }
 
@@ -173,7 +172,7 @@ test "a gown that she wore stays cut, cleaned and counted, and that wedding is n
     kill()
     start([])
     expect [gem.send(Server.gallery.list()), di.send(Server.gallery.list())] == others_see
-    expect reasons(rose).sorted() == [
+    expect rose.left_out().sorted() == [
       "Eve: There's no time to clean it between her wedding and a past bride's.",
       "Hal: It has already been cut shorter than she needs.",
     ]
@@ -272,7 +271,7 @@ test "a bride is told what will go, cancels, and then removes her details"
       expect not tab.is_visible("Remove my details") and tab.count(css(".place")) == 0
       expect loved_by(di).is_empty() and own_places(di).is_empty()
       expect iris.sequence() == ["Bea accepted", "Ann accepted"] and rose.sequence().is_empty()
-      expect reasons(iris).is_empty() and reasons(rose).is_empty()
+      expect iris.left_out().is_empty() and rose.left_out().is_empty()
       expect listed_brides(iris) == ["Ann", "Bea"]
       expect iris.fitter.send(Server.people.list()).any(it => it.name == "Di")
       wait(1m)

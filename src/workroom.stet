@@ -1,7 +1,6 @@
 // What a fitter sees of each gown: its longest sequence, and who is left out of that.
 import time
 import server/backend { Now, ServerZone, Staff, User }
-import ../share/setting_aside { set_aside_text }
 import ../share/stage { Stage }
 import ./access
 import ./account { name_of }
@@ -9,7 +8,7 @@ import ./fit { Bride, Fitting, nobody }
 import ./history { Changes }
 import ./hold { Hold, hold_for, release_day }
 import ./line { Line }
-import ./matching { Admirer, Exclusion, Matching, is_best_for, match_gown }
+import ./matching { Admirer, Matching, is_best_for, match_gown }
 import ./planning { Obstacle }
 import ./request { Request }
 import ./shop_clock { date_at_shop }
@@ -34,7 +33,7 @@ pub data LeftOut {
   name: Text,
   fitting: Fitting?,
   changes: Changes,
-  reason: Text,
+  reason: Text?,  // none if only being set aside keeps her out
   is_set_aside: Bool,
 }
 
@@ -250,37 +249,26 @@ fn offeree(db: State, fitter: User, gown_id: Str, line: Line, id: Str, hers: Req
 fn left_out(db: State, fitter: User, gown_id: Str, best: Line, admirer: Admirer) -> LeftOut? {
   if best.places.has(admirer.id) { return none }
   fitting = access.fitting_of(db, fitter, admirer.id)
-  var reasons = List<Text>()
-  match admirer.exclusion {
+  reason: Text? = match admirer.exclusion {
+    some(:married) => return none
+    some(:no_details) => "She hasn't entered her date and measurements."
+    some(:has_other_gown) => "She has accepted another gown."
+    some(:gown_retired) => "The gown is retired."
+    some(:disabled) => "Her account is disabled."
     // If she were put back, she might go ahead of a bride who hasn't accepted.
-    some(:set_aside) => {
-      obstacle = planning.obstacle(best.without_invitations(), try fitting)
-      if obstacle is some(found) { reasons.push(obstacle_text(db, found)) }
-    }
-    some(exclusion) => reasons.push(try exclusion_text(exclusion))
-    none => reasons.push(obstacle_text(db, try planning.obstacle(best, try fitting)))
+    some(:set_aside) =>
+      planning.obstacle(best.without_invitations(), try fitting).map(it => obstacle_text(db, it))
+    none => obstacle_text(db, try planning.obstacle(best, try fitting))
   }
-
-  is_set_aside = db.set_aside.has((gown_id, admirer.id))
-  if is_set_aside { reasons.push(set_aside_text) }
 
   LeftOut {
     bride_id: admirer.id,
     name: name_of(db, admirer.id),
     fitting,
     changes: access.history_of(db, fitter, admirer.id).summary(),
-    reason: reasons.join(" "),
-    is_set_aside,
+    reason,
+    is_set_aside: db.set_aside.has((gown_id, admirer.id)),
   }
-}
-
-table exclusion_text(exclusion: Exclusion) -> Str? {
-  :no_details     => "She hasn't entered her date and measurements."
-  :married        => none
-  :has_other_gown => "She has accepted another gown."
-  :gown_retired   => "The gown is retired."
-  :set_aside      => set_aside_text
-  :disabled       => "Her account is disabled."
 }
 
 pub fn obstacle_text(db: State, obstacle: Obstacle) -> Text {

@@ -93,6 +93,10 @@ pub fn Shop.decline(self, request: OpenRequest) {
 pub fn Shop.open_sequence(self) -> BrowserTab { @fitter.open_tab("/gowns/{@gown_id}/sequence") }
 pub fn Shop.sequence(self) -> List<Text> { @plan().turns.map(it => "{it.name} {it.stage.name}") }
 
+pub fn Shop.left_out(self) -> List<Text> {
+  @plan().left_out.map(it => "{it.name}: {it.reason else "no other reason"}")
+}
+
 test "the fitter invites the longest sequence, and is told why the others are left out"
     with scenarios {
   play(() => {
@@ -103,7 +107,7 @@ test "the fitter invites the longest sequence, and is told why the others are le
     expect shop.sequence() == ["Cy proposed", "Bo proposed"]
     shop.invite()
     expect shop.sequence() == ["Cy invited", "Bo invited"]
-    expect shop.plan().left_out.map(it => "{it.name}: {it.reason}").sorted() == [
+    expect shop.left_out().sorted() == [
       "Ann: Cutting it for her would leave it too short for Cy.",
       "Di: There's no time to clean it between her wedding and Bo's.",
       "Eve: It can't be let out to her waist.",

@@ -2,7 +2,6 @@
 import icons { Icon }
 import locale
 import widgets/dialog
-import ../../share/setting_aside { set_aside_text }
 import ../../share/sizes { Length }
 import ../../src/fit { Fitting }
 import ../../src/hold { Hold }
@@ -10,6 +9,8 @@ import ../../src/lines
 import ../../src/workroom { LeftOut, Offeree, Turn }
 import ./changes { ChangesNote }
 import ./gown_parts { StageBadge }
+
+const set_aside_text = "She has been set aside for this gown."
 
 pub view TurnRow(gown_id: Text, number: Int, turn: Turn, on.cut: Length) {
   <li>
@@ -122,12 +123,17 @@ pub view LeftOutRow(gown_id: Text, bride: LeftOut) {
       <strong>{bride.name}</strong>
       if bride.fitting is some(fitting) { <small>{fitting_text(fitting)}</small> }
       <ChangesNote bride_id={bride.bride_id} changes={bride.changes}/>
-      <p>{bride.reason}</p>
+      <p>{why_left_out(bride)}</p>
     </div>
     if bride.is_set_aside {
       <PutBackButton gown_id={gown_id} bride_id={bride.bride_id} name={bride.name}/>
     }
   </li>
+}
+
+fn why_left_out(bride: LeftOut) -> Text {
+  reason = bride.reason else return set_aside_text
+  if bride.is_set_aside { "{reason} {set_aside_text}" } else { reason }
 }
 
 fn fitting_text(fitting: Fitting) -> Text { "{date_and_hem(fitting)} · waist {fitting.waist} cm" }
