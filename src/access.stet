@@ -8,6 +8,7 @@ import ./fit { Bride, Fitting }
 import ./history { History }
 import ./line { Line }
 import ./line_rules { bride_may_change, has_only_aged }
+import ./promises { has_moved }
 import ./request { Requests }
 import ./roles { Role }
 import ./state { Gown, Lines, State, Ticks }
@@ -213,6 +214,9 @@ pub fn move_to_offered_gown(edit db: State, user: User, today: time.Date) -> Boo
   claim if succeeds and not result { identical(db, old db) }
   claim if succeeds and result { has_moved(old db, db, user.id, today) }
 
+  // That covers this, but the proof of `take_offer` needs it.
+  claim if succeeds and result { state.lines_gain_no_removed_name(old db, db) }
+
   hers = requests_of(db, user, user.id).open_on(today) else return false
   gown_id = hers.offered else return false
   held = fitting_of(db, user, user.id) else return false
@@ -229,19 +233,6 @@ pub fn move_to_offered_gown(edit db: State, user: User, today: time.Date) -> Boo
   db.grant_request(user.id, gown_id, today, line, wanted)
   db.ticks.remove((hers.gown_id, user.id))
   true
-}
-
-// She has the gown that she was offered, and has cost nobody even an invitation.
-pub spec fn has_moved(before: State, after: State, bride_id: Str, today: time.Date) -> Bool {
-  before.saved_requests(bride_id).latest is some(hers)
-    and hers.offered is some(gown_id)
-    and state.has_what_she_asked(before, after, bride_id, gown_id, today)
-    and after.ticks.differs_only_at(before.ticks, (hers.gown_id, bride_id))
-    and every id: Text {
-      if before.saved_line(id) is some(old_line) and after.saved_line(id) is some(line) {
-        line_rules.leaves_fitters_work(old_line, line, today, bride_id)
-      }
-    }
 }
 
 // Whether any place that a bride still has in a gown is as she asked, and no other has new details.

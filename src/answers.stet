@@ -11,6 +11,7 @@ import ./line { Line }
 import ./line_rules { has_only_aged, is_only_rescheduled }
 import ./notices
 import ./planning
+import ./promises { has_what_she_asked }
 import ./request { Request }
 import ./requests { Asked }
 import ./shop_clock { date_at_shop }
@@ -149,24 +150,15 @@ export mutation approve(
   claim if succeeds {
     (old db).saved_requests(her_id).latest is some(hers)
       and hers.id == seen.value.request_id
-      and state.has_what_she_asked(old db, db, her_id, hers.gown_id, date_at_shop(now, zone))
+      and has_what_she_asked(old db, db, her_id, hers.gown_id, date_at_shop(now, zone))
   }
 
-  // These follow from that, and are what the store's rules need.
+  // That covers these, but the proofs of the store's rules need them.
   claim if succeeds {
-    state.is_approved(old db, db, her_id, shop_clock.earliest_date(now))
+    state.grant_suits_rules(old db, db, her_id, now, zone, :approval)
   }
 
-  claim if succeeds {
-    state.saves_requests(old db, db, her_id, (old db).saved_requests(her_id).ended())
-  }
-
-  claim if succeeds {
-    every id: Text {
-      identical(db.lines.row(id), (old db).lines.row(id))
-        or state.is_fair_grant(old db, db, id, her_id, date_at_shop(now, zone))
-    }
-  }
+  claim if succeeds { state.lines_gain_no_removed_name(old db, db) }
 
   today = date_at_shop(now, zone)
   Pending { bride_id, request, line: before, held } =

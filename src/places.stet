@@ -32,6 +32,7 @@ export mutation accept(
     }
   }
 
+  // The store's rules cover this, but their proofs need it.
   claim if succeeds { state.lines_gain_no_removed_name(old db, db) }
 
   (gown_id, today) = (seen.value.gown_id, date_at_shop(now, zone))

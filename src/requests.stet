@@ -6,8 +6,8 @@ import server/backend { Now, ServerZone, Tx, User }
 import ../share/sizes { Length }
 import ./access
 import ./brides { GownLink, link_to }
-import ./line_rules
 import ./notices
+import ./promises { has_lost_only_the_offer, has_moved }
 import ./request { Request, Requests }
 import ./shop_clock { date_at_shop }
 import ./state { State }
@@ -108,62 +108,20 @@ export mutation take_offer(
   zone: ServerZone,
   seen: Seen<OwnRequest>,
 ) -> Bool {
-  // `access.move_to_offered_gown` claims what a move does. These are just what the store's rules
-  // need.
-  claim if succeeds and result {
-    state.takes_offer(old db, db, user.id, shop_clock.earliest_date(now))
-  }
+  claim if succeeds and result { has_moved(old db, db, user.id, date_at_shop(now, zone)) }
+  claim if succeeds and not result { has_lost_only_the_offer(old db, db, user.id) }
 
+  // Those cover these, but the proofs of the store's rules need them.
   claim if succeeds and result {
-    every id: Text {
-      identical(db.lines.row(id), (old db).lines.row(id))
-        or is_fair_move(old db, db, id, user.id, date_at_shop(now, zone))
-    }
-  }
-
-  claim if succeeds and result {
-    state.saves_details(old db, db, user.id)
-      and state.saves_requests(old db, db, user.id, (old db).saved_requests(user.id).ended())
-      and db.places_match_details(user.id)
-      and (old db).saved_requests(user.id).latest is some(hers)
-      and db.ticks.differs_only_at((old db).ticks, (hers.gown_id, user.id))
-      and if (old db).places_have_saved_details() { db.places_have_saved_details() }
+    state.grant_suits_rules(old db, db, user.id, now, zone, :move)
   }
 
   claim if succeeds and result { state.lines_gain_no_removed_name(old db, db) }
-  claim if succeeds and not result {
-    identical(db.lines, (old db).lines)
-      and identical(db.fittings, (old db).fittings)
-      and identical(db.histories, (old db).histories)
-      and identical(db.ticks, (old db).ticks)
-      and state.saves_requests(
-        old db,
-        db,
-        user.id,
-        (old db).saved_requests(user.id).with_offer(none),
-      )
-  }
 
   check_offer(seen, mine(user, db, now, zone))
-  proof line_rules.names_come_with_places(date_at_shop(now, zone))
   if access.move_to_offered_gown(edit db, user, date_at_shop(now, zone)) { return true }
   access.set_offer(edit db, user, user.id, none)
   false
-}
-
-spec fn is_fair_move(
-  before: State,
-  after: State,
-  gown_id: Str,
-  bride_id: Str,
-  today: time.Date,
-) -> Bool {
-  before.saved_line(gown_id) is some(old_line)
-    and after.saved_line(gown_id) is some(line)
-    and line_rules.grant_may_change(old_line, line, today, bride_id)
-    and line_rules.has_consent(old_line, line, bride_id, false, id => id == bride_id)
-    and line_rules.leaves_fitters_work(old_line, line, today, bride_id)
-    and state.takes_saved_details(old_line, line, after.fittings)
 }
 
 export mutation turn_down_offer(

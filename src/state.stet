@@ -3,7 +3,7 @@
 //
 // The files in state/ are parts of this module, so that they can share `opened` without its being
 // public. main.stet lists the functions through which that may be reached.
-part state/rules, state/granting, state/removing, state/terms
+part state/rules, state/granting, state/removing, state/terms, state/hints
 
 import time
 import server/backend { ServerZone }
@@ -18,6 +18,7 @@ import ./fit { Fitting }
 import ./history { History }
 import ./line { Line, Place }
 import ./line_rules
+import ./promises { has_what_she_asked }
 import ./request { Request, Requests }
 import ./roles { Role }
 import ./shop_clock

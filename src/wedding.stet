@@ -2,12 +2,12 @@
 import calls { Edit }
 import time
 import server/backend { Now, ServerZone, User }
-import server/private_rows { Private }
 import ./access
 import ./fit
+import ./line_rules
 import ./places
 import ./shop_clock { date_at_shop }
-import ./state { State }
+import ./state { State, saves_details }
 
 pub type Fitting = fit.Fitting
 
@@ -31,16 +31,11 @@ export mutation save(
 
 // Her details, her history and her places change together.
 fn store_details(edit db: State, user: User, fitting: Fitting, today: time.Date) {
-  claim db.fittings.differs_only_at((old db).fittings, user.id)
   claim if succeeds {
-    db.fittings.row(user.id) is some(row) and identical(row, Private(user.id, fitting))
+    db.saved_fitting(user.id) == fitting and saves_details(old db, db, user.id)
   }
 
-  claim db.histories.differs_only_at((old db).histories, user.id)
-  claim if succeeds {
-    db.histories.row(user.id)?.owner == user.id and state.records_change(old db, db, user.id)
-  }
-
+  // The store's rules say this too, but can't go by the shop's date.
   claim if succeeds {
     every id: Text {
       identical(db.lines.row(id), (old db).lines.row(id))
@@ -48,20 +43,12 @@ fn store_details(edit db: State, user: User, fitting: Fitting, today: time.Date)
     }
   }
 
-  claim if succeeds { db.places_match_details(user.id) }
-  claim if succeeds and (old db).places_have_saved_details() { db.places_have_saved_details() }
-  claim if succeeds {
-    every gown_id: Text {
-      if (old db).saved_line(gown_id) is some(before) and db.saved_line(gown_id) is some(after) {
-        state.takes_saved_details(before, after, db.fittings)
-      }
-    }
-  }
+  // The store's rules cover this, but their proofs need it.
+  claim if succeeds { state.lines_gain_no_removed_name(old db, db) }
 
+  proof line_rules.names_come_with_places(today)
   places.remeasure(edit db, user, fitting, today)
   db.put_details(user.id, fitting)
-  prove db.saved_fitting(user.id) == fitting
-  prove every id: Text { access.is_done(old db, db, id, user.id, :remeasure(fitting)) }
 }
 
 // A date that's further off than five years is most likely a slip in the year.

@@ -22,8 +22,15 @@ pub fn State.grant_request(
   proved require @saved_line(gown_id) is some(saved)
     and line_rules.grant_may_change(saved, line, today, bride_id)
     and line.places.get(bride_id) == Place { fitting: wanted, is_accepted: true }
+  proved require @saved_requests(bride_id).open_on(today) is some(hers)
+    and @has_accepted(bride_id, hers.gown_id)
+    and @saved_fitting(bride_id) is some(held)
+    and wanted == hers.applied_to(held)
   proved require @may_still_leave(bride_id, today)
-  claim gives_her_place(old self, self, bride_id, gown_id, today, wanted)
+  claim has_what_she_asked(old self, self, bride_id, gown_id, today)
+
+  // These are only for its callers' proofs.
+  claim lines_gain_no_removed_name(old self, self)
   claim @saved_line(gown_id) is some(after) and identical(after, line)
   claim every id: Text {
     id == gown_id
@@ -31,6 +38,7 @@ pub fn State.grant_request(
       or has_left(old @lines, @lines, id, bride_id, today)
   }
 
+  proof line_rules.names_come_with_places(today)
   spec before = self
   spec granted = line
   @put_details(bride_id, wanted)
@@ -39,7 +47,6 @@ pub fn State.grant_request(
   @put_line(gown_id, line)
   prove @saved_line(gown_id) is some(after) and identical(after, granted)
   prove @saved_fitting(bride_id) == wanted
-  prove is_fair_grant(before, self, gown_id, bride_id, today)
   prove every id: Text {
     id == gown_id
       or identical(@lines.row(id), before.lines.row(id))
@@ -83,6 +90,7 @@ fn State.leave_other_gowns(edit self, bride_id: Str, kept_id: Str, today: time.D
   }
 }
 
+// Whether no wedding that she has accepted a place for has begun.
 pub spec fn State.may_still_leave(self, bride_id: Str, today: time.Date) -> Bool {
   every id: Text {
     if @saved_place(id, bride_id) is some(hers) and hers.is_accepted {
@@ -105,58 +113,7 @@ pub spec fn has_left(
     and line_rules.leaves_fitters_work(old_line, line, today, bride_id)
 }
 
-// What an approval or a move comes to, by the shop's date: just the date and hem of her open
-// request.
-pub spec fn has_what_she_asked(
-  before: State,
-  after: State,
-  bride_id: Str,
-  gown_id: Str,
-  today: time.Date,
-) -> Bool {
-  before.saved_requests(bride_id).open_on(today) is some(hers)
-    and before.has_accepted(bride_id, hers.gown_id)
-    and before.saved_fitting(bride_id) is some(held)
-    and gives_her_place(before, after, bride_id, gown_id, today, Fitting {
-      wedding: hers.wedding,
-      hem: hers.hem,
-      waist: held.waist,
-    })
-}
-
-// She holds this gown and no other, her details and history agree, and her request is used up. No
-// other bride loses an accepted place.
-pub spec fn gives_her_place(
-  before: State,
-  after: State,
-  bride_id: Str,
-  gown_id: Str,
-  today: time.Date,
-  wanted: Fitting,
-) -> Bool {
-  after.saved_place(gown_id, bride_id) == Place { fitting: wanted, is_accepted: true }
-    and every id: Text { id == gown_id or after.saved_place(id, bride_id) is none }
-    and every id: Text {
-      identical(after.lines.row(id), before.lines.row(id))
-        or is_fair_grant(before, after, id, bride_id, today)
-    }
-    and after.saved_fitting(bride_id) == wanted
-    and saves_details(before, after, bride_id)
-    and saves_requests(before, after, bride_id, before.saved_requests(bride_id).ended())
-}
-
-pub spec fn is_fair_grant(
-  before: State,
-  after: State,
-  gown_id: Str,
-  bride_id: Str,
-  today: time.Date,
-) -> Bool {
-  before.saved_line(gown_id) is some(old_line)
-    and after.saved_line(gown_id) is some(line)
-    and line_rules.grant_may_change(old_line, line, today, bride_id)
-    and takes_saved_details(old_line, line, after.fittings)
-}
+// ## How the rules recognize a grant as they run
 
 // Whether a change grants a bride's open request, in the gown that she holds.
 pub fn is_approved(before: State, after: State, bride_id: Str, today: time.Date) -> Bool {

@@ -59,19 +59,6 @@ pub spec fn State.places_have_saved_details(self) -> Bool {
 
 pub proof fn a_new_shop_has_no_stale_place() { claim State {}.places_have_saved_details() }
 
-// A line only gains the name of a bride who has details saved.
-pub spec fn lines_gain_no_removed_name(before: State, after: State) -> Bool {
-  opaque
-
-  every id: Text {
-    every gown_id: Text {
-      if after.saved_line(gown_id)?.names(id) == true {
-        before.saved_line(gown_id)?.names(id) == true or after.fittings.row(id) is not none
-      }
-    }
-  }
-}
-
 spec fn State.all_sizes_agree(self) -> Bool {
   every id: Text { @saved_line(id)?.sizing == @gowns.row(id)?.listing.sizing }
 }
