@@ -223,8 +223,9 @@ fn set_up_users(name: Str) -> Customer {
     people: [user],
     staff: [copy admin, copy clerk],  // They may see every user's data.
     staff_only: [
-      "/_calls/people/*", "/_calls/brides/*", "/_calls/gowns/*", "/_calls/lines/*",
-      "/_calls/photos/*", "/_calls/workroom/*", "/_calls/answers/*",
+      "/_calls/people/*", "/_calls/brides/*", "/_calls/gowns/*", "/_calls/invitations/*",
+      "/_calls/cuts/*", "/_calls/hold/*", "/_calls/photos/*", "/_calls/workroom/*",
+      "/_calls/answers/*",
     ],
     refused: [(signed_out, "/_calls/account/my_name"), (clerk, only_for_admins)],
     leavers: [(leaver, admin.new_call(Server.people.set_disabled(leaver_id, true)))],

@@ -4,7 +4,6 @@ import server/scenarios { TestClient, checkpoint, kill, start, wait }
 import ./fit { day, fitting }
 import ./gallery
 import ./gowns
-import ./lines
 import ./main { play }
 import ./notices { only_mail_to }
 import ./people { invited }
@@ -15,6 +14,7 @@ import ./requests {
 }
 import ./wedding { save_details }
 import ./workroom { Shop, iris_and_ann, july_10, june_12, october_2, september_4 }
+import ./invitations
 
 const august_7 = 159
 
@@ -390,7 +390,7 @@ test "if an offer is turned down or no longer qualifies, only the offer ends"
       "unticked" => ann.send(Server.gallery.set_loved(hazel.gown_id, false))
       "retired" => iris.fitter.send(Server.gowns.set_retired(hazel.gown_id, true))
       "set aside" =>
-        iris.fitter.send(Server.lines.set_aside(hazel.gown_id, request.question.bride_id))
+        iris.fitter.send(Server.invitations.set_aside(hazel.gown_id, request.question.bride_id))
       else => hazel.cut_to(145)
     }
 

@@ -10,11 +10,10 @@ import server/scenarios {
 }
 import ./account { signed_in }
 import ./fit { day }
-import ./lines
 import ./main { play, play_in_zone }
 import ./notices { only_mail_to }
 import ./people { id_of, invited }
-import ./places { own_places }
+import ./places { accept_first, own_places }
 import ./workroom { Shop, iris_and_ann, june_12, open_shop, september_4 }
 
 fn set_disabled(shop: Shop, name: Str, is_disabled: Bool) {
@@ -22,8 +21,8 @@ fn set_disabled(shop: Shop, name: Str, is_disabled: Bool) {
 }
 
 // Returns false if it's refused.
-fn release(shop: Shop, staff: TestClient, name: Str) -> Bool {
-  reply = staff.post_call(Server.lines.release(shop.gown_id, id_of(staff, name)))
+fn try_release(shop: Shop, staff: TestClient, name: Str) -> Bool {
+  reply = staff.post_call(Server.hold.release(shop.gown_id, id_of(staff, name)))
   expect reply.status() is 200 | 400
   reply.status() == 200
 }
@@ -40,6 +39,43 @@ fn notes(shop: Shop) -> List<Text> {
   in_overview
 }
 
+test "the fitter can free an accepted place only once its bride's account has stayed disabled"
+    with scenarios, test_tabs {
+  play(() => {
+    shop = open_shop()
+    ann = shop.admirer("Ann", 20, 150)
+    shop.invite()
+    accept_first(ann)
+    ann_id = copy shop.plan().turns[0].bride_id
+    for call in [
+      Server.invitations.set_aside(shop.gown_id, ann_id),
+      Server.hold.release(shop.gown_id, ann_id),
+    ] {
+      expect shop.fitter.send(call) fails e and e.message == only_she_can
+    }
+
+    shop.fitter.send(Server.people.set_disabled(ann_id, true))
+    wait(24h * 14)
+    expect shop.sequence() == ["Ann accepted"]
+    tab = shop.open_sequence()
+    tab.click("Release her place")
+    tab.click("Release it")
+    expect shop.sequence().is_empty() and tab.is_visible("Her account is disabled.")
+    shop.fitter.send(Server.people.set_disabled(ann_id, false))
+    expect shop.sequence() == ["Ann proposed"]
+  })
+}
+
+test "a place can't be released on the day that its bride is disabled" with scenarios {
+  play(() => {
+    (shop, _) = iris_and_ann()
+    ann_id = copy shop.plan().turns[0].bride_id
+    shop.fitter.send(Server.people.set_disabled(ann_id, true))
+    expect shop.fitter.send(Server.hold.release(shop.gown_id, ann_id)) fails _
+    expect shop.sequence() == ["Ann accepted"]
+  })
+}
+
 // A scene starts just after 09:00 UTC, which is 09:00 or 18:00 at these shops.
 test "a place can be released from the shop's midnight, 14 days after its bride is disabled"
     with scenarios, test_tabs {
@@ -52,18 +88,18 @@ test "a place can be released from the shop's midnight, 14 days after its bride 
     set_disabled(shop, "Ann", true)
     expect only_mail_to("Ann", since).lines()[0]
       == "The shop has disabled your account. If it stays disabled, your place in Iris can be released from 15 March 2027. Please get in touch with the shop. Once you can sign in again, your place is here:"
-    expect not release(shop, staff, "Ann")
+    expect not try_release(shop, staff, "Ann")
 
     wait(24h * 4)
     set_disabled(shop, "Ann", true)
     wait(24h * 9 + until_midnight - 10m)
     expect notes(shop) == ["Her account is disabled. Her place can be released from Mar 15, 2027."]
-    expect not release(shop, staff, "Ann") and since.outgoing_calls("MAIL").size == 1
+    expect not try_release(shop, staff, "Ann") and since.outgoing_calls("MAIL").size == 1
 
     wait(10m)
     expect notes(shop) == ["Her account is disabled. Her place can be released from Mar 15, 2027."]
     since_release = checkpoint()
-    expect release(shop, staff, "Ann") and shop.sequence().is_empty()
+    expect try_release(shop, staff, "Ann") and shop.sequence().is_empty()
     expect only_mail_to("Ann", since_release).contains("Iris is no longer held for your wedding")
   })
 }
@@ -76,18 +112,18 @@ test "enabling a bride ends the count, and it starts afresh if she's disabled ag
     wait(24h * 9)
     set_disabled(shop, "Ann", false)
     wait(24h)
-    expect not release(shop, shop.fitter, "Ann") and shop.plan().turns[0].hold is none
+    expect not try_release(shop, shop.fitter, "Ann") and shop.plan().turns[0].hold is none
     wait(24h)
     since = checkpoint()
     set_disabled(shop, "Ann", true)
     expect only_mail_to("Ann", since).contains("from 26 March 2027.")
     for days in [3, 10] {
       wait(24h * days)
-      expect not release(shop, shop.fitter, "Ann")
+      expect not try_release(shop, shop.fitter, "Ann")
     }
 
     wait(24h)
-    expect release(shop, shop.fitter, "Ann") and shop.sequence().is_empty()
+    expect try_release(shop, shop.fitter, "Ann") and shop.sequence().is_empty()
   })
 }
 
@@ -103,7 +139,7 @@ test "a place stays held if the wedding is on the day that it could be released"
       == "The shop has disabled your account, but Iris stays held for your wedding. Please get in touch with the shop. Once you can sign in again, your place is here:"
     for days in [13, 1] {
       wait(24h * days)
-      expect not release(shop, shop.fitter, "Di")
+      expect not try_release(shop, shop.fitter, "Di")
       expect notes(shop) == ["Her account is disabled. Her place stays held for her wedding."]
     }
 
@@ -208,7 +244,7 @@ test "a place can be released on its day though the warning is unsent, and the f
     expect only_mail_to("Cy", since).contains("a place for you in Iris")
 
     wait(24h * 13)
-    expect not release(shop, shop.fitter, "Ann")
+    expect not try_release(shop, shop.fitter, "Ann")
     wait(24h)
     tab = shop.open_sequence()
     tab.click("Release her place")
@@ -353,7 +389,7 @@ test "whatever the relay does, a warning is sent within a day of its working, or
           set_disabled(shop, "Ann", false)
           (first_day, is_unsent) = (none, false)
         }
-        2 => is_held = not release(shop, shop.fitter, "Ann") and is_held
+        2 => is_held = not try_release(shop, shop.fitter, "Ann") and is_held
         3 => {
           kill()
           start([])

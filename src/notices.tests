@@ -3,11 +3,11 @@ import random
 import server/scenarios { Checkpoint, PeerResponse, checkpoint, last_as_reply, set_peer, wait }
 import ./gallery
 import ./gowns
-import ./lines
 import ./main { play }
 import ./people
 import ./places { accept_first, own_places }
 import ./workroom { Shop, open_shop }
+import ./invitations
 
 pub fn only_mail_to(name: Str, since: Checkpoint) -> Text {
   wait(20s)
@@ -42,8 +42,8 @@ test "a bride is mailed however her invitation is withdrawn" with scenarios {
     since = checkpoint()
     shop.fitter.send(
       each(
-        Server.lines.invite(Seen.of(shop.plan().proposal)),
-        Server.lines.set_aside(shop.gown_id, ann_id),
+        Server.invitations.invite(Seen.of(shop.plan().proposal)),
+        Server.invitations.set_aside(shop.gown_id, ann_id),
         Server.gowns.set_retired(shop.gown_id, true),
       )
     )
@@ -62,7 +62,7 @@ test "a bride whose account is disabled is mailed when her place is released" wi
     shop.fitter.send(Server.people.set_disabled(ann_id, true))
     wait(24h * 14)
     since = checkpoint()
-    shop.fitter.send(Server.lines.release(shop.gown_id, ann_id))
+    shop.fitter.send(Server.hold.release(shop.gown_id, ann_id))
     expect only_mail_to("Ann", since).contains("Odette is no longer held for your wedding")
   })
 }
@@ -76,7 +76,7 @@ test "an invitation that the relay held up doesn't arrive after its withdrawal" 
     wait(30m)
     since = checkpoint()
     set_peer("smtp", :ok)
-    shop.fitter.send(Server.lines.set_aside(shop.gown_id, shop.plan().turns[0].bride_id))
+    shop.fitter.send(Server.invitations.set_aside(shop.gown_id, shop.plan().turns[0].bride_id))
     wait(30m)
     expect only_mail_to("Ann", since).contains("Odette is no longer open")
   })
@@ -129,6 +129,6 @@ test "however the relay fares, a bride's last mail about each gown is true" (see
 fn invite_or_withdraw(shop: Shop) {
   turn = copy shop.plan().turns[0]
   if turn.stage is :proposed { return shop.invite() }
-  shop.fitter.send(Server.lines.set_aside(shop.gown_id, turn.bride_id))
-  shop.fitter.send(Server.lines.put_back(shop.gown_id, turn.bride_id))
+  shop.fitter.send(Server.invitations.set_aside(shop.gown_id, turn.bride_id))
+  shop.fitter.send(Server.invitations.put_back(shop.gown_id, turn.bride_id))
 }

@@ -4,10 +4,10 @@ import server/scenarios { TestClient, becomes_true, kill, start, wait }
 import ./account { joined }
 import ./fit { day, fitting }
 import ./gallery
-import ./lines
 import ./main { play }
 import ./wedding { save_details }
 import ./workroom { Shop, iris_and_ann, july_10, open_shop }
+import ./invitations
 
 pub fn own_places(bride: TestClient) -> List<OwnPlace> {
   bride.send(Server.gallery.list()).filter_map(gown => copy gown.own_place)
@@ -45,7 +45,7 @@ test "if a bride accepts just as the fitter replaces her, exactly one of them su
     shop.invite()
     _ = (shop.admirer("Bo", 20, 150), shop.admirer("Cy", 30, 149))
     accepting = Server.places.accept(Seen.of(own_places(ann)[0]))
-    replacing = Server.lines.invite(Seen.of(shop.plan().proposal))
+    replacing = Server.invitations.invite(Seen.of(shop.plan().proposal))
     worked = simulate(only: [], () => tasks.map_index(2, i => {
       reply = if i == 0 { ann.post_call(accepting) } else { shop.fitter.post_call(replacing) }
       reply.status() == 200
@@ -63,7 +63,7 @@ test "a bride who changes her hem just as she's invited isn't left invited with 
     shop = open_shop()
     ann = shop.admirer("Ann", 10, 140)
     saving = Server.wedding.save(calls.Edit.of(some(fitting(10, 140)), some(fitting(10, 150))))
-    inviting = Server.lines.invite(Seen.of(shop.plan().proposal))
+    inviting = Server.invitations.invite(Seen.of(shop.plan().proposal))
     replies = simulate(only: [], () => {
       tasks.map_index(2, i => if i == 0 {
         ann.post_call(saving)

@@ -6,13 +6,13 @@ import ./account { joined }
 import ./brides
 import ./fit { fitting }
 import ./gallery
-import ./lines
 import ./main { play }
 import ./people { id_of, invited }
 import ./places { accept_first, leave_first, own_places }
 import ./requests { ask_for, asked_by, june_19 }
 import ./wedding { save_details }
 import ./workroom { Shop, iris_and_ann, july_10, june_12, may_1, open_shop }
+import ./invitations
 
 data Gowns { iris: Shop, rose: Shop, bea: TestClient, ann: TestClient, di: TestClient }
 
@@ -85,7 +85,7 @@ test "her earlier dates and hems go, and the fitter just sees the count until th
     with scenarios, test_tabs {
   play(() => {
     Gowns { iris, rose, di, .. } = iris_and_rose()
-    rose.fitter.send(Server.lines.set_aside(rose.gown_id, id_of(rose.fitter, "Di")))
+    rose.fitter.send(Server.invitations.set_aside(rose.gown_id, id_of(rose.fitter, "Di")))
     for hem in [143, 142] { save_details(di, fitting(july_10, hem)) }
     remove_details_of(di)
     save_details(di, fitting(july_10 + 7, 141))
@@ -108,7 +108,7 @@ test "her earlier dates and hems go, and the fitter just sees the count until th
 test "a bride stays set aside" with scenarios, test_tabs {
   play(() => {
     Gowns { iris, rose, di, .. } = iris_and_rose()
-    iris.fitter.send(Server.lines.set_aside(iris.gown_id, id_of(iris.fitter, "Di")))
+    iris.fitter.send(Server.invitations.set_aside(iris.gown_id, id_of(iris.fitter, "Di")))
     remove_details_of(di)
     expect iris.left_out().is_empty()
     save_details(di, fitting(july_10, 144))

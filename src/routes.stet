@@ -6,9 +6,11 @@ import ./account
 import ./account_mail
 import ./answers
 import ./brides
+import ./cuts
 import ./gallery
 import ./gowns
-import ./lines
+import ./hold
+import ./invitations
 import ./notices
 import ./people
 import ./photos
@@ -36,7 +38,9 @@ pub fn add(edit router: backend.Router) {
   reset.add_routes(edit router)
   wedding.add_routes(edit router)
   removal.add_routes(edit router)
-  lines.add_routes(edit router)
+  invitations.add_routes(edit router)
+  cuts.add_routes(edit router)
+  hold.add_routes(edit router)
   workroom.add_routes(edit router)
   places.add_routes(edit router)
   requests.add_routes(edit router)

@@ -13,7 +13,7 @@ import ./fit { day, fitting }
 import ./gowns { add_gown }
 import ./history { Changes }
 import ./hold { Hold }
-import ./lines { Cut }
+import ./cuts { Cut }
 import ./main { play_in_zone }
 import ./places { OwnPlace }
 import ./requests { Asked, OwnRequest }
@@ -430,27 +430,27 @@ fn Cast.apply(edit self, step: Step, bride: Int, gown: Int) -> Bool {
     :tick(is_loved) => her.post_call(Server.gallery.set_loved(gown_id, is_loved))
     :accept => her.post_call(Server.places.accept(Seen.of(place)))
     :leave => her.post_call(Server.places.leave(Seen.of(place)))
-    :invite => @fitter.post_call(Server.lines.invite(Seen.of(plan.proposal)))
+    :invite => @fitter.post_call(Server.invitations.invite(Seen.of(plan.proposal)))
     :cut(length) => {
-      preview = Server.lines.preview_cut(gown_id, length)
+      preview = Server.cuts.preview_cut(gown_id, length)
       if @fitter.post_call(preview).status() == 200 {
-        @fitter.send(Server.lines.record_cut(@fitter.send(preview)))
+        @fitter.send(Server.cuts.record_cut(@fitter.send(preview)))
         return true
       }
 
       // A cut whose preview is refused can't be recorded either, whatever the page sends.
       uninvited = @bride_ids.map(it => NamedBride { id: it, name: "" })
       from = Length.of(plan.length_now) else panic("that's not a length")
-      @fitter.post_call(Server.lines.record_cut(Cut { gown_id, from, to: length, uninvited }))
+      @fitter.post_call(Server.cuts.record_cut(Cut { gown_id, from, to: length, uninvited }))
     }
-    :set_aside(true) => @fitter.post_call(Server.lines.set_aside(gown_id, id))
-    :set_aside(false) => @fitter.post_call(Server.lines.put_back(gown_id, id))
+    :set_aside(true) => @fitter.post_call(Server.invitations.set_aside(gown_id, id))
+    :set_aside(false) => @fitter.post_call(Server.invitations.put_back(gown_id, id))
     :disable(is_disabled) => {
       @fitter.send(Server.people.set_disabled(id, is_disabled))
       if not is_disabled { @sign_in_afresh() }
       return true
     }
-    :release => @fitter.post_call(Server.lines.release(gown_id, id))
+    :release => @fitter.post_call(Server.hold.release(gown_id, id))
     :set_cleaning(days) => {
       var listing = copy plan.listing
       listing.sizing.cleaning_days = days
@@ -571,7 +571,7 @@ fn Cast.check_plan(self, model: Model, gown: Int) -> List<Entry> {
 fn Cast.check_confirmation(self, model: Model, gown: Int, length: Int) {
   var after = copy model
   if not after.apply(:cut(length), 0, gown, []) { return }
-  cut = @fitter.send(Server.lines.preview_cut(@gown_ids[gown], length))
+  cut = @fitter.send(Server.cuts.preview_cut(@gown_ids[gown], length))
   for bride, name in names {
     loses = model.is_promised(bride, gown) and not after.is_promised(bride, gown)
     expect (cut.uninvited + cut.losing_offers).any(it => it.name == name) == loses
@@ -579,7 +579,7 @@ fn Cast.check_confirmation(self, model: Model, gown: Int, length: Int) {
     var without_her = copy cut
     without_her.uninvited.retain(it => it.name != name)
     without_her.losing_offers.retain(it => it.name != name)
-    expect @fitter.post_call(Server.lines.record_cut(without_her)).status() == 400
+    expect @fitter.post_call(Server.cuts.record_cut(without_her)).status() == 400
   }
 }
 

@@ -9,6 +9,7 @@ import ./history { Changes }
 import ./hold { Hold, hold_for, release_day }
 import ./line { Line }
 import ./matching { Admirer, Matching, is_best_for, match_gown }
+import ./open_requests { open_offers, requests_in }
 import ./planning { Obstacle }
 import ./request { Request }
 import ./shop_clock { date_at_shop }
@@ -219,24 +220,6 @@ fn invitation(db: State, fitter: User, bride: Bride) -> Invitation {
 }
 
 // ## The other rows
-
-// The open requests of the brides who hold a gown, with their ids, in the order that they marry.
-pub fn requests_in(db: State, fitter: User, line: Line, today: time.Date) -> List<(Text, Request)> {
-  line.brides().filter_map(bride => {
-    hers = try access.requests_of(db, fitter, bride.id).open_on(today)
-    if not hers.is_about(line, bride.id, bride.fitting) { return none }
-    some((bride.id, hers))
-  })
-}
-
-// The open requests for which any gown has been offered, with their brides' ids.
-pub fn open_offers(db: State, fitter: User, today: time.Date) -> List<(Text, Request)> {
-  db.requests.all().keys().filter_map(id => {
-    hers = try access.requests_of(db, fitter, id).open_on(today)
-    if hers.offered is none { return none }
-    some((id, hers))
-  })
-}
 
 fn offeree(db: State, fitter: User, gown_id: Str, line: Line, id: Str, hers: Request) -> Offeree? {
   wanted = hers.applied_to(try access.fitting_of(db, fitter, id))

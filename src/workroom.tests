@@ -8,10 +8,11 @@ import ./answers { OpenRequest }
 import ./fit { fitting }
 import ./gallery
 import ./gowns { add_gown, usual_sizing }
-import ./lines { Cut }
+import ./cuts { Cut }
 import ./main { play }
 import ./places { accept_first, own_places }
 import ./wedding { save_details }
+import ./invitations
 
 // Most scenes have a fitter and one gown.
 pub data Shop { fitter: TestClient, gown_id: Text }
@@ -55,17 +56,18 @@ pub fn Shop.holder(self, name: Str, wedding_day: Int, hem: Int) -> TestClient {
 }
 
 pub fn Shop.plan(self) -> GownPlan { @fitter.send(Server.workroom.plan(@gown_id)) }
-pub fn Shop.invite(self) { @fitter.send(Server.lines.invite(Seen.of(@plan().proposal))) }
+
+pub fn Shop.invite(self) {
+  @fitter.send(Server.invitations.invite(Seen.of(@plan().proposal)))
+}
 
 pub fn Shop.cut_due_for(self) -> Text? { copy @plan().turns.first_where(it => it.is_cut_due)?.name }
 
 pub fn Shop.preview_cut(self, length: Int) -> Cut {
-  @fitter.send(Server.lines.preview_cut(@gown_id, length))
+  @fitter.send(Server.cuts.preview_cut(@gown_id, length))
 }
 
-pub fn Shop.cut_to(self, length: Int) {
-  @fitter.send(Server.lines.record_cut(@preview_cut(length)))
-}
+pub fn Shop.cut_to(self, length: Int) { @fitter.send(Server.cuts.record_cut(@preview_cut(length))) }
 
 pub fn Shop.requests(self) -> List<OpenRequest> { @fitter.send(Server.answers.open_requests()) }
 
@@ -121,7 +123,7 @@ test "nobody is invited from a sequence that has changed since the fitter saw it
   play(() => {
     shop = open_shop()
     ann = shop.admirer("Ann", 10, 150)
-    inviting = Server.lines.invite(Seen.of(shop.plan().proposal))
+    inviting = Server.invitations.invite(Seen.of(shop.plan().proposal))
     expect ann.send(inviting) fails e and e.kind is :forbidden
     _ = shop.admirer("Bo", 20, 150)
     expect shop.fitter.send(inviting) fails e and e.message.contains("The sequence has changed")

@@ -4,7 +4,7 @@ import locale
 import widgets/dialog
 import ../../share/sizes { Length }
 import ../../src/brides { NamedBride }
-import ../../src/lines { Cut }
+import ../../src/cuts { Cut }
 import ./layout { Field }
 
 pub view CutForm(on.cut: Length) {
@@ -28,7 +28,7 @@ pub view CutForm(on.cut: Length) {
 pub view CutDialog(edit asking: Cut?) {
   fn record(cut: Cut) {
     @asking = none
-    await Server.lines.record_cut(cut)
+    await Server.cuts.record_cut(cut)
   }
 
   if @asking is some(cut) {

@@ -5,7 +5,7 @@ import widgets/dialog
 import ../../share/sizes { Length }
 import ../../src/fit { Fitting }
 import ../../src/hold { Hold }
-import ../../src/lines
+import ../../src/invitations
 import ../../src/workroom { LeftOut, Offeree, Turn }
 import ./changes { ChangesNote }
 import ./gown_parts { StageBadge }
@@ -64,7 +64,7 @@ view SetAsideButton(gown_id: Text, turn: Turn) {
       return
     }
 
-    await Server.lines.set_aside(gown_id, turn.bride_id)
+    await Server.invitations.set_aside(gown_id, turn.bride_id)
   }
 
   <button class="small ghost" aria-label="Set aside {turn.name}" on.click={await set_aside()}>
@@ -76,7 +76,7 @@ view PutBackButton(gown_id: Text, bride_id: Text, name: Text) {
   <button
     class="small"
     aria-label="Put back {name}"
-    on.click={await Server.lines.put_back(gown_id, bride_id)}
+    on.click={await Server.invitations.put_back(gown_id, bride_id)}
   >
     "Put back"
   </button>
@@ -92,7 +92,7 @@ view ReleaseButton(gown_id: Text, turn: Turn) {
       accept: "Release it",
       is_destructive: true,
     ) {
-      await Server.lines.release(gown_id, turn.bride_id)
+      await Server.hold.release(gown_id, turn.bride_id)
     }
   }
 

@@ -6,7 +6,8 @@ import widgets/dialog
 import widgets/toasts
 import ../../share/sizes { Length }
 import ../../src/gowns
-import ../../src/lines { Cut }
+import ../../src/cuts { Cut }
+import ../../src/invitations
 import ../../src/workroom { GownPlan, Invitation, Proposal }
 import ./changes { changes_text }
 import ./cut_form { CutDialog, CutForm }
@@ -23,7 +24,7 @@ view SequenceScreen(id: Text) at "/gowns/{id}/sequence" in Shell {
   action propose_cut(length: Length) {
     skip if running
 
-    @cut_to_confirm = await Server.lines.preview_cut(id, length)
+    @cut_to_confirm = await Server.cuts.preview_cut(id, length)
   }
 
   <title>{@plan.listing.name}</title>
@@ -97,7 +98,7 @@ view Invitations(proposal: Proposal) {
       }
     }
 
-    await Server.lines.invite(@decision.seen)
+    await Server.invitations.invite(@decision.seen)
     toasts.show("The invitations are on their way.", kind: :success)
   }
 
@@ -117,7 +118,7 @@ view Invitations(proposal: Proposal) {
   } else if not proposal.to_withdraw.is_empty() {
     <div class="alert warning next-step">
       <p>"The invitation to {names(proposal.to_withdraw)} can no longer be answered."</p>
-      <button on.click={await Server.lines.invite(@decision.seen)}>"Withdraw it"</button>
+      <button on.click={await Server.invitations.invite(@decision.seen)}>"Withdraw it"</button>
     </div>
   }
 }

@@ -1,47 +1,18 @@
-// What a fitter does to a gown's line.
-import calls { Seen }
+// How a fitter records a cut, once she has confirmed who would lose by it.
+import calls
 import time
 import server/backend { Now, ServerZone, Staff, Tx, User }
-import ../share/holding { days_before_release }
 import ../share/sizes { Length }
 import ./access
 import ./account { name_of }
 import ./brides { NamedBride, named }
-import ./hold { release_day }
 import ./line { Line }
 import ./line_rules { fitter_may_change, is_only_cut }
-import ./matching { is_best_for, match_gown }
 import ./notices
+import ./open_requests { open_offers, requests_in }
 import ./request { Request, Requests }
 import ./shop_clock { date_at_shop }
 import ./state { State }
-import ./workroom { Proposal, open_offers, proposal, requests_in }
-
-// The sequence is worked out afresh here. What the fitter saw is only compared with it.
-// allow(mass-assignment): it is only compared
-export mutation invite(
-  staff: Staff,
-  edit db: State,
-  edit tx: Tx,
-  now: Now,
-  zone: ServerZone,
-  seen: Seen<Proposal>,
-) {
-  claim if succeeds {
-    db.saved_line(seen.value.gown_id) is some(line)
-      and is_best_for(old db, seen.value.gown_id, date_at_shop(now, zone), line)
-  }
-
-  (gown_id, today) = (seen.value.gown_id, date_at_shop(now, zone))
-  fitter = User.of_staff(staff)
-  found = match_gown(db, fitter, gown_id, today)
-  seen.check_unchanged(
-    proposal(db, fitter, gown_id, found),
-    message: "The sequence has changed since you saw it. Check it, and press again.",
-  )
-  db.rearrange_line(gown_id, today, zone, found.best)
-  notices.tell_of_change(edit tx, db, gown_id, found.current, found.best)
-}
 
 // What a fitter confirms before a cut is recorded.
 pub data Cut {
@@ -228,55 +199,3 @@ fn after_cut(db: State, before: Line, length: Length) -> Line {
   line.cut(length)
   line
 }
-
-// For a bride who doesn't answer, say. Any invitation of hers goes, so that others can have it.
-export mutation set_aside(
-  staff: Staff,
-  edit db: State,
-  edit tx: Tx,
-  now: Now,
-  zone: ServerZone,
-  gown_id: Text,
-  bride_id: Text,
-) {
-  today = date_at_shop(now, zone)
-  before = access.line_of(db, User.of_staff(staff), gown_id, today)
-  if before.is_accepted_by(bride_id) { fail calls.invalid(only_she_can) }
-  if not db.ticks.has((gown_id, bride_id)) { fail calls.invalid("She no longer wants this gown.") }
-
-  var line = copy before
-  line.remove(bride_id)
-  notices.tell_of_change(edit tx, db, gown_id, before, line)
-  db.rearrange_line(gown_id, today, zone, line)
-  db.set_aside.put((gown_id, bride_id), now)
-}
-
-export mutation put_back(_: Staff, edit db: State, gown_id: Text, bride_id: Text) {
-  db.set_aside.remove((gown_id, bride_id))
-}
-
-// A bride whose account is disabled can't give up her place herself.
-export mutation release(
-  staff: Staff,
-  edit db: State,
-  edit tx: Tx,
-  now: Now,
-  zone: ServerZone,
-  gown_id: Text,
-  bride_id: Text,
-) {
-  today = date_at_shop(now, zone)
-  before = access.line_of(db, User.of_staff(staff), gown_id, today)
-  disabled_at = db.disabled.get(bride_id) else fail calls.invalid(only_she_can)
-  if today.day_number() < release_day(disabled_at, zone).day_number() {
-    fail calls.invalid("Her account hasn't yet been disabled for {days_before_release} days.")
-  }
-
-  var line = copy before
-  line.leave(bride_id, today)
-  proof line_rules.release_is_fair(before, line, today, bride_id)
-  notices.tell_of_change(edit tx, db, gown_id, before, line)
-  db.rearrange_line(gown_id, today, zone, line)
-}
-
-const only_she_can = "She has accepted, so only she can give up her place."

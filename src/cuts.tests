@@ -1,18 +1,15 @@
+import calls { Seen }
 import tasks
 import test_tabs { BrowserTab, css }
 import server/scenarios { TestClient, checkpoint, set_peer, wait }
 import ./account { signed_in }
 import ./fit { day, fitting }
 import ./gallery
-import ./gowns
 import ./main { play }
 import ./notices { only_mail_to }
 import ./people { id_of }
 import ./places { accept_first, leave_first, own_places }
-import ./removal { remove_details_of }
-import ./requests {
-  Iris, ask_for, iris_with_three, offered_to, seen_request, september_11, withdraw_request,
-}
+import ./requests { Iris, ask_for, iris_with_three, offered_to, seen_request, withdraw_request }
 import ./wedding { save_details }
 import ./workroom { Shop, iris_and_ann, july_10, june_12, may_1, october_2, open_shop, september_4 }
 
@@ -149,7 +146,7 @@ test "a bride who has accepted stops a shorter cut until her wedding is over" wi
     wait(24h * days_later)
     shop = Shop { ..first_day, fitter: signed_in("admin") }
     from: Length = if days_later > may_1 { 150 } else { 155 }
-    cutting = Server.lines.record_cut(Cut { gown_id: shop.gown_id, from, to: 146, uninvited: [] })
+    cutting = Server.cuts.record_cut(Cut { gown_id: shop.gown_id, from, to: 146, uninvited: [] })
     expect signed_in("Ann").send(cutting) fails e and e.kind is :forbidden
     if days_later <= may_1 {
       expect shop.fitter.send(cutting) fails e and e.message.contains("held for Bea,")
@@ -175,12 +172,12 @@ test "the fitter confirms a cut again only if it would do something that she was
 
     before_other_cut = shop.preview_cut(148)
     shop.cut_to(152)
-    expect shop.fitter.send(Server.lines.record_cut(before_other_cut)) fails e
+    expect shop.fitter.send(Server.cuts.record_cut(before_other_cut)) fails e
       and e.message.contains("just changed")
 
     before_she_declines = shop.preview_cut(148)
     leave_first(bea)
-    shop.fitter.send(Server.lines.record_cut(before_she_declines))
+    shop.fitter.send(Server.cuts.record_cut(before_she_declines))
     expect shop.plan().length_now == 148
   })
 }
@@ -192,7 +189,7 @@ test "if a bride accepts just as the gown is cut too short for her, exactly one 
     bea = shop.admirer("Bea", may_1, 150)
     shop.invite()
     accepting = Server.places.accept(Seen.of(own_places(bea)[0]))
-    cutting = Server.lines.record_cut(shop.preview_cut(148))
+    cutting = Server.cuts.record_cut(shop.preview_cut(148))
     worked = simulate(only: [], () => tasks.map_index(2, i => {
       reply = if i == 0 { bea.post_call(accepting) } else { shop.fitter.post_call(cutting) }
       reply.status() == 200
@@ -413,7 +410,7 @@ test "if a bride takes her offer just as the gown is cut too short for her, exac
     Offered { iris, bea, .. } = bea_asks_for(may_1, 150)
     offer_to_bea(iris)
     taking = Server.requests.take_offer(seen_request(bea))
-    cutting = Server.lines.record_cut(iris.preview_cut(146))
+    cutting = Server.cuts.record_cut(iris.preview_cut(146))
     worked = simulate(only: [], () => tasks.map_index(2, i => {
       reply = if i == 0 { bea.post_call(taking) } else { iris.fitter.post_call(cutting) }
       reply.status() == 200
@@ -448,183 +445,5 @@ test "a cut that leaves enough for an offer names nobody, and she can still take
     expect bea.send(Server.requests.take_offer(seen_request(bea)))
     expect iris.plan().turns.map(it => it.name).join(" ")
       == if goes_first { "Bea Ann" } else { "Ann Bea" }
-  })
-}
-
-// ## Setting aside, and releasing
-
-test "a bride who is set aside makes way for the next, until she's put back"
-    with scenarios, test_tabs {
-  play(() => {
-    shop = open_shop()
-    (ann, _) = (shop.admirer("Ann", 10, 150), shop.admirer("Bo", 10, 150))
-    shop.invite()
-    tab = shop.open_sequence()
-    tab.click("Set aside Ann")
-    tab.click("Withdraw it")
-    expect shop.sequence() == ["Bo proposed"] and own_places(ann).is_empty()
-    tab.click("Put back Ann")
-    expect shop.sequence() == ["Ann proposed"]
-  })
-}
-
-const set_aside_note = "She has been set aside for this gown."
-
-fn set_aside_from(gown: Shop, name: Str) {
-  gown.fitter.send(Server.lines.set_aside(gown.gown_id, id_of(gown.fitter, name)))
-}
-
-test "a bride who holds another gown can be put back, and then offered this one"
-    with scenarios, test_tabs {
-  play(() => {
-    (iris, ann) = iris_and_ann()
-    rose = iris.twin("Rose")
-    ann.send(Server.gallery.set_loved(rose.gown_id, true))
-    set_aside_from(rose, "Ann")
-    _ = iris.holder("Cy", september_4, 140)
-    ask_for(ann, september_11, 146)
-    wait(20s)
-    (tab, since) = (iris.fitter.open_tab("/"), checkpoint())
-    expect tab.is_visible("There's no other gown to offer.")
-
-    tab.click("Rose")
-    expect tab.texts(css(".left-out p")) == ["She has accepted another gown. {set_aside_note}"]
-    tab.click("Put back Ann")
-    expect tab.texts(css(".left-out p")) == ["She has accepted another gown."]
-    wait(20s)
-    expect rose.sequence().is_empty() and since.outgoing_calls("MAIL").is_empty()
-    tab.visit("/")
-    tab.click("Offer Rose to Ann")
-    expect offered_to(ann) == "Rose"
-  })
-}
-
-test "a clash is given as a reason for a bride who is set aside only once the other has accepted"
-    with scenarios, test_tabs {
-  play(() => {
-    (iris, _) = iris_and_ann()
-    (cy, _) = (iris.admirer("Cy", september_4, 140), iris.admirer("Di", september_4 + 3, 140))
-    set_aside_from(iris, "Di")
-    iris.invite()
-    expect iris.open_sequence().texts(css(".left-out p")) == [Text(set_aside_note)]
-    accept_first(cy)
-    expect iris.open_sequence().texts(css(".left-out p"))
-      == ["There's no time to clean it between her wedding and Cy's. {set_aside_note}"]
-    iris.fitter.send(Server.people.set_disabled(id_of(iris.fitter, "Di"), true))
-    expect iris.open_sequence().texts(css(".left-out p"))
-      == ["Her account is disabled. {set_aside_note}"]
-  })
-}
-
-// Each of these leaves Ann listed on Rose's screen. The columns are the first list that has her,
-// and what else it says.
-table Standing            | list: Str   | says: Str {
-  free                    | ".left-out" | ""
-  holding_iris            | ".left-out" | "She has accepted another gown."
-  disabled                | ".left-out" | "Her account is disabled."
-  no_details              | ".left-out" | "She hasn't entered her date and measurements."
-  retired                 | ".left-out" | "The gown is retired."
-  too_tight               | ".left-out" | "It can't be let out to her waist."
-  after_a_shorter_hem     | ".left-out" | "By her wedding it will have been cut shorter, for Cy."
-  offered                 | ".offers"   | "She has been offered this gown"
-  offered_and_unticked    | ".offers"   | "She has been offered this gown"
-  worn                    | ".turns"    | "Worn"
-  worn_and_marrying_again | ".turns"    | "Worn"
-}
-
-test "whatever else is true of a bride who is set aside, each row of hers says so and puts her back"
-    with scenarios, test_tabs {
-  set_time_limit(2m)
-  standing = each(Standing.all)
-  play(() => {
-    iris = open_shop("Iris")
-    rose = iris.twin("Rose")
-    ann = rose.admirer("Ann", 0, 146)
-    ann.send(Server.gallery.set_loved(iris.gown_id, true))
-    if standing is :worn | :worn_and_marrying_again {
-      rose.invite()
-      accept_first(ann)
-      wait(24h)
-    }
-
-    if standing is not :worn { save_details(ann, fitting(june_12, 146)) }
-    if standing is :holding_iris | :offered | :offered_and_unticked {
-      iris.invite()
-      accept_first(ann)
-      ask_for(ann, september_11, 146)
-      if standing is not :holding_iris { rose.offer(rose.request_of("Ann"), rose.gown_id) }
-    }
-
-    set_aside_from(rose, "Ann")
-    match standing {
-      :disabled => rose.fitter.send(Server.people.set_disabled(id_of(rose.fitter, "Ann"), true))
-      :no_details => {
-        remove_details_of(ann)
-        ann.send(Server.gallery.set_loved(rose.gown_id, true))
-      }
-      :retired => rose.fitter.send(Server.gowns.set_retired(rose.gown_id, true))
-      :too_tight => save_details(ann, fitting(june_12, 146, 90))
-      :after_a_shorter_hem => _ = rose.holder("Cy", may_1, 140)
-      :offered_and_unticked => ann.send(Server.gallery.set_loved(rose.gown_id, false))
-      else => {}
-    }
-
-    tab = rose.open_sequence()
-    rows = tab.texts(css("main li")).filter(it => it.contains("Ann"))
-    expect rows.size == if standing is :offered | :worn_and_marrying_again { 2 } else { 1 }
-    expect rows.all(it => it.contains(set_aside_note) and it.contains("Put back"))
-    expect rows[0].contains(standing.says)
-
-    tab.click(css("{standing.list} button", text: "Put back"))
-    expect not tab.screen().contains(set_aside_note) and not tab.screen().contains("Put back")
-  })
-}
-
-test "the fitter can free an accepted place only once its bride's account has stayed disabled"
-    with scenarios, test_tabs {
-  play(() => {
-    shop = open_shop()
-    ann = shop.admirer("Ann", 20, 150)
-    shop.invite()
-    accept_first(ann)
-    ann_id = copy shop.plan().turns[0].bride_id
-    for call in [
-      Server.lines.set_aside(shop.gown_id, ann_id),
-      Server.lines.release(shop.gown_id, ann_id),
-    ] {
-      expect shop.fitter.send(call) fails e and e.message == only_she_can
-    }
-
-    shop.fitter.send(Server.people.set_disabled(ann_id, true))
-    wait(24h * 14)
-    expect shop.sequence() == ["Ann accepted"]
-    tab = shop.open_sequence()
-    tab.click("Release her place")
-    tab.click("Release it")
-    expect shop.sequence().is_empty() and tab.is_visible("Her account is disabled.")
-    shop.fitter.send(Server.people.set_disabled(ann_id, false))
-    expect shop.sequence() == ["Ann proposed"]
-  })
-}
-
-test "a place can't be released on the day that its bride is disabled" with scenarios {
-  play(() => {
-    (shop, _) = iris_and_ann()
-    ann_id = copy shop.plan().turns[0].bride_id
-    shop.fitter.send(Server.people.set_disabled(ann_id, true))
-    expect shop.fitter.send(Server.lines.release(shop.gown_id, ann_id)) fails _
-    expect shop.sequence() == ["Ann accepted"]
-  })
-}
-
-test "an invitation to a disabled account can be withdrawn with nobody to replace her"
-    with scenarios, test_tabs {
-  play(() => {
-    shop = open_shop()
-    _ = shop.admirer("Ann", 10, 150)
-    shop.invite()
-    shop.fitter.send(Server.people.set_disabled(shop.plan().turns[0].bride_id, true))
-    shop.open_sequence().click("Withdraw it")
-    expect shop.plan().proposal.to_withdraw.is_empty()
   })
 }
