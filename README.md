@@ -76,7 +76,7 @@ That no reply gives away more is only tested. Those tests change one bride's nam
 **What removing leaves.** Backups, and old data on the server's disk that the app no longer reads, are outside it. That includes the replies to her last day's saves. A backup that's restored brings back any details that have been removed since it was made. A gown that she has worn also keeps that day and hem, which the fitter sees as "A past bride".
 
 ## Reading the code
-Start with src/line.stet, which is a gown's line and its rules. longest.stet, planning.stet and matching.stet find the best line, state.stet, its parts in state/ and line_rules.stet have what's saved and how it may change, and access.stet says who sees what. hold.stet has the wait before a release, notices.stet the mail, and history.stet a bride's changes. request.stet is a request for a new date or hem, requests.stet is what its bride can do, and answers.stet what the fitter can. removal.stet is how a bride removes her details. The screens are in site/src/.
+Start with src/line.stet, which is a gown's line and its rules. longest.stet, planning.stet and matching.stet find the best line, state.stet, its parts in state/ and line_rules.stet have what's saved and how it may change, and access.stet says who sees what. hold.stet has the wait before a release, notices.stet the mail, and history.stet a bride's changes. request.stet is a request for a new date or hem, asking.stet is what its bride can do, and answers.stet what the fitter can. removal.stet is how a bride removes her details. The screens are in site/src/.
 
 The page uses Stet's look, data_table, uploads, dialog, menus, toasts, avatar and icons. It leaves these parts:
 - **tabs,** since the gallery's three buttons filter one list, and don't switch panels.

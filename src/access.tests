@@ -3,6 +3,7 @@ import server/access_test { Customer }
 import server/scenarios { Reply, TestClient, anonymous, checkpoint, wait }
 import server/two_worlds
 import ./account { joined, mailed_code, signed_in }
+import ./asking { ask_for, asked_by, seen_request, withdraw_request }
 import ./fit { day, fitting }
 import ./gallery
 import ./main { play }
@@ -10,7 +11,6 @@ import ./people { invited }
 import ./photos { picture }
 import ./places { accept_first, leave_first, own_places }
 import ./removal { remove_details_of }
-import ./requests { ask_for, asked_by, seen_request, withdraw_request }
 import ./wedding { save_details }
 import ./workroom { Shop, open_shop }
 
@@ -93,7 +93,7 @@ test "no bride can tell that another has asked for a change, or been given it" w
     shop = open_shop()
     (ann, bo) = (shop.holder("Ann", 10, 146), shop.holder("Bo", 30, 140))
     _ = worlds.secretly(owner: shop.fitter, outsiders: [bo, anonymous()], () => {
-      reply = ann.post_call(Server.requests.ask(day(17), 145))
+      reply = ann.post_call(Server.asking.ask(day(17), 145))
       if is_approved { shop.approve(shop.request_of("Ann")) }
       reply
     })
@@ -214,9 +214,9 @@ fn set_up_users(name: Str) -> Customer {
   accept_first(user)
   ask_for(user, 37, 149)
   offer_gown(first, user, name)
-  user.send(Server.requests.turn_down_offer(seen_request(user)))
+  user.send(Server.asking.turn_down_offer(seen_request(user)))
   offer_gown(first, user, name)
-  expect user.send(Server.requests.take_offer(seen_request(user)))
+  expect user.send(Server.asking.take_offer(seen_request(user)))
   ask_for(user, 44, 149)
   offer_gown(second, user, name)
   Customer {

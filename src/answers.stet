@@ -4,6 +4,7 @@ import time
 import server/backend { Now, ServerZone, Staff, Tx, User }
 import ./access
 import ./account { name_of }
+import ./asking { Asked }
 import ./brides { GownLink, NamedBride, link_to, named }
 import ./fit { Fitting }
 import ./history { Changes }
@@ -13,7 +14,6 @@ import ./notices
 import ./planning
 import ./promises { has_what_she_asked }
 import ./request { Request }
-import ./requests { Asked }
 import ./shop_clock { date_at_shop }
 import ./state { State }
 import ./workroom { obstacle_text }

@@ -1,20 +1,20 @@
 import tasks
 import test_tabs { BrowserTab, css }
 import server/scenarios { TestClient, checkpoint, kill, start, wait }
+import ./asking {
+  Iris, ask_for, asked_by, iris_with_three, june_19, offered_to, seen_request, september_11,
+  type_request, withdraw_request,
+}
 import ./fit { day, fitting }
 import ./gallery
 import ./gowns
+import ./invitations
 import ./main { play }
 import ./notices { only_mail_to }
 import ./people { invited }
 import ./places { OwnPlace, accept_first, own_places }
-import ./requests {
-  Iris, ask_for, asked_by, iris_with_three, june_19, offered_to, seen_request, september_11,
-  type_request, withdraw_request,
-}
 import ./wedding { save_details }
 import ./workroom { Shop, iris_and_ann, july_10, june_12, october_2, september_4 }
-import ./invitations
 
 const august_7 = 159
 
@@ -401,11 +401,10 @@ test "if an offer is turned down or no longer qualifies, only the offer ends"
         .is_visible("She has been offered Hazel, but could no longer take it.")
       expect hazel.open_sequence().texts(css(".offers p"))[0]
         == "She has been offered this gown, but could no longer take it."
-      expect offered_to(ann) == "Hazel" and not ann.send(Server.requests.take_offer(seen))
+      expect offered_to(ann) == "Hazel" and not ann.send(Server.asking.take_offer(seen))
     }
 
-    expect ann.send(Server.requests.take_offer(seen)) fails e
-      and e.message.contains("no longer open")
+    expect ann.send(Server.asking.take_offer(seen)) fails e and e.message.contains("no longer open")
     expect offered_to(ann) is none and iris.request_of("Ann").question == request.question
     expect iris.sequence() == ["Bea accepted", "Ann accepted", "Cy accepted"]
     wait(20s)
@@ -425,7 +424,7 @@ test "a later answer or request ends an offer" with scenarios {
     ask_for(ann, june_19, 146)
     request = iris.request_of("Ann")
     iris.offer(request, rose.gown_id)
-    taking = Server.requests.take_offer(seen_request(ann))
+    taking = Server.asking.take_offer(seen_request(ann))
     match what_happens {
       "asked again" => ask_for(ann, june_19, 146)
       "declined" => iris.decline(request)
@@ -450,7 +449,7 @@ test "if two brides take one place at the same moment, one moves and the other k
       shop.offer(shop.requests()[i], rose.gown_id)
     }
 
-    taking = brides.map(bride => Server.requests.take_offer(seen_request(bride)))
+    taking = brides.map(bride => Server.asking.take_offer(seen_request(bride)))
     moved = simulate(only: [], () => tasks.map_index(2, i => brides[i].send(taking[i])))
     expect moved[0] != moved[1]
     for i, bride in brides {

@@ -3,13 +3,13 @@ import tasks
 import test_tabs { BrowserTab, css }
 import server/scenarios { TestClient, checkpoint, set_peer, wait }
 import ./account { signed_in }
+import ./asking { Iris, ask_for, iris_with_three, offered_to, seen_request, withdraw_request }
 import ./fit { day, fitting }
 import ./gallery
 import ./main { play }
 import ./notices { only_mail_to }
 import ./people { id_of }
 import ./places { accept_first, leave_first, own_places }
-import ./requests { Iris, ask_for, iris_with_three, offered_to, seen_request, withdraw_request }
 import ./wedding { save_details }
 import ./workroom { Shop, iris_and_ann, july_10, june_12, may_1, october_2, open_shop, september_4 }
 
@@ -292,8 +292,8 @@ test "no cut is due while a bride who has been offered the gown would go first"
     expect tab.texts(css(".offers small")) == ["May 1, 2027 · hem 150 cm · waist 70 cm"]
 
     match answer {
-      "takes it" => expect bea.send(Server.requests.take_offer(seen_request(bea)))
-      "turns it down" => bea.send(Server.requests.turn_down_offer(seen_request(bea)))
+      "takes it" => expect bea.send(Server.asking.take_offer(seen_request(bea)))
+      "turns it down" => bea.send(Server.asking.turn_down_offer(seen_request(bea)))
       else => withdraw_request(bea)
     }
 
@@ -409,7 +409,7 @@ test "if a bride takes her offer just as the gown is cut too short for her, exac
   play(() => {
     Offered { iris, bea, .. } = bea_asks_for(may_1, 150)
     offer_to_bea(iris)
-    taking = Server.requests.take_offer(seen_request(bea))
+    taking = Server.asking.take_offer(seen_request(bea))
     cutting = Server.cuts.record_cut(iris.preview_cut(146))
     worked = simulate(only: [], () => tasks.map_index(2, i => {
       reply = if i == 0 { bea.post_call(taking) } else { iris.fitter.post_call(cutting) }
@@ -442,7 +442,7 @@ test "a cut that leaves enough for an offer names nobody, and she can still take
     tab.click("Yes, it's cut")
     wait(20s)
     expect since.outgoing_calls("MAIL").is_empty()
-    expect bea.send(Server.requests.take_offer(seen_request(bea)))
+    expect bea.send(Server.asking.take_offer(seen_request(bea)))
     expect iris.plan().turns.map(it => it.name).join(" ")
       == if goes_first { "Bea Ann" } else { "Ann Bea" }
   })

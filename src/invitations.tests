@@ -1,15 +1,15 @@
 import test_tabs { css }
 import server/scenarios { checkpoint, wait }
+import ./asking { ask_for, offered_to, september_11 }
 import ./fit { fitting }
+import ./gallery
+import ./gowns
 import ./main { play }
 import ./people { id_of }
 import ./places { accept_first, own_places }
 import ./removal { remove_details_of }
-import ./requests { ask_for, offered_to, september_11 }
 import ./wedding { save_details }
 import ./workroom { Shop, iris_and_ann, june_12, may_1, open_shop, september_4 }
-import ./gallery
-import ./gowns
 
 test "a bride who is set aside makes way for the next, until she's put back"
     with scenarios, test_tabs {

@@ -4,12 +4,12 @@
 import server/backend { Now, ServerZone, User }
 import server/private_rows { Private }
 import ./account
+import ./asking { OwnRequest }
 import ./fit { Fitting }
 import ./gallery { GownCard }
 import ./history { History }
 import ./removal
 import ./request { Requests }
-import ./requests { OwnRequest }
 import ./state { State, UserName }
 import ./wedding
 
@@ -30,7 +30,7 @@ fn reply_to(query: Query, user: User, db: State, now: Now, zone: ServerZone) -> 
     :details => :details(wedding.details(user, db))
     :gallery => :gowns(gallery.list(user, db, now, zone))
     :gown(id) => :gown(gallery.one(user, db, now, zone, id))
-    :request => :request(requests.mine(user, db, now, zone))
+    :request => :request(asking.mine(user, db, now, zone))
     :removals => :removals(removal.count(user, db))
   }
 }

@@ -1,5 +1,5 @@
 // What a bride is promised when her request is granted, by the shop's date. `answers.approve` and
-// `requests.take_offer` claim these. What only helps a proof is in state/hints.stet. `opaque`
+// `asking.take_offer` claim these. What only helps a proof is in state/hints.stet. `opaque`
 // doesn't change what a promise means, but keeps it out of the way of those proofs.
 import time
 import ./fit { Fitting }

@@ -3,16 +3,16 @@ import tasks
 import test_tabs { BrowserTab, css }
 import server/scenarios { TestClient, becomes_true, checkpoint, kill, start, wait }
 import ./account { joined }
+import ./asking { ask_for, asked_by, june_19 }
 import ./brides
 import ./fit { fitting }
 import ./gallery
+import ./invitations
 import ./main { play }
 import ./people { id_of, invited }
 import ./places { accept_first, leave_first, own_places }
-import ./requests { ask_for, asked_by, june_19 }
 import ./wedding { save_details }
 import ./workroom { Shop, iris_and_ann, july_10, june_12, may_1, open_shop }
-import ./invitations
 
 data Gowns { iris: Shop, rose: Shop, bea: TestClient, ann: TestClient, di: TestClient }
 

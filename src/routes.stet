@@ -5,6 +5,7 @@ import server/verbs { Verbs }
 import ./account
 import ./account_mail
 import ./answers
+import ./asking as requests
 import ./brides
 import ./cuts
 import ./gallery
@@ -16,7 +17,6 @@ import ./people
 import ./photos
 import ./places
 import ./removal
-import ./requests
 import ./reset
 import ./state { database }
 import ./wedding

@@ -9,14 +9,14 @@ import ../share/stage { Stage }
 import ./account { joined, signed_in }
 import ./answers { Question }
 import ./brides { NamedBride }
+import ./cuts { Cut }
 import ./fit { day, fitting }
 import ./gowns { add_gown }
 import ./history { Changes }
 import ./hold { Hold }
-import ./cuts { Cut }
 import ./main { play_in_zone }
 import ./places { OwnPlace }
-import ./requests { Asked, OwnRequest }
+import ./asking as requests { Asked, OwnRequest }
 
 const names: List<Text> = ["Ann", "Bo", "Cy", "Di"]
 

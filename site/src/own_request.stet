@@ -5,16 +5,16 @@ import time
 import widgets/dialog
 import widgets/toasts
 import ../../share/sizes { Length }
+import ../../src/asking { Asked, OwnRequest }
 import ../../src/brides { GownLink }
 import ../../src/places { OwnPlace }
-import ../../src/requests { Asked, OwnRequest }
 import ./layout { Field }
 
 pub view RequestPanel(held: OwnPlace, request: OwnRequest?) {
   var is_asking = false
 
   fn ask(wedding: time.Date, hem: Length) {
-    await Server.requests.ask(wedding, hem)
+    await Server.asking.ask(wedding, hem)
     @is_asking = false
   }
 
@@ -71,7 +71,7 @@ pub view RequestPanel(held: OwnPlace, request: OwnRequest?) {
 view WithdrawButton(asked: Asked) {
   live decision = calls.deciding_on(asked)
 
-  <button on.click={await Server.requests.withdraw(@decision.seen)}>"Withdraw my request"</button>
+  <button on.click={await Server.asking.withdraw(@decision.seen)}>"Withdraw my request"</button>
 }
 
 view OfferedGown(request: OwnRequest, gown: GownLink) {
@@ -80,7 +80,7 @@ view OfferedGown(request: OwnRequest, gown: GownLink) {
   fn take_offer() {
     (question, detail) = ("Move to {gown.name}?", "You give up the gown that you hold now.")
     if not await dialog.confirm(question, detail: detail, accept: "Yes, move") { return }
-    if await Server.requests.take_offer(@decision.seen) {
+    if await Server.asking.take_offer(@decision.seen) {
       toasts.show("Your new place is held. Congratulations!", kind: :success)
     } else {
       toasts.show(
@@ -97,9 +97,7 @@ view OfferedGown(request: OwnRequest, gown: GownLink) {
     </p>
     <div class="row">
       <button class="primary" on.click={await take_offer()}>"Take {gown.name}"</button>
-      <button on.click={await Server.requests.turn_down_offer(@decision.seen)}>
-        "Turn it down"
-      </button>
+      <button on.click={await Server.asking.turn_down_offer(@decision.seen)}>"Turn it down"</button>
     </div>
   </div>
 }

@@ -4,9 +4,9 @@ import locale
 import widgets/dialog
 import widgets/toasts
 import ../../src/access { Sharing }
+import ../../src/asking { OwnRequest }
 import ../../src/gallery { GownCard }
 import ../../src/places { OwnPlace }
-import ../../src/requests { OwnRequest }
 import ./gown_parts { Picture, StageBadge }
 import ./own_request { RequestPanel }
 

@@ -3,9 +3,9 @@ import editing { Draft }
 import icons { Icon }
 import widgets/dialog
 import widgets/toasts
+import ../../src/asking
 import ../../src/gallery
 import ../../src/removal
-import ../../src/requests
 import ../../src/wedding { Fitting }
 import ./gown_sketch { GownSketch }
 import ./layout { Field, Shell }
@@ -15,7 +15,7 @@ import ./promise { Promise }
 view MyWedding() at "/wedding" in Shell {
   live details = await Server.wedding.details()
   live gowns = await Server.gallery.list()
-  live request = await Server.requests.mine()
+  live request = await Server.asking.mine()
   live removals = await Server.removal.count()
   live invitations = @gowns.count(gown => gown.own_place?.stage == :invited)
 

@@ -2,13 +2,13 @@ import test_tabs { BrowserTab, css }
 import server/scenarios { TestClient, checkpoint, set_peer, wait }
 import ./account { joined, signed_in }
 import ./fit { day, fitting }
+import ./gallery
 import ./main { play, play_in_zone }
 import ./notices { only_mail_to }
 import ./people { id_of, invited }
 import ./places { accept_first, leave_first, own_places }
 import ./wedding { save_details }
 import ./workroom { Shop, iris_and_ann, june_12, may_1, september_4 }
-import ./gallery
 
 pub const april_10 = 40
 pub const june_19 = june_12 + 7
@@ -26,21 +26,21 @@ pub fn iris_with_three() -> Iris {
 }
 
 pub fn ask_for(bride: TestClient, wedding_day: Int, hem: Length) {
-  bride.send(Server.requests.ask(day(wedding_day), hem))
+  bride.send(Server.asking.ask(day(wedding_day), hem))
 }
 
-pub fn asked_by(bride: TestClient) -> Asked? { copy bride.send(Server.requests.mine())?.asked }
+pub fn asked_by(bride: TestClient) -> Asked? { copy bride.send(Server.asking.mine())?.asked }
 
 pub fn withdraw_request(bride: TestClient) {
-  bride.send(Server.requests.withdraw(Seen.of(asked_by(bride) else panic("she hasn't asked"))))
+  bride.send(Server.asking.withdraw(Seen.of(asked_by(bride) else panic("she hasn't asked"))))
 }
 
 pub fn offered_to(bride: TestClient) -> Text? {
-  copy bride.send(Server.requests.mine())?.offered?.name
+  copy bride.send(Server.asking.mine())?.offered?.name
 }
 
 pub fn seen_request(bride: TestClient) -> Seen<OwnRequest> {
-  Seen.of(bride.send(Server.requests.mine()) else panic("she hasn't asked"))
+  Seen.of(bride.send(Server.asking.mine()) else panic("she hasn't asked"))
 }
 
 test "a bride asks within the usual limits, for something that she doesn't hold" with scenarios {
@@ -105,7 +105,7 @@ test "a Withdraw from an old screen doesn't end a newer request" with scenarios 
   play(() => {
     (_, ann) = iris_and_ann()
     ask_for(ann, june_19, 145)
-    stale = Server.requests.withdraw(Seen.of(Asked { wedding: day(june_19), hem: 145 }))
+    stale = Server.asking.withdraw(Seen.of(Asked { wedding: day(june_19), hem: 145 }))
     ask_for(ann, june_19, 144)
     expect ann.send(stale) fails e and e.code == "changed_elsewhere"
     withdraw_request(ann)
