@@ -8,7 +8,7 @@ import ./notices { only_mail_to }
 import ./people { id_of, invited }
 import ./places { accept_first, leave_first, own_places }
 import ./wedding { save_details }
-import ./workroom { Shop, iris_and_ann, june_12, may_1, september_4 }
+import ./workroom { Shop, Turn, iris_and_ann, june_12, may_1, september_4 }
 
 pub const april_10 = 40
 pub const june_19 = june_12 + 7
@@ -57,7 +57,8 @@ test "a bride asks within the usual limits, for something that she doesn't hold"
       expect asked_by(ann) == Asked { wedding: day(wedding_day), hem }
     }
 
-    expect shop.plan().turns == turns
+    // Her request only holds back the cut that was due.
+    expect shop.plan().turns == turns.map(it => Turn { ..it, is_cut_due: false })
     expect ann.send(Server.wedding.details()) == fitting(june_12, 146)
   })
 }
