@@ -77,11 +77,10 @@ fn question(bride_id: Str, request: Request) -> Question {
 
 fn verdict(db: State, before: Line, bride_id: Str, wanted: Fitting) -> Verdict {
   after = after_approval(db, before, bride_id, wanted) catch e { return :does_not_fit(e.message) }
-  :fits(
-    before.brides()
-      .filter(bride => before.places.has(bride.id) and not after.places.has(bride.id))
-      .map(bride => named(db, bride.id))
-  )
+  uninvited = before.dropped_by(after)
+
+  // This names a bride once for each row that she has, so twice if she has also worn the gown.
+  :fits(before.brides().filter(it => uninvited.has(it.id)).map(it => named(db, it.id)))
 }
 
 fn after_approval(db: State, before: Line, bride_id: Str, wanted: Fitting) -> Line {
@@ -165,7 +164,7 @@ export mutation approve(
     to_answer(db, User.of_staff(staff), seen, today)
   wanted = request.applied_to(held)
   after = after_approval(db, before, bride_id, wanted)
-  if not before.places.all((id, _) => after.places.has(id) or uninvited.has(id)) {
+  if not before.dropped_by(after).all(id => uninvited.has(id)) {
     fail calls.invalid("Another bride would now lose her invitation. Check who, and press again.")
   }
 

@@ -42,9 +42,7 @@ export query preview_cut(
   (fitter, today) = (User.of_staff(staff), date_at_shop(now, zone))
   before = access.line_of(db, fitter, gown_id, today)
   after = after_cut(db, before, length)
-  uninvited = before.brides()
-    .filter(bride => not before.worn.has(bride) and not after.places.has(bride.id))
-    .map(bride => named(db, bride.id))
+  uninvited = before.dropped_by(after).map(id => named(db, id))
   losing_offers = spoiled_offers(db, fitter, gown_id, length, today).map(((id, _)) => named(db, id))
   asking_for_more = requests_in(db, fitter, before, today)
     .filter(((_, hers)) => hers.hem > length)
@@ -111,7 +109,7 @@ export mutation record_cut(
   after = after_cut(db, before, cut.to)
   spoiled = spoiled_offers(db, fitter, cut.gown_id, cut.to, today)
   is_as_confirmed = before.length_now() == cut.from
-    and before.places.all((id, _) => after.places.has(id) or cut.names(id))
+    and before.dropped_by(after).all(id => cut.names(id))
     and spoiled.all(((id, _)) => cut.names(id))
   if not is_as_confirmed {
     fail calls.invalid(

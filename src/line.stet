@@ -118,6 +118,17 @@ pub fn Line.brides(self) -> List<Bride> {
   in_order
 }
 
+// The ids of the brides who lose a place if this line becomes `after`, in the order that they
+// marry.
+pub fn Line.dropped_by(self, after: Line) -> List<Text> {
+  claim every id: Text {
+    result.has(id) == (@places.has(id) and not after.places.has(id))
+  }
+
+  dropped = @places.keys().filter(id => not after.places.has(id))
+  dropped.sorted_by(id => @places.get(id)?.fitting.day() else panic("she has a place"))
+}
+
 spec fn Line.are_all_apart(self, brides: [Bride]) -> Bool {
   every j in 0..brides.size {
     every i in 0..j { @are_apart(brides[i], brides[j]) }

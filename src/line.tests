@@ -51,6 +51,15 @@ test "a cut can't lengthen the gown, or leave it too short for a bride who has a
   expect line.cut(each(149, 153)) fails _
 }
 
+test "a change drops just the brides who had a place and lose it, in the order that they marry" {
+  var before = sample_line().as_of(day(31))
+  before.invite(bride("ann", 45, 148))
+  before.invite(bride("cy", 90, 140))
+  var after = copy before
+  after.cut(140)
+  expect before.dropped_by(after) == ["ann", "bo"] and after.dropped_by(before).is_empty()
+}
+
 test "a gown that forgets a bride keeps only her date and hem, and has room for no more than before" {
   var line = sample_line()
   line.accept("bo")
