@@ -3,16 +3,17 @@ import server/access_test { Customer }
 import server/scenarios { Reply, TestClient, anonymous, checkpoint, wait }
 import server/two_worlds
 import ./account { joined, mailed_code, signed_in }
-import ./asking { ask_for, asked_by, seen_request, withdraw_request }
-import ./fit { day, fitting }
+import ./asking
+import ./dates { day }
 import ./gallery
+import ./helpers {
+  Shop, accept_first, ask_for, asked_by, fitting, leave_first, open_shop, own_places,
+  remove_details_of, save_details, seen_request, withdraw_request,
+}
 import ./main { play }
 import ./people { invited }
 import ./photos { picture }
-import ./places { accept_first, leave_first, own_places }
-import ./removal { remove_details_of }
-import ./wedding { save_details }
-import ./workroom { Shop, open_shop }
+import ./wedding
 
 // This fails if a user can see or change what's another's, or use what's only for staff. It finds
 // each export by itself. The gowns are meant for everyone.

@@ -1,22 +1,18 @@
 import tasks
 import test_tabs { BrowserTab, css }
 import server/scenarios { TestClient, checkpoint, kill, start, wait }
-import ./asking {
-  Iris, ask_for, asked_by, iris_with_three, june_19, offered_to, seen_request, september_11,
-  type_request, withdraw_request,
-}
-import ./fit { day, fitting }
+import ./dates { august_7, day, july_10, june_12, june_19, october_2, september_11, september_4 }
 import ./gallery
 import ./gowns
+import ./helpers {
+  Iris, Shop, accept_first, ask_for, asked_by, fitting, iris_and_ann, iris_with_three, offered_to,
+  only_mail_to, own_places, save_details, seen_request, type_request, withdraw_request,
+}
 import ./invitations
 import ./main { play }
-import ./notices { only_mail_to }
 import ./people { invited }
-import ./places { OwnPlace, accept_first, own_places }
-import ./wedding { save_details }
-import ./workroom { Shop, iris_and_ann, july_10, june_12, october_2, september_4 }
-
-const august_7 = 159
+import ./places { OwnPlace }
+import ./wedding
 
 test "the fitter is told which of a bride's requests fit, and the bride isn't"
     with scenarios, test_tabs {

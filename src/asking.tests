@@ -1,47 +1,15 @@
 import test_tabs { BrowserTab, css }
 import server/scenarios { TestClient, checkpoint, set_peer, wait }
 import ./account { joined, signed_in }
-import ./fit { day, fitting }
+import ./dates { april_10, day, june_12, june_19, may_1, september_11, september_4 }
 import ./gallery
+import ./helpers {
+  Iris, Shop, accept_first, ask_for, asked_by, fitting, iris_and_ann, iris_with_three, leave_first,
+  only_mail_to, own_places, save_details, type_request, withdraw_request,
+}
 import ./main { play, play_in_zone }
-import ./notices { only_mail_to }
 import ./people { id_of, invited }
-import ./places { accept_first, leave_first, own_places }
-import ./wedding { save_details }
-import ./workroom { Shop, Turn, iris_and_ann, june_12, may_1, september_4 }
-
-pub const april_10 = 40
-pub const june_19 = june_12 + 7
-pub const september_11 = september_4 + 7
-
-pub data Iris { shop: Shop, bea: TestClient, ann: TestClient, cy: TestClient }
-
-// Bea (1 May, 150 cm), Ann (12 June, 146) and Cy (4 September, 140) have accepted Iris, and have
-// had their mail.
-pub fn iris_with_three() -> Iris {
-  (shop, ann) = iris_and_ann()
-  (bea, cy) = (shop.holder("Bea", may_1, 150), shop.holder("Cy", september_4, 140))
-  wait(20s)
-  Iris { shop, bea, ann, cy }
-}
-
-pub fn ask_for(bride: TestClient, wedding_day: Int, hem: Length) {
-  bride.send(Server.asking.ask(day(wedding_day), hem))
-}
-
-pub fn asked_by(bride: TestClient) -> Asked? { copy bride.send(Server.asking.mine())?.asked }
-
-pub fn withdraw_request(bride: TestClient) {
-  bride.send(Server.asking.withdraw(Seen.of(asked_by(bride) else panic("she hasn't asked"))))
-}
-
-pub fn offered_to(bride: TestClient) -> Text? {
-  copy bride.send(Server.asking.mine())?.offered?.name
-}
-
-pub fn seen_request(bride: TestClient) -> Seen<OwnRequest> {
-  Seen.of(bride.send(Server.asking.mine()) else panic("she hasn't asked"))
-}
+import ./workroom { Turn }
 
 test "a bride asks within the usual limits, for something that she doesn't hold" with scenarios {
   play(() => {
@@ -168,13 +136,6 @@ test "a request that nobody answers ends with no mail, by the shop's date" with 
 }
 
 // ## Through the page
-
-// The form has to be open.
-pub fn type_request(tab: BrowserTab, wedding_day: Int, hem: Int) {
-  tab.type("New date", "{day(wedding_day)}")
-  tab.type("New hem (cm)", "{hem}")
-  tab.click("Ask the fitter")
-}
 
 test "a bride is told that she can ask, and then asks, replaces her request and withdraws it"
     with scenarios, test_tabs {

@@ -1,8 +1,7 @@
 import test_tabs { css }
 import server/scenarios { wait }
+import ./helpers { accept_first, open_shop }
 import ./main { play }
-import ./places { accept_first }
-import ./workroom { open_shop }
 
 test "the fitter's table has every bride by date, and no bride can open it"
     with scenarios, test_tabs {

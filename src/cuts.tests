@@ -3,15 +3,16 @@ import tasks
 import test_tabs { BrowserTab, css }
 import server/scenarios { TestClient, checkpoint, set_peer, wait }
 import ./account { signed_in }
-import ./asking { Iris, ask_for, iris_with_three, offered_to, seen_request, withdraw_request }
-import ./fit { day, fitting }
+import ./asking
+import ./dates { day, july_10, june_12, may_1, october_2, september_17, september_4 }
 import ./gallery
+import ./helpers {
+  Iris, Shop, accept_first, ask_for, fitting, iris_and_ann, iris_with_three, leave_first,
+  offered_to, only_mail_to, open_shop, own_places, save_details, seen_request, withdraw_request,
+}
 import ./main { play }
-import ./notices { only_mail_to }
 import ./people { id_of }
-import ./places { accept_first, leave_first, own_places }
-import ./wedding { save_details }
-import ./workroom { Shop, iris_and_ann, july_10, june_12, may_1, october_2, open_shop, september_4 }
+import ./places
 
 test "a gown stays short after the bride that it was cut for has left" with scenarios, test_tabs {
   play(() => {
@@ -260,8 +261,6 @@ test "a cut's refusal and its confirmation each name every bride that they're ab
 }
 
 // ## Cuts and offers
-
-const september_17 = 200
 
 data Offered { iris: Shop, rose: Shop, bea: TestClient }
 

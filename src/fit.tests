@@ -1,13 +1,4 @@
-import ./gowns { usual_sizing }
-
-// Scenes start on 2027-03-01, which is day 0 here.
-pub fn day(number: Int) -> time.Date {
-  time.Date.of(2027, 3, 1)?.plus_days(number) else panic("that's not a test's date")
-}
-
-pub fn fitting(wedding_day: Int, hem: Length, waist: Waist = 70) -> Fitting {
-  Fitting { wedding: day(wedding_day), hem, waist }
-}
+import ./helpers { fitting, usual_sizing }
 
 test "a gown fits up to the very ends of its length and its waist range" {
   expect misfit(usual_sizing, fitting(1, each(80, 155), each(64, 76))) is none

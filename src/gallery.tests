@@ -1,14 +1,13 @@
 import test_tabs { BrowserTab, css }
 import server/scenarios { wait }
 import ./account { joined, signed_in }
-import ./fit { fitting }
-import ./gowns { add_gown }
+import ./gowns
+import ./helpers {
+  accept_first, add_gown, fitting, iris_and_ann, leave_first, open_shop, save_details,
+}
 import ./main { play }
 import ./people { id_of }
-import ./places { accept_first, leave_first }
 import ./roles { Role }
-import ./wedding { save_details }
-import ./workroom { iris_and_ann, open_shop }
 
 test "a bride ticks and unticks gowns, and her ticks are her own" with scenarios, test_tabs {
   play(() => {

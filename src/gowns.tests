@@ -1,20 +1,9 @@
 import test_tabs { css, open_tab }
 import server/scenarios { TestClient, anonymous, kill, start }
-import ../share/sizes { Sizing }
 import ./account { join_by_form, joined, signed_in }
 import ./gallery
+import ./helpers { accept_first, add_gown, open_shop }
 import ./main { play }
-import ./places { accept_first }
-import ./workroom { open_shop }
-
-// Every gown in the scenes starts with these sizes.
-pub const usual_sizing = Sizing { length: 155, min_waist: 64, max_waist: 76, cleaning_days: 7 }
-
-pub fn listing(name: Str) -> Listing { Listing { name, description: "", sizing: usual_sizing } }
-
-pub fn add_gown(fitter: TestClient, name: Str) -> Text {
-  fitter.send(Server.gowns.add(listing(name)))
-}
 
 test "a bride joins and sees the gowns, and a sign-out clears every tab" with scenarios, test_tabs {
   play(() => {

@@ -1,12 +1,11 @@
 import test_tabs { css }
 import server/scenarios { kill, start }
 import ./brides
-import ./fit { fitting }
+import ./dates { june_12, september_4 }
 import ./gallery
+import ./helpers { fitting, iris_and_ann, open_shop, save_details }
 import ./main { play }
 import ./people { id_of }
-import ./wedding { save_details }
-import ./workroom { iris_and_ann, june_12, open_shop, september_4 }
 
 test "the fitter sees a bride's changes of date or hem, and can still invite her"
     with scenarios, test_tabs {

@@ -9,12 +9,11 @@ import server/scenarios {
   set_peer_behavior, start, wait,
 }
 import ./account { signed_in }
-import ./fit { day }
+import ./dates { day, june_12, september_4 }
+import ./helpers { Shop, accept_first, iris_and_ann, only_mail_to, open_shop, own_places }
 import ./main { play, play_in_zone }
-import ./notices { only_mail_to }
 import ./people { id_of, invited }
-import ./places { accept_first, own_places }
-import ./workroom { Shop, iris_and_ann, june_12, open_shop, september_4 }
+import ./places
 
 fn set_disabled(shop: Shop, name: Str, is_disabled: Bool) {
   shop.fitter.send(Server.people.set_disabled(id_of(shop.fitter, name), is_disabled))

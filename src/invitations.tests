@@ -1,15 +1,14 @@
 import test_tabs { css }
 import server/scenarios { checkpoint, wait }
-import ./asking { ask_for, offered_to, september_11 }
-import ./fit { fitting }
+import ./dates { june_12, may_1, september_11, september_4 }
 import ./gallery
 import ./gowns
+import ./helpers {
+  Shop, accept_first, ask_for, fitting, iris_and_ann, offered_to, open_shop, own_places,
+  remove_details_of, save_details,
+}
 import ./main { play }
 import ./people { id_of }
-import ./places { accept_first, own_places }
-import ./removal { remove_details_of }
-import ./wedding { save_details }
-import ./workroom { Shop, iris_and_ann, june_12, may_1, open_shop, september_4 }
 
 test "a bride who is set aside makes way for the next, until she's put back"
     with scenarios, test_tabs {

@@ -1,5 +1,5 @@
-import ./fit { day, fitting }
-import ./gowns { usual_sizing }
+import ./dates { day }
+import ./helpers { fitting, usual_sizing }
 
 pub fn bride(id: Str, wedding_day: Int, hem: Length) -> Bride {
   Bride { id, fitting: fitting(wedding_day, hem) }

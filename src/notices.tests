@@ -3,18 +3,10 @@ import random
 import server/scenarios { Checkpoint, PeerResponse, checkpoint, last_as_reply, set_peer, wait }
 import ./gallery
 import ./gowns
+import ./helpers { Shop, accept_first, only_mail_to, open_shop, own_places }
+import ./invitations
 import ./main { play }
 import ./people
-import ./places { accept_first, own_places }
-import ./workroom { Shop, open_shop }
-import ./invitations
-
-pub fn only_mail_to(name: Str, since: Checkpoint) -> Text {
-  wait(20s)
-  sent = since.outgoing_calls("MAIL {name}@example.com")
-  expect sent.size == 1
-  copy last_as_reply(sent).body
-}
 
 test "a bride is mailed once when she's invited" with scenarios {
   play(() => {

@@ -2,8 +2,8 @@ import codec
 import test_tabs { css }
 import server/scenarios { anonymous }
 import ./account { joined }
+import ./helpers { open_shop }
 import ./main { play }
-import ./workroom { open_shop }
 
 const one_pixel =
   "iVBORw0KGgoAAAANSUhEUgAAAAEAAAABCAYAAAAfFcSJAAAADUlEQVR42mP8z8BQDwAEhQGAhKmMIQAAAABJRU5ErkJggg=="

@@ -2,24 +2,14 @@ import tasks
 import test_tabs { css }
 import server/scenarios { TestClient, becomes_true, kill, start, wait }
 import ./account { joined }
-import ./fit { day, fitting }
+import ./dates { day, july_10 }
 import ./gallery
-import ./main { play }
-import ./wedding { save_details }
-import ./workroom { Shop, iris_and_ann, july_10, open_shop }
+import ./helpers {
+  accept_first, fitting, iris_and_ann, leave_first, open_shop, own_places, save_details,
+}
 import ./invitations
-
-pub fn own_places(bride: TestClient) -> List<OwnPlace> {
-  bride.send(Server.gallery.list()).filter_map(gown => copy gown.own_place)
-}
-
-pub fn accept_first(bride: TestClient) {
-  bride.send(Server.places.accept(Seen.of(own_places(bride)[0])))
-}
-
-pub fn leave_first(bride: TestClient) {
-  bride.send(Server.places.leave(Seen.of(own_places(bride)[0])))
-}
+import ./main { play }
+import ./wedding
 
 test "two newcomers can't displace a bride who has accepted, even after a restart" with scenarios {
   play(() => {

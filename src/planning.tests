@@ -1,4 +1,5 @@
-import ./fit { day, fitting }
+import ./dates { day }
+import ./helpers { fitting }
 import ./line { bride, sample_line }
 
 // In the sample line, Ann has accepted for day 30 at 150 cm, and Bo is invited for day 60 at 145.

@@ -3,16 +3,18 @@ import tasks
 import test_tabs { BrowserTab, css }
 import server/scenarios { TestClient, becomes_true, checkpoint, kill, start, wait }
 import ./account { joined }
-import ./asking { ask_for, asked_by, june_19 }
 import ./brides
-import ./fit { fitting }
+import ./dates { july_10, june_12, june_19, may_1 }
 import ./gallery
+import ./helpers {
+  Shop, accept_first, ask_for, asked_by, fitting, iris_and_ann, leave_first, open_shop, own_places,
+  remove_details_of, save_details, tick,
+}
 import ./invitations
 import ./main { play }
 import ./people { id_of, invited }
-import ./places { accept_first, leave_first, own_places }
-import ./wedding { save_details }
-import ./workroom { Shop, iris_and_ann, july_10, june_12, may_1, open_shop }
+import ./wedding
+import ./workroom
 
 data Gowns { iris: Shop, rose: Shop, bea: TestClient, ann: TestClient, di: TestClient }
 
@@ -28,9 +30,6 @@ fn iris_and_rose() -> Gowns {
   wait(20s)
   Gowns { iris, rose, bea, ann, di }
 }
-
-fn tick(bride: TestClient, gown: Shop) { bride.send(Server.gallery.set_loved(gown.gown_id, true)) }
-pub fn remove_details_of(bride: TestClient) { bride.send(Server.removal.remove_details()) }
 
 fn loved_by(bride: TestClient) -> List<Text> {
   bride.send(Server.gallery.list()).filter(it => it.is_loved).map(it => it.listing.name)

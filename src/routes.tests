@@ -10,13 +10,13 @@ import ./account { joined, signed_in }
 import ./answers { Question }
 import ./brides { NamedBride }
 import ./cuts { Cut }
-import ./fit { day, fitting }
-import ./gowns { add_gown }
 import ./history { Changes }
 import ./hold { Hold }
 import ./main { play_in_zone }
 import ./places { OwnPlace }
 import ./asking as requests { Asked, OwnRequest }
+import ./dates { day }
+import ./helpers { add_gown, fitting, own_places, tick }
 
 const names: List<Text> = ["Ann", "Bo", "Cy", "Di"]
 
@@ -418,7 +418,7 @@ fn Cast.apply(edit self, step: Step, bride: Int, gown: Int) -> Bool {
   plan = @fitter.send(Server.workroom.plan(gown_id))
   is_signed_in = her.post_call(Server.account.my_name()).status() != 401
   if step.is_a_brides() and not is_signed_in { return false }
-  her_places = if is_signed_in { places.own_places(her) } else { List<OwnPlace>() }
+  her_places = if is_signed_in { own_places(her) } else { List<OwnPlace>() }
   place = her_places.first_where(it => it.gown_id == gown_id)
     else OwnPlace { gown_id, stage: :invited, wedding: day(0), hem: 150 }
   reply = match step {

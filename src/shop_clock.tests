@@ -1,5 +1,5 @@
 import zone
-import ./fit { day }
+import ./dates { day }
 
 test "the date changes at the shop's midnight, in the furthest time zones too" {
   (setting, hours_ahead) =

@@ -1,15 +1,9 @@
 import test_tabs { css }
 import server/scenarios { TestClient }
 import ./account { joined }
-import ./fit { fitting }
+import ./helpers { fitting, iris_and_ann, save_details }
 import ./main { play, play_in_zone }
 import ./people { id_of }
-import ./workroom { iris_and_ann }
-
-pub fn save_details(bride: TestClient, details: Fitting) {
-  saved = bride.send(Server.wedding.details())
-  _ = bride.send(Server.wedding.save(Edit.of(saved, some(details))))
-}
 
 test "a bride saves her details, once her date makes sense" with scenarios, test_tabs {
   play(() => {

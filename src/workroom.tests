@@ -4,100 +4,14 @@ import test_tabs { BrowserTab, css }
 import server/scenarios { TestClient, wait }
 import ../share/sizes { Sizing }
 import ./account { joined, signed_in }
-import ./answers { OpenRequest }
-import ./fit { fitting }
+import ./dates { july_10, september_4 }
 import ./gallery
-import ./gowns { add_gown, usual_sizing }
-import ./cuts { Cut }
-import ./main { play }
-import ./places { accept_first, own_places }
-import ./wedding { save_details }
+import ./gowns
+import ./helpers {
+  accept_first, fitting, iris_and_ann, open_shop, own_places, save_details, usual_sizing,
+}
 import ./invitations
-
-// Most scenes have a fitter and one gown.
-pub data Shop { fitter: TestClient, gown_id: Text }
-
-pub fn open_shop(gown_name: Str = "Odette") -> Shop {
-  fitter = signed_in("admin")
-  Shop { gown_id: add_gown(fitter, gown_name), fitter }
-}
-
-// A bride joins, enters her details and ticks the gown.
-pub fn Shop.admirer(self, name: Str, wedding_day: Int, hem: Int, waist: Int = 70) -> TestClient {
-  bride = joined(name)
-  save_details(bride, fitting(wedding_day, hem, waist))
-  bride.send(Server.gallery.set_loved(@gown_id, true))
-  bride
-}
-
-// Days of a scene, which starts on 1 March.
-pub const may_1 = 61
-pub const june_12 = 103
-pub const july_10 = 131
-pub const september_4 = 187
-pub const october_2 = 215
-
-// Returns a shop whose gown is Iris, and Ann, who has accepted it for 12 June at 146 cm.
-pub fn iris_and_ann() -> (Shop, TestClient) {
-  fitter = signed_in("admin")
-  sizing = Sizing { length: 155, min_waist: 66, max_waist: 74, cleaning_days: 7 }
-  iris = Listing { name: "Iris", description: "", sizing }
-  shop = Shop { gown_id: fitter.send(Server.gowns.add(iris)), fitter }
-  ann = shop.holder("Ann", june_12, 146)
-  (shop, ann)
-}
-
-// A bride joins, is invited to the gown, and accepts.
-pub fn Shop.holder(self, name: Str, wedding_day: Int, hem: Int) -> TestClient {
-  bride = @admirer(name, wedding_day, hem)
-  @invite()
-  accept_first(bride)
-  bride
-}
-
-pub fn Shop.plan(self) -> GownPlan { @fitter.send(Server.workroom.plan(@gown_id)) }
-
-pub fn Shop.invite(self) {
-  @fitter.send(Server.invitations.invite(Seen.of(@plan().proposal)))
-}
-
-pub fn Shop.cut_due_for(self) -> Text? { copy @plan().turns.first_where(it => it.is_cut_due)?.name }
-
-pub fn Shop.preview_cut(self, length: Int) -> Cut {
-  @fitter.send(Server.cuts.preview_cut(@gown_id, length))
-}
-
-pub fn Shop.cut_to(self, length: Int) { @fitter.send(Server.cuts.record_cut(@preview_cut(length))) }
-
-pub fn Shop.requests(self) -> List<OpenRequest> { @fitter.send(Server.answers.open_requests()) }
-
-pub fn Shop.request_of(self, name: Str) -> OpenRequest {
-  copy (@requests().first_where(it => it.name == name) else panic("she has no open request"))
-}
-
-pub fn Shop.approve(self, request: OpenRequest) {
-  @fitter.send(Server.answers.approve(Seen.of(request.question), []))
-}
-
-pub fn Shop.offer(self, request: OpenRequest, gown_id: Str) {
-  @fitter.send(Server.answers.offer(Seen.of(request.question), gown_id))
-}
-
-// Lists another gown with this one's sizes.
-pub fn Shop.twin(self, name: Str) -> Shop {
-  Shop { ..self, gown_id: @fitter.send(Server.gowns.add(Listing { ..@plan().listing, name })) }
-}
-
-pub fn Shop.decline(self, request: OpenRequest) {
-  @fitter.send(Server.answers.decline(Seen.of(request.question)))
-}
-
-pub fn Shop.open_sequence(self) -> BrowserTab { @fitter.open_tab("/gowns/{@gown_id}/sequence") }
-pub fn Shop.sequence(self) -> List<Text> { @plan().turns.map(it => "{it.name} {it.stage.name}") }
-
-pub fn Shop.left_out(self) -> List<Text> {
-  @plan().left_out.map(it => "{it.name}: {it.reason else "no other reason"}")
-}
+import ./main { play }
 
 test "the fitter invites the longest sequence, and is told why the others are left out"
     with scenarios {

@@ -1,8 +1,9 @@
 // These tests break each rule in `State.rules` on purpose. The mutations never do, so nothing else
 // would notice if a rule were weakened or removed.
 import calls
-import ../fit { Bride, day, fitting }
-import ../gowns { listing }
+import ../dates { day }
+import ../fit { Bride }
+import ../helpers { fitting, listing }
 import ../history
 import ../line { bride, sample_line }
 
