@@ -5,10 +5,9 @@ import server/two_worlds
 import ./account { joined, mailed_code, signed_in }
 import ./asking
 import ./dates { day }
-import ./gallery
 import ./helpers {
   Shop, accept_first, ask_for, asked_by, fitting, leave_first, open_shop, own_places,
-  remove_details_of, save_details, seen_request, withdraw_request,
+  remove_details_of, save_details, seen_request, tick, withdraw_request,
 }
 import ./main { play }
 import ./people { invited }
@@ -57,7 +56,7 @@ test "no bride can tell another's measurements, even once the gown is cut or wor
       () => ann.post_call(Server.wedding.save(Edit.of(none, some(fitting(1, 144, 74))))),
     )
 
-    ann.send(Server.gallery.set_loved(shop.gown_id, true))
+    tick(ann, shop)
     shop.invite()
     for bride in [copy ann, copy bo] { accept_first(bride) }
     shop.cut_to(shop.plan().turns[0].fitting.hem)
@@ -117,7 +116,7 @@ test "a bride can't tell whether her request fits" with scenarios {
       () => ann.post_call(Server.wedding.save(Edit.of(none, some(fitting(8, 144))))),
     )
 
-    ann.send(Server.gallery.set_loved(shop.gown_id, true))
+    tick(ann, shop)
     shop.invite()
     for bride in [ann, copy bo] { accept_first(bride) }
     ask_for(bo, 10, 140)
@@ -176,7 +175,7 @@ test "no bride can tell another's wedding date, even by watching it pass" with s
 // Ann and Bo take places in the gown. Bo and Cy look at it after each step, and then try for a
 // date that leaves time to clean it if Ann marries on day 1, and not if she does on day 8.
 fn share_gown(shop: Shop, ann: TestClient, bo: TestClient, cy: TestClient) {
-  ann.send(Server.gallery.set_loved(shop.gown_id, true))
+  tick(ann, shop)
   expect own_places(bo).is_empty() and own_places(cy).is_empty()
   shop.invite()
   expect own_places(bo).size == 1 and own_places(cy).is_empty()
@@ -184,7 +183,7 @@ fn share_gown(shop: Shop, ann: TestClient, bo: TestClient, cy: TestClient) {
   accept_first(bo)
 
   save_details(cy, fitting(10, 140))
-  cy.send(Server.gallery.set_loved(shop.gown_id, true))
+  tick(cy, shop)
   expect save_details(bo, fitting(10, 140)) fails _
 }
 
@@ -207,19 +206,21 @@ fn set_up_users(name: Str) -> Customer {
   (first, second) = (open_shop("First"), open_shop("Second"))
   first.fitter.send(Server.photos.set(first.gown_id, picture()))
   for shop in [copy first, copy second] {
-    user.send(Server.gallery.set_loved(shop.gown_id, true))
+    tick(user, shop)
     shop.invite()
   }
 
   leave_first(user)
   accept_first(user)
   ask_for(user, 37, 149)
-  offer_gown(first, user, name)
+  tick(user, first)
+  first.offer_to(name)
   user.send(Server.asking.turn_down_offer(seen_request(user)))
-  offer_gown(first, user, name)
+  first.offer_to(name)
   expect user.send(Server.asking.take_offer(seen_request(user)))
   ask_for(user, 44, 149)
-  offer_gown(second, user, name)
+  tick(user, second)
+  second.offer_to(name)
   Customer {
     people: [user],
     staff: [copy admin, copy clerk],  // They may see every user's data.
@@ -231,9 +232,4 @@ fn set_up_users(name: Str) -> Customer {
     refused: [(signed_out, "/_calls/account/my_name"), (clerk, only_for_admins)],
     leavers: [(leaver, admin.new_call(Server.people.set_disabled(leaver_id, true)))],
   }
-}
-
-fn offer_gown(shop: Shop, bride: TestClient, name: Str) {
-  bride.send(Server.gallery.set_loved(shop.gown_id, true))
-  shop.offer(shop.request_of(name), shop.gown_id)
 }

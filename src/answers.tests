@@ -3,12 +3,11 @@ import test_tabs { BrowserTab, css }
 import server/scenarios { TestClient, checkpoint, kill, start, wait }
 import ./dates { august_7, day, july_10, june_12, june_19, october_2, september_11, september_4 }
 import ./gallery
-import ./gowns
 import ./helpers {
   Iris, Shop, accept_first, ask_for, asked_by, fitting, iris_and_ann, iris_with_three, offered_to,
-  only_mail_to, own_places, save_details, seen_request, type_request, withdraw_request,
+  only_mail_to, own_places, save_details, seen_request, tick, type_request, untick,
+  withdraw_request,
 }
-import ./invitations
 import ./main { play }
 import ./people { invited }
 import ./places { OwnPlace }
@@ -87,7 +86,7 @@ test "a request that has been replaced or has ended can't be answered" with scen
   play(() => {
     (shop, ann) = iris_and_ann()
     rose = shop.twin("Rose")
-    ann.send(Server.gallery.set_loved(rose.gown_id, true))
+    tick(ann, rose)
     ask_for(ann, 0, 146)
     stale = shop.request_of("Ann")
     match what_happens {
@@ -146,7 +145,7 @@ test "a request is approved with the waist that she has by then, even in a retir
     ask_for(ann, june_19, 145)
     seen = shop.request_of("Ann")
     save_details(ann, fitting(june_12, 146, 73))
-    shop.fitter.send(Server.gowns.set_retired(shop.gown_id, true))
+    shop.retire()
     shop.approve(seen)
     expect shop.plan().turns.map(it => (it.fitting, it.changes.count))
       == [(fitting(june_19, 145, 73), 1)]
@@ -298,12 +297,13 @@ test "an approval is saved whole and once, even if the server crashes or its dis
 
 // Eve (3 July, 148 cm) has accepted Rose. Ann has ticked Rose, and Lily, which has been retired,
 // but not Willow. She has asked for 2 October, which doesn't fit Iris.
-fn iris_and_rose() -> (Shop, Shop, TestClient) {
+fn ann_could_move_to_rose() -> (Shop, Shop, TestClient) {
   Iris { shop, ann, .. } = iris_with_three()
   (lily, _, rose) = (shop.twin("Lily"), shop.twin("Willow"), shop.twin("Rose"))
   _ = rose.holder("Eve", july_10 - 7, 148)
-  for id in [copy rose.gown_id, copy lily.gown_id] { ann.send(Server.gallery.set_loved(id, true)) }
-  shop.fitter.send(Server.gowns.set_retired(lily.gown_id, true))
+  tick(ann, rose)
+  tick(ann, lily)
+  lily.retire()
   ask_for(ann, october_2, 146)
   wait(20s)
   (shop, rose, ann)
@@ -312,7 +312,7 @@ fn iris_and_rose() -> (Shop, Shop, TestClient) {
 test "a bride who takes another gown gives up her old one in the same step"
     with scenarios, test_tabs {
   play(() => {
-    (iris, rose, ann) = iris_and_rose()
+    (iris, rose, ann) = ann_could_move_to_rose()
     (workroom, since) = (iris.fitter.open_tab("/"), checkpoint())
     expect workroom.texts(css(".verdict"))[0].ends_with("for Cy.")
     expect workroom.texts(css(".requests button")) == ["Approve", "Decline", "Offer Rose"]
@@ -348,8 +348,8 @@ test "an offer gives way to a bride who has since been invited, but not to one w
     with scenarios, test_tabs {
   is_flo_invited = each(false, true)
   play(() => {
-    (iris, rose, ann) = iris_and_rose()
-    iris.offer(iris.request_of("Ann"), rose.gown_id)
+    (iris, rose, ann) = ann_could_move_to_rose()
+    rose.offer_to("Ann")
     flo = rose.admirer("Flo", october_2 - 2, 147)
     expect rose.sequence() == ["Eve accepted", "Flo proposed"]
     if is_flo_invited { rose.invite() }
@@ -375,18 +375,17 @@ test "if an offer is turned down or no longer qualifies, only the offer ends"
     with scenarios, test_tabs {
   what_happens = each("turned down", "unticked", "retired", "set aside", "cut")
   play(() => {
-    (iris, rose, ann) = iris_and_rose()
+    (iris, rose, ann) = ann_could_move_to_rose()
     (hazel, request) = (iris.twin("Hazel"), iris.request_of("Ann"))
-    ann.send(Server.gallery.set_loved(hazel.gown_id, true))
+    tick(ann, hazel)
     for gown in [rose, copy hazel] { iris.offer(request, gown.gown_id) }
     wait(20s)
     (seen, since) = (seen_request(ann), checkpoint())
     match what_happens {
       "turned down" => ann.open_tab("/wedding").click("Turn it down")
-      "unticked" => ann.send(Server.gallery.set_loved(hazel.gown_id, false))
-      "retired" => iris.fitter.send(Server.gowns.set_retired(hazel.gown_id, true))
-      "set aside" =>
-        iris.fitter.send(Server.invitations.set_aside(hazel.gown_id, request.question.bride_id))
+      "unticked" => untick(ann, hazel)
+      "retired" => hazel.retire()
+      "set aside" => hazel.set_aside("Ann")
       else => hazel.cut_to(145)
     }
 
@@ -413,9 +412,8 @@ test "a later answer or request ends an offer" with scenarios {
   play(() => {
     (iris, ann) = iris_and_ann()
     (rose, willow) = (iris.twin("Rose"), iris.twin("Willow"))
-    for id in [copy rose.gown_id, copy willow.gown_id] {
-      ann.send(Server.gallery.set_loved(id, true))
-    }
+    tick(ann, rose)
+    tick(ann, willow)
 
     ask_for(ann, june_19, 146)
     request = iris.request_of("Ann")
@@ -440,7 +438,7 @@ test "if two brides take one place at the same moment, one moves and the other k
     Iris { shop, ann, cy, .. } = iris_with_three()
     (rose, brides) = (shop.twin("Rose"), [ann, cy])
     for i, bride in brides {
-      bride.send(Server.gallery.set_loved(rose.gown_id, true))
+      tick(bride, rose)
       ask_for(bride, october_2, 146)
       shop.offer(shop.requests()[i], rose.gown_id)
     }

@@ -2,10 +2,9 @@ import test_tabs { BrowserTab, css }
 import server/scenarios { TestClient, checkpoint, set_peer, wait }
 import ./account { joined, signed_in }
 import ./dates { april_10, day, june_12, june_19, may_1, september_11, september_4 }
-import ./gallery
 import ./helpers {
   Iris, Shop, accept_first, ask_for, asked_by, fitting, iris_and_ann, iris_with_three, leave_first,
-  only_mail_to, own_places, save_details, type_request, withdraw_request,
+  only_mail_to, own_places, save_details, tick, type_request, withdraw_request,
 }
 import ./main { play, play_in_zone }
 import ./people { id_of, invited }
@@ -46,8 +45,8 @@ test "each request mails every enabled fitter and nobody else, even if the relay
     with scenarios {
   play(() => {
     Iris { shop, ann, .. } = iris_with_three()
-    (_, (_, gone_id)) = (invited("fay", :fitter), invited("gus", :fitter))
-    shop.fitter.send(Server.people.set_disabled(gone_id, true))
+    for name in ["fay", "gus"] { _ = invited(name, :fitter) }
+    shop.set_disabled("gus", true)
     first = checkpoint()
     ask_for(ann, june_19, 145)
     for name in ["fay", "admin"] {
@@ -88,7 +87,7 @@ test "a request ends with its place, and doesn't come back with the same place" 
     ask_for(ann, june_19, 145)
     leave_first(ann)
     expect asked_by(ann) is none
-    ann.send(Server.gallery.set_loved(shop.gown_id, true))
+    tick(ann, shop)
     shop.invite()
     accept_first(ann)
     expect asked_by(ann) is none
@@ -102,9 +101,7 @@ test "a request that nobody answers ends with no mail, by the shop's date" with 
     ask_for(bea, may_1 + 7, 150)
     ask_for(ann, april_10, 151)
     ask_for(cy, september_11, 140)
-    for is_disabled in [true, false] {
-      shop.fitter.send(Server.people.set_disabled(id_of(shop.fitter, "Cy"), is_disabled))
-    }
+    for is_disabled in [true, false] { shop.set_disabled("Cy", is_disabled) }
 
     expect asked_by(signed_in("Cy")) is none
     wait(20s)

@@ -5,13 +5,12 @@ import server/scenarios { TestClient, checkpoint, set_peer, wait }
 import ./account { signed_in }
 import ./asking
 import ./dates { day, july_10, june_12, may_1, october_2, september_17, september_4 }
-import ./gallery
 import ./helpers {
   Iris, Shop, accept_first, ask_for, fitting, iris_and_ann, iris_with_three, leave_first,
-  offered_to, only_mail_to, open_shop, own_places, save_details, seen_request, withdraw_request,
+  offered_to, only_mail_to, open_shop, own_places, save_details, seen_request, tick,
+  withdraw_request,
 }
 import ./main { play }
-import ./people { id_of }
 import ./places
 
 test "a gown stays short after the bride that it was cut for has left" with scenarios, test_tabs {
@@ -73,7 +72,7 @@ test "no cut is due while its bride's account is disabled" with scenarios, test_
   play(() => {
     (shop, _) = iris_and_ann()
     for is_disabled in [true, false] {
-      shop.fitter.send(Server.people.set_disabled(id_of(shop.fitter, "Ann"), is_disabled))
+      shop.set_disabled("Ann", is_disabled)
       expect shop.open_sequence().is_visible("Record the cut") == not is_disabled
     }
   })
@@ -270,13 +269,11 @@ fn bea_asks_for(wedding_day: Int, hem: Length) -> Offered {
   (iris, _) = iris_and_ann()
   rose = iris.twin("Rose")
   bea = rose.holder("Bea", september_17, 150)
-  bea.send(Server.gallery.set_loved(iris.gown_id, true))
+  tick(bea, iris)
   ask_for(bea, wedding_day, hem)
   wait(20s)
   Offered { iris, rose, bea }
 }
-
-fn offer_to_bea(gown: Shop) { gown.offer(gown.request_of("Bea"), gown.gown_id) }
 
 test "no cut is due while a bride who has been offered the gown would go first"
     with scenarios, test_tabs {
@@ -284,7 +281,7 @@ test "no cut is due while a bride who has been offered the gown would go first"
   play(() => {
     Offered { iris, bea, .. } = bea_asks_for(may_1, 150)
     expect iris.cut_due_for() == "Ann"
-    offer_to_bea(iris)
+    iris.offer_to("Bea")
     tab = iris.open_sequence()
     expect iris.cut_due_for() is none and not tab.is_visible("Record the cut")
     expect tab.texts(css(".offers strong")) == ["Bea"]
@@ -312,7 +309,7 @@ test "an offer of a gown that's retired holds back no cut, until the gown is lis
     with scenarios, test_tabs {
   play(() => {
     Offered { iris, bea, .. } = bea_asks_for(may_1, 150)
-    offer_to_bea(iris)
+    iris.offer_to("Bea")
     tab = iris.open_sequence()
     tab.click("Retire")
     tab.click("Yes, retire it")
@@ -338,7 +335,7 @@ test "a cut ends an offer that needs more length, once the fitter has confirmed 
   play(() => {
     Offered { iris, rose, bea } = bea_asks_for(may_1, 150)
     if is_offer_mail_waiting { set_peer("smtp", :down) }
-    offer_to_bea(iris)
+    iris.offer_to("Bea")
     wait(20s)
     (tab, since) = (iris.open_sequence(), checkpoint())
     type_cut(tab, 146)
@@ -367,7 +364,7 @@ test "a bride who is offered the gown while the fitter confirms a cut doesn't lo
     Offered { iris, bea, .. } = bea_asks_for(may_1, 150)
     tab = iris.open_sequence()
     tab.click("Record the cut")
-    offer_to_bea(iris)
+    iris.offer_to("Bea")
     wait(15s)
     tab.click("Yes, it's cut")
     expect tab.screen().contains("just changed") and iris.plan().length_now == 155
@@ -385,7 +382,7 @@ test "a cut names each bride who loses an invitation or an offer, even one that 
   play(() => {
     Offered { iris, rose, .. } = bea_asks_for(may_1, 150)
     cy = rose.holder("Cy", october_2, 148)
-    cy.send(Server.gallery.set_loved(iris.gown_id, true))
+    tick(cy, iris)
     ask_for(cy, may_1 + 14, 148)
     for request in iris.requests() { iris.offer(request, iris.gown_id) }
     _ = iris.admirer("Di", may_1, 149)
@@ -407,7 +404,7 @@ test "if a bride takes her offer just as the gown is cut too short for her, exac
     with scenarios {
   play(() => {
     Offered { iris, bea, .. } = bea_asks_for(may_1, 150)
-    offer_to_bea(iris)
+    iris.offer_to("Bea")
     taking = Server.asking.take_offer(seen_request(bea))
     cutting = Server.cuts.record_cut(iris.preview_cut(146))
     worked = simulate(only: [], () => tasks.map_index(2, i => {
@@ -431,7 +428,7 @@ test "a cut that leaves enough for an offer names nobody, and she can still take
       bea_asks_for(october_2, 144)
     }
 
-    offer_to_bea(iris)
+    iris.offer_to("Bea")
     wait(20s)
     (tab, since) = (iris.open_sequence(), checkpoint())
     if goes_first { type_cut(tab, 150) } else { tab.click("Record the cut") }

@@ -1,7 +1,6 @@
 import test_tabs { BrowserTab, css }
 import server/scenarios { wait }
 import ./account { joined, signed_in }
-import ./gowns
 import ./helpers {
   accept_first, add_gown, fitting, iris_and_ann, leave_first, open_shop, save_details,
 }
@@ -93,9 +92,7 @@ test "a bride's links and hearts lead to the same screens, whatever her role"
     (willow, _) = (lily.twin("Willow"), lily.twin("Rose"))
     brides = [lily.admirer("Ann", 10, 150), lily.admirer("Bo", 10, 150)]
     lily.fitter.send(Server.people.set_role(id_of(lily.fitter, "Ann"), role))
-    for gown in [lily, willow] {
-      gown.fitter.send(Server.gowns.set_retired(gown.gown_id, true))
-    }
+    for gown in [lily, willow] { gown.retire() }
 
     tabs = brides.map(bride => bride.open_tab("/wedding"))
     for target in [

@@ -2,7 +2,7 @@ import test_tabs { css, open_tab }
 import server/scenarios { TestClient, anonymous, kill, start }
 import ./account { join_by_form, joined, signed_in }
 import ./gallery
-import ./helpers { accept_first, add_gown, open_shop }
+import ./helpers { accept_first, add_gown, open_shop, tick }
 import ./main { play }
 
 test "a bride joins and sees the gowns, and a sign-out clears every tab" with scenarios, test_tabs {
@@ -93,7 +93,7 @@ test "a retired gown keeps the brides who accepted, and takes no others" with sc
     expect shop.sequence() == ["Ann accepted"]
     expect bo.open_tab("/").texts(css(".badge")) == ["No longer offered"]
     expect cy.send(Server.gallery.list()).is_empty()
-    expect cy.send(Server.gallery.set_loved(shop.gown_id, true)) fails e and e.kind is :not_found
+    expect tick(cy, shop) fails e and e.kind is :not_found
     tab.click("Offer it again")
     expect shop.sequence() == ["Ann accepted", "Bo proposed"]
   })

@@ -13,6 +13,7 @@ import ./fit { Fitting }
 import ./gallery
 import ./gowns { Listing }
 import ./invitations
+import ./people { id_of }
 import ./places { OwnPlace }
 import ./removal
 import ./wedding
@@ -52,7 +53,7 @@ pub fn Shop.twin(self, name: Str) -> Shop {
 pub fn Shop.admirer(self, name: Str, wedding_day: Int, hem: Int, waist: Int = 70) -> TestClient {
   bride = joined(name)
   save_details(bride, fitting(wedding_day, hem, waist))
-  bride.send(Server.gallery.set_loved(@gown_id, true))
+  tick(bride, self)
   bride
 }
 
@@ -109,6 +110,16 @@ pub fn Shop.invite(self) {
   @fitter.send(Server.invitations.invite(Seen.of(@plan().proposal)))
 }
 
+pub fn Shop.retire(self) { @fitter.send(Server.gowns.set_retired(@gown_id, true)) }
+
+pub fn Shop.set_aside(self, name: Str) {
+  @fitter.send(Server.invitations.set_aside(@gown_id, id_of(@fitter, name)))
+}
+
+pub fn Shop.set_disabled(self, name: Str, is_disabled: Bool) {
+  @fitter.send(Server.people.set_disabled(id_of(@fitter, name), is_disabled))
+}
+
 pub fn Shop.preview_cut(self, length: Int) -> Cut {
   @fitter.send(Server.cuts.preview_cut(@gown_id, length))
 }
@@ -126,6 +137,9 @@ pub fn Shop.decline(self, request: OpenRequest) {
 pub fn Shop.offer(self, request: OpenRequest, gown_id: Str) {
   @fitter.send(Server.answers.offer(Seen.of(request.question), gown_id))
 }
+
+// Answers a bride's open request with the offer of this gown.
+pub fn Shop.offer_to(self, name: Str) { @offer(@request_of(name), @gown_id) }
 
 // ## What a bride sees
 
@@ -161,6 +175,10 @@ pub fn remove_details_of(bride: TestClient) { bride.send(Server.removal.remove_d
 
 pub fn tick(bride: TestClient, gown: Shop) {
   bride.send(Server.gallery.set_loved(gown.gown_id, true))
+}
+
+pub fn untick(bride: TestClient, gown: Shop) {
+  bride.send(Server.gallery.set_loved(gown.gown_id, false))
 }
 
 pub fn accept_first(bride: TestClient) {

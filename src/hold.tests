@@ -15,10 +15,6 @@ import ./main { play, play_in_zone }
 import ./people { id_of, invited }
 import ./places
 
-fn set_disabled(shop: Shop, name: Str, is_disabled: Bool) {
-  shop.fitter.send(Server.people.set_disabled(id_of(shop.fitter, name), is_disabled))
-}
-
 // Returns false if it's refused.
 fn try_release(shop: Shop, staff: TestClient, name: Str) -> Bool {
   reply = staff.post_call(Server.hold.release(shop.gown_id, id_of(staff, name)))
@@ -53,14 +49,14 @@ test "the fitter can free an accepted place only once its bride's account has st
       expect shop.fitter.send(call) fails e and e.message == only_she_can
     }
 
-    shop.fitter.send(Server.people.set_disabled(ann_id, true))
+    shop.set_disabled("Ann", true)
     wait(24h * 14)
     expect shop.sequence() == ["Ann accepted"]
     tab = shop.open_sequence()
     tab.click("Release her place")
     tab.click("Release it")
     expect shop.sequence().is_empty() and tab.is_visible("Her account is disabled.")
-    shop.fitter.send(Server.people.set_disabled(ann_id, false))
+    shop.set_disabled("Ann", false)
     expect shop.sequence() == ["Ann proposed"]
   })
 }
@@ -69,7 +65,7 @@ test "a place can't be released on the day that its bride is disabled" with scen
   play(() => {
     (shop, _) = iris_and_ann()
     ann_id = copy shop.plan().turns[0].bride_id
-    shop.fitter.send(Server.people.set_disabled(ann_id, true))
+    shop.set_disabled("Ann", true)
     expect shop.fitter.send(Server.hold.release(shop.gown_id, ann_id)) fails _
     expect shop.sequence() == ["Ann accepted"]
   })
@@ -84,13 +80,13 @@ test "a place can be released from the shop's midnight, 14 days after its bride 
     ((shop, _), _) = (iris_and_ann(), invited("fay", :fitter))
     wait(20s)
     (staff, since) = (signed_in(role), checkpoint())
-    set_disabled(shop, "Ann", true)
+    shop.set_disabled("Ann", true)
     expect only_mail_to("Ann", since).lines()[0]
       == "The shop has disabled your account. If it stays disabled, your place in Iris can be released from 15 March 2027. Please get in touch with the shop. Once you can sign in again, your place is here:"
     expect not try_release(shop, staff, "Ann")
 
     wait(24h * 4)
-    set_disabled(shop, "Ann", true)
+    shop.set_disabled("Ann", true)
     wait(24h * 9 + until_midnight - 10m)
     expect notes(shop) == ["Her account is disabled. Her place can be released from Mar 15, 2027."]
     expect not try_release(shop, staff, "Ann") and since.outgoing_calls("MAIL").size == 1
@@ -107,14 +103,14 @@ test "enabling a bride ends the count, and it starts afresh if she's disabled ag
     with scenarios {
   play(() => {
     (shop, _) = iris_and_ann()
-    set_disabled(shop, "Ann", true)
+    shop.set_disabled("Ann", true)
     wait(24h * 9)
-    set_disabled(shop, "Ann", false)
+    shop.set_disabled("Ann", false)
     wait(24h)
     expect not try_release(shop, shop.fitter, "Ann") and shop.plan().turns[0].hold is none
     wait(24h)
     since = checkpoint()
-    set_disabled(shop, "Ann", true)
+    shop.set_disabled("Ann", true)
     expect only_mail_to("Ann", since).contains("from 26 March 2027.")
     for days in [3, 10] {
       wait(24h * days)
@@ -133,7 +129,7 @@ test "a place stays held if the wedding is on the day that it could be released"
     _ = shop.holder("Di", 14, 152)
     wait(20s)
     since = checkpoint()
-    set_disabled(shop, "Di", true)
+    shop.set_disabled("Di", true)
     expect only_mail_to("Di", since).lines()[0]
       == "The shop has disabled your account, but Iris stays held for your wedding. Please get in touch with the shop. Once you can sign in again, your place is here:"
     for days in [13, 1] {
@@ -155,7 +151,7 @@ test "a bride who is only invited, or is married, isn't mailed when she's disabl
     shop.invite()
     wait(24h)
     since = checkpoint()
-    for name in ["Ann", "Bo"] { set_disabled(shop, name, true) }
+    for name in ["Ann", "Bo"] { shop.set_disabled(name, true) }
     wait(20s)
     expect since.outgoing_calls("MAIL").is_empty()
   })
@@ -214,7 +210,7 @@ test "a warning is sent once the relay takes it, and until then the workroom say
     (shop, _) = iris_and_ann()
     wait(20s)
     if is_mailbox_full { answer_ann_with(552) } else { set_peer("smtp", :down) }
-    set_disabled(shop, "Ann", true)
+    shop.set_disabled("Ann", true)
     wait(if is_mailbox_full { 1m } else { 24h * 4 })
     while_refused = notes(shop)
 
@@ -236,7 +232,7 @@ test "a place can be released on its day though the warning is unsent, and the f
     _ = shop.admirer("Cy", september_4, 140)
     wait(20s)
     if is_refused { answer_ann_with(550) }
-    set_disabled(shop, "Ann", true)
+    shop.set_disabled("Ann", true)
     wait(1h)
     since = checkpoint()
     shop.invite()
@@ -262,9 +258,9 @@ test "a bride who is enabled before her warning is sent never gets it" with scen
     (shop, _) = iris_and_ann()
     wait(20s)
     answer_ann_with(each(452, 550))
-    set_disabled(shop, "Ann", true)
+    shop.set_disabled("Ann", true)
     wait(48h)
-    set_disabled(shop, "Ann", false)
+    shop.set_disabled("Ann", false)
     wait(each(0h, 24h))
     since = checkpoint()
     answer_ann_with(250)
@@ -279,9 +275,9 @@ test "a bride who is disabled a second time is sent only the warning with her ne
     (shop, _) = iris_and_ann()
     wait(20s)
     answer_ann_with(552)
-    set_disabled(shop, "Ann", true)
+    shop.set_disabled("Ann", true)
     wait(48h)
-    for is_disabled in [false, true] { set_disabled(shop, "Ann", is_disabled) }
+    for is_disabled in [false, true] { shop.set_disabled("Ann", is_disabled) }
     since = checkpoint()
     answer_ann_with(250)
     wait(24h)
@@ -294,10 +290,10 @@ test "a warning that the relay is still taking doesn't count for a later one" wi
     (shop, _) = iris_and_ann()
     wait(20s)
     set_peer("smtp", :slow(10s))
-    set_disabled(shop, "Ann", true)
+    shop.set_disabled("Ann", true)
     wait(2s)
     set_peer("smtp", :status(552))
-    for is_disabled in [false, true] { set_disabled(shop, "Ann", is_disabled) }
+    for is_disabled in [false, true] { shop.set_disabled("Ann", is_disabled) }
     wait(1h)
     expect shop.plan().turns[0].is_warning_unsent
   })
@@ -311,7 +307,7 @@ test "a warning outlasts a relay that refuses it or hangs, until her wedding is 
     _ = shop.holder("Ann", 20, 146)
     wait(20s)
     set_peer("smtp", relay)
-    set_disabled(shop, "Ann", true)
+    shop.set_disabled("Ann", true)
     wait(24h * days)
     since = checkpoint()
     set_peer("smtp", :ok, optional: true)
@@ -326,7 +322,7 @@ test "other mail is still given up when the relay refuses it" with scenarios {
     _ = shop.holder("Ann", 14, 146)
     wait(20s)
     answer_ann_with(552)
-    set_disabled(shop, "Ann", true)
+    shop.set_disabled("Ann", true)
     wait(1m)
     since = checkpoint()
     answer_ann_with(250)
@@ -340,14 +336,14 @@ test "a release that's left unconfirmed isn't taken for the answer about a later
     with scenarios, test_tabs {
   play(() => {
     (shop, _) = iris_and_ann()
-    set_disabled(shop, "Ann", true)
+    shop.set_disabled("Ann", true)
     wait(24h * 14)
     tab = shop.open_sequence()
     tab.click("Release her place")
     tab.hide()
     wait(1m)
     answer_ann_with(550)
-    for is_disabled in [false, true] { set_disabled(shop, "Ann", is_disabled) }
+    for is_disabled in [false, true] { shop.set_disabled("Ann", is_disabled) }
     move_clock(24h * 14)
     tab.show()
     expect becomes_true(15s, () => not tab.is_visible("Release it"))
@@ -379,13 +375,13 @@ test "whatever the relay does, a warning is sent within a day of its working, or
       since = checkpoint()
       match if first_day is none { 0 } else { draws.below(10) } {
         0 => {
-          set_disabled(shop, "Ann", true)
+          shop.set_disabled("Ann", true)
           if first_day is none {
             (first_day, is_unsent) = (today + 14, wedding_day > today + 14)
           }
         }
         1 => {
-          set_disabled(shop, "Ann", false)
+          shop.set_disabled("Ann", false)
           (first_day, is_unsent) = (none, false)
         }
         2 => is_held = not try_release(shop, shop.fitter, "Ann") and is_held

@@ -1,14 +1,11 @@
 import test_tabs { css }
 import server/scenarios { checkpoint, wait }
 import ./dates { june_12, may_1, september_11, september_4 }
-import ./gallery
-import ./gowns
 import ./helpers {
-  Shop, accept_first, ask_for, fitting, iris_and_ann, offered_to, open_shop, own_places,
-  remove_details_of, save_details,
+  accept_first, ask_for, fitting, iris_and_ann, offered_to, open_shop, own_places,
+  remove_details_of, save_details, tick, untick,
 }
 import ./main { play }
-import ./people { id_of }
 
 test "a bride who is set aside makes way for the next, until she's put back"
     with scenarios, test_tabs {
@@ -27,17 +24,13 @@ test "a bride who is set aside makes way for the next, until she's put back"
 
 const set_aside_note = "She has been set aside for this gown."
 
-fn set_aside_from(gown: Shop, name: Str) {
-  gown.fitter.send(Server.invitations.set_aside(gown.gown_id, id_of(gown.fitter, name)))
-}
-
 test "a bride who holds another gown can be put back, and then offered this one"
     with scenarios, test_tabs {
   play(() => {
     (iris, ann) = iris_and_ann()
     rose = iris.twin("Rose")
-    ann.send(Server.gallery.set_loved(rose.gown_id, true))
-    set_aside_from(rose, "Ann")
+    tick(ann, rose)
+    rose.set_aside("Ann")
     _ = iris.holder("Cy", september_4, 140)
     ask_for(ann, september_11, 146)
     wait(20s)
@@ -61,13 +54,13 @@ test "a clash is given as a reason for a bride who is set aside only once the ot
   play(() => {
     (iris, _) = iris_and_ann()
     (cy, _) = (iris.admirer("Cy", september_4, 140), iris.admirer("Di", september_4 + 3, 140))
-    set_aside_from(iris, "Di")
+    iris.set_aside("Di")
     iris.invite()
     expect iris.open_sequence().texts(css(".left-out p")) == [Text(set_aside_note)]
     accept_first(cy)
     expect iris.open_sequence().texts(css(".left-out p"))
       == ["There's no time to clean it between her wedding and Cy's. {set_aside_note}"]
-    iris.fitter.send(Server.people.set_disabled(id_of(iris.fitter, "Di"), true))
+    iris.set_disabled("Di", true)
     expect iris.open_sequence().texts(css(".left-out p"))
       == ["Her account is disabled. {set_aside_note}"]
   })
@@ -97,7 +90,7 @@ test "whatever else is true of a bride who is set aside, each row of hers says s
     iris = open_shop("Iris")
     rose = iris.twin("Rose")
     ann = rose.admirer("Ann", 0, 146)
-    ann.send(Server.gallery.set_loved(iris.gown_id, true))
+    tick(ann, iris)
     if standing is :worn | :worn_and_marrying_again {
       rose.invite()
       accept_first(ann)
@@ -109,20 +102,20 @@ test "whatever else is true of a bride who is set aside, each row of hers says s
       iris.invite()
       accept_first(ann)
       ask_for(ann, september_11, 146)
-      if standing is not :holding_iris { rose.offer(rose.request_of("Ann"), rose.gown_id) }
+      if standing is not :holding_iris { rose.offer_to("Ann") }
     }
 
-    set_aside_from(rose, "Ann")
+    rose.set_aside("Ann")
     match standing {
-      :disabled => rose.fitter.send(Server.people.set_disabled(id_of(rose.fitter, "Ann"), true))
+      :disabled => rose.set_disabled("Ann", true)
       :no_details => {
         remove_details_of(ann)
-        ann.send(Server.gallery.set_loved(rose.gown_id, true))
+        tick(ann, rose)
       }
-      :retired => rose.fitter.send(Server.gowns.set_retired(rose.gown_id, true))
+      :retired => rose.retire()
       :too_tight => save_details(ann, fitting(june_12, 146, 90))
       :after_a_shorter_hem => _ = rose.holder("Cy", may_1, 140)
-      :offered_and_unticked => ann.send(Server.gallery.set_loved(rose.gown_id, false))
+      :offered_and_unticked => untick(ann, rose)
       else => {}
     }
 
@@ -143,7 +136,7 @@ test "an invitation to a disabled account can be withdrawn with nobody to replac
     shop = open_shop()
     _ = shop.admirer("Ann", 10, 150)
     shop.invite()
-    shop.fitter.send(Server.people.set_disabled(shop.plan().turns[0].bride_id, true))
+    shop.set_disabled("Ann", true)
     shop.open_sequence().click("Withdraw it")
     expect shop.plan().proposal.to_withdraw.is_empty()
   })

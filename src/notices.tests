@@ -1,12 +1,10 @@
 import calls { Seen }
 import random
 import server/scenarios { Checkpoint, PeerResponse, checkpoint, last_as_reply, set_peer, wait }
-import ./gallery
 import ./gowns
-import ./helpers { Shop, accept_first, only_mail_to, open_shop, own_places }
+import ./helpers { Shop, accept_first, only_mail_to, open_shop, own_places, tick }
 import ./invitations
 import ./main { play }
-import ./people
 
 test "a bride is mailed once when she's invited" with scenarios {
   play(() => {
@@ -30,7 +28,7 @@ test "a bride is mailed however her invitation is withdrawn" with scenarios {
     ann_id = copy shop.plan().turns[0].bride_id
     _ = (shop.admirer("Bo", 20, 150), shop.admirer("Cy", 30, 149))
     wait(20s)
-    shop.fitter.send(Server.people.set_disabled(ann_id, each(false, true)))
+    shop.set_disabled("Ann", each(false, true))
     since = checkpoint()
     shop.fitter.send(
       each(
@@ -51,7 +49,7 @@ test "a bride whose account is disabled is mailed when her place is released" wi
     shop.invite()
     accept_first(ann)
     ann_id = copy shop.plan().turns[0].bride_id
-    shop.fitter.send(Server.people.set_disabled(ann_id, true))
+    shop.set_disabled("Ann", true)
     wait(24h * 14)
     since = checkpoint()
     shop.fitter.send(Server.hold.release(shop.gown_id, ann_id))
@@ -68,7 +66,7 @@ test "an invitation that the relay held up doesn't arrive after its withdrawal" 
     wait(30m)
     since = checkpoint()
     set_peer("smtp", :ok)
-    shop.fitter.send(Server.invitations.set_aside(shop.gown_id, shop.plan().turns[0].bride_id))
+    shop.set_aside("Ann")
     wait(30m)
     expect only_mail_to("Ann", since).contains("Odette is no longer open")
   })
@@ -98,7 +96,7 @@ test "however the relay fares, a bride's last mail about each gown is true" (see
     var draws = random.new(seed)
     shops = [open_shop("Odette"), open_shop("Willow")]
     ann = shops[0].admirer("Ann", 10, 150)
-    ann.send(Server.gallery.set_loved(shops[1].gown_id, true))
+    tick(ann, shops[1])
     relays: [PeerResponse] = [:ok, :down, :slow(20s)]
     since = checkpoint()
     for step in 0..8 {
@@ -121,6 +119,6 @@ test "however the relay fares, a bride's last mail about each gown is true" (see
 fn invite_or_withdraw(shop: Shop) {
   turn = copy shop.plan().turns[0]
   if turn.stage is :proposed { return shop.invite() }
-  shop.fitter.send(Server.invitations.set_aside(shop.gown_id, turn.bride_id))
+  shop.set_aside(turn.name)
   shop.fitter.send(Server.invitations.put_back(shop.gown_id, turn.bride_id))
 }

@@ -3,9 +3,9 @@ import test_tabs { css }
 import server/scenarios { TestClient, becomes_true, kill, start, wait }
 import ./account { joined }
 import ./dates { day, july_10 }
-import ./gallery
 import ./helpers {
-  accept_first, fitting, iris_and_ann, leave_first, open_shop, own_places, save_details,
+  accept_first, fitting, iris_and_ann, leave_first, open_shop, own_places, save_details, tick,
+  untick,
 }
 import ./invitations
 import ./main { play }
@@ -72,7 +72,7 @@ test "a bride who accepts two gowns at once gets one, and the other is freed" wi
   play(() => {
     (odette, willow) = (open_shop("Odette"), open_shop("Willow"))
     ann = odette.admirer("Ann", 10, 140)
-    ann.send(Server.gallery.set_loved(willow.gown_id, true))
+    tick(ann, willow)
     odette.invite()
     willow.invite()
     both = own_places(ann)
@@ -107,8 +107,7 @@ test "a bride can't answer another's invitation, or lose her own by unticking" w
     (bo, anns) = (shop.admirer("Bo", 10, 140), Seen.of(own_places(ann)[0]))
     expect bo.send(Server.places.accept(anns)) fails e and e.message.contains("no longer open")
     expect bo.send(Server.places.leave(anns)) fails e and e.message.contains("no longer open")
-    expect ann.send(Server.gallery.set_loved(shop.gown_id, false)) fails e
-      and e.message.contains("You have a place")
+    expect untick(ann, shop) fails e and e.message.contains("You have a place")
     expect shop.sequence() == ["Ann invited"]
   })
 }
@@ -161,7 +160,7 @@ test "a wedding that has come can't be taken back, and an unanswered invitation 
 
     // A second celebration is like a new bride's, and leaves the first as it was.
     save_details(ann, fitting(30, 148))
-    ann.send(Server.gallery.set_loved(other.gown_id, true))
+    tick(ann, other)
     other.invite()
     ann.send(Server.places.accept(Seen.of(own_places(ann)[1])))
     expect own_places(ann).map(it => (it.stage, it.wedding))
@@ -220,7 +219,7 @@ test "a bride who is invited to two gowns is told of both, and that accepting cl
   play(() => {
     (iris, _) = iris_and_ann()
     (rose, di) = (iris.twin("Rose"), iris.admirer("Di", july_10, 144))
-    di.send(Server.gallery.set_loved(rose.gown_id, true))
+    tick(di, rose)
     expect di.open_tab("/wedding").is_visible(
       "You love 2 gowns. When there's a place for you, we'll email you, and your invitation will be here."
     )

@@ -10,7 +10,6 @@ import ./helpers {
   Shop, accept_first, ask_for, asked_by, fitting, iris_and_ann, leave_first, open_shop, own_places,
   remove_details_of, save_details, tick,
 }
-import ./invitations
 import ./main { play }
 import ./people { id_of, invited }
 import ./wedding
@@ -20,7 +19,7 @@ data Gowns { iris: Shop, rose: Shop, bea: TestClient, ann: TestClient, di: TestC
 
 // Bea (1 May, 150 cm) and Ann (12 June, 146) have accepted Iris. Di (10 July, 144) is invited to
 // Iris and to Rose. All have had their mail.
-fn iris_and_rose() -> Gowns {
+fn di_is_invited_to_both() -> Gowns {
   (iris, ann) = iris_and_ann()
   (rose, bea) = (iris.twin("Rose"), iris.holder("Bea", may_1, 150))
   di = iris.admirer("Di", july_10, 144)
@@ -42,7 +41,7 @@ fn listed_brides(shop: Shop) -> List<Text> {
 test "a bride who was left out is proposed in her stead, but isn't invited or mailed"
     with scenarios {
   play(() => {
-    Gowns { iris, di, .. } = iris_and_rose()
+    Gowns { iris, di, .. } = di_is_invited_to_both()
     eve = iris.admirer("Eve", july_10 + 2, 144)
     expect iris.left_out() == ["Eve: There's no time to clean it between her wedding and Di's."]
     (stale, since) = (Server.places.accept(Seen.of(own_places(di)[0])), checkpoint())
@@ -59,7 +58,7 @@ test "a bride who was left out is proposed in her stead, but isn't invited or ma
 
 test "a bride has to give up her place first, and keeps her counts" with scenarios, test_tabs {
   play(() => {
-    Gowns { iris, ann, .. } = iris_and_rose()
+    Gowns { iris, ann, .. } = di_is_invited_to_both()
     ask_for(ann, june_19, 145)
     (plan, requests) = (iris.plan(), iris.requests())
     expect remove_details_of(ann) fails e and e.message.contains("give up your place first")
@@ -83,8 +82,8 @@ test "a bride has to give up her place first, and keeps her counts" with scenari
 test "her earlier dates and hems go, and the fitter just sees the count until there's another"
     with scenarios, test_tabs {
   play(() => {
-    Gowns { iris, rose, di, .. } = iris_and_rose()
-    rose.fitter.send(Server.invitations.set_aside(rose.gown_id, id_of(rose.fitter, "Di")))
+    Gowns { iris, rose, di, .. } = di_is_invited_to_both()
+    rose.set_aside("Di")
     for hem in [143, 142] { save_details(di, fitting(july_10, hem)) }
     remove_details_of(di)
     save_details(di, fitting(july_10 + 7, 141))
@@ -106,8 +105,8 @@ test "her earlier dates and hems go, and the fitter just sees the count until th
 
 test "a bride stays set aside" with scenarios, test_tabs {
   play(() => {
-    Gowns { iris, rose, di, .. } = iris_and_rose()
-    iris.fitter.send(Server.invitations.set_aside(iris.gown_id, id_of(iris.fitter, "Di")))
+    Gowns { iris, rose, di, .. } = di_is_invited_to_both()
+    iris.set_aside("Di")
     remove_details_of(di)
     expect iris.left_out().is_empty()
     save_details(di, fitting(july_10, 144))
@@ -121,7 +120,7 @@ test "a bride stays set aside" with scenarios, test_tabs {
 
 test "nobody else's call removes her details, and with none saved nothing changes" with scenarios {
   play(() => {
-    Gowns { iris, rose, bea, di, .. } = iris_and_rose()
+    Gowns { iris, rose, bea, di, .. } = di_is_invited_to_both()
     ((fay, _), eve) = (invited("fay", :fitter), joined("Eve"))
     tick(eve, rose)
     leave_first(bea)
@@ -136,7 +135,7 @@ test "nobody else's call removes her details, and with none saved nothing change
 test "a bride whose invitation has lapsed removes her details, and the next one's still stands"
     with scenarios {
   play(() => {
-    Gowns { iris, rose, di, .. } = iris_and_rose()
+    Gowns { iris, rose, di, .. } = di_is_invited_to_both()
     flo = rose.admirer("Flo", 5, 148)
     rose.invite()
     expect rose.sequence() == ["Flo invited", "Di invited"]
@@ -156,7 +155,7 @@ test "a gown that she wore stays cut, cleaned and counted, and that wedding is n
     with scenarios, test_tabs {
   is_recorded = each(false, true)
   play(() => {
-    Gowns { rose, di, .. } = iris_and_rose()
+    Gowns { rose, di, .. } = di_is_invited_to_both()
     (flo, gem) = (rose.admirer("Flo", 5, 148, 72), rose.holder("Gem", 19, 147))
     save_details(flo, fitting(5, 149, 72))
     rose.invite()
@@ -191,7 +190,7 @@ test "a gown that she wore stays cut, cleaned and counted, and that wedding is n
 
 test "two brides who wore one gown can both remove their details" with scenarios, test_tabs {
   play(() => {
-    Gowns { rose, .. } = iris_and_rose()
+    Gowns { rose, .. } = di_is_invited_to_both()
     brides = [rose.holder("Flo", 0, 148), rose.holder("Gem", 7, 148)]
     wait(24h * 8)
     for bride in brides { remove_details_of(bride) }
@@ -215,7 +214,7 @@ test "a repeat of an earlier save neither shows her details nor brings them back
 
 test "if she accepts just as she removes her details, exactly one of them succeeds" with scenarios {
   play(() => {
-    Gowns { rose, di, .. } = iris_and_rose()
+    Gowns { rose, di, .. } = di_is_invited_to_both()
     accepting = Server.places.accept(Seen.of(own_places(di)[1]))
     statuses = simulate(only: [], () => tasks.map_index(2, i => {
       reply = if i == 0 {
@@ -237,7 +236,7 @@ test "all of her details go or none do, even if the server crashes or its disk f
     with scenarios {
   set_time_limit(2m)
   play(() => {
-    Gowns { iris, di, .. } = iris_and_rose()
+    Gowns { iris, di, .. } = di_is_invited_to_both()
     _ = simulate(() => di.post_call(Server.removal.remove_details()))
     kill()
     start([])
@@ -255,7 +254,7 @@ fn is_form_empty(tab: BrowserTab) -> Bool {
 test "a bride is told what will go, cancels, and then removes her details"
     with scenarios, test_tabs {
   play(() => {
-    Gowns { iris, rose, di, .. } = iris_and_rose()
+    Gowns { iris, rose, di, .. } = di_is_invited_to_both()
     (tab, plan, since) = (di.open_tab("/wedding"), iris.plan(), checkpoint())
     tab.click("Remove my details")
     expect tab.texts(css("dialog p"))[0].starts_with("Your wedding date, hem and waist will go")
@@ -286,7 +285,7 @@ test "a bride is told what will go, cancels, and then removes her details"
 test "a change that she had begun goes too, in every tab, and she can then start again"
     with scenarios, test_tabs {
   play(() => {
-    Gowns { di, .. } = iris_and_rose()
+    Gowns { di, .. } = di_is_invited_to_both()
     (tab, other) = (di.open_tab("/wedding"), di.open_tab("/wedding"))
     tab.type("Hem length (cm)", "143")
     other.type("Waist (cm)", "71")
@@ -317,7 +316,7 @@ test "nothing repeats what she had typed in one tab, once she removes her detail
     with scenarios, test_tabs {
   where_she_starts_again = each(0, 1)
   play(() => {
-    Gowns { di, .. } = iris_and_rose()
+    Gowns { di, .. } = di_is_invited_to_both()
     tabs = [di.open_tab("/wedding"), di.open_tab("/wedding")]
     type_changes(tabs[0])
     tabs[1].click("Remove my details")
@@ -425,7 +424,7 @@ test "whatever a tab was doing, nothing that she had typed or saved is shown aft
 
 test "a bride who accepts while she's being asked to confirm is refused" with scenarios, test_tabs {
   play(() => {
-    Gowns { rose, di, .. } = iris_and_rose()
+    Gowns { rose, di, .. } = di_is_invited_to_both()
     tab = di.open_tab("/wedding")
     tab.click("Remove my details")
     di.open_tab("/wedding").click("Accept Rose")
@@ -439,7 +438,7 @@ test "a bride who accepts while she's being asked to confirm is refused" with sc
 test "removing her details in two tabs, with a reply lost, is one change"
     with scenarios, test_tabs {
   play(() => {
-    Gowns { rose, di, .. } = iris_and_rose()
+    Gowns { rose, di, .. } = di_is_invited_to_both()
     (tab, other) = (di.open_tab("/wedding"), di.open_tab("/wedding"))
     tab.click("Remove my details")
     other.click("Remove my details")

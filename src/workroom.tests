@@ -5,10 +5,9 @@ import server/scenarios { TestClient, wait }
 import ../share/sizes { Sizing }
 import ./account { joined, signed_in }
 import ./dates { july_10, september_4 }
-import ./gallery
 import ./gowns
 import ./helpers {
-  accept_first, fitting, iris_and_ann, open_shop, own_places, save_details, usual_sizing,
+  accept_first, fitting, iris_and_ann, open_shop, own_places, save_details, tick, usual_sizing,
 }
 import ./invitations
 import ./main { play }
@@ -19,7 +18,7 @@ test "the fitter invites the longest sequence, and is told why the others are le
     shop = open_shop()
     _ = (shop.admirer("Ann", 10, 140), shop.admirer("Bo", 40, 148), shop.admirer("Cy", 20, 150))
     _ = (shop.admirer("Di", 44, 148), shop.admirer("Eve", 60, 145, 80))
-    joined("Flo").send(Server.gallery.set_loved(shop.gown_id, true))
+    tick(joined("Flo"), shop)
     expect shop.sequence() == ["Cy proposed", "Bo proposed"]
     shop.invite()
     expect shop.sequence() == ["Cy invited", "Bo invited"]
@@ -65,7 +64,7 @@ test "the pair who ticked earlier on average is proposed, even if they tick agai
     _ = (shop.admirer("Cy", 12, 150), shop.admirer("Di", 19, 150))
     wait(delay)
     _ = shop.admirer("Bo", 17, 140)
-    ann.send(Server.gallery.set_loved(shop.gown_id, true))
+    tick(ann, shop)
     expect shop.sequence().join(", ") == expected
   })
 }
