@@ -4,9 +4,9 @@ import server/scenarios { TestClient, checkpoint, kill, start, wait }
 import ./dates { august_7, day, july_10, june_12, june_19, october_2, september_11, september_4 }
 import ./gallery
 import ./helpers {
-  Iris, Shop, accept_first, ask_for, asked_by, fitting, iris_and_ann, iris_with_three, offered_to,
-  only_mail_to, own_places, save_details, seen_request, tick, type_request, untick,
-  withdraw_request,
+  Iris, Shop, accept_first, ask_for, asked_by, first_won, fitting, iris_and_ann, iris_with_three,
+  offered_to, only_mail_to, own_places, race, save_details, seen_request, tick, type_request,
+  untick, withdraw_request,
 }
 import ./main { play }
 import ./people { invited }
@@ -229,24 +229,17 @@ test "if two fitters approve requests that clash at the same moment, exactly one
     with scenarios {
   play(() => {
     Iris { shop, ann, cy, .. } = iris_with_three()
-    fitters = [copy shop.fitter, invited("fay", :fitter).0]
+    (fay, _) = invited("fay", :fitter)
     ask_for(ann, august_7, 146)
     ask_for(cy, august_7 + 3, 140)
     both = shop.requests()
     expect both.map(it => it.name) == ["Ann", "Cy"] and both.all(it => it.verdict == :fits([]))
-    worked = simulate(only: [], () => tasks.map_index(2, i => {
-      fitters[i].post_call(Server.answers.approve(Seen.of(both[i].question), [])).status() == 200
-    }))
-
-    expect worked[0] != worked[1]
+    approving = both.map(it => Server.answers.approve(Seen.of(it.question), []))
+    is_anns = first_won(race((shop.fitter, approving[0]), (fay, approving[1])))
     expect shop.plan().turns[1..].map(it => it.fitting.wedding)
-      == if worked[0] {
-        [day(august_7), day(september_4)]
-      } else {
-        [day(june_12), day(august_7 + 3)]
-      }
+      == if is_anns { [day(august_7), day(september_4)] } else { [day(june_12), day(august_7 + 3)] }
 
-    expect shop.requests().map(it => it.name) == [if worked[0] { "Cy" } else { "Ann" }]
+    expect shop.requests().map(it => it.name) == [if is_anns { "Cy" } else { "Ann" }]
   })
 }
 
@@ -444,8 +437,9 @@ test "if two brides take one place at the same moment, one moves and the other k
     }
 
     taking = brides.map(bride => Server.asking.take_offer(seen_request(bride)))
-    moved = simulate(only: [], () => tasks.map_index(2, i => brides[i].send(taking[i])))
-    expect moved[0] != moved[1]
+    replies = race((brides[0], taking[0]), (brides[1], taking[1]))
+    expect replies.map(it => (it.status(), it.body)).sorted() == [(200, "false"), (200, "true")]
+    moved = replies.map(it => it.body == "true")
     for i, bride in brides {
       expect own_places(bride).map(it => it.gown_id)
         == [if moved[i] { rose.gown_id } else { shop.gown_id }]

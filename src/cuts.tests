@@ -6,8 +6,8 @@ import ./account { signed_in }
 import ./asking
 import ./dates { day, july_10, june_12, may_1, october_2, september_17, september_4 }
 import ./helpers {
-  Iris, Shop, accept_first, ask_for, fitting, iris_and_ann, iris_with_three, leave_first,
-  offered_to, only_mail_to, open_shop, own_places, save_details, seen_request, tick,
+  Iris, Shop, accept_first, ask_for, first_won, fitting, iris_and_ann, iris_with_three, leave_first,
+  offered_to, only_mail_to, open_shop, own_places, race, save_details, seen_request, tick,
   withdraw_request,
 }
 import ./main { play }
@@ -190,14 +190,9 @@ test "if a bride accepts just as the gown is cut too short for her, exactly one 
     shop.invite()
     accepting = Server.places.accept(Seen.of(own_places(bea)[0]))
     cutting = Server.cuts.record_cut(shop.preview_cut(148))
-    worked = simulate(only: [], () => tasks.map_index(2, i => {
-      reply = if i == 0 { bea.post_call(accepting) } else { shop.fitter.post_call(cutting) }
-      reply.status() == 200
-    }))
-
-    expect worked[0] != worked[1]
+    has_accepted = first_won(race((bea, accepting), (shop.fitter, cutting)))
     expect (shop.plan().length_now, own_places(bea).size)
-      == if worked[0] { (155, 1) } else { (148, 0) }
+      == if has_accepted { (155, 1) } else { (148, 0) }
   })
 }
 
@@ -407,14 +402,10 @@ test "if a bride takes her offer just as the gown is cut too short for her, exac
     iris.offer_to("Bea")
     taking = Server.asking.take_offer(seen_request(bea))
     cutting = Server.cuts.record_cut(iris.preview_cut(146))
-    worked = simulate(only: [], () => tasks.map_index(2, i => {
-      reply = if i == 0 { bea.post_call(taking) } else { iris.fitter.post_call(cutting) }
-      reply.status() == 200
-    }))
-
-    expect worked[0] != worked[1] and offered_to(bea) is none
+    has_moved = first_won(race((bea, taking), (iris.fitter, cutting)))
+    expect offered_to(bea) is none
     expect (iris.plan().length_now, iris.sequence().size)
-      == if worked[0] { (155, 2) } else { (146, 1) }
+      == if has_moved { (155, 2) } else { (146, 1) }
   })
 }
 

@@ -1,8 +1,9 @@
 // What the tests share: a shop, what its fitter and its brides do, and the scenes that they start
 // from. The helpers for accounts are in account.tests and people.tests.
-import calls { Edit, Seen }
+import calls { Edit, ExportCall, Seen }
+import tasks
 import test_tabs { BrowserTab }
-import server/scenarios { Checkpoint, TestClient, last_as_reply, wait }
+import server/scenarios { Checkpoint, Reply, TestClient, last_as_reply, wait }
 import ../share/sizes { Length, Sizing, Waist }
 import ./account { joined, signed_in }
 import ./answers { OpenRequest }
@@ -202,4 +203,23 @@ pub fn type_request(tab: BrowserTab, wedding_day: Int, hem: Int) {
 
 pub fn withdraw_request(bride: TestClient) {
   bride.send(Server.asking.withdraw(Seen.of(asked_by(bride) else panic("she hasn't asked"))))
+}
+
+// ## Races
+
+// Makes two calls at the same moment, and returns their replies. The test is run for each way in
+// which they can overlap.
+pub fn race<A: Owned, B: Owned>(
+  first: (TestClient, ExportCall<A>),
+  second: (TestClient, ExportCall<B>),
+) -> List<Reply> {
+  simulate(only: [], () => tasks.map_index(2, i => {
+    if i == 0 { first.0.post_call(first.1) } else { second.0.post_call(second.1) }
+  }))
+}
+
+// Expects exactly one call of a race to have succeeded, and returns whether that's the first.
+pub fn first_won(replies: [Reply]) -> Bool {
+  expect replies.count(reply => reply.status() == 200) == 1
+  replies[0].status() == 200
 }

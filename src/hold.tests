@@ -10,7 +10,7 @@ import server/scenarios {
 }
 import ./account { signed_in }
 import ./dates { day, june_12, september_4 }
-import ./helpers { Shop, accept_first, iris_and_ann, only_mail_to, open_shop, own_places }
+import ./helpers { Shop, accept_first, iris_and_ann, only_mail_to, open_shop, own_places, race }
 import ./main { play, play_in_zone }
 import ./people { id_of, invited }
 import ./places
@@ -166,14 +166,7 @@ test "a bride who accepts just as she's disabled never holds a place unwarned" w
     accepting = Server.places.accept(Seen.of(own_places(ann)[0]))
     disabling = Server.people.set_disabled(id_of(shop.fitter, "Ann"), true)
     since = checkpoint()
-    replies = simulate(only: [], () => {
-      tasks.map_index(2, i => if i == 0 {
-        ann.post_call(accepting)
-      } else {
-        shop.fitter.post_call(disabling)
-      })
-    })
-
+    replies = race((ann, accepting), (shop.fitter, disabling))
     wait(20s)
     expect replies[1].status() == 200
     expect since.outgoing_calls("MAIL").size == shop.sequence().count(it => it == "Ann accepted")

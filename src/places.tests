@@ -4,8 +4,8 @@ import server/scenarios { TestClient, becomes_true, kill, start, wait }
 import ./account { joined }
 import ./dates { day, july_10 }
 import ./helpers {
-  accept_first, fitting, iris_and_ann, leave_first, open_shop, own_places, save_details, tick,
-  untick,
+  accept_first, first_won, fitting, iris_and_ann, leave_first, open_shop, own_places, race,
+  save_details, tick, untick,
 }
 import ./invitations
 import ./main { play }
@@ -36,14 +36,9 @@ test "if a bride accepts just as the fitter replaces her, exactly one of them su
     _ = (shop.admirer("Bo", 20, 150), shop.admirer("Cy", 30, 149))
     accepting = Server.places.accept(Seen.of(own_places(ann)[0]))
     replacing = Server.invitations.invite(Seen.of(shop.plan().proposal))
-    worked = simulate(only: [], () => tasks.map_index(2, i => {
-      reply = if i == 0 { ann.post_call(accepting) } else { shop.fitter.post_call(replacing) }
-      reply.status() == 200
-    }))
-
-    expect worked[0] != worked[1]
+    has_accepted = first_won(race((ann, accepting), (shop.fitter, replacing)))
     expect shop.sequence().join(", ")
-      == if worked[0] { "Ann accepted" } else { "Bo invited, Cy invited" }
+      == if has_accepted { "Ann accepted" } else { "Bo invited, Cy invited" }
   })
 }
 
@@ -54,14 +49,7 @@ test "a bride who changes her hem just as she's invited isn't left invited with 
     ann = shop.admirer("Ann", 10, 140)
     saving = Server.wedding.save(calls.Edit.of(some(fitting(10, 140)), some(fitting(10, 150))))
     inviting = Server.invitations.invite(Seen.of(shop.plan().proposal))
-    replies = simulate(only: [], () => {
-      tasks.map_index(2, i => if i == 0 {
-        ann.post_call(saving)
-      } else {
-        shop.fitter.post_call(inviting)
-      })
-    })
-
+    replies = race((ann, saving), (shop.fitter, inviting))
     expect replies[0].status() == 200
     expect replies[1].status() == 200 or replies[1].contains("The sequence has changed")
     expect shop.sequence() == ["Ann proposed"] and own_places(ann) == []
@@ -75,11 +63,8 @@ test "a bride who accepts two gowns at once gets one, and the other is freed" wi
     tick(ann, willow)
     odette.invite()
     willow.invite()
-    both = own_places(ann)
-    replies = simulate(only: [], () => {
-      tasks.map_index(2, i => ann.post_call(Server.places.accept(Seen.of(both[i]))))
-    })
-
+    both = own_places(ann).map(it => Server.places.accept(Seen.of(it)))
+    replies = race((ann, both[0]), (ann, both[1]))
     expect replies.count(reply => reply.contains("no longer open")) == 1
     expect odette.sequence() + willow.sequence() == ["Ann accepted"]
     expect odette.left_out() + willow.left_out() == ["Ann: She has accepted another gown."]

@@ -8,7 +8,7 @@ import ./dates { july_10, june_12, june_19, may_1 }
 import ./gallery
 import ./helpers {
   Shop, accept_first, ask_for, asked_by, fitting, iris_and_ann, leave_first, open_shop, own_places,
-  remove_details_of, save_details, tick,
+  race, remove_details_of, save_details, tick,
 }
 import ./main { play }
 import ./people { id_of, invited }
@@ -216,16 +216,7 @@ test "if she accepts just as she removes her details, exactly one of them succee
   play(() => {
     Gowns { rose, di, .. } = di_is_invited_to_both()
     accepting = Server.places.accept(Seen.of(own_places(di)[1]))
-    statuses = simulate(only: [], () => tasks.map_index(2, i => {
-      reply = if i == 0 {
-        di.post_call(accepting)
-      } else {
-        di.post_call(Server.removal.remove_details())
-      }
-
-      reply.status()
-    }))
-
+    statuses = race((di, accepting), (di, Server.removal.remove_details())).map(it => it.status())
     expect statuses.sorted() == [200, 400]
     expect rose.sequence().join(", ") == if statuses[0] == 200 { "Di accepted" } else { "" }
     expect (di.send(Server.wedding.details()) is none) == (statuses[1] == 200)
