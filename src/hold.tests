@@ -61,16 +61,6 @@ test "the fitter can free an accepted place only once its bride's account has st
   })
 }
 
-test "a place can't be released on the day that its bride is disabled" with scenarios {
-  play(() => {
-    (shop, _) = iris_and_ann()
-    ann_id = copy shop.plan().turns[0].bride_id
-    shop.set_disabled("Ann", true)
-    expect shop.fitter.send(Server.hold.release(shop.gown_id, ann_id)) fails _
-    expect shop.sequence() == ["Ann accepted"]
-  })
-}
-
 // A scene starts just after 09:00 UTC, which is 09:00 or 18:00 at these shops.
 test "a place can be released from the shop's midnight, 14 days after its bride is disabled"
     with scenarios, test_tabs {
@@ -83,7 +73,7 @@ test "a place can be released from the shop's midnight, 14 days after its bride 
     shop.set_disabled("Ann", true)
     expect only_mail_to("Ann", since).lines()[0]
       == "The shop has disabled your account. If it stays disabled, your place in Iris can be released from 15 March 2027. Please get in touch with the shop. Once you can sign in again, your place is here:"
-    expect not try_release(shop, staff, "Ann")
+    expect not try_release(shop, staff, "Ann") and shop.sequence() == ["Ann accepted"]
 
     wait(24h * 4)
     shop.set_disabled("Ann", true)
