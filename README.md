@@ -1,15 +1,46 @@
 # One Gown, Several Brides
 
-A bridal shop's sharing list. The fitter lists sample gowns, and brides enter their wedding date and measurements and tick the gowns that they love. For each gown, the app finds the longest sequence of brides who could wear it in turn, draws it, and says why anyone is left out. The fitter invites them, and each accepts her place. If her date or hem then changes, she can ask to keep her gown, and the fitter approves, declines or offers her another. She can remove her details whenever no gown is held for her. NOTES.md has the rules.
+This is a web app for a bridal shop that lets several brides wear one sample gown in turn. A hem can be shortened for the next bride, but cut cloth can't be put back, so the order matters.
+
+The shop's fitter lists the gowns. Brides enter their wedding date and measurements, and tick the gowns that they love. For each gown, the app finds the longest sequence of brides who could wear it, draws that, and says why anyone is left out. The fitter invites them, and each accepts her place. If her date or hem then changes, she can ask to keep her gown, and the fitter approves, declines or offers her another. She can remove her details whenever no gown is held for her.
+
+SPEC.md is the owner's brief, and NOTES.md has the rules that aren't given here.
+
+## Trying it
+You need Stet, and Node 22.15 or later. Run this command from the project's top folder, and wait until it prints `Open http://127.0.0.1:8081`.
 
     ADMIN_EMAIL=you@example.com ADMIN_PASSWORD=choose-a-password stet run --watch
 
-Open http://127.0.0.1:8081 and sign in with those, as the first fitter. Brides create their own accounts, and `stet run` prints the mail that they'd be sent. It needs Node 22.15 or later. To check a change, run `stet prove --thorough` and `stet test --thorough --scripts`.
+Those settings make you the first fitter. You'll play a bride too, so use an ordinary browser window for the fitter and a private one for her.
+
+1. **The fitter lists a gown.** Open http://127.0.0.1:8081, and sign in as `you@example.com` with the password `choose-a-password`. Press "List a gown". Enter `Iris` for its name, `155` for its length, `7` for its cleaning time, and `66` and `74` for its smallest and largest waists. Press "Add to the list".
+2. **A bride asks to join.** Open the same address in the private window, and press "Create an account". Enter `ann@example.com`, the name `Ann` and the password `a-wedding-in-june`. Press "Join".
+3. **She gets her joining code.** A real shop's server would email it to her. This one has no mail relay, so it prints each mail in the terminal where you started it. Her code is on the second of these lines, though yours will differ. Enter it under "Code", and press "Join" again.
+
+       mail: not sent, to "ann@example.com": "Your code to join"
+       mail:   kc5i-rc8s-4njc
+
+4. **She enters her details.** Press "Add my details". Choose any wedding date in the next five years, enter `146` for her hem and `70` for her waist, and press "Save my details".
+5. **She ticks the gown.** Press "See the gowns", and then the heart on Iris.
+6. **The fitter invites her.** The fitter's window now says "There's a place for Ann." Press "Invite 1 bride". The terminal prints the invitation that she would be mailed.
+7. **She accepts.** Her window now says "You're invited to wear Iris." Press "Answer now", and then "Accept my place". It says "Iris is yours for the day", and the fitter sees her as "Accepted".
+
+Press Ctrl-C to stop the server. What you entered is saved in the folder data/, so delete that to start afresh.
+
+To check a change to the code, run `stet prove --thorough` and then `stet test --thorough --scripts`.
 
 ## What's proved, and what's only tested
 A gown's *line* is the brides who have worn it, have accepted it or are invited to it. Each of the last two has a *place*. A bride who has accepted can make a *request* for a new date or hem, and the fitter may answer it with the *offer* of another gown. An offer isn't a place, so the rules about places only protect it where they say so.
 
-The proofs are about the server, and take Stet's store and sign-in on trust. **The screens, all mail, and the wording of refusals and reasons are only tested.** So are stale screens, races, lost replies, crashes, and a mail relay that's down or slow.
+Stet's prover shows that a rule holds for every input, where a test tries only some. In short, these things are proved of the server:
+- Along a line, the hem never gets longer, and there's time to clean the gown between weddings.
+- The sequence that the fitter is sent is the longest that fits around the brides who have accepted.
+- No newcomer or cut costs a bride the place that she has accepted. Someone else can only move it as she has asked, or release it once she has been marked as disabled for 14 days.
+- A bride's saved measurements and requests are handed only to her or a fitter. She can still work out another's hem or date by trial and error, as Guessing explains below.
+
+The proofs take Stet's store and sign-in on trust. **The screens, all mail, and the wording of refusals and reasons are only tested.** So are stale screens, races, lost replies, crashes, and a mail relay that's down or slow. That the server accepts what it should is mostly only tested too.
+
+The tables below give each proved rule exactly, beside what its proof leaves out, and Limits has what applies to several.
 
 ### Lines and sequences
 | Proved | Not proved |
@@ -76,7 +107,19 @@ That no reply gives away more is only tested. Those tests change one bride's nam
 **What removing leaves.** Backups, and old data on the server's disk that the app no longer reads, are outside it. That includes the replies to her last day's saves. A backup that's restored brings back any details that have been removed since it was made. A gown that she has worn also keeps that day and hem, which the fitter sees as "A past bride".
 
 ## Reading the code
-Start with src/line.stet, which is a gown's line and its rules. longest.stet, planning.stet and matching.stet find the best line, state.stet, its parts in state/ and line_rules.stet have what's saved and how it may change, and access.stet says who sees what. hold.stet has the wait before a release, notices.stet the mail, and history.stet a bride's changes. request.stet is a request for a new date or hem, asking.stet is what its bride can do, and answers.stet what the fitter can. removal.stet is how a bride removes her details. The screens are in site/src/.
+The server is in src/, and the screens are in site/src/. Start with src/line.stet, which is a gown's line and its rules.
+
+| To learn | Read, in src/ |
+|-|-|
+| How the longest sequence is found | matching.stet, planning.stet and longest.stet |
+| What's saved | state.stet |
+| How that may change | state/rules.stet, which has a function for each rule, and line_rules.stet |
+| Who may see what | access.stet, and privacy.stet for its proof |
+| What a bride does | wedding.stet, gallery.stet, places.stet and removal.stet |
+| What a fitter sees | workroom.stet, brides.stet and history.stet |
+| What a fitter does | gowns.stet, invitations.stet, cuts.stet, and hold.stet for releasing a place |
+| How a request for a new date or hem works | request.stet for the record, asking.stet for the bride's side, answers.stet for the fitter's, and promises.stet for what granting it promises her |
+| What's mailed | notices.stet |
 
 The page uses Stet's look, data_table, uploads, dialog, menus, toasts, avatar and icons. It leaves these parts:
 - **tabs,** since the gallery's three buttons filter one list, and don't switch panels.
@@ -88,9 +131,9 @@ The page uses Stet's look, data_table, uploads, dialog, menus, toasts, avatar an
 Photos are served to anyone who joins just as they were uploaded, with any location that the camera put in them, since this copy of Stet has no package to strip or shrink them.
 
 ## Putting it online
-Stet's pages are experimental, and `stet doc KNOWN.pages` lists their known bugs.
+Stet's support for web pages is experimental, and has known bugs.
 
-For a hosting service, run `stet release --verify --target x86_64-linux-gnu` and then `stet deploy docker`, which adds a Dockerfile and out/backup. Ship everything in out/, and give it these settings. `stet doc DEPLOY BACKUPS` has the rest.
+For a hosting service, run `stet release --verify --target x86_64-linux-gnu` and then `stet deploy docker`, which adds a Dockerfile and out/backup. Ship everything in out/, and give it these settings.
 - HOST=0.0.0.0 serves other machines, and PORT is 8080 by default. HOSTS lists the names that people call it by, separated by commas, such as notes.example.com or a router's nas.lan or nas.fritz.box. The server refuses any other, apart from an address or a local name such as localhost.
 - STET_BEHIND_PROXY=https says that a proxy in front of it handles TLS. With no proxy, as on a local network, set it to `none`. Passwords and cookies then travel unencrypted.
 - DATA is the folder that it saves in, which has to be on a disk that lasts. After the first start, set DATA_THERE=1, so that it won't start empty if that disk is missing. Back it up with `out/backup --from FOLDER --to NEW_FOLDER`, and never with cp.
