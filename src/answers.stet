@@ -77,7 +77,7 @@ fn question(bride_id: Str, request: Request) -> Question {
 
 fn verdict(db: State, before: Line, bride_id: Str, wanted: Fitting) -> Verdict {
   after = after_approval(db, before, bride_id, wanted) catch e { return :does_not_fit(e.message) }
-  uninvited = before.dropped_by(after)
+  uninvited = Set.of(before.dropped_by(after))
 
   // This names a bride once for each row that she has, so twice if she has also worn the gown.
   :fits(before.brides().filter(it => uninvited.has(it.id)).map(it => named(db, it.id)))
