@@ -58,7 +58,7 @@ They hold whatever changes a line, be it an invitation, a cut, an approval or a 
 - **Approving** withdraws the invitations in her way, once the fitter has confirmed their names. She has to confirm again only if a bride who wasn't named would lose one.
 - **Declining** ends the request, and gives her no reason.
 - **Another gown can be offered,** whether or not the request fits, if she has ticked it, it isn't retired, she isn't set aside from it, and it has room for her as asked without disturbing anyone who has worn it, accepted it or is invited. That gown's screen says who has been offered it, for what date and hem, and whether she could still take it.
-- An offer reserves nothing. It ends with the request, with a later answer, when she turns it down, or if it no longer qualifies when she takes it. She isn't told why, and the gown stays ticked.
+- An offer reserves nothing. It ends with the request, with a later answer, with a cut that leaves too little, when she turns it down, or if it no longer qualifies when she takes it. She isn't told why, and the gown stays ticked.
 
 ### Changing and removing her details
 - Wherever the fitter sees a bride in a sequence or left out of one, or is about to invite her or answer her request, she's shown how many times that bride has changed her date or hem, if ever. On a gown's screen she can open the earlier dates and hems, newest first, if there are any.
@@ -68,7 +68,7 @@ They hold whatever changes a line, be it an invitation, a cut, an approval or a 
 - A wedding that her name has come off still counts among the gown's brides. It's no longer hers, even if she enters the same details again.
 
 ### Disabled accounts
-- A fitter can release a place from the 14th day after its bride was last disabled, by the shop's date, so from 15 March if that was on 1 March. That's so even if she was never warned, or was disabled before this rule came in. Disabling her mails her a *warning*, which has the gown's name and that day, and asks her to get in touch. The workroom shows the day too. If her wedding is on or before it, both say instead that the place stays held. A warning is tried every few minutes, whatever the mail relay answers, until it's sent, she's enabled, her place is released, or her wedding is over.
+- A fitter can release a place from the 14th day after its bride was disabled, by the shop's date, so from 15 March if that was on 1 March. That's so even if she was never warned, or was disabled before this rule came in. Disabling her again while she's disabled changes nothing. Disabling a bride who has an accepted place mails her a *warning*, which has the gown's name and that day, and asks her to get in touch. The workroom shows the day too. If her wedding is on or before it, both say instead that the place stays held. A warning is tried every few minutes, whatever the mail relay answers, until it's sent, she's enabled, her place is released, or her wedding is over.
 
 ### Mail
 - A bride is mailed when she's invited, and when a fitter withdraws her invitation, answers her request, ends her offer by a cut or releases her place, even if her account is disabled. Nobody is mailed when a request or an offer ends in any other way, or when she removes her details.

@@ -1,6 +1,6 @@
-// Plays drawn steps on the server and on a plain model of NOTES.md. After each, they have to agree
-// on whether it was refused, on what everyone is shown, and on who is mailed. The proofs say what
-// can't happen, and this says that a fair request works.
+// Plays drawn steps on the server and on a plain model of the rules in NOTES.md and README.md.
+// After each, they have to agree on whether it was refused, on what everyone is shown, and on who
+// is mailed. The proofs say what can't happen, and this says that a fair request works.
 import calls { Edit, Seen }
 import random
 import server/scenarios { Checkpoint, TestClient, checkpoint, kill, start, wait }
