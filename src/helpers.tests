@@ -207,8 +207,8 @@ pub fn withdraw_request(bride: TestClient) {
 
 // ## Races
 
-// Makes two calls at the same moment, and returns their replies. The test is run for each way in
-// which they can overlap.
+// Makes two calls at the same moment, and returns their replies. The simulation tries them in
+// several orders.
 pub fn race<A: Owned, B: Owned>(
   first: (TestClient, ExportCall<A>),
   second: (TestClient, ExportCall<B>),
